@@ -1,0 +1,16 @@
+// What the center is made of.
+import json { Json }
+import time
+
+pub type RoomId = distinct Int
+
+// A form shows the message that follows each `where`.
+pub type Name = Text
+  where not it.is_blank() and it.char_count() <= 60, "Enter a name of up to 60 characters."
+
+pub type Capacity = Int where 1 <= it <= 200, "Enter a capacity from 1 to 200."
+
+// A room that has closed keeps its row, since earlier days refer to it.
+pub data Room { name: Name, capacity: Capacity, last_day: time.Date? = none }
+
+pub Room is Json

@@ -1,0 +1,25 @@
+// How the center is set up. Everyone may read it, and a director changes it.
+import ../../src/account
+import ./layout { Shell }
+import ./rooms_section { RoomsSection }
+import ../../src/rooms
+
+view Home() at "/" in Shell {
+  <main class="flow"><a href="/center">"Set up the center"</a></main>
+}
+
+view CenterScreen() at "/center" in Shell {
+  live me = await Server.account.me()
+  live rooms = await Server.rooms.list()
+
+  <title>"Center"</title>
+  <main class="flow">
+    <header>
+      <hgroup>
+        <h1>"Center"</h1>
+        <p>"Every day's plan is checked against these. Only a director can change them."</p>
+      </hgroup>
+    </header>
+    <RoomsSection rooms={@rooms} may_change={@me.may_direct}/>
+  </main>
+}

@@ -1,0 +1,106 @@
+// The list of rooms, and the form that adds or edits one.
+import editing { Draft }
+import icons { Icon }
+import locale
+import extra/data_table
+import widgets/dialog
+import ../../share/center { Room, RoomId }
+import ../../src/rooms { ListedRoom }
+import ./layout { Field }
+
+pub view RoomsSection(rooms: List<ListedRoom>, may_change: Bool) {
+  var is_adding = false
+  var edited_id: RoomId? = none
+  live columns = [
+    data_table.column("room.name", "Room"),
+    data_table.column("room.capacity", "Capacity"),
+    data_table.column("room.last_day", "In use"),
+    data_table.actions_column("Edit", width: 80),
+  ]
+  live table = data_table.table(rooms, row => "{Int(row.id)}", @columns, is_paged: false)
+
+  <section>
+    <header>
+      <h2>"Rooms"</h2>
+      if may_change {
+        <button class="primary" on.click={@is_adding = true}>
+          <Icon name={icons.plus}/>"Add a room"
+        </button>
+      }
+    </header>
+    <data_table.Table table={@table} label="Rooms" empty="There are no rooms yet.">
+      view cell(row, field) {
+        match field {
+          "room.last_day" => if row.room.last_day is some(day) {
+            "Until {locale.date(day)}"
+          } else {
+            "Yes"
+          }
+          "actions" => if may_change {
+            <button
+              class="ghost small"
+              aria-label="Edit {row.room.name}"
+              on.click={@edited_id = row.id}
+            >
+              "Edit"
+            </button>
+          }
+          else => "{@table.cell_text(row, field)}"
+        }
+      }
+    </data_table.Table>
+    if @is_adding { <NewRoomDialog on.close={@is_adding = false}/> }
+    if rooms.first_where(row => row.id == @edited_id) is some(row) {
+      <RoomDialog listed={row} on.close={@edited_id = none}/>
+    }
+  </section>
+}
+
+view NewRoomDialog(on.close) {
+  <dialog.Dialog aria-label="New room" on.close={on.close()}>
+    <h2>"New room"</h2>
+    <form
+      on.submit={
+        _ = await Server.rooms.add(form)
+        on.close()
+      }
+    >
+      <Field label="Name" name="name" required autofocus autocomplete="off"/>
+      <Field label="Most children at once" name="capacity" type="number" min="1" required/>
+      <footer>
+        <button class="primary">"Add"</button>
+        <button type="button" on.click={on.close()}>"Cancel"</button>
+      </footer>
+    </form>
+  </dialog.Dialog>
+}
+
+view RoomDialog(listed: ListedRoom, on.close) {
+  var draft = Draft.of(listed.room)
+
+  <dialog.Dialog aria-label="Edit room" on.close={on.close()}>
+    <h2>{listed.room.name}</h2>
+    <form
+      edits={edit @draft}
+      key={listed.id}
+      on.submit={
+        await Server.rooms.update(listed.id, form)
+        on.close()
+      }
+    >
+      <Field label="Name" value={edit @draft.name} required autocomplete="off"/>
+      <Field
+        label="Most children at once"
+        value={edit @draft.capacity}
+        type="number"
+        min="1"
+        required
+      />
+      <Field label="Last day, if the room is closing" value={edit @draft.last_day} type="date"/>
+      <footer>
+        <button class="primary">"Save"</button>
+        <button type="button" on.click={on.close()}>"Cancel"</button>
+      </footer>
+    </form>
+  </dialog.Dialog>
+}

@@ -1,0 +1,47 @@
+// The center's rooms, which the director sets up.
+import calls { Edit }
+import fields
+import unicode
+import server/backend { Tx, User }
+import ../share/center { Room, RoomId }
+import ./state { permit, State }
+
+pub data ListedRoom { key id: RoomId, room: Room }
+
+pub ListedRoom is fields.Fields
+
+export query list(user: User, db: State) -> List<ListedRoom> {
+  db.all_rooms(user).map((id, room) => ListedRoom { id, room })
+}
+
+// allow(mass-assignment): The director sets every field of a room.
+export mutation add(user: User, edit db: State, edit tx: Tx, room: Room) -> RoomId {
+  permit(tx, :direct)
+  id = RoomId(db.new_id())
+  check_name_is_free(user, db, id, room.name)
+  db.put_room(id, room)
+  id
+}
+
+// allow(mass-assignment): The director sets every field of a room.
+export mutation update(
+  user: User,
+  edit db: State,
+  edit tx: Tx,
+  id: RoomId,
+  change: Edit<Room>,
+) -> Room {
+  permit(tx, :direct)
+  room = change.over(db.room(user, id))
+  check_name_is_free(user, db, id, room.name)
+  db.put_room(id, room)
+  room
+}
+
+fn check_name_is_free(user: User, db: State, id: RoomId, name: Str) {
+  for other_id, other in db.all_rooms(user) {
+    if other_id != id and unicode.name_key(other.name) == unicode.name_key(name) {
+      fail calls.invalid("There's already a room called {other.name}.", field: "name")
+    }
+  }
+}

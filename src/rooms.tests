@@ -1,0 +1,50 @@
+import test_tabs { css }
+import server/scenarios
+import ./account { coordinator, director }
+import ./main { play }
+
+with scenarios
+
+test "a director adds a room, and then changes its capacity" with test_tabs {
+  play(() => {
+    tab = director().open_tab("/center")
+    expect tab.is_visible("There are no rooms yet.")
+    tab.click("Add a room")
+    tab.type("Name", "Acorns")
+    tab.type("Most children at once", "0")
+    tab.click("Add")
+    expect tab.count(css(".field-error")) == 1
+    tab.type("Most children at once", "8")
+    tab.click("Add")
+    expect tab.texts(css("[aria-label=Rooms] td")) == ["Acorns", "8", "Yes", "Edit"]
+
+    tab.click("Edit Acorns")
+    tab.type("Most children at once", "10")
+    tab.type("Last day, if the room is closing", "2027-06-30")
+    tab.click("Save")
+    expect tab.texts(css("[aria-label=Rooms] td")) == ["Acorns", "10", "Until Jun 30, 2027", "Edit"]
+  })
+}
+
+test "two rooms can't have the same name, however it's typed" {
+  play(() => {
+    dee = director()
+    _ = dee.send(Server.rooms.add(Room { name: "Acorns", capacity: 8 }))
+    expect dee.send(Server.rooms.add(Room { name: " acorns ", capacity: 9 })) fails e
+      and e.message == "There's already a room called Acorns."
+  })
+}
+
+test "a coordinator sees the rooms, but can't change them" with test_tabs {
+  play(() => {
+    (room, cora) = (Room { name: "Acorns", capacity: 8 }, coordinator("cora"))
+    id = director().send(Server.rooms.add(room))
+    tab = cora.open_tab("/center")
+    expect tab.is_visible("Acorns") and tab.count(css("main .primary, td button")) == 0
+    larger = Room { name: "Oaks", capacity: 30 }
+    expect cora.send(Server.rooms.add(larger)) fails e
+      and e.message == "Only a director can do that."
+    expect cora.send(Server.rooms.update(id, Edit.of(room, larger))) fails e
+      and e.kind is :forbidden
+  })
+}
