@@ -16,3 +16,13 @@
 .sign-in-again[open] { display: grid; gap: 1rem }
 .sign-in-again > .row { order: -1 }
 .sign-in-again::backdrop { background: var(--background) }
+
+.field-grid { display: grid; grid-template-columns: repeat(auto-fit, minmax(8rem, 1fr)); gap: 1rem }
+
+/* Each age group has one color wherever it's drawn. Red and green are kept for staffing. */
+.age-infants { --age: light-dark(#8b5cf6, #a78bfa) }
+.age-toddlers { --age: light-dark(#2f7fe0, #60a5fa) }
+.age-twos { --age: light-dark(#0ea5b7, #22d3ee) }
+.age-preschool { --age: light-dark(#d99a06, #fbbf24) }
+.age-school_age { --age: light-dark(#78716c, #a8a29e) }
+.swatch { display: inline-block; width: 0.7em; height: 0.7em; margin-inline-end: 0.4em; border-radius: 50%; background: var(--age) }

@@ -25,6 +25,8 @@ pub fn State.room(self, _user: User, id: RoomId) -> Room {
   @rooms.get(id) else fail calls.not_found("That room has been deleted.")
 }
 
+pub fn State.current_ratios(self, _user: User) -> Ratios { @ratios }
+
 // ## Writing
 
 pub fn State.new_id(edit self) -> Int {
@@ -33,3 +35,4 @@ pub fn State.new_id(edit self) -> Int {
 }
 
 pub fn State.put_room(edit self, id: RoomId, take room: Room) { @rooms.put(id, room) }
+pub fn State.put_ratios(edit self, ratios: Ratios) { @ratios = ratios }

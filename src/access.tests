@@ -7,15 +7,13 @@ import ./account { coordinator, director, educator }
 import ./main { play }
 import ./people { invited }
 import ./rooms
+import ./policy
 
 // This fails if a user can see or change what's another's, or use what's above their role. It finds
 // each export by itself. What every account may read is listed as shared.
 test "each route keeps users apart" with scenarios {
   set_time_limit(5m)
-  access_test.run(play, set_up_users, [
-    :shared("/_calls/reset/*"),
-    :shared("/_calls/rooms/list"),
-  ])
+  access_test.run(play, set_up_users, [:shared("/_calls/reset/*"), :shared(reads)])
 }
 
 // The test above lets a `:shared` route send anything. This one plays a scene twice, changing only
@@ -33,16 +31,16 @@ test "an educator can't tell what someone's email address is" with scenarios {
   })
 }
 
+// What every account may read.
+const reads = "/_calls/policy/ratios /_calls/rooms/list"
+
 // These list what a lower role may use after `except`, so that a route that's added later is
 // refused too.
-const not_for_educators = """
-  /_calls/* except /_calls/account/* /_calls/reset/* /_calls/sign_out /_calls/session
-  /_calls/rooms/list
-  """
-
+const for_everyone = "/_calls/account/* /_calls/reset/* /_calls/sign_out /_calls/session {reads}"
+const not_for_educators = "/_calls/* except {for_everyone}"
 const not_for_coordinators = """
-  /_calls/people/* /_calls/rooms/* except /_calls/people/list /_calls/people/invite
-  /_calls/people/withdraw /_calls/people/set_disabled /_calls/rooms/list
+  /_calls/* except {for_everyone}
+  /_calls/people/list /_calls/people/invite /_calls/people/withdraw /_calls/people/set_disabled
   """
 
 // This is called for each of two educators, on one server.
@@ -55,7 +53,7 @@ fn set_up_users(name: Str) -> Customer {
     people: [reader],
     staff: [copy dee, copy cora],
     staff_only: [not_for_educators],
-    refused: [(signed_out, "/_calls/account/me /_calls/rooms/list"), (cora, not_for_coordinators)],
+    refused: [(signed_out, "/_calls/account/me {reads}"), (cora, not_for_coordinators)],
     leavers: [(leaver, dee.new_call(Server.people.set_disabled(leaver_id, true)))],
   }
 }
@@ -65,4 +63,6 @@ fn make_each_change(dee: TestClient, name: Str) {
   room = Room { name: "Room of {name}", capacity: 8 }
   room_id = dee.send(Server.rooms.add(room))
   _ = dee.send(Server.rooms.update(room_id, Edit.of(room, room)))
+  ratios = dee.send(Server.policy.ratios())
+  _ = dee.send(Server.policy.set_ratios(Edit.of(ratios, ratios)))
 }

@@ -8,16 +8,20 @@ import server/members
 import server/saved_state
 import server/store
 import ../share/center { Room, RoomId }
+import ../share/ratios { Ratios }
 import ./roles
 import ./roles { Role }
 
 pub type UserName = Text
   where not it.is_blank() and it.char_count() <= 100, "Enter a name of up to 100 characters."
 
+const starting_ratios = Ratios { infants: 4, toddlers: 5, twos: 6, preschool: 10, school_age: 12 }
+
 pub type State {
   // By user id. Show these to others, and not email addresses.
   pub names: store.Table<Text, UserName> = store.Table(),
   rooms: store.Table<RoomId, Room> = store.Table(),
+  ratios: Ratios = starting_ratios,
   last_id: Int = 0,
 }
 
@@ -42,7 +46,7 @@ pub State is saved_state.Stored {
   // This runs after every change, whichever mutation made it. If a rule is broken, nothing is
   // saved.
   fn rules(before: State, after: State, edit tx: saved_state.Tx) {
-    State { names, rooms, last_id: _ } = after
+    State { names, rooms, ratios, last_id: _ } = after
     is_coordinator = tx.role >= Role.coordinator.rank()
     is_director = tx.role >= Role.director.rank()
 
@@ -52,5 +56,9 @@ pub State is saved_state.Stored {
     may_set_rooms = rooms.all_changes(before.rooms, (_, _, _) => is_director)
     kept_rooms = tx.keeps_rule("only a director can change a room", may_set_rooms)
     proved require kept_rooms
+
+    may_set_ratios = ratios == before.ratios or is_director
+    kept_ratios = tx.keeps_rule("only a director can change the ratios", may_set_ratios)
+    proved require kept_ratios
   }
 }

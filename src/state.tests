@@ -29,3 +29,8 @@ test "only a director can change a room" {
   larger = Room { name: "Hall", capacity: 30 }
   expect is_allowed(role, current => current.rooms.put(id, larger)) == (role is :director)
 }
+
+test "only a director can change the ratios" {
+  (role, looser) = (each(Role.all), Ratios { ..starting_ratios, infants: 5 })
+  expect is_allowed(role, current => { current.ratios = looser }) == (role is :director)
+}

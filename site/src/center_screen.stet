@@ -1,8 +1,10 @@
 // How the center is set up. Everyone may read it, and a director changes it.
 import ../../src/account
 import ./layout { Shell }
+import ./ratios_section { RatiosSection }
 import ./rooms_section { RoomsSection }
 import ../../src/rooms
+import ../../src/policy
 
 view Home() at "/" in Shell {
   <main class="flow"><a href="/center">"Set up the center"</a></main>
@@ -10,6 +12,7 @@ view Home() at "/" in Shell {
 
 view CenterScreen() at "/center" in Shell {
   live me = await Server.account.me()
+  live ratios = await Server.policy.ratios()
   live rooms = await Server.rooms.list()
 
   <title>"Center"</title>
@@ -20,6 +23,7 @@ view CenterScreen() at "/center" in Shell {
         <p>"Every day's plan is checked against these. Only a director can change them."</p>
       </hgroup>
     </header>
+    <RatiosSection saved={@ratios} may_change={@me.may_direct}/>
     <RoomsSection rooms={@rooms} may_change={@me.may_direct}/>
   </main>
 }
