@@ -3,6 +3,7 @@ import json { Json }
 import time
 
 pub type RoomId = distinct Int
+pub type AdultId = distinct Int
 
 // A form shows the message that follows each `where`.
 pub type Name = Text
@@ -14,3 +15,8 @@ pub type Capacity = Int where 1 <= it <= 200, "Enter a capacity from 1 to 200."
 pub data Room { name: Name, capacity: Capacity, last_day: time.Date? = none }
 
 pub Room is Json
+
+// So does an adult who has left.
+pub data Adult { name: Name, last_day: time.Date? = none }
+
+pub Adult is Json

@@ -7,6 +7,7 @@
   --font-heading: ui-rounded, "Nunito", var(--font-sans);
 }
 
+.person { display: inline-flex; align-items: center; gap: 0.6rem }
 .me { display: flex; align-items: center; gap: 0.5rem; color: inherit; text-decoration: none }
 
 .sign-in { width: 100%; max-width: 24rem; margin: 8vh auto 0 }

@@ -27,6 +27,12 @@ pub fn State.room(self, _user: User, id: RoomId) -> Room {
 
 pub fn State.current_ratios(self, _user: User) -> Ratios { @ratios }
 
+pub fn State.all_adults(self, _user: User) -> Map<AdultId, Adult> { @adults.all().to_map() }
+
+pub fn State.adult(self, _user: User, id: AdultId) -> Adult {
+  @adults.get(id) else fail calls.not_found("That person is no longer on the staff list.")
+}
+
 // ## Writing
 
 pub fn State.new_id(edit self) -> Int {
@@ -36,3 +42,4 @@ pub fn State.new_id(edit self) -> Int {
 
 pub fn State.put_room(edit self, id: RoomId, take room: Room) { @rooms.put(id, room) }
 pub fn State.put_ratios(edit self, ratios: Ratios) { @ratios = ratios }
+pub fn State.put_adult(edit self, id: AdultId, take adult: Adult) { @adults.put(id, adult) }

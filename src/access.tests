@@ -2,12 +2,13 @@ import calls { Edit }
 import server/access_test { Customer }
 import server/scenarios { TestClient, anonymous }
 import server/two_worlds
-import ../share/center { Room }
+import ../share/center { Adult, Room }
 import ./account { coordinator, director, educator }
 import ./main { play }
 import ./people { invited }
 import ./rooms
 import ./policy
+import ./adults
 
 // This fails if a user can see or change what's another's, or use what's above their role. It finds
 // each export by itself. What every account may read is listed as shared.
@@ -32,7 +33,7 @@ test "an educator can't tell what someone's email address is" with scenarios {
 }
 
 // What every account may read.
-const reads = "/_calls/policy/ratios /_calls/rooms/list"
+const reads = "/_calls/adults/list /_calls/policy/ratios /_calls/rooms/list"
 
 // These list what a lower role may use after `except`, so that a route that's added later is
 // refused too.
@@ -41,6 +42,7 @@ const not_for_educators = "/_calls/* except {for_everyone}"
 const not_for_coordinators = """
   /_calls/* except {for_everyone}
   /_calls/people/list /_calls/people/invite /_calls/people/withdraw /_calls/people/set_disabled
+  /_calls/adults/*
   """
 
 // This is called for each of two educators, on one server.
@@ -63,6 +65,9 @@ fn make_each_change(dee: TestClient, name: Str) {
   room = Room { name: "Room of {name}", capacity: 8 }
   room_id = dee.send(Server.rooms.add(room))
   _ = dee.send(Server.rooms.update(room_id, Edit.of(room, room)))
+  adult = Adult { name: "Friend of {name}" }
+  adult_id = dee.send(Server.adults.add(adult))
+  _ = dee.send(Server.adults.update(adult_id, Edit.of(adult, adult)))
   ratios = dee.send(Server.policy.ratios())
   _ = dee.send(Server.policy.set_ratios(Edit.of(ratios, ratios)))
 }

@@ -1,9 +1,9 @@
 // The center's rooms, which the director sets up.
 import calls { Edit }
 import fields
-import unicode
 import server/backend { Tx, User }
 import ../share/center { Room, RoomId }
+import ./spelling { is_same_name }
 import ./state { permit, State }
 
 pub data ListedRoom { key id: RoomId, room: Room }
@@ -40,7 +40,7 @@ export mutation update(
 
 fn check_name_is_free(user: User, db: State, id: RoomId, name: Str) {
   for other_id, other in db.all_rooms(user) {
-    if other_id != id and unicode.name_key(other.name) == unicode.name_key(name) {
+    if other_id != id and is_same_name(other.name, name) {
       fail calls.invalid("There's already a room called {other.name}.", field: "name")
     }
   }

@@ -7,7 +7,7 @@ import server/backend { User }
 import server/members
 import server/saved_state
 import server/store
-import ../share/center { Room, RoomId }
+import ../share/center { Adult, AdultId, Room, RoomId }
 import ../share/ratios { Ratios }
 import ./roles
 import ./roles { Role }
@@ -22,6 +22,7 @@ pub type State {
   pub names: store.Table<Text, UserName> = store.Table(),
   rooms: store.Table<RoomId, Room> = store.Table(),
   ratios: Ratios = starting_ratios,
+  adults: store.Table<AdultId, Adult> = store.Table(),
   last_id: Int = 0,
 }
 
@@ -46,7 +47,7 @@ pub State is saved_state.Stored {
   // This runs after every change, whichever mutation made it. If a rule is broken, nothing is
   // saved.
   fn rules(before: State, after: State, edit tx: saved_state.Tx) {
-    State { names, rooms, ratios, last_id: _ } = after
+    State { names, rooms, ratios, adults, last_id: _ } = after
     is_coordinator = tx.role >= Role.coordinator.rank()
     is_director = tx.role >= Role.director.rank()
 
@@ -60,5 +61,9 @@ pub State is saved_state.Stored {
     may_set_ratios = ratios == before.ratios or is_director
     kept_ratios = tx.keeps_rule("only a director can change the ratios", may_set_ratios)
     proved require kept_ratios
+
+    may_list_staff = adults.all_changes(before.adults, (_, _, _) => is_coordinator)
+    kept_staff = tx.keeps_rule("an educator can't change the staff list", may_list_staff)
+    proved require kept_staff
   }
 }

@@ -34,3 +34,9 @@ test "only a director can change the ratios" {
   (role, looser) = (each(Role.all), Ratios { ..starting_ratios, infants: 5 })
   expect is_allowed(role, current => { current.ratios = looser }) == (role is :director)
 }
+
+test "an educator can't change the staff list" {
+  (role, maya) = (each(Role.all), Adult { name: "Maya" })
+  expect is_allowed(role, current => current.adults.put(AdultId(9), maya))
+    == (role is not :educator)
+}

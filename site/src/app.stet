@@ -6,6 +6,7 @@ import ./account_screen
 import ./center_screen
 import ./people_screen
 import ./reset_screens
+import ./staff_screen
 import ./sign_in { SignInForm }
 
 const config = site.Config {}

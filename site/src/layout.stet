@@ -37,6 +37,7 @@ pub view Shell(children: view()) in Layout {
     <header>
       <a class="brand" href="/"><Icon name={icons.blocks}/>"Ratio Planner"</a>
       <nav>
+        <a href="/staff" aria-current={current("staff")}><Icon name={icons.users}/>"Staff"</a>
         <a href="/center" aria-current={current("center")}><Icon name={icons.house}/>"Center"</a>
         if @me.may_plan {
           <a href="/people" aria-current={current("people")}>

@@ -1,0 +1,49 @@
+// The staff list, which coordinators keep. An adult on it needn't have an account.
+import calls { Edit }
+import fields
+import server/backend { Tx, User }
+import ../share/center { Adult, AdultId }
+import ./spelling { is_same_name }
+import ./state { permit, State }
+
+pub data ListedAdult { key id: AdultId, adult: Adult }
+
+pub ListedAdult is fields.Fields
+
+export query list(user: User, db: State) -> List<ListedAdult> {
+  db.all_adults(user).map((id, adult) => ListedAdult { id, adult })
+}
+
+// allow(mass-assignment): A coordinator sets every field of an adult.
+export mutation add(user: User, edit db: State, edit tx: Tx, adult: Adult) -> AdultId {
+  permit(tx, :plan)
+  id = AdultId(db.new_id())
+  check_name_is_free(user, db, id, adult.name)
+  db.put_adult(id, adult)
+  id
+}
+
+// allow(mass-assignment): A coordinator sets every field of an adult.
+export mutation update(
+  user: User,
+  edit db: State,
+  edit tx: Tx,
+  id: AdultId,
+  change: Edit<Adult>,
+) -> Adult {
+  permit(tx, :plan)
+  adult = change.over(db.adult(user, id))
+  check_name_is_free(user, db, id, adult.name)
+  db.put_adult(id, adult)
+  adult
+}
+
+// Someone who was listed twice could be placed in two rooms, once under each entry.
+fn check_name_is_free(user: User, db: State, id: AdultId, name: Str) {
+  for other_id, other in db.all_adults(user) {
+    if other_id != id and is_same_name(other.name, name) {
+      reason = "{other.name} is already on the staff list. If this is someone else, add an initial."
+      fail calls.invalid(reason, field: "name")
+    }
+  }
+}

@@ -1,0 +1,9 @@
+import unicode
+
+// Whether two people who typed these meant the same name, whatever their capitals and spaces.
+pub fn is_same_name(a: Str, b: Str) -> Bool { key_of(a) == key_of(b) }
+
+fn key_of(name: Str) -> Text { unicode.name_key(name).replace(" ", "") }
+
+expect is_same_name("Maya Lund", " maya  LUND ")
+expect not is_same_name("Maya Lund", "Maya Lind")
