@@ -4,6 +4,7 @@ import time
 
 pub type RoomId = distinct Int
 pub type AdultId = distinct Int
+pub type ShiftId = distinct Int
 
 // A form shows the message that follows each `where`.
 pub type Name = Text

@@ -1,0 +1,64 @@
+// One day's plan: which children are expected where, and who works where. A Day that has an adult
+// in two places can't be made, or read from the disk.
+import ../share/center { AdultId, RoomId, ShiftId }
+import ../share/ratios { Children }
+import ../share/spans { Span }
+
+// The children who are expected in a room throughout a span.
+pub data HeadCount { room: RoomId, span: Span, children: Children }
+
+// An adult who moves between rooms has a shift in each.
+pub data Shift { id: ShiftId, adult: AdultId, room: RoomId, span: Span, breaks: List<Span> = [] }
+  where breaks.all(pause => span.contains(pause))
+
+pub fn Shift.is_watching(self, minute: Int) -> Bool {
+  @span.covers(minute) and not @breaks.any(pause => pause.covers(minute))
+}
+
+// A break is part of its shift, so nobody is sent to another room while they should be resting.
+fn Shift.clashes_with(self, other: Shift) -> Bool {
+  @adult == other.adult and @span.overlaps(other.span)
+}
+
+pub data Day { counts: List<HeadCount> = [], shifts: List<Shift> = [] } where has_no_clash(shifts)
+
+fn has_no_clash(shifts: [Shift]) -> Bool {
+  claim result == every i, a in shifts {
+    every j, b in shifts { i == j or not a.clashes_with(b) }
+  }
+
+  for i, shift in shifts {
+    if shifts[..i].any(earlier => earlier.clashes_with(shift)) { return false }
+  }
+
+  true
+}
+
+pub proof fn nobody_is_in_two_rooms(day: Day, a: Shift, b: Shift, minute: Int) {
+  require day.shifts.has(a) and day.shifts.has(b) and a.adult == b.adult
+  claim if a.span.from <= minute < a.span.to and b.span.from <= minute < b.span.to { a == b }
+}
+
+// The adult already has this shift at that time.
+pub data Clash { shift: Shift }
+
+// Adds a shift, in place of any that has its id.
+pub fn Day.put_shift(edit self, take shift: Shift) fails Clash {
+  // It's refused just if the adult has another shift at the same time.
+  claim fails == any other in old @shifts { other.id != shift.id and other.clashes_with(shift) }
+  claim if fails { identical(self, old self) } else { @shifts.has(shift) }
+  claim every other in old @shifts { other.id == shift.id or @shifts.has(other) }
+  claim never panics
+
+  var shifts = @shifts.filter(other => other.id != shift.id)
+  if shifts.first_where(other => other.clashes_with(shift)) is some(other) {
+    fail Clash { shift: other }
+  }
+
+  shifts.push(shift)
+
+  // allow(slow-guard): A day has few shifts, and this rule is worth testing twice.
+  @shifts = shifts
+}
+
+pub fn Day.is_empty(self) -> Bool { @counts.is_empty() and @shifts.is_empty() }
