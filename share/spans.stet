@@ -14,6 +14,11 @@ pub fn Span.covers(self, minute: Int) -> Bool { @from <= minute < @to }
 pub fn Span.contains(self, other: Span) -> Bool { @from <= other.from and other.to <= @to }
 pub fn Span.overlaps(self, other: Span) -> Bool { @from < other.to and other.from < @to }
 
+// Returns when it next starts or ends, or else the day's end.
+pub fn Span.next_edge(self, after: Minute) -> Minute {
+  if @from > after { @from } else if @to > after { @to } else { minutes_in_day }
+}
+
 // Seconds are dropped.
 pub fn minute_of(clock: time.TimeOfDay) -> Minute { clock.hour * 60 + clock.minute }
 

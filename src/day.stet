@@ -4,8 +4,12 @@ import ../share/center { AdultId, RoomId, ShiftId }
 import ../share/ratios { Children }
 import ../share/spans { Span }
 
+// These are far above what a center needs. They keep the sums in range, and a day quick to check.
+pub const max_head_count = 200
+pub const max_entries = 500
+
 // The children who are expected in a room throughout a span.
-pub data HeadCount { room: RoomId, span: Span, children: Children }
+pub data HeadCount { room: RoomId, span: Span, children: Children } where children.total() <= 5 * max_head_count
 
 // An adult who moves between rooms has a shift in each.
 pub data Shift { id: ShiftId, adult: AdultId, room: RoomId, span: Span, breaks: List<Span> = [] }
@@ -20,7 +24,8 @@ fn Shift.clashes_with(self, other: Shift) -> Bool {
   @adult == other.adult and @span.overlaps(other.span)
 }
 
-pub data Day { counts: List<HeadCount> = [], shifts: List<Shift> = [] } where has_no_clash(shifts)
+pub data Day { counts: List<HeadCount> = [], shifts: List<Shift> = [] } 
+  where counts.size <= max_entries and has_no_clash(shifts)
 
 fn has_no_clash(shifts: [Shift]) -> Bool {
   claim result == every i, a in shifts {

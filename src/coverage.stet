@@ -1,0 +1,163 @@
+// How each room's day goes: who is in it at each minute, and when it's short of adults or overfull.
+import ../share/center { RoomId }
+import ../share/load { Load }
+import ../share/ratios { AgeGroup, Children, Ratios }
+import ../share/spans { Minute, minutes_in_day, Span }
+import ./day { Day, HeadCount, Shift }
+
+// Returns everyone who is in any of these rooms at that minute.
+pub fn load_at(day: Day, rooms: [RoomId], minute: Int) -> Load {
+  claim never panics
+
+  counts = day.counts.filter(count => count.span.covers(minute) and rooms.has(count.room))
+  Load {
+    children: Children {
+      infants: counts.sum(count => count.children.infants),
+      toddlers: counts.sum(count => count.children.toddlers),
+      twos: counts.sum(count => count.children.twos),
+      preschool: counts.sum(count => count.children.preschool),
+      school_age: counts.sum(count => count.children.school_age),
+    },
+    adults: day.shifts.count(shift => shift.is_watching(minute) and rooms.has(shift.room)),
+  }
+}
+
+// Returns the next minute at which anything in the day starts or ends, or else the day's end. Code
+// that checks each of those minutes has checked them all.
+pub fn next_change(day: Day, after: Minute) -> Minute {
+  require after < minutes_in_day
+  claim result > after and is_steady(day, after, result)
+
+  min(
+    earliest(day.counts.map(count => count.span.next_edge(after))),
+    earliest(day.shifts.map(shift => next_edge_of(shift, after))),
+  )
+}
+
+fn next_edge_of(shift: Shift, after: Minute) -> Minute {
+  min(shift.span.next_edge(after), earliest(shift.breaks.map(pause => pause.next_edge(after))))
+}
+
+fn earliest(minutes: [Minute]) -> Minute { minutes.min() else minutes_in_day }
+
+// Nothing starts or ends after `from` and before `to`.
+pub spec fn is_steady(day: Day, from: Minute, to: Minute) -> Bool {
+  (every count in day.counts { count.span.next_edge(from) >= to }) and every shift in day.shifts {
+    shift.span.next_edge(from) >= to and every pause in shift.breaks { pause.next_edge(from) >= to }
+  }
+}
+
+pub proof fn load_is_steady(day: Day, rooms: [RoomId], from: Minute, to: Minute, minute: Int) {
+  require is_steady(day, from, to) and from <= minute < to
+  claim load_at(day, rooms, minute) == load_at(day, rooms, from)
+
+  proof filter_same(
+    day.counts,
+    count => count.span.covers(minute) and rooms.has(count.room),
+    count => count.span.covers(from) and rooms.has(count.room),
+  )
+  proof count_same(
+    day.shifts,
+    shift => shift.is_watching(minute) and rooms.has(shift.room),
+    shift => shift.is_watching(from) and rooms.has(shift.room),
+  )
+}
+
+// A stretch of the day through which some measure of a room stays the same.
+pub data Run<T> { span: Span, value: T }
+
+// Splits a room's whole day into the longest runs in which `measure` doesn't change.
+pub fn runs<T: Equal + Copy + Owned>(
+  day: Day,
+  room: RoomId,
+  measure: pure fn(Load) -> T,
+) -> List<Run<T>> {
+  claim every run in result {
+    every minute in run.span.from..run.span.to {
+      measure(load_at(day, [room], minute)) == run.value
+    }
+  }
+
+  claim every minute in 0..minutes_in_day {
+    any run in result { run.span.covers(minute) }
+  }
+
+  var found = List<Run<T>>(), from: Minute = 0
+  while from < minutes_in_day {
+    invariant every run in found {
+      every minute in run.span.from..run.span.to {
+        measure(load_at(day, [room], minute)) == run.value
+      }
+    }
+
+    invariant every minute in 0..from {
+      any run in found { run.span.covers(minute) }
+    }
+
+    run = run_from(day, room, from, measure)
+    from = run.span.to
+    found.push(run)
+  }
+
+  found
+}
+
+fn run_from<T: Equal + Copy + Owned>(
+  day: Day,
+  room: RoomId,
+  from: Minute,
+  measure: pure fn(Load) -> T,
+) -> Run<T> {
+  require from < minutes_in_day
+  claim result.span.from == from
+  claim every minute in from..result.span.to {
+    measure(load_at(day, [room], minute)) == result.value
+  }
+
+  value = measure(load_at(day, [room], from))
+  var to = from
+  while to < minutes_in_day and measure(load_at(day, [room], to)) == value {
+    invariant from <= to
+      and every minute in from..to { measure(load_at(day, [room], minute)) == value }
+
+    next = next_change(day, to)
+    prove every minute in to..next { load_at(day, [room], minute) == load_at(day, [room], to) } by {
+      load_is_steady(day, [room], to, next, minute)
+    }
+
+    to = next
+  }
+
+  Run { span: Span { from, to }, value }
+}
+
+// Each run's value is how many more adults the room needs.
+pub fn shortages(day: Day, room: RoomId, ratios: Ratios) -> List<Run<Int>> {
+  // Each one is real, and has the right number, for every minute of it.
+  claim every shortage in result {
+    every minute in shortage.span.from..shortage.span.to {
+      load = load_at(day, [room], minute)
+      shortage.value > 0 and shortage.value == ratios.adults_needed(load.children) - load.adults
+    }
+  }
+
+  // At any minute that isn't marked, every child is within the ratio for their own age.
+  claim every minute in 0..minutes_in_day {
+    (any shortage in result { shortage.span.covers(minute) })
+      or is_within_ratios(load_at(day, [room], minute), ratios)
+  }
+
+  runs(day, room, load => load.adults_missing(ratios)).filter(run => run.value > 0)
+}
+
+pub spec fn is_within_ratios(load: Load, ratios: Ratios) -> Bool {
+  every group: AgeGroup {
+    load.children.in_group(group) == 0
+      or load.children.total() <= load.adults * ratios.for_group(group)
+  }
+}
+
+// Each run's value is how many children there's no place for.
+pub fn overflows(day: Day, room: RoomId, capacity: Int) -> List<Run<Int>> {
+  runs(day, room, load => load.children_over(capacity)).filter(run => run.value > 0)
+}
