@@ -1,6 +1,6 @@
 // Who may see and do what. Everyone who has an account was invited, and may read the whole plan, so
 // each way to read a table asks for a `User`, which a visitor doesn't have. Each mutation begins
-// with `permit`, and `State.rules` stops one that doesn't.
+// with `permit` or `day_to_change`, and `State.rules` stops one that doesn't.
 part of state
 
 // To plan is to keep the staff list and the days. To direct is to set the rooms and the ratios.
@@ -33,6 +33,18 @@ pub fn State.adult(self, _user: User, id: AdultId) -> Adult {
   @adults.get(id) else fail calls.not_found("That person is no longer on the staff list.")
 }
 
+pub fn State.saved_day(self, _user: User, date: time.Date) -> SavedDay? { @days.get(date) }
+
+// Returns the day's plan, which is empty if it hasn't been begun.
+pub fn State.day_to_change(self, tx: saved_state.Tx, date: time.Date) -> Day {
+  permit(tx, :plan)
+  if is_over(date, tx.now) {
+    fail calls.invalid("That day is over, so its plan can't be changed.")
+  }
+
+  @days.get(date)?.plan else Day {}
+}
+
 // ## Writing
 
 pub fn State.new_id(edit self) -> Int {
@@ -43,3 +55,8 @@ pub fn State.new_id(edit self) -> Int {
 pub fn State.put_room(edit self, id: RoomId, take room: Room) { @rooms.put(id, room) }
 pub fn State.put_ratios(edit self, ratios: Ratios) { @ratios = ratios }
 pub fn State.put_adult(edit self, id: AdultId, take adult: Adult) { @adults.put(id, adult) }
+
+pub fn State.put_day(edit self, tx: saved_state.Tx, date: time.Date, take plan: Day) {
+  revision = @new_id()
+  @days.put(date, SavedDay { plan, changed_by: tx.user_id, changed_at: tx.now, revision })
+}

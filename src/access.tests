@@ -3,7 +3,9 @@ import server/access_test { Customer }
 import server/scenarios { TestClient, anonymous }
 import server/two_worlds
 import ../share/center { Adult, Room }
+import ../share/ratios { Children }
 import ./account { coordinator, director, educator }
+import ./head_counts { row, set_counts }
 import ./main { play }
 import ./people { invited }
 import ./rooms
@@ -33,7 +35,7 @@ test "an educator can't tell what someone's email address is" with scenarios {
 }
 
 // What every account may read.
-const reads = "/_calls/adults/list /_calls/policy/ratios /_calls/rooms/list"
+const reads = "/_calls/adults/list /_calls/days/get /_calls/policy/ratios /_calls/rooms/list"
 
 // These list what a lower role may use after `except`, so that a route that's added later is
 // refused too.
@@ -42,7 +44,7 @@ const not_for_educators = "/_calls/* except {for_everyone}"
 const not_for_coordinators = """
   /_calls/* except {for_everyone}
   /_calls/people/list /_calls/people/invite /_calls/people/withdraw /_calls/people/set_disabled
-  /_calls/adults/*
+  /_calls/adults/* /_calls/head_counts/*
   """
 
 // This is called for each of two educators, on one server.
@@ -68,6 +70,9 @@ fn make_each_change(dee: TestClient, name: Str) {
   adult = Adult { name: "Friend of {name}" }
   adult_id = dee.send(Server.adults.add(adult))
   _ = dee.send(Server.adults.update(adult_id, Edit.of(adult, adult)))
+  set_counts(dee, room_id, [
+    row(800, 1700, Children { infants: 1, toddlers: 1, twos: 1, preschool: 1, school_age: 1 }),
+  ])
   ratios = dee.send(Server.policy.ratios())
   _ = dee.send(Server.policy.set_ratios(Edit.of(ratios, ratios)))
 }

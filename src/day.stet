@@ -1,15 +1,15 @@
 // One day's plan: which children are expected where, and who works where. A Day that has an adult
 // in two places can't be made, or read from the disk.
-import ../share/center { AdultId, RoomId, ShiftId }
+import ../share/center { AdultId, max_head_count, RoomId, ShiftId }
 import ../share/ratios { Children }
 import ../share/spans { Span }
 
-// These are far above what a center needs. They keep the sums in range, and a day quick to check.
-pub const max_head_count = 200
+// This is far above what a center needs. It keeps the sums in range, and a day quick to check.
 pub const max_entries = 500
 
 // The children who are expected in a room throughout a span.
-pub data HeadCount { room: RoomId, span: Span, children: Children } where children.total() <= 5 * max_head_count
+pub data HeadCount { room: RoomId, span: Span, children: Children }
+  where children.total() <= 5 * max_head_count
 
 // An adult who moves between rooms has a shift in each.
 pub data Shift { id: ShiftId, adult: AdultId, room: RoomId, span: Span, breaks: List<Span> = [] }
@@ -24,7 +24,7 @@ fn Shift.clashes_with(self, other: Shift) -> Bool {
   @adult == other.adult and @span.overlaps(other.span)
 }
 
-pub data Day { counts: List<HeadCount> = [], shifts: List<Shift> = [] } 
+pub data Day { counts: List<HeadCount> = [], shifts: List<Shift> = [] }
   where counts.size <= max_entries and has_no_clash(shifts)
 
 fn has_no_clash(shifts: [Shift]) -> Bool {
@@ -67,3 +67,7 @@ pub fn Day.put_shift(edit self, take shift: Shift) fails Clash {
 }
 
 pub fn Day.is_empty(self) -> Bool { @counts.is_empty() and @shifts.is_empty() }
+
+pub fn Day.uses_room(self, room: RoomId) -> Bool {
+  @counts.any(count => count.room == room) or @shifts.any(shift => shift.room == room)
+}

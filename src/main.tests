@@ -1,6 +1,10 @@
 // Scenes run the real main on a simulated network, disk and clock.
+import time
 import server/scenarios
 import ./account { director }  // so that stet eval has it
+
+// Each scene starts just after 09:00 UTC on this day.
+pub const monday = time.Date { year: 2027, month: 3, day: 1 }
 
 // Starts the server and runs a scene.
 pub fn play(scene: fn()) {

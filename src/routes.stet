@@ -4,6 +4,8 @@ import server/http
 import ./account
 import ./account_mail
 import ./adults
+import ./days
+import ./head_counts
 import ./people
 import ./policy
 import ./reset
@@ -21,6 +23,8 @@ pub fn config() -> http.Config {
 pub fn add(edit router: backend.Router) {
   account.add_routes(edit router)
   adults.add_routes(edit router)
+  days.add_routes(edit router)
+  head_counts.add_routes(edit router)
   people.add_routes(edit router)
   policy.add_routes(edit router)
   reset.add_routes(edit router)

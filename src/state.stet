@@ -3,12 +3,14 @@
 part access
 
 import calls
+import time
 import server/backend { User }
 import server/members
 import server/saved_state
 import server/store
 import ../share/center { Adult, AdultId, Room, RoomId }
 import ../share/ratios { Ratios }
+import ./day { Day }
 import ./roles
 import ./roles { Role }
 
@@ -17,12 +19,16 @@ pub type UserName = Text
 
 const starting_ratios = Ratios { infants: 4, toddlers: 5, twos: 6, preschool: 10, school_age: 12 }
 
+// `changed_by` is a user id. No two changes have the same `revision`.
+pub data SavedDay { plan: Day, changed_by: Text, changed_at: Moment, revision: Int }
+
 pub type State {
   // By user id. Show these to others, and not email addresses.
   pub names: store.Table<Text, UserName> = store.Table(),
   rooms: store.Table<RoomId, Room> = store.Table(),
   ratios: Ratios = starting_ratios,
   adults: store.Table<AdultId, Adult> = store.Table(),
+  days: store.Table<time.Date, SavedDay> = store.Table(),
   last_id: Int = 0,
 }
 
@@ -47,7 +53,7 @@ pub State is saved_state.Stored {
   // This runs after every change, whichever mutation made it. If a rule is broken, nothing is
   // saved.
   fn rules(before: State, after: State, edit tx: saved_state.Tx) {
-    State { names, rooms, ratios, adults, last_id: _ } = after
+    State { names, rooms, ratios, adults, days, last_id: _ } = after
     is_coordinator = tx.role >= Role.coordinator.rank()
     is_director = tx.role >= Role.director.rank()
 
@@ -65,5 +71,17 @@ pub State is saved_state.Stored {
     may_list_staff = adults.all_changes(before.adults, (_, _, _) => is_coordinator)
     kept_staff = tx.keeps_rule("an educator can't change the staff list", may_list_staff)
     proved require kept_staff
+
+    may_plan = days.all_changes(before.days, (_, _, _) => is_coordinator)
+    kept_plans = tx.keeps_rule("an educator can't change a day", may_plan)
+    proved require kept_plans
+
+    only_open_days = days.all_changes(before.days, (date, _, _) => not is_over(date, tx.now))
+    kept_past = tx.keeps_rule("a day that's over can't be changed", only_open_days)
+    proved require kept_past
   }
 }
+
+// The server doesn't know the center's time zone, so a day is over once it has ended in the last
+// one, which is 12 hours behind UTC.
+pub fn is_over(date: time.Date, now: Moment) -> Bool { now >= date.start_of_day() + 36h }

@@ -40,3 +40,26 @@ test "an educator can't change the staff list" {
   expect is_allowed(role, current => current.adults.put(AdultId(9), maya))
     == (role is not :educator)
 }
+
+// The rules' clock reads the first moment of 1970.
+const today = time.Date { year: 1970, month: 1, day: 1 }
+
+fn save_day(edit current: State, date: time.Date, plan: Day) {
+  current.days.put(date, SavedDay {
+    plan,
+    changed_by: "ann",
+    changed_at: Moment.epoch(),
+    revision: 1,
+  })
+}
+
+test "an educator can't change a day" {
+  role = each(Role.all)
+  expect is_allowed(role, current => save_day(edit current, today, Day {}))
+    == (role is not :educator)
+}
+
+test "a day that's over can't be changed" {
+  date = time.Date { year: 1969, month: 12, day: each(30, 31) }
+  expect is_allowed(:director, current => save_day(edit current, date, Day {})) == (date.day == 31)
+}

@@ -1,0 +1,77 @@
+// A day as the page draws it.
+import time
+import server/backend { Now, User }
+import ../share/center { Room, RoomId }
+import ../share/ratios { Children, Ratios }
+import ./account
+import ./coverage
+import ./coverage { Run }
+import ./day { Day }
+import ./head_counts
+import ./head_counts { CountSheet }
+import ./state { State }
+
+pub data DayView {
+  date: time.Date,
+  is_over: Bool,
+  may_change: Bool,
+  ratios: Ratios,
+  rooms: List<RoomDay>,
+  last_change: LastChange?,
+}
+
+pub data LastChange { by: Text, at: Moment }
+pub data Staffing { present: Int, needed: Int }
+
+pub data RoomDay {
+  key id: RoomId,
+  name: Text,
+  capacity: Int,
+  sheet: CountSheet,
+  crowds: List<Run<Children>>,
+  staffing: List<Run<Staffing>>,
+  shortages: List<Run<Int>>,
+  overflows: List<Run<Int>>,
+}
+
+export query get(user: User, db: State, now: Now, date: time.Date) -> DayView {
+  (saved, ratios) = (db.saved_day(user, date), db.current_ratios(user))
+  plan = saved?.plan else Day {}
+  is_over = state.is_over(date, now)
+  DayView {
+    date,
+    is_over,
+    may_change: state.may(user, :plan) and not is_over,
+    ratios,
+    rooms: rooms_on(user, db, date, plan).map((id, room) => room_day(plan, id, room, ratios)),
+    last_change: saved.map(day => LastChange {
+      by: account.name_of(db, day.changed_by),
+      at: day.changed_at,
+    }),
+  }
+}
+
+// A day that's over still shows a room whose last day has since been set before it.
+pub fn rooms_on(user: User, db: State, date: time.Date, plan: Day) -> Map<RoomId, Room> {
+  var rooms = db.all_rooms(user)
+  rooms.retain((id, room) => room.is_open_on(date) or plan.uses_room(id))
+  rooms
+}
+
+fn room_day(plan: Day, id: RoomId, room: Room, ratios: Ratios) -> RoomDay {
+  RoomDay {
+    id,
+    name: room.name,
+    capacity: room.capacity,
+    sheet: head_counts.sheet_of(plan, id),
+    crowds: coverage.runs(plan, id, load => load.children).filter(run => run.value.total() > 0),
+    staffing: coverage
+      .runs(plan, id, load => Staffing {
+        present: load.adults,
+        needed: ratios.adults_needed(load.children),
+      })
+      .filter(run => run.value.present > 0 or run.value.needed > 0),
+    shortages: coverage.shortages(plan, id, ratios),
+    overflows: coverage.overflows(plan, id, room.capacity),
+  }
+}

@@ -1,0 +1,97 @@
+import server/scenarios { TestClient, wait }
+import ../share/center { Room }
+import ../share/spans { minute_at, time_at }
+import ./account { coordinator, director, educator }
+import ./days
+import ./main { monday, play }
+import ./rooms
+
+with scenarios
+
+pub fn clock(at: Int) -> time.TimeOfDay { time_at(minute_at(at)) }
+
+pub fn row(from: Int, to: Int, children: Children) -> CountRow {
+  row_of(HeadCount { room: RoomId(0), span: spans.span(from, to), children })
+}
+
+pub fn add_room(name: Str, capacity: Int) -> RoomId {
+  director().send(Server.rooms.add(Room { name, capacity }))
+}
+
+// Replaces whatever head counts the room has.
+pub fn set_counts(
+  planner: TestClient,
+  room: RoomId,
+  rows: List<CountRow>,
+  date: time.Date = monday,
+) {
+  was = sheet_for(planner, room, date)
+  _ = planner.send(Server.head_counts.set(date, room, Edit.of(was, CountSheet { rows })))
+}
+
+fn sheet_for(reader: TestClient, room: RoomId, date: time.Date = monday) -> CountSheet {
+  shown = reader.send(Server.days.get(date)).rooms.first_where(it => it.id == room)
+  shown?.sheet else CountSheet { rows: [] }
+}
+
+const three_twos = Children { twos: 3 }
+
+test "head counts are saved in order, for just that room and that day" {
+  play(() => {
+    (cora, acorns, birches) = (coordinator("cora"), add_room("Acorns", 8), add_room("Birches", 8))
+    (early, late) = (row(800, 900, three_twos), row(900, 1700, Children { infants: 1, twos: 5 }))
+    set_counts(cora, birches, [early])
+    set_counts(cora, acorns, [late, early])
+    expect sheet_for(cora, acorns).rows == [early, late]
+      and sheet_for(cora, birches).rows == [early]
+    expect sheet_for(cora, acorns, monday.with_day(2)).rows.is_empty()
+  })
+}
+
+test "rows that overlap or run backward are refused" {
+  play(() => {
+    (cora, acorns) = (coordinator("cora"), add_room("Acorns", 8))
+    expect set_counts(cora, acorns, [
+      row(800, 1200, three_twos),
+      row(1159, 1300, three_twos),
+    ]) fails e and e.message == "This overlaps 8 am–12 pm."
+    backward = CountRow { id: 1, from: clock(900), to: clock(each(800, 900)) }
+    expect set_counts(cora, acorns, [backward]) fails e
+      and e.message == "The end has to be after the start."
+  })
+}
+
+test "a sheet from an old screen doesn't replace a newer one" {
+  play(() => {
+    (cora, acorns) = (coordinator("cora"), add_room("Acorns", 8))
+    stale = Edit.of(sheet_for(cora, acorns), CountSheet { rows: [row(800, 900, three_twos)] })
+    set_counts(coordinator("carl"), acorns, [row(800, 1700, three_twos)])
+    expect cora.send(Server.head_counts.set(monday, acorns, stale)) fails e
+      and e.code == "changed_elsewhere"
+  })
+}
+
+test "head counts need a coordinator and a room that exists" {
+  play(() => {
+    (acorns, rows) = (add_room("Acorns", 8), [row(800, 900, three_twos)])
+    expect set_counts(educator("ed"), acorns, rows) fails e and e.kind is :forbidden
+    expect set_counts(coordinator("cora"), RoomId(99), rows) fails e and e.kind is :not_found
+  })
+}
+
+test "a day can be changed until it's over in every time zone" {
+  play(() => {
+    (cora, acorns) = (coordinator("cora"), add_room("Acorns", 8))
+    wait(26h + 50m)  // It's now about 11:50 UTC on Tuesday.
+    set_counts(cora, acorns, [row(800, 900, three_twos)])
+    wait(20m)
+    expect not cora.send(Server.days.get(monday)).may_change
+    expect set_counts(cora, acorns, []) fails e
+      and e.message == "That day is over, so its plan can't be changed."
+    set_counts(cora, acorns, [row(800, 900, three_twos)], date: time.Date {
+      year: 9999,
+      month: 12,
+      day: 31,
+    })
+  })
+}
