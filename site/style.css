@@ -1,4 +1,5 @@
 @import "stet/look";
+@import "./chart.css";
 
 @palette { color: #1f7a6d; gray: warm }
 
@@ -27,3 +28,24 @@
 .age-preschool { --age: light-dark(#d99a06, #fbbf24) }
 .age-school_age { --age: light-dark(#78716c, #a8a29e) }
 .swatch { display: inline-block; width: 0.7em; height: 0.7em; margin-inline-end: 0.4em; border-radius: 50%; background: var(--age) }
+
+main.planner { max-width: 96rem }
+h1 .badge { margin-inline-start: 0.75rem; vertical-align: middle }
+.pager { --gap: 0.4rem; flex-wrap: nowrap }
+.pager input { width: auto }
+
+.wide-dialog { width: 56rem }
+.count-row { display: grid; grid-template-columns: repeat(2, 8.2rem) repeat(5, 1fr) auto; gap: 0.5rem; align-items: start }
+.count-row label > span { font-size: 0.8rem; white-space: nowrap }
+.count-row > button { align-self: end }
+
+@media (width >= 52rem) {
+  .count-row + .count-row { margin-top: -0.5rem }
+  .count-row + .count-row label > span { display: none }
+}
+
+@media (width < 52rem) {
+  .count-row { grid-template-columns: repeat(6, 1fr); padding-bottom: 1rem; border-bottom: 1px solid var(--border) }
+  .count-row > * { grid-column: span 2 }
+  .count-row > .time { grid-column: span 3 }
+}

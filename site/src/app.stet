@@ -4,6 +4,7 @@ import site
 import ./layout { Doorway }
 import ./account_screen
 import ./center_screen
+import ./day_screen
 import ./people_screen
 import ./reset_screens
 import ./staff_screen

@@ -6,10 +6,6 @@ import ./rooms_section { RoomsSection }
 import ../../src/rooms
 import ../../src/policy
 
-view Home() at "/" in Shell {
-  <main class="flow"><a href="/center">"Set up the center"</a></main>
-}
-
 view CenterScreen() at "/center" in Shell {
   live me = await Server.account.me()
   live ratios = await Server.policy.ratios()

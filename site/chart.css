@@ -1,0 +1,37 @@
+/* The drawings of a day. Blocks are placed along a track by inline percentages. */
+:root {
+  --covered: light-dark(#3f9a7f, #2f8068);
+  --missing: light-dark(#cf3535, #d94a4a);
+  --label-width: 8.5rem;
+}
+
+.chart { overflow-x: auto; border: 1px solid var(--border); border-radius: var(--radius); background: var(--card); print-color-adjust: exact }
+.chart > * { min-width: 44rem }
+.chart-row { display: grid; grid-template-columns: var(--label-width) 1fr; border-top: 1px solid var(--border); break-inside: avoid }
+.chart-label { position: sticky; inset-inline-start: 0; z-index: 2; display: grid; align-content: start; justify-items: start; padding: 0.6rem 0.75rem; background: var(--card) }
+.chart-label h3 { margin: 0; font-size: 1rem; overflow-wrap: anywhere }
+.chart-label button { margin-inline-start: -0.5rem; color: var(--primary-text) }
+
+.axis { position: relative; height: 2rem; margin-inline: var(--label-width) 0.75rem; min-width: calc(43.25rem - var(--label-width)) }
+.axis span { position: absolute; bottom: 0; padding: 0 0.3rem 0.3rem; border-inline-start: 1px solid var(--border); font-size: 0.75rem; white-space: nowrap; color: var(--muted-foreground) }
+
+.track { position: relative; display: grid; align-content: start; gap: 4px; margin-inline-end: 0.75rem; padding-block: 0.7rem; background-image: linear-gradient(to right, var(--border) 1px, transparent 1px) }
+.now { position: absolute; inset-block: 0; border-inline-start: 2px solid var(--foreground); opacity: 0.55; pointer-events: none }
+.band { position: relative; font-size: 0.75rem; line-height: 1 }
+.block { position: absolute; inset-block: 0; container-type: inline-size; white-space: pre }
+
+.band.children { height: 22px }
+.crowd { display: flex; align-items: center; justify-content: center; overflow: hidden; border-radius: 5px; border-bottom: 3px solid var(--age); background: color-mix(in oklab, var(--age) 20%, var(--card)); outline: 1px solid var(--card) }
+.crowd.overfull { outline: 2px solid var(--missing); outline-offset: -2px; color: var(--missing) }
+@container (width < 4.2rem) { .if-roomy { display: none } }
+
+.steps { display: flex; flex-direction: column; justify-content: end }
+.steps > * { display: grid; place-content: center; overflow: hidden; color: white }
+.covered { background: var(--covered) }
+.spare { background: color-mix(in oklab, var(--covered) 25%, var(--card)) }
+.missing { min-width: 3px; font-weight: 700; background: repeating-linear-gradient(135deg, transparent 0 4px, rgb(0 0 0 / 0.14) 4px 8px), var(--missing) }
+
+.legend { display: grid; gap: 0.3rem; font-size: 0.8rem; color: var(--muted-foreground); print-color-adjust: exact }
+.legend p { display: flex; flex-wrap: wrap; gap: 0.2rem 1rem; margin: 0 }
+.legend b { min-width: calc(var(--label-width) - 1rem); font-weight: 600 }
+.key { display: inline-block; width: 1.1em; height: 0.8em; margin-inline-end: 0.4em; border-radius: 2px }

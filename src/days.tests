@@ -1,0 +1,87 @@
+// What the day's screen shows, read back from the page.
+import test_tabs { BoundingBox, BrowserTab, css }
+import server/scenarios { wait }
+import ../share/ratios { Children }
+import ../share/spans { span, Span }
+import ./account { coordinator, director, educator }
+import ./head_counts { add_room, row, set_counts }
+import ./main { monday, play }
+
+with scenarios
+
+// Returns the times that these elements are drawn across, by measuring them against the axis.
+pub fn drawn_spans(tab: BrowserTab, selector: Str, hours: Span = span(700, 1800)) -> List<Text> {
+  axis = tab.bounding_box(css(".axis"))
+  tab.bounding_boxes(css(selector)).map(box => {
+    Span {
+      from: minute_under(box.x, axis, hours),
+      to: minute_under(box.x + box.width, axis, hours),
+    }.text()
+  })
+}
+
+fn minute_under(x: F64, axis: BoundingBox, hours: Span) -> Int {
+  hours.from + ((x - axis.x) / axis.width * F64(hours.minutes())).round().to_int_clamped(0, 1440)
+}
+
+test "the first screen is today's, and says what's missing from a new center" with test_tabs {
+  play(() => {
+    tab = director().open_tab("/")
+    expect tab.address() == "/days/2027-03-01" and tab.is_visible("There are no rooms yet")
+    tab.click("Previous day")
+    expect tab.texts(css("h1")) == ["Sunday, Feb 28"]
+    tab.type("Date", "2027-04-15")
+    expect tab.texts(css("h1")) == ["Thursday, Apr 15"]
+  })
+}
+
+test "a coordinator enters head counts, and sees the adults that they need" with test_tabs {
+  play(() => {
+    _ = add_room("Acorns", 12)
+    tab = coordinator("cora").open_tab("/")
+    tab.click("Children in Acorns")
+    tab.click("Add a period")
+    tab.type("End of period 1", "12:30")
+    tab.type("Preschool in period 1", "11")
+    tab.click("Add a period")
+    expect tab.value("Preschool in period 2") == "11"
+    tab.type("Start of period 2", "12:00")
+    tab.type("Infants in period 2", "2")
+    tab.click("Save")
+    expect tab.is_visible("This overlaps 8 am–12:30 pm.")
+    tab.type("Start of period 2", "12:30")
+    tab.click("Save")
+
+    expect tab.texts(css(".crowd b")) == ["11", "13"] and tab.texts(css(".overfull b")) == ["13"]
+    expect tab.texts(css(".crowd .if-roomy")) == ["at 1:10", "at 1:4"]
+    expect tab.attribute(css(".overfull"), "data-tip")
+      == "12:30–5 pm: 2 infants, 11 preschoolers, at 1:4"
+    expect tab.texts(css(".steps .missing")) == ["+2", "+4"]
+    expect tab.has_text(css("hgroup"), "Last changed by cora")
+  })
+}
+
+test "the chart grows to fit early and late hours, and puts each block at its time" with test_tabs {
+  play(() => {
+    (cora, acorns) = (coordinator("cora"), add_room("Acorns", 12))
+    set_counts(cora, acorns, [
+      row(430, 800, Children { twos: 1 }),
+      row(1200, 1945, Children { twos: 7 }),
+    ])
+    tab = cora.open_tab("/")
+    expect tab.texts(css(".axis span"))
+      == ["4 am", "6 am", "8 am", "10 am", "12 pm", "2 pm", "4 pm", "6 pm"]
+    expect drawn_spans(tab, ".steps .missing", hours: span(400, 2000))
+      == ["4:30–8 am", "12–7:45 pm"]
+    expect tab.bounding_boxes(css(".steps .missing")).map(box => box.height) == [18.0, 36.0]
+  })
+}
+
+test "there's nothing to press for an educator, or on a day that's over" with test_tabs {
+  play(() => {
+    _ = add_room("Acorns", 12)
+    for tab in [educator("ed").open_tab("/"), director().open_tab("/days/2027-02-26")] {
+      expect tab.is_visible("Acorns") and tab.count(css(".chart button")) == 0
+    }
+  })
+}
