@@ -25,3 +25,5 @@ pub fn Room.is_open_on(self, date: time.Date) -> Bool { date <= (@last_day else 
 pub data Adult { name: Name, last_day: time.Date? = none }
 
 pub Adult is Json
+
+pub fn Adult.works_on(self, date: time.Date) -> Bool { date <= (@last_day else date) }

@@ -1,12 +1,14 @@
-import calls { Edit }
+import calls { Edit, Seen }
 import server/access_test { Customer }
 import server/scenarios { TestClient, anonymous }
 import server/two_worlds
 import ../share/center { Adult, Room }
 import ../share/ratios { Children }
+import ../share/spans { span }
 import ./account { coordinator, director, educator }
 import ./head_counts { row, set_counts }
-import ./main { play }
+import ./main { monday, play }
+import ./shifts { add_shift, working }
 import ./people { invited }
 import ./rooms
 import ./policy
@@ -44,7 +46,7 @@ const not_for_educators = "/_calls/* except {for_everyone}"
 const not_for_coordinators = """
   /_calls/* except {for_everyone}
   /_calls/people/list /_calls/people/invite /_calls/people/withdraw /_calls/people/set_disabled
-  /_calls/adults/* /_calls/head_counts/*
+  /_calls/adults/* /_calls/head_counts/* /_calls/shifts/*
   """
 
 // This is called for each of two educators, on one server.
@@ -73,6 +75,10 @@ fn make_each_change(dee: TestClient, name: Str) {
   set_counts(dee, room_id, [
     row(800, 1700, Children { infants: 1, toddlers: 1, twos: 1, preschool: 1, school_age: 1 }),
   ])
+  shift = working(adult_id, room_id, span(800, 1700), breaks: [span(1200, 1230)])
+  shift_id = add_shift(dee, shift)
+  _ = dee.send(Server.shifts.update(monday, shift_id, Edit.of(shift, shift)))
+  dee.send(Server.shifts.remove(monday, shift_id, Seen.of(shift)))
   ratios = dee.send(Server.policy.ratios())
   _ = dee.send(Server.policy.set_ratios(Edit.of(ratios, ratios)))
 }

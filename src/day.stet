@@ -71,3 +71,5 @@ pub fn Day.is_empty(self) -> Bool { @counts.is_empty() and @shifts.is_empty() }
 pub fn Day.uses_room(self, room: RoomId) -> Bool {
   @counts.any(count => count.room == room) or @shifts.any(shift => shift.room == room)
 }
+
+pub fn Day.uses_adult(self, adult: AdultId) -> Bool { @shifts.any(shift => shift.adult == adult) }

@@ -1,14 +1,18 @@
 // A day as the page draws it.
 import time
+import unicode
 import server/backend { Now, User }
-import ../share/center { Room, RoomId }
+import ../share/center { AdultId, Room, RoomId, ShiftId }
 import ../share/ratios { Children, Ratios }
+import ../share/spans { Span }
 import ./account
 import ./coverage
 import ./coverage { Run }
-import ./day { Day }
+import ./day { Day, Shift }
 import ./head_counts
 import ./head_counts { CountSheet }
+import ./shifts
+import ./shifts { ShiftDetails }
 import ./state { State }
 
 pub data DayView {
@@ -17,7 +21,21 @@ pub data DayView {
   may_change: Bool,
   ratios: Ratios,
   rooms: List<RoomDay>,
+  adults: List<StaffMember>,
+  shifts: List<ShiftView>,
   last_change: LastChange?,
+}
+
+pub data StaffMember { key id: AdultId, name: Text }
+
+// `details` has the same times as `span` and `breaks`, as a form takes them.
+pub data ShiftView {
+  key id: ShiftId,
+  adult_name: Text,
+  room_name: Text,
+  span: Span,
+  breaks: List<Span>,
+  details: ShiftDetails,
 }
 
 pub data LastChange { by: Text, at: Moment }
@@ -44,6 +62,8 @@ export query get(user: User, db: State, now: Now, date: time.Date) -> DayView {
     may_change: state.may(user, :plan) and not is_over,
     ratios,
     rooms: rooms_on(user, db, date, plan).map((id, room) => room_day(plan, id, room, ratios)),
+    adults: staff_on(user, db, date, plan),
+    shifts: plan.shifts.sorted_by(shift => (shift.span.from, Int(shift.id))).map(shift => shift_view(user, db, shift)),
     last_change: saved.map(day => LastChange {
       by: account.name_of(db, day.changed_by),
       at: day.changed_at,
@@ -73,5 +93,22 @@ fn room_day(plan: Day, id: RoomId, room: Room, ratios: Ratios) -> RoomDay {
       .filter(run => run.value.present > 0 or run.value.needed > 0),
     shortages: coverage.shortages(plan, id, ratios),
     overflows: coverage.overflows(plan, id, room.capacity),
+  }
+}
+
+fn staff_on(user: User, db: State, date: time.Date, plan: Day) -> List<StaffMember> {
+  var adults = db.all_adults(user)
+  adults.retain((id, adult) => adult.works_on(date) or plan.uses_adult(id))
+  adults.map((id, adult) => StaffMember { id, name: adult.name }).sorted_by(adult => unicode.name_key(adult.name))
+}
+
+fn shift_view(user: User, db: State, shift: Shift) -> ShiftView {
+  ShiftView {
+    id: shift.id,
+    adult_name: db.adult(user, shift.adult).name,
+    room_name: db.room(user, shift.room).name,
+    span: shift.span,
+    breaks: shift.breaks,
+    details: shifts.details_of(shift),
   }
 }

@@ -8,7 +8,7 @@ import ./rooms
 
 with scenarios
 
-pub fn clock(at: Int) -> time.TimeOfDay { time_at(minute_at(at)) }
+fn clock(at: Int) -> time.TimeOfDay { time_at(minute_at(at)) }
 
 pub fn row(from: Int, to: Int, children: Children) -> CountRow {
   row_of(HeadCount { room: RoomId(0), span: spans.span(from, to), children })

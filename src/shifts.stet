@@ -1,0 +1,131 @@
+// Who works in which room, and when they take their breaks.
+import calls { Edit, Seen }
+import time
+import server/backend { Tx, User }
+import ../share/center { AdultId, RoomId, ShiftId }
+import ../share/spans { Span, time_at }
+import ./day { Day, Shift }
+import ./entries
+import ./state { State }
+
+const max_breaks = 10
+
+// A saved break's id is its first minute.
+pub data BreakRow { key id: Int, from: time.TimeOfDay, to: time.TimeOfDay }
+
+pub data ShiftDetails {
+  adult: AdultId,
+  room: RoomId,
+  from: time.TimeOfDay,
+  to: time.TimeOfDay,
+  breaks: List<BreakRow> = [],
+}
+
+pub fn details_of(shift: Shift) -> ShiftDetails {
+  ShiftDetails {
+    adult: shift.adult,
+    room: shift.room,
+    from: time_at(shift.span.from),
+    to: time_at(shift.span.to),
+    breaks: shift.breaks.map(pause => BreakRow {
+      id: pause.from,
+      from: time_at(pause.from),
+      to: time_at(pause.to),
+    }),
+  }
+}
+
+export mutation add(
+  user: User,
+  edit db: State,
+  edit tx: Tx,
+  date: time.Date,
+  details: ShiftDetails,
+) -> ShiftId {
+  var plan = db.day_to_change(tx, date)
+  entries.check_space(plan.shifts.size + 1, "shifts")
+  shift = shift_from(ShiftId(db.new_id()), details)
+  place(user, db, date, edit plan, shift)
+  db.put_day(tx, date, plan)
+  shift.id
+}
+
+export mutation update(
+  user: User,
+  edit db: State,
+  edit tx: Tx,
+  date: time.Date,
+  id: ShiftId,
+  change: Edit<ShiftDetails>,
+) -> ShiftDetails {
+  var plan = db.day_to_change(tx, date)
+  saved = plan.shifts.first_where(shift => shift.id == id)
+    else fail calls.not_found("Someone has removed that shift.")
+  changed = shift_from(id, change.over(details_of(saved)))
+  place(user, db, date, edit plan, changed)
+  db.put_day(tx, date, plan)
+  details_of(changed)
+}
+
+export mutation remove(
+  edit db: State,
+  edit tx: Tx,
+  date: time.Date,
+  id: ShiftId,
+  seen: Seen<ShiftDetails>,
+) {
+  plan = db.day_to_change(tx, date)
+  saved = plan.shifts.first_where(shift => shift.id == id) else return
+  seen.check_unchanged(details_of(saved))
+  db.put_day(tx, date, Day { ..plan, shifts: plan.shifts.filter(shift => shift.id != id) })
+}
+
+// Changes are saved one at a time, so this sees any shift that another coordinator has just added.
+fn place(user: User, db: State, date: time.Date, edit plan: Day, shift: Shift) {
+  entries.check_room(user, db, shift.room, date)
+  adult = db.adult(user, shift.adult)
+  if not adult.works_on(date) {
+    fail calls.invalid("{adult.name} will have left by that day.")
+  }
+
+  plan.put_shift(shift) catch clash {
+    room = db.room(user, clash.shift.room)
+    fail calls.invalid(
+      "{adult.name} already has a shift in {room.name}, {clash.shift.span.text()}."
+    )
+  }
+}
+
+fn shift_from(id: ShiftId, details: ShiftDetails) -> Shift {
+  span = entries.span_of(details.from, details.to, field: "to")
+  Shift {
+    id,
+    adult: details.adult,
+    room: details.room,
+    span,
+    breaks: breaks_from(details.breaks, span),
+  }
+}
+
+fn breaks_from(rows: [BreakRow], shift: Span) -> List<Span> {
+  if rows.size > max_breaks {
+    fail calls.invalid("A shift can't have more than {max_breaks} breaks.")
+  }
+
+  var breaks = List<Span>()
+  for i, row in rows {
+    pause = entries.span_of(row.from, row.to, field: "breaks[{i}].to")
+    field = "breaks[{i}].from"
+    if not shift.contains(pause) {
+      fail calls.invalid("A break has to be within its shift.", field: field)
+    }
+
+    if breaks.any(earlier => earlier.overlaps(pause)) {
+      fail calls.invalid("This overlaps another break.", field: field)
+    }
+
+    breaks.push(pause)
+  }
+
+  breaks.sorted_by(pause => pause.from)
+}
