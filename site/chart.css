@@ -35,3 +35,17 @@
 .legend p { display: flex; flex-wrap: wrap; gap: 0.2rem 1rem; margin: 0 }
 .legend b { min-width: calc(var(--label-width) - 1rem); font-weight: 600 }
 .key { display: inline-block; width: 1.1em; height: 0.8em; margin-inline-end: 0.4em; border-radius: 2px }
+
+.band.lane { height: 24px }
+.shift { overflow: hidden; border: 1px solid color-mix(in oklab, var(--foreground) 18%, var(--card)); border-radius: 6px; background: var(--muted) }
+.shift > :last-child { position: absolute; inset: 0; display: block; width: 100%; min-height: 0; padding: 0 0.4rem; overflow: hidden; border-radius: 5px; font-size: inherit; line-height: 22px; text-align: start; text-overflow: ellipsis; white-space: pre; outline-offset: -2px }
+.shift > button:hover { background: color-mix(in oklab, var(--primary) 14%, transparent) }
+.shift b { font-weight: 600 }
+.shift span { color: var(--muted-foreground) }
+.pause { background: repeating-linear-gradient(135deg, var(--card) 0 3px, color-mix(in oklab, var(--foreground) 25%, var(--card)) 3px 5px) }
+@container (width < 11rem) { .if-wide { display: none } }
+
+.by-adult { --label-width: 12rem }
+.by-adult .chart-label { grid-template-columns: 1fr auto; padding-block: 0.3rem }
+.by-adult .chart-label h3 { font-size: 0.9rem }
+.by-adult .chart-label button { grid-area: 1 / 2 / 3; align-self: center }

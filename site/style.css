@@ -49,3 +49,6 @@ h1 .badge { margin-inline-start: 0.75rem; vertical-align: middle }
   .count-row > * { grid-column: span 2 }
   .count-row > .time { grid-column: span 3 }
 }
+
+.break-row { display: grid; grid-template-columns: 1fr 1fr auto; gap: 1rem; align-items: start }
+.break-row > button { align-self: end }

@@ -63,7 +63,9 @@ export query get(user: User, db: State, now: Now, date: time.Date) -> DayView {
     ratios,
     rooms: rooms_on(user, db, date, plan).map((id, room) => room_day(plan, id, room, ratios)),
     adults: staff_on(user, db, date, plan),
-    shifts: plan.shifts.sorted_by(shift => (shift.span.from, Int(shift.id))).map(shift => shift_view(user, db, shift)),
+    shifts: plan.shifts
+      .sorted_by(shift => (shift.span.from, Int(shift.id)))
+      .map(shift => shift_view(user, db, shift)),
     last_change: saved.map(day => LastChange {
       by: account.name_of(db, day.changed_by),
       at: day.changed_at,
@@ -99,7 +101,9 @@ fn room_day(plan: Day, id: RoomId, room: Room, ratios: Ratios) -> RoomDay {
 fn staff_on(user: User, db: State, date: time.Date, plan: Day) -> List<StaffMember> {
   var adults = db.all_adults(user)
   adults.retain((id, adult) => adult.works_on(date) or plan.uses_adult(id))
-  adults.map((id, adult) => StaffMember { id, name: adult.name }).sorted_by(adult => unicode.name_key(adult.name))
+  adults
+    .map((id, adult) => StaffMember { id, name: adult.name })
+    .sorted_by(adult => unicode.name_key(adult.name))
 }
 
 fn shift_view(user: User, db: State, shift: Shift) -> ShiftView {

@@ -1,12 +1,14 @@
 import tasks
-import server/scenarios { TestClient, kill, start }
+import test_tabs { css }
+import server/scenarios { TestClient, kill, start, wait }
 import ../share/center { Adult }
 import ../share/spans { span }
 import ./account { coordinator, director, educator }
 import ./adults
-import ./days
-import ./head_counts { add_room }
+import ./days { drawn_spans }
+import ./head_counts { add_room, row, set_counts }
 import ./main { monday, play }
+import ../share/ratios { Children }
 
 with scenarios
 
@@ -134,5 +136,98 @@ test "a shift needs a coordinator, a real adult and room, and a day that isn't o
       and e.kind is :forbidden
     expect ed.send(Server.shifts.remove(monday, id, Seen.of(shift))) fails e
       and e.kind is :forbidden
+  })
+}
+
+// ## Through the page
+
+test "a coordinator adds a shift with a break, changes it and removes it" with test_tabs {
+  play(() => {
+    (cora, acorns, _) = (coordinator("cora"), add_room("Acorns", 8), hire("Maya"))
+    set_counts(cora, acorns, [row(800, 1600, Children { infants: 4 })])
+    tab = cora.open_tab("/")
+    tab.click("Add a shift in Acorns")
+    tab.type("Adult", "Maya")
+    tab.click("Add a break")
+    tab.type("Break 1 to", "16:30")
+    tab.click("Save")
+    expect tab.is_visible("A break has to be within its shift.")
+    tab.type("Break 1 to", "12:45")
+    tab.click("Save")
+    expect drawn_spans(tab, ".shift") == ["8 am–4 pm"]
+      and drawn_spans(tab, ".shift .pause").size == 1
+    expect drawn_spans(tab, ".steps .missing") == ["12–12:45 pm"]
+    expect drawn_spans(tab, ".steps .covered") == ["8 am–12 pm", "12:45–4 pm"]
+
+    tab.click("Maya in Acorns, 8 am–4 pm, break 12–12:45 pm")
+    tab.click("Remove break 1")
+    tab.type("To", "17:00")
+    tab.click("Save")
+    expect tab.count(css(".steps .missing")) == 0
+      and drawn_spans(tab, ".steps .spare") == ["4–5 pm"]
+
+    tab.click("Maya in Acorns, 8 am–5 pm")
+    tab.click("Remove shift")
+    expect tab.count(css("dialog[open], .shift")) == 0
+  })
+}
+
+test "of two coordinators who both saw an adult as free, the second is told where they are"
+    with test_tabs {
+  play(() => {
+    _ = (add_room("Acorns", 8), add_room("Birches", 8), hire("Maya"))
+    (ann, bo) = (coordinator("ann").open_tab("/"), coordinator("bo").open_tab("/"))
+    ann.click("Add a shift in Acorns")
+    bo.click("Add a shift in Birches")
+    ann.type("Adult", "Maya")
+    bo.type("Adult", "Maya")
+    bo.set_network(:late_request(2s))
+    bo.click("Save")
+    ann.click("Save")
+    wait(10s)
+    expect bo.is_visible("Maya already has a shift in Acorns, 8 am–4 pm.")
+    expect bo.has_text(css("dialog"), "Maya (busy in Acorns, 8 am–4 pm)")
+    expect bo.count(css(".shift")) == 1
+  })
+}
+
+test "a shift is added once, whatever the network does" with test_tabs {
+  play(() => {
+    (cora, _, _) = (coordinator("cora"), add_room("Acorns", 8), hire("Maya"))
+    tab = cora.open_tab("/")
+    tab.click("Add a shift in Acorns")
+    tab.type("Adult", "Maya")
+    tab.set_network(each(:lost_request(1), :lost_reply(1), :repeat(5s)))
+    tab.click("Save")
+    wait(45s)
+    expect saved_shifts(cora).size == 1 and tab.count(css("dialog[open]")) == 0
+  })
+}
+
+test "someone who is editing a shift is told if it's removed" with test_tabs {
+  play(() => {
+    (cora, shift) =
+      (coordinator("cora"), working(hire("Maya"), add_room("Acorns", 8), span(800, 1600)))
+    id = add_shift(cora, shift)
+    tab = cora.open_tab("/")
+    tab.click("Maya in Acorns, 8 am–4 pm")
+    director().send(Server.shifts.remove(monday, id, Seen.of(shift)))
+    wait(15s)
+    expect tab.is_visible("This shift has been removed")
+  })
+}
+
+test "the chart by adult shows where each is, and their hours without breaks" with test_tabs {
+  play(() => {
+    (cora, acorns, birches) = (coordinator("cora"), add_room("Acorns", 8), add_room("Birches", 8))
+    (_, maya) = (hire("Tom"), hire("Maya"))
+    add_shift(cora, working(maya, birches, span(1300, 1700)))
+    add_shift(cora, working(maya, acorns, span(800, 1200), breaks: [span(1000, 1015)]))
+    tab = educator("ed").open_tab("/")
+    tab.click("By adult")
+    expect tab.texts(css(".chart-label > *")) == ["Maya", "7 h 45 min", "Tom", "No shifts"]
+    expect tab.texts(css(".shift b")) == ["Acorns", "Birches"]
+      and tab.count(css(".chart button")) == 0
+    expect drawn_spans(tab, ".shift") == ["8 am–12 pm", "1–5 pm"]
   })
 }

@@ -4,20 +4,28 @@ import locale
 import router
 import time
 import widgets/relative_time { RelativeTime }
+import widgets/tabs
+import ../../share/spans { Span }
 import ../../src/days { DayView }
 import ./editors { Editor, OpenEditor }
 import ./layout { Shell }
 import ./now
 import ./room_chart { RoomChart }
+import ./staff_chart { StaffChart }
 import ./timeline
 
 view Home() at "/" in Shell {
   task go_to_today { router.replace("/days/{now.today}") }
 }
 
-view DayScreen(date: time.Date) at "/days/{date}" in Shell {
+table Tab | label: Str {
+  rooms  | "By room"
+  adults | "By adult"
+}
+
+view DayScreen(date: time.Date, edit tab: Tab = :rooms) at "/days/{date}" in Shell {
   live day = await Server.days.get(date)
-  live hours = timeline.hours_around(@day.rooms.flat_map(room => room.staffing.map(run => run.span)))
+  live hours = timeline.hours_around(spans_in(@day))
   var editor: Editor? = none
 
   <title>{locale.date(date)}</title>
@@ -26,10 +34,24 @@ view DayScreen(date: time.Date) at "/days/{date}" in Shell {
     if @day.rooms.is_empty() {
       <NoRooms/>
     } else {
-      <RoomChart day={@day} hours={@hours} on.open={@editor = value}/>
+      <div class="stack">
+        <tabs.Tabs id="charts" aria-label="Charts" items={Tab.all} selected={@tab} on.select={@tab = value}>
+          view label(item) { {item.label} }
+        </tabs.Tabs>
+        <tabs.Panel id="charts" class="stack">
+          match @tab {
+            :rooms => <RoomChart day={@day} hours={@hours} on.open={@editor = value}/>
+            :adults => <StaffChart day={@day} hours={@hours} on.open={@editor = value}/>
+          }
+        </tabs.Panel>
+      </div>
     }
     if @editor is some(editor) { <OpenEditor day={@day} editor={editor} on.close={@editor = none}/> }
   </main>
+}
+
+fn spans_in(day: DayView) -> List<Span> {
+  day.rooms.flat_map(room => room.crowds.map(run => run.span)) + day.shifts.map(shift => shift.span)
 }
 
 view DayHeader(day: DayView) {

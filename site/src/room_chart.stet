@@ -1,9 +1,11 @@
-// Each room's day, drawn along the hours: its children, and under them the adults that they need.
+// Each room's day, drawn along the hours: its children, the adults that they need, and its shifts.
 import icons { Icon }
 import ../../share/ratios { AgeGroup, Ratios }
 import ../../share/spans { Span }
 import ../../src/days { DayView, RoomDay }
 import ./editors { Editor }
+import ./shift_bars { ShiftLanes }
+import ./shift_form { ShiftStart }
 import ./timeline { Axis, Block, percent, Track }
 import ./wording { adults_text, children_text, more_adults_text }
 
@@ -16,6 +18,7 @@ pub view RoomChart(day: DayView, hours: Span, on.open: Editor) {
         <Track hours={hours} date={day.date}>
           <ChildrenBand room={room} hours={hours} ratios={day.ratios}/>
           <AdultsBand room={room} hours={hours}/>
+          <ShiftLanes shifts={day.shifts.filter(shift => shift.details.room == room.id)} hours={hours} label={:adult} may_change={day.may_change} on.pick={on.open(:shift(value))}/>
         </Track>
       </div>
     }
@@ -30,6 +33,9 @@ view RoomHeading(room: RoomDay, may_change: Bool, on.open: Editor) {
     if may_change {
       <button class="ghost small" aria-label="Children in {room.name}" on.click={on.open(:head_counts(room.id))}>
         <Icon name={icons.pencil}/>"Children"
+      </button>
+      <button class="ghost small" aria-label="Add a shift in {room.name}" on.click={on.open(:new_shift(ShiftStart { room: room.id }))}>
+        <Icon name={icons.plus}/>"Shift"
       </button>
     }
   </div>
@@ -87,6 +93,7 @@ view Legend(ratios: Ratios) {
       <span><span class="key covered"></span>"Needed and there"</span>
       <span><span class="key missing"></span>"Missing"</span>
       <span><span class="key spare"></span>"Spare"</span>
+      <span><span class="key pause"></span>"On a break"</span>
     </p>
     <p>
       <b>"Youngest child"</b>

@@ -1,0 +1,45 @@
+// The day as each adult has it: where they are, and for how long.
+import icons { Icon }
+import ../../share/spans { length_text, Span }
+import ../../src/days { DayView, ShiftView }
+import ./editors { Editor }
+import ./shift_bars { ShiftLanes }
+import ./shift_form { ShiftStart }
+import ./timeline { Axis, Track }
+
+pub view StaffChart(day: DayView, hours: Span, on.open: Editor) {
+  if day.adults.is_empty() {
+    <p class="empty">"Nobody is on the " <a href="/staff">"staff list"</a> " yet."</p>
+    return
+  }
+
+  <div class="chart by-adult">
+    <Axis hours={hours}/>
+    for adult in day.adults {
+      shifts = day.shifts.filter(shift => shift.details.adult == adult.id)
+      <div class="chart-row" role="group" aria-label={adult.name}>
+        <div class="chart-label">
+          <h3>{adult.name}</h3>
+          <small class="muted">if shifts.is_empty() { "No shifts" } else { {length_text(minutes_worked(shifts))} }</small>
+          if day.may_change {
+            <button
+              class="ghost small icon"
+              aria-label="Add a shift for {adult.name}"
+              on.click={on.open(:new_shift(ShiftStart { adult: adult.id }))}
+            >
+              <Icon name={icons.plus}/>
+            </button>
+          }
+        </div>
+        <Track hours={hours} date={day.date}>
+          <ShiftLanes shifts={shifts} hours={hours} label={:room} may_change={day.may_change} on.pick={on.open(:shift(value))}/>
+        </Track>
+      </div>
+    }
+  </div>
+  <small class="muted">"Hours leave out breaks, which are striped."</small>
+}
+
+fn minutes_worked(shifts: [ShiftView]) -> Int {
+  shifts.sum(shift => shift.span.minutes() - shift.breaks.sum(pause => pause.minutes()))
+}
