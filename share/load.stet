@@ -8,4 +8,8 @@ pub fn Load.adults_missing(self, ratios: Ratios) -> Int {
   max(0, ratios.adults_needed(@children) - @adults)
 }
 
+pub fn Load.fits(self, capacity: Int, ratios: Ratios) -> Bool {
+  @children_over(capacity) == 0 and @adults_missing(ratios) == 0
+}
+
 pub fn Load.children_over(self, capacity: Int) -> Int { max(0, @children.total() - capacity) }

@@ -9,7 +9,7 @@ import ./day { Day, HeadCount, Shift }
 pub fn load_at(day: Day, rooms: [RoomId], minute: Int) -> Load {
   claim never panics
 
-  counts = day.counts.filter(count => count.span.covers(minute) and rooms.has(count.room))
+  counts = day.counts.filter(count => count.span.covers(minute) and rooms.has(day.place_of(count.room, minute)))
   Load {
     children: Children {
       infants: counts.sum(count => count.children.infants),
@@ -18,7 +18,7 @@ pub fn load_at(day: Day, rooms: [RoomId], minute: Int) -> Load {
       preschool: counts.sum(count => count.children.preschool),
       school_age: counts.sum(count => count.children.school_age),
     },
-    adults: day.shifts.count(shift => shift.is_watching(minute) and rooms.has(shift.room)),
+    adults: day.shifts.count(shift => shift.is_watching(minute) and rooms.has(day.place_of(shift.room, minute))),
   }
 }
 
@@ -28,10 +28,11 @@ pub fn next_change(day: Day, after: Minute) -> Minute {
   require after < minutes_in_day
   claim result > after and is_steady(day, after, result)
 
-  min(
+  earliest([
     earliest(day.counts.map(count => count.span.next_edge(after))),
     earliest(day.shifts.map(shift => next_edge_of(shift, after))),
-  )
+    earliest(day.merges.map(merge => merge.span.next_edge(after))),
+  ])
 }
 
 fn next_edge_of(shift: Shift, after: Minute) -> Minute {
@@ -42,25 +43,47 @@ fn earliest(minutes: [Minute]) -> Minute { minutes.min() else minutes_in_day }
 
 // Nothing starts or ends after `from` and before `to`.
 pub spec fn is_steady(day: Day, from: Minute, to: Minute) -> Bool {
-  (every count in day.counts { count.span.next_edge(from) >= to }) and every shift in day.shifts {
+  (every count in day.counts { count.span.next_edge(from) >= to }) and (every merge in day.merges { merge.span.next_edge(from) >= to })
+    and every shift in day.shifts {
     shift.span.next_edge(from) >= to and every pause in shift.breaks { pause.next_edge(from) >= to }
   }
 }
 
-pub proof fn load_is_steady(day: Day, rooms: [RoomId], from: Minute, to: Minute, minute: Int) {
+proof fn load_is_steady(day: Day, rooms: [RoomId], from: Minute, to: Minute, minute: Int) {
   require is_steady(day, from, to) and from <= minute < to
   claim load_at(day, rooms, minute) == load_at(day, rooms, from)
 
   proof filter_same(
     day.counts,
-    count => count.span.covers(minute) and rooms.has(count.room),
-    count => count.span.covers(from) and rooms.has(count.room),
+    count => count.span.covers(minute) and rooms.has(day.place_of(count.room, minute)),
+    count => count.span.covers(from) and rooms.has(day.place_of(count.room, from)),
   )
   proof count_same(
     day.shifts,
-    shift => shift.is_watching(minute) and rooms.has(shift.room),
-    shift => shift.is_watching(from) and rooms.has(shift.room),
+    shift => shift.is_watching(minute) and rooms.has(day.place_of(shift.room, minute)),
+    shift => shift.is_watching(from) and rooms.has(day.place_of(shift.room, from)),
   )
+}
+
+// Returns each load that these rooms have between them, at some minute of the span.
+pub fn loads_during(day: Day, rooms: [RoomId], span: Span) -> List<Load> {
+  claim every minute in span.from..span.to { result.has(load_at(day, rooms, minute)) }
+  claim every load in result { any minute in span.from..span.to { load == load_at(day, rooms, minute) } }
+
+  var loads = List<Load>(), at = span.from
+  while at < span.to {
+    invariant span.from <= at and every minute in span.from..at { loads.has(load_at(day, rooms, minute)) }
+    invariant every load in loads { any minute in span.from..span.to { load == load_at(day, rooms, minute) } }
+
+    loads.push(load_at(day, rooms, at))
+    next = next_change(day, at)
+    prove every minute in at..next { load_at(day, rooms, minute) == load_at(day, rooms, at) } by {
+      load_is_steady(day, rooms, at, next, minute)
+    }
+    at = next
+  }
+
+  loads
 }
 
 // A stretch of the day through which some measure of a room stays the same.

@@ -1,5 +1,5 @@
-// One day's plan: which children are expected where, and who works where. A Day that has an adult
-// in two places can't be made, or read from the disk.
+// One day's plan: which children are expected where, who works where, and which rooms are merged.
+// A Day that has an adult in two places can't be made, or read from the disk.
 import ../share/center { AdultId, max_head_count, RoomId, ShiftId }
 import ../share/ratios { Children }
 import ../share/spans { Span }
@@ -24,7 +24,13 @@ fn Shift.clashes_with(self, other: Shift) -> Bool {
   @adult == other.adult and @span.overlaps(other.span)
 }
 
-pub data Day { counts: List<HeadCount> = [], shifts: List<Shift> = [] }
+// For this span, the guest rooms' children and adults move into the host.
+pub data Merge { host: RoomId, guests: List<RoomId>, span: Span }
+
+pub fn Merge.rooms(self) -> List<RoomId> { [@host] + @guests }
+pub fn Merge.involves(self, room: RoomId) -> Bool { room == @host or @guests.has(room) }
+
+pub data Day { counts: List<HeadCount> = [], shifts: List<Shift> = [], merges: List<Merge> = [] }
   where counts.size <= max_entries and has_no_clash(shifts)
 
 fn has_no_clash(shifts: [Shift]) -> Bool {
@@ -66,10 +72,26 @@ pub fn Day.put_shift(edit self, take shift: Shift) fails Clash {
   @shifts = shifts
 }
 
-pub fn Day.is_empty(self) -> Bool { @counts.is_empty() and @shifts.is_empty() }
+// Returns where a room's children and adults are at that minute.
+pub fn Day.place_of(self, room: RoomId, minute: Int) -> RoomId {
+  @merges.first_where(merge => merge.span.covers(minute) and merge.guests.has(room))?.host else room
+}
+
+// A host can take more guests, but a guest can't be in another merge at the same time.
+pub fn Day.is_free_for(self, merge: Merge) -> Bool {
+  not merge.guests.has(merge.host)
+    and @merges.all(other => {
+      not other.span.overlaps(merge.span)
+        or not (merge.guests.any(room => other.involves(room)) or other.guests.has(merge.host))
+    })
+}
+
+pub fn Day.with_merge(self, merge: Merge) -> Day { Day { ..self, merges: @merges + [merge] } }
+
+pub fn Day.is_empty(self) -> Bool { @counts.is_empty() and @shifts.is_empty() and @merges.is_empty() }
 
 pub fn Day.uses_room(self, room: RoomId) -> Bool {
-  @counts.any(count => count.room == room) or @shifts.any(shift => shift.room == room)
+  @counts.any(count => count.room == room) or @shifts.any(shift => shift.room == room) or @merges.any(merge => merge.involves(room))
 }
 
 pub fn Day.uses_adult(self, adult: AdultId) -> Bool { @shifts.any(shift => shift.adult == adult) }
