@@ -52,3 +52,19 @@ h1 .badge { margin-inline-start: 0.75rem; vertical-align: middle }
 
 .break-row { display: grid; grid-template-columns: 1fr 1fr auto; gap: 1rem; align-items: start }
 .break-row > button { align-self: end }
+
+.day { display: grid; grid-template-columns: minmax(0, 1fr) 22rem; gap: 1.75rem; align-items: start }
+.problems { --gap: 0.75rem; outline: none }
+.problems h2 { margin: 0; line-height: 2.6rem }
+.problems .card { display: grid; gap: 0.6rem; padding: 0.85rem 1rem; font-size: 0.9rem; break-inside: avoid }
+.problems .card :is(h3, p) { margin: 0 }
+.problems .card h3 { font-size: 1rem }
+.problems .card > header, .suggestion { display: flex; align-items: start; justify-content: space-between; gap: 0.75rem }
+.problems .card > footer { display: flex; gap: 0.25rem; margin: -0.2rem -0.5rem -0.3rem }
+.problems .card > footer button { color: var(--primary-text) }
+.suggestion { align-items: center; padding: 0.5rem 0.7rem; border-radius: 0.5rem; background: var(--muted) }
+.suggestion b { font-weight: 600 }
+
+@media (width < 70rem) {
+  .day { grid-template-columns: minmax(0, 1fr) }
+}

@@ -184,3 +184,9 @@ pub spec fn is_within_ratios(load: Load, ratios: Ratios) -> Bool {
 pub fn overflows(day: Day, room: RoomId, capacity: Int) -> List<Run<Int>> {
   runs(day, room, load => load.children_over(capacity)).filter(run => run.value > 0)
 }
+
+// Returns the most children that these rooms have between them at once.
+pub fn most_children(day: Day, rooms: [RoomId]) -> Int {
+  loads = loads_during(day, rooms, Span { from: 0, to: minutes_in_day })
+  loads.map(load => load.children.total()).max() else 0
+}

@@ -11,6 +11,9 @@ import ./coverage { Run }
 import ./day { Day, Shift }
 import ./head_counts
 import ./head_counts { CountSheet }
+import ./merges { Limits }
+import ./problems
+import ./problems { Overflow, Shortage }
 import ./shifts
 import ./shifts { ShiftDetails }
 import ./state { State }
@@ -23,6 +26,9 @@ pub data DayView {
   rooms: List<RoomDay>,
   adults: List<StaffMember>,
   shifts: List<ShiftView>,
+  shortages: List<Shortage>,
+  overflows: List<Overflow>,
+  most_children: Int,
   last_change: LastChange?,
 }
 
@@ -48,24 +54,26 @@ pub data RoomDay {
   sheet: CountSheet,
   crowds: List<Run<Children>>,
   staffing: List<Run<Staffing>>,
-  shortages: List<Run<Int>>,
-  overflows: List<Run<Int>>,
 }
 
 export query get(user: User, db: State, now: Now, date: time.Date) -> DayView {
-  (saved, ratios) = (db.saved_day(user, date), db.current_ratios(user))
+  saved = db.saved_day(user, date)
   plan = saved?.plan else Day {}
+  limits = limits_on(user, db, date, plan)
   is_over = state.is_over(date, now)
   DayView {
     date,
     is_over,
     may_change: state.may(user, :plan) and not is_over,
-    ratios,
-    rooms: rooms_on(user, db, date, plan).map((id, room) => room_day(plan, id, room, ratios)),
+    ratios: limits.ratios,
+    rooms: limits.rooms.map((id, room) => room_day(plan, id, room, limits.ratios)),
     adults: staff_on(user, db, date, plan),
     shifts: plan.shifts
       .sorted_by(shift => (shift.span.from, Int(shift.id)))
       .map(shift => shift_view(user, db, shift)),
+    shortages: problems.shortages_in(plan, limits),
+    overflows: problems.overflows_in(plan, limits),
+    most_children: coverage.most_children(plan, limits.rooms.keys()),
     last_change: saved.map(day => LastChange {
       by: account.name_of(db, day.changed_by),
       at: day.changed_at,
@@ -74,10 +82,10 @@ export query get(user: User, db: State, now: Now, date: time.Date) -> DayView {
 }
 
 // A day that's over still shows a room whose last day has since been set before it.
-pub fn rooms_on(user: User, db: State, date: time.Date, plan: Day) -> Map<RoomId, Room> {
+pub fn limits_on(user: User, db: State, date: time.Date, plan: Day) -> Limits {
   var rooms = db.all_rooms(user)
   rooms.retain((id, room) => room.is_open_on(date) or plan.uses_room(id))
-  rooms
+  Limits { ratios: db.current_ratios(user), rooms }
 }
 
 fn room_day(plan: Day, id: RoomId, room: Room, ratios: Ratios) -> RoomDay {
@@ -93,8 +101,6 @@ fn room_day(plan: Day, id: RoomId, room: Room, ratios: Ratios) -> RoomDay {
         needed: ratios.adults_needed(load.children),
       })
       .filter(run => run.value.present > 0 or run.value.needed > 0),
-    shortages: coverage.shortages(plan, id, ratios),
-    overflows: coverage.overflows(plan, id, room.capacity),
   }
 }
 

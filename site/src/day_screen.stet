@@ -5,11 +5,12 @@ import router
 import time
 import widgets/relative_time { RelativeTime }
 import widgets/tabs
-import ../../share/spans { Span }
+import ../../share/spans { length_text, Span }
 import ../../src/days { DayView }
 import ./editors { Editor, OpenEditor }
 import ./layout { Shell }
 import ./now
+import ./problem_list { ProblemList }
 import ./room_chart { RoomChart }
 import ./staff_chart { StaffChart }
 import ./timeline
@@ -34,16 +35,20 @@ view DayScreen(date: time.Date, edit tab: Tab = :rooms) at "/days/{date}" in She
     if @day.rooms.is_empty() {
       <NoRooms/>
     } else {
-      <div class="stack">
-        <tabs.Tabs id="charts" aria-label="Charts" items={Tab.all} selected={@tab} on.select={@tab = value}>
-          view label(item) { {item.label} }
-        </tabs.Tabs>
-        <tabs.Panel id="charts" class="stack">
-          match @tab {
-            :rooms => <RoomChart day={@day} hours={@hours} on.open={@editor = value}/>
-            :adults => <StaffChart day={@day} hours={@hours} on.open={@editor = value}/>
-          }
-        </tabs.Panel>
+      <DayFigures day={@day}/>
+      <div class="day">
+        <div class="stack">
+          <tabs.Tabs id="charts" aria-label="Charts" items={Tab.all} selected={@tab} on.select={@tab = value}>
+            view label(item) { {item.label} }
+          </tabs.Tabs>
+          <tabs.Panel id="charts" class="stack">
+            match @tab {
+              :rooms => <RoomChart day={@day} hours={@hours} on.open={@editor = value}/>
+              :adults => <StaffChart day={@day} hours={@hours} on.open={@editor = value}/>
+            }
+          </tabs.Panel>
+        </div>
+        <ProblemList day={@day} on.open={@editor = value}/>
       </div>
     }
     if @editor is some(editor) { <OpenEditor day={@day} editor={editor} on.close={@editor = none}/> }
@@ -81,6 +86,17 @@ view DayHeader(day: DayView) {
       }
     </div>
   </header>
+}
+
+view DayFigures(day: DayView) {
+  live minutes_missing = day.shortages.sum(shortage => shortage.missing * shortage.span.minutes())
+
+  <dl class="stats">
+    <div><dt>"Shortages"</dt><dd class.danger={not day.shortages.is_empty()}>"{day.shortages.size}"</dd></div>
+    <div><dt>"Adult time missing"</dt><dd>{length_text(@minutes_missing)}</dd></div>
+    <div><dt>"Most children at once"</dt><dd>"{day.most_children}"</dd></div>
+    <div><dt>"Adults working"</dt><dd>"{Set.of(day.shifts.map(shift => shift.details.adult)).size}"</dd></div>
+  </dl>
 }
 
 view NoRooms() {

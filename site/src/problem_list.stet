@@ -1,0 +1,80 @@
+// The list beside the chart, of what needs attention and what would fix it.
+import icons { Icon }
+import locale
+import ../../share/spans { length_text }
+import ../../src/days { DayView }
+import ../../src/problems { MergeView, Shortage }
+import ./editors { Editor }
+import ./shift_form { ShiftStart }
+import ./wording { more_adults_text }
+
+const merges_shown_at_first = 2
+
+pub view ProblemList(day: DayView, on.open: Editor) {
+  <aside class="stack problems" aria-label="Shortages" tabindex="-1">
+    <h2>"Shortages"</h2>
+    for overflow in day.overflows key (overflow.room, overflow.span.from) {
+      <p class="alert warning overflow">
+        "{overflow.room_name} has {overflow.extra.with_noun("child", "children")} more than it holds, {overflow.span.text()}."
+      </p>
+    }
+    for shortage in day.shortages key (shortage.room, shortage.span.from) {
+      <ShortageCard day={day} shortage={shortage} on.open={on.open(value)}/>
+    }
+    if day.most_children == 0 {
+      <p class="empty">"Once there are head counts, any shortages will be listed here."</p>
+    } else if day.shortages.is_empty() {
+      <p class="alert success"><Icon name={icons.circle_check}/>"Every room has enough adults all day."</p>
+    }
+  </aside>
+}
+
+view ShortageCard(day: DayView, shortage: Shortage, on.open: Editor) {
+  live place = "{shortage.room_name}, {shortage.span.text()}"
+  var shows_all = false
+  live shown = if @shows_all { shortage.suggestions.size } else { min(shortage.suggestions.size, merges_shown_at_first) }
+
+  <article class="card shortage">
+    <header>
+      <div>
+        <h3>{shortage.room_name}</h3>
+        <small class="muted">"{shortage.span.text()} · {length_text(shortage.span.minutes())}"</small>
+      </div>
+      <span class="badge danger">{more_adults_text(shortage.missing)}</span>
+    </header>
+    if shortage.suggestions.is_empty() {
+      <p class="muted">"No merge of two or three rooms would cover this."</p>
+    }
+    for suggestion in shortage.suggestions[..@shown] key (suggestion.merge.host, suggestion.merge.guests) {
+      <div class="suggestion"><MergeText shown={suggestion}/></div>
+    }
+    if @shown < shortage.suggestions.size or day.may_change {
+      <footer>
+        if @shown < shortage.suggestions.size {
+          <button class="ghost small" on.click={@shows_all = true}>
+            {(shortage.suggestions.size - @shown).with_noun("more merge", "more merges")}
+          </button>
+        }
+        if day.may_change {
+          <button
+            class="ghost small"
+            aria-label="Add cover in {@place}"
+            on.click={on.open(:new_shift(ShiftStart { room: shortage.room, span: shortage.span }))}
+          >
+            <Icon name={icons.user_plus}/>"Add cover"
+          </button>
+        }
+      </footer>
+    }
+  </article>
+}
+
+view MergeText(shown: MergeView) {
+  <div>
+    <p>"Move " <b>{locale.list(shown.guest_names)}</b> " into " <b>{shown.host_name}</b></p>
+    <small class="muted">
+      "Fills {shown.most_children} of {shown.capacity} places"
+      if shown.strictest_ratio is some(ratio) { ", at 1:{ratio}" }
+    </small>
+  </div>
+}

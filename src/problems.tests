@@ -1,0 +1,84 @@
+import test_tabs { css }
+import server/scenarios { TestClient, wait }
+import ../share/ratios { Children }
+import ../share/spans { span }
+import ./account { coordinator, educator }
+import ./head_counts { add_room, row, set_counts }
+import ./main { play }
+import ./shifts { add_shift, hire, working }
+
+with scenarios
+
+// Acorns is an adult short during Maya's lunch, when Birches has the places and the adults to take
+// it in. Cedars is overfull and two short in the morning, and nothing would cover that.
+pub fn plan_a_short_day(cora: TestClient) -> (RoomId, RoomId, RoomId) {
+  (acorns, birches, cedars) =
+    (add_room("Acorns", 6), add_room("Birches", 10), add_room("Cedars", 8))
+  set_counts(cora, acorns, [row(800, 1600, Children { toddlers: 3 })])
+  set_counts(cora, birches, [
+    row(800, 1215, Children { twos: 5 }),
+    row(1215, 1600, Children { twos: 7 }),
+  ])
+  set_counts(cora, cedars, [row(900, 1000, Children { preschool: 11 })])
+  add_shift(cora, working(hire("Maya"), acorns, span(800, 1600), breaks: [span(1200, 1245)]))
+  add_shift(cora, working(hire("Tom"), birches, span(800, 1600)))
+  add_shift(cora, working(hire("Ines"), birches, span(1000, 1600)))
+  (acorns, birches, cedars)
+}
+
+test "each shortage is listed in order, with its size and the merges that cover it" with test_tabs {
+  play(() => {
+    _ = (plan_a_short_day(coordinator("cora")), hire("Off today"))
+    tab = educator("ed").open_tab("/")
+    expect tab.texts(css(".shortage h3")) == ["Cedars", "Acorns"]
+    expect tab.texts(css(".shortage header small")) == ["9–10 am · 1 h", "12–12:45 pm · 45 min"]
+    expect tab.texts(css(".shortage .badge")) == ["2 more adults", "1 more adult"]
+    expect tab.texts(css(".shortage > p")) == ["No merge of two or three rooms would cover this."]
+    expect tab.texts(css(".suggestion p, .suggestion small"))
+      == ["Move Acorns into Birches", "Fills 10 of 10 places, at 1:5"]
+    expect tab.texts(css(".overflow")) == ["Cedars has 3 children more than it holds, 9–10 am."]
+    expect tab.texts(css(".stats dd")) == ["2", "2 h 45 min", "19", "3"]
+    expect tab.count(css(".problems button")) == 0
+  })
+}
+
+test "cover is added for just the shortage, which then leaves everyone's screen" with test_tabs {
+  play(() => {
+    cora = coordinator("cora")
+    _ = (plan_a_short_day(cora), hire("Flo"))
+    (tab, onlooker) = (cora.open_tab("/"), educator("ed").open_tab("/"))
+    tab.click("Add cover in Acorns, 12–12:45 pm")
+    tab.type("Adult", "Flo")
+    tab.click("Save")
+    expect tab.is_visible("Flo in Acorns, 12–12:45 pm")
+    wait(15s)
+    expect onlooker.texts(css(".shortage h3")) == ["Cedars"]
+  })
+}
+
+test "a day is only called covered once it has children, and enough adults" with test_tabs {
+  play(() => {
+    (cora, acorns) = (coordinator("cora"), add_room("Acorns", 6))
+    add_shift(cora, working(hire("Maya"), acorns, span(800, 1600)))
+    tab = cora.open_tab("/")
+    expect not tab.is_visible("Every room has enough adults all day.")
+    set_counts(cora, acorns, [row(800, 1600, Children { toddlers: 5 })])
+    tab.reload()
+    expect tab.is_visible("Every room has enough adults all day.")
+  })
+}
+
+test "merges beyond the first two are a press away" with test_tabs {
+  play(() => {
+    (cora, acorns) = (coordinator("cora"), add_room("Acorns", 6))
+    set_counts(cora, acorns, [row(800, 900, Children { twos: 2 })])
+    for name in ["Birches", "Cedars"] {
+      add_shift(cora, working(hire(name), add_room(name, 6), span(800, 900)))
+    }
+
+    tab = cora.open_tab("/")
+    expect tab.count(css(".suggestion")) == 2
+    tab.click("2 more merges")
+    expect tab.count(css(".suggestion")) == 4
+  })
+}
