@@ -18,7 +18,11 @@ import ./adults
 // each export by itself. What every account may read is listed as shared.
 test "each route keeps users apart" with scenarios {
   set_time_limit(5m)
-  access_test.run(play, set_up_users, [:shared("/_calls/reset/*"), :shared(reads)])
+  access_test.run(play, set_up_users, [
+    :shared("/_calls/reset/*"),
+    :shared(reads),
+    :untested("/_calls/sample/load"),  // It only works in an empty center. See sample.tests.
+  ])
 }
 
 // The test above lets a `:shared` route send anything. This one plays a scene twice, changing only

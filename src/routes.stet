@@ -10,6 +10,7 @@ import ./people
 import ./policy
 import ./reset
 import ./rooms
+import ./sample
 import ./shifts
 import ./state { database }
 
@@ -30,6 +31,7 @@ pub fn add(edit router: backend.Router) {
   policy.add_routes(edit router)
   reset.add_routes(edit router)
   rooms.add_routes(edit router)
+  sample.add_routes(edit router)
   shifts.add_routes(edit router)
   backend.add_sign_out(edit router, database)
   router.background(() => account_mail.send_links(database))

@@ -6,7 +6,9 @@ import time
 import widgets/relative_time { RelativeTime }
 import widgets/tabs
 import ../../share/spans { length_text, Span }
+import ../../src/account
 import ../../src/days { DayView }
+import ../../src/sample
 import ./editors { Editor, OpenEditor }
 import ./layout { Shell }
 import ./now
@@ -25,6 +27,7 @@ table Tab | label: Str {
 }
 
 view DayScreen(date: time.Date, edit tab: Tab = :rooms) at "/days/{date}" in Shell {
+  live me = await Server.account.me()
   live day = await Server.days.get(date)
   live hours = timeline.hours_around(spans_in(@day))
   var editor: Editor? = none
@@ -33,7 +36,7 @@ view DayScreen(date: time.Date, edit tab: Tab = :rooms) at "/days/{date}" in She
   <main class="flow planner">
     <DayHeader day={@day}/>
     if @day.rooms.is_empty() {
-      <NoRooms/>
+      <NoRooms may_load_sample={@me.may_direct and @day.adults.is_empty()}/>
     } else {
       <DayFigures day={@day}/>
       <div class="day">
@@ -99,11 +102,16 @@ view DayFigures(day: DayView) {
   </dl>
 }
 
-view NoRooms() {
+view NoRooms(may_load_sample: Bool) {
   <div class="empty">
     <Icon name={icons.house}/>
     <h2>"There are no rooms yet"</h2>
     <p>"The director adds the rooms and sets the ratios. Then each day can be planned here."</p>
-    <a class="button" href="/center">"Go to the center's setup"</a>
+    <div class="row">
+      <a class="button primary" href="/center">"Go to the center's setup"</a>
+      if may_load_sample {
+        <button on.click={await Server.sample.load(now.today)}>"Load a sample center"</button>
+      }
+    </div>
   </div>
 }
