@@ -1,6 +1,6 @@
 /* The drawings of a day. Blocks are placed along a track by inline percentages. */
 :root {
-  --covered: light-dark(#3f9a7f, #2f8068);
+  --covered: light-dark(#a5d9c3, #26614f);
   --missing: light-dark(#cf3535, #d94a4a);
   --label-width: 8.5rem;
 }
@@ -16,7 +16,8 @@
 .axis span { position: absolute; bottom: 0; padding: 0 0.3rem 0.3rem; border-inline-start: 1px solid var(--border); font-size: 0.75rem; white-space: nowrap; color: var(--muted-foreground) }
 
 .track { position: relative; display: grid; align-content: start; gap: 4px; margin-inline-end: 0.75rem; padding-block: 0.7rem; background-image: linear-gradient(to right, var(--border) 1px, transparent 1px) }
-.now { position: absolute; inset-block: 0; border-inline-start: 2px solid var(--foreground); opacity: 0.55; pointer-events: none }
+.now { position: absolute; inset-block: 0; border-inline-start: 2px solid var(--primary) }
+.gap { background: color-mix(in oklab, var(--missing) 11%, transparent) }
 .band { position: relative; font-size: 0.75rem; line-height: 1 }
 .block { position: absolute; inset-block: 0; container-type: inline-size; white-space: pre }
 
@@ -26,13 +27,14 @@
 @container (width < 4.2rem) { .if-roomy { display: none } }
 
 .steps { display: flex; flex-direction: column; justify-content: end }
-.steps > * { display: grid; place-content: center; overflow: hidden; color: white }
-.covered { background: var(--covered) }
-.spare { background: color-mix(in oklab, var(--covered) 25%, var(--card)) }
-.missing { min-width: 3px; font-weight: 700; background: repeating-linear-gradient(135deg, transparent 0 4px, rgb(0 0 0 / 0.14) 4px 8px), var(--missing) }
+.steps > * { display: flex; align-items: center; justify-content: center; overflow: hidden; white-space: nowrap }
+.covered { background: var(--covered); color: light-dark(#0b3d2e, #d5f5e8) }
+.covered > span { white-space: pre }
+.spare { border: 1px dashed var(--primary); background: color-mix(in oklab, var(--covered) 25%, var(--card)); color: var(--muted-foreground) }
+.missing { min-width: 3px; color: white; font-weight: 700; background: repeating-linear-gradient(135deg, transparent 0 4px, rgb(0 0 0 / 0.14) 4px 8px), var(--missing) }
 
 .legend { display: grid; gap: 0.3rem; font-size: 0.8rem; color: var(--muted-foreground); print-color-adjust: exact }
-.legend p { display: flex; flex-wrap: wrap; gap: 0.2rem 1rem; margin: 0 }
+.legend p { display: flex; flex-wrap: wrap; gap: 0.2rem 1rem; max-width: none; margin: 0 }
 .legend b { min-width: calc(var(--label-width) - 1rem); font-weight: 600 }
 .key { display: inline-block; width: 1.1em; height: 0.8em; margin-inline-end: 0.4em; border-radius: 2px }
 
@@ -44,6 +46,7 @@
 .shift span { color: var(--muted-foreground) }
 .pause { background: repeating-linear-gradient(135deg, var(--card) 0 3px, color-mix(in oklab, var(--foreground) 25%, var(--card)) 3px 5px) }
 @container (width < 11rem) { .if-wide { display: none } }
+@container (width < 4.2rem) { .shift > :last-child { text-overflow: clip } }
 
 .by-adult { --label-width: 12rem }
 .by-adult .chart-label { grid-template-columns: 1fr auto; padding-block: 0.3rem }

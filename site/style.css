@@ -29,7 +29,9 @@
 .age-school_age { --age: light-dark(#78716c, #a8a29e) }
 .swatch { display: inline-block; width: 0.7em; height: 0.7em; margin-inline-end: 0.4em; border-radius: 50%; background: var(--age) }
 
-main.planner { max-width: 96rem }
+/* A day needs the whole window, so every screen's bar and body line up with that. */
+.shell > header, .shell > main:not(.narrow) { max-width: none; padding-inline: max(1rem, 3vw, 50% - 48rem) }
+.flow section { border-top: 0; padding-top: 0 }
 h1 .badge { margin-inline-start: 0.75rem; vertical-align: middle }
 .pager { --gap: 0.4rem; flex-wrap: nowrap }
 .pager input { width: auto }
@@ -57,10 +59,10 @@ h1 .badge { margin-inline-start: 0.75rem; vertical-align: middle }
 .problems { --gap: 0.75rem; outline: none }
 .problems h2 { margin: 0; line-height: 2.6rem }
 .problems .card { display: grid; gap: 0.6rem; padding: 0.85rem 1rem; font-size: 0.9rem; break-inside: avoid }
-.problems .card :is(h3, p) { margin: 0 }
+.problems .card > *, .problems .card :is(h3, p) { margin: 0 }
 .problems .card h3 { font-size: 1rem }
 .problems .card > header, .suggestion { display: flex; align-items: start; justify-content: space-between; gap: 0.75rem }
-.problems .card > footer { display: flex; gap: 0.25rem; margin: -0.2rem -0.5rem -0.3rem }
+.problems .card > footer { display: flex; gap: 0.25rem; margin: -0.2rem -0.5rem -0.3rem; padding: 0 }
 .problems .card > footer button { color: var(--primary-text) }
 .suggestion { align-items: center; padding: 0.5rem 0.7rem; border-radius: 0.5rem; background: var(--muted) }
 .suggestion b { font-weight: 600 }

@@ -9,7 +9,9 @@ import ./day { Day, HeadCount, Shift }
 pub fn load_at(day: Day, rooms: [RoomId], minute: Int) -> Load {
   claim never panics
 
-  counts = day.counts.filter(count => count.span.covers(minute) and rooms.has(day.place_of(count.room, minute)))
+  counts = day.counts.filter(
+    count => count.span.covers(minute) and rooms.has(day.place_of(count.room, minute))
+  )
   Load {
     children: Children {
       infants: counts.sum(count => count.children.infants),
@@ -18,7 +20,9 @@ pub fn load_at(day: Day, rooms: [RoomId], minute: Int) -> Load {
       preschool: counts.sum(count => count.children.preschool),
       school_age: counts.sum(count => count.children.school_age),
     },
-    adults: day.shifts.count(shift => shift.is_watching(minute) and rooms.has(day.place_of(shift.room, minute))),
+    adults: day.shifts.count(
+      shift => shift.is_watching(minute) and rooms.has(day.place_of(shift.room, minute))
+    ),
   }
 }
 
@@ -43,10 +47,12 @@ fn earliest(minutes: [Minute]) -> Minute { minutes.min() else minutes_in_day }
 
 // Nothing starts or ends after `from` and before `to`.
 pub spec fn is_steady(day: Day, from: Minute, to: Minute) -> Bool {
-  (every count in day.counts { count.span.next_edge(from) >= to }) and (every merge in day.merges { merge.span.next_edge(from) >= to })
+  (every count in day.counts { count.span.next_edge(from) >= to })
+    and (every merge in day.merges { merge.span.next_edge(from) >= to })
     and every shift in day.shifts {
-    shift.span.next_edge(from) >= to and every pause in shift.breaks { pause.next_edge(from) >= to }
-  }
+      shift.span.next_edge(from) >= to
+        and every pause in shift.breaks { pause.next_edge(from) >= to }
+    }
 }
 
 proof fn load_is_steady(day: Day, rooms: [RoomId], from: Minute, to: Minute, minute: Int) {
@@ -68,18 +74,24 @@ proof fn load_is_steady(day: Day, rooms: [RoomId], from: Minute, to: Minute, min
 // Returns each load that these rooms have between them, at some minute of the span.
 pub fn loads_during(day: Day, rooms: [RoomId], span: Span) -> List<Load> {
   claim every minute in span.from..span.to { result.has(load_at(day, rooms, minute)) }
-  claim every load in result { any minute in span.from..span.to { load == load_at(day, rooms, minute) } }
+  claim every load in result {
+    any minute in span.from..span.to { load == load_at(day, rooms, minute) }
+  }
 
   var loads = List<Load>(), at = span.from
   while at < span.to {
-    invariant span.from <= at and every minute in span.from..at { loads.has(load_at(day, rooms, minute)) }
-    invariant every load in loads { any minute in span.from..span.to { load == load_at(day, rooms, minute) } }
+    invariant span.from <= at
+      and every minute in span.from..at { loads.has(load_at(day, rooms, minute)) }
+    invariant every load in loads {
+      any minute in span.from..span.to { load == load_at(day, rooms, minute) }
+    }
 
     loads.push(load_at(day, rooms, at))
     next = next_change(day, at)
     prove every minute in at..next { load_at(day, rooms, minute) == load_at(day, rooms, at) } by {
       load_is_steady(day, rooms, at, next, minute)
     }
+
     at = next
   }
 

@@ -79,19 +79,22 @@ pub fn Day.place_of(self, room: RoomId, minute: Int) -> RoomId {
 
 // A host can take more guests, but a guest can't be in another merge at the same time.
 pub fn Day.is_free_for(self, merge: Merge) -> Bool {
-  not merge.guests.has(merge.host)
-    and @merges.all(other => {
-      not other.span.overlaps(merge.span)
-        or not (merge.guests.any(room => other.involves(room)) or other.guests.has(merge.host))
-    })
+  not merge.guests.has(merge.host) and @merges.all(other => {
+    not other.span.overlaps(merge.span)
+      or not (merge.guests.any(room => other.involves(room)) or other.guests.has(merge.host))
+  })
 }
 
 pub fn Day.with_merge(self, merge: Merge) -> Day { Day { ..self, merges: @merges + [merge] } }
 
-pub fn Day.is_empty(self) -> Bool { @counts.is_empty() and @shifts.is_empty() and @merges.is_empty() }
+pub fn Day.is_empty(self) -> Bool {
+  @counts.is_empty() and @shifts.is_empty() and @merges.is_empty()
+}
 
 pub fn Day.uses_room(self, room: RoomId) -> Bool {
-  @counts.any(count => count.room == room) or @shifts.any(shift => shift.room == room) or @merges.any(merge => merge.involves(room))
+  @counts.any(count => count.room == room)
+    or @shifts.any(shift => shift.room == room)
+    or @merges.any(merge => merge.involves(room))
 }
 
 pub fn Day.uses_adult(self, adult: AdultId) -> Bool { @shifts.any(shift => shift.adult == adult) }

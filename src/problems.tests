@@ -3,6 +3,7 @@ import server/scenarios { TestClient, wait }
 import ../share/ratios { Children }
 import ../share/spans { span }
 import ./account { coordinator, educator }
+import ./days { drawn_spans }
 import ./head_counts { add_room, row, set_counts }
 import ./main { play }
 import ./shifts { add_shift, hire, working }
@@ -32,12 +33,13 @@ test "each shortage is listed in order, with its size and the merges that cover 
     tab = educator("ed").open_tab("/")
     expect tab.texts(css(".shortage h3")) == ["Cedars", "Acorns"]
     expect tab.texts(css(".shortage header small")) == ["9–10 am · 1 h", "12–12:45 pm · 45 min"]
-    expect tab.texts(css(".shortage .badge")) == ["2 more adults", "1 more adult"]
+    expect tab.texts(css(".shortage .badge")) == ["Needs 2 more adults", "Needs 1 more adult"]
     expect tab.texts(css(".shortage > p")) == ["No merge of two or three rooms would cover this."]
     expect tab.texts(css(".suggestion p, .suggestion small"))
       == ["Move Acorns into Birches", "Fills 10 of 10 places, at 1:5"]
     expect tab.texts(css(".overflow")) == ["Cedars has 3 children more than it holds, 9–10 am."]
     expect tab.texts(css(".stats dd")) == ["2", "2 h 45 min", "19", "3"]
+    expect drawn_spans(tab, ".gap") == ["12–12:45 pm", "9–10 am"]
     expect tab.count(css(".problems button")) == 0
   })
 }

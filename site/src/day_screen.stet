@@ -22,8 +22,8 @@ view Home() at "/" in Shell {
 }
 
 table Tab | label: Str {
-  rooms  | "By room"
-  adults | "By adult"
+  rooms   | "By room"
+  adults  | "By adult"
 }
 
 view DayScreen(date: time.Date, edit tab: Tab = :rooms) at "/days/{date}" in Shell {
@@ -33,7 +33,7 @@ view DayScreen(date: time.Date, edit tab: Tab = :rooms) at "/days/{date}" in She
   var editor: Editor? = none
 
   <title>{locale.date(date)}</title>
-  <main class="flow planner">
+  <main class="flow">
     <DayHeader day={@day}/>
     if @day.rooms.is_empty() {
       <NoRooms may_load_sample={@me.may_direct and @day.adults.is_empty()}/>
@@ -41,7 +41,13 @@ view DayScreen(date: time.Date, edit tab: Tab = :rooms) at "/days/{date}" in She
       <DayFigures day={@day}/>
       <div class="day">
         <div class="stack">
-          <tabs.Tabs id="charts" aria-label="Charts" items={Tab.all} selected={@tab} on.select={@tab = value}>
+          <tabs.Tabs
+            id="charts"
+            aria-label="Charts"
+            items={Tab.all}
+            selected={@tab}
+            on.select={@tab = value}
+          >
             view label(item) { {item.label} }
           </tabs.Tabs>
           <tabs.Panel id="charts" class="stack">
@@ -54,7 +60,9 @@ view DayScreen(date: time.Date, edit tab: Tab = :rooms) at "/days/{date}" in She
         <ProblemList day={@day} on.open={@editor = value}/>
       </div>
     }
-    if @editor is some(editor) { <OpenEditor day={@day} editor={editor} on.close={@editor = none}/> }
+    if @editor is some(editor) {
+      <OpenEditor day={@day} editor={editor} on.close={@editor = none}/>
+    }
   </main>
 }
 
@@ -81,11 +89,20 @@ view DayHeader(day: DayView) {
     </hgroup>
     <div class="row pager">
       if day.date.plus_days(-1) is some(previous) {
-        <a class="button icon" href="/days/{previous}" aria-label="Previous day"><Icon name={icons.chevron_left}/></a>
+        <a class="button icon" href="/days/{previous}" aria-label="Previous day">
+          <Icon name={icons.chevron_left}/>
+        </a>
       }
-      <input type="date" aria-label="Date" value={day.date} on.change={router.push("/days/{value}")}/>
+      <input
+        type="date"
+        aria-label="Date"
+        value={day.date}
+        on.change={router.push("/days/{value}")}
+      />
       if day.date.plus_days(1) is some(next) {
-        <a class="button icon" href="/days/{next}" aria-label="Next day"><Icon name={icons.chevron_right}/></a>
+        <a class="button icon" href="/days/{next}" aria-label="Next day">
+          <Icon name={icons.chevron_right}/>
+        </a>
       }
     </div>
   </header>
@@ -95,10 +112,16 @@ view DayFigures(day: DayView) {
   live minutes_missing = day.shortages.sum(shortage => shortage.missing * shortage.span.minutes())
 
   <dl class="stats">
-    <div><dt>"Shortages"</dt><dd class.danger={not day.shortages.is_empty()}>"{day.shortages.size}"</dd></div>
+    <div>
+      <dt>"Shortages"</dt>
+      <dd class.danger={not day.shortages.is_empty()}>"{day.shortages.size}"</dd>
+    </div>
     <div><dt>"Adult time missing"</dt><dd>{length_text(@minutes_missing)}</dd></div>
     <div><dt>"Most children at once"</dt><dd>"{day.most_children}"</dd></div>
-    <div><dt>"Adults working"</dt><dd>"{Set.of(day.shifts.map(shift => shift.details.adult)).size}"</dd></div>
+    <div>
+      <dt>"Adults working"</dt>
+      <dd>"{Set.of(day.shifts.map(shift => shift.details.adult)).size}"</dd>
+    </div>
   </dl>
 }
 

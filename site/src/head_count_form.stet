@@ -18,7 +18,8 @@ pub view HeadCountDialog(date: time.Date, room: RoomDay, on.close) {
     from = last?.to else spans.time_at(8 * 60)
     blank = CountRow { id: 0, from, to: from }
     end = spans.time_at(min(max(spans.minute_of(from) + 60, 17 * 60), spans.minutes_in_day - 1))
-    @draft.rows.add().set(CountRow { ..(last else blank), id: -1 - Random.below(1 << 50), from, to: end })
+    @draft.rows.add()
+      .set(CountRow { ..(last else blank), id: -1 - Random.below(1 << 50), from, to: end })
   }
 
   <dialog.Dialog aria-label="Head counts" class="wide-dialog" on.close={on.close()}>
@@ -35,12 +36,16 @@ pub view HeadCountDialog(date: time.Date, room: RoomDay, on.close) {
       }
     >
       if @draft.rows.is_empty() {
-        <p class="empty">"No children are expected. Add a period for each part of the day that has a different count."</p>
+        <p class="empty">
+          "No children are expected. Add a period for each part of the day that has a different count."
+        </p>
       }
       for i, _row in @draft.rows {
         <RowFields number={i + 1} row={edit @draft.rows[i]} on.remove={_ = @draft.rows.remove(i)}/>
       }
-      <div><button type="button" on.click={add_row()}><Icon name={icons.plus}/>"Add a period"</button></div>
+      <div>
+        <button type="button" on.click={add_row()}><Icon name={icons.plus}/>"Add a period"</button>
+      </div>
       <footer>
         <button class="primary">"Save"</button>
         <button type="button" on.click={on.close()}>"Cancel"</button>
@@ -52,17 +57,36 @@ pub view HeadCountDialog(date: time.Date, room: RoomDay, on.close) {
 view RowFields(number: Int, edit row: Draft<CountRow>, on.remove) {
   <div class="count-row">
     <div class="time">
-      <label><span>"From"</span> <input type="time" aria-label="Start of period {number}" value={edit @row.from} required/></label>
+      <label>
+        <span>"From"</span> <input
+          type="time"
+          aria-label="Start of period {number}"
+          value={edit @row.from}
+          required
+        />
+      </label>
     </div>
     <div class="time">
-      <label><span>"To"</span> <input type="time" aria-label="End of period {number}" value={edit @row.to} required/></label>
+      <label>
+        <span>"To"</span> <input
+          type="time"
+          aria-label="End of period {number}"
+          value={edit @row.to}
+          required
+        />
+      </label>
     </div>
     <CountField group={:infants} number={number} count={edit @row.infants}/>
     <CountField group={:toddlers} number={number} count={edit @row.toddlers}/>
     <CountField group={:twos} number={number} count={edit @row.twos}/>
     <CountField group={:preschool} number={number} count={edit @row.preschool}/>
     <CountField group={:school_age} number={number} count={edit @row.school_age}/>
-    <button type="button" class="ghost icon" aria-label="Remove period {number}" on.click={on.remove()}>
+    <button
+      type="button"
+      class="ghost icon"
+      aria-label="Remove period {number}"
+      on.click={on.remove()}
+    >
       <Icon name={icons.x}/>
     </button>
   </div>

@@ -38,7 +38,9 @@ pub view Shell(children: view()) in Layout {
     <header>
       <a class="brand" href="/"><Icon name={icons.blocks}/>"Ratio Planner"</a>
       <nav>
-        <a href="/days/{now.today}" aria-current={current("days")}><Icon name={icons.chart_gantt}/>"Day"</a>
+        <a href="/days/{now.today}" aria-current={current("days")}>
+          <Icon name={icons.chart_gantt}/>"Day"
+        </a>
         <a href="/staff" aria-current={current("staff")}><Icon name={icons.users}/>"Staff"</a>
         <a href="/center" aria-current={current("center")}><Icon name={icons.house}/>"Center"</a>
         if @me.may_plan {

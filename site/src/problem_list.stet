@@ -24,7 +24,9 @@ pub view ProblemList(day: DayView, on.open: Editor) {
     if day.most_children == 0 {
       <p class="empty">"Once there are head counts, any shortages will be listed here."</p>
     } else if day.shortages.is_empty() {
-      <p class="alert success"><Icon name={icons.circle_check}/>"Every room has enough adults all day."</p>
+      <p class="alert success">
+        <Icon name={icons.circle_check}/>"Every room has enough adults all day."
+      </p>
     }
   </aside>
 }
@@ -32,20 +34,27 @@ pub view ProblemList(day: DayView, on.open: Editor) {
 view ShortageCard(day: DayView, shortage: Shortage, on.open: Editor) {
   live place = "{shortage.room_name}, {shortage.span.text()}"
   var shows_all = false
-  live shown = if @shows_all { shortage.suggestions.size } else { min(shortage.suggestions.size, merges_shown_at_first) }
+  live shown = if @shows_all {
+    shortage.suggestions.size
+  } else {
+    min(shortage.suggestions.size, merges_shown_at_first)
+  }
 
   <article class="card shortage">
     <header>
       <div>
         <h3>{shortage.room_name}</h3>
-        <small class="muted">"{shortage.span.text()} · {length_text(shortage.span.minutes())}"</small>
+        <small class="muted">
+          "{shortage.span.text()} · {length_text(shortage.span.minutes())}"
+        </small>
       </div>
-      <span class="badge danger">{more_adults_text(shortage.missing)}</span>
+      <span class="badge danger">"Needs {more_adults_text(shortage.missing)}"</span>
     </header>
     if shortage.suggestions.is_empty() {
       <p class="muted">"No merge of two or three rooms would cover this."</p>
     }
-    for suggestion in shortage.suggestions[..@shown] key (suggestion.merge.host, suggestion.merge.guests) {
+    for suggestion in shortage.suggestions[..@shown]
+        key (suggestion.merge.host, suggestion.merge.guests) {
       <div class="suggestion"><MergeText shown={suggestion}/></div>
     }
     if @shown < shortage.suggestions.size or day.may_change {

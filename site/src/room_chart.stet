@@ -16,9 +16,18 @@ pub view RoomChart(day: DayView, hours: Span, on.open: Editor) {
       <div class="chart-row" role="group" aria-label={room.name}>
         <RoomHeading room={room} may_change={day.may_change} on.open={on.open(value)}/>
         <Track hours={hours} date={day.date}>
+          for shortage in day.shortages if shortage.room == room.id key shortage.span.from {
+            <Block span={shortage.span} within={hours} class="gap"></Block>
+          }
           <ChildrenBand room={room} hours={hours} ratios={day.ratios}/>
           <AdultsBand room={room} hours={hours}/>
-          <ShiftLanes shifts={day.shifts.filter(shift => shift.details.room == room.id)} hours={hours} label={:adult} may_change={day.may_change} on.pick={on.open(:shift(value))}/>
+          <ShiftLanes
+            shifts={day.shifts.filter(shift => shift.details.room == room.id)}
+            hours={hours}
+            label={:adult}
+            may_change={day.may_change}
+            on.pick={on.open(:shift(value))}
+          />
         </Track>
       </div>
     }
@@ -31,10 +40,18 @@ view RoomHeading(room: RoomDay, may_change: Bool, on.open: Editor) {
     <h3>{room.name}</h3>
     <small class="muted">"Holds {room.capacity}"</small>
     if may_change {
-      <button class="ghost small" aria-label="Children in {room.name}" on.click={on.open(:head_counts(room.id))}>
+      <button
+        class="ghost small"
+        aria-label="Children in {room.name}"
+        on.click={on.open(:head_counts(room.id))}
+      >
         <Icon name={icons.pencil}/>"Children"
       </button>
-      <button class="ghost small" aria-label="Add a shift in {room.name}" on.click={on.open(:new_shift(ShiftStart { room: room.id }))}>
+      <button
+        class="ghost small"
+        aria-label="Add a shift in {room.name}"
+        on.click={on.open(:new_shift(ShiftStart { room: room.id }))}
+      >
         <Icon name={icons.plus}/>"Shift"
       </button>
     }
@@ -64,22 +81,40 @@ view ChildrenBand(room: RoomDay, hours: Span, ratios: Ratios) {
 // Each adult is one step of a stack. Those who are needed and there come first, and on top of them
 // are any who are missing or spare.
 view AdultsBand(room: RoomDay, hours: Span) {
-  live steps = max(2, room.staffing.map(run => max(run.value.present, run.value.needed)).max() else 0)
+  live steps =
+    max(2, room.staffing.map(run => max(run.value.present, run.value.needed)).max() else 0)
 
   <div class="band adults" style.height="{min(@steps, 5) * 18}px">
     for run in room.staffing key run.span.from {
       (present, needed) = (run.value.present, run.value.needed)
-      <Block span={run.span} within={hours} class="steps" data-tip="{run.span.text()}: {adults_text(present)}, {needed} needed">
+      <Block
+        span={run.span}
+        within={hours}
+        class="steps"
+        data-tip="{run.span.text()}: {adults_text(present)}, {needed} needed"
+      >
         if present > needed {
-          <div class="spare" style.height="{percent(present - needed, @steps)}%"></div>
+          <div class="spare" style.height="{percent(present - needed, @steps)}%">
+            <span class="if-roomy">"{present - needed} spare"</span>
+          </div>
         }
         if needed > present {
-          <div class="missing" style.height="{percent(needed - present, @steps)}%" role="img" aria-label="{run.span.text()}: needs {more_adults_text(needed - present)}">
+          <div
+            class="missing"
+            style.height="{percent(needed - present, @steps)}%"
+            role="img"
+            aria-label="{run.span.text()}: needs {more_adults_text(needed - present)}"
+          >
             "+{needed - present}"
           </div>
         }
         if min(present, needed) > 0 {
-          <div class="covered" style.height="{percent(min(present, needed), @steps)}%">"{min(present, needed)}"</div>
+          <div class="covered" style.height="{percent(min(present, needed), @steps)}%">
+            "{min(present, needed)}"
+            <span class="if-roomy">
+              if min(present, needed) == 1 { " adult" } else { " adults" }
+            </span>
+          </div>
         }
       </Block>
     }
@@ -98,7 +133,9 @@ view Legend(ratios: Ratios) {
     <p>
       <b>"Youngest child"</b>
       for group in AgeGroup.all {
-        <span class="age-{group.name}"><span class="swatch"></span>"{group.label} 1:{ratios.for_group(group)}"</span>
+        <span class="age-{group.name}">
+          <span class="swatch"></span>"{group.label} 1:{ratios.for_group(group)}"
+        </span>
       }
     </p>
   </div>

@@ -6,7 +6,13 @@ import ./timeline { Block }
 
 pub type BarLabel = adult | room
 
-pub view ShiftLanes(shifts: List<ShiftView>, hours: Span, label: BarLabel, may_change: Bool, on.pick: ShiftId) {
+pub view ShiftLanes(
+  shifts: List<ShiftView>,
+  hours: Span,
+  label: BarLabel,
+  may_change: Bool,
+  on.pick: ShiftId,
+) {
   for i, lane in lanes_of(shifts) key i {
     <div class="band lane">
       for shift in lane {
@@ -19,7 +25,9 @@ pub view ShiftLanes(shifts: List<ShiftView>, hours: Span, label: BarLabel, may_c
               <BarText shift={shift} label={label}/>
             </button>
           } else {
-            <div role="img" aria-label={description(shift)}><BarText shift={shift} label={label}/></div>
+            <div role="img" aria-label={description(shift)}>
+              <BarText shift={shift} label={label}/>
+            </div>
           }
         </Block>
       }
@@ -28,7 +36,9 @@ pub view ShiftLanes(shifts: List<ShiftView>, hours: Span, label: BarLabel, may_c
 }
 
 view BarText(shift: ShiftView, label: BarLabel) {
-  <b>{if label is :adult { shift.adult_name } else { shift.room_name }}</b>
+  <b>
+    {if label is :adult { shift.adult_name } else { shift.room_name }}
+  </b>
   <span class="if-wide">" {shift.span.text()}"</span>
 }
 

@@ -80,12 +80,19 @@ pub view ShiftDialog(day: DayView, saved: ShiftView, on.close) {
 view ShiftFields(day: DayView, own_id: ShiftId?, edit shift: Draft<ShiftDetails>) {
   live from = minute_of(@shift.from.value() else time_at(0))
   live to = minute_of(@shift.to.value() else time_at(0))
-  live same_time = day.shifts.filter(other => other.id != own_id and other.span.from < @to and @from < other.span.to)
+  live same_time = day.shifts.filter(
+    other => other.id != own_id and other.span.from < @to and @from < other.span.to
+  )
 
   // It begins as half an hour in the middle of the shift.
   fn add_break() {
     middle = (@from + @to) / 60 * 30
-    row = BreakRow { id: -1 - Random.below(1 << 50), from: time_at(middle), to: time_at(middle + 30) }
+    row = BreakRow {
+      id: -1 - Random.below(1 << 50),
+      from: time_at(middle),
+      to: time_at(middle + 30),
+    }
+
     @shift.breaks.add().set(row)
   }
 
@@ -94,9 +101,13 @@ view ShiftFields(day: DayView, own_id: ShiftId?, edit shift: Draft<ShiftDetails>
       "Adult"
       <select value={edit @shift.adult} required>
         <option value="">"Choose someone"</option>
-        for adult in day.adults { <option value={adult.id}>{option_text(adult, @same_time)}</option> }
+        for adult in day.adults {
+          <option value={adult.id}>{option_text(adult, @same_time)}</option>
+        }
       </select>
-      if day.adults.is_empty() { <small>"Add people to the " <a href="/staff">"staff list"</a> " first."</small> }
+      if day.adults.is_empty() {
+        <small>"Add people to the " <a href="/staff">"staff list"</a> " first."</small>
+      }
     </label>
   </div>
   <div>
@@ -116,12 +127,19 @@ view ShiftFields(day: DayView, own_id: ShiftId?, edit shift: Draft<ShiftDetails>
     <div class="break-row">
       <Field label="Break {i + 1} from" type="time" value={edit @shift.breaks[i].from} required/>
       <Field label="Break {i + 1} to" type="time" value={edit @shift.breaks[i].to} required/>
-      <button type="button" class="ghost icon" aria-label="Remove break {i + 1}" on.click={_ = @shift.breaks.remove(i)}>
+      <button
+        type="button"
+        class="ghost icon"
+        aria-label="Remove break {i + 1}"
+        on.click={_ = @shift.breaks.remove(i)}
+      >
         <Icon name={icons.x}/>
       </button>
     </div>
   }
-  <div><button type="button" on.click={add_break()}><Icon name={icons.coffee}/>"Add a break"</button></div>
+  <div>
+    <button type="button" on.click={add_break()}><Icon name={icons.coffee}/>"Add a break"</button>
+  </div>
 }
 
 fn option_text(adult: StaffMember, same_time: [ShiftView]) -> Text {

@@ -20,7 +20,9 @@ pub view StaffChart(day: DayView, hours: Span, on.open: Editor) {
       <div class="chart-row" role="group" aria-label={adult.name}>
         <div class="chart-label">
           <h3>{adult.name}</h3>
-          <small class="muted">if shifts.is_empty() { "No shifts" } else { {length_text(minutes_worked(shifts))} }</small>
+          <small class="muted">
+            if shifts.is_empty() { "No shifts" } else { {length_text(minutes_worked(shifts))} }
+          </small>
           if day.may_change {
             <button
               class="ghost small icon"
@@ -32,7 +34,13 @@ pub view StaffChart(day: DayView, hours: Span, on.open: Editor) {
           }
         </div>
         <Track hours={hours} date={day.date}>
-          <ShiftLanes shifts={shifts} hours={hours} label={:room} may_change={day.may_change} on.pick={on.open(:shift(value))}/>
+          <ShiftLanes
+            shifts={shifts}
+            hours={hours}
+            label={:room}
+            may_change={day.may_change}
+            on.pick={on.open(:shift(value))}
+          />
         </Track>
       </div>
     }

@@ -17,7 +17,9 @@ pub view Axis(hours: Span) {
 
   <div class="axis" aria-hidden="true">
     for minute in hours.from..hours.to by @step {
-      <span style.inset-inline-start="{percent(minute - hours.from, hours.minutes())}%">{clock_text(minute)}</span>
+      <span style.inset-inline-start="{percent(minute - hours.from, hours.minutes())}%">
+        {clock_text(minute)}
+      </span>
     }
   </div>
 }
@@ -25,10 +27,13 @@ pub view Axis(hours: Span) {
 // Has a line at each hour, and one at the present if it's today.
 pub view Track(hours: Span, date: time.Date, children: view()) {
   <div class="track" style.background-size="{percent(60, hours.minutes())}% 100%">
-    children()
     if date == now.today and hours.covers(now.minute) {
-      <div class="now" style.inset-inline-start="{percent(now.minute - hours.from, hours.minutes())}%"></div>
+      <div
+        class="now"
+        style.inset-inline-start="{percent(now.minute - hours.from, hours.minutes())}%"
+      ></div>
     }
+    children()
   </div>
 }
 
