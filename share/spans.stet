@@ -14,6 +14,11 @@ pub fn Span.covers(self, minute: Int) -> Bool { @from <= minute < @to }
 pub fn Span.contains(self, other: Span) -> Bool { @from <= other.from and other.to <= @to }
 pub fn Span.overlaps(self, other: Span) -> Bool { @from < other.to and other.from < @to }
 
+pub fn Span.shared_with(self, other: Span) -> Span? {
+  if not @overlaps(other) { return none }
+  Span { from: max(@from, other.from), to: min(@to, other.to) }
+}
+
 // Returns when it next starts or ends, or else the day's end.
 pub fn Span.next_edge(self, after: Minute) -> Minute {
   if @from > after { @from } else if @to > after { @to } else { minutes_in_day }

@@ -2,6 +2,7 @@
 :root {
   --covered: light-dark(#a5d9c3, #26614f);
   --missing: light-dark(#cf3535, #d94a4a);
+  --merged: light-dark(#c026a3, #f0abfc);
   --label-width: 8.5rem;
 }
 
@@ -32,6 +33,11 @@
 .covered > span { white-space: pre }
 .spare { border: 1px dashed var(--primary); background: color-mix(in oklab, var(--covered) 25%, var(--card)); color: var(--muted-foreground) }
 .missing { min-width: 3px; color: white; font-weight: 700; background: repeating-linear-gradient(135deg, transparent 0 4px, rgb(0 0 0 / 0.14) 4px 8px), var(--missing) }
+
+.hosting, .moved-out { inset-block: 0.35rem; border: 2px dashed var(--merged); border-radius: 8px }
+.hosting { z-index: 1; pointer-events: none }
+.moved-out { display: grid; align-content: start; justify-items: center; gap: 0.15rem; padding-top: 0.6rem; overflow: hidden; font-size: 0.75rem; color: var(--merged) }
+.merged { background: color-mix(in oklab, var(--merged) 35%, transparent) }
 
 .legend { display: grid; gap: 0.3rem; font-size: 0.8rem; color: var(--muted-foreground); print-color-adjust: exact }
 .legend p { display: flex; flex-wrap: wrap; gap: 0.2rem 1rem; max-width: none; margin: 0 }

@@ -65,6 +65,7 @@ h1 .badge { margin-inline-start: 0.75rem; vertical-align: middle }
 .problems .card > footer { display: flex; gap: 0.25rem; margin: -0.2rem -0.5rem -0.3rem; padding: 0 }
 .problems .card > footer button { color: var(--primary-text) }
 .suggestion { align-items: center; padding: 0.5rem 0.7rem; border-radius: 0.5rem; background: var(--muted) }
+.suggestion button { flex: none; border: 1px solid var(--border); background: var(--card) }
 .suggestion b { font-weight: 600 }
 
 @media (width < 70rem) {

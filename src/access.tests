@@ -6,13 +6,15 @@ import ../share/center { Adult, Room }
 import ../share/ratios { Children }
 import ../share/spans { span }
 import ./account { coordinator, director, educator }
-import ./head_counts { row, set_counts }
+import ./day { Merge }
+import ./head_counts { add_room, row, set_counts }
 import ./main { monday, play }
 import ./shifts { add_shift, working }
 import ./people { invited }
 import ./rooms
 import ./policy
 import ./adults
+import ./merging
 
 // This fails if a user can see or change what's another's, or use what's above their role. It finds
 // each export by itself. What every account may read is listed as shared.
@@ -50,7 +52,7 @@ const not_for_educators = "/_calls/* except {for_everyone}"
 const not_for_coordinators = """
   /_calls/* except {for_everyone}
   /_calls/people/list /_calls/people/invite /_calls/people/withdraw /_calls/people/set_disabled
-  /_calls/adults/* /_calls/head_counts/* /_calls/shifts/*
+  /_calls/adults/* /_calls/head_counts/* /_calls/merging/* /_calls/shifts/*
   """
 
 // This is called for each of two educators, on one server.
@@ -83,6 +85,10 @@ fn make_each_change(dee: TestClient, name: Str) {
   shift_id = add_shift(dee, shift)
   _ = dee.send(Server.shifts.update(monday, shift_id, Edit.of(shift, shift)))
   dee.send(Server.shifts.remove(monday, shift_id, Seen.of(shift)))
+  spare_room = add_room("Spare of {name}", 8)
+  merge = Merge { host: spare_room, guests: [room_id], span: span(700, 800) }
+  dee.send(Server.merging.add(monday, merge))
+  dee.send(Server.merging.remove(monday, merge))
   ratios = dee.send(Server.policy.ratios())
   _ = dee.send(Server.policy.set_ratios(Edit.of(ratios, ratios)))
 }

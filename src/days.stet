@@ -8,12 +8,13 @@ import ../share/spans { Span }
 import ./account
 import ./coverage
 import ./coverage { Run }
-import ./day { Day, Shift }
+import ./day { Day, Merge, Shift }
 import ./head_counts
 import ./head_counts { CountSheet }
+import ./merges
 import ./merges { Limits }
 import ./problems
-import ./problems { Overflow, Shortage }
+import ./problems { MergeView, Overflow, Shortage }
 import ./shifts
 import ./shifts { ShiftDetails }
 import ./state { State }
@@ -28,6 +29,7 @@ pub data DayView {
   shifts: List<ShiftView>,
   shortages: List<Shortage>,
   overflows: List<Overflow>,
+  merges: List<PlannedMerge>,
   most_children: Int,
   last_change: LastChange?,
 }
@@ -41,8 +43,15 @@ pub data ShiftView {
   room_name: Text,
   span: Span,
   breaks: List<Span>,
+  moves: List<Move>,
   details: ShiftDetails,
 }
+
+// A part of a shift in which its room is merged into another.
+pub data Move { span: Span, host_name: Text }
+
+// A later change to the plan or the limits can spoil a merge.
+pub data PlannedMerge { shown: MergeView, still_works: Bool }
 
 pub data LastChange { by: Text, at: Moment }
 pub data Staffing { present: Int, needed: Int }
@@ -70,9 +79,12 @@ export query get(user: User, db: State, now: Now, date: time.Date) -> DayView {
     adults: staff_on(user, db, date, plan),
     shifts: plan.shifts
       .sorted_by(shift => (shift.span.from, Int(shift.id)))
-      .map(shift => shift_view(user, db, shift)),
+      .map(shift => shift_view(user, db, plan, shift)),
     shortages: problems.shortages_in(plan, limits),
     overflows: problems.overflows_in(plan, limits),
+    merges: plan.merges
+      .sorted_by(merge => merge.span.from)
+      .map(merge => planned_merge(plan, limits, merge)),
     most_children: coverage.most_children(plan, limits.rooms.keys()),
     last_change: saved.map(day => LastChange {
       by: account.name_of(db, day.changed_by),
@@ -112,13 +124,25 @@ fn staff_on(user: User, db: State, date: time.Date, plan: Day) -> List<StaffMemb
     .sorted_by(adult => unicode.name_key(adult.name))
 }
 
-fn shift_view(user: User, db: State, shift: Shift) -> ShiftView {
+fn shift_view(user: User, db: State, plan: Day, shift: Shift) -> ShiftView {
+  moves = plan.merges.filter(merge => merge.guests.has(shift.room)).filter_map(merge => {
+    Move { span: try merge.span.shared_with(shift.span), host_name: db.room(user, merge.host).name }
+  })
+
   ShiftView {
     id: shift.id,
     adult_name: db.adult(user, shift.adult).name,
     room_name: db.room(user, shift.room).name,
     span: shift.span,
     breaks: shift.breaks,
+    moves,
     details: shifts.details_of(shift),
+  }
+}
+
+fn planned_merge(plan: Day, limits: Limits, merge: Merge) -> PlannedMerge {
+  PlannedMerge {
+    shown: problems.describe(plan, limits, merge),
+    still_works: merges.would_hold(plan, limits, merge),
   }
 }

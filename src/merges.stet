@@ -12,6 +12,10 @@ const max_threes = 6
 // What a day is checked against. `rooms` has those that are open.
 pub data Limits { ratios: Ratios, rooms: Map<RoomId, Room> }
 
+pub fn Limits.room(self, id: RoomId) -> Room {
+  @rooms.get(id) else panic("a day's limits have each room that it uses")
+}
+
 // Returns every merge of two rooms that covers `short_room` for all of `span`, or if there's none,
 // some merges of three. Those that move the fewest children come first.
 pub fn suggest(day: Day, limits: Limits, short_room: RoomId, span: Span) -> List<Merge> {

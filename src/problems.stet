@@ -1,6 +1,6 @@
 // What's wrong with a day, as the page lists it: each shortage with the merges that would cover it,
 // and each time that a room is overfull.
-import ../share/center { Room, RoomId }
+import ../share/center { RoomId }
 import ../share/spans { Span }
 import ./coverage
 import ./day { Day, Merge }
@@ -62,17 +62,13 @@ pub fn describe(plan: Day, limits: Limits, merge: Merge) -> MergeView {
   crowds = coverage.loads_during(plan, merge.rooms(), merge.span).map(load => load.children)
   ratios =
     crowds.filter_map(children => children.youngest()).map(group => limits.ratios.for_group(group))
-  host = room_in(limits, merge.host)
+  host = limits.room(merge.host)
   MergeView {
     merge,
     host_name: host.name,
-    guest_names: merge.guests.map(guest => copy room_in(limits, guest).name),
+    guest_names: merge.guests.map(guest => copy limits.room(guest).name),
     capacity: host.capacity,
     most_children: crowds.map(children => children.total()).max() else 0,
     strictest_ratio: ratios.min(),
   }
-}
-
-fn room_in(limits: Limits, id: RoomId) -> Room {
-  limits.rooms.get(id) else panic("a day's limits have each room that it uses")
 }

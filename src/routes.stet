@@ -6,6 +6,7 @@ import ./account_mail
 import ./adults
 import ./days
 import ./head_counts
+import ./merging
 import ./people
 import ./policy
 import ./reset
@@ -27,6 +28,7 @@ pub fn add(edit router: backend.Router) {
   adults.add_routes(edit router)
   days.add_routes(edit router)
   head_counts.add_routes(edit router)
+  merging.add_routes(edit router)
   people.add_routes(edit router)
   policy.add_routes(edit router)
   reset.add_routes(edit router)

@@ -11,6 +11,7 @@ import server/store
 import ../share/center { Adult, AdultId, Room, RoomId }
 import ../share/ratios { Ratios }
 import ./day { Day }
+import ./merges
 import ./roles
 import ./roles { Role }
 
@@ -79,7 +80,19 @@ pub State is saved_state.Stored {
     only_open_days = days.all_changes(before.days, (date, _, _) => not is_over(date, tx.now))
     kept_past = tx.keeps_rule("a day that's over can't be changed", only_open_days)
     proved require kept_past
+
+    are_merges_safe = days.all_changes(before.days, (_, old_day, new_day) => {
+      plan = new_day?.plan else return true
+      after.new_merges_hold(old_day?.plan else Day {}, plan)
+    })
+
+    tx.guard_rule("a new merge leaves no room overfull or short", are_merges_safe)
   }
+}
+
+fn State.new_merges_hold(self, old_plan: Day, plan: Day) -> Bool {
+  limits = merges.Limits { ratios: @ratios, rooms: @rooms.all().to_map() }
+  plan.merges.all(merge => old_plan.merges.has(merge) or merges.would_hold(plan, limits, merge))
 }
 
 // The server doesn't know the center's time zone, so a day is over once it has ended in the last

@@ -1,11 +1,17 @@
 // These tests break each rule on purpose. The mutations never do, so nothing else would notice if
 // one were weakened or removed.
 
-const acorns = RoomId(1)
+import ../share/center { ShiftId }
+import ../share/ratios { Children }
+import ../share/spans { span }
+import ./coverage { count_of }
+import ./day { acorns, birches, Merge, shift_of }
 
 fn sample_state() -> State {
   var sample = State {}
   sample.rooms.put(acorns, Room { name: "Acorns", capacity: 8 })
+  sample.rooms.put(birches, Room { name: "Birches", capacity: 20 })
+  sample.adults.put(AdultId(1), Adult { name: "Tom" })
   sample
 }
 
@@ -62,4 +68,16 @@ test "an educator can't change a day" {
 test "a day that's over can't be changed" {
   date = time.Date { year: 1969, month: 12, day: each(30, 31) }
   expect is_allowed(:director, current => save_day(edit current, date, Day {})) == (date.day == 31)
+}
+
+test "a new merge leaves no room overfull or short" {
+  (preschool, (host, guest)) = (each(8..=11), each((acorns, birches), (birches, acorns)))
+  plan = Day {
+    counts: [count_of(guest, span(800, 900), Children { preschool })],
+    shifts: [shift_of(1, host, span(800, 900))],
+    merges: [Merge { host, guests: [guest], span: span(800, 900) }],
+  }
+
+  expect is_allowed(:director, current => save_day(edit current, today, plan))
+    == (preschool <= if host == acorns { 8 } else { 10 })
 }

@@ -1,10 +1,10 @@
 // The list beside the chart, of what needs attention and what would fix it.
 import icons { Icon }
-import locale
 import ../../share/spans { length_text }
 import ../../src/days { DayView }
-import ../../src/problems { MergeView, Shortage }
+import ../../src/problems { Shortage }
 import ./editors { Editor }
+import ./merge_cards { PlannedMergeCard, Suggestion }
 import ./shift_form { ShiftStart }
 import ./wording { more_adults_text }
 
@@ -27,6 +27,10 @@ pub view ProblemList(day: DayView, on.open: Editor) {
       <p class="alert success">
         <Icon name={icons.circle_check}/>"Every room has enough adults all day."
       </p>
+    }
+    if not day.merges.is_empty() { <h2>"Planned merges"</h2> }
+    for planned in day.merges key (planned.shown.merge.guests, planned.shown.merge.span.from) {
+      <PlannedMergeCard date={day.date} planned={planned} may_change={day.may_change}/>
     }
   </aside>
 }
@@ -55,7 +59,7 @@ view ShortageCard(day: DayView, shortage: Shortage, on.open: Editor) {
     }
     for suggestion in shortage.suggestions[..@shown]
         key (suggestion.merge.host, suggestion.merge.guests) {
-      <div class="suggestion"><MergeText shown={suggestion}/></div>
+      <Suggestion date={day.date} shown={suggestion} may_change={day.may_change}/>
     }
     if @shown < shortage.suggestions.size or day.may_change {
       <footer>
@@ -76,14 +80,4 @@ view ShortageCard(day: DayView, shortage: Shortage, on.open: Editor) {
       </footer>
     }
   </article>
-}
-
-view MergeText(shown: MergeView) {
-  <div>
-    <p>"Move " <b>{locale.list(shown.guest_names)}</b> " into " <b>{shown.host_name}</b></p>
-    <small class="muted">
-      "Fills {shown.most_children} of {shown.capacity} places"
-      if shown.strictest_ratio is some(ratio) { ", at 1:{ratio}" }
-    </small>
-  </div>
 }

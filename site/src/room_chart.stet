@@ -4,6 +4,7 @@ import ../../share/ratios { AgeGroup, Ratios }
 import ../../share/spans { Span }
 import ../../src/days { DayView, RoomDay }
 import ./editors { Editor }
+import ./merge_cards { merge_text }
 import ./shift_bars { ShiftLanes }
 import ./shift_form { ShiftStart }
 import ./timeline { Axis, Block, percent, Track }
@@ -20,6 +21,7 @@ pub view RoomChart(day: DayView, hours: Span, on.open: Editor) {
             <Block span={shortage.span} within={hours} class="gap"></Block>
           }
           <ChildrenBand room={room} hours={hours} ratios={day.ratios}/>
+          <MergeMarks day={day} room={room} hours={hours}/>
           <AdultsBand room={room} hours={hours}/>
           <ShiftLanes
             shifts={day.shifts.filter(shift => shift.details.room == room.id)}
@@ -78,6 +80,25 @@ view ChildrenBand(room: RoomDay, hours: Span, ratios: Ratios) {
   </div>
 }
 
+view MergeMarks(day: DayView, room: RoomDay, hours: Span) {
+  for i, planned in day.merges key i {
+    merge = planned.shown.merge
+    if merge.host == room.id {
+      <Block span={merge.span} within={hours} class="hosting"></Block>
+    } else if merge.guests.has(room.id) {
+      <Block
+        span={merge.span}
+        within={hours}
+        class="moved-out"
+        data-tip={merge_text(planned.shown)}
+      >
+        <Icon name={icons.merge}/>
+        <span class="if-roomy">{planned.shown.host_name}</span>
+      </Block>
+    }
+  }
+}
+
 // Each adult is one step of a stack. Those who are needed and there come first, and on top of them
 // are any who are missing or spare.
 view AdultsBand(room: RoomDay, hours: Span) {
@@ -129,6 +150,7 @@ view Legend(ratios: Ratios) {
       <span><span class="key missing"></span>"Missing"</span>
       <span><span class="key spare"></span>"Spare"</span>
       <span><span class="key pause"></span>"On a break"</span>
+      <span><span class="key merged"></span>"Merged"</span>
     </p>
     <p>
       <b>"Youngest child"</b>

@@ -20,6 +20,9 @@ pub view ShiftLanes(
           for pause in shift.breaks key pause.from {
             <Block span={pause} within={shift.span} class="pause"></Block>
           }
+          for move in shift.moves key move.span.from {
+            <Block span={move.span} within={shift.span} class="merged"></Block>
+          }
           if may_change {
             <button class="plain" aria-label={description(shift)} on.click={on.pick(shift.id)}>
               <BarText shift={shift} label={label}/>
@@ -44,7 +47,8 @@ view BarText(shift: ShiftView, label: BarLabel) {
 
 fn description(shift: ShiftView) -> Text {
   breaks = shift.breaks.map(pause => ", break {pause.text()}").join("")
-  "{shift.adult_name} in {shift.room_name}, {shift.span.text()}{breaks}"
+  moves = shift.moves.map(move => ", merged into {move.host_name} {move.span.text()}").join("")
+  "{shift.adult_name} in {shift.room_name}, {shift.span.text()}{breaks}{moves}"
 }
 
 // Puts each shift in the first lane that's free by then. They come in the order that they start.

@@ -45,7 +45,9 @@ pub view StaffChart(day: DayView, hours: Span, on.open: Editor) {
       </div>
     }
   </div>
-  <small class="muted">"Hours leave out breaks, which are striped."</small>
+  <small class="muted">
+    "Hours leave out breaks, which are striped. Pink is time in another room, for a merge."
+  </small>
 }
 
 fn minutes_worked(shifts: [ShiftView]) -> Int {
