@@ -35,6 +35,12 @@ pub fn State.adult(self, _user: User, id: AdultId) -> Adult {
 
 pub fn State.saved_day(self, _user: User, date: time.Date) -> SavedDay? { @days.get(date) }
 
+pub fn State.days_in_room(self, _user: User, id: RoomId) -> List<time.Date> { @dates_with_room(id) }
+
+pub fn State.days_of_adult(self, _user: User, id: AdultId) -> List<time.Date> {
+  @dates_with_adult(id)
+}
+
 // Returns the day's plan, which is empty if it hasn't been begun.
 pub fn State.day_to_change(self, tx: saved_state.Tx, date: time.Date) -> Day {
   permit(tx, :plan)
@@ -55,6 +61,8 @@ pub fn State.new_id(edit self) -> Int {
 pub fn State.put_room(edit self, id: RoomId, take room: Room) { @rooms.put(id, room) }
 pub fn State.put_ratios(edit self, ratios: Ratios) { @ratios = ratios }
 pub fn State.put_adult(edit self, id: AdultId, take adult: Adult) { @adults.put(id, adult) }
+pub fn State.remove_room(edit self, id: RoomId) { @rooms.remove(id) }
+pub fn State.remove_adult(edit self, id: AdultId) { @adults.remove(id) }
 
 pub fn State.put_day(edit self, tx: saved_state.Tx, date: time.Date, take plan: Day) {
   revision = @new_id()

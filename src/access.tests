@@ -89,6 +89,9 @@ fn make_each_change(dee: TestClient, name: Str) {
   merge = Merge { host: spare_room, guests: [room_id], span: span(700, 800) }
   dee.send(Server.merging.add(monday, merge))
   dee.send(Server.merging.remove(monday, merge))
+  (unused_room, unused_adult) = (Room { ..room, name: "Old {name}" }, Adult { name: "Old {name}" })
+  dee.send(Server.rooms.delete(dee.send(Server.rooms.add(unused_room)), Seen.of(unused_room)))
+  dee.send(Server.adults.delete(dee.send(Server.adults.add(unused_adult)), Seen.of(unused_adult)))
   ratios = dee.send(Server.policy.ratios())
   _ = dee.send(Server.policy.set_ratios(Edit.of(ratios, ratios)))
 }

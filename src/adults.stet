@@ -1,9 +1,10 @@
 // The staff list, which coordinators keep. An adult on it needn't have an account.
-import calls { Edit }
+import calls { Edit, Seen }
 import fields
 import server/backend { Tx, User }
 import ../share/center { Adult, AdultId }
-import ./spelling { is_same_name }
+import ./day { Day }
+import ./spelling { date_text, is_same_name }
 import ./state { permit, State }
 
 pub data ListedAdult { key id: AdultId, adult: Adult }
@@ -35,7 +36,30 @@ export mutation update(
   adult = change.over(db.adult(user, id))
   check_name_is_free(user, db, id, adult.name)
   db.put_adult(id, adult)
+
+  // Shifts after their last day go, so that the shortages which they leave are shown.
+  for date in db.days_of_adult(user, id) {
+    if adult.works_on(date) or state.is_over(date, tx.now) { continue }
+    plan = db.day_to_change(tx, date)
+    db.put_day(tx, date, Day { ..plan, shifts: plan.shifts.filter(shift => shift.adult != id) })
+  }
+
   adult
+}
+
+// For someone who was added by mistake.
+// allow(mass-assignment): `seen` is only compared.
+export mutation delete(user: User, edit db: State, edit tx: Tx, id: AdultId, seen: Seen<Adult>) {
+  permit(tx, :plan)
+  adult = db.adult(user, id)
+  seen.check_unchanged(adult)
+  if db.days_of_adult(user, id).first() is some(date) {
+    fail calls.invalid(
+      "{adult.name} has a shift on {date_text(date)}, so give them a last day instead."
+    )
+  }
+
+  db.remove_adult(id)
 }
 
 // Someone who was listed twice could be placed in two rooms, once under each entry.

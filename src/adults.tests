@@ -1,7 +1,10 @@
 import test_tabs { css }
-import server/scenarios
+import server/scenarios { wait }
+import ../share/spans { span }
 import ./account { coordinator, educator }
-import ./main { play }
+import ./head_counts { add_room }
+import ./main { monday, play }
+import ./shifts { add_shift, hire, saved_shifts, working }
 
 with scenarios
 
@@ -33,5 +36,46 @@ test "an educator reads the staff list, but can't change it" with test_tabs {
     expect ed.send(Server.adults.add(tom)) fails e
       and e.message == "Only a coordinator can do that."
     expect ed.send(Server.adults.update(id, Edit.of(maya, tom))) fails e and e.kind is :forbidden
+  })
+}
+
+test "an adult's last day takes their later shifts off the plan, but not past ones" with test_tabs {
+  play(() => {
+    (cora, maya, tom, acorns) =
+      (coordinator("cora"), hire("Maya"), hire("Tom"), add_room("Acorns", 8))
+    dates = [1, 3, 4].map(day => monday.with_day(day))
+    for date in dates {
+      for adult in [maya, tom] {
+        add_shift(cora, working(adult, acorns, span(800, 1600)), date: date)
+      }
+    }
+
+    wait(48h)
+    tab = cora.open_tab("/staff")
+    tab.click("Edit Maya")
+    (last_day, shifts_left) = each(("2027-03-03", [2, 2, 1]), ("2027-02-20", [2, 1, 1]))
+    tab.type("Last day, if they're leaving", last_day)
+    expect tab.has_text(css("dialog"), "Saving takes their shifts after")
+    tab.click("Save")
+    expect dates.map(date => saved_shifts(cora, date: date).size) == shifts_left
+    expect add_shift(cora, working(maya, acorns, span(800, 900)), date: dates[2]) fails e
+      and e.message == "Maya will have left by that day."
+  })
+}
+
+test "only someone with no shifts can be deleted" with test_tabs {
+  play(() => {
+    (cora, maya, typo) = (coordinator("cora"), hire("Maya"), hire("Typo"))
+    add_shift(cora, working(maya, add_room("Acorns", 8), span(800, 1600)))
+    expect educator("ed").send(Server.adults.delete(typo, Seen.of(Adult { name: "Typo" }))) fails e
+      and e.kind is :forbidden
+    tab = cora.open_tab("/staff")
+    for name in ["Typo", "Maya"] {
+      tab.click("Edit {name}")
+      tab.click("Delete")
+    }
+
+    expect tab.is_visible("Maya has a shift on March 1, 2027, so give them a last day instead.")
+    expect cora.send(Server.adults.list()).map(listed => listed.id) == [maya]
   })
 }

@@ -91,10 +91,13 @@ pub fn Day.is_empty(self) -> Bool {
   @counts.is_empty() and @shifts.is_empty() and @merges.is_empty()
 }
 
-pub fn Day.uses_room(self, room: RoomId) -> Bool {
-  @counts.any(count => count.room == room)
-    or @shifts.any(shift => shift.room == room)
-    or @merges.any(merge => merge.involves(room))
+// Returns each room that the day mentions.
+pub fn Day.rooms(self) -> Set<RoomId> {
+  Set.of(
+    @counts.map(count => count.room)
+      + @shifts.map(shift => shift.room)
+      + @merges.flat_map(merge => merge.rooms())
+  )
 }
 
 pub fn Day.uses_adult(self, adult: AdultId) -> Bool { @shifts.any(shift => shift.adult == adult) }

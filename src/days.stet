@@ -96,7 +96,8 @@ export query get(user: User, db: State, now: Now, date: time.Date) -> DayView {
 // A day that's over still shows a room whose last day has since been set before it.
 pub fn limits_on(user: User, db: State, date: time.Date, plan: Day) -> Limits {
   var rooms = db.all_rooms(user)
-  rooms.retain((id, room) => room.is_open_on(date) or plan.uses_room(id))
+  used = plan.rooms()
+  rooms.retain((id, room) => room.is_open_on(date) or used.has(id))
   Limits { ratios: db.current_ratios(user), rooms }
 }
 

@@ -1,9 +1,9 @@
 // The center's rooms, which the director sets up.
-import calls { Edit }
+import calls { Edit, Seen }
 import fields
 import server/backend { Tx, User }
 import ../share/center { Room, RoomId }
-import ./spelling { is_same_name }
+import ./spelling { date_text, is_same_name }
 import ./state { permit, State }
 
 pub data ListedRoom { key id: RoomId, room: Room }
@@ -34,8 +34,34 @@ export mutation update(
   permit(tx, :direct)
   room = change.over(db.room(user, id))
   check_name_is_free(user, db, id, room.name)
+
+  // Children who are expected need somewhere to go, so they aren't dropped from the plan.
+  for date in db.days_in_room(user, id) {
+    if not room.is_open_on(date) and not state.is_over(date, tx.now) {
+      fail calls.invalid(
+        "{room.name} is in the plan for {date_text(date)}. Take it out of that day first.",
+        field: "last_day",
+      )
+    }
+  }
+
   db.put_room(id, room)
   room
+}
+
+// For a room that was added by mistake.
+// allow(mass-assignment): `seen` is only compared.
+export mutation delete(user: User, edit db: State, edit tx: Tx, id: RoomId, seen: Seen<Room>) {
+  permit(tx, :direct)
+  room = db.room(user, id)
+  seen.check_unchanged(room)
+  if db.days_in_room(user, id).first() is some(date) {
+    fail calls.invalid(
+      "{room.name} is in the plan for {date_text(date)}, so give it a last day instead."
+    )
+  }
+
+  db.remove_room(id)
 }
 
 fn check_name_is_free(user: User, db: State, id: RoomId, name: Str) {

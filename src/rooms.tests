@@ -1,7 +1,10 @@
 import test_tabs { css }
 import server/scenarios
+import ../share/ratios { Children }
 import ./account { coordinator, director }
-import ./main { play }
+import ./days
+import ./head_counts { row, set_counts }
+import ./main { monday, play }
 
 with scenarios
 
@@ -46,5 +49,29 @@ test "a coordinator sees the rooms, but can't change them" with test_tabs {
       and e.message == "Only a director can do that."
     expect cora.send(Server.rooms.update(id, Edit.of(room, larger))) fails e
       and e.kind is :forbidden
+  })
+}
+
+test "a room can't close or be deleted while children are expected in it" with test_tabs {
+  play(() => {
+    (dee, room, tuesday) = (director(), Room { name: "Acorns", capacity: 8 }, monday.with_day(2))
+    id = dee.send(Server.rooms.add(room))
+    rows = [row(800, 900, Children { twos: 1 })]
+    set_counts(dee, id, rows, date: tuesday)
+    closing = Server.rooms.update(id, Edit.of(room, Room { ..room, last_day: monday }))
+    expect dee.send(closing) fails e and e.message.contains("in the plan for March 2, 2027")
+    expect dee.send(Server.rooms.delete(id, Seen.of(room))) fails e
+      and e.message.contains("last day instead")
+
+    set_counts(dee, id, [], date: tuesday)
+    _ = dee.send(closing)
+    expect [monday, tuesday].map(date => dee.send(Server.days.get(date)).rooms.size) == [1, 0]
+    expect set_counts(dee, id, rows, date: tuesday) fails e
+      and e.message == "Acorns will have closed by that day."
+
+    tab = dee.open_tab("/center")
+    tab.click("Edit Acorns")
+    tab.click("Delete")
+    expect tab.is_visible("There are no rooms yet.")
   })
 }

@@ -5,13 +5,22 @@ import ../share/center { ShiftId }
 import ../share/ratios { Children }
 import ../share/spans { span }
 import ./coverage { count_of }
-import ./day { acorns, birches, Merge, shift_of }
+import ./day { acorns, birches, cedars, Merge, shift_of }
 
+// Ines works in Birches tomorrow, and Leo worked in Cedars last month. Tom and Acorns are in no
+// plan.
 fn sample_state() -> State {
   var sample = State {}
   sample.rooms.put(acorns, Room { name: "Acorns", capacity: 8 })
   sample.rooms.put(birches, Room { name: "Birches", capacity: 20 })
-  sample.adults.put(AdultId(1), Adult { name: "Tom" })
+  sample.rooms.put(cedars, Room { name: "Cedars", capacity: 20 })
+  for i, name in ["Tom", "Ines", "Leo"] { sample.adults.put(AdultId(i + 1), Adult { name }) }
+  save_day(edit sample, today.with_day(2), Day { shifts: [shift_of(2, birches, span(800, 900))] })
+  save_day(
+    edit sample,
+    time.Date { year: 1969, month: 12, day: 1 },
+    Day { shifts: [shift_of(3, cedars, span(800, 900))] },
+  )
   sample
 }
 
@@ -80,4 +89,43 @@ test "a new merge leaves no room overfull or short" {
 
   expect is_allowed(:director, current => save_day(edit current, today, plan))
     == (preschool <= if host == acorns { 8 } else { 10 })
+}
+
+test "a plan uses only the rooms and adults that are there that day" {
+  (plan, last_day) =
+    (Day { shifts: [shift_of(1, acorns, span(800, 900))] }, today.plus_days(each(-1, 0)))
+  expect is_allowed(:director, current => {
+    save_day(edit current, today, plan)
+    match each("adult", "room") {
+      "adult" => current.adults.put(AdultId(1), Adult { name: "Tom", last_day })
+      else => current.rooms.put(acorns, Room { name: "Acorns", capacity: 8, last_day })
+    }
+  }) == (last_day == today)
+
+  stranger = Day { shifts: [shift_of(9, acorns, span(800, 900))] }
+  expect not is_allowed(:director, current => save_day(edit current, today, stranger))
+}
+
+test "a last day can't be set before a shift that's still to come" {
+  expect not is_allowed(:director, current => current.adults.put(AdultId(2), Adult {
+    name: "Ines",
+    last_day: today,
+  }))
+
+  expect not is_allowed(:director, current => current.rooms.put(birches, Room {
+    name: "Birches",
+    capacity: 20,
+    last_day: today,
+  }))
+}
+
+test "a room or an adult that's in any plan isn't deleted" {
+  expect not is_allowed(:director, current => current.adults.remove(AdultId(3)))
+  expect not is_allowed(:director, current => current.rooms.remove(cedars))
+  expect is_allowed(:director, current => current.adults.remove(AdultId(1)))
+  expect is_allowed(:director, current => current.rooms.remove(acorns))
+}
+
+test "nobody is on the staff list twice" {
+  expect not is_allowed(:director, current => current.adults.put(AdultId(9), Adult { name: "TOM" }))
 }

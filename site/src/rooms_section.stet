@@ -1,4 +1,5 @@
 // The list of rooms, and the form that adds or edits one.
+import calls
 import editing { Draft }
 import icons { Icon }
 import locale
@@ -77,6 +78,7 @@ view NewRoomDialog(on.close) {
 
 view RoomDialog(listed: ListedRoom, on.close) {
   var draft = Draft.of(listed.room)
+  live decision = calls.deciding_on(listed.room)
 
   <dialog.Dialog aria-label="Edit room" on.close={on.close()}>
     <h2>{listed.room.name}</h2>
@@ -100,6 +102,16 @@ view RoomDialog(listed: ListedRoom, on.close) {
       <footer>
         <button class="primary">"Save"</button>
         <button type="button" on.click={on.close()}>"Cancel"</button>
+        <button
+          type="button"
+          class="ghost danger end"
+          on.click={
+            await Server.rooms.delete(listed.id, @decision.seen)
+            await on.close()
+          }
+        >
+          "Delete"
+        </button>
       </footer>
     </form>
   </dialog.Dialog>

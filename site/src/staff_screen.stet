@@ -1,5 +1,6 @@
 // The staff list, and the forms that add someone to it or edit their entry.
 import avatar { Avatar }
+import calls
 import editing { Draft }
 import locale
 import extra/data_table
@@ -76,6 +77,7 @@ view NewAdultForm() {
 
 view AdultDialog(listed: ListedAdult, on.close) {
   var draft = Draft.of(listed.adult)
+  live decision = calls.deciding_on(listed.adult)
 
   <dialog.Dialog aria-label="Edit staff member" on.close={on.close()}>
     <h2>{listed.adult.name}</h2>
@@ -89,9 +91,24 @@ view AdultDialog(listed: ListedAdult, on.close) {
     >
       <Field label="Full name" value={edit @draft.name} required autocomplete="off"/>
       <Field label="Last day, if they're leaving" value={edit @draft.last_day} type="date"/>
+      if @draft.last_day.value() is some(day) and day != listed.adult.last_day {
+        <p class="alert warning">
+          "Saving takes their shifts after {locale.date(day, :full)} off the plan."
+        </p>
+      }
       <footer>
         <button class="primary">"Save"</button>
         <button type="button" on.click={on.close()}>"Cancel"</button>
+        <button
+          type="button"
+          class="ghost danger end"
+          on.click={
+            await Server.adults.delete(listed.id, @decision.seen)
+            await on.close()
+          }
+        >
+          "Delete"
+        </button>
       </footer>
     </form>
   </dialog.Dialog>
