@@ -35,6 +35,17 @@ pub fn State.adult(self, _user: User, id: AdultId) -> Adult {
 
 pub fn State.saved_day(self, _user: User, date: time.Date) -> SavedDay? { @days.get(date) }
 
+// A day that hasn't been begun is empty.
+pub fn State.plan(self, _user: User, date: time.Date) -> Day { @days.get(date)?.plan else Day {} }
+
+pub fn State.last_planned_before(self, _user: User, date: time.Date) -> time.Date? {
+  for row in @days.all().before(date).reversed() {
+    if not row.read(day => day.plan.is_empty()) { return row.key() }
+  }
+
+  none
+}
+
 pub fn State.days_in_room(self, _user: User, id: RoomId) -> List<time.Date> { @dates_with_room(id) }
 
 pub fn State.days_of_adult(self, _user: User, id: AdultId) -> List<time.Date> {

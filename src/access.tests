@@ -15,6 +15,8 @@ import ./rooms
 import ./policy
 import ./adults
 import ./merging
+import ./copying
+import ./days
 
 // This fails if a user can see or change what's another's, or use what's above their role. It finds
 // each export by itself. What every account may read is listed as shared.
@@ -43,7 +45,7 @@ test "an educator can't tell what someone's email address is" with scenarios {
 }
 
 // What every account may read.
-const reads = "/_calls/adults/list /_calls/days/get /_calls/policy/ratios /_calls/rooms/list"
+const reads = "/_calls/adults/list /_calls/copying/targets /_calls/days/get /_calls/policy/ratios /_calls/rooms/list"
 
 // These list what a lower role may use after `except`, so that a route that's added later is
 // refused too.
@@ -52,7 +54,7 @@ const not_for_educators = "/_calls/* except {for_everyone}"
 const not_for_coordinators = """
   /_calls/* except {for_everyone}
   /_calls/people/list /_calls/people/invite /_calls/people/withdraw /_calls/people/set_disabled
-  /_calls/adults/* /_calls/head_counts/* /_calls/merging/* /_calls/shifts/*
+  /_calls/adults/* /_calls/head_counts/* /_calls/copying/* /_calls/merging/* /_calls/shifts/*
   """
 
 // This is called for each of two educators, on one server.
@@ -92,6 +94,9 @@ fn make_each_change(dee: TestClient, name: Str) {
   (unused_room, unused_adult) = (Room { ..room, name: "Old {name}" }, Adult { name: "Old {name}" })
   dee.send(Server.rooms.delete(dee.send(Server.rooms.add(unused_room)), Seen.of(unused_room)))
   dee.send(Server.adults.delete(dee.send(Server.adults.add(unused_adult)), Seen.of(unused_adult)))
+  tuesday = monday.with_day(2)
+  dee.send(Server.copying.copy_day(monday, [tuesday]))
+  dee.send(Server.copying.clear(tuesday, Seen.of(dee.send(Server.days.get(tuesday)).revision)))
   ratios = dee.send(Server.policy.ratios())
   _ = dee.send(Server.policy.set_ratios(Edit.of(ratios, ratios)))
 }

@@ -31,6 +31,9 @@ pub data DayView {
   overflows: List<Overflow>,
   merges: List<PlannedMerge>,
   most_children: Int,
+  is_empty: Bool,
+  day_to_copy: time.Date?,
+  revision: Int,
   last_change: LastChange?,
 }
 
@@ -86,6 +89,9 @@ export query get(user: User, db: State, now: Now, date: time.Date) -> DayView {
       .sorted_by(merge => merge.span.from)
       .map(merge => planned_merge(plan, limits, merge)),
     most_children: coverage.most_children(plan, limits.rooms.keys()),
+    is_empty: plan.is_empty(),
+    day_to_copy: if plan.is_empty() { likeliest_source(user, db, date) } else { none },
+    revision: saved?.revision else 0,
     last_change: saved.map(day => LastChange {
       by: account.name_of(db, day.changed_by),
       at: day.changed_at,
@@ -146,4 +152,13 @@ fn planned_merge(plan: Day, limits: Limits, merge: Merge) -> PlannedMerge {
     shown: problems.describe(plan, limits, merge),
     still_works: merges.would_hold(plan, limits, merge),
   }
+}
+
+// Most centers' days repeat each week.
+fn likeliest_source(user: User, db: State, date: time.Date) -> time.Date? {
+  if date.plus_days(-7) is some(week_before) and not db.plan(user, week_before).is_empty() {
+    return week_before
+  }
+
+  db.last_planned_before(user, date)
 }

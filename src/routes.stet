@@ -4,6 +4,7 @@ import server/http
 import ./account
 import ./account_mail
 import ./adults
+import ./copying
 import ./days
 import ./head_counts
 import ./merging
@@ -26,6 +27,7 @@ pub fn config() -> http.Config {
 pub fn add(edit router: backend.Router) {
   account.add_routes(edit router)
   adults.add_routes(edit router)
+  copying.add_routes(edit router)
   days.add_routes(edit router)
   head_counts.add_routes(edit router)
   merging.add_routes(edit router)

@@ -3,12 +3,13 @@ import icons { Icon }
 import locale
 import router
 import time
-import widgets/relative_time { RelativeTime }
 import widgets/tabs
 import ../../share/spans { length_text, Span }
 import ../../src/account
+import ../../src/copying
 import ../../src/days { DayView }
 import ../../src/sample
+import ./day_header { DayHeader }
 import ./editors { Editor, OpenEditor }
 import ./layout { Shell }
 import ./now
@@ -16,6 +17,7 @@ import ./problem_list { ProblemList }
 import ./room_chart { RoomChart }
 import ./staff_chart { StaffChart }
 import ./timeline
+import ./wording { day_text }
 
 view Home() at "/" in Shell {
   task go_to_today { router.replace("/days/{now.today}") }
@@ -34,11 +36,15 @@ view DayScreen(date: time.Date, edit tab: Tab = :rooms) at "/days/{date}" in She
 
   <title>{locale.date(date)}</title>
   <main class="flow">
-    <DayHeader day={@day}/>
+    <DayHeader day={@day} may_plan={@me.may_plan} on.open={@editor = value}/>
     if @day.rooms.is_empty() {
       <NoRooms may_load_sample={@me.may_direct and @day.adults.is_empty()}/>
     } else {
-      <DayFigures day={@day}/>
+      if not @day.is_empty {
+        <DayFigures day={@day}/>
+      } else if @day.may_change and @day.day_to_copy is some(source) {
+        <CopyOffer source={source} date={date}/>
+      }
       <div class="day">
         <div class="stack">
           <tabs.Tabs
@@ -70,42 +76,13 @@ fn spans_in(day: DayView) -> List<Span> {
   day.rooms.flat_map(room => room.crowds.map(run => run.span)) + day.shifts.map(shift => shift.span)
 }
 
-view DayHeader(day: DayView) {
-  <header>
-    <hgroup>
-      <h1>
-        "{locale.date(day.date, :weekday)}, {locale.date(day.date, :month_and_day)}"
-        if day.date == now.today { <span class="badge primary">"Today"</span> }
-      </h1>
-      <p>
-        if day.is_over { "This day is over, so it can't be changed. " }
-        if day.last_change is some(change) {
-          "Last changed by {change.by}, "
-          <RelativeTime at={change.at} is_past={true}/>
-        } else {
-          "Nothing has been planned for this day."
-        }
-      </p>
-    </hgroup>
-    <div class="row pager">
-      if day.date.plus_days(-1) is some(previous) {
-        <a class="button icon" href="/days/{previous}" aria-label="Previous day">
-          <Icon name={icons.chevron_left}/>
-        </a>
-      }
-      <input
-        type="date"
-        aria-label="Date"
-        value={day.date}
-        on.change={router.push("/days/{value}")}
-      />
-      if day.date.plus_days(1) is some(next) {
-        <a class="button icon" href="/days/{next}" aria-label="Next day">
-          <Icon name={icons.chevron_right}/>
-        </a>
-      }
-    </div>
-  </header>
+view CopyOffer(source: time.Date, date: time.Date) {
+  <div class="alert copy-offer">
+    <span>"Start from an earlier day, or enter each room's children and shifts below."</span>
+    <button on.click={await Server.copying.copy_day(source, [date])}>
+      "Copy {day_text(source)}"
+    </button>
+  </div>
 }
 
 view DayFigures(day: DayView) {

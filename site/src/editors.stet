@@ -2,16 +2,18 @@
 import widgets/dialog
 import ../../share/center { RoomId, ShiftId }
 import ../../src/days { DayView }
+import ./copy_form { CopyDialog }
 import ./head_count_form { HeadCountDialog }
 import ./shift_form { NewShiftDialog, ShiftDialog, ShiftStart }
 
-pub type Editor = head_counts(RoomId) | new_shift(ShiftStart) | shift(ShiftId)
+pub type Editor = head_counts(RoomId) | new_shift(ShiftStart) | shift(ShiftId) | copy_day
 
 pub view OpenEditor(day: DayView, editor: Editor, on.close) {
   match editor {
     :head_counts(id) => if day.rooms.first_where(room => room.id == id) is some(room) {
       <HeadCountDialog date={day.date} room={room} on.close={on.close()}/>
     }
+    :copy_day => <CopyDialog source={day.date} on.close={on.close()}/>
     :new_shift(start) => <NewShiftDialog day={day} start={start} on.close={on.close()}/>
     :shift(id) => if day.shifts.first_where(shift => shift.id == id) is some(saved) {
       <ShiftDialog day={day} saved={saved} on.close={on.close()}/>

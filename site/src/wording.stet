@@ -1,4 +1,7 @@
 // Phrases that several screens use.
+import locale
+import time
+import ./now
 import ../../share/ratios { AgeGroup, Children }
 
 // Gives "1 infant, 6 twos".
@@ -19,3 +22,8 @@ fn group_text(group: AgeGroup, count: Int) -> Text {
 
 pub fn adults_text(count: Int) -> Text { count.with_noun("adult", "adults") }
 pub fn more_adults_text(count: Int) -> Text { count.with_noun("more adult", "more adults") }
+
+// Gives "Monday, Mar 1", with the year too if that isn't this one.
+pub fn day_text(date: time.Date) -> Text {
+  "{locale.date(date, :weekday)}, {locale.date(date, if date.year == now.today.year { :month_and_day } else { :medium })}"
+}

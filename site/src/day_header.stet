@@ -1,0 +1,91 @@
+// The top of a day's screen: which day it is, the way to other days, and what can be done with it.
+import calls
+import icons { Icon }
+import router
+import widgets/dialog
+import widgets/menus { Menu, MenuItem }
+import widgets/relative_time { RelativeTime }
+import ../../src/copying
+import ../../src/days { DayView }
+import ./editors { Editor }
+import ./now
+import ./shift_form { ShiftStart }
+import ./wording { day_text }
+
+pub view DayHeader(day: DayView, may_plan: Bool, on.open: Editor) {
+  <header>
+    <hgroup>
+      <h1>
+        {day_text(day.date)}
+        if day.date == now.today { <span class="badge primary">"Today"</span> }
+      </h1>
+      <p>
+        if day.is_over { "This day is over, so it can't be changed. " }
+        if day.last_change is some(change) {
+          "Last changed by {change.by}, "
+          <RelativeTime at={change.at} is_past={true}/>
+        } else {
+          "Nothing has been planned for this day."
+        }
+      </p>
+    </hgroup>
+    <div class="row tools">
+      <DayPager day={day}/>
+      if not day.is_empty {
+        <DayMenu day={day} may_plan={may_plan} on.open={on.open(value)}/>
+      }
+      if day.may_change and not day.rooms.is_empty() {
+        <button class="primary wide-only" on.click={on.open(:new_shift(ShiftStart {}))}>
+          <Icon name={icons.plus}/>"Add a shift"
+        </button>
+      }
+    </div>
+  </header>
+}
+
+view DayPager(day: DayView) {
+  <div class="row pager">
+    if day.date.plus_days(-1) is some(previous) {
+      <a class="button icon" href="/days/{previous}" aria-label="Previous day">
+        <Icon name={icons.chevron_left}/>
+      </a>
+    }
+    <input type="date" aria-label="Date" value={day.date} on.change={router.push("/days/{value}")}/>
+    if day.date.plus_days(1) is some(next) {
+      <a class="button icon" href="/days/{next}" aria-label="Next day">
+        <Icon name={icons.chevron_right}/>
+      </a>
+    }
+  </div>
+}
+
+view DayMenu(day: DayView, may_plan: Bool, on.open: Editor) {
+  live decision = calls.deciding_on(day.revision)
+
+  action clear() {
+    skip if running
+
+    detail = "This removes all of its head counts, shifts and merges."
+    if await dialog.confirm(
+      "Clear {day_text(day.date)}?",
+      detail: detail,
+      accept: "Clear",
+      is_destructive: true,
+    ) {
+      await Server.copying.clear(day.date, @decision.seen)
+    }
+  }
+
+  <Menu class="icon" aria-label="More">
+    view label() { <Icon name={icons.ellipsis}/> }
+    if may_plan {
+      <MenuItem on.click={on.open(:copy_day)}>
+        <Icon name={icons.copy_plus}/>"Copy to other days"
+      </MenuItem>
+    }
+    <MenuItem on.click={Window.print()}><Icon name={icons.printer}/>"Print"</MenuItem>
+    if day.may_change {
+      <MenuItem on.click={clear()}><Icon name={icons.eraser}/>"Clear this day"</MenuItem>
+    }
+  </Menu>
+}

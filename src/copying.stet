@@ -1,0 +1,68 @@
+// Changes to a whole day: copying it to others, and clearing it.
+import calls { Seen }
+import time
+import server/backend { Now, Tx, User }
+import ./day { Day }
+import ./spelling { date_text }
+import ./state { permit, State }
+
+const days_offered = 21
+
+pub data Target { key date: time.Date, has_plan: Bool }
+
+// Gives the days that a copy can be made to, starting from `first`.
+export query targets(user: User, db: State, now: Now, first: time.Date) -> List<Target> {
+  dates = first.through(first.plus_days(days_offered - 1) else first)
+  dates
+    .filter(date => not state.is_over(date, now))
+    .map(date => Target { date, has_plan: not db.plan(user, date).is_empty() })
+}
+
+// Only empty days are filled, so a copy never replaces anyone's work.
+export mutation copy_day(
+  user: User,
+  edit db: State,
+  edit tx: Tx,
+  source: time.Date,
+  dates: List<time.Date>,
+) {
+  permit(tx, :plan)
+  if not 1 <= dates.size <= days_offered {
+    fail calls.invalid("Choose from 1 to {days_offered} days.")
+  }
+
+  plan = db.plan(user, source)
+  if plan.is_empty() {
+    fail calls.invalid("There's nothing on {date_text(source)} to copy.")
+  }
+
+  for date in dates {
+    if not db.day_to_change(tx, date).is_empty() {
+      fail calls.invalid("{date_text(date)} already has a plan. Clear it first, or leave it out.")
+    }
+
+    db.put_day(tx, date, copy_for(user, db, plan, date))
+  }
+}
+
+// Merges aren't copied, since each was an answer to one day's shortage.
+fn copy_for(user: User, db: State, plan: Day, date: time.Date) -> Day {
+  Day {
+    counts: plan.counts.filter(count => db.room(user, count.room).is_open_on(date)),
+    shifts: plan.shifts.filter(shift => {
+      db.room(user, shift.room).is_open_on(date) and db.adult(user, shift.adult).works_on(date)
+    }),
+  }
+}
+
+export mutation clear(
+  user: User,
+  edit db: State,
+  edit tx: Tx,
+  date: time.Date,
+  revision: Seen<Int>,
+) {
+  if db.day_to_change(tx, date).is_empty() { return }
+  revision.check_unchanged(db.saved_day(user, date)?.revision else 0)
+  db.put_day(tx, date, Day {})
+}

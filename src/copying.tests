@@ -1,0 +1,115 @@
+import calls { Edit }
+import test_tabs { css }
+import server/scenarios { wait }
+import ../share/center { Adult, Room }
+import ../share/spans { span }
+import ./account { coordinator, director, educator }
+import ./adults
+import ./day { Merge }
+import ./days
+import ./main { monday, play }
+import ./merging
+import ./problems { plan_a_short_day }
+import ./rooms
+import ./shifts { add_shift, hire, saved_shifts, working }
+
+with scenarios
+
+const tuesday = monday.with_day(2)
+
+test "a day is copied to the days that are ticked, without its merges" with test_tabs {
+  play(() => {
+    cora = coordinator("cora")
+    (acorns, birches, _) = plan_a_short_day(cora)
+    cora.send(Server.merging.add(monday, Merge {
+      host: birches,
+      guests: [acorns],
+      span: span(1200, 1245),
+    }))
+
+    tab = cora.open_tab("/")
+    tab.click("More")
+    tab.click("Copy to other days")
+    expect tab.is_disabled("Monday, Mar 1")
+    tab.click("Copy")
+    expect tab.is_visible("Choose from 1 to 21 days.")
+    for target in ["Wednesday, Mar 3", "Monday, Mar 8", "Copy"] { tab.click(target) }
+    expect tab.is_visible("Copied to 2 days")
+    expect [2, 3, 8].map(day => cora.send(Server.days.get(monday.with_day(day))).shortages.size)
+      == [0, 2, 2]
+    expect saved_shifts(cora, date: monday.with_day(3)) == saved_shifts(cora)
+  })
+}
+
+test "an empty day can start from a week before, or else from the last that was planned"
+    with test_tabs {
+  play(() => {
+    cora = coordinator("cora")
+    _ = plan_a_short_day(cora)
+    tab = cora.open_tab("/days/2027-03-04")
+    tab.click("Copy Monday, Mar 1")
+    expect tab.count(css(".shift")) == 3 and not tab.is_visible("Copy Monday, Mar 1")
+    tab.visit("/days/2027-03-08")
+    expect tab.is_visible("Copy Monday, Mar 1")
+    tab.visit("/days/2027-03-09")
+    expect tab.is_visible("Copy Thursday, Mar 4")
+  })
+}
+
+test "a copy leaves out adults who have left and rooms that have closed" {
+  play(() => {
+    (dee, tom, acorns_room) =
+      (director(), Adult { name: "Tom" }, Room { name: "Acorns", capacity: 6 })
+    (acorns, _, _) = plan_a_short_day(dee)
+    tom_id = dee.send(Server.adults.list())[1].id
+    _ = dee.send(Server.adults.update(tom_id, Edit.of(tom, Adult { ..tom, last_day: monday })))
+    _ = dee.send(Server.rooms.update(acorns, Edit.of(acorns_room, Room {
+      ..acorns_room,
+      last_day: monday,
+    })))
+
+    dee.send(Server.copying.copy_day(monday, [tuesday]))
+    copied = dee.send(Server.days.get(tuesday))
+    expect copied.shifts.map(shift => copy shift.adult_name) == ["Ines"]
+      and copied.most_children == 16
+  })
+}
+
+test "nothing is copied if any of the days has a plan or is over, or by an educator" {
+  play(() => {
+    (cora, wednesday) = (coordinator("cora"), monday.with_day(3))
+    (acorns, _, _) = plan_a_short_day(cora)
+    add_shift(cora, working(hire("Flo"), acorns, span(800, 900)), date: wednesday)
+    expect cora.send(Server.copying.copy_day(monday, [tuesday, wednesday])) fails e
+      and e.message == "March 3, 2027 already has a plan. Clear it first, or leave it out."
+    expect cora.send(Server.copying.copy_day(monday, [
+      tuesday,
+      time.Date { ..monday, year: 2026 },
+    ])) fails e and e.message.contains("is over")
+    expect educator("ed").send(Server.copying.copy_day(monday, [tuesday])) fails e
+      and e.kind is :forbidden
+    expect saved_shifts(cora, date: tuesday).is_empty()
+      and saved_shifts(cora, date: wednesday).size == 1
+  })
+}
+
+test "a day isn't cleared if someone has just added to it, until that's been seen" with test_tabs {
+  play(() => {
+    cora = coordinator("cora")
+    (acorns, _, _) = plan_a_short_day(cora)
+    tab = coordinator("carl").open_tab("/")
+    for target in ["More", "Clear this day"] { tab.click(target) }
+    add_shift(cora, working(hire("Flo"), acorns, span(800, 900)))
+    wait(15s)
+    tab.click("Clear")
+    expect tab.has_text(css("body"), "has changed since") and saved_shifts(cora).size == 4
+
+    revision = cora.send(Server.days.get(monday)).revision
+    expect cora.send(Server.copying.clear(monday, Seen.of(revision - 1))) fails e
+      and e.code == "changed_elsewhere"
+    expect educator("ed").send(Server.copying.clear(monday, Seen.of(revision))) fails e
+      and e.kind is :forbidden
+    for target in ["More", "Clear this day", "Clear"] { tab.click(target) }
+    expect tab.count(css(".shift, .crowd")) == 0
+  })
+}
