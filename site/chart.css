@@ -58,3 +58,15 @@
 .by-adult .chart-label { grid-template-columns: 1fr auto; padding-block: 0.3rem }
 .by-adult .chart-label h3 { font-size: 0.9rem }
 .by-adult .chart-label button { grid-area: 1 / 2 / 3; align-self: center }
+
+.week { display: grid; grid-template-columns: repeat(auto-fill, minmax(min(22rem, 100%), 1fr)); gap: 1rem; align-items: start; print-color-adjust: exact }
+.day-card { display: grid; gap: 0.45rem; padding: 1rem 1.1rem; color: inherit; text-decoration: none }
+.day-card > * { margin: 0 }
+.day-card h2 { margin: 0 auto 0 0 }
+.day-card .row { --gap: 0.35rem }
+.day-card .row:not(:last-child) { margin-bottom: 0.35rem }
+.day-card:hover, .day-card[aria-current] { border-color: var(--primary) }
+.day-card.unplanned { border-style: dashed; background: none; color: var(--muted-foreground) }
+.strip { display: grid; grid-template-columns: 5.5rem 1fr; gap: 0.5rem; align-items: center }
+.strip small { overflow: hidden; text-overflow: ellipsis; white-space: nowrap }
+.strip .band { height: 16px; overflow: hidden; border-radius: 4px; background: var(--muted) }

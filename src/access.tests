@@ -45,7 +45,7 @@ test "an educator can't tell what someone's email address is" with scenarios {
 }
 
 // What every account may read.
-const reads = "/_calls/adults/list /_calls/copying/targets /_calls/days/get /_calls/policy/ratios /_calls/rooms/list"
+const reads = "/_calls/adults/list /_calls/copying/targets /_calls/days/get /_calls/policy/ratios /_calls/rooms/list /_calls/weeks/get"
 
 // These list what a lower role may use after `except`, so that a route that's added later is
 // refused too.

@@ -10,8 +10,8 @@ import ./main { monday, play }
 with scenarios
 
 // Returns the times that these elements are drawn across, by measuring them against the axis.
-pub fn drawn_spans(tab: BrowserTab, selector: Str, hours: Span = span(700, 1800)) -> List<Text> {
-  axis = tab.bounding_box(css(".axis"))
+pub fn drawn_spans(tab: BrowserTab, selector: Str, hours: Span = span(700, 1800), ruler: Str = ".axis") -> List<Text> {
+  axis = tab.bounding_box(css(ruler))
   tab.bounding_boxes(css(selector)).map(box => {
     Span {
       from: minute_under(box.x, axis, hours),

@@ -15,6 +15,7 @@ import ./rooms
 import ./sample
 import ./shifts
 import ./state { database }
+import ./weeks
 
 // To keep one user from filling the server, add `calls_per_tenant` (`stet doc OVERLOAD`).
 pub fn config() -> http.Config {
@@ -37,6 +38,7 @@ pub fn add(edit router: backend.Router) {
   rooms.add_routes(edit router)
   sample.add_routes(edit router)
   shifts.add_routes(edit router)
+  weeks.add_routes(edit router)
   backend.add_sign_out(edit router, database)
   router.background(() => account_mail.send_links(database))
 }

@@ -8,6 +8,7 @@ import ./day_screen
 import ./people_screen
 import ./reset_screens
 import ./staff_screen
+import ./week_screen
 import ./sign_in { SignInForm }
 
 const config = site.Config {}

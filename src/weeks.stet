@@ -1,0 +1,42 @@
+// A week at a glance, to see which days need attention.
+import time
+import server/backend { User }
+import ../share/center { RoomId }
+import ../share/spans { Span }
+import ./coverage
+import ./coverage { Run }
+import ./days
+import ./state { State }
+
+pub data DayOutline { key date: time.Date, is_empty: Bool, rooms: List<RoomOutline> }
+
+pub data RoomOutline {
+  key id: RoomId,
+  name: Text,
+  with_children: List<Span>,
+  shortages: List<Run<Int>>,
+  is_ever_overfull: Bool,
+}
+
+// Gives the week that `date` is in, from Monday to Sunday.
+export query get(user: User, db: State, date: time.Date) -> List<DayOutline> {
+  monday = date.monday()
+  monday.through(monday.plus_days(6) else date).map(day => outline(user, db, day))
+}
+
+fn outline(user: User, db: State, date: time.Date) -> DayOutline {
+  plan = db.plan(user, date)
+  limits = days.limits_on(user, db, date, plan)
+  rooms = limits.rooms.map((id, room) => RoomOutline {
+    id,
+    name: room.name,
+    with_children: coverage
+      .runs(plan, id, load => load.children.total() > 0)
+      .filter(run => run.value)
+      .map(run => run.span),
+    shortages: coverage.shortages(plan, id, limits.ratios),
+    is_ever_overfull: not coverage.overflows(plan, id, room.capacity).is_empty(),
+  })
+
+  DayOutline { date, is_empty: plan.is_empty(), rooms }
+}

@@ -1,0 +1,49 @@
+import test_tabs { css }
+import server/scenarios
+import ../share/ratios { Children }
+import ../share/spans { span }
+import ./account { coordinator, educator }
+import ./days { drawn_spans }
+import ./head_counts { row, set_counts }
+import ./main { monday, play }
+import ./problems { plan_a_short_day }
+import ./shifts { add_shift, hire, working }
+
+with scenarios
+
+test "the week says how each day stands, draws its shortages, and leads to it" with test_tabs {
+  play(() => {
+    (cora, flo, sunday) = (coordinator("cora"), hire("Flo"), monday.with_day(7))
+    (acorns, _, _) = plan_a_short_day(cora)
+    for date in [monday.with_day(2), sunday] {
+      add_shift(cora, working(flo, acorns, span(800, 1600)), date: date)
+    }
+
+    set_counts(cora, acorns, [row(800, 1600, Children { twos: 6 })], date: sunday)
+
+    tab = educator("ed").open_tab("/weeks/2027-03-07")
+    expect tab.texts(css("h1")) == ["Week of Mar 1, 2027"]
+    expect tab.texts(css(".day-card .badge")) == [
+      "2 shortages", "Overfull", "No head counts", "No plan", "No plan", "No plan", "No plan",
+      "Covered",
+    ]
+    first_strip = ".day-card:first-child .strip:nth-child(2) .band"
+    expect drawn_spans(tab, "{first_strip} .missing", ruler: first_strip) == ["12–12:45 pm"]
+    expect drawn_spans(tab, "{first_strip} .covered", ruler: first_strip) == ["8 am–4 pm"]
+
+    tab.click("Next week")
+    tab.click(css(".day-card:last-child"))
+    expect tab.address() == "/days/2027-03-14"
+  })
+}
+
+test "the first and last dates that there are can be read" {
+  play(() => {
+    (ed, date) = (
+      educator("ed"),
+      each(time.Date { year: 0, month: 1, day: 1 }, time.Date { year: 9999, month: 12, day: 31 }),
+    )
+    expect ed.send(Server.weeks.get(date)).any(day => day.date == date)
+    expect ed.send(Server.days.get(date)).is_empty
+  })
+}
