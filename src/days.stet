@@ -3,6 +3,7 @@ import time
 import unicode
 import server/backend { Now, User }
 import ../share/center { AdultId, Room, RoomId, ShiftId }
+import ../share/load { Load }
 import ../share/ratios { Children, Ratios }
 import ../share/spans { Span }
 import ./account
@@ -64,6 +65,7 @@ pub data RoomDay {
   name: Text,
   capacity: Int,
   sheet: CountSheet,
+  loads: List<Run<Load>>,
   crowds: List<Run<Children>>,
   staffing: List<Run<Staffing>>,
 }
@@ -113,6 +115,7 @@ fn room_day(plan: Day, id: RoomId, room: Room, ratios: Ratios) -> RoomDay {
     name: room.name,
     capacity: room.capacity,
     sheet: head_counts.sheet_of(plan, id),
+    loads: coverage.runs(plan, id, load => load).filter(run => run.value != Load {}),
     crowds: coverage.runs(plan, id, load => load.children).filter(run => run.value.total() > 0),
     staffing: coverage
       .runs(plan, id, load => Staffing {

@@ -6,11 +6,17 @@ import ../share/spans { span, Span }
 import ./account { coordinator, director, educator }
 import ./head_counts { add_room, row, set_counts }
 import ./main { monday, play }
+import ./shifts { add_shift, hire, working }
 
 with scenarios
 
 // Returns the times that these elements are drawn across, by measuring them against the axis.
-pub fn drawn_spans(tab: BrowserTab, selector: Str, hours: Span = span(700, 1800), ruler: Str = ".axis") -> List<Text> {
+pub fn drawn_spans(
+  tab: BrowserTab,
+  selector: Str,
+  hours: Span = span(700, 1800),
+  ruler: Str = ".axis",
+) -> List<Text> {
   axis = tab.bounding_box(css(ruler))
   tab.bounding_boxes(css(selector)).map(box => {
     Span {
@@ -83,5 +89,21 @@ test "there's nothing to press for an educator, or on a day that's over" with te
     for tab in [educator("ed").open_tab("/"), director().open_tab("/days/2027-02-26")] {
       expect tab.is_visible("Acorns") and tab.count(css(".chart button")) == 0
     }
+  })
+}
+
+test "the table has the figures for each stretch of a room's day" with test_tabs {
+  play(() => {
+    (cora, acorns) = (coordinator("cora"), add_room("Acorns", 12))
+    set_counts(cora, acorns, [row(800, 1200, Children { toddlers: 1, twos: 4, school_age: 6 })])
+    add_shift(cora, working(hire("Maya"), acorns, span(900, 1300)))
+    tab = educator("ed").open_tab("/")
+    tab.click("In figures")
+    ages = "1 toddler, 4 two-year-olds, 6 school-agers"
+    expect tab.texts(css("tbody td")).chunks(8).map(cells => cells.join("|")) == [
+      "Acorns|8–9 am|11|{ages}|1:5|3|0|3",
+      "Acorns|9 am–12 pm|11|{ages}|1:5|3|1|2",
+      "Acorns|12–1 pm|0|||0|1|",
+    ]
   })
 }

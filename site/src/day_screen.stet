@@ -13,6 +13,7 @@ import ./day_header { DayHeader }
 import ./editors { Editor, OpenEditor }
 import ./layout { Shell }
 import ./now
+import ./period_table { PeriodTable }
 import ./problem_list { ProblemList }
 import ./room_chart { RoomChart }
 import ./staff_chart { StaffChart }
@@ -25,7 +26,8 @@ view Home() at "/" in Shell {
 
 table Tab | label: Str {
   rooms   | "By room"
-  adults  | "By adult"
+  adults | "By adult"
+  figures | "In figures"
 }
 
 view DayScreen(date: time.Date, edit tab: Tab = :rooms) at "/days/{date}" in Shell {
@@ -59,6 +61,7 @@ view DayScreen(date: time.Date, edit tab: Tab = :rooms) at "/days/{date}" in She
           <tabs.Panel id="charts" class="stack">
             match @tab {
               :rooms => <RoomChart day={@day} hours={@hours} on.open={@editor = value}/>
+              :figures => <PeriodTable day={@day}/>
               :adults => <StaffChart day={@day} hours={@hours} on.open={@editor = value}/>
             }
           </tabs.Panel>

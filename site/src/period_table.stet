@@ -1,0 +1,50 @@
+// The day in figures, with a row for each stretch in which a room's children and adults stay the same.
+import fields
+import extra/data_table
+import ../../share/load { Load }
+import ../../share/spans { Span }
+import ../../src/days { DayView, RoomDay }
+import ./wording { children_text }
+
+data Period { room: Text, span: Span, children: Int, ages: Text, ratio: Int?, needed: Int, adults: Int, missing: Int }
+
+Period is fields.Fields { writes_null = true }
+
+pub view PeriodTable(day: DayView) {
+  live periods = day.rooms.flat_map(room => room.loads.map(run => period_of(day, room, run.span, run.value)))
+  live columns = [
+    data_table.column("room", "Room", filter: true),
+    data_table.column("span.from", "Time"),
+    data_table.column("children", "Children"),
+    data_table.column("ages", "Ages", sortable: false, cell_class: "wrap"),
+    data_table.column("ratio", "Ratio"),
+    data_table.column("needed", "Needed"),
+    data_table.column("adults", "There"),
+    data_table.column("missing", "Missing"),
+  ]
+  live table = data_table.table(@periods, period => "{period.room} {period.span.from}", @columns, is_paged: false)
+
+  <data_table.DataTable table={@table} label="Periods" empty="Nobody is in any room on this day.">
+    view cell(period, field) {
+      match field {
+        "span.from" => "{period.span.text()}"
+        "ratio" => if period.ratio is some(ratio) { "1:{ratio}" }
+        "missing" => if period.missing > 0 { <span class="badge danger">"{period.missing}"</span> }
+        else => "{@table.cell_text(period, field)}"
+      }
+    }
+  </data_table.DataTable>
+}
+
+fn period_of(day: DayView, room: RoomDay, span: Span, load: Load) -> Period {
+  Period {
+    room: room.name,
+    span,
+    children: load.children.total(),
+    ages: children_text(load.children),
+    ratio: load.children.youngest().map(group => day.ratios.for_group(group)),
+    needed: day.ratios.adults_needed(load.children),
+    adults: load.adults,
+    missing: load.adults_missing(day.ratios),
+  }
+}
