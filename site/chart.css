@@ -2,18 +2,17 @@
 :root {
   --covered: light-dark(#a5d9c3, #26614f);
   --missing: light-dark(#cf3535, #d94a4a);
-  --merged: light-dark(#c026a3, #f0abfc);
+  --merged: light-dark(#4356d6, #a5b4fc);
   --label-width: 8.5rem;
 }
 
-.chart { overflow-x: auto; border: 1px solid var(--border); border-radius: var(--radius); background: var(--card); print-color-adjust: exact }
-.chart > * { min-width: 44rem }
+.chart { overflow: clip; border: 1px solid var(--border); border-radius: var(--radius); background: var(--card); print-color-adjust: exact }
 .chart-row { display: grid; grid-template-columns: var(--label-width) 1fr; border-top: 1px solid var(--border); break-inside: avoid }
-.chart-label { position: sticky; inset-inline-start: 0; z-index: 2; display: grid; align-content: start; justify-items: start; padding: 0.6rem 0.75rem; background: var(--card) }
+.chart-label { display: grid; align-content: start; justify-items: start; padding: 0.6rem 0.75rem }
 .chart-label h3 { margin: 0; font-size: 1rem; overflow-wrap: anywhere }
 .chart-label button { margin-inline-start: -0.5rem; color: var(--primary-text) }
 
-.axis { position: relative; height: 2rem; margin-inline: var(--label-width) 0.75rem; min-width: calc(43.25rem - var(--label-width)) }
+.axis { position: relative; height: 2rem; margin-inline: var(--label-width) 0.75rem }
 .axis span { position: absolute; bottom: 0; padding: 0 0.3rem 0.3rem; border-inline-start: 1px solid var(--border); font-size: 0.75rem; white-space: nowrap; color: var(--muted-foreground) }
 
 .track { position: relative; display: grid; align-content: start; gap: 4px; margin-inline-end: 0.75rem; padding-block: 0.7rem; background-image: linear-gradient(to right, var(--border) 1px, transparent 1px) }
@@ -29,14 +28,14 @@
 
 .steps { display: flex; flex-direction: column; justify-content: end }
 .steps > * { display: flex; align-items: center; justify-content: center; overflow: hidden; white-space: nowrap }
+.steps > .missing { min-height: 14px }
 .covered { background: var(--covered); color: light-dark(#0b3d2e, #d5f5e8) }
 .covered > span { white-space: pre }
 .spare { border: 1px dashed var(--primary); background: color-mix(in oklab, var(--covered) 25%, var(--card)); color: var(--muted-foreground) }
 .missing { min-width: 3px; color: white; font-weight: 700; background: repeating-linear-gradient(135deg, transparent 0 4px, rgb(0 0 0 / 0.14) 4px 8px), var(--missing) }
 
-.hosting, .moved-out { inset-block: 0.35rem; border: 2px dashed var(--merged); border-radius: 8px }
-.hosting { z-index: 1; pointer-events: none }
-.moved-out { display: grid; align-content: start; justify-items: center; gap: 0.15rem; padding-top: 0.6rem; overflow: hidden; font-size: 0.75rem; color: var(--merged) }
+.hosting, .moved-out { border-inline: 1px dashed var(--merged); background: color-mix(in oklab, var(--merged) 12%, transparent) }
+.moved-out { display: grid; align-content: start; justify-items: center; gap: 0.15rem; padding-top: 0.8rem; overflow: hidden; font-size: 0.75rem; color: var(--merged) }
 .merged { background: color-mix(in oklab, var(--merged) 35%, transparent) }
 
 .legend { display: grid; gap: 0.3rem; font-size: 0.8rem; color: var(--muted-foreground); print-color-adjust: exact }
@@ -58,6 +57,19 @@
 .by-adult .chart-label { grid-template-columns: 1fr auto; padding-block: 0.3rem }
 .by-adult .chart-label h3 { font-size: 0.9rem }
 .by-adult .chart-label button { grid-area: 1 / 2 / 3; align-self: center }
+
+/* On a phone each name goes above its track, so that the whole day still fits across. */
+@media (width < 44rem) {
+  .chart, .legend { --label-width: 0.5rem }
+  .chart-row { display: block }
+  .chart-label, .by-adult .chart-label { display: flex; align-items: center; gap: 0.5rem; padding: 0.4rem 0.25rem 0 0.5rem }
+  .chart-label small { margin-inline-end: auto; white-space: nowrap }
+  .track { margin-inline-start: var(--label-width); padding-top: 0.3rem }
+  .axis span:nth-child(even) { display: none }
+  .legend b { width: 100% }
+  .if-wide { display: none }
+  .shift > :last-child { padding-inline: 0.15rem }
+}
 
 .week { display: grid; grid-template-columns: repeat(auto-fill, minmax(min(22rem, 100%), 1fr)); gap: 1rem; align-items: start; print-color-adjust: exact }
 .day-card { display: grid; gap: 0.45rem; padding: 1rem 1.1rem; color: inherit; text-decoration: none }

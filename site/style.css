@@ -68,20 +68,29 @@ h1 .badge { margin-inline-start: 0.75rem; vertical-align: middle }
 .suggestion button { flex: none; border: 1px solid var(--border); background: var(--card) }
 .suggestion b { font-weight: 600 }
 
+@media (width >= 40rem) {
+  .figures { grid-template-columns: repeat(4, 1fr) }
+}
+
 @media (width < 70rem) {
   .day { grid-template-columns: minmax(0, 1fr) }
 }
 
 .tools { --gap: 0.75rem }
 .copy-offer { align-items: center; justify-content: space-between; display: flex; flex-wrap: wrap; gap: 0.5rem 1rem }
+.copy-offer button { border: 1px solid var(--border); background: var(--card) }
 .copy-dialog { width: 36rem }
 .calendar { display: grid; grid-template-columns: repeat(7, minmax(0, 1fr)); gap: 0.35rem; padding: 0; border: 0 }
-.calendar label { display: grid; grid-template-columns: 1fr; justify-items: center; gap: 0.15rem; padding: 0.45rem 0; border: 1px solid var(--border); border-radius: 0.5rem; font-size: 0.8rem; white-space: nowrap }
+.calendar label { display: grid; grid-template-columns: 1fr; justify-items: center; gap: 0.15rem; padding: 0.45rem 0; border: 1px solid var(--border); border-radius: 0.5rem; font-size: 0.8rem; text-align: center }
 .calendar label > * { grid-column: 1; margin: 0 }
 .calendar label:has(:checked) { border-color: var(--primary); background: color-mix(in oklab, var(--primary) 12%, transparent) }
 .calendar label:has(:disabled) { background: var(--muted); color: var(--muted-foreground) }
 .calendar .field-error { grid-column: 1 / -1 }
 
+@media (width < 30rem) {
+  .calendar label > span { width: min-content }
+}
+
 @media print {
-  .tools, .chart-label button, .problems button, [role=tablist], .now { display: none }
+  .shell > header, .tools, .chart-label button, .problems button, [role=tablist], .now { display: none }
 }

@@ -7,6 +7,7 @@ import ./account { coordinator, director, educator }
 import ./head_counts { add_room, row, set_counts }
 import ./main { monday, play }
 import ./shifts { add_shift, hire, working }
+import ./sample
 
 with scenarios
 
@@ -37,6 +38,7 @@ test "the first screen is today's, and says what's missing from a new center" wi
     tab.click("Previous day")
     expect tab.texts(css("h1")) == ["Sunday, Feb 28"]
     tab.type("Date", "2027-04-15")
+    wait(2s)
     expect tab.texts(css("h1")) == ["Thursday, Apr 15"]
   })
 }
@@ -105,5 +107,19 @@ test "the table has the figures for each stretch of a room's day" with test_tabs
       "Acorns|9 am–12 pm|11|{ages}|1:5|3|1|2",
       "Acorns|12–1 pm|0|||0|1|",
     ]
+  })
+}
+
+test "a phone shows the whole day without scrolling sideways, and keeps its tab" with test_tabs {
+  play(() => {
+    dee = director()
+    dee.send(Server.sample.load(monday))
+    tab = dee.open_tab("/")
+    tab.resize(390, 800)
+    expect not tab.overflows_horizontally(css("html"))
+      and not tab.overflows_horizontally(css(".chart"))
+    tab.click("By adult")
+    tab.click("Next day")
+    expect tab.address() == "/days/2027-03-02?tab=adults"
   })
 }

@@ -2,6 +2,7 @@
 import calls
 import icons { Icon }
 import router
+import time
 import widgets/dialog
 import widgets/menus { Menu, MenuItem }
 import widgets/relative_time { RelativeTime }
@@ -43,16 +44,29 @@ pub view DayHeader(day: DayView, may_plan: Bool, on.open: Editor) {
   </header>
 }
 
+// Another day opens on the same tab.
+fn address_of(date: time.Date) -> Href { router.with_current_query("/days/{date}") }
+
 view DayPager(day: DayView) {
+  var is_typing = false
+
+  // A date that's being typed changes with each digit, so this waits for the last one.
+  action go_to(date: time.Date) {
+    restart if running
+
+    if @is_typing { await sleep(1s) }
+    router.push(address_of(date))
+  }
+
   <div class="row pager">
     if day.date.plus_days(-1) is some(previous) {
-      <a class="button icon" href="/days/{previous}" aria-label="Previous day">
+      <a class="button icon" href={address_of(previous)} aria-label="Previous day">
         <Icon name={icons.chevron_left}/>
       </a>
     }
-    <input type="date" aria-label="Date" value={day.date} on.change={router.push("/days/{value}")}/>
+    <input type="date" aria-label="Date" value={day.date} on.keydown={@is_typing = true} on.change={go_to(value)}/>
     if day.date.plus_days(1) is some(next) {
-      <a class="button icon" href="/days/{next}" aria-label="Next day">
+      <a class="button icon" href={address_of(next)} aria-label="Next day">
         <Icon name={icons.chevron_right}/>
       </a>
     }

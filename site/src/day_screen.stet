@@ -91,7 +91,7 @@ view CopyOffer(source: time.Date, date: time.Date) {
 view DayFigures(day: DayView) {
   live minutes_missing = day.shortages.sum(shortage => shortage.missing * shortage.span.minutes())
 
-  <dl class="stats">
+  <dl class="stats figures">
     <div>
       <dt>"Shortages"</dt>
       <dd class.danger={not day.shortages.is_empty()}>"{day.shortages.size}"</dd>

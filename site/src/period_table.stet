@@ -13,14 +13,14 @@ Period is fields.Fields { writes_null = true }
 pub view PeriodTable(day: DayView) {
   live periods = day.rooms.flat_map(room => room.loads.map(run => period_of(day, room, run.span, run.value)))
   live columns = [
-    data_table.column("room", "Room", filter: true),
-    data_table.column("span.from", "Time"),
-    data_table.column("children", "Children"),
-    data_table.column("ages", "Ages", sortable: false, cell_class: "wrap"),
-    data_table.column("ratio", "Ratio"),
-    data_table.column("needed", "Needed"),
-    data_table.column("adults", "There"),
-    data_table.column("missing", "Missing"),
+    data_table.column("room", "Room", filter: true, width: 120),
+    data_table.column("span.from", "Time", width: 170),
+    data_table.column("children", "Children", width: 100),
+    data_table.column("ages", "Ages", sortable: false, width: 230, cell_class: "wrap"),
+    data_table.column("ratio", "Ratio", width: 80),
+    data_table.column("needed", "Needed", width: 90),
+    data_table.column("adults", "There", width: 80),
+    data_table.column("missing", "Missing", width: 90),
   ]
   live table = data_table.table(@periods, period => "{period.room} {period.span.from}", @columns, is_paged: false)
 

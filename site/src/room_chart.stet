@@ -20,8 +20,8 @@ pub view RoomChart(day: DayView, hours: Span, on.open: Editor) {
           for shortage in day.shortages if shortage.room == room.id key shortage.span.from {
             <Block span={shortage.span} within={hours} class="gap"></Block>
           }
-          <ChildrenBand room={room} hours={hours} ratios={day.ratios}/>
           <MergeMarks day={day} room={room} hours={hours}/>
+          <ChildrenBand room={room} hours={hours} ratios={day.ratios}/>
           <AdultsBand room={room} hours={hours}/>
           <ShiftLanes
             shifts={day.shifts.filter(shift => shift.details.room == room.id)}

@@ -46,7 +46,7 @@ pub view StaffChart(day: DayView, hours: Span, on.open: Editor) {
     }
   </div>
   <small class="muted">
-    "Hours leave out breaks, which are striped. Pink is time in another room, for a merge."
+    "Hours leave out breaks, which are striped. Blue is time in another room, for a merge."
   </small>
 }
 
