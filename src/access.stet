@@ -55,11 +55,14 @@ pub fn State.days_of_adult(self, _user: User, id: AdultId) -> List<time.Date> {
 // Returns the day's plan, which is empty if it hasn't been begun.
 pub fn State.day_to_change(self, tx: saved_state.Tx, date: time.Date) -> Day {
   permit(tx, :plan)
+  check_not_over(date, tx)
+  @days.get(date)?.plan else Day {}
+}
+
+fn check_not_over(date: time.Date, tx: saved_state.Tx) {
   if is_over(date, tx.now) {
     fail calls.invalid("That day is over, so its plan can't be changed.")
   }
-
-  @days.get(date)?.plan else Day {}
 }
 
 // ## Writing
@@ -76,6 +79,7 @@ pub fn State.remove_room(edit self, id: RoomId) { @rooms.remove(id) }
 pub fn State.remove_adult(edit self, id: AdultId) { @adults.remove(id) }
 
 pub fn State.put_day(edit self, tx: saved_state.Tx, date: time.Date, take plan: Day) {
+  check_not_over(date, tx)
   revision = @new_id()
   @days.put(date, SavedDay { plan, changed_by: tx.user_id, changed_at: tx.now, revision })
 }

@@ -37,6 +37,8 @@ export mutation copy_day(
   }
 
   for date in dates {
+    invariant db.has_same_past(old db, tx.now)
+
     if not db.day_to_change(tx, date).is_empty() {
       fail calls.invalid("{date_text(date)} already has a plan. Clear it first, or leave it out.")
     }

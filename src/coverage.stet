@@ -3,14 +3,15 @@ import ../share/center { RoomId }
 import ../share/load { Load }
 import ../share/ratios { AgeGroup, Children, Ratios }
 import ../share/spans { Minute, minutes_in_day, Span }
-import ./day { Day, HeadCount, Shift }
+import ./day { Day, HeadCount, place_of, Shift }
 
 // Returns everyone who is in any of these rooms at that minute.
 pub fn load_at(day: Day, rooms: [RoomId], minute: Int) -> Load {
   claim never panics
 
+  merges = day.merges_at(minute)
   counts = day.counts.filter(
-    count => count.span.covers(minute) and rooms.has(day.place_of(count.room, minute))
+    count => count.span.covers(minute) and rooms.has(place_of(count.room, merges))
   )
   Load {
     children: Children {
@@ -21,20 +22,33 @@ pub fn load_at(day: Day, rooms: [RoomId], minute: Int) -> Load {
       school_age: counts.sum(count => count.children.school_age),
     },
     adults: day.shifts.count(
-      shift => shift.is_watching(minute) and rooms.has(day.place_of(shift.room, minute))
+      shift => shift.is_watching(minute) and rooms.has(place_of(shift.room, merges))
     ),
   }
 }
 
-// Returns the next minute at which anything in the day starts or ends, or else the day's end. Code
-// that checks each of those minutes has checked them all.
-pub fn next_change(day: Day, after: Minute) -> Minute {
+// Returns the next minute at which anything that affects these rooms starts or ends, or else the
+// day's end. Code that checks each of those minutes has checked them all.
+fn next_change(day: Day, rooms: [RoomId], after: Minute) -> Minute {
   require after < minutes_in_day
-  claim result > after and is_steady(day, after, result)
+  claim result > after and is_steady(day, rooms, after, result)
 
+  merges = day.merges_at(after)
   earliest([
-    earliest(day.counts.map(count => count.span.next_edge(after))),
-    earliest(day.shifts.map(shift => next_edge_of(shift, after))),
+    earliest(day.counts.map(count => {
+      if rooms.has(place_of(count.room, merges)) {
+        count.span.next_edge(after)
+      } else {
+        minutes_in_day
+      }
+    })),
+    earliest(day.shifts.map(shift => {
+      if rooms.has(place_of(shift.room, merges)) {
+        next_edge_of(shift, after)
+      } else {
+        minutes_in_day
+      }
+    })),
     earliest(day.merges.map(merge => merge.span.next_edge(after))),
   ])
 }
@@ -45,29 +59,39 @@ fn next_edge_of(shift: Shift, after: Minute) -> Minute {
 
 fn earliest(minutes: [Minute]) -> Minute { minutes.min() else minutes_in_day }
 
-// Nothing starts or ends after `from` and before `to`.
-pub spec fn is_steady(day: Day, from: Minute, to: Minute) -> Bool {
-  (every count in day.counts { count.span.next_edge(from) >= to })
-    and (every merge in day.merges { merge.span.next_edge(from) >= to })
+// No merge starts or ends after `from` and before `to`, and nor does anything in these rooms.
+spec fn is_steady(day: Day, rooms: [RoomId], from: Minute, to: Minute) -> Bool {
+  (every merge in day.merges { merge.span.next_edge(from) >= to })
+    and (every count in day.counts {
+      if rooms.has(place_of(count.room, day.merges_at(from))) { count.span.next_edge(from) >= to }
+    })
     and every shift in day.shifts {
-      shift.span.next_edge(from) >= to
-        and every pause in shift.breaks { pause.next_edge(from) >= to }
+      if rooms.has(place_of(shift.room, day.merges_at(from))) {
+        shift.span.next_edge(from) >= to
+          and every pause in shift.breaks { pause.next_edge(from) >= to }
+      }
     }
 }
 
 proof fn load_is_steady(day: Day, rooms: [RoomId], from: Minute, to: Minute, minute: Int) {
-  require is_steady(day, from, to) and from <= minute < to
+  require is_steady(day, rooms, from, to) and from <= minute < to
   claim load_at(day, rooms, minute) == load_at(day, rooms, from)
 
+  spec merges = day.merges_at(from)
+  proof filter_same(
+    day.merges,
+    merge => merge.span.covers(minute),
+    merge => merge.span.covers(from),
+  )
   proof filter_same(
     day.counts,
-    count => count.span.covers(minute) and rooms.has(day.place_of(count.room, minute)),
-    count => count.span.covers(from) and rooms.has(day.place_of(count.room, from)),
+    count => count.span.covers(minute) and rooms.has(place_of(count.room, merges)),
+    count => count.span.covers(from) and rooms.has(place_of(count.room, merges)),
   )
   proof count_same(
     day.shifts,
-    shift => shift.is_watching(minute) and rooms.has(day.place_of(shift.room, minute)),
-    shift => shift.is_watching(from) and rooms.has(day.place_of(shift.room, from)),
+    shift => shift.is_watching(minute) and rooms.has(place_of(shift.room, merges)),
+    shift => shift.is_watching(from) and rooms.has(place_of(shift.room, merges)),
   )
 }
 
@@ -87,7 +111,7 @@ pub fn loads_during(day: Day, rooms: [RoomId], span: Span) -> List<Load> {
     }
 
     loads.push(load_at(day, rooms, at))
-    next = next_change(day, at)
+    next = next_change(day, rooms, at)
     prove every minute in at..next { load_at(day, rooms, minute) == load_at(day, rooms, at) } by {
       load_is_steady(day, rooms, at, next, minute)
     }
@@ -155,7 +179,7 @@ fn run_from<T: Equal + Copy + Owned>(
     invariant from <= to
       and every minute in from..to { measure(load_at(day, [room], minute)) == value }
 
-    next = next_change(day, to)
+    next = next_change(day, [room], to)
     prove every minute in to..next { load_at(day, [room], minute) == load_at(day, [room], to) } by {
       load_is_steady(day, [room], to, next, minute)
     }

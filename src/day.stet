@@ -72,9 +72,13 @@ pub fn Day.put_shift(edit self, take shift: Shift) fails Clash {
   @shifts = shifts
 }
 
-// Returns where a room's children and adults are at that minute.
-pub fn Day.place_of(self, room: RoomId, minute: Int) -> RoomId {
-  @merges.first_where(merge => merge.span.covers(minute) and merge.guests.has(room))?.host else room
+pub fn Day.merges_at(self, minute: Int) -> List<Merge> {
+  @merges.filter(merge => merge.span.covers(minute))
+}
+
+// Returns where a room's children and adults are while these merges are in force.
+pub fn place_of(room: RoomId, in_force: [Merge]) -> RoomId {
+  in_force.first_where(merge => merge.guests.has(room))?.host else room
 }
 
 // A host can take more guests, but a guest can't be in another merge at the same time.

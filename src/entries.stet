@@ -24,8 +24,8 @@ pub fn check_room(user: User, db: State, id: RoomId, date: time.Date) {
   }
 }
 
-pub fn check_space(count: Int, noun: Str) {
-  if count > max_entries {
-    fail calls.invalid("A day can't have more than {max_entries} {noun}.")
+pub fn check_space(count: Int, noun: Str, limit: Int = max_entries) {
+  if count > limit {
+    fail calls.invalid("A day can't have more than {limit} {noun}.")
   }
 }

@@ -4,7 +4,7 @@ import ../share/load { Load }
 import ../share/ratios { Ratios }
 import ../share/spans { Span }
 import ./coverage { is_within_ratios, load_at, loads_during }
-import ./day { Day, Merge }
+import ./day { Day, Merge, place_of }
 
 // A large center may have hundreds of ways to merge three rooms.
 const max_threes = 6
@@ -132,20 +132,22 @@ proof fn load_after_merge(day: Day, merge: Merge, room: RoomId, sources: [RoomId
 
   claim load_at(day.with_merge(merge), [room], minute) == load_at(day, sources, minute)
 
-  spec merged = day.with_merge(merge)
+  spec before = day.merges_at(minute)
+  spec after = day.with_merge(merge).merges_at(minute)
+  prove identical(after, if merge.span.covers(minute) { before + [merge] } else { before })
   prove every home: RoomId {
-    merged.place_of(home, minute) == destination(merge, day.place_of(home, minute), minute)
+    place_of(home, after) == destination(merge, place_of(home, before), minute)
   }
 
   proof filter_same(
     day.counts,
-    count => count.span.covers(minute) and [room].has(merged.place_of(count.room, minute)),
-    count => count.span.covers(minute) and sources.has(day.place_of(count.room, minute)),
+    count => count.span.covers(minute) and [room].has(place_of(count.room, after)),
+    count => count.span.covers(minute) and sources.has(place_of(count.room, before)),
   )
   proof count_same(
     day.shifts,
-    shift => shift.is_watching(minute) and [room].has(merged.place_of(shift.room, minute)),
-    shift => shift.is_watching(minute) and sources.has(day.place_of(shift.room, minute)),
+    shift => shift.is_watching(minute) and [room].has(place_of(shift.room, after)),
+    shift => shift.is_watching(minute) and sources.has(place_of(shift.room, before)),
   )
 }
 

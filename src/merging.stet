@@ -10,6 +10,8 @@ import ./merges
 import ./merges { Limits }
 import ./state { State }
 
+const max_merges = 50
+
 // The plan may have changed since the merge was suggested, so it's judged afresh.
 export mutation add(user: User, edit db: State, edit tx: Tx, date: time.Date, merge: Merge) {
   plan = db.day_to_change(tx, date)
@@ -21,7 +23,7 @@ export mutation add(user: User, edit db: State, edit tx: Tx, date: time.Date, me
   }
 
   for room in rooms { entries.check_room(user, db, room, date) }
-  entries.check_space(plan.merges.size + 1, "merges")
+  entries.check_space(plan.merges.size + 1, "merges", limit: max_merges)
   limits = days.limits_on(user, db, date, plan)
   if not merges.works(plan, limits, merge) { fail calls.invalid(why_not(plan, limits, merge)) }
   db.put_day(tx, date, plan.with_merge(merge))

@@ -6,6 +6,9 @@ import ../share/center { Room, RoomId }
 import ./spelling { date_text, is_same_name }
 import ./state { permit, State }
 
+// The search for merges grows quickly with the number of rooms.
+const max_rooms = 40
+
 pub data ListedRoom { key id: RoomId, room: Room }
 
 pub ListedRoom is fields.Fields
@@ -17,6 +20,10 @@ export query list(user: User, db: State) -> List<ListedRoom> {
 // allow(mass-assignment): The director sets every field of a room.
 export mutation add(user: User, edit db: State, edit tx: Tx, room: Room) -> RoomId {
   permit(tx, :direct)
+  if db.all_rooms(user).size >= max_rooms {
+    fail calls.invalid("A center can't have more than {max_rooms} rooms.")
+  }
+
   id = RoomId(db.new_id())
   check_name_is_free(user, db, id, room.name)
   db.put_room(id, room)

@@ -1,9 +1,10 @@
 import test_tabs { css }
 import server/scenarios
 import ../share/ratios { Children }
+import ../share/spans { time_at }
 import ./account { coordinator, director }
 import ./days
-import ./head_counts { row, set_counts }
+import ./head_counts { CountRow, row, set_counts }
 import ./main { monday, play }
 
 with scenarios
@@ -73,5 +74,23 @@ test "a room can't close or be deleted while children are expected in it" with t
     tab.click("Edit Acorns")
     tab.click("Delete")
     expect tab.is_visible("There are no rooms yet.")
+  })
+}
+
+test "a center has at most 40 rooms, and a day at most 500 head counts" {
+  play(() => {
+    dee = director()
+    ids = List.filled_by(40, i => dee.send(Server.rooms.add(Room {
+      name: "Room {i}",
+      capacity: 8,
+    })))
+
+    expect dee.send(Server.rooms.add(Room { name: "Attic", capacity: 8 })) fails e
+      and e.message == "A center can't have more than 40 rooms."
+
+    rows = List.filled_by(500, i => CountRow { id: i, from: time_at(i), to: time_at(i + 1) })
+    set_counts(dee, ids[0], rows)
+    expect set_counts(dee, ids[1], rows[..1]) fails e
+      and e.message == "A day can't have more than 500 head counts."
   })
 }

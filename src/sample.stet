@@ -82,7 +82,6 @@ export mutation load(user: User, edit db: State, edit tx: Tx, first_day: time.Da
   dates = week.filter(date => date == first_day or time.days_between(date.monday(), date) < 5)
   for i, away in absences {
     date = dates.get(i) else return
-    _ = db.day_to_change(tx, date)
     plan = sample_day(edit db, rooms, adults, away)
     db.put_day(tx, date, plan)
   }

@@ -155,3 +155,10 @@ fn State.new_merges_hold(self, old_plan: Day, plan: Day) -> Bool {
 // The server doesn't know the center's time zone, so a day is over once it has ended in the last
 // one, which is 12 hours behind UTC.
 pub fn is_over(date: time.Date, now: Moment) -> Bool { now >= date.start_of_day() + 36h }
+
+// This is what a loop that changes several days has to keep.
+pub spec fn State.has_same_past(self, before: State, now: Moment) -> Bool {
+  every date: time.Date {
+    if is_over(date, now) { identical(@days.row(date), before.days.row(date)) }
+  }
+}

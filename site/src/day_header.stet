@@ -64,7 +64,13 @@ view DayPager(day: DayView) {
         <Icon name={icons.chevron_left}/>
       </a>
     }
-    <input type="date" aria-label="Date" value={day.date} on.keydown={@is_typing = true} on.change={go_to(value)}/>
+    <input
+      type="date"
+      aria-label="Date"
+      value={day.date}
+      on.keydown={@is_typing = true}
+      on.change={go_to(value)}
+    />
     if day.date.plus_days(1) is some(next) {
       <a class="button icon" href={address_of(next)} aria-label="Next day">
         <Icon name={icons.chevron_right}/>

@@ -26,7 +26,7 @@ view Home() at "/" in Shell {
 
 table Tab | label: Str {
   rooms   | "By room"
-  adults | "By adult"
+  adults  | "By adult"
   figures | "In figures"
 }
 

@@ -41,7 +41,9 @@ pub view Shell(children: view()) in Layout {
         <a href="/days/{now.today}" aria-current={current("days")}>
           <Icon name={icons.chart_gantt}/>"Day"
         </a>
-        <a href="/weeks/{now.today}" aria-current={current("weeks")}><Icon name={icons.calendar_range}/>"Week"</a>
+        <a href="/weeks/{now.today}" aria-current={current("weeks")}>
+          <Icon name={icons.calendar_range}/>"Week"
+        </a>
         <a href="/staff" aria-current={current("staff")}><Icon name={icons.users}/>"Staff"</a>
         <a href="/center" aria-current={current("center")}><Icon name={icons.house}/>"Center"</a>
         if @me.may_plan {

@@ -1,4 +1,5 @@
-// The day in figures, with a row for each stretch in which a room's children and adults stay the same.
+// The day in figures, with a row for each stretch in which a room's children and adults stay the
+// same.
 import fields
 import extra/data_table
 import ../../share/load { Load }
@@ -6,12 +7,22 @@ import ../../share/spans { Span }
 import ../../src/days { DayView, RoomDay }
 import ./wording { children_text }
 
-data Period { room: Text, span: Span, children: Int, ages: Text, ratio: Int?, needed: Int, adults: Int, missing: Int }
+data Period {
+  room: Text,
+  span: Span,
+  children: Int,
+  ages: Text,
+  ratio: Int?,
+  needed: Int,
+  adults: Int,
+  missing: Int,
+}
 
 Period is fields.Fields { writes_null = true }
 
 pub view PeriodTable(day: DayView) {
-  live periods = day.rooms.flat_map(room => room.loads.map(run => period_of(day, room, run.span, run.value)))
+  live periods =
+    day.rooms.flat_map(room => room.loads.map(run => period_of(day, room, run.span, run.value)))
   live columns = [
     data_table.column("room", "Room", filter: true, width: 120),
     data_table.column("span.from", "Time", width: 170),
@@ -22,7 +33,12 @@ pub view PeriodTable(day: DayView) {
     data_table.column("adults", "There", width: 80),
     data_table.column("missing", "Missing", width: 90),
   ]
-  live table = data_table.table(@periods, period => "{period.room} {period.span.from}", @columns, is_paged: false)
+  live table = data_table.table(
+    @periods,
+    period => "{period.room} {period.span.from}",
+    @columns,
+    is_paged: false,
+  )
 
   <data_table.DataTable table={@table} label="Periods" empty="Nobody is in any room on this day.">
     view cell(period, field) {

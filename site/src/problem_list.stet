@@ -29,7 +29,7 @@ pub view ProblemList(day: DayView, on.open: Editor) {
       </p>
     }
     if not day.merges.is_empty() { <h2>"Planned merges"</h2> }
-    for planned in day.merges key (planned.shown.merge.guests, planned.shown.merge.span.from) {
+    for planned in day.merges key planned.shown.merge {
       <PlannedMergeCard date={day.date} planned={planned} may_change={day.may_change}/>
     }
   </aside>
@@ -57,8 +57,7 @@ view ShortageCard(day: DayView, shortage: Shortage, on.open: Editor) {
     if shortage.suggestions.is_empty() {
       <p class="muted">"No merge of two or three rooms would cover this."</p>
     }
-    for suggestion in shortage.suggestions[..@shown]
-        key (suggestion.merge.host, suggestion.merge.guests) {
+    for suggestion in shortage.suggestions[..@shown] key suggestion.merge {
       <Suggestion date={day.date} shown={suggestion} may_change={day.may_change}/>
     }
     if @shown < shortage.suggestions.size or day.may_change {

@@ -12,22 +12,30 @@ import ./wording { day_text, more_adults_text }
 
 view WeekScreen(date: time.Date) at "/weeks/{date}" in Shell {
   live week = await Server.weeks.get(date)
-  live hours = timeline.hours_around(@week.flat_map(day => day.rooms.flat_map(room => copy room.with_children)))
+  live hours = timeline.hours_around(
+    @week.flat_map(day => day.rooms.flat_map(room => copy room.with_children))
+  )
 
   <title>"Week of {locale.date(date.monday())}"</title>
   <main class="flow">
     <header>
       <hgroup>
         <h1>"Week of {locale.date(date.monday())}"</h1>
-        <p>"Each bar runs {@hours.text()}. It's green while the room is covered, and red while it's short."</p>
+        <p>
+          "Each bar runs {@hours.text()}. It's green while the room is covered, and red while it's short."
+        </p>
       </hgroup>
       <div class="row pager">
         if date.plus_days(-7) is some(previous) {
-          <a class="button icon" href="/weeks/{previous}" aria-label="Previous week"><Icon name={icons.chevron_left}/></a>
+          <a class="button icon" href="/weeks/{previous}" aria-label="Previous week">
+            <Icon name={icons.chevron_left}/>
+          </a>
         }
         <a class="button" href="/weeks/{now.today}">"This week"</a>
         if date.plus_days(7) is some(next) {
-          <a class="button icon" href="/weeks/{next}" aria-label="Next week"><Icon name={icons.chevron_right}/></a>
+          <a class="button icon" href="/weeks/{next}" aria-label="Next week">
+            <Icon name={icons.chevron_right}/>
+          </a>
         }
       </div>
     </header>
@@ -40,7 +48,12 @@ view WeekScreen(date: time.Date) at "/weeks/{date}" in Shell {
 view DayCard(day: DayOutline, hours: Span) {
   live shortages = day.rooms.sum(room => room.shortages.size)
 
-  <a class="card day-card" class.unplanned={day.is_empty} href="/days/{day.date}" aria-current={if day.date == now.today { "date" }}>
+  <a
+    class="card day-card"
+    class.unplanned={day.is_empty}
+    href="/days/{day.date}"
+    aria-current={if day.date == now.today { "date" }}
+  >
     <div class="row">
       <h2>{day_text(day.date)}</h2>
       if day.is_empty {
@@ -52,7 +65,9 @@ view DayCard(day: DayOutline, hours: Span) {
       } else {
         <span class="badge success">"Covered"</span>
       }
-      if day.rooms.any(room => room.is_ever_overfull) { <span class="badge warning">"Overfull"</span> }
+      if day.rooms.any(room => room.is_ever_overfull) {
+        <span class="badge warning">"Overfull"</span>
+      }
     </div>
     if not day.is_empty {
       for room in day.rooms { <RoomStrip room={room} hours={hours}/> }
@@ -64,9 +79,16 @@ view RoomStrip(room: RoomOutline, hours: Span) {
   <div class="strip">
     <small>{room.name}</small>
     <div class="band">
-      for span in room.with_children key span.from { <Block span={span} within={hours} class="covered"></Block> }
+      for span in room.with_children key span.from {
+        <Block span={span} within={hours} class="covered"></Block>
+      }
       for shortage in room.shortages key shortage.span.from {
-        <Block span={shortage.span} within={hours} class="missing" data-tip="{shortage.span.text()}: needs {more_adults_text(shortage.value)}"></Block>
+        <Block
+          span={shortage.span}
+          within={hours}
+          class="missing"
+          data-tip="{shortage.span.text()}: needs {more_adults_text(shortage.value)}"
+        ></Block>
       }
     </div>
   </div>
