@@ -2,21 +2,22 @@ import calls { Edit, Seen }
 import server/access_test { Customer }
 import server/scenarios { TestClient, anonymous }
 import server/two_worlds
-import ../share/center { Adult, Room }
+import ../share/center { Adult, AdultId, Room, RoomId, ShiftId }
 import ../share/ratios { Children }
 import ../share/spans { span }
 import ./account { coordinator, director, educator }
-import ./day { Merge }
-import ./head_counts { add_room, row, set_counts }
-import ./main { monday, play }
-import ./shifts { add_shift, working }
-import ./people { invited }
-import ./rooms
-import ./policy
 import ./adults
-import ./merging
 import ./copying
+import ./day { Merge }
 import ./days
+import ./head_counts { add_room, CountSheet, row, set_counts }
+import ./main { monday, play }
+import ./merging
+import ./people { invited }
+import ./policy
+import ./rooms
+import ./sample
+import ./shifts { add_shift, working }
 
 // This fails if a user can see or change what's another's, or use what's above their role. It finds
 // each export by itself. What every account may read is listed as shared.
@@ -34,18 +35,57 @@ test "each route keeps users apart" with scenarios {
 test "an educator can't tell what someone's email address is" with scenarios {
   set_time_limit(5m)
   two_worlds.run(play, worlds => {
-    (admin, (bo, _)) = (director(), invited("bo"))
+    (dee, ed) = (director(), educator("ed"))
     _ = worlds.secretly_either(
-      owner: admin,
-      outsiders: [bo, anonymous()],
-      () => admin.post_call(Server.people.invite("Ann", "ann@example.com", :educator)),
-      () => admin.post_call(Server.people.invite("Ann", "amy@example.com", :educator)),
+      owner: dee,
+      outsiders: [copy ed, anonymous()],
+      () => dee.post_call(Server.people.invite("Ann", "ann@example.com", :educator)),
+      () => dee.post_call(Server.people.invite("Ann", "amy@example.com", :educator)),
     )
+    try_to_plan(ed)
+    try_to_plan(anonymous())
   })
 }
 
+test "a visitor can't tell whether the center has rooms, staff or plans" with scenarios {
+  set_time_limit(5m)
+
+  // The test would sign in with the director's password, and each sign-in's cookie is random.
+  two_worlds.run(
+    play,
+    worlds => {
+      dee = director()
+      _ = worlds.secretly(
+        owner: dee,
+        outsiders: [anonymous()],
+        () => dee.post_call(Server.sample.load(monday)),
+      )
+      try_to_plan(anonymous())
+    },
+    except: ["POST /_calls/account/sign_in"],
+  )
+}
+
+// These are the calls whose arguments two_worlds can't make up.
+fn try_to_plan(outsider: TestClient) {
+  (shift, sheet) = (working(AdultId(6), RoomId(1), span(800, 900)), CountSheet { rows: [] })
+  replies = [
+    outsider.post_call(Server.copying.copy_day(monday, [monday.with_day(8)])),
+    outsider.post_call(Server.head_counts.set(monday, RoomId(1), Edit.of(sheet, sheet))),
+    outsider.post_call(Server.sample.load(monday)),
+    outsider.post_call(Server.shifts.add(monday, shift)),
+    outsider.post_call(Server.shifts.update(monday, ShiftId(18), Edit.of(shift, shift))),
+    outsider.post_call(Server.shifts.remove(monday, ShiftId(18), Seen.of(shift))),
+  ]
+
+  expect replies.all(reply => reply.status() is 401 | 403)
+}
+
 // What every account may read.
-const reads = "/_calls/adults/list /_calls/copying/targets /_calls/days/get /_calls/policy/ratios /_calls/rooms/list /_calls/weeks/get"
+const reads = """
+  /_calls/adults/list /_calls/copying/targets /_calls/days/get /_calls/policy/ratios
+  /_calls/rooms/list /_calls/weeks/get
+  """
 
 // These list what a lower role may use after `except`, so that a route that's added later is
 // refused too.
@@ -62,7 +102,8 @@ fn set_up_users(name: Str) -> Customer {
   (reader, signed_out, dee) = (educator(name), educator("old-{name}"), director())
   expect signed_out.post("/_calls/sign_out", "").status() == 204
   (cora, (leaver, leaver_id)) = (coordinator("cora-{name}"), invited("left-{name}", :coordinator))
-  make_each_change(dee, name)
+  (room, adult) = change_the_center(dee, name)
+  change_a_day(dee, name, room, adult)
   Customer {
     people: [reader],
     staff: [copy dee, copy cora],
@@ -72,31 +113,34 @@ fn set_up_users(name: Str) -> Customer {
   }
 }
 
-// Gives the test a request that works for each route.
-fn make_each_change(dee: TestClient, name: Str) {
-  room = Room { name: "Room of {name}", capacity: 8 }
-  room_id = dee.send(Server.rooms.add(room))
+// This and the next give the test a request that works for each route.
+fn change_the_center(dee: TestClient, name: Str) -> (RoomId, AdultId) {
+  ratios = dee.send(Server.policy.ratios())
+  _ = dee.send(Server.policy.set_ratios(Edit.of(ratios, ratios)))
+
+  (room, adult) = (Room { name: "Room of {name}", capacity: 8 }, Adult { name: "Friend of {name}" })
+  dee.send(Server.rooms.delete(dee.send(Server.rooms.add(room)), Seen.of(room)))
+  dee.send(Server.adults.delete(dee.send(Server.adults.add(adult)), Seen.of(adult)))
+  (room_id, adult_id) = (dee.send(Server.rooms.add(room)), dee.send(Server.adults.add(adult)))
   _ = dee.send(Server.rooms.update(room_id, Edit.of(room, room)))
-  adult = Adult { name: "Friend of {name}" }
-  adult_id = dee.send(Server.adults.add(adult))
   _ = dee.send(Server.adults.update(adult_id, Edit.of(adult, adult)))
-  set_counts(dee, room_id, [
-    row(800, 1700, Children { infants: 1, toddlers: 1, twos: 1, preschool: 1, school_age: 1 }),
-  ])
-  shift = working(adult_id, room_id, span(800, 1700), breaks: [span(1200, 1230)])
+  (room_id, adult_id)
+}
+
+fn change_a_day(dee: TestClient, name: Str, room: RoomId, adult: AdultId) {
+  one_of_each = Children { infants: 1, toddlers: 1, twos: 1, preschool: 1, school_age: 1 }
+  set_counts(dee, room, [row(800, 1700, one_of_each)])
+
+  shift = working(adult, room, span(800, 1700), breaks: [span(1200, 1230)])
   shift_id = add_shift(dee, shift)
   _ = dee.send(Server.shifts.update(monday, shift_id, Edit.of(shift, shift)))
   dee.send(Server.shifts.remove(monday, shift_id, Seen.of(shift)))
-  spare_room = add_room("Spare of {name}", 8)
-  merge = Merge { host: spare_room, guests: [room_id], span: span(700, 800) }
+
+  merge = Merge { host: add_room("Spare of {name}", 8), guests: [room], span: span(700, 800) }
   dee.send(Server.merging.add(monday, merge))
   dee.send(Server.merging.remove(monday, merge))
-  (unused_room, unused_adult) = (Room { ..room, name: "Old {name}" }, Adult { name: "Old {name}" })
-  dee.send(Server.rooms.delete(dee.send(Server.rooms.add(unused_room)), Seen.of(unused_room)))
-  dee.send(Server.adults.delete(dee.send(Server.adults.add(unused_adult)), Seen.of(unused_adult)))
+
   tuesday = monday.with_day(2)
   dee.send(Server.copying.copy_day(monday, [tuesday]))
   dee.send(Server.copying.clear(tuesday, Seen.of(dee.send(Server.days.get(tuesday)).revision)))
-  ratios = dee.send(Server.policy.ratios())
-  _ = dee.send(Server.policy.set_ratios(Edit.of(ratios, ratios)))
 }

@@ -1,6 +1,7 @@
 // What the server saves, and the rules that every change has to follow. The tables are private, so
 // the rest of the server reaches them through access.stet.
 part access
+part consistency
 
 import calls
 import time
@@ -82,74 +83,8 @@ pub State is saved_state.Stored {
     kept_past = tx.keeps_rule("a day that's over can't be changed", only_open_days)
     proved require kept_past
 
-    // Nobody counts as cover after they've left, and no child is planned into a room that has
-    // closed.
-    are_plans_current = days.all_changes(
-      before.days,
-      (date, _, day) => after.has_all_of(date, day?.plan else Day {}),
-    )
-      and adults.all_changes(
-        before.adults,
-        (id, _, _) => after.is_current_on(after.dates_with_adult(id), tx.now),
-      )
-      and rooms.all_changes(
-        before.rooms,
-        (id, _, _) => after.is_current_on(after.dates_with_room(id), tx.now),
-      )
-    tx.guard_rule(
-      "a plan uses only the rooms and adults that are there that day",
-      are_plans_current,
-    )
-
-    are_kept = adults.all_changes(
-      before.adults,
-      (id, _, adult) => adult is not none or after.dates_with_adult(id).is_empty(),
-    )
-      and rooms.all_changes(
-        before.rooms,
-        (id, _, room) => room is not none or after.dates_with_room(id).is_empty(),
-      )
-    tx.guard_rule("a room or an adult that's in any plan isn't deleted", are_kept)
-
-    is_listed_once = adults.all_new_values(
-      before.adults,
-      adult => adult.name,
-      name => {
-        adults.all().values().count(other => is_same_name(other.name, name)) == 1
-      },
-    )
-    tx.guard_rule("nobody is on the staff list twice", is_listed_once)
-
-    are_merges_safe = days.all_changes(before.days, (_, old_day, new_day) => {
-      plan = new_day?.plan else return true
-      after.new_merges_hold(old_day?.plan else Day {}, plan)
-    })
-
-    tx.guard_rule("a new merge leaves no room overfull or short", are_merges_safe)
+    guard_consistency(before, after, edit tx)
   }
-}
-
-fn State.has_all_of(self, date: time.Date, plan: Day) -> Bool {
-  plan.rooms().all(id => @rooms.get(id) is some(room) and room.is_open_on(date))
-    and plan.shifts.all(shift => @adults.get(shift.adult) is some(adult) and adult.works_on(date))
-}
-
-// A day that's over stays as it was.
-fn State.is_current_on(self, dates: [time.Date], now: Moment) -> Bool {
-  dates.all(date => is_over(date, now) or @has_all_of(date, @days.get(date)?.plan else Day {}))
-}
-
-fn State.dates_with_room(self, id: RoomId) -> List<time.Date> {
-  @days.all().keys().filter(date => @days.read(date, day => day.plan.rooms().has(id)) == true)
-}
-
-fn State.dates_with_adult(self, id: AdultId) -> List<time.Date> {
-  @days.all().keys().filter(date => @days.read(date, day => day.plan.uses_adult(id)) == true)
-}
-
-fn State.new_merges_hold(self, old_plan: Day, plan: Day) -> Bool {
-  limits = merges.Limits { ratios: @ratios, rooms: @rooms.all().to_map() }
-  plan.merges.all(merge => old_plan.merges.has(merge) or merges.would_hold(plan, limits, merge))
 }
 
 // The server doesn't know the center's time zone, so a day is over once it has ended in the last
