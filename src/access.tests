@@ -84,7 +84,7 @@ fn try_to_plan(outsider: TestClient) {
 // What every account may read.
 const reads = """
   /_calls/adults/list /_calls/copying/targets /_calls/days/get /_calls/policy/ratios
-  /_calls/rooms/list /_calls/weeks/get
+  /_calls/rooms/list /_calls/weeks/get /_calls/weeks/time_worked
   """
 
 // These list what a lower role may use after `except`, so that a route that's added later is

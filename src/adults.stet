@@ -1,6 +1,5 @@
 // The staff list, which coordinators keep. An adult on it needn't have an account.
 import calls { Edit, Seen }
-import fields
 import server/backend { Tx, User }
 import ../share/center { Adult, AdultId }
 import ./day { Day }
@@ -8,8 +7,6 @@ import ./spelling { date_text, is_same_name }
 import ./state { permit, State }
 
 pub data ListedAdult { key id: AdultId, adult: Adult }
-
-pub ListedAdult is fields.Fields
 
 export query list(user: User, db: State) -> List<ListedAdult> {
   db.all_adults(user).map((id, adult) => ListedAdult { id, adult })

@@ -23,7 +23,7 @@ test "a coordinator lists each adult once, and gives one a last day" with test_t
     tab.type("Last day, if they're leaving", "2027-03-31")
     tab.click("Save")
     expect tab.texts(css(".person > :last-child")) == ["Maya Lund", "Tom Reed"]
-    expect tab.texts(css("td:nth-child(2)")) == ["Yes", "Until Mar 31, 2027"]
+    expect tab.texts(css("td:nth-child(3)")) == ["Yes", "Until Mar 31, 2027"]
   })
 }
 
@@ -77,5 +77,15 @@ test "only someone with no shifts can be deleted" with test_tabs {
 
     expect tab.is_visible("Maya has a shift on March 1, 2027, so give them a last day instead.")
     expect cora.send(Server.adults.list()).map(listed => listed.id) == [maya]
+  })
+}
+
+test "the staff list adds up each adult's hours for this week alone" with test_tabs {
+  play(() => {
+    (cora, maya, _, acorns) =
+      (coordinator("cora"), hire("Maya"), hire("Tom"), add_room("Acorns", 8))
+    shift = working(maya, acorns, span(800, 1600), breaks: [span(1200, 1245)])
+    for day in [1, 7, 8] { add_shift(cora, shift, date: monday.with_day(day)) }
+    expect cora.open_tab("/staff").texts(css("td:nth-child(2)")) == ["14 h 30 min", ""]
   })
 }

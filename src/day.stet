@@ -19,6 +19,8 @@ pub fn Shift.is_watching(self, minute: Int) -> Bool {
   @span.covers(minute) and not @breaks.any(pause => pause.covers(minute))
 }
 
+pub fn Shift.minutes_worked(self) -> Int { @span.minutes() - @breaks.sum(pause => pause.minutes()) }
+
 // A break is part of its shift, so nobody is sent to another room while they should be resting.
 fn Shift.clashes_with(self, other: Shift) -> Bool {
   @adult == other.adult and @span.overlaps(other.span)

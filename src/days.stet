@@ -48,6 +48,7 @@ pub data ShiftView {
   span: Span,
   breaks: List<Span>,
   moves: List<Move>,
+  minutes_worked: Int,
   details: ShiftDetails,
 }
 
@@ -146,6 +147,7 @@ fn shift_view(user: User, db: State, plan: Day, shift: Shift) -> ShiftView {
     span: shift.span,
     breaks: shift.breaks,
     moves,
+    minutes_worked: shift.minutes_worked(),
     details: shifts.details_of(shift),
   }
 }

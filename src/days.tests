@@ -1,9 +1,9 @@
 // What the day's screen shows, read back from the page.
-import test_tabs { BoundingBox, BrowserTab, css }
+import test_tabs { BoundingBox, BrowserTab, css, open_blank_tab }
 import server/scenarios { wait }
 import ../share/ratios { Children }
 import ../share/spans { span, Span }
-import ./account { coordinator, director, educator }
+import ./account { coordinator, director, educator, sign_in_by_form }
 import ./head_counts { add_room, row, set_counts }
 import ./main { monday, play }
 import ./shifts { add_shift, hire, working }
@@ -121,5 +121,38 @@ test "a phone shows the whole day without scrolling sideways, and keeps its tab"
     tab.click("By adult")
     tab.click("Next day")
     expect tab.address() == "/days/2027-03-02?tab=adults"
+  })
+}
+
+test "two coordinators edit one room's head counts at once, and neither's work is lost"
+    with test_tabs {
+  play(() => {
+    (ann, acorns) = (coordinator("ann"), add_room("Acorns", 12))
+    set_counts(ann, acorns, [
+      row(800, 1200, Children { twos: 3 }),
+      row(1200, 1600, Children { twos: 4 }),
+    ])
+    (first, second) = (ann.open_tab("/"), coordinator("bo").open_tab("/"))
+    for tab in [first, second] { tab.click("Children in Acorns") }
+    first.type("Twos in period 1", "5")
+    second.type("Twos in period 2", "9")
+    first.click("Save")
+    wait(15s)
+    second.click("Save")
+    expect second.is_visible("Children in Acorns") and second.value("Twos in period 1") == "5"
+    second.click("Save")
+    expect second.texts(css(".crowd b")) == ["5", "9"]
+  })
+}
+
+test "today is the device's, and the evening's plan can still be changed there" with test_tabs {
+  play(() => {
+    _ = add_room("Acorns", 12)
+    wait(18h)  // It's Tuesday in UTC, and 7 pm on Monday in California.
+    tab = open_blank_tab()
+    tab.set_time_zone("America/Los_Angeles")
+    tab.visit("/")
+    sign_in_by_form(tab, "director", "a-password")
+    expect tab.address() == "/days/2027-03-01" and tab.is_enabled("Children in Acorns")
   })
 }

@@ -1,7 +1,7 @@
 // A week at a glance, to see which days need attention.
 import time
 import server/backend { User }
-import ../share/center { RoomId }
+import ../share/center { AdultId, RoomId }
 import ../share/spans { Span }
 import ./coverage
 import ./coverage { Run }
@@ -18,10 +18,28 @@ pub data RoomOutline {
   is_ever_overfull: Bool,
 }
 
-// Gives the week that `date` is in, from Monday to Sunday.
+pub data TimeWorked { adult: AdultId, minutes: Int }
+
 export query get(user: User, db: State, date: time.Date) -> List<DayOutline> {
+  week_of(date).map(day => outline(user, db, day))
+}
+
+// Breaks don't count.
+export query time_worked(user: User, db: State, date: time.Date) -> List<TimeWorked> {
+  var totals = Map<AdultId, Int>()
+  for day in week_of(date) {
+    for shift in db.plan(user, day).shifts {
+      totals.get_or_insert(shift.adult, 0) += shift.minutes_worked()
+    }
+  }
+
+  totals.map((adult, minutes) => TimeWorked { adult, minutes })
+}
+
+// Gives the week that `date` is in, from Monday to Sunday.
+fn week_of(date: time.Date) -> List<time.Date> {
   monday = date.monday()
-  monday.through(monday.plus_days(6) else date).map(day => outline(user, db, day))
+  monday.through(monday.plus_days(6) else date)
 }
 
 fn outline(user: User, db: State, date: time.Date) -> DayOutline {

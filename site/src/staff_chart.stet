@@ -1,7 +1,7 @@
 // The day as each adult has it: where they are, and for how long.
 import icons { Icon }
 import ../../share/spans { length_text, Span }
-import ../../src/days { DayView, ShiftView }
+import ../../src/days { DayView }
 import ./editors { Editor }
 import ./shift_bars { ShiftLanes }
 import ./shift_form { ShiftStart }
@@ -21,7 +21,11 @@ pub view StaffChart(day: DayView, hours: Span, on.open: Editor) {
         <div class="chart-label">
           <h3>{adult.name}</h3>
           <small class="muted">
-            if shifts.is_empty() { "No shifts" } else { {length_text(minutes_worked(shifts))} }
+            if shifts.is_empty() {
+              "No shifts"
+            } else {
+              {length_text(shifts.sum(shift => shift.minutes_worked))}
+            }
           </small>
           if day.may_change {
             <button
@@ -48,8 +52,4 @@ pub view StaffChart(day: DayView, hours: Span, on.open: Editor) {
   <small class="muted">
     "Hours leave out breaks, which are striped. Blue is time in another room, for a merge."
   </small>
-}
-
-fn minutes_worked(shifts: [ShiftView]) -> Int {
-  shifts.sum(shift => shift.span.minutes() - shift.breaks.sum(pause => pause.minutes()))
 }

@@ -2,25 +2,27 @@
 import avatar { Avatar }
 import calls
 import editing { Draft }
+import fields
 import locale
+import time
 import extra/data_table
 import widgets/dialog
 import ../../share/center { AdultId }
+import ../../share/spans { length_text }
 import ../../src/account
 import ../../src/adults { ListedAdult }
+import ../../src/weeks
 import ./layout { Field, Shell }
+import ./now
+
+data StaffRow { id: AdultId, name: Text, minutes: Int?, last_day: time.Date? }
+
+StaffRow is fields.Fields { writes_null = true }
 
 view StaffScreen() at "/staff" in Shell {
   live me = await Server.account.me()
   live staff = await Server.adults.list()
   var edited_id: AdultId? = none
-  live columns = [
-    data_table.column("adult.name", "Name"),
-    data_table.column("adult.last_day", "On the staff"),
-    data_table.actions_column("Edit", width: 80),
-  ]
-  live table =
-    data_table.table(@staff, row => "{Int(row.id)}", @columns, default_sort: "adult.name")
 
   <title>"Staff"</title>
   <main class="flow">
@@ -31,33 +33,46 @@ view StaffScreen() at "/staff" in Shell {
       </hgroup>
       if @me.may_plan { <NewAdultForm/> }
     </header>
-    <data_table.DataTable table={@table} label="Staff" empty="Nobody is on the staff list yet.">
-      view cell(row, field) {
-        match field {
-          "adult.name" => <span class="person">
-            <Avatar name={row.adult.name} aria-hidden="true"/><span>{row.adult.name}</span>
-          </span>
-          "adult.last_day" => if row.adult.last_day is some(day) {
-            "Until {locale.date(day)}"
-          } else {
-            "Yes"
-          }
-          else => if @me.may_plan {
-            <button
-              class="ghost small"
-              aria-label="Edit {row.adult.name}"
-              on.click={@edited_id = row.id}
-            >
-              "Edit"
-            </button>
-          }
-        }
-      }
-    </data_table.DataTable>
+    <StaffTable staff={@staff} may_change={@me.may_plan} on.pick={@edited_id = value}/>
     if @staff.first_where(row => row.id == @edited_id) is some(row) {
       <AdultDialog listed={row} on.close={@edited_id = none}/>
     }
   </main>
+}
+
+view StaffTable(staff: List<ListedAdult>, may_change: Bool, on.pick: AdultId) {
+  live worked = Server.weeks.time_worked(now.today)
+  live rows = staff.map(listed => StaffRow {
+    id: listed.id,
+    name: listed.adult.name,
+    minutes: @worked?.first_where(total => total.adult == listed.id)?.minutes,
+    last_day: listed.adult.last_day,
+  })
+
+  live columns = [
+    data_table.column("name", "Name"),
+    data_table.column("minutes", "Hours this week, without breaks", searchable: false),
+    data_table.column("last_day", "On the staff"),
+    data_table.actions_column("Edit", width: 80),
+  ]
+  live table = data_table.table(@rows, row => "{Int(row.id)}", @columns, default_sort: "name")
+
+  <data_table.DataTable table={@table} label="Staff" empty="Nobody is on the staff list yet.">
+    view cell(row, field) {
+      match field {
+        "name" => <span class="person">
+          <Avatar name={row.name} aria-hidden="true"/><span>{row.name}</span>
+        </span>
+        "minutes" => if row.minutes is some(minutes) { "{length_text(minutes)}" }
+        "last_day" => if row.last_day is some(day) { "Until {locale.date(day)}" } else { "Yes" }
+        else => if may_change {
+          <button class="ghost small" aria-label="Edit {row.name}" on.click={on.pick(row.id)}>
+            "Edit"
+          </button>
+        }
+      }
+    }
+  </data_table.DataTable>
 }
 
 view NewAdultForm() {
