@@ -10,7 +10,7 @@
 Who may do what:
 - Only people who have been invited can sign in, and a visitor sees nothing of the center.
 - An **educator** may read every day's plan, and change nothing but their own password.
-- A **coordinator** may also keep the staff list, enter head counts, shifts and breaks, merge rooms, and invite educators.
+- A **coordinator** may also keep the staff list, enter head counts, shifts and breaks, merge rooms, and invite or disable educators.
 - Only a **director** may set the rooms, their capacities and the ratios, or give someone a role.
 
 The plan:
@@ -19,5 +19,22 @@ The plan:
 - An adult who is on a break doesn't count.
 - Every minute in which a room has too few adults is marked, with how many more it needs.
 - A suggested merge never leaves a room overfull or short of staff, and it's checked again when it's saved.
-- Nobody's save silently replaces a change that they haven't seen.
+- Nobody's save silently replaces a change to the plan that they haven't seen.
+- Nobody counts as cover after their last day, and nobody is on the staff list twice.
 - A day that's over can't be changed.
+
+## Other rules
+- A new center's ratios are 1:4, 1:5, 1:6, 1:10 and 1:12, from infants to school age, until the director changes them.
+- Times are whole minutes within one day, so nothing runs past 11:59 pm. One shift may begin in the minute that another ends.
+- A break is part of its shift, so an adult can't be placed in another room during it.
+- A room's head count periods can't overlap. A count above the room's capacity is saved, and marked as overfull.
+- A shortage ends when the number of adults missing changes, and a merge is only suggested if it covers all of one.
+- Merges of three rooms are suggested, up to six of them, only if no two would do. Those that move the fewest children at the start come first.
+- In a merge, the adults move with their children. A host may take in more rooms, but a room that has moved can't be in another merge at that time.
+- A merge that a later change spoils stays in the plan, marked "No longer works", until someone undoes it.
+- "Today" is the device's. A day is over at noon UTC on the next, when it has ended in every time zone.
+- A copy only fills days that are empty. It leaves out merges, adults who have left and rooms that have closed.
+- Giving an adult a last day removes their later shifts. A room can't be given one while it's in a later day's plan. Neither affects days that are over.
+- A room or an adult can be deleted only if no plan has them. Names that differ only in capitals or spaces count as the same.
+- The sample can be loaded only while there are no rooms or staff. Once one of its days is over, its rooms and adults can be given a last day but not deleted.
+- A center has at most 40 rooms, counting closed ones. A day has at most 500 head count periods, 500 shifts and 50 merges, and a shift at most 10 breaks.
