@@ -15,7 +15,7 @@ NOTES.md has the rules and the open questions. To read the code, start with src/
 - **A suggested merge leaves no room overfull or short.** For all of the shortage, the host is within its capacity and every child's ratio, and the rooms that move are empty. No other room or time changes. Every merge of two rooms that would hold is suggested, if they're free to merge.
 - **No call to the server lets** anyone but a director change a room or the ratios, or an educator change a day or the staff list, or anyone change a day that's over.
 
-The third and fourth rest on one function, `load_at`, which adds up who is in a room at a minute and leaves out adults on a break. That it adds up the right people is only tested, against a plain model. So is which rooms are free to merge, when a day is over, and that the server passes these functions the right day, ratios and capacities. The proofs take Stet's store on trust.
+The third and fourth rest on one function, `load_at`, which adds up who is in a room at a minute and leaves out adults on a break. That it adds up the right people is only tested, against a plain model. So are totaling the children, looking up an age's count and ratio, which rooms are free to merge, when a day is over, and that the server passes these functions the right day, ratios and capacities. The proofs take Stet's store on trust.
 
 ## What's checked on every save
 A merge that's being added leaves its room neither overfull nor short. A plan uses only rooms and adults that are there that day, and none that's in a plan is deleted. Nobody is on the staff list twice.

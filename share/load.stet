@@ -9,6 +9,8 @@ pub fn Load.adults_missing(self, ratios: Ratios) -> Int {
 }
 
 pub fn Load.fits(self, capacity: Int, ratios: Ratios) -> Bool {
+  claim result == (@children.total() <= capacity and @adults >= ratios.adults_needed(@children))
+
   @children_over(capacity) == 0 and @adults_missing(ratios) == 0
 }
 

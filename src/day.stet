@@ -23,6 +23,10 @@ pub fn Shift.minutes_worked(self) -> Int { @span.minutes() - @breaks.sum(pause =
 
 // A break is part of its shift, so nobody is sent to another room while they should be resting.
 fn Shift.clashes_with(self, other: Shift) -> Bool {
+  // They clash just if one adult would have both in the same minute.
+  claim result
+    == (@adult == other.adult and max(@span.from, other.span.from) < min(@span.to, other.span.to))
+
   @adult == other.adult and @span.overlaps(other.span)
 }
 
