@@ -44,8 +44,8 @@
 .key { display: inline-block; width: 1.1em; height: 0.8em; margin-inline-end: 0.4em; border-radius: 2px }
 
 .band.lane { height: 24px }
-.shift { overflow: hidden; border: 1px solid color-mix(in oklab, var(--foreground) 18%, var(--card)); border-radius: 6px; background: var(--muted) }
-.shift > :last-child { position: absolute; inset: 0; display: block; width: 100%; min-height: 0; padding: 0 0.4rem; overflow: hidden; border-radius: 5px; font-size: inherit; line-height: 22px; text-align: start; text-overflow: ellipsis; white-space: pre; outline-offset: -2px }
+.shift { overflow: hidden; outline: 1px solid color-mix(in oklab, var(--foreground) 18%, var(--card)); outline-offset: -1px; border-radius: 6px; background: var(--muted) }
+.shift > :last-child { position: absolute; inset: 0; display: block; width: 100%; min-height: 0; padding: 0 0.4rem; overflow: hidden; border-radius: 5px; font-size: inherit; line-height: 24px; text-align: start; text-overflow: ellipsis; white-space: pre; outline-offset: -2px }
 .shift > button:hover { background: color-mix(in oklab, var(--primary) 14%, transparent) }
 .shift b { font-weight: 600 }
 .shift span { color: var(--muted-foreground) }

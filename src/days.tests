@@ -156,3 +156,41 @@ test "today is the device's, and the evening's plan can still be changed there" 
     expect tab.address() == "/days/2027-03-01" and tab.is_enabled("Children in Acorns")
   })
 }
+
+test "a full room's adults are counted as needed, spare and missing, in lanes that don't collide"
+    with test_tabs {
+  play(() => {
+    (cora, acorns, maya) = (coordinator("cora"), add_room("Acorns", 12), hire("Maya"))
+    set_counts(cora, acorns, [
+      row(800, 1200, Children { twos: 6 }),
+      row(1200, 1600, Children { infants: 12 }),
+    ])
+    for name in ["Tom", "Ines"] {
+      add_shift(cora, working(hire(name), acorns, span(800, 1200)))
+    }
+
+    for hours in [span(800, 1200), span(1200, 1600)] {
+      add_shift(cora, working(maya, acorns, hours))
+    }
+
+    tab = cora.open_tab("/")
+    expect tab.texts(css(".steps > *")).map(text => text.words().list().join(" "))
+      == ["2 spare", "1 adult", "+2", "1 adult"]
+    expect tab.count(css(".overfull")) == 0 and tab.count(css(".lane")) == 3
+    expect tab.texts(css(".figures dd")) == ["1", "8 h", "12", "3"]
+  })
+}
+
+test "the present is marked on today alone" with test_tabs {
+  play(() => {
+    _ = add_room("Acorns", 12)
+    tab = director().open_tab("/")
+    expect minute_under(
+      tab.bounding_box(css(".now")).x,
+      tab.bounding_box(css(".axis")),
+      span(700, 1800),
+    ) == 9 * 60
+    tab.click("Next day")
+    expect tab.count(css(".now")) == 0
+  })
+}

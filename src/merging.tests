@@ -32,6 +32,7 @@ test "a merge covers its shortage and is drawn in both rooms, until it's undone"
       == ["12–12:45 pm", "Move Acorns into Birches"]
     expect drawn_spans(tab, "[aria-label=Acorns] .moved-out") == ["12–12:45 pm"]
     expect drawn_spans(tab, "[aria-label=Birches] .hosting") == ["12–12:45 pm"]
+    expect drawn_spans(tab, ".shift .merged") == ["12–12:45 pm"]
     expect tab.texts(css("[aria-label=Birches] .crowd b")) == ["5", "8", "10", "7"]
     expect tab.is_visible(
       "Maya in Acorns, 8 am–4 pm, break 12–12:45 pm, merged into Birches 12–12:45 pm"

@@ -84,3 +84,13 @@ test "merges beyond the first two are a press away" with test_tabs {
     expect tab.count(css(".suggestion")) == 4
   })
 }
+
+test "a merge's ratio is the strictest that it will have" with test_tabs {
+  play(() => {
+    (cora, acorns, hall) = (coordinator("cora"), add_room("Acorns", 2), add_room("Hall", 9))
+    set_counts(cora, acorns, [row(800, 1000, Children { preschool: 2 })])
+    set_counts(cora, hall, [row(900, 930, Children { infants: 1 })])
+    add_shift(cora, working(hire("Maya"), hall, span(800, 1000)))
+    expect cora.open_tab("/").texts(css(".suggestion small")) == ["Fills 3 of 9 places, at 1:4"]
+  })
+}

@@ -155,11 +155,12 @@ test "a coordinator adds a shift with a break, changes it and removes it" with t
     tab.type("Break 1 to", "12:45")
     tab.click("Save")
     expect drawn_spans(tab, ".shift") == ["8 am–4 pm"]
-      and drawn_spans(tab, ".shift .pause").size == 1
+      and drawn_spans(tab, ".shift .pause") == ["12–12:45 pm"]
     expect drawn_spans(tab, ".steps .missing") == ["12–12:45 pm"]
     expect drawn_spans(tab, ".steps .covered") == ["8 am–12 pm", "12:45–4 pm"]
 
     tab.click("Maya in Acorns, 8 am–4 pm, break 12–12:45 pm")
+    expect not tab.has_text(css("dialog"), "busy")
     tab.click("Remove break 1")
     tab.type("To", "17:00")
     tab.click("Save")
