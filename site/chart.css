@@ -51,7 +51,10 @@
 .shift span { color: var(--muted-foreground) }
 .pause { background: repeating-linear-gradient(135deg, var(--card) 0 3px, color-mix(in oklab, var(--foreground) 25%, var(--card)) 3px 5px) }
 @container (width < 11rem) { .if-wide { display: none } }
-@container (width < 4.2rem) { .shift > :last-child { text-overflow: clip } }
+@container (width < 5.5rem) {
+  .rest-of-name { display: none }
+  .shift > :last-child { padding-inline: 0.25rem 0; text-overflow: clip }
+}
 
 .by-adult { --label-width: 12rem }
 .by-adult .chart-label { grid-template-columns: 1fr auto; padding-block: 0.3rem }

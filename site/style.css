@@ -32,6 +32,7 @@
 /* A day needs the whole window, so every screen's bar and body line up with that. */
 .shell > header, .shell > main:not(.narrow) { max-width: none; padding-inline: max(1rem, 3vw, 50% - 48rem) }
 .flow section { border-top: 0; padding-top: 0 }
+.empty > .row { margin-top: 1rem }
 h1 .badge { margin-inline-start: 0.75rem; vertical-align: middle }
 .pager { --gap: 0.4rem; flex-wrap: nowrap }
 .pager input { width: auto }
@@ -44,6 +45,7 @@ h1 .badge { margin-inline-start: 0.75rem; vertical-align: middle }
 @media (width >= 52rem) {
   .count-row + .count-row { margin-top: -0.5rem }
   .count-row + .count-row label > span { display: none }
+  .count-row + .count-row > button { align-self: start }
 }
 
 @media (width < 52rem) {

@@ -11,13 +11,14 @@ import ./wording { more_adults_text }
 const merges_shown_at_first = 2
 
 pub view ProblemList(day: DayView, on.open: Editor) {
-  <aside class="stack problems" aria-label="Shortages" tabindex="-1">
-    <h2>"Shortages"</h2>
+  <aside class="stack problems" aria-label="Shortages and merges" tabindex="-1">
+    if not day.overflows.is_empty() { <h2>"Overfull"</h2> }
     for overflow in day.overflows key (overflow.room, overflow.span.from) {
       <p class="alert warning overflow">
         "{overflow.room_name} has {overflow.extra.with_noun("child", "children")} more than it holds, {overflow.span.text()}."
       </p>
     }
+    <h2>"Shortages"</h2>
     for shortage in day.shortages key (shortage.room, shortage.span.from) {
       <ShortageCard day={day} shortage={shortage} on.open={on.open(value)}/>
     }

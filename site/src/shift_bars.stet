@@ -39,8 +39,13 @@ pub view ShiftLanes(
 }
 
 view BarText(shift: ShiftView, label: BarLabel) {
+  live name = if label is :adult { shift.adult_name } else { shift.room_name }
+  live words = @name.cut(' ')
+
+  // A short bar has space for just a first name.
   <b>
-    {if label is :adult { shift.adult_name } else { shift.room_name }}
+    {@words.0}
+    if @words.1 is some(rest) { <b class="rest-of-name">" {rest}"</b> }
   </b>
   <span class="if-wide">" {shift.span.text()}"</span>
 }
