@@ -36,6 +36,12 @@ pub data Merge { host: RoomId, guests: List<RoomId>, span: Span }
 pub fn Merge.rooms(self) -> List<RoomId> { [@host] + @guests }
 pub fn Merge.involves(self, room: RoomId) -> Bool { room == @host or @guests.has(room) }
 
+// A host can take more guests, but a guest can't be in another merge at the same time.
+fn Merge.conflicts_with(self, other: Merge) -> Bool {
+  @span.overlaps(other.span)
+    and (@guests.any(room => other.involves(room)) or other.guests.has(@host))
+}
+
 pub data Day { counts: List<HeadCount> = [], shifts: List<Shift> = [], merges: List<Merge> = [] }
   where counts.size <= max_entries and has_no_clash(shifts)
 
@@ -65,6 +71,7 @@ pub fn Day.put_shift(edit self, take shift: Shift) fails Clash {
   claim fails == any other in old @shifts { other.id != shift.id and other.clashes_with(shift) }
   claim if fails { identical(self, old self) } else { @shifts.has(shift) }
   claim every other in old @shifts { other.id == shift.id or @shifts.has(other) }
+  claim if (old self).is_sound() and are_apart(shift.breaks) { @is_sound() }
   claim never panics
 
   var shifts = @shifts.filter(other => other.id != shift.id)
@@ -87,15 +94,48 @@ pub fn place_of(room: RoomId, in_force: [Merge]) -> RoomId {
   in_force.first_where(merge => merge.guests.has(room))?.host else room
 }
 
-// A host can take more guests, but a guest can't be in another merge at the same time.
 pub fn Day.is_free_for(self, merge: Merge) -> Bool {
-  not merge.guests.has(merge.host) and @merges.all(other => {
-    not other.span.overlaps(merge.span)
-      or not (merge.guests.any(room => other.involves(room)) or other.guests.has(merge.host))
-  })
+  // Rooms are free to merge unless, at some minute of it, one of them has moved out already, or one
+  // that's to move has guests of its own.
+  claim result
+    == (not merge.guests.has(merge.host) and every minute in merge.span.from..merge.span.to {
+      not @has_moved(merge.host, minute) and every guest in merge.guests {
+        not @has_moved(guest, minute) and not @is_host(guest, minute)
+      }
+    })
+
+  prove every other in @merges {
+    first = max(merge.span.from, other.span.from)
+    if merge.conflicts_with(other) {
+      @has_moved(merge.host, first)
+        or any guest in merge.guests { @has_moved(guest, first) or @is_host(guest, first) }
+    }
+  }
+
+  is_free_among(@merges, merge)
 }
 
-pub fn Day.with_merge(self, merge: Merge) -> Day { Day { ..self, merges: @merges + [merge] } }
+fn is_free_among(merges: [Merge], merge: Merge) -> Bool {
+  not merge.guests.has(merge.host) and not merges.any(other => merge.conflicts_with(other))
+}
+
+pub spec fn Day.has_moved(self, room: RoomId, minute: Int) -> Bool {
+  any merge in @merges {
+    merge.span.from <= minute < merge.span.to and merge.guests.has(room)
+  }
+}
+
+spec fn Day.is_host(self, room: RoomId, minute: Int) -> Bool {
+  any merge in @merges {
+    merge.span.from <= minute < merge.span.to and merge.host == room
+  }
+}
+
+pub fn Day.with_merge(self, merge: Merge) -> Day {
+  claim if @is_sound() and @is_free_for(merge) { result.is_sound() }
+
+  Day { ..self, merges: @merges + [merge] }
+}
 
 pub fn Day.is_empty(self) -> Bool {
   @counts.is_empty() and @shifts.is_empty() and @merges.is_empty()
@@ -111,3 +151,81 @@ pub fn Day.rooms(self) -> Set<RoomId> {
 }
 
 pub fn Day.uses_adult(self, adult: AdultId) -> Bool { @shifts.any(shift => shift.adult == adult) }
+
+// ## What's true of every day that's saved
+// These are in `State.invariants`, and not in a `where`, which can't be narrowed on a saved type.
+
+pub spec fn Day.is_sound(self) -> Bool {
+  are_periods_apart(@counts) and are_breaks_apart(@shifts) and are_merges_apart(@merges)
+}
+
+pub fn Day.has_periods_apart(self) -> Bool {
+  claim result == are_periods_apart(@counts)
+
+  for i, count in @counts {
+    if @counts[..i].any(other => other.room == count.room and other.span.overlaps(count.span)) {
+      return false
+    }
+  }
+
+  true
+}
+
+pub fn Day.has_breaks_apart(self) -> Bool {
+  claim result == are_breaks_apart(@shifts)
+
+  @shifts.all(shift => has_no_overlap(shift.breaks))
+}
+
+fn has_no_overlap(breaks: [Span]) -> Bool {
+  claim result == are_apart(breaks)
+
+  for i, pause in breaks {
+    if breaks[..i].any(other => other.overlaps(pause)) { return false }
+  }
+
+  true
+}
+
+pub fn Day.has_merges_apart(self) -> Bool {
+  claim result == are_merges_apart(@merges)
+
+  for i, merge in @merges {
+    if not is_free_among(@merges[..i], merge) { return false }
+  }
+
+  true
+}
+
+// No two periods of one room share a minute, so no child is counted twice.
+pub spec fn are_periods_apart(counts: [HeadCount]) -> Bool {
+  every i, a in counts {
+    every j, b in counts {
+      i == j or a.room != b.room or share_no_minute(a.span, b.span)
+    }
+  }
+}
+
+// No minute is taken off an adult's hours twice.
+pub spec fn are_breaks_apart(shifts: [Shift]) -> Bool {
+  every shift in shifts { are_apart(shift.breaks) }
+}
+
+pub spec fn are_apart(breaks: [Span]) -> Bool {
+  every i, a in breaks {
+    every j, b in breaks { i == j or share_no_minute(a, b) }
+  }
+}
+
+// A room that has moved isn't its own host, and is in no other merge at that time.
+pub spec fn are_merges_apart(merges: [Merge]) -> Bool {
+  every i, a in merges {
+    not a.guests.has(a.host) and every j, b in merges {
+      i == j
+        or share_no_minute(a.span, b.span)
+        or every guest in a.guests { guest != b.host and not b.guests.has(guest) }
+    }
+  }
+}
+
+spec fn share_no_minute(a: Span, b: Span) -> Bool { a.to <= b.from or b.to <= a.from }

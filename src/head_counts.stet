@@ -5,7 +5,7 @@ import server/backend { Tx, User }
 import ../share/center { max_head_count, RoomId }
 import ../share/ratios { Children }
 import ../share/spans
-import ./day { Day, HeadCount }
+import ./day { are_periods_apart, Day, HeadCount }
 import ./entries
 import ./state { State }
 
@@ -50,8 +50,14 @@ export mutation set(
 
 // Rows can't overlap, so that no child is counted twice.
 fn counts_of(sheet: CountSheet, room: RoomId) -> List<HeadCount> {
+  claim if succeeds {
+    are_periods_apart(result) and every count in result { count.room == room }
+  }
+
   var counts = List<HeadCount>()
   for i, row in sheet.rows {
+    invariant are_periods_apart(counts) and every count in counts { count.room == room }
+
     span = entries.span_of(row.from, row.to, field: "rows[{i}].to")
     if counts.first_where(earlier => earlier.span.overlaps(span)) is some(earlier) {
       fail calls.invalid("This overlaps {earlier.span.text()}.", field: "rows[{i}].from")

@@ -110,6 +110,8 @@ fn add_adults(edit db: State) -> Map<Text, AdultId> {
 }
 
 fn sample_day(edit db: State, rooms: [RoomId], adults: Map<Text, AdultId>, away: [Text]) -> Day {
+  claim result.is_sound()
+
   var plan = Day {
     counts: head_counts.map(((room, hours, children)) => HeadCount {
       room: rooms[Int(room)],
@@ -118,7 +120,10 @@ fn sample_day(edit db: State, rooms: [RoomId], adults: Map<Text, AdultId>, away:
     }),
   }
 
+  if not plan.has_periods_apart() { panic("the sample's periods don't overlap") }
   for (name, room, hours, pause) in shifts {
+    invariant plan.is_sound()
+
     if away.has(name) { continue }
     adult = adults.get(name) else panic("everyone with a shift has been added")
     breaks: List<Span> = if pause is some(rest) { [span_of(rest)] } else { [] }

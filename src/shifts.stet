@@ -4,7 +4,7 @@ import time
 import server/backend { Tx, User }
 import ../share/center { AdultId, RoomId, ShiftId }
 import ../share/spans { Span, time_at }
-import ./day { Day, Shift }
+import ./day { are_apart, Day, Shift }
 import ./entries
 import ./state { State }
 
@@ -108,12 +108,16 @@ fn shift_from(id: ShiftId, details: ShiftDetails) -> Shift {
 }
 
 fn breaks_from(rows: [BreakRow], shift: Span) -> List<Span> {
+  claim if succeeds { are_apart(result) }
+
   if rows.size > max_breaks {
     fail calls.invalid("A shift can't have more than {max_breaks} breaks.")
   }
 
   var breaks = List<Span>()
   for i, row in rows {
+    invariant are_apart(breaks)
+
     pause = entries.span_of(row.from, row.to, field: "breaks[{i}].to")
     field = "breaks[{i}].from"
     if not shift.contains(pause) {

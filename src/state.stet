@@ -84,8 +84,38 @@ pub State is saved_state.Stored {
     proved require kept_past
 
     guard_consistency(before, after, edit tx)
+
+    // No mutation can break the invariants below.
+    if not tx.skips_proof {
+      proved require if before.is_valid() { after.is_valid() }
+    }
+  }
+
+  // These are true of every saved day. A new build also tests them on the days that it starts with.
+  fn invariants(before: State, after: State, edit checks: saved_state.Checks) {
+    periods_apart =
+      after.days.all_changes(before.days, (_, _, day) => day?.plan.has_periods_apart() else true)
+    checks.guard_rule("a room's head count periods don't overlap", periods_apart)
+
+    breaks_apart =
+      after.days.all_changes(before.days, (_, _, day) => day?.plan.has_breaks_apart() else true)
+    checks.guard_rule("a shift's breaks don't overlap", breaks_apart)
+
+    merges_apart =
+      after.days.all_changes(before.days, (_, _, day) => day?.plan.has_merges_apart() else true)
+    checks.guard_rule("a room that has moved is in no other merge at that time", merges_apart)
+
+    proved require if before.is_valid() and checks.have_passed() { after.is_valid() }
   }
 }
+
+pub spec fn State.is_valid(self) -> Bool {
+  every date: time.Date {
+    if @days.row(date) is some(day) { day.plan.is_sound() }
+  }
+}
+
+pub proof fn new_state_is_valid() { claim State {}.is_valid() }
 
 // The server doesn't know the center's time zone, so a day is over once it has ended in the last
 // one, which is 12 hours behind UTC.

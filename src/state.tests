@@ -3,7 +3,7 @@
 
 import ../share/center { ShiftId }
 import ../share/ratios { Children }
-import ../share/spans { span }
+import ../share/spans { Span, span }
 import ./coverage { count_of }
 import ./day { acorns, birches, cedars, Merge, shift_of }
 
@@ -128,4 +128,50 @@ test "a room or an adult that's in any plan isn't deleted" {
 
 test "nobody is on the staff list twice" {
   expect not is_allowed(:director, current => current.adults.put(AdultId(9), Adult { name: "TOM" }))
+}
+
+// ## The invariants
+
+fn is_allowed_plan(plan: Day) -> Bool {
+  is_allowed(:director, current => save_day(edit current, today, plan))
+}
+
+test "a room's head count periods don't overlap" {
+  (room, start, twos) = (each(acorns, birches), each(759, 859, 900), Children { twos: 1 })
+  var counts = [
+    count_of(acorns, span(800, 900), twos),
+    count_of(cedars, span(800, 900), twos),
+    count_of(room, span(start, 1000), twos),
+  ]
+
+  if each(false, true) { counts.reverse() }
+  expect is_allowed_plan(Day { counts }) == (room == birches or start == 900)
+}
+
+test "a shift's breaks don't overlap" {
+  start = each(959, 1014, 1015)
+  breaks: List<Span> = [span(1000, 1015), span(1200, 1230), span(start, 1030)]
+  plan = Day {
+    shifts: [
+      shift_of(2, acorns, span(800, 1600)),
+      shift_of(1, acorns, span(800, 1600), breaks: breaks),
+    ],
+  }
+
+  expect is_allowed_plan(plan) == (start == 1015)
+}
+
+test "a room that has moved is in no other merge at that time" {
+  (first, start) = (Merge { host: birches, guests: [acorns], span: span(800, 900) }, each(859, 900))
+  (host, guest) = each(
+    (birches, cedars),
+    (birches, acorns),
+    (cedars, acorns),
+    (acorns, cedars),
+    (cedars, birches),
+  )
+  second = Merge { host, guests: [guest], span: span(start, 1000) }
+  expect is_allowed_plan(Day { merges: [first, second] })
+    == (start == 900 or (host, guest) == (birches, cedars))
+  expect not is_allowed_plan(Day { merges: [Merge { ..first, guests: [birches] }] })
 }
