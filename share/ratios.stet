@@ -54,7 +54,19 @@ pub fn Children.in_group(self, group: AgeGroup) -> Size {
   }
 }
 
-pub fn Children.total(self) -> Int { @infants + @toddlers + @twos + @preschool + @school_age }
+pub fn Children.total(self) -> Int {
+  claim result == AgeGroup.all.sum(group => @in_group(group))
+
+  @infants + @toddlers + @twos + @preschool + @school_age
+}
+
+// The claims below look up each age's count and ratio, so they'd share a slip in doing that.
+pub proof fn each_age_has_its_own(children: Children, ratios: Ratios) {
+  claim AgeGroup.all.map(group => children.in_group(group))
+    == [children.infants, children.toddlers, children.twos, children.preschool, children.school_age]
+  claim AgeGroup.all.map(group => ratios.for_group(group))
+    == [ratios.infants, ratios.toddlers, ratios.twos, ratios.preschool, ratios.school_age]
+}
 
 pub fn Children.youngest(self) -> AgeGroup? {
   if @infants > 0 { return :infants }

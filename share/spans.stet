@@ -14,6 +14,14 @@ pub fn Span.covers(self, minute: Int) -> Bool { @from <= minute < @to }
 pub fn Span.contains(self, other: Span) -> Bool { @from <= other.from and other.to <= @to }
 pub fn Span.overlaps(self, other: Span) -> Bool { @from < other.to and other.from < @to }
 
+// Most claims about the day use these two, so they'd share a slip in either.
+pub proof fn a_span_is_its_minutes(span: Span, other: Span, minute: Int) {
+  claim span.covers(minute) == any own in span.from..span.to { own == minute }
+  claim span.overlaps(other) == any own in span.from..span.to { other.covers(own) }
+
+  prove if span.overlaps(other) { other.covers(max(span.from, other.from)) }
+}
+
 pub fn Span.shared_with(self, other: Span) -> Span? {
   if not @overlaps(other) { return none }
   Span { from: max(@from, other.from), to: min(@to, other.to) }

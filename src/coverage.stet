@@ -3,13 +3,28 @@ import ../share/center { RoomId }
 import ../share/load { Load }
 import ../share/ratios { AgeGroup, Children, Ratios }
 import ../share/spans { Minute, minutes_in_day, Span }
-import ./day { Day, HeadCount, place_of, Shift }
+import ./day { are_merges_apart, Day, HeadCount, place_of, Shift }
 
 // Returns everyone who is in any of these rooms at that minute.
 pub fn load_at(day: Day, rooms: [RoomId], minute: Int) -> Load {
+  claim if are_merges_apart(day.merges) {
+    result.adults == day.shifts.count(shift => is_on_duty(day, shift, rooms, minute))
+      and result.children.infants == children_in(day, rooms, minute, :infants)
+      and result.children.toddlers == children_in(day, rooms, minute, :toddlers)
+      and result.children.twos == children_in(day, rooms, minute, :twos)
+      and result.children.preschool == children_in(day, rooms, minute, :preschool)
+      and result.children.school_age == children_in(day, rooms, minute, :school_age)
+  }
+
   claim never panics
 
   merges = day.merges_at(minute)
+  prove if are_merges_apart(day.merges) {
+    every home: RoomId {
+      rooms.has(place_of(home, merges)) == is_among(day, home, rooms, minute)
+    }
+  }
+
   counts = day.counts.filter(
     count => count.span.covers(minute) and rooms.has(place_of(count.room, merges))
   )
@@ -24,6 +39,62 @@ pub fn load_at(day: Day, rooms: [RoomId], minute: Int) -> Load {
     adults: day.shifts.count(
       shift => shift.is_watching(minute) and rooms.has(place_of(shift.room, merges))
     ),
+  }
+}
+
+// These say whom `load_at` counts, and use none of the code that it does.
+spec fn is_on_duty(day: Day, shift: Shift, rooms: [RoomId], minute: Int) -> Bool {
+  shift.span.from <= minute < shift.span.to
+    and (every pause in shift.breaks { minute < pause.from or pause.to <= minute })
+    and is_among(day, shift.room, rooms, minute)
+}
+
+spec fn children_in(day: Day, rooms: [RoomId], minute: Int, group: AgeGroup) -> Int {
+  day.counts
+    .filter(
+      count => count.span.from <= minute < count.span.to
+        and is_among(day, count.room, rooms, minute)
+    )
+    .sum(count => count.children.in_group(group))
+}
+
+// Those whom the plan puts in `home` are there, unless a merge has moved them to its host.
+spec fn is_among(day: Day, home: RoomId, rooms: [RoomId], minute: Int) -> Bool {
+  if not day.has_moved(home, minute) { return rooms.has(home) }
+  any merge in day.merges {
+    merge.span.from <= minute < merge.span.to and merge.guests.has(home) and rooms.has(merge.host)
+  }
+}
+
+// An adult who is on a break isn't counted in any room, under this shift or another.
+pub proof fn a_break_is_never_cover(
+  day: Day,
+  resting: Shift,
+  pause: Span,
+  rooms: [RoomId],
+  minute: Int,
+) {
+  require day.shifts.has(resting) and resting.breaks.has(pause) and pause.from <= minute < pause.to
+  claim load_at(day, rooms, minute).adults <= day.shifts.count(
+    shift => shift.adult != resting.adult and shift.span.from <= minute < shift.span.to
+  )
+}
+
+// Whatever is merged, one adult is never the cover for two rooms.
+pub proof fn nobody_covers_two_rooms(
+  day: Day,
+  a: Shift,
+  b: Shift,
+  here: RoomId,
+  there: RoomId,
+  minute: Int,
+) {
+  require are_merges_apart(day.merges)
+    and day.shifts.has(a)
+    and day.shifts.has(b)
+    and a.adult == b.adult
+  claim if is_on_duty(day, a, [here], minute) and is_on_duty(day, b, [there], minute) {
+    a == b and here == there
   }
 }
 

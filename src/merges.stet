@@ -120,8 +120,11 @@ pub proof fn a_merge_does_no_harm(
     load_after_merge(day, merge, room, merge.rooms(), minute)
   } else {
     load_after_merge(day, merge, room, [], minute)
+    nobody_is_in_no_room(day, minute)
   }
 }
+
+proof fn nobody_is_in_no_room(day: Day, minute: Int) { claim load_at(day, [], minute) == Load {} }
 
 // After a merge, a room has everyone from the rooms that the merge sends to it.
 proof fn load_after_merge(day: Day, merge: Merge, room: RoomId, sources: [RoomId], minute: Int) {
