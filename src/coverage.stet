@@ -1,5 +1,5 @@
 // How each room's day goes: who is in it at each minute, and when it's short of adults or overfull.
-import ../share/center { RoomId }
+import ../share/center { Capacity, RoomId }
 import ../share/load { Load }
 import ../share/ratios { AgeGroup, Children, Ratios }
 import ../share/spans { Minute, minutes_in_day, Span }
@@ -196,6 +196,13 @@ pub fn loads_during(day: Day, rooms: [RoomId], span: Span) -> List<Load> {
 // A stretch of the day through which some measure of a room stays the same.
 pub data Run<T> { span: Span, value: T }
 
+// Each ends before the next begins, so no minute is in two of them.
+pub spec fn are_in_order<T>(found: [Run<T>]) -> Bool {
+  every j in 0..found.size {
+    every i in 0..j { found[i].span.to <= found[j].span.from }
+  }
+}
+
 // Splits a room's whole day into the longest runs in which `measure` doesn't change.
 pub fn runs<T: Equal + Copy + Owned>(
   day: Day,
@@ -212,6 +219,14 @@ pub fn runs<T: Equal + Copy + Owned>(
     any run in result { run.span.covers(minute) }
   }
 
+  claim are_in_order(result)
+
+  // The measure changes where each run begins, and where it ends.
+  claim every run in result {
+    (run.span.from == 0 or measure(load_at(day, [room], run.span.from - 1)) != run.value)
+      and (run.span.to == minutes_in_day or measure(load_at(day, [room], run.span.to)) != run.value)
+  }
+
   var found = List<Run<T>>(), from: Minute = 0
   while from < minutes_in_day {
     invariant every run in found {
@@ -223,6 +238,17 @@ pub fn runs<T: Equal + Copy + Owned>(
     invariant every minute in 0..from {
       any run in found { run.span.covers(minute) }
     }
+
+    invariant are_in_order(found) and every run in found { run.span.to <= from }
+    invariant every run in found {
+      (run.span.from == 0 or measure(load_at(day, [room], run.span.from - 1)) != run.value)
+        and (run.span.to == minutes_in_day
+          or measure(load_at(day, [room], run.span.to)) != run.value)
+    }
+
+    invariant from == 0
+      or from == minutes_in_day
+      or measure(load_at(day, [room], from - 1)) != measure(load_at(day, [room], from))
 
     run = run_from(day, room, from, measure)
     from = run.span.to
@@ -244,6 +270,9 @@ fn run_from<T: Equal + Copy + Owned>(
     measure(load_at(day, [room], minute)) == result.value
   }
 
+  claim result.span.to == minutes_in_day
+    or measure(load_at(day, [room], result.span.to)) != result.value
+
   value = measure(load_at(day, [room], from))
   var to = from
   while to < minutes_in_day and measure(load_at(day, [room], to)) == value {
@@ -263,12 +292,9 @@ fn run_from<T: Equal + Copy + Owned>(
 
 // Each run's value is how many more adults the room needs.
 pub fn shortages(day: Day, room: RoomId, ratios: Ratios) -> List<Run<Int>> {
-  // Each one is real, and has the right number, for every minute of it.
+  // Each one is real, has the right number, and isn't split where that number doesn't change.
   claim every shortage in result {
-    every minute in shortage.span.from..shortage.span.to {
-      load = load_at(day, [room], minute)
-      shortage.value > 0 and shortage.value == ratios.adults_needed(load.children) - load.adults
-    }
+    is_shortage(day, room, ratios, shortage.span, shortage.value)
   }
 
   // At any minute that isn't marked, every child is within the ratio for their own age.
@@ -277,7 +303,30 @@ pub fn shortages(day: Day, room: RoomId, ratios: Ratios) -> List<Run<Int>> {
       or is_within_ratios(load_at(day, [room], minute), ratios)
   }
 
+  // Every minute that's short is marked, and just once.
+  claim every minute in 0..minutes_in_day {
+    adults_short(day, room, ratios, minute) <= 0
+      or any shortage in result { shortage.span.covers(minute) }
+  }
+
+  claim are_in_order(result)
+
   runs(day, room, load => load.adults_missing(ratios)).filter(run => run.value > 0)
+}
+
+// This is below zero if the room has adults to spare.
+pub spec fn adults_short(day: Day, room: RoomId, ratios: Ratios, minute: Int) -> Int {
+  load = load_at(day, [room], minute)
+  ratios.adults_needed(load.children) - load.adults
+}
+
+// The room is just that many adults short for all of the span, and not in the minute before or
+// after.
+pub spec fn is_shortage(day: Day, room: RoomId, ratios: Ratios, span: Span, missing: Int) -> Bool {
+  missing > 0
+    and (every minute in span.from..span.to { adults_short(day, room, ratios, minute) == missing })
+    and (span.from == 0 or adults_short(day, room, ratios, span.from - 1) != missing)
+    and (span.to == minutes_in_day or adults_short(day, room, ratios, span.to) != missing)
 }
 
 pub spec fn is_within_ratios(load: Load, ratios: Ratios) -> Bool {
@@ -288,8 +337,31 @@ pub spec fn is_within_ratios(load: Load, ratios: Ratios) -> Bool {
 }
 
 // Each run's value is how many children there's no place for.
-pub fn overflows(day: Day, room: RoomId, capacity: Int) -> List<Run<Int>> {
+pub fn overflows(day: Day, room: RoomId, capacity: Capacity) -> List<Run<Int>> {
+  claim every overflow in result {
+    is_overflow(day, room, capacity, overflow.span, overflow.value)
+  }
+
+  claim every minute in 0..minutes_in_day {
+    head_count(day, room, minute) <= capacity
+      or any overflow in result { overflow.span.covers(minute) }
+  }
+
+  claim are_in_order(result)
+
   runs(day, room, load => load.children_over(capacity)).filter(run => run.value > 0)
+}
+
+pub spec fn head_count(day: Day, room: RoomId, minute: Int) -> Int {
+  load_at(day, [room], minute).children.total()
+}
+
+// The room has just that many too many for all of the span, and not in the minute before or after.
+pub spec fn is_overflow(day: Day, room: RoomId, capacity: Int, span: Span, extra: Int) -> Bool {
+  extra > 0
+    and (every minute in span.from..span.to { head_count(day, room, minute) == capacity + extra })
+    and (span.from == 0 or head_count(day, room, span.from - 1) != capacity + extra)
+    and (span.to == minutes_in_day or head_count(day, room, span.to) != capacity + extra)
 }
 
 // Returns the most children that these rooms have between them at once.
