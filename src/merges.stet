@@ -29,12 +29,70 @@ pub fn suggest(day: Day, limits: Limits, short_room: RoomId, span: Span) -> List
     result.has(here) == works(day, limits, here) and result.has(there) == works(day, limits, there)
   }
 
-  twos = working(day, limits, merges_of_two(short_room, limits.rooms.keys(), span))
-  if not twos.is_empty() { return twos }
+  // Merges of three are offered just if no two rooms would do.
+  claim if two_will_do(day, limits, short_room, span) {
+    every merge in result { merge.guests.size == 1 }
+  } else {
+    result.size <= 6
+      and misses_no_three(day, limits, short_room, span, result)
+      and every merge in result { merge.guests.size == 2 }
+  }
+
+  claim has_smallest_first(day, result)
+
+  twos = working_twos(day, limits, short_room, span)
+  if twos.is_empty() { best_threes(day, limits, short_room, span) } else { twos }
+}
+
+fn working_twos(day: Day, limits: Limits, short_room: RoomId, span: Span) -> List<Merge> {
+  claim every merge in result {
+    merge.span == span
+      and merge.involves(short_room)
+      and merge.guests.size == 1
+      and works(day, limits, merge)
+  }
+
+  claim every other in limits.rooms.keys() {
+    here = Merge { host: short_room, guests: [other], span }
+    there = Merge { host: other, guests: [short_room], span }
+    result.has(here) == works(day, limits, here) and result.has(there) == works(day, limits, there)
+  }
+
+  claim result.is_empty() == not two_will_do(day, limits, short_room, span)
+  claim has_smallest_first(day, result)
+
+  working(day, limits, merges_of_two(short_room, limits.rooms.keys(), span))
+}
+
+fn best_threes(day: Day, limits: Limits, short_room: RoomId, span: Span) -> List<Merge> {
+  claim every merge in result {
+    merge.span == span
+      and merge.involves(short_room)
+      and merge.guests.size == 2
+      and works(day, limits, merge)
+  }
+
+  claim result.size <= 6 and has_smallest_first(day, result)
+  claim misses_no_three(day, limits, short_room, span, result)
 
   others = limits.rooms.keys().filter(room => room != short_room)
-  var threes = working(day, limits, merges_of_three(short_room, others, span))
+  candidates = merges_of_three(short_room, others, span)
+  var threes = working(day, limits, candidates)
   threes.truncate(max_threes)
+  prove every merge in candidates { is_offered_or_outdone(day, limits, threes, merge) }
+  prove every b in others {
+    every c in others {
+      b == c
+        or (isnt_missed(day, limits, threes, short_room, b, c, span)
+          and isnt_missed(day, limits, threes, b, short_room, c, span))
+    }
+  } by {
+    prove b == c
+      or has_each_host(candidates, short_room, b, c, span)
+      or has_each_host(candidates, short_room, c, b, span)
+    guests_go_in_any_order(day, limits, short_room, b, c, span)
+  }
+
   threes
 }
 
@@ -44,11 +102,27 @@ fn merges_of_two(a: RoomId, rooms: [RoomId], span: Span) -> List<Merge> {
 }
 
 fn merges_of_three(a: RoomId, others: [RoomId], span: Span) -> List<Merge> {
-  claim every merge in result { merge.span == span and merge.involves(a) }
+  claim every merge in result {
+    merge.span == span and merge.involves(a) and merge.guests.size == 2
+  }
+
+  claim every i in 0..others.size {
+    every j in 0..i { has_each_host(result, a, others[j], others[i], span) }
+  }
 
   var merges = List<Merge>()
   for i, c in others {
-    for b in others[..i] {
+    invariant every later in 0..i {
+      every j in 0..later { has_each_host(merges, a, others[j], others[later], span) }
+    }
+
+    for k, b in others[..i] {
+      invariant every later in 0..i {
+        every j in 0..later { has_each_host(merges, a, others[j], others[later], span) }
+      }
+
+      invariant every j in 0..k { has_each_host(merges, a, others[j], c, span) }
+
       merges.push(Merge { host: a, guests: [b, c], span })
       merges.push(Merge { host: b, guests: [a, c], span })
       merges.push(Merge { host: c, guests: [a, b], span })
@@ -63,6 +137,8 @@ fn working(day: Day, limits: Limits, candidates: [Merge]) -> List<Merge> {
   claim every merge in candidates {
     if works(day, limits, merge) { result.has(merge) }
   }
+
+  claim has_smallest_first(day, result)
 
   candidates
     .filter(merge => works(day, limits, merge))
@@ -90,6 +166,75 @@ pub fn would_hold(day: Day, limits: Limits, merge: Merge) -> Bool {
   load_at(day, rooms, merge.span.from).fits(host.capacity, limits.ratios)
     and loads_during(day, rooms, merge.span).all(load => load.fits(host.capacity, limits.ratios))
 }
+
+// ## What the claims above mean
+
+spec fn two_will_do(day: Day, limits: Limits, short_room: RoomId, span: Span) -> Bool {
+  any other in limits.rooms.keys() {
+    works(day, limits, Merge { host: short_room, guests: [other], span })
+      or works(day, limits, Merge { host: other, guests: [short_room], span })
+  }
+}
+
+// This goes through each two other rooms in both orders, and so through all three hosts.
+spec fn misses_no_three(
+  day: Day,
+  limits: Limits,
+  short_room: RoomId,
+  span: Span,
+  offered: [Merge],
+) -> Bool {
+  every b in limits.rooms.keys() {
+    every c in limits.rooms.keys() {
+      b == c
+        or b == short_room
+        or c == short_room
+        or (isnt_missed(day, limits, offered, short_room, b, c, span)
+          and isnt_missed(day, limits, offered, b, short_room, c, span))
+    }
+  }
+}
+
+spec fn isnt_missed(
+  day: Day,
+  limits: Limits,
+  offered: [Merge],
+  host: RoomId,
+  a: RoomId,
+  b: RoomId,
+  span: Span,
+) -> Bool {
+  is_offered_or_outdone(day, limits, offered, Merge { host, guests: [a, b], span })
+    or offered.has(Merge { host, guests: [b, a], span })
+}
+
+// If this merge works, it's offered, or else six are that move no more children than it does.
+spec fn is_offered_or_outdone(day: Day, limits: Limits, offered: [Merge], merge: Merge) -> Bool {
+  not works(day, limits, merge)
+    or offered.has(merge)
+    or (offered.size == 6
+      and every shown in offered { children_moved(day, shown) <= children_moved(day, merge) })
+}
+
+spec fn has_smallest_first(day: Day, merges: [Merge]) -> Bool {
+  every j in 0..merges.size {
+    every i in 0..j {
+      children_moved(day, merges[i]) <= children_moved(day, merges[j])
+    }
+  }
+}
+
+spec fn children_moved(day: Day, merge: Merge) -> Int {
+  load_at(day, merge.guests, merge.span.from).children.total()
+}
+
+spec fn has_each_host(merges: [Merge], a: RoomId, b: RoomId, c: RoomId, span: Span) -> Bool {
+  merges.has(Merge { host: a, guests: [b, c], span })
+    and merges.has(Merge { host: b, guests: [a, c], span })
+    and merges.has(Merge { host: c, guests: [a, b], span })
+}
+
+// ## Proofs
 
 // This is about the day as it would be after a merge that works. While it lasts, the host is within
 // its capacity and every child's ratio, and nobody is left in a guest room. Nothing else changes.
@@ -156,4 +301,29 @@ proof fn load_after_merge(day: Day, merge: Merge, room: RoomId, sources: [RoomId
 
 spec fn destination(merge: Merge, room: RoomId, minute: Int) -> RoomId {
   if merge.span.covers(minute) and merge.guests.has(room) { merge.host } else { room }
+}
+
+proof fn guests_go_in_any_order(
+  day: Day,
+  limits: Limits,
+  host: RoomId,
+  a: RoomId,
+  b: RoomId,
+  span: Span,
+) {
+  spec (one, other) = (Merge { host, guests: [a, b], span }, Merge { host, guests: [b, a], span })
+  claim works(day, limits, one) == works(day, limits, other)
+  claim children_moved(day, one) == children_moved(day, other)
+
+  rooms_go_in_any_order(day, one.guests, other.guests, span.from)
+  prove every minute in span.from..span.to {
+    load_at(day, one.rooms(), minute) == load_at(day, other.rooms(), minute)
+  } by {
+    rooms_go_in_any_order(day, one.rooms(), other.rooms(), minute)
+  }
+}
+
+proof fn rooms_go_in_any_order(day: Day, these: [RoomId], those: [RoomId], minute: Int) {
+  require every room: RoomId { these.has(room) == those.has(room) }
+  claim load_at(day, these, minute) == load_at(day, those, minute)
 }
