@@ -1,7 +1,7 @@
 // What's wrong with a day, as the page lists it: each shortage with the merges that would cover it,
 // and each time that a room is overfull.
-import ../share/center { RoomId }
-import ../share/spans { Span }
+import ../share/center { Room, RoomId }
+import ../share/spans { minutes_in_day, Span }
 import ./coverage
 import ./day { Day, Merge }
 import ./merges
@@ -29,36 +29,168 @@ pub data MergeView {
 
 // The earliest comes first.
 pub fn shortages_in(plan: Day, limits: Limits) -> List<Shortage> {
+  claim lists_the_shortages(plan, limits, result)
+  claim every i in 1..result.size { result[i - 1].span.from <= result[i].span.from }
+
   var found = List<Shortage>()
   for id, room in limits.rooms {
-    for run in coverage.shortages(plan, id, limits.ratios) {
-      suggestions =
-        merges.suggest(plan, limits, id, run.span).map(merge => describe(plan, limits, merge))
-      found.push(Shortage {
-        room: id,
-        room_name: room.name,
-        span: run.span,
-        missing: run.value,
-        suggestions,
-      })
+    invariant every shortage in found {
+      is_right(plan, limits, shortage) and not _rest.has(shortage.room)
     }
+
+    invariant every done, _ in limits.rooms {
+      _rest.has(done) or marks_each_short_minute(plan, limits, done, found)
+    }
+
+    invariant has_no_shortage_twice(found)
+
+    found.append(shortages_of(plan, limits, id, room.name))
   }
 
   found.sorted_by(shortage => shortage.span.from)
 }
 
+fn shortages_of(plan: Day, limits: Limits, id: RoomId, name: Str) -> List<Shortage> {
+  proved require limits.rooms.get(id) is some(room) and room.name == name
+  claim every shortage in result { shortage.room == id and is_right(plan, limits, shortage) }
+  claim marks_each_short_minute(plan, limits, id, result) and has_no_shortage_twice(result)
+
+  coverage.shortages(plan, id, limits.ratios).map(run => Shortage {
+    room: id,
+    room_name: name,
+    span: run.span,
+    missing: run.value,
+    suggestions: suggestions_for(plan, limits, id, run.span),
+  })
+}
+
+fn suggestions_for(plan: Day, limits: Limits, id: RoomId, span: Span) -> List<MergeView> {
+  claim shows_the_merges(plan, limits, id, span, result)
+
+  merges.suggest(plan, limits, id, span).map(merge => describe(plan, limits, merge))
+}
+
+// The list has each shortage of each room, once, and nothing else.
+pub spec fn lists_the_shortages(plan: Day, limits: Limits, listed: [Shortage]) -> Bool {
+  (every shortage in listed { is_right(plan, limits, shortage) })
+    and (every id, _ in limits.rooms { marks_each_short_minute(plan, limits, id, listed) })
+    and has_no_shortage_twice(listed)
+}
+
+spec fn is_right(plan: Day, limits: Limits, shortage: Shortage) -> Bool {
+  limits.rooms.get(shortage.room) is some(room)
+    and shortage.room_name == room.name
+    and coverage.is_shortage(plan, shortage.room, limits.ratios, shortage.span, shortage.missing)
+    and shows_the_merges(plan, limits, shortage.room, shortage.span, shortage.suggestions)
+}
+
+spec fn shows_the_merges(
+  plan: Day,
+  limits: Limits,
+  id: RoomId,
+  span: Span,
+  shown: [MergeView],
+) -> Bool {
+  opaque
+
+  shown.map(it => it.merge) == merges.suggest(plan, limits, id, span)
+    and every it in shown { names_its_rooms(limits, it) }
+}
+
+pub spec fn names_its_rooms(limits: Limits, shown: MergeView) -> Bool {
+  limits.rooms.get(shown.merge.host) is some(host)
+    and shown.host_name == host.name
+    and shown.capacity == host.capacity
+    and shown.guest_names.size == shown.merge.guests.size
+    and every i, id in shown.merge.guests {
+      limits.rooms.get(id) is some(guest) and shown.guest_names[i] == guest.name
+    }
+}
+
+spec fn marks_each_short_minute(plan: Day, limits: Limits, id: RoomId, listed: [Shortage]) -> Bool {
+  every minute in 0..minutes_in_day {
+    coverage.adults_short(plan, id, limits.ratios, minute) <= 0
+      or any shortage in listed { shortage.room == id and shortage.span.covers(minute) }
+  }
+}
+
+spec fn has_no_shortage_twice(listed: [Shortage]) -> Bool {
+  every i, a in listed {
+    every j, b in listed { i == j or a.room != b.room or not a.span.overlaps(b.span) }
+  }
+}
+
 pub fn overflows_in(plan: Day, limits: Limits) -> List<Overflow> {
+  claim lists_the_overflows(plan, limits, result)
+
   var found = List<Overflow>()
   for id, room in limits.rooms {
-    for run in coverage.overflows(plan, id, room.capacity) {
-      found.push(Overflow { room: id, room_name: room.name, span: run.span, extra: run.value })
+    invariant every overflow in found {
+      is_real(plan, limits, overflow) and not _rest.has(overflow.room)
     }
+
+    invariant every done, its in limits.rooms {
+      _rest.has(done) or marks_each_overfull_minute(plan, done, its.capacity, found)
+    }
+
+    invariant has_no_overflow_twice(found)
+
+    found.append(overflows_of(plan, id, room))
   }
 
   found.sorted_by(overflow => overflow.span.from)
 }
 
+fn overflows_of(plan: Day, id: RoomId, room: Room) -> List<Overflow> {
+  claim every overflow in result {
+    overflow.room == id
+      and overflow.room_name == room.name
+      and coverage.is_overflow(plan, id, room.capacity, overflow.span, overflow.extra)
+  }
+
+  claim marks_each_overfull_minute(plan, id, room.capacity, result)
+    and has_no_overflow_twice(result)
+
+  coverage.overflows(plan, id, room.capacity)
+    .map(run => Overflow { room: id, room_name: room.name, span: run.span, extra: run.value })
+}
+
+// The list has each time that a room is overfull, once, and nothing else.
+pub spec fn lists_the_overflows(plan: Day, limits: Limits, listed: [Overflow]) -> Bool {
+  (every overflow in listed { is_real(plan, limits, overflow) })
+    and (every id, room in limits.rooms {
+      marks_each_overfull_minute(plan, id, room.capacity, listed)
+    })
+    and has_no_overflow_twice(listed)
+}
+
+spec fn is_real(plan: Day, limits: Limits, overflow: Overflow) -> Bool {
+  limits.rooms.get(overflow.room) is some(room)
+    and overflow.room_name == room.name
+    and coverage.is_overflow(plan, overflow.room, room.capacity, overflow.span, overflow.extra)
+}
+
+spec fn marks_each_overfull_minute(
+  plan: Day,
+  id: RoomId,
+  capacity: Int,
+  listed: [Overflow],
+) -> Bool {
+  every minute in 0..minutes_in_day {
+    coverage.head_count(plan, id, minute) <= capacity
+      or any overflow in listed { overflow.room == id and overflow.span.covers(minute) }
+  }
+}
+
+spec fn has_no_overflow_twice(listed: [Overflow]) -> Bool {
+  every i, a in listed {
+    every j, b in listed { i == j or a.room != b.room or not a.span.overlaps(b.span) }
+  }
+}
+
 pub fn describe(plan: Day, limits: Limits, merge: Merge) -> MergeView {
+  claim identical(result.merge, merge) and names_its_rooms(limits, result)
+
   crowds = coverage.loads_during(plan, merge.rooms(), merge.span).map(load => load.children)
   ratios =
     crowds.filter_map(children => children.youngest()).map(group => limits.ratios.for_group(group))
