@@ -65,6 +65,16 @@ fn check_not_over(date: time.Date, tx: saved_state.Tx) {
   }
 }
 
+// ## Reading, for claims
+// These look at the tables themselves, so that a claim doesn't share a slip in the code above.
+
+pub spec fn State.saved_plan(self, date: time.Date) -> Day {
+  if @days.row(date) is some(day) { day.plan } else { Day {} }
+}
+
+pub spec fn State.saved_room(self, id: RoomId) -> Room? { @rooms.row(id) }
+pub spec fn State.saved_ratios(self) -> Ratios { @ratios }
+
 // ## Writing
 
 pub fn State.new_id(edit self) -> Int {

@@ -98,6 +98,20 @@ pub proof fn nobody_covers_two_rooms(
   }
 }
 
+pub proof fn an_unused_room_is_empty(day: Day, room: RoomId, minute: Int) {
+  require not day.mentions(room)
+  claim load_at(day, [room], minute) == Load {}
+
+  prove every home: RoomId {
+    home == room or place_of(home, day.merges_at(minute)) != room
+  }
+
+  proof filter_none(
+    day.counts,
+    count => count.span.covers(minute) and [room].has(place_of(count.room, day.merges_at(minute))),
+  )
+}
+
 // Returns the next minute at which anything that affects these rooms starts or ends, or else the
 // day's end. Code that checks each of those minutes has checked them all.
 fn next_change(day: Day, rooms: [RoomId], after: Minute) -> Minute {

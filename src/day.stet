@@ -143,11 +143,19 @@ pub fn Day.is_empty(self) -> Bool {
 
 // Returns each room that the day mentions.
 pub fn Day.rooms(self) -> Set<RoomId> {
+  claim every room: RoomId { result.has(room) == @mentions(room) }
+
   Set.of(
     @counts.map(count => count.room)
       + @shifts.map(shift => shift.room)
       + @merges.flat_map(merge => merge.rooms())
   )
+}
+
+pub spec fn Day.mentions(self, room: RoomId) -> Bool {
+  (any count in @counts { count.room == room })
+    or (any shift in @shifts { shift.room == room })
+    or any merge in @merges { merge.host == room or merge.guests.has(room) }
 }
 
 pub fn Day.uses_adult(self, adult: AdultId) -> Bool { @shifts.any(shift => shift.adult == adult) }

@@ -5,11 +5,11 @@ import server/backend { Now, User }
 import ../share/center { AdultId, Room, RoomId, ShiftId }
 import ../share/load { Load }
 import ../share/ratios { Children, Ratios }
-import ../share/spans { Span }
+import ../share/spans { Minute, minutes_in_day, Span }
 import ./account
 import ./coverage
 import ./coverage { Run }
-import ./day { Day, Merge, Shift }
+import ./day { Day, Shift }
 import ./head_counts
 import ./head_counts { CountSheet }
 import ./merges
@@ -72,6 +72,23 @@ pub data RoomDay {
 }
 
 export query get(user: User, db: State, now: Now, date: time.Date) -> DayView {
+  spec its_plan = db.saved_plan(date)
+  spec its_limits = limits_on(user, db, date, its_plan)
+  claim if succeeds {
+    result.date == date
+      and result.ratios == db.saved_ratios()
+      and problems.lists_the_shortages(its_plan, its_limits, result.shortages)
+      and problems.lists_the_overflows(its_plan, its_limits, result.overflows)
+  }
+
+  claim if succeeds {
+    result.rooms.map(room => room.id) == its_limits.rooms.keys() and every room in result.rooms {
+      draws_the_staffing(its_plan, room.id, db.saved_ratios(), room.staffing)
+    }
+  }
+
+  claim if succeeds { judges_each_merge(its_plan, its_limits, result.merges) }
+
   saved = db.saved_day(user, date)
   plan = saved?.plan else Day {}
   limits = limits_on(user, db, date, plan)
@@ -88,9 +105,7 @@ export query get(user: User, db: State, now: Now, date: time.Date) -> DayView {
       .map(shift => shift_view(user, db, plan, shift)),
     shortages: problems.shortages_in(plan, limits),
     overflows: problems.overflows_in(plan, limits),
-    merges: plan.merges
-      .sorted_by(merge => merge.span.from)
-      .map(merge => planned_merge(plan, limits, merge)),
+    merges: planned_merges(plan, limits),
     most_children: coverage.most_children(plan, limits.rooms.keys()),
     is_empty: plan.is_empty(),
     day_to_copy: if plan.is_empty() { likeliest_source(user, db, date) } else { none },
@@ -104,13 +119,55 @@ export query get(user: User, db: State, now: Now, date: time.Date) -> DayView {
 
 // A day that's over still shows a room whose last day has since been set before it.
 pub fn limits_on(user: User, db: State, date: time.Date, plan: Day) -> Limits {
+  claim result.ratios == db.saved_ratios()
+  claim every id: RoomId {
+    if db.saved_room(id) is some(room) and (plan.mentions(id) or not has_closed(room, date)) {
+      result.rooms.get(id) == room
+    } else {
+      not result.rooms.has(id)
+    }
+  }
+
   var rooms = db.all_rooms(user)
   used = plan.rooms()
   rooms.retain((id, room) => room.is_open_on(date) or used.has(id))
   Limits { ratios: db.current_ratios(user), rooms }
 }
 
+spec fn has_closed(room: Room, date: time.Date) -> Bool {
+  room.last_day is some(last) and last < date
+}
+
+// Someone who sees no shortage in a room can rely on that, whether the room is open or not.
+pub proof fn no_short_room_is_hidden(
+  user: User,
+  db: State,
+  now: Now,
+  date: time.Date,
+  id: RoomId,
+  minute: Minute,
+) {
+  require db.saved_room(id) is not none and minute < minutes_in_day
+
+  spec load = coverage.load_at(db.saved_plan(date), [id], minute)
+  claim if get(user, db, now, date) returns shown {
+    coverage.is_within_ratios(load, db.saved_ratios())
+      or any shortage in shown.shortages { shortage.room == id and shortage.span.covers(minute) }
+  }
+
+  plan = db.saved_plan(date)
+  if plan.mentions(id) {
+    prove limits_on(user, db, date, plan).rooms.has(id)
+    prove coverage.is_within_ratios(load, db.saved_ratios())
+      or coverage.adults_short(plan, id, db.saved_ratios(), minute) > 0
+  } else {
+    coverage.an_unused_room_is_empty(plan, id, minute)
+  }
+}
+
 fn room_day(plan: Day, id: RoomId, room: Room, ratios: Ratios) -> RoomDay {
+  claim result.id == id and draws_the_staffing(plan, id, ratios, result.staffing)
+
   RoomDay {
     id,
     name: room.name,
@@ -125,6 +182,21 @@ fn room_day(plan: Day, id: RoomId, room: Room, ratios: Ratios) -> RoomDay {
       })
       .filter(run => run.value.present > 0 or run.value.needed > 0),
   }
+}
+
+// The chart has the adults who are there and who are needed, at each minute that has any.
+spec fn draws_the_staffing(plan: Day, id: RoomId, ratios: Ratios, drawn: [Run<Staffing>]) -> Bool {
+  (every run in drawn {
+    every minute in run.span.from..run.span.to {
+      load = coverage.load_at(plan, [id], minute)
+      run.value.present == load.adults and run.value.needed == ratios.adults_needed(load.children)
+    }
+  })
+    and every minute in 0..minutes_in_day {
+      load = coverage.load_at(plan, [id], minute)
+      (load.adults == 0 and load.children.total() == 0)
+        or any run in drawn { run.span.covers(minute) }
+    }
 }
 
 fn staff_on(user: User, db: State, date: time.Date, plan: Day) -> List<StaffMember> {
@@ -152,11 +224,24 @@ fn shift_view(user: User, db: State, plan: Day, shift: Shift) -> ShiftView {
   }
 }
 
-fn planned_merge(plan: Day, limits: Limits, merge: Merge) -> PlannedMerge {
-  PlannedMerge {
+fn planned_merges(plan: Day, limits: Limits) -> List<PlannedMerge> {
+  claim judges_each_merge(plan, limits, result)
+
+  plan.merges.sorted_by(merge => merge.span.from).map(merge => PlannedMerge {
     shown: problems.describe(plan, limits, merge),
     still_works: merges.would_hold(plan, limits, merge),
-  }
+  })
+}
+
+// Each merge in the plan is listed, and is marked just if its host is overfull or short during it.
+spec fn judges_each_merge(plan: Day, limits: Limits, listed: [PlannedMerge]) -> Bool {
+  listed.size == plan.merges.size
+    and (every merge in plan.merges {
+      any planned in listed { planned.shown.merge == merge }
+    })
+    and every planned in listed {
+      planned.still_works == merges.would_hold(plan, limits, planned.shown.merge)
+    }
 }
 
 // Most centers' days repeat each week.

@@ -21,6 +21,10 @@ pub data RoomOutline {
 pub data TimeWorked { adult: AdultId, minutes: Int }
 
 export query get(user: User, db: State, date: time.Date) -> List<DayOutline> {
+  claim if succeeds {
+    every day in result { is_outline_of(user, db, day) }
+  }
+
   week_of(date).map(day => outline(user, db, day))
 }
 
@@ -43,6 +47,8 @@ fn week_of(date: time.Date) -> List<time.Date> {
 }
 
 fn outline(user: User, db: State, date: time.Date) -> DayOutline {
+  claim is_outline_of(user, db, result) and result.date == date
+
   plan = db.plan(user, date)
   limits = days.limits_on(user, db, date, plan)
   rooms = limits.rooms.map((id, room) => RoomOutline {
@@ -57,4 +63,15 @@ fn outline(user: User, db: State, date: time.Date) -> DayOutline {
   })
 
   DayOutline { date, is_empty: plan.is_empty(), rooms }
+}
+
+// The week shows the same rooms, shortages and overflows as the day's own screen.
+spec fn is_outline_of(user: User, db: State, day: DayOutline) -> Bool {
+  plan = db.saved_plan(day.date)
+  limits = days.limits_on(user, db, day.date, plan)
+  day.rooms.map(room => room.id) == limits.rooms.keys() and every shown in day.rooms {
+    limits.rooms.get(shown.id) is some(room)
+      and shown.shortages == coverage.shortages(plan, shown.id, db.saved_ratios())
+      and shown.is_ever_overfull == not coverage.overflows(plan, shown.id, room.capacity).is_empty()
+  }
 }
