@@ -11,7 +11,7 @@ import ./head_counts { add_room, row, set_counts }
 import ./main { monday, play }
 import ./problems { plan_a_short_day }
 import ./rooms
-import ./shifts { add_shift, hire, working }
+import ./shifts { add_shift, hire, Lag, working }
 
 with scenarios
 
@@ -72,7 +72,8 @@ test "a merge that a later change spoils is flagged" with test_tabs {
   })
 }
 
-test "when two rooms race for the last places in a third, just one gets them" {
+test "when two rooms race for the last places in a third, just one gets them" (lags: [Lag; 2]) {
+  set_time_limit(5m)
   play(() => {
     (planners, hall) = ([coordinator("ann"), coordinator("bo")], add_room("Hall", 6))
     guests = [add_room("Acorns", 6), add_room("Birches", 6)]
@@ -82,10 +83,11 @@ test "when two rooms race for the last places in a third, just one gets them" {
 
     add_shift(planners[0], working(hire("Maya"), hall, span(800, 1600)))
     simulate(only: [], () => {
-      replies = tasks.map_index(
-        2,
-        i => planners[i].post_call(Server.merging.add(monday, at_lunch(hall, [guests[i]]))),
-      )
+      replies = tasks.map_index(2, i => {
+        wait(1ms * lags[i])
+        planners[i].post_call(Server.merging.add(monday, at_lunch(hall, [guests[i]])))
+      })
+
       expect replies.count(reply => reply.status() == 200) == 1
       expect replies.count(reply => reply.contains("would leave Hall overfull")) == 1
     })

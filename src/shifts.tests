@@ -30,13 +30,18 @@ pub fn saved_shifts(reader: TestClient, date: time.Date = monday) -> List<ShiftD
   reader.send(Server.days.get(date)).shifts.map(shift => copy shift.details)
 }
 
-test "when four coordinators place one adult at once, just one of them succeeds" {
+// How many milliseconds late someone is in a race. Each input also runs the tasks in a new order.
+pub type Lag = Int where 0 <= it < 10
+
+test "when four coordinators place one adult at once, just one of them succeeds" (lags: [Lag; 4]) {
+  set_time_limit(5m)
   play(() => {
     maya = hire("Maya")
     planners = ["ann", "bo", "cy", "di"].map(name => (coordinator(name), add_room(name, 8)))
     simulate(only: [], () => {
       replies = tasks.map_index(planners.size, i => {
         (planner, room) = planners[i]
+        wait(1ms * lags[i])
         planner.post_call(Server.shifts.add(monday, working(maya, room, span(800 + 100 * i, 1200))))
       })
 
@@ -47,7 +52,10 @@ test "when four coordinators place one adult at once, just one of them succeeds"
   })
 }
 
-test "two edits that are each fine alone can't together put an adult in two rooms" {
+test "two edits that are each fine alone can't together put an adult in two rooms" (
+  lags: [Lag; 2],
+) {
+  set_time_limit(5m)
   play(() => {
     (maya, acorns, birches) = (hire("Maya"), add_room("Acorns", 8), add_room("Birches", 8))
     planners = [coordinator("ann"), coordinator("bo")]
@@ -56,6 +64,7 @@ test "two edits that are each fine alone can't together put an adult in two room
     ids = before.map(details => add_shift(planners[0], details))
     simulate(only: [], () => {
       replies = tasks.map_index(2, i => {
+        wait(1ms * lags[i])
         planners[i].post_call(Server.shifts.update(monday, ids[i], Edit.of(before[i], after[i])))
       })
 
