@@ -1,11 +1,11 @@
 import calls { Edit, Seen }
 import server/access_test { Customer }
-import server/scenarios { TestClient, anonymous }
+import server/scenarios { Reply, TestClient, anonymous, checkpoint, wait }
 import server/two_worlds
 import ../share/center { Adult, AdultId, Room, RoomId, ShiftId }
 import ../share/ratios { Children }
 import ../share/spans { span }
-import ./account { coordinator, director, educator }
+import ./account { coordinator, director, educator, mailed_code }
 import ./adults
 import ./copying
 import ./day { Merge }
@@ -13,8 +13,9 @@ import ./days
 import ./head_counts { add_room, CountSheet, row, set_counts }
 import ./main { monday, play }
 import ./merging
-import ./people { invited }
+import ./people { id_of, invited }
 import ./policy
+import ./reset
 import ./rooms
 import ./sample
 import ./shifts { add_shift, working }
@@ -47,23 +48,74 @@ test "an educator can't tell what someone's email address is" with scenarios {
   })
 }
 
+// Both worlds of these two make a call in secret. With a call in just one, the random cookies of a
+// later sign-in differ, and sign-in would have to be left out.
 test "a visitor can't tell whether the center has rooms, staff or plans" with scenarios {
   set_time_limit(5m)
+  two_worlds.run(play, worlds => {
+    dee = director()
+    code = invite(dee, "vic")
+    _ = worlds.secretly_either(
+      owner: dee,
+      outsiders: [anonymous()],
+      () => dee.post_call(Server.sample.load(monday)),
+      () => dee.post_call(Server.copying.clear(monday, Seen.of(0))),
+    )
+    try_to_plan(anonymous())
+    try_to_get_in(["director"], code)
+  })
+}
 
-  // The test would sign in with the director's password, and each sign-in's cookie is random.
-  two_worlds.run(
-    play,
-    worlds => {
-      dee = director()
-      _ = worlds.secretly(
-        owner: dee,
-        outsiders: [anonymous()],
-        () => dee.post_call(Server.sample.load(monday)),
-      )
-      try_to_plan(anonymous())
-    },
-    except: ["POST /_calls/account/sign_in"],
-  )
+test "a visitor can't tell who is invited, has joined or is disabled" with scenarios {
+  set_time_limit(5m)
+  two_worlds.run(play, worlds => {
+    dee = director()
+    code = invite(dee, "vic")
+    _ = worlds.secretly_either(
+      owner: dee,
+      outsiders: [anonymous()],
+      () => {
+        wait(5s)  // The second world can wait for the first, but not the other way round.
+        add_accounts(dee, "ann", "bo", "cy")
+      },
+      () => add_accounts(dee, "amy", "bea", "cat"),
+    )
+    try_to_plan(anonymous())
+    try_to_get_in(["ann", "bo", "cy"], code)
+  })
+}
+
+// Returns the code in their link.
+fn invite(dee: TestClient, name: Str) -> Text {
+  since = checkpoint()
+  dee.send(Server.people.invite(name, "{name}@example.com", :educator))
+  mailed_code(name, since)
+}
+
+fn add_accounts(dee: TestClient, waiting: Str, joined: Str, disabled: Str) -> Reply {
+  _ = invite(dee, waiting)
+  for name in [joined, disabled] {
+    anonymous().send(Server.reset.set_password(invite(dee, name), "their-own-password"))
+  }
+
+  dee.post_call(Server.people.set_disabled(id_of(dee, disabled), true))
+}
+
+// This visitor knows some addresses, and has a link of their own, but nobody else's password.
+fn try_to_get_in(names: [Str], own_code: Str) {
+  visitor = anonymous()
+  for name in names {
+    email = "{name}@example.com"
+    expect visitor.post_call(Server.reset.send_link(email)).status() == 200
+    expect visitor.post_call(Server.reset.set_password(email, "a-guess-at-it")).status() == 400
+
+    // After five wrong passwords the server slows a guesser down, which mustn't tell either.
+    for _ in 0..7 {
+      expect visitor.post_call(Server.account.sign_in(email, "a-guess-at-it")).status() == 400
+    }
+  }
+
+  expect visitor.post_call(Server.reset.set_password(own_code, "a-password")).status() == 200
 }
 
 // These are the calls whose arguments two_worlds can't make up.
