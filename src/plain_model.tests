@@ -1,13 +1,24 @@
 // A plain model of the planner, which follows each child and adult by themselves, and shares no
 // code with it. Its day has five rooms and four minutes, so that entries often overlap.
+import calls { Edit }
 import random
-import ../share/center { Room, RoomId }
+import server/scenarios { TestClient }
+import ../share/center { Adult, AdultId, Room, RoomId }
 import ../share/ratios { Children, Ratios }
 import ../share/spans { Span }
+import ./account { director }
+import ./adults
 import ./day { Day, HeadCount, Merge, Shift, shift_of }
+import ./days
+import ./head_counts { set_counts }
+import ./main { monday, play }
 import ./merges { Limits }
+import ./merging
+import ./policy
 import ./problems
 import ./problems { Overflow, Shortage }
+import ./rooms
+import ./shifts { add_shift, details_of }
 
 const places = [1, 2, 3, 4, 5]
 const ticks = 4
@@ -128,7 +139,7 @@ fn center_from(seed: u64) -> Center {
 
   for _ in 0..dice.below(5) {
     (host, from) = (1 + dice.below(5), dice.below(ticks))
-    guests = List.filled_by(1 + dice.below(2), _ => 1 + dice.below(5))
+    guests = List.filled_by(1 + dice.below(2), _ => 1 + dice.below(5)).sorted()
     move = Move { host, guests, from, to: from + 1 + dice.below(ticks - from) }
     if center.after(move).is_orderly() { center.moves.push(move) }
   }
@@ -165,7 +176,7 @@ fn Center.head_counts(self, place: Int) -> List<HeadCount> {
 }
 
 fn Center.shifts(self) -> List<Shift> {
-  var shifts = List<Shift>()
+  var found = List<Shift>()
   for i, adult in @people.filter(person => person.age is none) {
     var breaks = List<Span>()
     if adult.from <= adult.pause < adult.to {
@@ -173,10 +184,10 @@ fn Center.shifts(self) -> List<Shift> {
     }
 
     stay = Span { from: adult.from, to: adult.to }
-    shifts.push(shift_of(i, RoomId(adult.place), stay, breaks: breaks))
+    found.push(shift_of(i, RoomId(adult.place), stay, breaks: breaks))
   }
 
-  shifts
+  found
 }
 
 fn Center.day(self) -> Day {
@@ -196,7 +207,7 @@ fn merge_of(move: Move) -> Merge {
 }
 
 fn move_of(merge: Merge) -> Move {
-  guests = merge.guests.map(guest => Int(guest)).sorted()
+  guests = merge.guests.map(guest => Int(guest)).sorted()  // Their order means nothing.
   Move { host: Int(merge.host), guests, from: merge.span.from, to: merge.span.to }
 }
 
@@ -260,4 +271,56 @@ test "the centers that are tried have each kind of shortage" {
   }
 
   expect kinds == Set.of(["no merge", "a few threes", "many threes", "a second guest"])
+}
+
+// ## Through the server
+// The proofs begin at what's saved, so this is what checks that it's what was typed.
+
+fn enter(dee: TestClient, center: Center) {
+  // A new center numbers its rooms from 1, as the model does.
+  for place in places {
+    expect dee.send(Server.rooms.add(center.room(place))) == RoomId(place)
+  }
+
+  _ = dee.send(Server.policy.set_ratios(Edit.of(dee.send(Server.policy.ratios()), tight_ratios)))
+
+  // The merges go in while the rooms are empty, so what comes after may spoil them.
+  for move in center.moves { dee.send(Server.merging.add(monday, merge_of(move))) }
+  for place in places {
+    set_counts(
+      dee,
+      RoomId(place),
+      center.head_counts(place).map(count => {
+        head_counts.row(count.span.from, count.span.to, count.children)
+      }),
+    )
+  }
+
+  for i, shift in center.shifts() {
+    adult = dee.send(Server.adults.add(Adult { name: "Adult {i}" }))
+    add_shift(dee, details_of(Shift { ..shift, adult }))
+  }
+}
+
+test "the server shows the model's day, and takes each merge that it suggests" (seed: u64)
+    with scenarios {
+  set_time_limit(5m)
+  play(() => {
+    dee = director()
+    var center = center_from(seed)
+    enter(dee, center)
+    loop {
+      shown = dee.send(Server.days.get(monday))
+      expect_problems(center, shown.shortages, shown.overflows)
+      expect shown.merges.map(it => (move_of(it.shown.merge), it.still_works))
+        == center.moves
+          .sorted_by(move => move.from)
+          .map(move => (move, center.is_fine_during(move)))
+
+      offered = shown.shortages.flat_map(shortage => shortage.suggestions.map(it => copy it.merge))
+      chosen = offered.last() else break
+      dee.send(Server.merging.add(monday, chosen))
+      center = center.after(move_of(chosen))
+    }
+  })
 }
