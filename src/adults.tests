@@ -89,3 +89,16 @@ test "the staff list adds up each adult's hours for this week alone" with test_t
     expect cora.open_tab("/staff").texts(css("td:nth-child(2)")) == ["14 h 30 min", ""]
   })
 }
+
+test "an adult isn't changed or deleted from a screen that's out of date" {
+  play(() => {
+    (cora, id, seen) = (coordinator("cora"), hire("Maya"), Adult { name: "Maya" })
+    leaving = Adult { ..seen, last_day: monday }
+    _ = coordinator("carl").send(Server.adults.update(id, Edit.of(seen, leaving)))
+    expect cora.send(Server.adults.update(id, Edit.of(seen, Adult { name: "Maya Lund" }))) fails e
+      and e.code == "changed_elsewhere"
+    expect cora.send(Server.adults.delete(id, Seen.of(seen))) fails e
+      and e.code == "changed_elsewhere"
+    expect cora.send(Server.adults.list()) == [ListedAdult { id, adult: leaving }]
+  })
+}

@@ -57,3 +57,33 @@ test "a director can disable another, even the first, but not themselves" with s
     expect ann.send(Server.people.set_disabled(ann_id, true)) fails e and e.kind is :forbidden
   })
 }
+
+test "a coordinator can invite an educator, and disable them" with scenarios {
+  play(() => {
+    ((cora, _), since) = (invited("cora", :coordinator), checkpoint())
+    cora.send(Server.people.invite("ed", "ed@example.com", :educator))
+    anonymous().send(Server.reset.set_password(mailed_code("ed", since), "a-password"))
+    ed = signed_in("ed")
+    expect ed.send(Server.account.me()).role is :educator
+    cora.send(Server.people.set_disabled(id_of(cora, "ed"), true))
+    expect ed.send(Server.account.me()) fails e and e.kind is :signed_out
+  })
+}
+
+// An invitation sets a role and a name, so it could get around the rule about who gives roles.
+test "a coordinator can't demote or rename someone by inviting them again" with scenarios {
+  play(() => {
+    (dee, (cora, _), role) =
+      (director(), invited("cora", :coordinator), each(Role.coordinator, :director))
+    _ = (invited("ann", role), invited("ed"))
+    dee.send(Server.people.invite("bo", "bo@example.com", role))
+    before = dee.send(Server.people.list())
+    for email in ["ann@example.com", "ed@example.com", "bo@example.com", "BO@example.com"] {
+      expect cora.send(Server.people.invite("Someone else", email, :educator)) fails e
+        and e.kind is :forbidden | :invalid
+    }
+
+    expect cora.send(Server.people.withdraw(id_of(dee, "bo"))) fails e and e.kind is :forbidden
+    expect dee.send(Server.people.list()) == before
+  })
+}

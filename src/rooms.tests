@@ -94,3 +94,16 @@ test "a center has at most 40 rooms, and a day at most 500 head counts" {
       and e.message == "A day can't have more than 500 head counts."
   })
 }
+
+test "a room isn't changed or deleted from a screen that's out of date" {
+  play(() => {
+    (dee, seen) = (director(), Room { name: "Acorns", capacity: 8 })
+    (id, smaller) = (dee.send(Server.rooms.add(seen)), Room { ..seen, capacity: 6 })
+    _ = dee.send(Server.rooms.update(id, Edit.of(seen, smaller)))
+    expect dee.send(Server.rooms.update(id, Edit.of(seen, Room { ..seen, name: "Oaks" }))) fails e
+      and e.code == "changed_elsewhere"
+    expect dee.send(Server.rooms.delete(id, Seen.of(seen))) fails e
+      and e.code == "changed_elsewhere"
+    expect dee.send(Server.rooms.list()) == [ListedRoom { id, room: smaller }]
+  })
+}

@@ -79,6 +79,12 @@ test "a day that's over can't be changed" {
   expect is_allowed(:director, current => save_day(edit current, date, Day {})) == (date.day == 31)
 }
 
+// The proof that past days stay as they are takes `is_over` as it's written.
+test "a day is over from noon UTC on the next" (date: time.Date) {
+  noon = (date.plus_days(1) else return).start_of_day() + 12h
+  expect not is_over(date, noon - 1ms) and is_over(date, noon) and is_over(date, noon + 9000h)
+}
+
 test "a new merge leaves no room overfull or short" {
   (preschool, (host, guest)) = (each(8..=11), each((acorns, birches), (birches, acorns)))
   plan = Day {

@@ -16,6 +16,10 @@ opener = urllib.request.build_opener(urllib.request.ProxyHandler({}))
 cookie = ""
 
 
+class Refused(Exception):
+    pass
+
+
 def call(name, **arguments):
     global cookie
     headers = {"content-type": "application/json", "origin": URL, "cookie": cookie}
@@ -23,9 +27,18 @@ def call(name, **arguments):
     try:
         reply = opener.open(request, timeout=60)
     except urllib.error.HTTPError as refusal:
-        raise SystemExit(f"{name}: {refusal.code} {refusal.read().decode()}")
+        raise Refused(f"{name}: {refusal.code} {refusal.read().decode()}")
     cookie = (reply.headers.get("set-cookie") or cookie).split(";")[0]
     return json.loads(reply.read() or "null")
+
+
+def expect_refusal(words, name, **arguments):
+    try:
+        call(name, **arguments)
+    except Refused as refusal:
+        assert words in str(refusal), refusal
+    else:
+        raise SystemExit(f"{name} wasn't refused")
 
 
 def wait_for_server():
@@ -70,6 +83,11 @@ def plan_day(dice):
     for i in range(MERGES):
         merge = {"host": rooms[0], "guests": rooms[1:3], "span": {"from": i, "to": i + 1}}
         call("merging/add", date=DATE, merge=merge)
+
+    one_more = {**details, **times(0, 60), "breaks": []}
+    expect_refusal("more than 500 shifts", "shifts/add", date=DATE, details=one_more)
+    one_more = {**merge, "span": {"from": 60, "to": 61}}
+    expect_refusal("more than 50 merges", "merging/add", date=DATE, merge=one_more)
     return toddlers, adults
 
 
