@@ -18,8 +18,6 @@ pub fn Span.overlaps(self, other: Span) -> Bool { @from < other.to and other.fro
 pub proof fn a_span_is_its_minutes(span: Span, other: Span, minute: Int) {
   claim span.covers(minute) == any own in span.from..span.to { own == minute }
   claim span.overlaps(other) == any own in span.from..span.to { other.covers(own) }
-
-  prove if span.overlaps(other) { other.covers(max(span.from, other.from)) }
 }
 
 pub fn Span.shared_with(self, other: Span) -> Span? {

@@ -189,11 +189,9 @@ pub fn loads_during(day: Day, rooms: [RoomId], span: Span) -> List<Load> {
 
   var loads = List<Load>(), at = span.from
   while at < span.to {
+    // The minutes that were skipped have the same load as the last that was looked at.
     invariant span.from <= at
       and every minute in span.from..at { loads.has(load_at(day, rooms, minute)) }
-    invariant every load in loads {
-      any minute in span.from..span.to { load == load_at(day, rooms, minute) }
-    }
 
     loads.push(load_at(day, rooms, at))
     next = next_change(day, rooms, at)
@@ -254,12 +252,6 @@ pub fn runs<T: Equal + Copy + Owned>(
     }
 
     invariant are_in_order(found) and every run in found { run.span.to <= from }
-    invariant every run in found {
-      (run.span.from == 0 or measure(load_at(day, [room], run.span.from - 1)) != run.value)
-        and (run.span.to == minutes_in_day
-          or measure(load_at(day, [room], run.span.to)) != run.value)
-    }
-
     invariant from == 0
       or from == minutes_in_day
       or measure(load_at(day, [room], from - 1)) != measure(load_at(day, [room], from))

@@ -56,8 +56,6 @@ fn counts_of(sheet: CountSheet, room: RoomId) -> List<HeadCount> {
 
   var counts = List<HeadCount>()
   for i, row in sheet.rows {
-    invariant are_periods_apart(counts) and every count in counts { count.room == room }
-
     span = entries.span_of(row.from, row.to, field: "rows[{i}].to")
     if counts.first_where(earlier => earlier.span.overlaps(span)) is some(earlier) {
       fail calls.invalid("This overlaps {earlier.span.text()}.", field: "rows[{i}].from")

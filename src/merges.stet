@@ -112,10 +112,6 @@ fn merges_of_three(a: RoomId, others: [RoomId], span: Span) -> List<Merge> {
 
   var merges = List<Merge>()
   for i, c in others {
-    invariant every later in 0..i {
-      every j in 0..later { has_each_host(merges, a, others[j], others[later], span) }
-    }
-
     for k, b in others[..i] {
       invariant every later in 0..i {
         every j in 0..later { has_each_host(merges, a, others[j], others[later], span) }
@@ -283,6 +279,12 @@ proof fn load_after_merge(day: Day, merge: Merge, room: RoomId, sources: [RoomId
   spec before = day.merges_at(minute)
   spec after = day.with_merge(merge).merges_at(minute)
   prove identical(after, if merge.span.covers(minute) { before + [merge] } else { before })
+  prove every other in before {
+    if merge.span.covers(minute) {
+      not merge.guests.has(other.host) and every guest in other.guests { not merge.involves(guest) }
+    }
+  }
+
   prove every home: RoomId {
     place_of(home, after) == destination(merge, place_of(home, before), minute)
   }

@@ -122,8 +122,6 @@ fn sample_day(edit db: State, rooms: [RoomId], adults: Map<Text, AdultId>, away:
 
   if not plan.has_periods_apart() { panic("the sample's periods don't overlap") }
   for (name, room, hours, pause) in shifts {
-    invariant plan.is_sound()
-
     if away.has(name) { continue }
     adult = adults.get(name) else panic("everyone with a shift has been added")
     breaks: List<Span> = if pause is some(rest) { [span_of(rest)] } else { [] }

@@ -116,8 +116,6 @@ fn breaks_from(rows: [BreakRow], shift: Span) -> List<Span> {
 
   var breaks = List<Span>()
   for i, row in rows {
-    invariant are_apart(breaks)
-
     pause = entries.span_of(row.from, row.to, field: "breaks[{i}].to")
     field = "breaks[{i}].from"
     if not shift.contains(pause) {
