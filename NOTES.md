@@ -17,6 +17,7 @@ The plan:
 - No adult is in two rooms at the same time, even when two coordinators save at once.
 - The youngest child present sets a room's ratio, and the adults needed always round up.
 - An adult who is on a break doesn't count.
+- A room's head count periods don't overlap, and nor do a shift's breaks. A room that has moved is in no other merge at that time.
 - Every minute in which a room has too few adults is marked, with how many more it needs.
 - A suggested merge never leaves a room overfull or short of staff, and it's checked again when it's saved.
 - Nobody's save silently replaces a change to the plan that they haven't seen.
@@ -27,10 +28,10 @@ The plan:
 - A new center's ratios are 1:4, 1:5, 1:6, 1:10 and 1:12, from infants to school age, until the director changes them.
 - Times are whole minutes within one day, so nothing runs past 11:59 pm. One shift may begin in the minute that another ends.
 - A break is part of its shift, so an adult can't be placed in another room during it.
-- A room's head count periods can't overlap. A count above the room's capacity is saved, and marked as overfull.
+- A head count above the room's capacity is saved, and marked as overfull.
 - A shortage ends when the number of adults missing changes, and a merge is only suggested if it covers all of one.
 - Merges of three rooms are suggested, up to six of them, only if no two would do. Those that move the fewest children at the start come first.
-- In a merge, the adults move with their children. A host may take in more rooms, but a room that has moved can't be in another merge at that time.
+- In a merge, the adults move with their children. A host may take in more rooms, but can't move while it has guests.
 - A merge that a later change spoils stays in the plan, marked "No longer works", until someone undoes it.
 - "Today" is the device's. A day is over at noon UTC on the next, when it has ended in every time zone.
 - A copy only fills days that are empty. It leaves out merges, adults who have left and rooms that have closed.

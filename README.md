@@ -9,19 +9,32 @@ Open http://127.0.0.1:8081 and sign in with those. You're the director: load the
 NOTES.md has the rules and the open questions. To read the code, start with src/day.stet, src/coverage.stet and src/merges.stet, which have the planning, and src/state.stet, which has what's saved. The page is in site/src/, and share/ has what both sides use.
 
 ## What's proved
-- **No adult is in two rooms at once.** No day that can be made or saved has two shifts of one adult that overlap. Adding a shift to a day is refused just when it would.
+- **No adult is in two rooms at once.** Adding a shift to a day is refused just when that adult has another at the same time. Whatever is merged, one adult is never counted as the cover for two rooms.
+- **A room's count has the right people.** It has the children who are expected then and the adults who are on a shift, in the room that the plan's merges put them in. An adult who is on a break isn't counted anywhere.
 - **The youngest child sets the ratio, and the adults needed round up.** The answer is the fewest adults who meet that ratio, and it meets every older child's too.
-- **Every short minute is found.** Each shortage has the right number of adults for all of its minutes, and at any other minute every child is within their ratio.
-- **A suggested merge leaves no room overfull or short.** For all of the shortage, the host is within its capacity and every child's ratio, and the rooms that move are empty. No other room or time changes. Every merge of two rooms that would hold is suggested, if they're free to merge.
+- **Every short or overfull minute is listed.** Each shortage and overflow has the right number for all of its minutes. None is listed twice, or split where its size doesn't change. At any minute with no shortage, every child is within their ratio.
+- **A suggested merge leaves no room overfull or short.** For all of the shortage, the host is within its capacity and every child's ratio, and the rooms that move are empty. No other room or time changes.
+- **No merge is missed.** Every merge of two rooms that would hold is suggested, unless one of them has already moved out at that time, or the one that would move has guests. If there's none, the same goes for merges of three, up to the six that move the fewest children.
+- **That's what the page is sent.** A day's shortages, overflows, suggestions and bands of adults come from its saved plan and the saved ratios and capacities, for every room that's open or in the plan. Each planned merge is listed, and is marked just if its host is overfull or short during it. Each day that a week shows has the same rooms and shortages, and says whether a room is ever overfull.
 - **No call to the server lets** anyone but a director change a room or the ratios, or an educator change a day or the staff list, or anyone change a day that's over.
+- **No call to the server saves a day** in which a room's head count periods overlap, a shift's breaks overlap, or a room that has moved is in another merge at that time. The sample's periods are checked as it loads instead.
 
-The third and fourth rest on one function, `load_at`, which adds up who is in a room at a minute and leaves out adults on a break. That it adds up the right people is only tested, against a plain model. So are totaling the children, looking up an age's count and ratio, which rooms are free to merge, when a day is over, and that the server passes these functions the right day, ratios and capacities. The proofs take Stet's store on trust.
+The proofs begin at what's saved, and end at the server's reply. They don't say that a request is accepted, that what's saved is what was typed, or that the page draws what it's sent, so those are tested. They take Stet's store and sign-in on trust. When a day is over, and which rank each role has, are only tested.
 
 ## What's checked on every save
-A merge that's being added leaves its room neither overfull nor short. A plan uses only rooms and adults that are there that day, and none that's in a plan is deleted. Nobody is on the staff list twice.
+- No adult has two shifts that overlap, and each break is within its shift. That's checked whenever a day is made or read from the disk, by any code, and the first two proofs rest on it.
+- A merge that's being added leaves its room neither overfull nor short.
+- A plan uses only rooms and adults that are there that day, and none that's in a plan is deleted. So it's this check, and not a proof, that keeps someone from counting as cover after their last day.
+- Nobody is on the staff list twice, and an educator can't set someone else's name.
+
+The last two proved rules are checked on every save too. A new build checks the last on the days that are already saved, and doesn't start if one breaks it.
 
 ## What's only tested
-Everything on the page, with its drawings measured against the time axis. Finding merges of three rooms. Coordinators saving at the same moment, screens that are out of date, lost replies and crashes. That a visitor can learn nothing about the center. Copying days, and accounts. test/largest_day.py runs the largest day that's allowed through the built server, which draws it in about 1.5 seconds.
+- **Against a plain model,** with five rooms and merges in the plan: that a day which is entered through the server shows the model's shortages, overflows and merges, that no merge is suggested twice, and that a suggested merge is accepted.
+- **Saving at the same moment.** Three coordinators' generated saves end as if they'd been made in turn. That and three particular races each run about 200 times, in varied orders. Screens that are out of date, lost replies and crashes have tests of their own.
+- **What a visitor can tell.** No reply depends on the rooms, staff or plans, or on whether an address is invited, has joined or is disabled. That includes signing in, asking for a link and setting a password, but not how long a reply takes. A visitor can tell whether the server has any account at all.
+- **The page,** with its drawings measured against the time axis. So are the figures that it's sent for the children's band, the table, the shifts and the hours worked, a merge's places filled and its ratio, and which days make up a week.
+- **Copying days, accounts and the limits on size.** test/largest_day.py runs the largest day that's allowed through the built server, which draws it in about 2 seconds.
 
 ## Stet's parts
 The page uses the starter's look, data_table, dialog, tabs, menus, toasts, tooltips, relative_time, avatar and icons. The charts are its own, since there's no part for them. It leaves these:

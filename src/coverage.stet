@@ -98,6 +98,7 @@ pub proof fn nobody_covers_two_rooms(
   }
 }
 
+// So a room that has closed can be left off a day that doesn't mention it.
 pub proof fn an_unused_room_is_empty(day: Day, room: RoomId, minute: Int) {
   require not day.mentions(room)
   claim load_at(day, [room], minute) == Load {}

@@ -109,6 +109,7 @@ pub State is saved_state.Stored {
   }
 }
 
+// This is what the invariants say of the whole store, and what a mutation's proof may start from.
 pub spec fn State.is_valid(self) -> Bool {
   every date: time.Date {
     if @days.row(date) is some(day) { day.plan.is_sound() }
