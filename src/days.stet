@@ -233,7 +233,7 @@ fn planned_merges(plan: Day, limits: Limits) -> List<PlannedMerge> {
   })
 }
 
-// Each merge in the plan is listed, and is marked just if its host is overfull or short during it.
+// Each merge in the plan is listed, and is marked just if it wouldn't hold.
 spec fn judges_each_merge(plan: Day, limits: Limits, listed: [PlannedMerge]) -> Bool {
   listed.size == plan.merges.size
     and (every merge in plan.merges {
