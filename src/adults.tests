@@ -102,3 +102,11 @@ test "an adult isn't changed or deleted from a screen that's out of date" {
     expect cora.send(Server.adults.list()) == [ListedAdult { id, adult: leaving }]
   })
 }
+
+test "a name that's pasted, or typed on a phone, doesn't list an adult a second time" {
+  play(() => {
+    _ = hire("Jo O'Neil")
+    again = each("Jo\u{a0}O'Neil", "Jo\tO'Neil", "\u{202a}Jo O'Neil\u{202c}", "Jo O’Neil")
+    expect hire(again) fails e and e.message.starts_with("Jo O'Neil is already on the staff list.")
+  })
+}
