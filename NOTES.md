@@ -36,6 +36,7 @@ The plan:
 - "Today" is the device's. A day is over at noon UTC on the next, when it has ended in every time zone.
 - A copy only fills days that are empty. It leaves out merges, adults who have left and rooms that have closed.
 - Giving an adult a last day removes their later shifts. A room can't be given one while it's in a later day's plan. Neither affects days that are over.
-- A room or an adult can be deleted only if no plan has them. Names that differ only in capitals or spaces count as the same.
+- A room or an adult can be deleted only if no plan has them.
+- Names count as the same if they differ only in capitals, spaces, invisible characters, the width of their letters, or the kind of apostrophe or hyphen. Accents tell names apart. If two entries are already the same, neither can be edited until one is renamed or deleted.
 - The sample can be loaded only while there are no rooms or staff. Once one of its days is over, its rooms and adults can be given a last day but not deleted.
 - A center has at most 40 rooms, counting closed ones. A day has at most 500 head count periods, 500 shifts and 50 merges, and a shift at most 10 breaks.

@@ -2,10 +2,31 @@
 import time
 import unicode
 
-// Whether two people who typed these meant the same name, whatever their capitals and spaces.
+// Whether two people who typed or pasted these meant the same name.
 pub fn is_same_name(a: Str, b: Str) -> Bool { key_of(a) == key_of(b) }
 
-fn key_of(name: Str) -> Text { unicode.name_key(name).replace(" ", "") }
+fn key_of(name: Str) -> Text {
+  var seen = ""
+  for c in unicode.nfkd(name).chars {
+    if leaves_a_mark(c) { seen.push_char(plainest(c)) }
+  }
+
+  // Turkish pairs i with İ and ı with I, which name_key doesn't know.
+  unicode.name_key(seen).replace("i\u{307}", "i").replace("ı", "i")
+}
+
+fn leaves_a_mark(c: Char) -> Bool {
+  not (c.is_space() or c.is_unsafe_to_print() or unicode.is_default_ignorable(c))
+}
+
+// Phones and word processors choose these for the person who is typing.
+fn plainest(c: Char) -> Char {
+  match c {
+    '‘' | '’' | 'ʼ' => '\''
+    '\u{2010}'..='\u{2015}' => '-'
+    else => c
+  }
+}
 
 expect is_same_name("Maya Lund", " maya  LUND ")
 expect not is_same_name("Maya Lund", "Maya Lind")
