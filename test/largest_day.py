@@ -1,6 +1,7 @@
 #!/usr/bin/env python3
-"""Plans the largest day that's allowed on the built server, and checks what it says is short."""
+"""Plans the largest days that are allowed on the built server, and checks what it says is short."""
 import datetime
+import itertools
 import json
 import os
 import random
@@ -9,9 +10,8 @@ import time
 import urllib.error
 import urllib.request
 
-ROOMS, ENTRIES, MERGES = 40, 500, 50
+ROOMS, ENTRIES, MERGES, BREAKS = 40, 500, 50, 10
 URL = os.environ["URL"]
-DATE = str(datetime.date.today() + datetime.timedelta(days=7))
 opener = urllib.request.build_opener(urllib.request.ProxyHandler({}))
 cookie = ""
 
@@ -54,68 +54,107 @@ def times(start, end):
     return {key: f"{at // 60:02}:{at % 60:02}" for key, at in [("from", start), ("to", end)]}
 
 
-def plan_day(dice):
-    """Returns the toddlers and the adults in each room, by room and minute."""
-    rooms = [call("rooms/add", room={"name": f"Room {i}", "capacity": 40}) for i in range(ROOMS)]
-    toddlers = {room: [0] * 1440 for room in rooms}
-    adults = {room: [0] * 1440 for room in rooms}
-    for room in rooms:
-        periods = ENTRIES // ROOMS + (rooms.index(room) < ENTRIES % ROOMS)
-        edges = sorted(dice.sample(range(360, 1140), periods + 1))
+class Day:
+    """Enters a day through the server, and keeps its own count of each room's minutes."""
+
+    def __init__(self, date, rooms, staff):
+        self.date, self.rooms, self.staff, self.shifts = str(date), rooms, staff, 0
+        self.toddlers = {room: [0] * 1440 for room in rooms}
+        self.adults = {room: [0] * 1440 for room in rooms}
+
+    def set_counts(self, room, edges, next_count):
         rows = []
         for start, end in zip(edges, edges[1:]):
-            count = dice.randint(1, 30)
+            count = next_count()
             rows.append({"id": start, **times(start, end), "toddlers": count})
-            toddlers[room][start:end] = [count] * (end - start)
-        call("head_counts/set", date=DATE, room=room, sheet={"was": {"rows": []}, "now": {"rows": rows}})
+            self.toddlers[room][start:end] = [count] * (end - start)
+        call("head_counts/set", date=self.date, room=room, sheet={"was": {"rows": []}, "now": {"rows": rows}})
 
-    for i in range(ENTRIES):
-        adult, room = call("adults/add", adult={"name": f"Adult {i}"}), dice.choice(rooms)
-        start = dice.randrange(360, 900)
+    def add_shift(self, room, start, end, breaks=()):
+        rows = [{"id": pause[0], **times(*pause)} for pause in breaks]
+        details = {"adult": self.staff[self.shifts], "room": room, **times(start, end), "breaks": rows}
+        call("shifts/add", date=self.date, details=details)
+        self.shifts += 1
+        for minute in set(range(start, end)).difference(*(range(*pause) for pause in breaks)):
+            self.adults[room][minute] += 1
+
+
+def scattered(day, dice):
+    """The most periods, shifts and merges that a day may have, put anywhere."""
+    for i, room in enumerate(day.rooms):
+        periods = ENTRIES // ROOMS + (i < ENTRIES % ROOMS)
+        day.set_counts(room, sorted(dice.sample(range(360, 1140), periods + 1)), lambda: dice.randint(1, 30))
+
+    for _ in range(ENTRIES):
+        room, start = dice.choice(day.rooms), dice.randrange(360, 900)
         pause = start + dice.randrange(30, 150)
-        breaks = [{"id": 0, **times(pause, pause + 30)}]
-        details = {"adult": adult, "room": room, **times(start, start + 240), "breaks": breaks}
-        call("shifts/add", date=DATE, details=details)
-        for minute in [*range(start, pause), *range(pause + 30, start + 240)]:
-            adults[room][minute] += 1
+        day.add_shift(room, start, start + 240, [(pause, pause + 30)])
 
     # These are at night, when the rooms are empty, so they add work and leave the answers alone.
     for i in range(MERGES):
-        merge = {"host": rooms[0], "guests": rooms[1:3], "span": {"from": i, "to": i + 1}}
-        call("merging/add", date=DATE, merge=merge)
+        merge = {"host": day.rooms[0], "guests": day.rooms[1:3], "span": {"from": i, "to": i + 1}}
+        call("merging/add", date=day.date, merge=merge)
 
-    one_more = {**details, **times(0, 60), "breaks": []}
-    expect_refusal("more than 500 shifts", "shifts/add", date=DATE, details=one_more)
+    one_more = {"adult": day.staff[0], "room": room, **times(0, 60), "breaks": []}
+    expect_refusal("more than 500 shifts", "shifts/add", date=day.date, details=one_more)
     one_more = {**merge, "span": {"from": 60, "to": 61}}
-    expect_refusal("more than 50 merges", "merging/add", date=DATE, merge=one_more)
-    return toddlers, adults
+    expect_refusal("more than 50 merges", "merging/add", date=day.date, merge=one_more)
 
 
-def timed(name):
+def short_breaks(dice, count):
+    return [(start, start + 1) for start in dice.sample(range(360, 1140), count)]
+
+
+def nobody_to_spare(day, dice):
+    """Each break leaves a shortage, and no merge would cover one."""
+    for room in day.rooms:
+        day.set_counts(room, range(360, 1141, 65), lambda: 60)
+        for _ in range(12):
+            day.add_shift(room, 360, 1140, short_breaks(dice, BREAKS))
+
+
+def timed(name, day):
     began = time.monotonic()
-    result = call(name, date=DATE)
-    print(f"{name} took {time.monotonic() - began:.2f} s, for {len(json.dumps(result)) // 1000} kB")
+    result = call(name, date=day.date)
+    print(f"  {name} took {time.monotonic() - began:.2f} s, for {len(json.dumps(result)) // 1000} kB")
     return result
 
 
-def check_day(toddlers, adults):
-    day = timed("days/get")
+def check_day(day):
+    """Returns how many merges were suggested."""
+    toddlers, adults = day.toddlers, day.adults
+    shortages = timed("days/get", day)["shortages"]
     shown = {room: [0] * 1440 for room in toddlers}
-    for shortage in day["shortages"]:
+    for shortage in shortages:
         for minute in range(shortage["span"]["from"], shortage["span"]["to"]):
             shown[shortage["room"]][minute] += shortage["missing"]
     for room in toddlers:
         missing = [max(0, -(-count // 5) - there) for count, there in zip(toddlers[room], adults[room])]
         assert shown[room] == missing, f"room {room} has the wrong shortages"
 
-    merges = [shown["merge"] for shortage in day["shortages"] for shown in shortage["suggestions"]]
-    assert merges, "no merge was suggested"
+    merges = [shown["merge"] for shortage in shortages for shown in shortage["suggestions"]]
     for merge in merges:
         rooms = [merge["host"], *merge["guests"]]
         for minute in range(merge["span"]["from"], merge["span"]["to"]):
             count = sum(toddlers[room][minute] for room in rooms)
             assert count <= min(40, 5 * sum(adults[room][minute] for room in rooms)), merge
-    timed("weeks/get")
+    timed("weeks/get", day)
+    return len(merges)
+
+
+def check_days():
+    rooms = [call("rooms/add", room={"name": f"Room {i}", "capacity": 40}) for i in range(ROOMS)]
+    staff = [call("adults/add", adult={"name": f"Adult {i}"}) for i in range(ENTRIES)]
+    weeks = itertools.count(1)
+
+    def merges_offered(plan, seed=1):
+        print(plan.__name__, seed)
+        day = Day(datetime.date.today() + datetime.timedelta(weeks=next(weeks)), rooms, staff)
+        plan(day, random.Random(seed))
+        return check_day(day)
+
+    assert merges_offered(scattered) > 0
+    assert merges_offered(nobody_to_spare) == 0
 
 
 settings = {"ADMIN_EMAIL": "director@example.com", "ADMIN_PASSWORD": "a-long-password"}
@@ -123,7 +162,7 @@ server = subprocess.Popen([os.environ["PROGRAM"]], env={**os.environ, **settings
 try:
     wait_for_server()
     call("account/sign_in", email=settings["ADMIN_EMAIL"], password=settings["ADMIN_PASSWORD"])
-    check_day(*plan_day(random.Random(1)))
+    check_days()
 finally:
     server.terminate()
     server.wait()
