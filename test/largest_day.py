@@ -113,6 +113,37 @@ def nobody_to_spare(day, dice):
             day.add_shift(room, 360, 1140, short_breaks(dice, BREAKS))
 
 
+# Each kind of room makes another part of the search long. It has toddlers, adults, and their breaks.
+OFTEN_SHORT = [(40, 8, BREAKS), (40, 7, BREAKS)]
+ALWAYS_SHORT = [(5, 0, 0), (10, 0, 0), (40, 0, 0)]
+WITH_SPARE_ADULTS = [(0, 1, 0), (0, 6, BREAKS), (0, 12, BREAKS)]
+
+
+def mixed(short, spare):
+    """Half of the rooms are of each kind, which gives the most merges to try."""
+
+    def plan(day, dice):
+        for room, (toddlers, adults, breaks) in zip(day.rooms, itertools.cycle([short, spare])):
+            day.set_counts(room, range(360, 1141, 65), lambda: toddlers)
+            for _ in range(adults):
+                day.add_shift(room, 360, 1140, short_breaks(dice, breaks))
+
+    plan.__name__ = f"{short} beside {spare}"
+    return plan
+
+
+def all_in_one_room(day, dice):
+    """Every room has moved, so each entry has to be followed through the merges."""
+    for guest in day.rooms[1:]:
+        merge = {"host": day.rooms[0], "guests": [guest], "span": {"from": 360, "to": 1140}}
+        call("merging/add", date=day.date, merge=merge)
+    nobody_to_spare(day, dice)
+    for people in [day.toddlers, day.adults]:
+        everyone = [sum(counts) for counts in zip(*people.values())]
+        people.update({room: [0] * 1440 for room in day.rooms})
+        people[day.rooms[0]] = everyone
+
+
 def timed(name, day):
     began = time.monotonic()
     result = call(name, date=day.date)
@@ -147,14 +178,18 @@ def check_days():
     staff = [call("adults/add", adult={"name": f"Adult {i}"}) for i in range(ENTRIES)]
     weeks = itertools.count(1)
 
-    def merges_offered(plan, seed=1):
-        print(plan.__name__, seed)
+    def merges_offered(plan):
+        print(plan.__name__)
         day = Day(datetime.date.today() + datetime.timedelta(weeks=next(weeks)), rooms, staff)
-        plan(day, random.Random(seed))
+        plan(day, random.Random(1))
         return check_day(day)
 
     assert merges_offered(scattered) > 0
     assert merges_offered(nobody_to_spare) == 0
+    assert merges_offered(all_in_one_room) == 0
+    for short, spare in itertools.product(OFTEN_SHORT + ALWAYS_SHORT, WITH_SPARE_ADULTS):
+        could_cover = short[0] <= 5 * (short[1] + 2 * spare[1])
+        assert (merges_offered(mixed(short, spare)) > 0) == could_cover
 
 
 settings = {"ADMIN_EMAIL": "director@example.com", "ADMIN_PASSWORD": "a-long-password"}
