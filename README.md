@@ -34,7 +34,7 @@ The last two proved rules are checked on every save too. A new build checks the 
 - **Saving at the same moment.** Three coordinators' generated saves end as if they'd been made in turn. That and three particular races each run about 200 times, in varied orders. Screens that are out of date, lost replies and crashes have tests of their own.
 - **What a visitor can tell.** No reply depends on the rooms, staff or plans, or on whether an address is invited, has joined or is disabled. That includes signing in, asking for a link and setting a password, but not how long a reply takes. A visitor can tell whether the server has any account at all.
 - **The page,** with its drawings measured against the time axis. So are the figures that it's sent for the children's band, the table, the shifts and the hours worked, a merge's places filled and its ratio, and which days make up a week.
-- **Copying days, accounts and the limits on size.** test/largest_day.py runs the largest day that's allowed through the built server, which draws it in about 2 seconds.
+- **Copying days, accounts and the limits on size.** test/largest_day.py runs two days of 40 rooms through the built server, and slow/every_large_day.sh adds 16 that are shaped to make the search for merges long. It answers each within about 3 seconds. No bound on the time is proved, and the page isn't tested on such days.
 
 ## Stet's parts
 The page uses the starter's look, data_table, dialog, tabs, menus, toasts, tooltips, relative_time, avatar and icons. The charts are its own, since there's no part for them. It leaves these:

@@ -113,6 +113,11 @@ pub proof fn an_unused_room_is_empty(day: Day, room: RoomId, minute: Int) {
   )
 }
 
+pub proof fn rooms_go_in_any_order(day: Day, these: [RoomId], those: [RoomId], minute: Int) {
+  require every room: RoomId { these.has(room) == those.has(room) }
+  claim load_at(day, these, minute) == load_at(day, those, minute)
+}
+
 // Returns the next minute at which anything that affects these rooms starts or ends, or else the
 // day's end. Code that checks each of those minutes has checked them all.
 fn next_change(day: Day, rooms: [RoomId], after: Minute) -> Minute {

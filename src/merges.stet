@@ -3,8 +3,9 @@ import ../share/center { Room, RoomId }
 import ../share/load { Load }
 import ../share/ratios { Ratios }
 import ../share/spans { Span }
-import ./coverage { is_within_ratios, load_at, loads_during }
+import ./coverage { is_within_ratios, load_at, loads_during, rooms_go_in_any_order }
 import ./day { Day, Merge, place_of }
+import ./timetable { Timetable }
 
 // A large center may have hundreds of ways to merge three rooms.
 const max_threes = 6
@@ -18,33 +19,25 @@ pub fn Limits.room(self, id: RoomId) -> Room {
 
 // Returns every merge of two rooms that covers `short_room` for all of `span`, or if there's none,
 // some merges of three. Those that move the fewest children come first.
-pub fn suggest(day: Day, limits: Limits, short_room: RoomId, span: Span) -> List<Merge> {
-  claim every merge in result {
-    merge.span == span and merge.involves(short_room) and works(day, limits, merge)
-  }
+pub fn suggest(
+  timetable: Timetable,
+  limits: Limits,
+  short_room: RoomId,
+  span: Span,
+) -> List<Merge> {
+  claim are_the_suggestions(timetable.day, limits, short_room, span, result)
 
-  claim every other in limits.rooms.keys() {
-    here = Merge { host: short_room, guests: [other], span }
-    there = Merge { host: other, guests: [short_room], span }
-    result.has(here) == works(day, limits, here) and result.has(there) == works(day, limits, there)
-  }
-
-  // Merges of three are offered just if no two rooms would do.
-  claim if two_will_do(day, limits, short_room, span) {
-    every merge in result { merge.guests.size == 1 }
-  } else {
-    result.size <= 6
-      and misses_no_three(day, limits, short_room, span, result)
-      and every merge in result { merge.guests.size == 2 }
-  }
-
-  claim has_smallest_first(day, result)
-
-  twos = working_twos(day, limits, short_room, span)
-  if twos.is_empty() { best_threes(day, limits, short_room, span) } else { twos }
+  twos = working_twos(timetable, limits, short_room, span)
+  if twos.is_empty() { best_threes(timetable, limits, short_room, span) } else { twos }
 }
 
-fn working_twos(day: Day, limits: Limits, short_room: RoomId, span: Span) -> List<Merge> {
+fn working_twos(
+  timetable: Timetable,
+  limits: Limits,
+  short_room: RoomId,
+  span: Span,
+) -> List<Merge> {
+  spec day = timetable.day
   claim every merge in result {
     merge.span == span
       and merge.involves(short_room)
@@ -61,10 +54,16 @@ fn working_twos(day: Day, limits: Limits, short_room: RoomId, span: Span) -> Lis
   claim result.is_empty() == not two_will_do(day, limits, short_room, span)
   claim has_smallest_first(day, result)
 
-  working(day, limits, merges_of_two(short_room, limits.rooms.keys(), span))
+  working(timetable, limits, merges_of_two(short_room, limits.rooms.keys(), span))
 }
 
-fn best_threes(day: Day, limits: Limits, short_room: RoomId, span: Span) -> List<Merge> {
+fn best_threes(
+  timetable: Timetable,
+  limits: Limits,
+  short_room: RoomId,
+  span: Span,
+) -> List<Merge> {
+  spec day = timetable.day
   claim every merge in result {
     merge.span == span
       and merge.involves(short_room)
@@ -77,7 +76,7 @@ fn best_threes(day: Day, limits: Limits, short_room: RoomId, span: Span) -> List
 
   others = limits.rooms.keys().filter(room => room != short_room)
   candidates = merges_of_three(short_room, others, span)
-  var threes = working(day, limits, candidates)
+  var threes = working(timetable, limits, candidates)
   threes.truncate(max_threes)
   prove every merge in candidates { is_offered_or_outdone(day, limits, threes, merge) }
   prove every b in others {
@@ -97,6 +96,13 @@ fn best_threes(day: Day, limits: Limits, short_room: RoomId, span: Span) -> List
 }
 
 fn merges_of_two(a: RoomId, rooms: [RoomId], span: Span) -> List<Merge> {
+  claim every merge in result {
+    any b in rooms {
+      identical(merge, Merge { host: a, guests: [b], span })
+        or identical(merge, Merge { host: b, guests: [a], span })
+    }
+  }
+
   rooms.map(b => Merge { host: a, guests: [b], span })
     + rooms.map(b => Merge { host: b, guests: [a], span })
 }
@@ -128,7 +134,8 @@ fn merges_of_three(a: RoomId, others: [RoomId], span: Span) -> List<Merge> {
   merges
 }
 
-fn working(day: Day, limits: Limits, candidates: [Merge]) -> List<Merge> {
+fn working(timetable: Timetable, limits: Limits, candidates: [Merge]) -> List<Merge> {
+  spec day = timetable.day
   claim every merge in result { candidates.has(merge) and works(day, limits, merge) }
   claim every merge in candidates {
     if works(day, limits, merge) { result.has(merge) }
@@ -137,33 +144,82 @@ fn working(day: Day, limits: Limits, candidates: [Merge]) -> List<Merge> {
   claim has_smallest_first(day, result)
 
   candidates
-    .filter(merge => works(day, limits, merge))
-    .sorted_by(merge => load_at(day, merge.guests, merge.span.from).children.total())
+    .filter(merge => would_work(timetable, limits, merge))
+    .sorted_by(merge => timetable.load_at(merge.guests, merge.span.from).children.total())
 }
 
-// Whether the rooms are free to merge, and would be neither overfull nor short at any minute.
-pub fn works(day: Day, limits: Limits, merge: Merge) -> Bool {
-  day.is_free_for(merge) and would_hold(day, limits, merge)
-}
-
-// Whether the host has the places and the adults for everyone in the merge's rooms. It can be asked
-// of a merge that's already in the day, too.
-pub fn would_hold(day: Day, limits: Limits, merge: Merge) -> Bool {
-  claim result
-    == (limits.rooms.get(merge.host) is some(room)
-      and every minute in merge.span.from..merge.span.to {
-        load_at(day, merge.rooms(), minute).fits(room.capacity, limits.ratios)
-      })
+// This is quick enough to ask of every two and three rooms.
+fn would_work(timetable: Timetable, limits: Limits, merge: Merge) -> Bool {
+  claim result == works(timetable.day, limits, merge)
 
   host = limits.rooms.get(merge.host) else return false
   rooms = merge.rooms()
+  for minute in merge.span.from..merge.span.to {
+    if not timetable.load_at(rooms, minute).fits(host.capacity, limits.ratios) {
+      prove not load_at(timetable.day, merge.rooms(), minute).fits(host.capacity, limits.ratios)
+      prove not holds(timetable.day, limits, merge)
+      return false
+    }
+  }
 
-  // Most merges fail at their first minute, which is quick to check.
-  load_at(day, rooms, merge.span.from).fits(host.capacity, limits.ratios)
-    and loads_during(day, rooms, merge.span).all(load => load.fits(host.capacity, limits.ratios))
+  timetable.day.is_free_for(merge)
+}
+
+// This judges one merge, with no timetable. It can be asked of one that's already in the day, too.
+pub fn would_hold(day: Day, limits: Limits, merge: Merge) -> Bool {
+  claim result == holds(day, limits, merge)
+
+  host = limits.rooms.get(merge.host) else return false
+  loads_during(day, merge.rooms(), merge.span).all(load => load.fits(host.capacity, limits.ratios))
 }
 
 // ## What the claims above mean
+
+// The rooms are free to merge, and would be neither overfull nor short at any minute.
+spec fn works(day: Day, limits: Limits, merge: Merge) -> Bool {
+  opaque
+
+  day.is_free_for(merge) and holds(day, limits, merge)
+}
+
+// The host has the places and the adults for everyone in the merge's rooms.
+spec fn holds(day: Day, limits: Limits, merge: Merge) -> Bool {
+  limits.rooms.get(merge.host) is some(room) and every minute in merge.span.from..merge.span.to {
+    load_at(day, merge.rooms(), minute).fits(room.capacity, limits.ratios)
+  }
+}
+
+pub spec fn are_the_suggestions(
+  day: Day,
+  limits: Limits,
+  short_room: RoomId,
+  span: Span,
+  offered: [Merge],
+) -> Bool {
+  opaque
+
+  each_works = every merge in offered {
+    merge.span == span and merge.involves(short_room) and works(day, limits, merge)
+  }
+
+  misses_no_two = every other in limits.rooms.keys() {
+    here = Merge { host: short_room, guests: [other], span }
+    there = Merge { host: other, guests: [short_room], span }
+    offered.has(here) == works(day, limits, here)
+      and offered.has(there) == works(day, limits, there)
+  }
+
+  // Merges of three are offered just if no two rooms would do.
+  uses_fewest_rooms = if two_will_do(day, limits, short_room, span) {
+    every merge in offered { merge.guests.size == 1 }
+  } else {
+    offered.size <= 6
+      and misses_no_three(day, limits, short_room, span, offered)
+      and every merge in offered { merge.guests.size == 2 }
+  }
+
+  each_works and misses_no_two and uses_fewest_rooms and has_smallest_first(day, offered)
+}
 
 spec fn two_will_do(day: Day, limits: Limits, short_room: RoomId, span: Span) -> Bool {
   any other in limits.rooms.keys() {
@@ -255,9 +311,12 @@ pub proof fn a_merge_does_no_harm(
     after == Load {}
   }
 
+  prove day.is_free_for(merge) and holds(day, limits, merge)
   if not merge.span.covers(minute) or not merge.involves(room) {
     load_after_merge(day, merge, room, [room], minute)
   } else if room == merge.host {
+    prove limits.rooms.get(room) is some(host)
+      and load_at(day, merge.rooms(), minute).fits(host.capacity, limits.ratios)
     load_after_merge(day, merge, room, merge.rooms(), minute)
   } else {
     load_after_merge(day, merge, room, [], minute)
@@ -323,9 +382,4 @@ proof fn guests_go_in_any_order(
   } by {
     rooms_go_in_any_order(day, one.rooms(), other.rooms(), minute)
   }
-}
-
-proof fn rooms_go_in_any_order(day: Day, these: [RoomId], those: [RoomId], minute: Int) {
-  require every room: RoomId { these.has(room) == those.has(room) }
-  claim load_at(day, these, minute) == load_at(day, those, minute)
 }

@@ -29,7 +29,7 @@ fn day_of(rooms: [(Children, Int)]) -> Day {
 
 // Gives each merge as its host, and then its guests.
 fn for_acorns(day: Day, capacities: [Int]) -> List<List<RoomId>> {
-  suggest(day, limits_of(capacities), acorns, lunch).map(merge => merge.rooms())
+  suggest(Timetable(day), limits_of(capacities), acorns, lunch).map(merge => merge.rooms())
 }
 
 test "rooms can merge into whichever has the places, and the smaller move comes first" {

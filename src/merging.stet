@@ -25,7 +25,11 @@ export mutation add(user: User, edit db: State, edit tx: Tx, date: time.Date, me
   for room in rooms { entries.check_room(user, db, room, date) }
   entries.check_space(plan.merges.size + 1, "merges", limit: max_merges)
   limits = days.limits_on(user, db, date, plan)
-  if not merges.works(plan, limits, merge) { fail calls.invalid(why_not(plan, limits, merge)) }
+  if not plan.is_free_for(merge) {
+    fail calls.invalid("One of those rooms is already merged at that time.")
+  }
+
+  if not merges.would_hold(plan, limits, merge) { fail calls.invalid(why_not(plan, limits, merge)) }
   db.put_day(tx, date, plan.with_merge(merge))
 }
 
@@ -36,8 +40,6 @@ export mutation remove(edit db: State, edit tx: Tx, date: time.Date, merge: Merg
 }
 
 fn why_not(plan: Day, limits: Limits, merge: Merge) -> Text {
-  if not plan.is_free_for(merge) { return "One of those rooms is already merged at that time." }
-
   host = limits.room(merge.host)
   loads = coverage.loads_during(plan, merge.rooms(), merge.span)
   is_overfull = loads.any(load => load.children_over(host.capacity) > 0)

@@ -6,6 +6,7 @@ import ./coverage
 import ./day { Day, Merge }
 import ./merges
 import ./merges { Limits }
+import ./timetable { Timetable }
 
 pub data Shortage {
   room: RoomId,
@@ -32,6 +33,7 @@ pub fn shortages_in(plan: Day, limits: Limits) -> List<Shortage> {
   claim lists_the_shortages(plan, limits, result)
   claim every i in 1..result.size { result[i - 1].span.from <= result[i].span.from }
 
+  timetable = Timetable(plan)
   var found = List<Shortage>()
   for id, room in limits.rooms {
     invariant every shortage in found {
@@ -44,30 +46,36 @@ pub fn shortages_in(plan: Day, limits: Limits) -> List<Shortage> {
 
     invariant has_no_shortage_twice(found)
 
-    found.append(shortages_of(plan, limits, id, room.name))
+    found.append(shortages_of(timetable, limits, id, room.name))
   }
 
   found.sorted_by(shortage => shortage.span.from)
 }
 
-fn shortages_of(plan: Day, limits: Limits, id: RoomId, name: Str) -> List<Shortage> {
+fn shortages_of(timetable: Timetable, limits: Limits, id: RoomId, name: Str) -> List<Shortage> {
+  spec plan = timetable.day
   proved require limits.rooms.get(id) is some(room) and room.name == name
   claim every shortage in result { shortage.room == id and is_right(plan, limits, shortage) }
   claim marks_each_short_minute(plan, limits, id, result) and has_no_shortage_twice(result)
 
-  coverage.shortages(plan, id, limits.ratios).map(run => Shortage {
+  coverage.shortages(timetable.day, id, limits.ratios).map(run => Shortage {
     room: id,
     room_name: name,
     span: run.span,
     missing: run.value,
-    suggestions: suggestions_for(plan, limits, id, run.span),
+    suggestions: suggestions_for(timetable, limits, id, run.span),
   })
 }
 
-fn suggestions_for(plan: Day, limits: Limits, id: RoomId, span: Span) -> List<MergeView> {
-  claim shows_the_merges(plan, limits, id, span, result)
+fn suggestions_for(
+  timetable: Timetable,
+  limits: Limits,
+  id: RoomId,
+  span: Span,
+) -> List<MergeView> {
+  claim shows_the_merges(timetable.day, limits, id, span, result)
 
-  merges.suggest(plan, limits, id, span).map(merge => describe(plan, limits, merge))
+  merges.suggest(timetable, limits, id, span).map(merge => describe(timetable.day, limits, merge))
 }
 
 // The list has each shortage of each room, once, and nothing else.
@@ -93,7 +101,7 @@ spec fn shows_the_merges(
 ) -> Bool {
   opaque
 
-  shown.map(it => it.merge) == merges.suggest(plan, limits, id, span)
+  merges.are_the_suggestions(plan, limits, id, span, shown.map(it => it.merge))
     and every it in shown { names_its_rooms(limits, it) }
 }
 

@@ -6,6 +6,7 @@ import json
 import os
 import random
 import subprocess
+import sys
 import time
 import urllib.error
 import urllib.request
@@ -186,6 +187,9 @@ def check_days():
 
     assert merges_offered(scattered) > 0
     assert merges_offered(nobody_to_spare) == 0
+    if "--every-shape" not in sys.argv:  # slow/every_large_day.sh passes this.
+        return
+
     assert merges_offered(all_in_one_room) == 0
     for short, spare in itertools.product(OFTEN_SHORT + ALWAYS_SHORT, WITH_SPARE_ADULTS):
         could_cover = short[0] <= 5 * (short[1] + 2 * spare[1])
