@@ -194,3 +194,22 @@ test "the present is marked on today alone" with test_tabs {
     expect tab.count(css(".now")) == 0
   })
 }
+
+test "an edit of one period doesn't land on another that someone has moved to its start"
+    with test_tabs {
+  play(() => {
+    (ann, acorns) = (coordinator("ann"), add_room("Acorns", 12))
+    (early, late) = (Children { infants: 2, twos: 1 }, Children { infants: 2, twos: 6 })
+    set_counts(ann, acorns, [row(800, 900, early), row(900, 1600, late)])
+    bo = coordinator("bo").open_tab("/")
+    bo.click("Children in Acorns")
+    bo.type("Infants in period 1", "")
+    set_counts(ann, acorns, [row(700, 800, early), row(800, 1600, late)])
+    wait(15s)
+    for _ in 0..2 { bo.click("Save") }
+    expect ann.send(Server.days.get(monday)).rooms[0].crowds.last()?.value == late
+    bo.click("Use theirs")
+    bo.click("Save")
+    expect bo.texts(css(".crowd b")) == ["3", "8"] and bo.count(css("dialog[open]")) == 0
+  })
+}
