@@ -90,6 +90,11 @@ fn row_of(count: HeadCount) -> CountRow {
   }
 }
 
+// A form matches two people's rows by id, so what's typed for some minutes stays with just those.
+pub proof fn an_id_means_one_period(a: HeadCount, b: HeadCount) {
+  claim (row_of(a).id == row_of(b).id) == (a.span == b.span)
+}
+
 fn blank_if_zero(count: Int) -> Count? {
   if count == 0 { none } else { count }
 }

@@ -35,6 +35,12 @@ pub fn details_of(shift: Shift) -> ShiftDetails {
   }
 }
 
+// A form matches two people's breaks by id, so an edit of one break never lands on another.
+pub proof fn an_id_means_one_break(a: Shift, b: Shift, i: Size, j: Size) {
+  require i < a.breaks.size and j < b.breaks.size
+  claim (details_of(a).breaks[i].id == details_of(b).breaks[j].id) == (a.breaks[i] == b.breaks[j])
+}
+
 export mutation add(
   user: User,
   edit db: State,
