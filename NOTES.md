@@ -28,6 +28,7 @@ The plan:
 - A new center's ratios are 1:4, 1:5, 1:6, 1:10 and 1:12, from infants to school age, until the director changes them.
 - Times are whole minutes within one day, so nothing runs past 11:59 pm. One shift may begin in the minute that another ends.
 - A break is part of its shift, so an adult can't be placed in another room during it.
+- If someone changes the times of a period or a break that another person is editing, that person is told that it was removed, and chooses whose to keep.
 - A head count above the room's capacity is saved, and marked as overfull.
 - A shortage ends when the number of adults missing changes, and a merge is only suggested if it covers all of one.
 - Merges of three rooms are suggested, up to six of them, only if no two would do. Those that move the fewest children at the start come first.

@@ -20,6 +20,9 @@ pub proof fn a_span_is_its_minutes(span: Span, other: Span, minute: Int) {
   claim span.overlaps(other) == any own in span.from..span.to { other.covers(own) }
 }
 
+// No other span has this number.
+pub fn Span.id(self) -> Int { @from * minutes_in_day + @to }
+
 pub fn Span.shared_with(self, other: Span) -> Span? {
   if not @overlaps(other) { return none }
   Span { from: max(@from, other.from), to: min(@to, other.to) }

@@ -11,7 +11,7 @@ import ./state { State }
 
 pub type Count = Int where 0 <= it <= max_head_count, "Enter a number from 0 to 200."
 
-// A blank count means no children. A saved row's id is its first minute.
+// A blank count means no children. A saved row's id is its span's.
 pub data CountRow {
   key id: Int,
   from: time.TimeOfDay,
@@ -79,7 +79,7 @@ fn children_of(row: CountRow) -> Children {
 
 fn row_of(count: HeadCount) -> CountRow {
   CountRow {
-    id: count.span.from,
+    id: count.span.id(),
     from: spans.time_at(count.span.from),
     to: spans.time_at(count.span.to),
     infants: blank_if_zero(count.children.infants),
@@ -92,7 +92,9 @@ fn row_of(count: HeadCount) -> CountRow {
 
 // A form matches two people's rows by id, so what's typed for some minutes stays with just those.
 pub proof fn an_id_means_one_period(a: HeadCount, b: HeadCount) {
-  claim (row_of(a).id == row_of(b).id) == (a.span == b.span)
+  claim if row_of(a) returns one and row_of(b) returns other {
+    (one.id == other.id) == (a.span == b.span)
+  }
 }
 
 fn blank_if_zero(count: Int) -> Count? {

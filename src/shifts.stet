@@ -10,7 +10,7 @@ import ./state { State }
 
 const max_breaks = 10
 
-// A saved break's id is its first minute.
+// A saved break's id is its span's.
 pub data BreakRow { key id: Int, from: time.TimeOfDay, to: time.TimeOfDay }
 
 pub data ShiftDetails {
@@ -28,7 +28,7 @@ pub fn details_of(shift: Shift) -> ShiftDetails {
     from: time_at(shift.span.from),
     to: time_at(shift.span.to),
     breaks: shift.breaks.map(pause => BreakRow {
-      id: pause.from,
+      id: pause.id(),
       from: time_at(pause.from),
       to: time_at(pause.to),
     }),
