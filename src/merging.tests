@@ -1,4 +1,4 @@
-import calls { Edit }
+import calls { Edit, Seen }
 import tasks
 import test_tabs { css }
 import server/scenarios { TestClient, wait }
@@ -126,5 +126,21 @@ test "the server refuses a merge that the page would never offer" {
 
     expect ed.send(Server.merging.remove(monday, at_lunch(birches, [acorns]))) fails e
       and e.kind is :forbidden
+  })
+}
+
+test "an early merge is still on the chart once its children come later" with test_tabs {
+  play(() => {
+    (cora, acorns, birches) = (coordinator("cora"), add_room("Acorns", 6), add_room("Birches", 6))
+    shift = working(hire("Maya"), birches, span(500, 600))
+    id = add_shift(cora, shift)
+    set_counts(cora, acorns, [row(500, 600, Children { twos: 2 })])
+    tab = cora.open_tab("/")
+    tab.click("Move Acorns into Birches, 5–6 am")
+    set_counts(cora, acorns, [row(800, 900, Children { twos: 2 })])
+    cora.send(Server.shifts.remove(monday, id, Seen.of(shift)))
+    wait(15s)
+    expect tab.texts(css(".axis span")).first() == "5 am"
+    expect drawn_spans(tab, ".moved-out", hours: span(500, 1800)) == ["5–6 am"]
   })
 }
