@@ -2,10 +2,12 @@
 import test_tabs { BoundingBox, BrowserTab, css, open_blank_tab }
 import server/scenarios { wait }
 import ../share/ratios { Children }
-import ../share/spans { span, Span }
+import ../share/spans { span, Span, time_at }
 import ./account { coordinator, director, educator, sign_in_by_form }
+import ./day { Merge }
 import ./head_counts { add_room, row, set_counts }
 import ./main { monday, play }
+import ./merging
 import ./shifts { add_shift, hire, working }
 import ./sample
 
@@ -211,5 +213,31 @@ test "an edit of one period doesn't land on another that someone has moved to it
     bo.click("Use theirs")
     bo.click("Save")
     expect bo.texts(css(".crowd b")) == ["3", "8"] and bo.count(css("dialog[open]")) == 0
+  })
+}
+
+test "whatever a day has, at whatever hour, is drawn within the chart" with test_tabs {
+  set_time_limit(2m)
+  play(() => {
+    (cora, acorns) = (coordinator("cora"), add_room("Acorns", 12))
+    hours = each(span(0, 1), span(659, 800), span(1700, 1801), span(2358, 2359))
+    match each("children", "shift", "merge") {
+      "children" => set_counts(cora, acorns, [
+        head_counts.CountRow { id: 0, from: time_at(hours.from), to: time_at(hours.to), twos: 1 },
+      ])
+      "shift" => add_shift(cora, working(hire("Maya"), acorns, hours, breaks: [hours]))
+      else => cora.send(Server.merging.add(monday, Merge {
+        host: add_room("Hall", 12),
+        guests: [acorns],
+        span: hours,
+      }))
+    }
+
+    tab = cora.open_tab("/")
+    (axis, blocks) = (tab.bounding_box(css(".axis")), tab.bounding_boxes(css(".chart .block")))
+    expect not blocks.is_empty()
+    for block in blocks {
+      expect axis.x - 0.1 <= block.x and block.x + block.width <= axis.x + axis.width + 0.1
+    }
   })
 }
