@@ -241,3 +241,15 @@ test "the chart by adult shows where each is, and their hours without breaks" wi
     expect drawn_spans(tab, ".shift") == ["8 am–12 pm", "1–5 pm"]
   })
 }
+
+test "an educator can find out when a break is with just the keyboard" with test_tabs {
+  play(() => {
+    shift =
+      working(hire("Maya"), add_room("Acorns", 8), span(800, 1600), breaks: [span(1205, 1240)])
+    add_shift(director(), shift)
+    tab = educator("ed").open_tab("/")
+    tab.press_in(css("[role=tabpanel]"), "tab")
+    wait(1s)
+    expect tab.texts(css("[role=tooltip]")) == ["Maya in Acorns, 8 am–4 pm, break 12:05–12:40 pm"]
+  })
+}
