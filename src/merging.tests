@@ -144,3 +144,26 @@ test "an early merge is still on the chart once its children come later" with te
     expect drawn_spans(tab, ".moved-out", hours: span(500, 1800)) == ["5–6 am"]
   })
 }
+
+// The other tips say what's in the table of figures, or in the list of merges.
+const unrepeated_tips = "[data-tip]:not(.crowd, .steps, .moved-out)"
+
+test "whatever the pointer can find out on a day, the keyboard can too" with test_tabs {
+  set_time_limit(2m)
+  play(() => {
+    cora = coordinator("cora")
+    (acorns, birches, _) = plan_a_short_day(cora)
+    cora.send(Server.merging.add(monday, at_lunch(birches, [acorns])))
+    reader = if each(true, false) { educator("ed") } else { cora }
+    tab = reader.open_tab("/")
+    tab.click(each("By room", "By adult"))
+    var tips = Set<Text>()
+    for _ in 0..12 {
+      tab.press("tab")
+      wait(1s)
+      for tip in tab.texts(css("[role=tooltip]")) { tips.add(tip) }
+    }
+
+    expect tips.size == 3 and tab.count(css(unrepeated_tips)) == tips.size
+  })
+}
