@@ -16,7 +16,7 @@ pub view ShiftLanes(
   for i, lane in lanes_of(shifts) key i {
     <div class="band lane">
       for shift in lane {
-        <Block span={shift.span} within={hours} class="shift" data-tip={description(shift)}>
+        <Block span={shift.span} within={hours} class="shift">
           for pause in shift.breaks key pause.from {
             <Block span={pause} within={shift.span} class="pause"></Block>
           }
@@ -24,11 +24,11 @@ pub view ShiftLanes(
             <Block span={move.span} within={shift.span} class="merged"></Block>
           }
           if may_change {
-            <button class="plain" aria-label={description(shift)} on.click={on.pick(shift.id)}>
+            <button class="plain" aria-label={description(shift)} data-tip={description(shift)} on.click={on.pick(shift.id)}>
               <BarText shift={shift} label={label}/>
             </button>
           } else {
-            <div role="img" aria-label={description(shift)}>
+            <div role="img" tabindex="0" aria-label={description(shift)} data-tip={description(shift)}>
               <BarText shift={shift} label={label}/>
             </div>
           }
