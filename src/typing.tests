@@ -1,9 +1,12 @@
 // What's typed in a dialog is kept until it's saved or canceled.
 import test_tabs { BrowserTab, css }
 import server/scenarios { wait }
+import ../share/ratios { Children }
+import ../share/spans { span }
 import ./account { director }
-import ./head_counts { add_room }
+import ./head_counts { add_room, row, set_counts }
 import ./main { play }
+import ./shifts { add_shift, hire, working }
 
 with scenarios
 
@@ -24,5 +27,41 @@ test "a stray click beside the head counts doesn't lose them" with test_tabs {
     wait(1s)
     for target in ["Children in Acorns", "Save"] { tab.click(target) }
     expect tab.texts(css(".crowd b")) == ["5", "3"]
+  })
+}
+
+table Form  | screen: Str | opener: Str                 | field: Str         | typed: Str {
+  counts    | "/"         | "Children in Acorns"        | "Twos in period 1" | "7"
+  new_shift | "/"         | "Add a shift in Acorns"     | "To"               | "17:15"
+  shift     | "/"         | "Maya in Acorns, 8 am–4 pm" | "To"               | "17:15"
+  ratios    | "/center"   | "Change ratios"             | "Twos"             | "7"
+  new_room  | "/center"   | "Add a room"                | "Name"             | "Oaks"
+  room      | "/center"   | "Edit Acorns"               | "Name"             | "Oaks"
+  adult     | "/staff"    | "Edit Maya"                 | "Full name"        | "Maya Lund"
+}
+
+type WayOut = click_beside | escape | reload | cancel
+
+test "however a form is left, what was typed comes back, unless it was canceled" with test_tabs {
+  set_time_limit(5m)
+  play(() => {
+    (dee, acorns) = (director(), add_room("Acorns", 12))
+    set_counts(dee, acorns, [row(800, 1600, Children { twos: 3 })])
+    add_shift(dee, working(hire("Maya"), acorns, span(800, 1600)))
+    (form, way_out) = (each(Form.all), each(WayOut.all))
+    tab = dee.open_tab(form.screen)
+    tab.click(form.opener)
+    at_first = tab.value(form.field)
+    tab.type(form.field, form.typed)
+    match way_out {
+      :click_beside => click_beside_dialog(tab)
+      :escape => tab.press("escape")
+      :reload => tab.reload()
+      :cancel => tab.click("Cancel")
+    }
+
+    wait(1s)
+    tab.click(form.opener)
+    expect tab.value(form.field) == if way_out is :cancel { at_first } else { form.typed }
   })
 }
