@@ -29,6 +29,7 @@ The plan:
 - Times are whole minutes within one day, so nothing runs past 11:59 pm. One shift may begin in the minute that another ends.
 - A break is part of its shift, so an adult can't be placed in another room during it.
 - If someone changes the times of a period or a break that another person is editing, that person is told that it was removed, and chooses whose to keep.
+- What's typed in a dialog stays on that device, for that account, until it's saved, canceled or discarded. It comes back when the dialog is opened again. The days that are ticked for a copy aren't kept.
 - A head count above the room's capacity is saved, and marked as overfull.
 - A shortage ends when the number of adults missing changes, and a merge is only suggested if it covers all of one.
 - Merges of three rooms are suggested, up to six of them, only if no two would do. Those that move the fewest children at the start come first.

@@ -37,7 +37,7 @@ The last two proved rules are checked on every save too. A new build checks the 
 - **Copying days, accounts and the limits on size.** test/largest_day.py runs two days of 40 rooms through the built server, and slow/every_large_day.sh adds 16 that are shaped to make the search for merges long. It answers each within about 3 seconds. No bound on the time is proved, and the page isn't tested on such days.
 
 ## Stet's parts
-The page uses the starter's look, data_table, dialog, tabs, menus, toasts, tooltips, relative_time, avatar and icons. The charts are its own, since there's no part for them. It leaves these:
+The page uses the starter's look, data_table, dialog, drafts, tabs, menus, toasts, tooltips, relative_time, avatar and icons. The charts are its own, since there's no part for them. It leaves these:
 - data_table's grid, for head counts. That saves each cell by itself, and a room's periods have to be checked and saved together.
 - combobox, for choosing an adult. The list is short, and a plain select gets a phone's own picker.
 - range_slider, for a shift's hours, which are easier to type to the minute.

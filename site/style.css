@@ -30,7 +30,9 @@
 .swatch { display: inline-block; width: 0.7em; height: 0.7em; margin-inline-end: 0.4em; border-radius: 50%; background: var(--age) }
 
 /* A day needs the whole window, so every screen's bar and body line up with that. */
-.shell > header, .shell > main:not(.narrow) { max-width: none; padding-inline: max(1rem, 3vw, 50% - 48rem) }
+.shell > header, .unsaved, .shell > main:not(.narrow) { max-width: none; padding-inline: max(1rem, 3vw, 50% - 48rem) }
+.unsaved:has(button) { padding-block: 0.75rem; border-bottom: 1px solid var(--border); background: var(--muted) }
+.unsaved dl { display: flex; flex-wrap: wrap; align-items: baseline; gap: 0 0.5rem }
 .flow section { border-top: 0; padding-top: 0 }
 .empty > .row { margin-top: 1rem }
 h1 .badge { margin-inline-start: 0.75rem; vertical-align: middle }
@@ -94,5 +96,5 @@ h1 .badge { margin-inline-start: 0.75rem; vertical-align: middle }
 }
 
 @media print {
-  .shell > header, .tools, .chart-label button, .problems button, [role=tablist], .now { display: none }
+  .shell > header, .unsaved, .tools, .chart-label button, .problems button, [role=tablist], .now { display: none }
 }

@@ -65,3 +65,35 @@ test "however a form is left, what was typed comes back, unless it was canceled"
     expect tab.value(form.field) == if way_out is :cancel { at_first } else { form.typed }
   })
 }
+
+test "a shift that was left half typed doesn't change the cover for a shortage" with test_tabs {
+  play(() => {
+    (dee, _, birches, _) =
+      (director(), add_room("Acorns", 12), add_room("Birches", 12), hire("Flo"))
+    set_counts(dee, birches, [row(1200, 1245, Children { twos: 3 })])
+    tab = dee.open_tab("/")
+    tab.click("Add a shift in Acorns")
+    tab.type("To", "17:15")
+    tab.press("escape")
+    tab.click("Add cover in Birches, 12–12:45 pm")
+    tab.type("Adult", "Flo")
+    tab.click("Save")
+    expect tab.is_visible("Flo in Birches, 12–12:45 pm")
+  })
+}
+
+test "nothing that was typed is kept once its shift is saved or removed" with test_tabs {
+  play(() => {
+    _ = (add_room("Acorns", 12), hire("Flo"))
+    tab = director().open_tab("/")
+    tab.click("Add a shift in Acorns")
+    tab.type("Adult", "Flo")
+    for target in ["Save", "Flo in Acorns, 8 am–4 pm"] { tab.click(target) }
+    tab.type("To", "17:15")
+    wait(2s)
+    expect not tab.stored_keys(:unsent).is_empty()
+    tab.click(each("Save", "Remove shift"))
+    wait(2s)
+    expect tab.stored_keys(:unsent).is_empty()
+  })
+}

@@ -76,7 +76,9 @@ view DayScreen(date: time.Date, edit tab: Tab = :rooms) at "/days/{date}" in She
 }
 
 fn spans_in(day: DayView) -> List<Span> {
-  day.rooms.flat_map(room => room.crowds.map(run => run.span)) + day.shifts.map(shift => shift.span) + day.merges.map(planned => planned.shown.merge.span)
+  day.rooms.flat_map(room => room.crowds.map(run => run.span))
+    + day.shifts.map(shift => shift.span)
+    + day.merges.map(planned => planned.shown.merge.span)
 }
 
 view CopyOffer(source: time.Date, date: time.Date) {

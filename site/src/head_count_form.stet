@@ -1,4 +1,5 @@
 // The form for the children who are expected in a room, with a row for each part of the day.
+import drafts
 import editing { Draft }
 import icons { Icon }
 import locale
@@ -46,9 +47,18 @@ pub view HeadCountDialog(date: time.Date, room: RoomDay, on.close) {
       <div>
         <button type="button" on.click={add_row()}><Icon name={icons.plus}/>"Add a period"</button>
       </div>
+      <drafts.Autosave name="head counts {Int(room.id)}"/>
       <footer>
         <button class="primary">"Save"</button>
-        <button type="button" on.click={on.close()}>"Cancel"</button>
+        <button
+          type="button"
+          on.click={
+            form.reset()
+            on.close()
+          }
+        >
+          "Cancel"
+        </button>
       </footer>
     </form>
   </dialog.Dialog>

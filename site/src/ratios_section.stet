@@ -1,4 +1,5 @@
 // How many children of each age one adult may watch.
+import drafts
 import editing { Draft }
 import widgets/dialog
 import ../../share/ratios { AgeGroup, Ratio, Ratios }
@@ -51,9 +52,18 @@ view RatiosDialog(saved: Ratios, on.close) {
         <RatioField group={:preschool} ratio={edit @draft.preschool}/>
         <RatioField group={:school_age} ratio={edit @draft.school_age}/>
       </div>
+      <drafts.Autosave name="ratios"/>
       <footer>
         <button class="primary">"Save"</button>
-        <button type="button" on.click={on.close()}>"Cancel"</button>
+        <button
+          type="button"
+          on.click={
+            form.reset()
+            on.close()
+          }
+        >
+          "Cancel"
+        </button>
       </footer>
     </form>
   </dialog.Dialog>

@@ -1,5 +1,6 @@
 // The list of rooms, and the form that adds or edits one.
 import calls
+import drafts
 import editing { Draft }
 import icons { Icon }
 import locale
@@ -58,19 +59,38 @@ pub view RoomsSection(rooms: List<ListedRoom>, may_change: Bool) {
 }
 
 view NewRoomDialog(on.close) {
+  var draft = Draft<Room>.blank()
+
   <dialog.Dialog aria-label="New room" on.close={on.close()}>
     <h2>"New room"</h2>
     <form
+      edits={edit @draft}
+      key={1}
       on.submit={
         _ = await Server.rooms.add(form)
         on.close()
       }
     >
-      <Field label="Name" name="name" required autofocus autocomplete="off"/>
-      <Field label="Most children at once" name="capacity" type="number" min="1" required/>
+      <Field label="Name" value={edit @draft.name} required autofocus autocomplete="off"/>
+      <Field
+        label="Most children at once"
+        value={edit @draft.capacity}
+        type="number"
+        min="1"
+        required
+      />
+      <drafts.Autosave name="new room"/>
       <footer>
         <button class="primary">"Add"</button>
-        <button type="button" on.click={on.close()}>"Cancel"</button>
+        <button
+          type="button"
+          on.click={
+            form.reset()
+            on.close()
+          }
+        >
+          "Cancel"
+        </button>
       </footer>
     </form>
   </dialog.Dialog>
@@ -99,14 +119,24 @@ view RoomDialog(listed: ListedRoom, on.close) {
         required
       />
       <Field label="Last day, if the room is closing" value={edit @draft.last_day} type="date"/>
+      <drafts.Autosave name="room {Int(listed.id)}"/>
       <footer>
         <button class="primary">"Save"</button>
-        <button type="button" on.click={on.close()}>"Cancel"</button>
+        <button
+          type="button"
+          on.click={
+            form.reset()
+            on.close()
+          }
+        >
+          "Cancel"
+        </button>
         <button
           type="button"
           class="ghost danger end"
           on.click={
             await Server.rooms.delete(listed.id, @decision.seen)
+            form.reset()
             await on.close()
           }
         >

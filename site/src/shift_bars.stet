@@ -24,11 +24,21 @@ pub view ShiftLanes(
             <Block span={move.span} within={shift.span} class="merged"></Block>
           }
           if may_change {
-            <button class="plain" aria-label={description(shift)} data-tip={description(shift)} on.click={on.pick(shift.id)}>
+            <button
+              class="plain"
+              aria-label={description(shift)}
+              data-tip={description(shift)}
+              on.click={on.pick(shift.id)}
+            >
               <BarText shift={shift} label={label}/>
             </button>
           } else {
-            <div role="img" tabindex="0" aria-label={description(shift)} data-tip={description(shift)}>
+            <div
+              role="img"
+              tabindex="0"
+              aria-label={description(shift)}
+              data-tip={description(shift)}
+            >
               <BarText shift={shift} label={label}/>
             </div>
           }

@@ -1,5 +1,6 @@
 // The forms that add a shift and edit one.
 import calls
+import drafts
 import editing { Draft }
 import icons { Icon }
 import locale
@@ -36,9 +37,18 @@ pub view NewShiftDialog(day: DayView, start: ShiftStart, on.close) {
       }
     >
       <ShiftFields day={day} own_id={none} shift={edit @draft}/>
+      <drafts.Autosave name="new shift"/>
       <footer>
         <button class="primary">"Save"</button>
-        <button type="button" on.click={on.close()}>"Cancel"</button>
+        <button
+          type="button"
+          on.click={
+            form.reset()
+            on.close()
+          }
+        >
+          "Cancel"
+        </button>
       </footer>
     </form>
   </dialog.Dialog>
@@ -59,14 +69,24 @@ pub view ShiftDialog(day: DayView, saved: ShiftView, on.close) {
       }
     >
       <ShiftFields day={day} own_id={saved.id} shift={edit @draft}/>
+      <drafts.Autosave name="shift {Int(saved.id)}"/>
       <footer>
         <button class="primary">"Save"</button>
-        <button type="button" on.click={on.close()}>"Cancel"</button>
+        <button
+          type="button"
+          on.click={
+            form.reset()
+            on.close()
+          }
+        >
+          "Cancel"
+        </button>
         <button
           type="button"
           class="ghost danger end"
           on.click={
             await Server.shifts.remove(day.date, saved.id, @decision.seen)
+            form.reset()
             await on.close()
           }
         >

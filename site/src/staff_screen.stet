@@ -1,6 +1,7 @@
 // The staff list, and the forms that add someone to it or edit their entry.
 import avatar { Avatar }
 import calls
+import drafts
 import editing { Draft }
 import fields
 import locale
@@ -111,14 +112,24 @@ view AdultDialog(listed: ListedAdult, on.close) {
           "Saving takes their shifts after {locale.date(day, :full)} off the plan."
         </p>
       }
+      <drafts.Autosave name="adult {Int(listed.id)}"/>
       <footer>
         <button class="primary">"Save"</button>
-        <button type="button" on.click={on.close()}>"Cancel"</button>
+        <button
+          type="button"
+          on.click={
+            form.reset()
+            on.close()
+          }
+        >
+          "Cancel"
+        </button>
         <button
           type="button"
           class="ghost danger end"
           on.click={
             await Server.adults.delete(listed.id, @decision.seen)
+            form.reset()
             await on.close()
           }
         >
