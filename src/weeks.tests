@@ -5,6 +5,7 @@ import ../share/spans { span }
 import ./account { coordinator, educator }
 import ./days { drawn_spans }
 import ./head_counts { row, set_counts }
+import ./copying
 import ./main { monday, play }
 import ./problems { plan_a_short_day }
 import ./shifts { add_shift, hire, working }
@@ -45,5 +46,13 @@ test "the first and last dates that there are can be read" {
     )
     expect ed.send(Server.weeks.get(date)).any(day => day.date == date)
     expect ed.send(Server.days.get(date)).is_empty
+  })
+}
+
+test "the calendar's last week has each of its days" {
+  play(() => {
+    (cora, last_monday) = (coordinator("cora"), time.Date { year: 9999, month: 12, day: 27 })
+    expect cora.send(Server.weeks.get(last_monday)).size == 5
+    expect cora.send(Server.copying.targets(last_monday)).size == 5
   })
 }
