@@ -56,3 +56,8 @@ test "the calendar's last week has each of its days" {
     expect cora.send(Server.copying.targets(last_monday)).size == 5
   })
 }
+
+test "a week has just the days that share its Monday, in order" (date: time.Date) {
+  nearby = List.filled_by(15, i => i - 7).filter_map(offset => date.plus_days(offset))
+  expect week_of(date) == nearby.filter(other => other.monday() == date.monday())
+}
