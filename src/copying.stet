@@ -2,6 +2,7 @@
 import calls { Seen }
 import time
 import server/backend { Now, Tx, User }
+import ./dates { days_from }
 import ./day { Day }
 import ./spelling { date_text }
 import ./state { permit, State }
@@ -12,8 +13,7 @@ pub data Target { key date: time.Date, has_plan: Bool }
 
 // Gives the days that a copy can be made to, starting from `first`.
 export query targets(user: User, db: State, now: Now, first: time.Date) -> List<Target> {
-  dates = first.through(first.plus_days(days_offered - 1) else first)
-  dates
+  days_from(first, days_offered)
     .filter(date => not state.is_over(date, now))
     .map(date => Target { date, has_plan: not db.plan(user, date).is_empty() })
 }

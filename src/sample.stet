@@ -5,6 +5,7 @@ import server/backend { Tx, User }
 import ../share/center { Adult, AdultId, Room, RoomId, ShiftId }
 import ../share/ratios { Children }
 import ../share/spans { Span }
+import ./dates { days_from }
 import ./day { Day, HeadCount, Shift }
 import ./state { permit, State }
 
@@ -78,7 +79,7 @@ export mutation load(user: User, edit db: State, edit tx: Tx, first_day: time.Da
 
   rooms = add_rooms(edit db)
   adults = add_adults(edit db)
-  week = first_day.through(first_day.plus_days(6) else first_day)
+  week = days_from(first_day, 7)
   dates = week.filter(date => date == first_day or time.days_between(date.monday(), date) < 5)
   for i, away in absences {
     date = dates.get(i) else return

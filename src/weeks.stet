@@ -5,6 +5,7 @@ import ../share/center { AdultId, RoomId }
 import ../share/spans { Span }
 import ./coverage
 import ./coverage { Run }
+import ./dates { days_from }
 import ./days
 import ./state { State }
 
@@ -43,7 +44,7 @@ export query time_worked(user: User, db: State, date: time.Date) -> List<TimeWor
 // Gives the week that `date` is in, from Monday to Sunday.
 fn week_of(date: time.Date) -> List<time.Date> {
   monday = date.monday()
-  monday.through(monday.plus_days(6) else date)
+  days_from(monday, 7).filter(day => day.monday() == monday)  // The year 0 begins on a Saturday.
 }
 
 fn outline(user: User, db: State, date: time.Date) -> DayOutline {
