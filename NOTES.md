@@ -4,7 +4,11 @@
 - **Are the ratios the same in every room?** The brief could be read either way. Here the center has one set, for five age groups: infants, toddlers, twos, preschool and school age.
 - **May an older group have a stricter ratio than a younger one?** The youngest child sets a room's ratio, so a baby's arrival would then lower the adults needed. Such ratios are refused.
 - **Does the law where the center is limit group sizes, or which ages may mix?** The brief doesn't, so a merge is judged by capacity and ratio alone.
-- **Should a past day keep the ratios and capacities that it had?** It doesn't. This is a planner and not a record for inspectors, so every day is checked against the present ones.
+- **Should a past day keep the ratios and capacities that it had?** It doesn't. This is a planner and not a record for inspectors, so every day is checked against the present ones. Loosening a ratio therefore takes shortages off days that are over.
+- **Should more merges be listed?** The brief says "any rooms that could be merged". None is offered if it would take four rooms, one merge followed by another, or moving a room along with its guests, though each can cover a shortage. The last two could be offered as several steps. Four rooms would need a faster search.
+- **May a coordinator enable an educator whom a director disabled?** They may. The alternative is that only a director enables an account.
+- **Should disabling someone end the invitations that they sent?** It doesn't, so a director who is leaving can invite a second address as a director, and accept later. It's listed under Accounts, where it can be deleted.
+- **How far ahead may a day be planned?** There's no limit, so a coordinator's script could fill the server's memory: each copy of the largest day to 21 others adds about 3 MB. A limit of a year or two would stop that.
 
 ## Rules that always hold
 Who may do what:

@@ -9,13 +9,14 @@ Open http://127.0.0.1:8081 and sign in with those. You're the director: load the
 NOTES.md has the rules and the open questions. To read the code, start with src/day.stet, src/coverage.stet and src/merges.stet, which have the planning, and src/state.stet, which has what's saved. The page is in site/src/, and share/ has what both sides use.
 
 ## What's proved
-- **No adult is in two rooms at once.** Adding a shift to a day is refused just when that adult has another at the same time. Whatever is merged, one adult is never counted as the cover for two rooms.
+- **No adult is in two rooms at once.** Adding a shift to a day is refused just when that adult has another at the same time. Whatever is merged, one adult is never counted as the cover for two rooms. An adult here is an entry on the staff list, and someone who is listed under two different names counts as two.
 - **A room's count has the right people.** It has the children who are expected then and the adults who are on a shift, in the room that the plan's merges put them in. An adult who is on a break isn't counted anywhere.
 - **The youngest child sets the ratio, and the adults needed round up.** The answer is the fewest adults who meet that ratio, and it meets every older child's too.
 - **Every short or overfull minute is listed.** Each shortage and overflow has the right number for all of its minutes. None is listed twice, or split where its size doesn't change. At any minute with no shortage, every child is within their ratio.
 - **A suggested merge leaves no room overfull or short.** For all of the shortage, the host is within its capacity and every child's ratio, and the rooms that move are empty. No other room or time changes.
 - **No merge is missed.** Every merge of two rooms that would hold is suggested, unless one of them has already moved out at that time, or the one that would move has guests. If there's none, the same goes for merges of three, up to the six that move the fewest children.
 - **That's what the page is sent.** A day's shortages, overflows, suggestions and bands of adults come from its saved plan and the saved ratios and capacities, for every room that's open or in the plan. Each planned merge is listed, and is marked just if its rooms together are short of adults, or too many for the host, at some minute of it. Each day that a week shows has the same rooms and shortages, and says whether a room is ever overfull.
+- **Two periods, or two breaks, share an id just if they're for the same minutes.** That the form then keeps two people's edits with the right row is only tested.
 - **No call to the server lets** anyone but a director change a room or the ratios, or an educator change a day or the staff list, or anyone change a day that's over.
 - **No call to the server saves a day** in which a room's head count periods overlap, a shift's breaks overlap, or a room that has moved is in another merge at that time. The sample's periods are checked as it loads instead.
 
@@ -25,7 +26,8 @@ The proofs begin at what's saved, and end at the server's reply. They don't say 
 - No adult has two shifts that overlap, and each break is within its shift. That's checked whenever a day is made or read from the disk, by any code, and the first two proofs rest on it.
 - A merge that's being added leaves its room neither overfull nor short.
 - A plan uses only rooms and adults that are there that day, and none that's in a plan is deleted. So it's this check, and not a proof, that keeps someone from counting as cover after their last day.
-- Nobody is on the staff list twice, and an educator can't set someone else's name.
+- An adult who is added or edited doesn't have another's name. Which names count as the same is only tested.
+- An educator can't set someone else's name.
 
 The last two proved rules are checked on every save too. A new build checks the last on the days that are already saved, and doesn't start if one breaks it.
 
@@ -33,7 +35,7 @@ The last two proved rules are checked on every save too. A new build checks the 
 - **Against a plain model,** with five rooms and merges in the plan: that a day which is entered through the server shows the model's shortages, overflows and merges, that no merge is suggested twice, and that a suggested merge is accepted.
 - **Saving at the same moment.** Three coordinators' generated saves end as if they'd been made in turn. That and three particular races each run about 200 times, in varied orders. Screens that are out of date, lost replies and crashes have tests of their own.
 - **What a visitor can tell.** No reply depends on the rooms, staff or plans, or on whether an address is invited, has joined or is disabled. That includes signing in, asking for a link and setting a password, but not how long a reply takes. A visitor can tell whether the server has any account at all.
-- **The page,** with its drawings measured against the time axis. So are the figures that it's sent for the children's band, the table, the shifts and the hours worked, a merge's places filled and its ratio, and which days make up a week.
+- **The page,** with its drawings measured against the time axis, its shifts read by keyboard, and its dialogs left in each way that could lose typing. So are the figures that it's sent for the children's band, the table, the shifts and the hours worked, a merge's places filled and its ratio, and which days make up a week.
 - **Copying days, accounts and the limits on size.** test/largest_day.py runs two days of 40 rooms through the built server, and slow/every_large_day.sh adds 16 that are shaped to make the search for merges long. It answers each within about 3 seconds. No bound on the time is proved, and the page isn't tested on such days.
 
 ## Stet's parts
