@@ -1,16 +1,17 @@
 import calls { Edit, Seen }
 import server/access_test { Customer }
-import server/scenarios { Reply, TestClient, anonymous, checkpoint, wait }
+import server/scenarios { Reply, TestClient, anonymous, wait }
 import server/two_worlds
 import ../share/center { Adult, AdultId, Room, RoomId, ShiftId }
 import ../share/ratios { Children }
 import ../share/spans { span }
-import ./account { coordinator, director, educator, mailed_code }
+import ./account { coordinator, director, educator }
 import ./adults
 import ./copying
 import ./day { Merge }
 import ./days
 import ./head_counts { add_room, CountSheet, row, set_counts }
+import ./invitations { invite }
 import ./main { monday, play }
 import ./merging
 import ./people { id_of, invited }
@@ -83,13 +84,6 @@ test "a visitor can't tell who is invited, has joined or is disabled" with scena
     try_to_plan(anonymous())
     try_to_get_in(["ann", "bo", "cy"], code)
   })
-}
-
-// Returns the code in their link.
-fn invite(dee: TestClient, name: Str) -> Text {
-  since = checkpoint()
-  dee.send(Server.people.invite(name, "{name}@example.com", :educator))
-  mailed_code(name, since)
 }
 
 fn add_accounts(dee: TestClient, waiting: Str, joined: Str, disabled: Str) -> Reply {
