@@ -1,4 +1,5 @@
 // When an invitation ends. The first director is called Dee here.
+import tasks
 import server/scenarios { TestClient, anonymous, checkpoint, wait }
 import ./account { director, mailed_code, signed_in }
 import ./main { play }
@@ -85,5 +86,61 @@ test "whoever sets an invitation's role becomes its sender" {
     leaver = each(dana_id, cora_id)
     dee.send(Server.people.set_disabled(leaver, true))
     expect joins_by(eve) == (leaver == cora_id)
+  })
+}
+
+// Each of these takes away the right to invite a director.
+fn remove_director(dee: TestClient, id: Str, new_role: Role?) {
+  if new_role is some(role) and role is not :director {
+    dee.send(Server.people.set_role(id, role))
+  } else {
+    dee.send(Server.people.set_disabled(id, true))
+  }
+}
+
+fn has_joined(dee: TestClient, name: Str) -> Bool {
+  dee.send(Server.people.list()).any(it => it.name == name and not it.is_invited)
+}
+
+// Checking a password takes time, so these are long enough for either call to be saved first.
+type Delay = Int where 0 <= it < 100
+
+test "someone who accepts as their sender is removed has joined by then, or is refused" (
+  delays: [Delay; 2],
+  new_role: Role?,
+) {
+  set_time_limit(5m)
+  play(() => {
+    (dee, (dana, dana_id)) = (director(), invited("dana", :director))
+    code = invite(dana, "sam", :director)
+    answers = simulate(only: [], () => tasks.map_index(2, i => {
+      wait(100us * delays[i])
+      if i == 0 { return joins_by(code) }
+      remove_director(dee, dana_id, new_role)
+      has_joined(dee, "sam")
+    }))
+
+    expect answers[0] == answers[1] and listed_names().has("sam") == answers[0]
+  })
+}
+
+test "an invitation that's sent as its sender is removed doesn't outlast them" (
+  delays: [Delay; 2],
+  new_role: Role?,
+) {
+  set_time_limit(5m)
+  play(() => {
+    (dee, (dana, dana_id)) = (director(), invited("dana", :director))
+    _ = simulate(only: [], () => tasks.map_index(2, i => {
+      wait(100us * delays[i])
+      if i == 0 {
+        reply = dana.post_call(Server.people.invite("sam", "sam@example.com", :director))
+        expect reply.status() is 200 | 401 | 403
+      } else {
+        remove_director(dee, dana_id, new_role)
+      }
+    }))
+
+    expect listed_names().sorted() == ["Director", "dana"]
   })
 }
