@@ -4,7 +4,7 @@ A day planner for a childcare center. The director sets the rooms and the ratios
 
     ADMIN_EMAIL=you@example.com ADMIN_PASSWORD=… stet run --watch
 
-Open http://127.0.0.1:8081 and sign in with those. You're the director: load the sample center or add your own rooms, and invite the others under Accounts. Until mail is set up, the server prints each invitation. Any director can demote or disable another. It needs Node 22.15 or later, and `stet test --scripts` needs Chromium and Python 3 too.
+Open http://127.0.0.1:8081 and sign in with those. You're the director: load the sample center or add your own rooms, and invite the others under Accounts. Until mail is set up, the server prints each invitation. Any director can demote or disable another, which ends the invitations that they could no longer send. It needs Node 22.15 or later, and `stet test --scripts` needs Chromium and Python 3 too.
 
 NOTES.md has the rules and the open questions. To read the code, start with src/day.stet, src/coverage.stet and src/merges.stet, which have the planning, and src/state.stet, which has what's saved. The page is in site/src/, and share/ has what both sides use.
 
@@ -28,15 +28,17 @@ The proofs begin at what's saved, and end at the server's reply. They don't say 
 - A plan uses only rooms and adults that are there that day, and none that's in a plan is deleted. So it's this check, and not a proof, that keeps someone from counting as cover after their last day.
 - An adult who is added or edited doesn't have another's name. Which names count as the same is only tested.
 - An educator can't set someone else's name.
+- Whoever sends an invitation or sets its role is saved as its sender, and no waiting invitation has a sender who is disabled or couldn't send it. That an ended invitation's links are refused is only tested.
 
 The last two proved rules are checked on every save too. A new build checks the last on the days that are already saved, and doesn't start if one breaks it.
 
 ## What's only tested
 - **Against a plain model,** with five rooms and merges in the plan: that a day which is entered through the server shows the model's shortages, overflows and merges, that no merge is suggested twice, and that a suggested merge is accepted.
+- **Accounts and invitations,** against a model of their own, with several people inviting, joining, disabling and giving roles in generated orders. Accepting or sending an invitation just as its sender is removed is run in varied orders too.
 - **Saving at the same moment.** Three coordinators' generated saves end as if they'd been made in turn. That and three particular races each run about 200 times, in varied orders. Screens that are out of date, lost replies and crashes have tests of their own.
 - **What a visitor can tell.** No reply depends on the rooms, staff or plans, or on whether an address is invited, has joined or is disabled. That includes signing in, asking for a link and setting a password, but not how long a reply takes. A visitor can tell whether the server has any account at all.
 - **The page,** with its drawings measured against the time axis, its shifts read by keyboard, and its dialogs left in each way that could lose typing. So are the figures that it's sent for the children's band, the table, the shifts and the hours worked, a merge's places filled and its ratio, and which days make up a week.
-- **Copying days, accounts and the limits on size.** test/largest_day.py runs two days of 40 rooms through the built server, and slow/every_large_day.sh adds 16 that are shaped to make the search for merges long. It answers each within about 3 seconds. No bound on the time is proved, and the page isn't tested on such days.
+- **Copying days and the limits on size.** test/largest_day.py runs two days of 40 rooms through the built server, and slow/every_large_day.sh adds 16 that are shaped to make the search for merges long. It answers each within about 3 seconds. No bound on the time is proved, and the page isn't tested on such days.
 
 ## Stet's parts
 The page uses the starter's look, data_table, dialog, drafts, tabs, menus, toasts, tooltips, relative_time, avatar and icons. The charts are its own, since there's no part for them. It leaves these:
@@ -47,6 +49,8 @@ The page uses the starter's look, data_table, dialog, drafts, tabs, menus, toast
 
 ## Putting it online
 Stet's pages are experimental.
+
+**If you're upgrading, look over the invitations under Accounts.** Those that were saved before the app recorded senders don't end when whoever sent them is disabled or demoted. Delete any that you don't expect, above all a director's, and send the rest again to become their sender.
 
 For a hosting service, run `stet release --verify --target x86_64-linux-gnu` and then `stet deploy docker`, which adds a Dockerfile and out/backup. Ship everything in out/, and give it these settings. `stet doc DEPLOY BACKUPS` has the rest.
 - HOST=0.0.0.0 serves other machines, and PORT is 8080 by default. HOSTS lists the names that people call it by, separated by commas, such as planner.example.com or a router's nas.lan or nas.fritz.box. The server refuses any other, apart from an address or a local name such as localhost.

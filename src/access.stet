@@ -16,7 +16,19 @@ pub fn may(user: User, duty: Duty) -> Bool { user.role >= duty.least_role().rank
 
 pub fn permit(tx: saved_state.Tx, duty: Duty) { roles.check_at_least(tx.role, duty.least_role()) }
 
+// Whether someone could send this invitation, as both accounts are now.
+pub fn could_send(accounts: members.Members, sender_id: Str, invitee_id: Str) -> Bool {
+  sender = accounts.get(sender_id) else return false
+  invitee = accounts.get(invitee_id) else return false
+  not sender.disabled and sender.role >= roles.with_rank(invitee.role).least_sender().rank()
+}
+
 // ## Reading
+
+// Gives the invitees' user ids.
+pub fn State.invitations_from(self, _staff: Staff, sender_id: Str) -> List<Text> {
+  @senders.all().keys().filter(id => @senders.get(id) == sender_id)
+}
 
 // In the order that they were added.
 pub fn State.all_rooms(self, _user: User) -> Map<RoomId, Room> { @rooms.all().to_map() }
@@ -82,6 +94,11 @@ pub fn State.new_id(edit self) -> Int {
   @last_id
 }
 
+pub fn State.put_sender(edit self, tx: saved_state.Tx, invitee_id: Str) {
+  @senders.put(invitee_id, tx.user_id)
+}
+
+pub fn State.remove_sender(edit self, invitee_id: Str) { @senders.remove(invitee_id) }
 pub fn State.put_room(edit self, id: RoomId, take room: Room) { @rooms.put(id, room) }
 pub fn State.put_ratios(edit self, ratios: Ratios) { @ratios = ratios }
 pub fn State.put_adult(edit self, id: AdultId, take adult: Adult) { @adults.put(id, adult) }

@@ -30,12 +30,14 @@ fn listed_names() -> List<Text> {
   director().send(Server.people.list()).map(it => copy it.name)
 }
 
-fn is_mailed_on_request(name: Str) -> Bool {
+// Returns the code in the link, or none if nothing is mailed.
+pub fn ask_for_link(name: Str) -> Text? {
   wait(11m, jumps: 1)  // Nobody is mailed twice in ten minutes.
   since = checkpoint()
   anonymous().send(Server.reset.send_link("{name}@example.com"))
   wait(20s)
-  not since.outgoing_calls("MAIL {name}@example.com").is_empty()
+  if since.outgoing_calls("MAIL {name}@example.com").is_empty() { return none }
+  mailed_code(name, since)
 }
 
 test "disabling a director ends their invitations for good, but not those who have joined" {
@@ -46,7 +48,7 @@ test "disabling a director ends their invitations for good, but not those who ha
     dee.send(Server.people.set_disabled(dana_id, true))
     expect not joins_by(sam)
     expect listed_names().sorted() == ["Director", "dana", "eve"]
-    expect not is_mailed_on_request("sam") and is_mailed_on_request("eve")
+    expect ask_for_link("sam") is none and ask_for_link("eve") is not none
     expect signed_in("eve").send(Server.account.me()).role is :educator
 
     dee.send(Server.people.set_disabled(dana_id, false))

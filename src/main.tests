@@ -7,7 +7,9 @@ import ./account { director }  // so that stet eval has it
 pub const monday = time.Date { year: 2027, month: 3, day: 1 }
 
 // Starts the server and runs a scene.
-pub fn play(scene: fn()) {
+pub fn play(scene: fn()) { play_on(main, scene) }
+
+pub fn play_on(program: concurrent fn() -> u8, scene: fn()) {
   settings: [Str] = [
     "ADMIN_EMAIL=director@example.com",
     "ADMIN_PASSWORD=a-password",
@@ -16,5 +18,5 @@ pub fn play(scene: fn()) {
     "SITE_URL=https://app.example",
   ]
 
-  scenarios.run(main, settings: settings, scene)
+  scenarios.run(program, settings: settings, scene)
 }

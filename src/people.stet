@@ -63,35 +63,53 @@ data Invitation { name: UserName, email: Text, role: Role }
 
 Invitation is backend.Change {
   fn save(self, staff: Staff, edit db: State, edit tx: Tx) {
-    if @role is not :educator { roles.check_at_least(staff.role, :director) }
+    roles.check_at_least(staff.role, @role.least_sender())
     member = password_reset.invite(edit tx, @email, members.as_staff(staff), database)
     members.set_role(edit tx, member.id, @role.rank(), members.as_staff(staff), database)
     db.names.put(member.id, @name)
+    db.put_sender(tx, member.id)
   }
 }
 
 // Removes someone who hasn't accepted, which ends their link and frees their address.
 export mutation withdraw(staff: Staff, edit db: State, edit tx: Tx, id: Text) {
-  members.withdraw_invitation(edit tx, id, members.as_staff(staff), database)
-  db.names.remove(id)
+  end_invitation(staff, edit db, edit tx, id)
 }
 
-export mutation set_role(staff: Staff, edit _db: State, edit tx: Tx, id: Text, role: Role) {
+export mutation set_role(staff: Staff, edit db: State, edit tx: Tx, id: Text, role: Role) {
   roles.check_at_least(staff.role, :director)
   members.set_role(edit tx, id, role.rank(), members.as_staff(staff), database)
+  if tx.members.get(id)?.invited == true { db.put_sender(tx, id) }
+  end_lapsed_invitations(staff, edit db, edit tx, sender_id: id)
 }
 
 // For someone who has left. They're signed out and can't sign in, and their rows stay.
 export mutation set_disabled(
   staff: Staff,
-  edit _db: State,
+  edit db: State,
   edit tx: Tx,
   id: Text,
   is_disabled: Bool,
 ) {
   if is_disabled {
     members.disable(edit tx, id, members.as_staff(staff), database)
+    end_lapsed_invitations(staff, edit db, edit tx, sender_id: id)
   } else {
     members.enable(edit tx, id, members.as_staff(staff), database)
   }
+}
+
+// This is part of the change that takes the sender's right away, so nobody can accept in between.
+fn end_lapsed_invitations(staff: Staff, edit db: State, edit tx: Tx, sender_id: Str) {
+  for id in db.invitations_from(staff, sender_id) {
+    if not state.could_send(tx.members, sender_id, id) {
+      end_invitation(staff, edit db, edit tx, id)
+    }
+  }
+}
+
+fn end_invitation(staff: Staff, edit db: State, edit tx: Tx, id: Str) {
+  members.withdraw_invitation(edit tx, id, members.as_staff(staff), database)
+  db.names.remove(id)
+  db.remove_sender(id)
 }

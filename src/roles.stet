@@ -11,6 +11,12 @@ pub table Role.rank(self) -> Int {
   :director    => 5
 }
 
+// The lowest role that can invite someone to this one.
+pub table Role.least_sender(self) -> Role {
+  :educator                 => :coordinator
+  :coordinator or :director => :director
+}
+
 pub fn with_rank(rank: Int) -> Role {
   Role.all.filter(role => role.rank() <= rank).max_by(role => role.rank()) else :educator
 }

@@ -5,7 +5,7 @@ part consistency
 
 import calls
 import time
-import server/backend { User }
+import server/backend { Staff, User }
 import server/members
 import server/saved_state
 import server/store
@@ -28,6 +28,10 @@ pub data SavedDay { plan: Day, changed_by: Text, changed_at: Moment, revision: I
 pub type State {
   // By user id. Show these to others, and not email addresses.
   pub names: store.Table<Text, UserName> = store.Table(),
+
+  // Who last sent each waiting invitation or set its role, by the invitee's user id. One that was
+  // saved before this table has no row.
+  senders: store.Table<Text, Text> = store.Table(),
   rooms: store.Table<RoomId, Room> = store.Table(),
   ratios: Ratios = starting_ratios,
   adults: store.Table<AdultId, Adult> = store.Table(),
@@ -56,12 +60,23 @@ pub State is saved_state.Stored {
   // This runs after every change, whichever mutation made it. If a rule is broken, nothing is
   // saved.
   fn rules(before: State, after: State, edit tx: saved_state.Tx) {
-    State { names, rooms, ratios, adults, days, last_id: _ } = after
+    State { names, senders, rooms, ratios, adults, days, last_id: _ } = after
     is_coordinator = tx.role >= Role.coordinator.rank()
     is_director = tx.role >= Role.director.rank()
 
     only_own_name = names.all_changes(before.names, (member_id, _, _) => member_id == tx.user_id)
     tx.guard_rule("only a coordinator can set someone else's name", only_own_name or is_coordinator)
+
+    // A rule can't tell whose account has changed, so this looks at every invitation.
+    all_stand = senders.all().to_map().all((id, sender) => could_send(tx.members, sender, id))
+    tx.guard_rule("an invitation lasts only while its sender could send it", all_stand)
+
+    // Sending an invitation sets its role too.
+    has_senders = tx.members.new_roles().all(given => {
+      tx.members.get(given.id)?.invited != true or senders.get(given.id) == tx.user_id
+    })
+
+    tx.guard_rule("whoever sets an invitation's role is saved as its sender", has_senders)
 
     may_set_rooms = rooms.all_changes(before.rooms, (_, _, _) => is_director)
     kept_rooms = tx.keeps_rule("only a director can change a room", may_set_rooms)

@@ -39,6 +39,35 @@ test "only a coordinator can set someone else's name" {
   expect is_allowed(:coordinator, current => current.names.put("bo", "Bo"))
 }
 
+// They have no password, so they count as invited.
+fn add_member(edit tx: saved_state.Tx, name: Str, role: Role) -> Text {
+  id = members.add_account(edit tx, "{name}@example.com", members.no_password(), database).id
+  members.set_role(edit tx, id, role.rank(), members.allowed_by_app(), database)
+  id
+}
+
+test "an invitation lasts only while its sender could send it" {
+  (own, given, is_disabled) = (each(Role.all), each(Role.all), each(false, true))
+  var after = State {}, tx = saved_state.fake_tx("ann", Moment.epoch(), Role.director.rank())
+  dana = add_member(edit tx, "dana", own)
+  after.senders.put(add_member(edit tx, "sam", given), dana)
+  if is_disabled {
+    members.disable(edit tx, dana, members.allowed_by_app(), database)
+  }
+
+  saved_state.run_rules(State {}, after, edit tx)
+  may_send = own is :director or (own is :coordinator and given is :educator)
+  expect (tx.broken_rule?.text() == "an invitation lasts only while its sender could send it")
+    == (is_disabled or not may_send)
+}
+
+test "whoever sets an invitation's role is saved as its sender" {
+  var tx = saved_state.fake_tx("ann", Moment.epoch(), Role.director.rank())
+  _ = add_member(edit tx, "sam", each(Role.all))
+  saved_state.run_rules(State {}, State {}, edit tx)
+  expect tx.broken_rule?.text() == "whoever sets an invitation's role is saved as its sender"
+}
+
 test "only a director can change a room" {
   (role, id) = (each(Role.all), each(acorns, RoomId(9)))
   larger = Room { name: "Hall", capacity: 30 }
