@@ -1,4 +1,4 @@
-import test_tabs { open_tab }
+import test_tabs { css, open_tab }
 import server/scenarios { TestClient, anonymous, checkpoint }
 import ./account { director, mailed_code, signed_in }
 import ./main { play }
@@ -85,5 +85,52 @@ test "a coordinator can't demote or rename someone by inviting them again" with 
 
     expect cora.send(Server.people.withdraw(id_of(dee, "bo"))) fails e and e.kind is :forbidden
     expect dee.send(Server.people.list()) == before
+  })
+}
+
+test "a coordinator can't enable an educator, even one whom they disabled"
+    with scenarios, test_tabs {
+  play(() => {
+    (dee, (cora, _), (_, ed_id)) = (director(), invited("cora", :coordinator), invited("ed"))
+    tab = cora.open_tab("/people")
+    if each(true, false) {
+      tab.click("Disable ed@example.com")
+    } else {
+      dee.send(Server.people.set_disabled(ed_id, true))
+      tab.reload()
+    }
+
+    expect cora.send(Server.people.set_disabled(ed_id, false)) fails e
+      and e.message == "Only a director can do that."
+    expect tab.is_visible("ed@example.com · educator, disabled")
+      and tab.count(css("li button")) == 0
+    expect anonymous().send(Server.account.sign_in("ed@example.com", "a-password")) fails e
+      and e.kind is :forbidden
+
+    dee.open_tab("/people").click("Enable ed@example.com")
+    expect signed_in("ed").send(Server.account.me()).role is :educator
+  })
+}
+
+test "a coordinator can't delete or resend an invitation that's disabled"
+    with scenarios, test_tabs {
+  play(() => {
+    (dee, (cora, _)) = (director(), invited("cora", :coordinator))
+    cora.send(Server.people.invite("fay", "fay@example.com", :educator))
+    (tab, fay_id) = (cora.open_tab("/people"), id_of(dee, "fay"))
+    expect tab.texts(css("li button")) == ["Disable", "Delete"]
+    dee.send(Server.people.set_disabled(fay_id, true))
+    before = dee.send(Server.people.list())
+
+    expect cora.send(Server.people.withdraw(fay_id)) fails e
+      and e.message == "Only a director can do that."
+    for email in ["fay@example.com", "FAY@example.com"] {
+      expect cora.send(Server.people.invite("fay", email, :educator)) fails e and e.code == "taken"
+    }
+
+    tab.reload()
+    expect tab.count(css("li button")) == 0 and dee.send(Server.people.list()) == before
+    dee.open_tab("/people").click("Delete fay@example.com")
+    cora.send(Server.people.invite("fay", "fay@example.com", :educator))
   })
 }
