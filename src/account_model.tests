@@ -99,7 +99,7 @@ fn Model.set_role(edit self, by: Str, email: Str, role: Role) -> Bool {
 }
 
 fn Model.set_disabled(edit self, by: Str, email: Str, is_disabled: Bool) -> Bool {
-  if not @may_change(by, email) { return false }
+  if not @may_change(by, email) or not (is_disabled or @role_of(by) == :director) { return false }
   edit account = @accounts.get(email) else return false
   account.is_disabled = is_disabled
   if is_disabled { account.has_link = false }
@@ -108,6 +108,7 @@ fn Model.set_disabled(edit self, by: Str, email: Str, is_disabled: Bool) -> Bool
 
 fn Model.withdraw(edit self, by: Str, email: Str) -> Bool {
   if not @may_change(by, email) or @accounts.get(email)?.sender is none { return false }
+  if @accounts.get(email)?.is_disabled == true and @role_of(by) != :director { return false }
   _ = @accounts.swap_remove(email)
   true
 }

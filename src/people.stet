@@ -95,8 +95,14 @@ export mutation set_disabled(
     members.disable(edit tx, id, members.as_staff(staff), database)
     end_lapsed_invitations(staff, edit db, edit tx, sender_id: id)
   } else {
-    members.enable(edit tx, id, members.as_staff(staff), database)
+    enable(staff, edit tx, id)
   }
+}
+
+fn enable(staff: Staff, edit tx: Tx, id: Str) {
+  claim before members.enable(_, _, _, _) { (old tx).role >= Role.director.rank() }
+
+  members.enable(edit tx, id, members.as_staff(staff), database)
 }
 
 // This is part of the change that takes the sender's right away, so nobody can accept in between.
@@ -109,6 +115,10 @@ fn end_lapsed_invitations(staff: Staff, edit db: State, edit tx: Tx, sender_id: 
 }
 
 fn end_invitation(staff: Staff, edit db: State, edit tx: Tx, id: Str) {
+  claim before members.withdraw_invitation(_, _, _, _) {
+    (old tx).role >= Role.director.rank() or (old tx).members.get(id)?.disabled != true
+  }
+
   members.withdraw_invitation(edit tx, id, members.as_staff(staff), database)
   db.names.remove(id)
   db.remove_sender(id)
