@@ -6,7 +6,6 @@
 - **Does the law where the center is limit group sizes, or which ages may mix?** The brief doesn't, so a merge is judged by capacity and ratio alone.
 - **Should a past day keep the ratios and capacities that it had?** It doesn't. This is a planner and not a record for inspectors, so every day is checked against the present ones. Loosening a ratio therefore takes shortages off days that are over.
 - **Should more merges be listed?** The brief says "any rooms that could be merged". None is offered if it would take four rooms, one merge followed by another, or moving a room along with its guests, though each can cover a shortage. The last two could be offered as several steps. Four rooms would need a faster search.
-- **May a coordinator enable an educator whom a director disabled?** They may. The alternative is that only a director enables an account.
 - **How far ahead may a day be planned?** There's no limit, so a coordinator's script could fill the server's memory: each copy of the largest day to 21 others adds about 3 MB. A limit of a year or two would stop that.
 
 ## Rules that always hold
@@ -15,6 +14,7 @@ Who may do what:
 - An **educator** may read every day's plan, and change nothing but their own password.
 - A **coordinator** may also keep the staff list, enter head counts, shifts and breaks, merge rooms, and invite or disable educators.
 - Only a **director** may set the rooms, their capacities and the ratios, or give someone a role.
+- Only a director can let a disabled account back in, whoever disabled it. A coordinator can't enable it, delete it or invite it again, and isn't offered those buttons.
 - Nobody joins on an invitation whose sender has since been disabled or lost the right to send it, even when the two happen at the same moment. Either they had already joined, or they're refused.
 
 The plan:
@@ -31,6 +31,7 @@ The plan:
 ## Other rules
 - An invitation's sender is whoever last sent it or set its role. One that hasn't been accepted ends when they're disabled, or given a role that couldn't send it.
 - It ends as if it had been deleted: its links are refused, no new one is mailed on request, it leaves Accounts, and the address can be invited afresh. Enabling or promoting the sender doesn't bring it back. People who have joined stay.
+- Nobody can send a disabled invitation again. A director first enables it or deletes it.
 - An invitation from before senders were saved has none, so it stays. It gets one if it's sent again or its role is set.
 - A new center's ratios are 1:4, 1:5, 1:6, 1:10 and 1:12, from infants to school age, until the director changes them.
 - Times are whole minutes within one day, so nothing runs past 11:59 pm. One shift may begin in the minute that another ends.

@@ -17,6 +17,7 @@ NOTES.md has the rules and the open questions. To read the code, start with src/
 - **No merge is missed.** Every merge of two rooms that would hold is suggested, unless one of them has already moved out at that time, or the one that would move has guests. If there's none, the same goes for merges of three, up to the six that move the fewest children.
 - **That's what the page is sent.** A day's shortages, overflows, suggestions and bands of adults come from its saved plan and the saved ratios and capacities, for every room that's open or in the plan. Each planned merge is listed, and is marked just if its rooms together are short of adults, or too many for the host, at some minute of it. Each day that a week shows has the same rooms and shortages, and says whether a room is ever overfull.
 - **Two periods, or two breaks, share an id just if they're for the same minutes.** That the form then keeps two people's edits with the right row is only tested.
+- **Only a director can enable an account, or delete an invitation that's disabled.** That a disabled account can't sign in or be invited again comes from Stet's accounts, and is only tested here.
 - **No call to the server lets** anyone but a director change a room or the ratios, or an educator change a day or the staff list, or anyone change a day that's over.
 - **No call to the server saves a day** in which a room's head count periods overlap, a shift's breaks overlap, or a room that has moved is in another merge at that time. The sample's periods are checked as it loads instead.
 
@@ -30,7 +31,7 @@ The proofs begin at what's saved, and end at the server's reply. They don't say 
 - An educator can't set someone else's name.
 - Whoever sends an invitation or sets its role is saved as its sender, and no waiting invitation has a sender who is disabled or couldn't send it. That an ended invitation's links are refused is only tested.
 
-The last two proved rules are checked on every save too. A new build checks the last on the days that are already saved, and doesn't start if one breaks it.
+The two proved rules that begin "No call to the server" are checked on every save too. A new build checks the second on the days that are already saved, and doesn't start if one breaks it.
 
 ## What's only tested
 - **Against a plain model,** with five rooms and merges in the plan: that a day which is entered through the server shows the model's shortages, overflows and merges, that no merge is suggested twice, and that a suggested merge is accepted.

@@ -1,6 +1,6 @@
 // What coordinators and directors do to other people's accounts. Each can change those of a lower
 // rank, and directors can also demote or disable each other. Nobody can change their own, so a
-// director is always left.
+// director is always left. Only a director can change an account that's disabled.
 //
 // Nothing here sets a password or an address, since whoever can do that can sign in as anyone, and
 // read what's private to them. People choose their own passwords, by a link that's mailed to them.
@@ -44,14 +44,16 @@ export query list(staff: Staff) -> List<Person> {
     role: roles.with_rank(member.role),
     is_invited: member.invited,
     is_disabled: member.disabled,
-    may_change: member.role < staff.role
-      or (member.role == staff.role
-        and staff.role >= Role.director.rank()
-        and member.id != staff.id),
+    may_change: if staff.role >= Role.director.rank() {
+      member.id != staff.id
+    } else {
+      member.role < staff.role and not member.disabled
+    },
   })
 }
 
-// Adds a member, and mails them a link. Until they've used it, inviting them again sends a new one.
+// Adds a member, and mails them a link. Until they've used it, inviting them again sends a new one,
+// unless they've been disabled, when their address counts as taken.
 // Checking the mail settings needs a port, which a transaction can't use. So this returns `After`,
 // and Invitation's `save` is the transaction.
 export mutation invite(_: Staff, name: UserName, email: Text, role: Role) -> After<Invitation, ()> {
@@ -102,6 +104,7 @@ export mutation set_disabled(
 fn enable(staff: Staff, edit tx: Tx, id: Str) {
   claim before members.enable(_, _, _, _) { (old tx).role >= Role.director.rank() }
 
+  roles.check_at_least(tx.role, :director)
   members.enable(edit tx, id, members.as_staff(staff), database)
 }
 
@@ -119,6 +122,8 @@ fn end_invitation(staff: Staff, edit db: State, edit tx: Tx, id: Str) {
     (old tx).role >= Role.director.rank() or (old tx).members.get(id)?.disabled != true
   }
 
+  // Otherwise a coordinator could delete a disabled invitation, and send a new one.
+  if tx.members.get(id)?.disabled == true { roles.check_at_least(tx.role, :director) }
   members.withdraw_invitation(edit tx, id, members.as_staff(staff), database)
   db.names.remove(id)
   db.remove_sender(id)
