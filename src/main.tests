@@ -1,10 +1,15 @@
 // Scenes run the real main on a simulated network, disk and clock.
 import time
-import server/scenarios
+import server/scenarios { move_clock }
 import ./account { director }  // so that stet eval has it
 
 // Each scene starts just after 09:00 UTC on this day.
 pub const monday = time.Date { year: 2027, month: 3, day: 1 }
+
+pub fn date_of(text: Str) -> time.Date { time.Date.parse(text) else panic("that isn't a date") }
+
+// Call this first in a scene, to play it on another day.
+pub fn set_today(date: time.Date) { move_clock(date.start_of_day() - monday.start_of_day()) }
 
 // Starts the server and runs a scene.
 pub fn play(scene: fn()) { play_on(main, scene) }
