@@ -141,6 +141,13 @@ pub fn Day.is_empty(self) -> Bool {
   @counts.is_empty() and @shifts.is_empty() and @merges.is_empty()
 }
 
+// Whether this has no entry that `other` lacks.
+pub fn Day.is_part_of(self, other: Day) -> Bool {
+  @counts.all(count => other.counts.has(count))
+    and @shifts.all(shift => other.shifts.has(shift))
+    and @merges.all(merge => other.merges.has(merge))
+}
+
 // Returns each room that the day mentions.
 pub fn Day.rooms(self) -> Set<RoomId> {
   claim every room: RoomId { result.has(room) == @mentions(room) }

@@ -98,6 +98,13 @@ pub State is saved_state.Stored {
     kept_past = tx.keeps_rule("a day that's over can't be changed", only_open_days)
     proved require kept_past
 
+    only_near_days = days.all_changes(before.days, (date, old_day, new_day) => {
+      not is_too_far(date, tx.now) or adds_nothing(old_day, new_day)
+    })
+
+    kept_far = tx.keeps_rule("nothing is added to a day that's too far ahead", only_near_days)
+    proved require kept_far
+
     guard_consistency(before, after, edit tx)
 
     // No mutation can break the invariants below.
@@ -136,6 +143,18 @@ pub proof fn new_state_is_valid() { claim State {}.is_valid() }
 // The server doesn't know the center's time zone, so a day is over once it has ended in the last
 // one, which is 12 hours behind UTC.
 pub fn is_over(date: time.Date, now: Moment) -> Bool { now >= date.start_of_day() + 36h }
+
+const max_days_ahead = 730
+
+// Today is taken in UTC.
+pub fn is_too_far(date: time.Date, now: Moment) -> Bool {
+  time.days_between(time.date(now), date) > max_days_ahead
+}
+
+fn adds_nothing(before: SavedDay?, after: SavedDay?) -> Bool {
+  day = after else return true
+  before is some(earlier) and day.plan.is_part_of(earlier.plan)
+}
 
 // This is what a loop that changes several days has to keep.
 pub spec fn State.has_same_past(self, before: State, now: Moment) -> Bool {

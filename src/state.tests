@@ -26,7 +26,10 @@ fn sample_state() -> State {
 
 // Returns whether the rules let Ann make this edit in that role.
 fn is_allowed(role: Role, make_edit: fn(edit State)) -> Bool {
-  before = sample_state()
+  is_allowed_from(sample_state(), role, make_edit)
+}
+
+fn is_allowed_from(before: State, role: Role, make_edit: fn(edit State)) -> Bool {
   var after = copy before, tx = saved_state.fake_tx("ann", Moment.epoch(), role.rank())
   make_edit(edit after)
   saved_state.run_rules(before, after, edit tx)
@@ -112,6 +115,37 @@ test "a day that's over can't be changed" {
 test "a day is over from noon UTC on the next" (date: time.Date) {
   noon = (date.plus_days(1) else return).start_of_day() + 12h
   expect not is_over(date, noon - 1ms) and is_over(date, noon) and is_over(date, noon + 9000h)
+}
+
+// Each of these has one entry more than the first, or has changed one.
+fn plans_that_add() -> List<Day> {
+  plan = Day { shifts: [shift_of(1, acorns, span(800, 900))] }
+  [
+    copy plan,
+    Day { ..plan, counts: [count_of(acorns, span(800, 900), Children { twos: 1 })] },
+    Day { ..plan, merges: [Merge { host: birches, guests: [acorns], span: span(800, 900) }] },
+    Day { shifts: plan.shifts + [shift_of(2, acorns, span(800, 900))] },
+    Day { shifts: [shift_of(1, acorns, span(800, 901))] },
+  ]
+}
+
+test "nothing is added to a day that's too far ahead" {
+  (days_ahead, plans) = (each(730, 731), plans_that_add())
+  (date, plan) = (time.Date.from_day_number(days_ahead), plans[each(1..5)])
+  var begun = sample_state()
+  save_day(edit begun, date, plans[0])
+  expect is_allowed_from(begun, :director, current => save_day(edit current, date, plan))
+    == (days_ahead == 730)
+  expect is_allowed(:director, current => save_day(edit current, date, Day {}))
+    == (days_ahead == 730)
+  expect is_allowed_from(begun, :director, current => save_day(edit current, date, Day {}))
+}
+
+// The proof of that rule takes `is_too_far` as it's written.
+test "a day can be planned from midnight UTC, 730 days before it" (date: time.Date) {
+  midnight = (date.plus_days(-731) else return).start_of_day() + 24h
+  expect is_too_far(date, midnight - 1ms) and not is_too_far(date, midnight)
+  expect not is_too_far(date, midnight + 90_000h)
 }
 
 test "a new merge leaves no room overfull or short" {
