@@ -6,7 +6,6 @@
 - **Does the law where the center is limit group sizes, or which ages may mix?** The brief doesn't, so a merge is judged by capacity and ratio alone.
 - **Should a past day keep the ratios and capacities that it had?** It doesn't. This is a planner and not a record for inspectors, so every day is checked against the present ones. Loosening a ratio therefore takes shortages off days that are over.
 - **Should more merges be listed?** The brief says "any rooms that could be merged". None is offered if it would take four rooms, one merge followed by another, or moving a room along with its guests, though each can cover a shortage. The last two could be offered as several steps. Four rooms would need a faster search.
-- **How far ahead may a day be planned?** There's no limit, so a coordinator's script could fill the server's memory: each copy of the largest day to 21 others adds about 3 MB. A limit of a year or two would stop that.
 
 ## Rules that always hold
 Who may do what:
@@ -27,6 +26,7 @@ The plan:
 - Nobody's save silently replaces a change to the plan that they haven't seen.
 - Nobody counts as cover after their last day, and nobody is on the staff list twice.
 - A day that's over can't be changed.
+- Nothing is added to a day more than 730 days ahead.
 
 ## Other rules
 - An invitation's sender is whoever last sent it or set its role. One that hasn't been accepted ends when they're disabled, or given a role that couldn't send it.
@@ -44,6 +44,8 @@ The plan:
 - In a merge, the adults move with their children. A host may take in more rooms, but can't move while it has guests.
 - A merge that a later change spoils stays in the plan, marked "No longer works", until someone undoes it.
 - "Today" is the device's. A day is over at noon UTC on the next, when it has ended in every time zone.
+- The last day that can be planned is 730 days after today's date in UTC. Head counts, shifts, merges, copies and the sample are refused for a later day, in words that give that last day. A copy or a sample that includes such a day saves nothing, and the page doesn't offer them.
+- Later days and weeks can still be read. A plan that's already on one can be cleared or copied to a nearer day, and can lose a shift or a merge, but its shifts and head counts can't be edited. It still loses an adult's shifts when they're given a last day.
 - A copy only fills days that are empty. It leaves out merges, adults who have left and rooms that have closed.
 - Giving an adult a last day removes their later shifts. A room can't be given one while it's in a later day's plan. Neither affects days that are over.
 - A room or an adult can be deleted only if no plan has them.

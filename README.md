@@ -18,10 +18,10 @@ NOTES.md has the rules and the open questions. To read the code, start with src/
 - **That's what the page is sent.** A day's shortages, overflows, suggestions and bands of adults come from its saved plan and the saved ratios and capacities, for every room that's open or in the plan. Each planned merge is listed, and is marked just if its rooms together are short of adults, or too many for the host, at some minute of it. Each day that a week shows has the same rooms and shortages, and says whether a room is ever overfull.
 - **Two periods, or two breaks, share an id just if they're for the same minutes.** That the form then keeps two people's edits with the right row is only tested.
 - **Only a director can enable an account, or delete an invitation that's disabled.** That a disabled account can't sign in or be invited again comes from Stet's accounts, and is only tested here.
-- **No call to the server lets** anyone but a director change a room or the ratios, or an educator change a day or the staff list, or anyone change a day that's over.
+- **No call to the server lets** anyone but a director change a room or the ratios, or an educator change a day or the staff list, or anyone change a day that's over, or anyone add or alter an entry on a day that's too far ahead.
 - **No call to the server saves a day** in which a room's head count periods overlap, a shift's breaks overlap, or a room that has moved is in another merge at that time. The sample's periods are checked as it loads instead.
 
-The proofs begin at what's saved, and end at the server's reply. They don't say that a request is accepted, that what's saved is what was typed, or that the page draws what it's sent, so those are tested. They take Stet's store and sign-in on trust. When a day is over, and which rank each role has, are only tested.
+The proofs begin at what's saved, and end at the server's reply. They don't say that a request is accepted, that what's saved is what was typed, or that the page draws what it's sent, so those are tested. They take Stet's store and sign-in on trust. When a day is over, that too far means more than 730 days from today in UTC, and which rank each role has, are only tested.
 
 ## What's checked on every save
 - No adult has two shifts that overlap, and each break is within its shift. That's checked whenever a day is made or read from the disk, by any code, and the first two proofs rest on it.
@@ -39,6 +39,7 @@ The two proved rules that begin "No call to the server" are checked on every sav
 - **Saving at the same moment.** Three coordinators' generated saves end as if they'd been made in turn. That and three particular races each run about 200 times, in varied orders. Screens that are out of date, lost replies and crashes have tests of their own.
 - **What a visitor can tell.** No reply depends on the rooms, staff or plans, or on whether an address is invited, has joined or is disabled. That includes signing in, asking for a link and setting a password, but not how long a reply takes. A visitor can tell whether the server has any account at all.
 - **The page,** with its drawings measured against the time axis, its shifts read by keyboard, and its dialogs left in each way that could lose typing. So are the figures that it's sent for the children's band, the table, the shifts and the hours worked, a merge's places filled and its ratio, and which days make up a week.
+- **Older data.** An invitation with no sender and a plan for 2072 are opened and used, from a store that's written without today's rules.
 - **Copying days and the limits on size.** test/largest_day.py runs two days of 40 rooms through the built server, and slow/every_large_day.sh adds 16 that are shaped to make the search for merges long. It answers each within about 3 seconds. No bound on the time is proved, and the page isn't tested on such days.
 
 ## Stet's parts

@@ -1,6 +1,6 @@
 // Who may see and do what. Everyone who has an account was invited, and may read the whole plan, so
 // each way to read a table asks for a `User`, which a visitor doesn't have. Each mutation begins
-// with `permit` or `day_to_change`, and `State.rules` stops one that doesn't.
+// with `permit`, `day_to_change` or `day_to_add_to`, and `State.rules` stops one that doesn't.
 part of state
 
 // To plan is to keep the staff list and the days. To direct is to set the rooms and the ratios.
@@ -69,6 +69,17 @@ pub fn State.day_to_change(self, tx: saved_state.Tx, date: time.Date) -> Day {
   permit(tx, :plan)
   check_not_over(date, tx)
   @days.get(date)?.plan else Day {}
+}
+
+// The same, for a change that does more than remove entries.
+pub fn State.day_to_add_to(self, tx: saved_state.Tx, date: time.Date) -> Day {
+  plan = @day_to_change(tx, date)
+  if is_too_far(date, tx.now) {
+    last = date_text(last_day_to_plan(tx.now))
+    fail calls.invalid("The last day that can be planned is {last}.")
+  }
+
+  plan
 }
 
 fn check_not_over(date: time.Date, tx: saved_state.Tx) {

@@ -37,6 +37,7 @@ export mutation update(
   // Shifts after their last day go, so that the shortages which they leave are shown.
   for date in db.days_of_adult(user, id) {
     invariant db.has_same_past(old db, tx.now)
+    invariant db.has_nothing_new_far_ahead(old db, tx.now)
 
     if adult.works_on(date) or state.is_over(date, tx.now) { continue }
     plan = db.day_to_change(tx, date)

@@ -14,7 +14,7 @@ pub data Target { key date: time.Date, has_plan: Bool }
 // Gives the days that a copy can be made to, starting from `first`.
 export query targets(user: User, db: State, now: Now, first: time.Date) -> List<Target> {
   days_from(first, days_offered)
-    .filter(date => not state.is_over(date, now))
+    .filter(date => not state.is_over(date, now) and not state.is_too_far(date, now))
     .map(date => Target { date, has_plan: not db.plan(user, date).is_empty() })
 }
 
@@ -38,8 +38,9 @@ export mutation copy_day(
 
   for date in dates {
     invariant db.has_same_past(old db, tx.now)
+    invariant db.has_nothing_new_far_ahead(old db, tx.now)
 
-    if not db.day_to_change(tx, date).is_empty() {
+    if not db.day_to_add_to(tx, date).is_empty() {
       fail calls.invalid("{date_text(date)} already has a plan. Clear it first, or leave it out.")
     }
 

@@ -23,7 +23,10 @@ import ./state { State }
 pub data DayView {
   date: time.Date,
   is_over: Bool,
+  is_too_far: Bool,
+  last_day_to_plan: time.Date,
   may_change: Bool,
+  may_add: Bool,  // On a day that's too far ahead, entries can only be removed.
   ratios: Ratios,
   rooms: List<RoomDay>,
   adults: List<StaffMember>,
@@ -93,10 +96,15 @@ export query get(user: User, db: State, now: Now, date: time.Date) -> DayView {
   plan = saved?.plan else Day {}
   limits = limits_on(user, db, date, plan)
   is_over = state.is_over(date, now)
+  is_too_far = state.is_too_far(date, now)
+  may_change = state.may(user, :plan) and not is_over
   DayView {
     date,
     is_over,
-    may_change: state.may(user, :plan) and not is_over,
+    is_too_far,
+    last_day_to_plan: state.last_day_to_plan(now),
+    may_change,
+    may_add: may_change and not is_too_far,
     ratios: limits.ratios,
     rooms: limits.rooms.map((id, room) => room_day(plan, id, room, limits.ratios)),
     adults: staff_on(user, db, date, plan),

@@ -38,7 +38,7 @@ export mutation set(
   room: RoomId,
   sheet: Edit<CountSheet>,
 ) -> CountSheet {
-  saved = db.day_to_change(tx, date)
+  saved = db.day_to_add_to(tx, date)
   entries.check_room(user, db, room, date)
   typed = sheet.over(sheet_of(saved, room))
   others = saved.counts.filter(count => count.room != room)

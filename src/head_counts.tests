@@ -3,7 +3,7 @@ import ../share/center { Room }
 import ../share/spans { minute_at, time_at }
 import ./account { coordinator, director, educator }
 import ./days
-import ./main { monday, play }
+import ./main { date_of, monday, play }
 import ./rooms
 
 with scenarios
@@ -88,10 +88,12 @@ test "a day can be changed until it's over in every time zone" {
     expect not cora.send(Server.days.get(monday)).may_change
     expect set_counts(cora, acorns, []) fails e
       and e.message == "That day is over, so its plan can't be changed."
-    set_counts(cora, acorns, [row(800, 900, three_twos)], date: time.Date {
-      year: 9999,
-      month: 12,
-      day: 31,
-    })
+    set_counts(cora, acorns, [row(800, 900, three_twos)], date: date_of("2029-03-01"))
+    expect set_counts(
+      cora,
+      acorns,
+      [row(800, 900, three_twos)],
+      date: date_of("9999-12-31"),
+    ) fails e and e.message == "The last day that can be planned is March 1, 2029."
   })
 }

@@ -14,7 +14,7 @@ const max_merges = 50
 
 // The plan may have changed since the merge was suggested, so it's judged afresh.
 export mutation add(user: User, edit db: State, edit tx: Tx, date: time.Date, merge: Merge) {
-  plan = db.day_to_change(tx, date)
+  plan = db.day_to_add_to(tx, date)
   if plan.merges.has(merge) { return }  // Another coordinator chose the same one.
 
   rooms = merge.rooms()

@@ -1,20 +1,38 @@
 // What the first release could save and this one can't. It has to open all the same.
+import calls { Edit }
+import test_tabs { css }
+import time
 import server/members
 import server/password_reset
 import server/saved_state { Tx }
 import server/scenarios
 import server/store
+import ../share/center { Adult, AdultId, Room, RoomId }
+import ../share/ratios { Children }
+import ../share/spans { span }
 import ./account { director }
+import ./adults
+import ./coverage { count_of }
+import ./day { acorns, birches, Day, Merge, shift_of }
+import ./days
 import ./invitations { ask_for_link, joins_by }
-import ./main
+import ./main { date_of, play_on }
 import ./people { id_of, invited }
 import ./roles { Role }
-import ./state
+import ./shifts { add_shift, saved_shifts, working }
+import ./state { SavedDay }
+import ./weeks
 
 with scenarios
 
 // These are the tables that the tests fill, with no rules to stop them.
-data OldState { names: store.Table<Text, Text> = store.Table() }
+data OldState {
+  names: store.Table<Text, Text> = store.Table(),
+  rooms: store.Table<RoomId, Room> = store.Table(),
+  adults: store.Table<AdultId, Adult> = store.Table(),
+  days: store.Table<time.Date, SavedDay> = store.Table(),
+  last_id: Int = 0,
+}
 
 OldState is store.Tables
 
@@ -27,10 +45,30 @@ OldState is saved_state.Stored {
 
 const old_database = saved_state.Database<OldState>.new()
 
-// The director has invited Sam.
+const far_day = time.Date { year: 2072, month: 1, day: 12 }
+
+// Acorns is short from 9, when a merge would cover it.
+const far_plan = Day {
+  counts: [count_of(acorns, span(800, 1000), Children { twos: 2 })],
+  shifts: [shift_of(1, acorns, span(800, 900)), shift_of(2, birches, span(800, 1000))],
+  merges: [Merge { host: birches, guests: [acorns], span: span(700, 800) }],
+}
+
+// The director has invited Sam, and planned a day in 2072.
 fn save_old_data(edit db: OldState, edit tx: Tx) {
   sam = password_reset.invite(edit tx, "sam@example.com", members.allowed_by_app(), old_database)
   db.names.put(sam.id, "sam")
+  db.rooms.put(acorns, Room { name: "Acorns", capacity: 8 })
+  db.rooms.put(birches, Room { name: "Birches", capacity: 8 })
+  for i, name in ["Maya", "Tom"] { db.adults.put(AdultId(i + 1), Adult { name }) }
+  db.days.put(far_day, SavedDay {
+    plan: far_plan,
+    changed_by: tx.user_id,
+    changed_at: tx.now,
+    revision: 1,
+  })
+
+  db.last_id = 10_000
 }
 
 fn old_main() {
@@ -51,7 +89,7 @@ fn upgrade() -> u8 {
 }
 
 test "an invitation with no known sender stays, until someone sets its role" {
-  main.play_on(upgrade, () => {
+  play_on(upgrade, () => {
     (dee, (dana, _)) = (director(), invited("dana", :director))
     has_new_role = each(false, true)
     if has_new_role {
@@ -61,5 +99,44 @@ test "an invitation with no known sender stays, until someone sets its role" {
     dana.send(Server.people.set_disabled(id_of(dana, "director"), true))
     expect ask_for_link("sam").map(code => joins_by(code))
       == if has_new_role { none } else { some(true) }
+  })
+}
+
+test "a plan for 2072 opens, takes nothing new, and can be cleared" with test_tabs {
+  play_on(upgrade, () => {
+    dee = director()
+    shift = copy saved_shifts(dee, date: far_day)[0]
+    refusal = "The last day that can be planned is February 28, 2029."
+    expect add_shift(dee, working(AdultId(1), acorns, span(900, 1000)), date: far_day) fails e
+      and e.message == refusal
+    expect dee.send(Server.weeks.get(far_day)).count(day => not day.is_empty) == 1
+
+    tab = dee.open_tab("/days/{far_day}")
+    expect tab.count(css(".shortage .suggestion")) == 2
+      and tab.texts(css(".problems button")) == ["Undo"]
+    tab.click("Maya in Acorns, 8–9 am")
+    tab.type("To", "10:00")
+    tab.click("Save")
+    expect tab.has_text(css("dialog"), refusal) and saved_shifts(dee, date: far_day)[0] == shift
+    for target in ["Cancel", "More", "Clear this day", "Clear"] { tab.click(target) }
+    expect dee.send(Server.days.get(far_day)).is_empty
+  })
+}
+
+test "a plan for 2072 can be copied to a near day, and can lose its entries" with test_tabs {
+  play_on(upgrade, () => {
+    (dee, maya) = (director(), Adult { name: "Maya" })
+    tab = dee.open_tab("/days/{far_day}")
+    for target in ["More", "Copy to other days", "Tuesday, Mar 2", "Copy"] { tab.click(target) }
+    expect saved_shifts(dee, date: date_of("2027-03-02")) == saved_shifts(dee, date: far_day)
+
+    leaving = Adult { ..maya, last_day: date_of("2030-01-01") }
+    _ = dee.send(Server.adults.update(AdultId(1), Edit.of(maya, leaving)))
+    expect saved_shifts(dee, date: far_day).map(shift => shift.adult) == [AdultId(2)]
+
+    tab.click("Undo: Move Acorns into Birches, 7–8 am")
+    for target in ["Tom in Birches, 8–10 am", "Remove shift"] { tab.click(target) }
+    shown = dee.send(Server.days.get(far_day))
+    expect shown.shifts.is_empty() and shown.merges.is_empty() and shown.most_children == 2
   })
 }

@@ -48,7 +48,7 @@ export mutation add(
   date: time.Date,
   details: ShiftDetails,
 ) -> ShiftId {
-  var plan = db.day_to_change(tx, date)
+  var plan = db.day_to_add_to(tx, date)
   entries.check_space(plan.shifts.size + 1, "shifts")
   shift = shift_from(ShiftId(db.new_id()), details)
   place(user, db, date, edit plan, shift)
@@ -64,7 +64,7 @@ export mutation update(
   id: ShiftId,
   change: Edit<ShiftDetails>,
 ) -> ShiftDetails {
-  var plan = db.day_to_change(tx, date)
+  var plan = db.day_to_add_to(tx, date)
   saved = plan.shifts.first_where(shift => shift.id == id)
     else fail calls.not_found("Someone has removed that shift.")
   changed = shift_from(id, change.over(details_of(saved)))

@@ -15,7 +15,7 @@ import ./day { Day }
 import ./merges
 import ./roles
 import ./roles { Role }
-import ./spelling { is_same_name }
+import ./spelling { date_text, is_same_name }
 
 pub type UserName = Text
   where not it.is_blank() and it.char_count() <= 100, "Enter a name of up to 100 characters."
@@ -151,14 +151,22 @@ pub fn is_too_far(date: time.Date, now: Moment) -> Bool {
   time.days_between(time.date(now), date) > max_days_ahead
 }
 
+pub fn last_day_to_plan(now: Moment) -> time.Date { time.date(now + 24h * max_days_ahead) }
+
 fn adds_nothing(before: SavedDay?, after: SavedDay?) -> Bool {
   day = after else return true
   before is some(earlier) and day.plan.is_part_of(earlier.plan)
 }
 
-// This is what a loop that changes several days has to keep.
+// This and the next are what a loop that changes several days has to keep.
 pub spec fn State.has_same_past(self, before: State, now: Moment) -> Bool {
   every date: time.Date {
     if is_over(date, now) { identical(@days.row(date), before.days.row(date)) }
+  }
+}
+
+pub spec fn State.has_nothing_new_far_ahead(self, before: State, now: Moment) -> Bool {
+  every date: time.Date {
+    if is_too_far(date, now) { adds_nothing(before.days.row(date), @days.row(date)) }
   }
 }

@@ -146,6 +146,7 @@ test "a day can be planned from midnight UTC, 730 days before it" (date: time.Da
   midnight = (date.plus_days(-731) else return).start_of_day() + 24h
   expect is_too_far(date, midnight - 1ms) and not is_too_far(date, midnight)
   expect not is_too_far(date, midnight + 90_000h)
+  expect last_day_to_plan(midnight) == date and last_day_to_plan(midnight + 24h - 1ms) == date
 }
 
 test "a new merge leaves no room overfull or short" {

@@ -53,7 +53,7 @@ test "the calendar's last week has each of its days" {
   play(() => {
     (cora, last_monday) = (coordinator("cora"), time.Date { year: 9999, month: 12, day: 27 })
     expect cora.send(Server.weeks.get(last_monday)).size == 5
-    expect cora.send(Server.copying.targets(last_monday)).size == 5
+    expect cora.send(Server.copying.targets(last_monday)).is_empty()  // They're too far ahead.
   })
 }
 

@@ -7,8 +7,8 @@ import ../../src/copying
 import ./now
 import ./wording { day_text }
 
-pub view CopyDialog(source: time.Date, on.close) {
-  live first = if source < now.today { now.today } else { source }
+pub view CopyDialog(source: time.Date, is_too_far: Bool, on.close) {
+  live first = if source < now.today or is_too_far { now.today } else { source }
   live targets = Server.copying.targets(@first.monday())
 
   action copy_to(dates: List<time.Date>) {

@@ -1,6 +1,7 @@
 // The top of a day's screen: which day it is, the way to other days, and what can be done with it.
 import calls
 import icons { Icon }
+import locale
 import router
 import time
 import widgets/dialog
@@ -22,6 +23,9 @@ pub view DayHeader(day: DayView, may_plan: Bool, on.open: Editor) {
       </h1>
       <p>
         if day.is_over { "This day is over, so it can't be changed. " }
+        if day.is_too_far {
+          "The last day that can be planned is {locale.date(day.last_day_to_plan, :long)}. "
+        }
         if day.last_change is some(change) {
           "Last changed by {change.by}, "
           <RelativeTime at={change.at} is_past={true}/>
@@ -35,7 +39,7 @@ pub view DayHeader(day: DayView, may_plan: Bool, on.open: Editor) {
       if not day.is_empty {
         <DayMenu day={day} may_plan={may_plan} on.open={on.open(value)}/>
       }
-      if day.may_change and not day.rooms.is_empty() {
+      if day.may_add and not day.rooms.is_empty() {
         <button class="primary wide-only" on.click={on.open(:new_shift(ShiftStart {}))}>
           <Icon name={icons.plus}/>"Add a shift"
         </button>

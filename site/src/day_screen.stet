@@ -44,7 +44,7 @@ view DayScreen(date: time.Date, edit tab: Tab = :rooms) at "/days/{date}" in She
     } else {
       if not @day.is_empty {
         <DayFigures day={@day}/>
-      } else if @day.may_change and @day.day_to_copy is some(source) {
+      } else if @day.may_add and @day.day_to_copy is some(source) {
         <CopyOffer source={source} date={date}/>
       }
       <div class="day">

@@ -13,7 +13,7 @@ pub view OpenEditor(day: DayView, editor: Editor, on.close) {
     :head_counts(id) => if day.rooms.first_where(room => room.id == id) is some(room) {
       <HeadCountDialog date={day.date} room={room} on.close={on.close()}/>
     }
-    :copy_day => <CopyDialog source={day.date} on.close={on.close()}/>
+    :copy_day => <CopyDialog source={day.date} is_too_far={day.is_too_far} on.close={on.close()}/>
     :new_shift(start) => <NewShiftDialog day={day} start={start} on.close={on.close()}/>
     :shift(id) => if day.shifts.first_where(shift => shift.id == id) is some(saved) {
       <ShiftDialog day={day} saved={saved} on.close={on.close()}/>

@@ -5,10 +5,10 @@ import ../../src/days { PlannedMerge }
 import ../../src/merging
 import ../../src/problems { MergeView }
 
-pub view Suggestion(date: time.Date, shown: MergeView, may_change: Bool) {
+pub view Suggestion(date: time.Date, shown: MergeView, may_add: Bool) {
   <div class="suggestion">
     <MergeText shown={shown}/>
-    if may_change {
+    if may_add {
       <button
         class="small"
         aria-label={merge_text(shown)}

@@ -59,16 +59,16 @@ view ShortageCard(day: DayView, shortage: Shortage, on.open: Editor) {
       <p class="muted">"No merge of two or three rooms would cover this."</p>
     }
     for suggestion in shortage.suggestions[..@shown] key suggestion.merge {
-      <Suggestion date={day.date} shown={suggestion} may_change={day.may_change}/>
+      <Suggestion date={day.date} shown={suggestion} may_add={day.may_add}/>
     }
-    if @shown < shortage.suggestions.size or day.may_change {
+    if @shown < shortage.suggestions.size or day.may_add {
       <footer>
         if @shown < shortage.suggestions.size {
           <button class="ghost small" on.click={@shows_all = true}>
             {(shortage.suggestions.size - @shown).with_noun("more merge", "more merges")}
           </button>
         }
-        if day.may_change {
+        if day.may_add {
           <button
             class="ghost small"
             aria-label="Add cover in {@place}"

@@ -15,7 +15,7 @@ pub view RoomChart(day: DayView, hours: Span, on.open: Editor) {
     <Axis hours={hours}/>
     for room in day.rooms {
       <div class="chart-row" role="group" aria-label={room.name}>
-        <RoomHeading room={room} may_change={day.may_change} on.open={on.open(value)}/>
+        <RoomHeading room={room} may_add={day.may_add} on.open={on.open(value)}/>
         <Track hours={hours} date={day.date}>
           for shortage in day.shortages if shortage.room == room.id key shortage.span.from {
             <Block span={shortage.span} within={hours} class="gap"></Block>
@@ -37,11 +37,11 @@ pub view RoomChart(day: DayView, hours: Span, on.open: Editor) {
   <Legend ratios={day.ratios}/>
 }
 
-view RoomHeading(room: RoomDay, may_change: Bool, on.open: Editor) {
+view RoomHeading(room: RoomDay, may_add: Bool, on.open: Editor) {
   <div class="chart-label">
     <h3>{room.name}</h3>
     <small class="muted">"Holds {room.capacity}"</small>
-    if may_change {
+    if may_add {
       <button
         class="ghost small"
         aria-label="Children in {room.name}"

@@ -27,7 +27,7 @@ pub view StaffChart(day: DayView, hours: Span, on.open: Editor) {
               {length_text(shifts.sum(shift => shift.minutes_worked))}
             }
           </small>
-          if day.may_change {
+          if day.may_add {
             <button
               class="ghost small icon"
               aria-label="Add a shift for {adult.name}"
