@@ -167,3 +167,14 @@ test "whatever the pointer can find out on a day, the keyboard can too" with tes
     expect tips.size == 3 and tab.count(css(unrepeated_tips)) == tips.size
   })
 }
+
+test "a merge can run until 11:59 pm, but not until midnight" {
+  play(() => {
+    (cora, host, guest) = (coordinator("cora"), add_room("Acorns", 6), add_room("Birches", 6))
+    expect refusal_of(cora, Merge { host, guests: [guest], span: span(2320, 2400) })
+      == "A merge has to end by 11:59 pm."
+    cora.send(Server.merging.add(monday, Merge { host, guests: [guest], span: span(2320, 2359) }))
+    expect cora.send(Server.days.get(monday)).merges.map(it => it.shown.merge.span)
+      == [span(2320, 2359)]
+  })
+}
