@@ -14,6 +14,7 @@ fn guard_consistency(before: State, after: State, edit tx: saved_state.Tx) {
     "a new merge leaves no room overfull or short",
     adds_only_safe_merges(before, after),
   )
+  tx.guard_rule("nothing new runs past 11:59 pm", adds_nothing_late(before, after))
 }
 
 // Nobody counts as cover after they've left, and no child is expected in a room that has closed.
@@ -63,6 +64,17 @@ fn adds_only_safe_merges(before: State, after: State) -> Bool {
     old_plan = old_day?.plan else Day {}
     limits = merges.Limits { ratios: after.ratios, rooms: after.rooms.all().to_map() }
     plan.merges.all(merge => old_plan.merges.has(merge) or merges.would_hold(plan, limits, merge))
+  })
+}
+
+// A break is within its shift. An older plan may have a merge that ends at midnight.
+fn adds_nothing_late(before: State, after: State) -> Bool {
+  after.days.all_changes(before.days, (_, old_day, new_day) => {
+    plan = new_day?.plan else return true
+    old_plan = old_day?.plan else Day {}
+    plan.counts.all(count => count.span.ends_before_midnight())
+      and plan.shifts.all(shift => shift.span.ends_before_midnight())
+      and plan.merges.all(merge => merge.span.ends_before_midnight() or old_plan.merges.has(merge))
   })
 }
 

@@ -161,6 +161,17 @@ test "a new merge leaves no room overfull or short" {
     == (preschool <= if host == acorns { 8 } else { 10 })
 }
 
+test "nothing new runs past 11:59 pm" {
+  end = each(2359, 2400)
+  plan = each(
+    Day { counts: [count_of(acorns, span(2320, end), Children { twos: 1 })] },
+    Day { shifts: [shift_of(1, acorns, span(2320, end))] },
+    Day { merges: [Merge { host: birches, guests: [acorns], span: span(2320, end) }] },
+  )
+
+  expect is_allowed_plan(plan) == (end == 2359)
+}
+
 test "a plan uses only the rooms and adults that are there that day" {
   (plan, last_day) =
     (Day { shifts: [shift_of(1, acorns, span(800, 900))] }, today.plus_days(each(-1, 0)))
