@@ -34,7 +34,7 @@ The plan:
 - Nobody can send a disabled invitation again. A director first enables it or deletes it.
 - An invitation from before senders were saved has none, so it stays. It gets one if it's sent again or its role is set.
 - A new center's ratios are 1:4, 1:5, 1:6, 1:10 and 1:12, from infants to school age, until the director changes them.
-- Times are whole minutes within one day, so nothing runs past 11:59 pm. One shift may begin in the minute that another ends.
+- Times are whole minutes within one day, so nothing runs past 11:59 pm. A merge until midnight that was saved before that was checked still opens, and can be undone. One shift may begin in the minute that another ends.
 - A break is part of its shift, so an adult can't be placed in another room during it.
 - If someone changes the times of a period or a break that another person is editing, that person is told that it was removed, and chooses whose to keep.
 - What's typed in a dialog stays on that device, for that account, until it's saved, canceled or discarded. It comes back when the dialog is opened again. The days that are ticked for a copy aren't kept.

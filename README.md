@@ -26,6 +26,7 @@ The proofs begin at what's saved, and end at the server's reply. They don't say 
 ## What's checked on every save
 - No adult has two shifts that overlap, and each break is within its shift. That's checked whenever a day is made or read from the disk, by any code, and the first two proofs rest on it.
 - A merge that's being added leaves its room neither overfull nor short.
+- No head count, shift or new merge runs past 11:59 pm.
 - A plan uses only rooms and adults that are there that day, and none that's in a plan is deleted. So it's this check, and not a proof, that keeps someone from counting as cover after their last day.
 - An adult who is added or edited doesn't have another's name. Which names count as the same is only tested.
 - An educator can't set someone else's name.
@@ -39,7 +40,7 @@ The two proved rules that begin "No call to the server" are checked on every sav
 - **Saving at the same moment.** Three coordinators' generated saves end as if they'd been made in turn. That and three particular races each run about 200 times, in varied orders. Screens that are out of date, lost replies and crashes have tests of their own.
 - **What a visitor can tell.** No reply depends on the rooms, staff or plans, or on whether an address is invited, has joined or is disabled. That includes signing in, asking for a link and setting a password, but not how long a reply takes. A visitor can tell whether the server has any account at all.
 - **The page,** with its drawings measured against the time axis, its shifts read by keyboard, and its dialogs left in each way that could lose typing. So are the figures that it's sent for the children's band, the table, the shifts and the hours worked, a merge's places filled and its ratio, and which days make up a week.
-- **Older data.** An invitation with no sender and a plan for 2072 are opened and used, from a store that's written without today's rules.
+- **Older data.** An invitation with no sender, a plan for 2072 and a merge until midnight are opened and used, from a store that's written without today's rules.
 - **Copying days and the limits on size.** test/largest_day.py runs two days of 40 rooms through the built server, and slow/every_large_day.sh adds 16 that are shaped to make the search for merges long. It answers each within about 3 seconds. No bound on the time is proved, and the page isn't tested on such days.
 
 ## Stet's parts

@@ -22,6 +22,7 @@ export mutation add(user: User, edit db: State, edit tx: Tx, date: time.Date, me
     fail calls.invalid("A merge needs two or more different rooms.")
   }
 
+  if not merge.span.ends_before_midnight() { fail calls.invalid("A merge has to end by 11:59 pm.") }
   for room in rooms { entries.check_room(user, db, room, date) }
   entries.check_space(plan.merges.size + 1, "merges", limit: max_merges)
   limits = days.limits_on(user, db, date, plan)

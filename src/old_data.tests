@@ -16,7 +16,7 @@ import ./coverage { count_of }
 import ./day { acorns, birches, Day, Merge, shift_of }
 import ./days
 import ./invitations { ask_for_link, joins_by }
-import ./main { date_of, play_on }
+import ./main { date_of, monday, play_on }
 import ./people { id_of, invited }
 import ./roles { Role }
 import ./shifts { add_shift, saved_shifts, working }
@@ -54,19 +54,18 @@ const far_plan = Day {
   merges: [Merge { host: birches, guests: [acorns], span: span(700, 800) }],
 }
 
-// The director has invited Sam, and planned a day in 2072.
+const late_merge = Merge { host: birches, guests: [acorns], span: span(2320, 2400) }
+
+// The director has invited Sam, planned a day in 2072, and merged two rooms until midnight tonight.
 fn save_old_data(edit db: OldState, edit tx: Tx) {
   sam = password_reset.invite(edit tx, "sam@example.com", members.allowed_by_app(), old_database)
   db.names.put(sam.id, "sam")
   db.rooms.put(acorns, Room { name: "Acorns", capacity: 8 })
   db.rooms.put(birches, Room { name: "Birches", capacity: 8 })
   for i, name in ["Maya", "Tom"] { db.adults.put(AdultId(i + 1), Adult { name }) }
-  db.days.put(far_day, SavedDay {
-    plan: far_plan,
-    changed_by: tx.user_id,
-    changed_at: tx.now,
-    revision: 1,
-  })
+  for (date, plan) in [(far_day, far_plan), (monday, Day { merges: [late_merge] })] {
+    db.days.put(date, SavedDay { plan, changed_by: tx.user_id, changed_at: tx.now, revision: 1 })
+  }
 
   db.last_id = 10_000
 }
@@ -138,5 +137,17 @@ test "a plan for 2072 can be copied to a near day, and can lose its entries" wit
     for target in ["Tom in Birches, 8–10 am", "Remove shift"] { tab.click(target) }
     shown = dee.send(Server.days.get(far_day))
     expect shown.shifts.is_empty() and shown.merges.is_empty() and shown.most_children == 2
+  })
+}
+
+test "a merge that ends at midnight opens, lets its day be changed, and can be undone"
+    with test_tabs {
+  play_on(upgrade, () => {
+    dee = director()
+    add_shift(dee, working(AdultId(1), acorns, span(800, 1600)))
+    tab = dee.open_tab("/")
+    expect tab.texts(css(".planned-merge h3")) == ["11:20 pm–12 am"]
+    tab.click("Undo: Move Acorns into Birches, 11:20 pm–12 am")
+    expect dee.send(Server.days.get(monday)).merges.is_empty()
   })
 }
