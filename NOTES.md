@@ -4,7 +4,6 @@
 - **Are the ratios the same in every room?** The brief could be read either way. Here the center has one set, for five age groups: infants, toddlers, twos, preschool and school age.
 - **May an older group have a stricter ratio than a younger one?** The youngest child sets a room's ratio, so a baby's arrival would then lower the adults needed. Such ratios are refused.
 - **Does the law where the center is limit group sizes, or which ages may mix?** The brief doesn't, so a merge is judged by capacity and ratio alone.
-- **Should a past day keep the ratios and capacities that it had?** It doesn't. This is a planner and not a record for inspectors, so every day is checked against the present ones. Loosening a ratio therefore takes shortages off days that are over.
 - **Should more merges be listed?** The brief says "any rooms that could be merged". None is offered if it would take four rooms, one merge followed by another, or moving a room along with its guests, though each can cover a shortage. The last two could be offered as several steps. Four rooms would need a faster search.
 
 ## Rules that always hold
@@ -44,6 +43,7 @@ The plan:
 - In a merge, the adults move with their children. A host may take in more rooms, but can't move while it has guests.
 - A merge that a later change spoils stays in the plan, marked "No longer works", until someone undoes it.
 - "Today" is the device's. A day is over at noon UTC on the next, when it has ended in every time zone.
+- A day that's over is still judged by the present ratios and capacities, so loosening a ratio takes shortages off it. Its page says so, since someone could take it for a record of that day.
 - The last day that can be planned is 730 days after today's date in UTC. Head counts, shifts, merges, copies and the sample are refused for a later day, in words that give that last day. A copy or a sample that includes such a day saves nothing, and the page doesn't offer them.
 - Later days and weeks can still be read. A plan that's already on one can be cleared or copied to a nearer day, and can lose a shift or a merge, but its shifts and head counts can't be edited. It still loses an adult's shifts when they're given a last day.
 - A copy only fills days that are empty. It leaves out merges, adults who have left and rooms that have closed.

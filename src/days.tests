@@ -1,12 +1,12 @@
 // What the day's screen shows, read back from the page.
 import test_tabs { BoundingBox, BrowserTab, css, open_blank_tab }
-import server/scenarios { wait }
+import server/scenarios { move_clock, wait }
 import ../share/ratios { Children }
 import ../share/spans { span, Span, time_at }
 import ./account { coordinator, director, educator, sign_in_by_form }
 import ./day { Merge }
 import ./head_counts { add_room, row, set_counts }
-import ./main { monday, play }
+import ./main { date_of, monday, play, set_today }
 import ./merging
 import ./shifts { add_shift, hire, working }
 import ./sample
@@ -92,6 +92,21 @@ test "there's nothing to press for an educator, or on a day that's over" with te
     _ = add_room("Acorns", 12)
     for tab in [educator("ed").open_tab("/"), director().open_tab("/days/2027-02-26")] {
       expect tab.is_visible("Acorns") and tab.count(css(".chart button")) == 0
+    }
+  })
+}
+
+test "a day that's over says that it's checked against the present limits" with test_tabs {
+  play(() => {
+    set_today(date_of("2027-01-05"))
+    director().send(Server.sample.load(date_of("2027-01-05")))
+    move_clock(24h * 4)
+    tab = educator("ed").open_tab("/")
+    for (date, is_over) in [("2027-01-05", true), ("2027-01-09", false), ("2027-01-10", false)] {
+      tab.visit("/days/{date_of(date)}")
+      for words in ["This day is over", "checked against the present ratios and capacities"] {
+        expect tab.has_text(css("hgroup"), words) == is_over
+      }
     }
   })
 }

@@ -22,7 +22,10 @@ pub view DayHeader(day: DayView, may_plan: Bool, on.open: Editor) {
         if day.date == now.today { <span class="badge primary">"Today"</span> }
       </h1>
       <p>
-        if day.is_over { "This day is over, so it can't be changed. " }
+        if day.is_over {
+          "This day is over, so it can't be changed. "
+          "It's checked against the present ratios and capacities, so it isn't a record of that day. "
+        }
         if day.is_too_far {
           "The last day that can be planned is {locale.date(day.last_day_to_plan, :long)}. "
         }
