@@ -1,10 +1,7 @@
 # Notes
 
 ## Open questions
-- **Are the ratios the same in every room?** The brief could be read either way. Here the center has one set, for five age groups: infants, toddlers, twos, preschool and school age.
-- **May an older group have a stricter ratio than a younger one?** The youngest child sets a room's ratio, so a baby's arrival would then lower the adults needed. Such ratios are refused.
-- **Does the law where the center is limit group sizes, or which ages may mix?** The brief doesn't, so a merge is judged by capacity and ratio alone.
-- **Should more merges be listed?** The brief says "any rooms that could be merged". None is offered if it would take four rooms, one merge followed by another, or moving a room along with its guests, though each can cover a shortage. The last two could be offered as several steps. Four rooms would need a faster search.
+- **Should a disabled invitation outlast its sender?** It doesn't. Like any other, it ends when a director disables or demotes its sender, and a coordinator can then invite that address afresh. Keeping it would hold the address, but leave it under Accounts.
 
 ## Rules that always hold
 Who may do what:
@@ -32,6 +29,7 @@ The plan:
 - It ends as if it had been deleted: its links are refused, no new one is mailed on request, it leaves Accounts, and the address can be invited afresh. Enabling or promoting the sender doesn't bring it back. People who have joined stay.
 - Nobody can send a disabled invitation again. A director first enables it or deletes it.
 - An invitation from before senders were saved has none, so it stays. It gets one if it's sent again or its role is set.
+- The center has one set of ratios, for five age groups: infants, toddlers, twos, preschool and school age. A stricter ratio for an older group is refused, since a baby's arrival would then lower the adults needed.
 - A new center's ratios are 1:4, 1:5, 1:6, 1:10 and 1:12, from infants to school age, until the director changes them.
 - Times are whole minutes within one day, so nothing runs past 11:59 pm. A merge until midnight that was saved before that was checked still opens, and can be undone. One shift may begin in the minute that another ends.
 - A break is part of its shift, so an adult can't be placed in another room during it.
@@ -39,6 +37,8 @@ The plan:
 - What's typed in a dialog stays on that device, for that account, until it's saved, canceled or discarded. It comes back when the dialog is opened again. The days that are ticked for a copy aren't kept.
 - A head count above the room's capacity is saved, and marked as overfull.
 - A shortage ends when the number of adults missing changes, and a merge is only suggested if it covers all of one.
+- A merge is judged by capacity and ratio alone.
+- A suggestion is one merge of two or three rooms, and never moves a host while it has guests.
 - Merges of three rooms are suggested, up to six of them, only if no two would do. Those that move the fewest children at the start come first.
 - In a merge, the adults move with their children. A host may take in more rooms, but can't move while it has guests.
 - A merge that a later change spoils stays in the plan, marked "No longer works", until someone undoes it.

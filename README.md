@@ -2,6 +2,8 @@
 
 A day planner for a childcare center. The director sets the rooms and the ratios, and coordinators enter head counts, shifts and breaks. The app draws each room's day, marks when it's short of adults and by how many, and lists the merges that would cover each gap. A merge can be put into the plan with one press, a day can be copied to others, and a week can be seen at a glance. Educators can read all of it.
 
+A suggestion is one merge of two or three rooms, and no host moves while it has guests. So none is offered for a shortage that would take four rooms, one merge after another, or moving a host. A merge is judged by capacity and ratio alone: **legal limits on group size, and on which ages may mix, aren't checked.**
+
     ADMIN_EMAIL=you@example.com ADMIN_PASSWORD=… stet run --watch
 
 Open http://127.0.0.1:8081 and sign in with those. You're the director: load the sample center or add your own rooms, and invite the others under Accounts. Until mail is set up, the server prints each invitation. Any director can demote or disable another, which ends the invitations that they could no longer send. It needs Node 22.15 or later, and `stet test --scripts` needs Chromium and Python 3 too.
