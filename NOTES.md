@@ -31,7 +31,7 @@ The plan:
 - An invitation from before senders were saved has none, so it stays. It gets one if it's sent again or its role is set.
 - The center has one set of ratios, for five age groups: infants, toddlers, twos, preschool and school age. A stricter ratio for an older group is refused, since a baby's arrival would then lower the adults needed.
 - A new center's ratios are 1:4, 1:5, 1:6, 1:10 and 1:12, from infants to school age, until the director changes them.
-- Times are whole minutes within one day, so nothing runs past 11:59 pm. A merge until midnight that was saved before that was checked still opens, and can be undone. One shift may begin in the minute that another ends.
+- Times are whole minutes within one day, so nothing runs past 11:59 pm. A merge until midnight that's already saved still opens, and can be undone. One shift may begin in the minute that another ends.
 - A break is part of its shift, so an adult can't be placed in another room during it.
 - If someone changes the times of a period or a break that another person is editing, that person is told that it was removed, and chooses whose to keep.
 - What's typed in a dialog stays on that device, for that account, until it's saved, canceled or discarded. It comes back when the dialog is opened again. The days that are ticked for a copy aren't kept.
@@ -44,7 +44,7 @@ The plan:
 - A merge that a later change spoils stays in the plan, marked "No longer works", until someone undoes it.
 - "Today" is the device's. A day is over at noon UTC on the next, when it has ended in every time zone.
 - A day that's over is still judged by the present ratios and capacities, so loosening a ratio takes shortages off it. Its page says so, since someone could take it for a record of that day.
-- The last day that can be planned is 730 days after today's date in UTC. Head counts, shifts, merges, copies and the sample are refused for a later day, in words that give that last day. A copy or a sample that includes such a day saves nothing, and the page doesn't offer them.
+- The last day that can be planned is 730 days after today's date in UTC. Head counts, shifts, merges, copies and the sample are refused for a later day, in words that give that last day. A copy or a sample that includes such a day saves nothing. The copy dialog doesn't offer those days, and their pages give the last day and have no buttons for adding.
 - Later days and weeks can still be read. A plan that's already on one can be cleared or copied to a nearer day, and can lose a shift or a merge, but its shifts and head counts can't be edited. It still loses an adult's shifts when they're given a last day.
 - A copy only fills days that are empty. It leaves out merges, adults who have left and rooms that have closed.
 - Giving an adult a last day removes their later shifts. A room can't be given one while it's in a later day's plan. Neither affects days that are over.

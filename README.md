@@ -23,7 +23,7 @@ NOTES.md has the rules and the open questions. To read the code, start with src/
 - **No call to the server lets** anyone but a director change a room or the ratios, or an educator change a day or the staff list, or anyone change a day that's over, or anyone add or alter an entry on a day that's too far ahead.
 - **No call to the server saves a day** in which a room's head count periods overlap, a shift's breaks overlap, or a room that has moved is in another merge at that time. The sample's periods are checked as it loads instead.
 
-The proofs begin at what's saved, and end at the server's reply. They don't say that a request is accepted, that what's saved is what was typed, or that the page draws what it's sent, so those are tested. They take Stet's store and sign-in on trust. When a day is over, that too far means more than 730 days from today in UTC, and which rank each role has, are only tested.
+The proofs begin at what's saved, and end at the server's reply. They don't say that a request is accepted, that what's saved is what was typed, or that the page draws what it's sent, so those are tested. They take Stet's store and sign-in on trust. When a day is over, where the limit of 730 days falls, and which rank each role has, are only tested. So is the helper that tells a removal from an addition on a day that's too far ahead.
 
 ## What's checked on every save
 - No adult has two shifts that overlap, and each break is within its shift. That's checked whenever a day is made or read from the disk, by any code, and the first two proofs rest on it.

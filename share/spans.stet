@@ -20,7 +20,7 @@ pub proof fn a_span_is_its_minutes(span: Span, other: Span, minute: Int) {
   claim span.overlaps(other) == any own in span.from..span.to { other.covers(own) }
 }
 
-// An entry in a plan has to, since a clock can't show the minute after.
+// A shortage is found over the whole day, but nothing in a plan may run past 11:59 pm.
 pub fn Span.ends_before_midnight(self) -> Bool { @to < minutes_in_day }
 
 // No other span has this number.

@@ -60,6 +60,7 @@ const late_merge = Merge { host: birches, guests: [acorns], span: span(2320, 240
 fn save_old_data(edit db: OldState, edit tx: Tx) {
   sam = password_reset.invite(edit tx, "sam@example.com", members.allowed_by_app(), old_database)
   db.names.put(sam.id, "sam")
+  db.names.put(tx.user_id, "Director")
   db.rooms.put(acorns, Room { name: "Acorns", capacity: 8 })
   db.rooms.put(birches, Room { name: "Birches", capacity: 8 })
   for i, name in ["Maya", "Tom"] { db.adults.put(AdultId(i + 1), Adult { name }) }

@@ -83,7 +83,7 @@ export mutation load(user: User, edit db: State, edit tx: Tx, first_day: time.Da
   dates = week.filter(date => date == first_day or time.days_between(date.monday(), date) < 5)
   for i, away in absences {
     date = dates.get(i) else return
-    _ = db.day_to_add_to(tx, date)  // It's empty, unless it's refused.
+    _ = db.day_to_add_to(tx, date)  // This refuses a day that's too far ahead.
     plan = sample_day(edit db, rooms, adults, away)
     db.put_day(tx, date, plan)
   }
