@@ -1,24 +1,28 @@
 # Notes
 
 ## Open questions
-- **Should a disabled invitation outlast its sender?** It doesn't. Like any other, it ends when a director disables or demotes its sender, and a coordinator can then invite that address afresh. Keeping it would hold the address, but leave it under Accounts.
+None.
 
 ## Rules that always hold
 Who may do what:
 - Only people who have been invited can sign in, and a visitor sees nothing of the center.
 - An **educator** may read every day's plan, and change nothing but their own password.
-- A **coordinator** may also keep the staff list, enter head counts, shifts and breaks, merge rooms, and invite or disable educators.
+- A **coordinator** may also keep the staff list, enter head counts, shifts and breaks, lend adults, merge rooms, and invite or disable educators.
 - Only a **director** may set the rooms, their capacities and the ratios, or give someone a role.
 - Only a director can let a disabled account back in, whoever disabled it. A coordinator can't enable it, delete it or invite it again, and isn't offered those buttons.
 - Nobody joins on an invitation whose sender has since been disabled or lost the right to send it, even when the two happen at the same moment. Either they had already joined, or they're refused.
+- A disabled invitation ends with its sender, like any other. A coordinator can then invite that address afresh.
 
 The plan:
 - No adult is in two rooms at the same time, even when two coordinators save at once.
 - The youngest child present sets a room's ratio, and the adults needed always round up.
-- An adult who is on a break doesn't count.
+- Whatever is lent and merged, an adult counts in exactly one room at each minute that they work, and in none on a break.
 - A room's head count periods don't overlap, and nor do a shift's breaks. A room that has moved is in no other merge at that time.
 - Every minute in which a room has too few adults is marked, with how many more it needs.
 - A suggested merge never leaves a room overfull or short of staff, and it's checked again when it's saved.
+- No loan is suggested or saved that leaves the room it takes from short at any minute of it, even when two coordinators save at once.
+- If anyone is spare during a shortage, a loan is suggested for it.
+- A loan is within its shift, off its breaks and its other loans, and to another room than the shift's.
 - Nobody's save silently replaces a change to the plan that they haven't seen.
 - Nobody counts as cover after their last day, and nobody is on the staff list twice.
 - A day that's over can't be changed.
@@ -42,13 +46,26 @@ The plan:
 - Merges of three rooms are suggested, up to six of them, only if no two would do. Those that move the fewest children at the start come first.
 - In a merge, the adults move with their children. A host may take in more rooms, but can't move while it has guests.
 - A merge that a later change spoils stays in the plan, marked "No longer works", until someone undoes it.
+- A loan sends an adult to another room for some or all of one shift. For those minutes they count in the borrowing room alone. They follow that room if it's merged, and not their own. Their shift and hours worked stay the same.
+- Everything counts loans: shortages, the bands, the figures, the week, and which merges are suggested, accepted or marked.
+- An adult is spare at a minute if they're on a shift, not on a break and not already lent, and the room that they're in, after merges, would have enough adults without them.
+- Each shortage lists up to six loans above its merges, or says that nobody is spare. For each adult it's the longest stretch of the shortage in which they're spare within one shift, or the earliest if two tie. The longest come first, then the earliest, then by name. One that covers only part of the time, or leaves more adults needed, says so.
+- The room that a lent adult leaves is the one that they'd be in after merges. If that changes during the loan, each is named, and each has to have enough adults.
+- A loan can also be entered by hand, to any other open room, whether or not that's short. Every loan is judged afresh as it's saved, and is refused with the reason if it would break a rule above or the day is full. The same loan saved twice is one loan.
+- A loan is asked for by its adult and its times. So a suggestion whose shift has since been given to someone else is refused, and doesn't lend them instead.
+- A loan stays in force if the room that it left becomes short during it. The shortage is shown, and the loan is marked "No longer works" while that lasts.
+- A loan belongs to its shift. It follows the shift to another adult or room, and goes when the shift goes, by any route. An edit that would leave a loan outside the shift, on a break or to the shift's own room is refused, and names the loan.
+- Removing a shift from a screen that hasn't shown one of its loans is stopped, like any removal that's out of date.
+- Who may lend and undo, and on which days, is as for merges. A room that borrows someone is in that day's plan.
+- Loans are listed beside the planned merges, each with Undo. Both charts show where a lent adult is, and when they're away from their own room.
+- Where the shortages don't fit beside the chart, as on a phone, they come before it. A name that doesn't fit its shift's bar is shortened by whole letters.
 - "Today" is the device's. A day is over at noon UTC on the next, when it has ended in every time zone.
-- A day that's over is still judged by the present ratios and capacities, so loosening a ratio takes shortages off it. Its page says so, since someone could take it for a record of that day.
-- The last day that can be planned is 730 days after today's date in UTC. Head counts, shifts, merges, copies and the sample are refused for a later day, in words that give that last day. A copy or a sample that includes such a day saves nothing. The copy dialog doesn't offer those days, and their pages give the last day and have no buttons for adding.
+- A day that's over is still judged by the present ratios and capacities, so loosening a ratio takes shortages off it. Its page says so, and so does its week's, since someone could take it for a record of that day.
+- The last day that can be planned is 730 days after today's date in UTC. Head counts, shifts, loans, merges, copies and the sample are refused for a later day, in words that give that last day. A copy or a sample that includes such a day saves nothing. The copy dialog doesn't offer those days, and their pages give the last day and have no buttons for adding.
 - Later days and weeks can still be read. A plan that's already on one can be cleared or copied to a nearer day, and can lose a shift or a merge, but its shifts and head counts can't be edited. It still loses an adult's shifts when they're given a last day.
-- A copy only fills days that are empty. It leaves out merges, adults who have left and rooms that have closed.
+- A copy only fills days that are empty. It leaves out loans, merges, adults who have left and rooms that have closed.
 - Giving an adult a last day removes their later shifts. A room can't be given one while it's in a later day's plan. Neither affects days that are over.
 - A room or an adult can be deleted only if no plan has them.
 - Names count as the same if they differ only in capitals, spaces, invisible characters, the width of their letters, or the kind of apostrophe or hyphen. Accents tell names apart. If two entries are already the same, neither can be edited until one is renamed or deleted.
 - The sample can be loaded only while there are no rooms or staff. Once one of its days is over, its rooms and adults can be given a last day but not deleted.
-- A center has at most 40 rooms, counting closed ones. A day has at most 500 head count periods, 500 shifts and 50 merges, and a shift at most 10 breaks.
+- A center has at most 40 rooms, counting closed ones. A day has at most 500 head count periods, 500 shifts, 100 loans and 50 merges, and a shift at most 10 breaks.
