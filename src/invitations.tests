@@ -57,6 +57,18 @@ test "disabling a director ends their invitations for good, but not those who ha
   })
 }
 
+test "a disabled invitation ends with its sender, and a coordinator can then invite afresh" {
+  play(() => {
+    (dee, (cora, _), (dana, dana_id)) =
+      (director(), invited("cora", :coordinator), invited("dana", :director))
+    _ = invite(dana, "sam")
+    dee.send(Server.people.set_disabled(id_of(dee, "sam"), true))
+    expect cora.post_call(Server.people.invite("sam", "sam@example.com", :educator)).status() != 200
+    dee.send(Server.people.set_disabled(dana_id, true))
+    expect not listed_names().has("sam") and joins_by(invite(cora, "sam"))
+  })
+}
+
 test "a new role ends just the invitations that it couldn't send" {
   play(() => {
     (dee, (dana, dana_id)) = (director(), invited("dana", :director))
