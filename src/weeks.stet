@@ -1,6 +1,6 @@
 // A week at a glance, to see which days need attention.
 import time
-import server/backend { User }
+import server/backend { Now, User }
 import ../share/center { AdultId, RoomId }
 import ../share/spans { Span }
 import ./coverage
@@ -9,7 +9,7 @@ import ./dates { days_from }
 import ./days
 import ./state { State }
 
-pub data DayOutline { key date: time.Date, is_empty: Bool, rooms: List<RoomOutline> }
+pub data DayOutline { key date: time.Date, is_over: Bool, is_empty: Bool, rooms: List<RoomOutline> }
 
 pub data RoomOutline {
   key id: RoomId,
@@ -21,12 +21,12 @@ pub data RoomOutline {
 
 pub data TimeWorked { adult: AdultId, minutes: Int }
 
-export query get(user: User, db: State, date: time.Date) -> List<DayOutline> {
+export query get(user: User, db: State, now: Now, date: time.Date) -> List<DayOutline> {
   claim if succeeds {
     every day in result { is_outline_of(user, db, day) }
   }
 
-  week_of(date).map(day => outline(user, db, day))
+  week_of(date).map(day => outline(user, db, now, day))
 }
 
 // Breaks don't count.
@@ -47,7 +47,7 @@ fn week_of(date: time.Date) -> List<time.Date> {
   days_from(monday, 7).filter(day => day.monday() == monday)  // The year 0 begins on a Saturday.
 }
 
-fn outline(user: User, db: State, date: time.Date) -> DayOutline {
+fn outline(user: User, db: State, now: Moment, date: time.Date) -> DayOutline {
   claim is_outline_of(user, db, result) and result.date == date
 
   plan = db.plan(user, date)
@@ -63,7 +63,7 @@ fn outline(user: User, db: State, date: time.Date) -> DayOutline {
     is_ever_overfull: not coverage.overflows(plan, id, room.capacity).is_empty(),
   })
 
-  DayOutline { date, is_empty: plan.is_empty(), rooms }
+  DayOutline { date, is_over: state.is_over(date, now), is_empty: plan.is_empty(), rooms }
 }
 
 // The week shows the same rooms, shortages and overflows as the day's own screen.

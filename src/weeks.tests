@@ -1,12 +1,12 @@
 import test_tabs { css }
-import server/scenarios
+import server/scenarios { move_clock }
 import ../share/ratios { Children }
 import ../share/spans { span }
 import ./account { coordinator, educator }
 import ./days { drawn_spans }
 import ./head_counts { row, set_counts }
 import ./copying
-import ./main { monday, play }
+import ./main { date_of, monday, play }
 import ./problems { plan_a_short_day }
 import ./shifts { add_shift, hire, working }
 
@@ -35,6 +35,22 @@ test "the week says how each day stands, draws its shortages, and leads to it" w
     tab.click("Next week")
     tab.click(css(".day-card:last-child"))
     expect tab.address() == "/days/2027-03-14"
+  })
+}
+
+test "a week with a day that's over says that the present ratios are used for it" with test_tabs {
+  play(() => {
+    hours_later = each(26, 27)  // Monday is over at noon UTC on Tuesday.
+    move_clock(1h * hours_later)
+    tab = educator("ed").open_tab("/")
+    for (date, has_past) in [
+      ("2027-02-28", true),
+      ("2027-03-07", hours_later == 27),
+      ("2027-03-08", false),
+    ] {
+      tab.visit("/weeks/{date_of(date)}")
+      expect tab.has_text(css("hgroup"), "checked against the present ratios") == has_past
+    }
   })
 }
 

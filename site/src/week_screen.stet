@@ -23,6 +23,9 @@ view WeekScreen(date: time.Date) at "/weeks/{date}" in Shell {
         <h1>"Week of {locale.date(date.monday())}"</h1>
         <p>
           "Each bar runs {@hours.text()}. It's green while the room is covered, and red while it's short."
+          if @week.any(day => day.is_over) {
+            " A day that's over is checked against the present ratios and capacities, so it isn't a record of that day."
+          }
         </p>
       </hgroup>
       <div class="row pager">
