@@ -80,6 +80,12 @@ h1 .badge { margin-inline-start: 0.75rem; vertical-align: middle }
   .day { grid-template-columns: minmax(0, 1fr) }
 }
 
+/* The chart is several screens long on a phone, so what needs attention comes first. */
+@media screen and (width < 70rem) {
+  .day { reading-flow: grid-order }
+  .problems { order: -1 }
+}
+
 .tools { --gap: 0.75rem }
 .copy-offer { align-items: center; justify-content: space-between; display: flex; flex-wrap: wrap; gap: 0.5rem 1rem }
 .copy-offer button { border: 1px solid var(--border); background: var(--card) }

@@ -141,6 +141,18 @@ test "a phone shows the whole day without scrolling sideways, and keeps its tab"
   })
 }
 
+test "the shortages are beside the chart on a desk, and before it on a phone" with test_tabs {
+  play(() => {
+    dee = director()
+    dee.send(Server.sample.load(monday))
+    (tab, width) = (dee.open_tab("/"), each(390, 844, 1400))
+    tab.resize(width, 800)
+    (list, tabs) = (tab.bounding_box(css(".problems")), tab.bounding_box(css("[role=tablist]")))
+    expect (list.y + list.height <= tabs.y) == (width < 1400)
+    expect (tabs.x + tabs.width <= list.x) == (width == 1400)
+  })
+}
+
 test "two coordinators edit one room's head counts at once, and neither's work is lost"
     with test_tabs {
   play(() => {
