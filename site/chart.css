@@ -53,8 +53,16 @@
 @container (width < 11rem) { .if-wide { display: none } }
 @container (width < 5.5rem) {
   .rest-of-name { display: none }
-  .shift > :last-child { padding-inline: 0.25rem 0; text-overflow: clip }
+  .shift > :last-child { padding-inline: 0.25rem 0 }
 }
+
+/* These have no space for an ellipsis, so they show an initial, or nothing if that wouldn't fit. */
+@container (width < 1.8rem) {
+  .shift.block > :last-child { padding: 0; text-align: center }
+  .shift > * > b { display: inline-block; vertical-align: top; font-size: 0 }
+}
+
+@container (0.8rem <= width < 1.8rem) { .shift > * > b::first-letter { font-size: 0.75rem } }
 
 .by-adult { --label-width: 12rem }
 .by-adult .chart-label { grid-template-columns: 1fr auto; padding-block: 0.3rem }

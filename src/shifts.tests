@@ -253,3 +253,24 @@ test "an educator can find out when a break is with just the keyboard" with test
     expect tab.texts(css("[role=tooltip]")) == ["Maya in Acorns, 8 am–4 pm, break 12:05–12:40 pm"]
   })
 }
+
+test "a name that's too long for its bar is shortened by whole letters" with test_tabs {
+  play(() => {
+    (cora, acorns, adult) = (coordinator("cora"), add_room("Acorns", 8), hire("Wilhelmina Wu"))
+    for hours in [span(700, 720), span(800, 830), span(900, 945), span(1100, 1215)] {
+      add_shift(cora, working(adult, acorns, hours))
+    }
+
+    tab = cora.open_tab("/")
+    tab.resize(390, 2000)
+    (bars, names) =
+      (tab.bounding_boxes(css(".shift")), tab.bounding_boxes(css(".shift button > b")))
+
+    // The shortest has no name, and the next two have an initial. A box can't show the last one's
+    // ellipsis.
+    expect bars.size == 4 and names.filter(name => name.width > 0.0).size == 3
+    for name in names.filter(name => name.width > 0.0)[..2] {
+      expect bars.any(bar => bar.x <= name.x and name.x + name.width <= bar.x + bar.width)
+    }
+  })
+}
