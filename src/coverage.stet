@@ -3,7 +3,7 @@ import ../share/center { Capacity, RoomId }
 import ../share/load { Load }
 import ../share/ratios { AgeGroup, Children, Ratios }
 import ../share/spans { Minute, minutes_in_day, Span }
-import ./day { are_merges_apart, Day, HeadCount, place_of, Shift }
+import ./day { are_merges_apart, Day, HeadCount, Merge, place_of, Shift }
 
 // Returns everyone who is in any of these rooms at that minute.
 pub fn load_at(day: Day, rooms: [RoomId], minute: Int) -> Load {
@@ -37,7 +37,7 @@ pub fn load_at(day: Day, rooms: [RoomId], minute: Int) -> Load {
       school_age: counts.sum(count => count.children.school_age),
     },
     adults: day.shifts.count(
-      shift => shift.is_watching(minute) and rooms.has(place_of(shift.room, merges))
+      shift => shift.is_watching(minute) and rooms.has(place_of(shift.room_at(minute), merges))
     ),
   }
 }
@@ -46,7 +46,13 @@ pub fn load_at(day: Day, rooms: [RoomId], minute: Int) -> Load {
 spec fn is_on_duty(day: Day, shift: Shift, rooms: [RoomId], minute: Int) -> Bool {
   shift.span.from <= minute < shift.span.to
     and (every pause in shift.breaks { minute < pause.from or pause.to <= minute })
-    and is_among(day, shift.room, rooms, minute)
+    and if shift.is_at_home(minute) {
+      is_among(day, shift.room, rooms, minute)
+    } else {
+      any loan in shift.loans {
+        loan.span.from <= minute < loan.span.to and is_among(day, loan.room, rooms, minute)
+      }
+    }
 }
 
 spec fn children_in(day: Day, rooms: [RoomId], minute: Int, group: AgeGroup) -> Int {
@@ -80,7 +86,7 @@ pub proof fn a_break_is_never_cover(
   )
 }
 
-// Whatever is merged, one adult is never the cover for two rooms.
+// Whatever is lent and merged, one adult is never the cover for two rooms.
 pub proof fn nobody_covers_two_rooms(
   day: Day,
   a: Shift,
@@ -134,18 +140,23 @@ fn next_change(day: Day, rooms: [RoomId], after: Minute) -> Minute {
       }
     })),
     earliest(day.shifts.map(shift => {
-      if rooms.has(place_of(shift.room, merges)) {
-        next_edge_of(shift, after)
-      } else {
-        minutes_in_day
-      }
+      if may_be_in(shift, rooms, merges) { next_edge_of(shift, after) } else { minutes_in_day }
     })),
     earliest(day.merges.map(merge => merge.span.next_edge(after))),
   ])
 }
 
+fn may_be_in(shift: Shift, rooms: [RoomId], merges: [Merge]) -> Bool {
+  rooms.has(place_of(shift.room, merges))
+    or shift.loans.any(loan => rooms.has(place_of(loan.room, merges)))
+}
+
 fn next_edge_of(shift: Shift, after: Minute) -> Minute {
-  min(shift.span.next_edge(after), earliest(shift.breaks.map(pause => pause.next_edge(after))))
+  earliest([
+    shift.span.next_edge(after),
+    earliest(shift.breaks.map(pause => pause.next_edge(after))),
+    earliest(shift.loans.map(loan => loan.span.next_edge(after))),
+  ])
 }
 
 fn earliest(minutes: [Minute]) -> Minute { minutes.min() else minutes_in_day }
@@ -157,9 +168,10 @@ spec fn is_steady(day: Day, rooms: [RoomId], from: Minute, to: Minute) -> Bool {
       if rooms.has(place_of(count.room, day.merges_at(from))) { count.span.next_edge(from) >= to }
     })
     and every shift in day.shifts {
-      if rooms.has(place_of(shift.room, day.merges_at(from))) {
+      if may_be_in(shift, rooms, day.merges_at(from)) {
         shift.span.next_edge(from) >= to
-          and every pause in shift.breaks { pause.next_edge(from) >= to }
+          and (every pause in shift.breaks { pause.next_edge(from) >= to })
+          and every loan in shift.loans { loan.span.next_edge(from) >= to }
       }
     }
 }
@@ -181,8 +193,8 @@ proof fn load_is_steady(day: Day, rooms: [RoomId], from: Minute, to: Minute, min
   )
   proof count_same(
     day.shifts,
-    shift => shift.is_watching(minute) and rooms.has(place_of(shift.room, merges)),
-    shift => shift.is_watching(from) and rooms.has(place_of(shift.room, merges)),
+    shift => shift.is_watching(minute) and rooms.has(place_of(shift.room_at(minute), merges)),
+    shift => shift.is_watching(from) and rooms.has(place_of(shift.room_at(from), merges)),
   )
 }
 

@@ -1,5 +1,5 @@
 import ../share/spans { span }
-import ./day { acorns, birches, shift_of }
+import ./day { acorns, birches, cedars, lent, shift_of }
 
 pub const usual_ratios = Ratios { infants: 4, toddlers: 5, twos: 6, preschool: 10, school_age: 12 }
 
@@ -59,4 +59,21 @@ test "a room may be full, but no fuller" {
 
   expect described(overflows(day, acorns, 8)) == ["9–10 am: 2"]
   expect overflows(Day {}, acorns, 8).is_empty()
+}
+
+test "a lent adult counts in the borrowing room alone, and follows its merge but not their own's" {
+  day = Day {
+    shifts: [lent(shift_of(1, acorns, span(800, 1300)), birches, span(900, 1200))],
+    merges: [
+      Merge { host: cedars, guests: [acorns], span: span(830, 1000) },
+      Merge { host: cedars, guests: [birches], span: span(1100, 1230) },
+    ],
+  }
+
+  stays = [acorns, birches, cedars].map(room => {
+    described(runs(day, room, load => Int(load.adults)).filter(run => run.value > 0))
+  })
+
+  expect stays[0] == ["8–8:30 am: 1", "12–1 pm: 1"] and stays[1] == ["9–11 am: 1"]
+  expect stays[2] == ["8:30–9 am: 1", "11 am–12 pm: 1"]
 }

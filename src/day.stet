@@ -1,5 +1,5 @@
-// One day's plan: which children are expected where, who works where, and which rooms are merged.
-// A Day that has an adult in two places can't be made, or read from the disk.
+// One day's plan: which children are expected where, who works where or is lent, and which rooms
+// are merged. A Day that has an adult in two places can't be made, or read from the disk.
 import ../share/center { AdultId, max_head_count, RoomId, ShiftId }
 import ../share/ratios { Children }
 import ../share/spans { Span }
@@ -11,9 +11,65 @@ pub const max_entries = 500
 pub data HeadCount { room: RoomId, span: Span, children: Children }
   where children.total() <= 5 * max_head_count
 
-// An adult who moves between rooms has a shift in each.
-pub data Shift { id: ShiftId, adult: AdultId, room: RoomId, span: Span, breaks: List<Span> = [] }
+// For this span, a shift's adult is in this room and not in the shift's own.
+pub data Loan { room: RoomId, span: Span }
+
+// An adult who moves between rooms has a shift in each, or is lent for part of one.
+pub data Shift {
+  id: ShiftId,
+  adult: AdultId,
+  room: RoomId,
+  span: Span,
+  breaks: List<Span> = [],
+  loans: List<Loan> = [],
+}
   where breaks.all(pause => span.contains(pause))
+    and loans.all(loan => {
+      loan.room != room
+        and span.contains(loan.span)
+        and not breaks.any(pause => pause.overlaps(loan.span))
+    })
+    and has_no_overlap(loans.map(loan => loan.span))
+
+// Why a shift can't have a loan.
+pub type Misfit = outside_shift | on_break(Span) | already_lent(Loan) | own_room
+
+pub fn Shift.lend(edit self, loan: Loan) fails Misfit {
+  // It's refused just if it's to the shift's own room, or the adult isn't free at some minute of
+  // it.
+  claim succeeds
+    == (loan.room != @room
+      and every minute in loan.span.from..loan.span.to { (old self).is_at_home(minute) })
+
+  claim identical(
+    self,
+    if fails { old self } else { Shift { ..old self, loans: old @loans + [loan] } },
+  )
+
+  if not @span.contains(loan.span) { fail Misfit.outside_shift }
+  if @breaks.first_where(pause => pause.overlaps(loan.span)) is some(pause) {
+    fail Misfit.on_break(pause)
+  }
+
+  if @loans.first_where(other => other.span.overlaps(loan.span)) is some(other) {
+    fail Misfit.already_lent(other)
+  }
+
+  if loan.room == @room { fail Misfit.own_room }
+  @loans = @loans + [loan]
+}
+
+// The adult is on this shift, not on a break and not lent.
+pub spec fn Shift.is_at_home(self, minute: Int) -> Bool {
+  @span.from <= minute < @span.to
+    and (every pause in @breaks { minute < pause.from or pause.to <= minute })
+    and every loan in @loans { minute < loan.span.from or loan.span.to <= minute }
+}
+
+// Returns the room that the adult works for at that minute, which may itself have moved.
+pub fn Shift.room_at(self, minute: Int) -> RoomId {
+  @loans.first_where(loan => loan.span.covers(minute))?.room else @room
+}
 
 pub fn Shift.is_watching(self, minute: Int) -> Bool {
   @span.covers(minute) and not @breaks.any(pause => pause.covers(minute))
@@ -141,11 +197,18 @@ pub fn Day.is_empty(self) -> Bool {
   @counts.is_empty() and @shifts.is_empty() and @merges.is_empty()
 }
 
-// Whether this has no entry that `other` lacks.
+// Whether this has no entry that `other` lacks. A loan is an entry of its own.
 pub fn Day.is_part_of(self, other: Day) -> Bool {
   @counts.all(count => other.counts.has(count))
-    and @shifts.all(shift => other.shifts.has(shift))
+    and @shifts.all(shift => other.shifts.any(whole => shift.is_part_of(whole)))
     and @merges.all(merge => other.merges.has(merge))
+}
+
+fn Shift.is_part_of(self, other: Shift) -> Bool {
+  Shift { id, adult, room, span, breaks, loans } = self
+  (id, adult, room, span) == (other.id, other.adult, other.room, other.span)
+    and breaks == other.breaks
+    and loans.all(loan => other.loans.has(loan))
 }
 
 // Returns each room that the day mentions.
@@ -155,13 +218,16 @@ pub fn Day.rooms(self) -> Set<RoomId> {
   Set.of(
     @counts.map(count => count.room)
       + @shifts.map(shift => shift.room)
+      + @shifts.flat_map(shift => shift.loans.map(loan => loan.room))
       + @merges.flat_map(merge => merge.rooms())
   )
 }
 
 pub spec fn Day.mentions(self, room: RoomId) -> Bool {
   (any count in @counts { count.room == room })
-    or (any shift in @shifts { shift.room == room })
+    or (any shift in @shifts {
+      shift.room == room or any loan in shift.loans { loan.room == room }
+    })
     or any merge in @merges { merge.host == room or merge.guests.has(room) }
 }
 
@@ -192,11 +258,11 @@ pub fn Day.has_breaks_apart(self) -> Bool {
   @shifts.all(shift => has_no_overlap(shift.breaks))
 }
 
-fn has_no_overlap(breaks: [Span]) -> Bool {
-  claim result == are_apart(breaks)
+fn has_no_overlap(spans: [Span]) -> Bool {
+  claim result == are_apart(spans)
 
-  for i, pause in breaks {
-    if breaks[..i].any(other => other.overlaps(pause)) { return false }
+  for i, span in spans {
+    if spans[..i].any(other => other.overlaps(span)) { return false }
   }
 
   true

@@ -4,6 +4,10 @@ pub const acorns = RoomId(1)
 pub const birches = RoomId(2)
 pub const cedars = RoomId(3)
 
+pub fn lent(shift: Shift, room: RoomId, hours: Span) -> Shift {
+  Shift { ..shift, loans: shift.loans + [Loan { room, span: hours }] }
+}
+
 // Gives a shift whose id is made from its adult and its start.
 pub fn shift_of(adult: Int, room: RoomId, hours: Span, breaks: List<Span> = []) -> Shift {
   Shift {
@@ -39,4 +43,27 @@ test "an adult watches from the start of a shift to its end, apart from their br
   shift = shift_of(1, acorns, span(100, 200), breaks: [span(110, 120)])
   expect [59, 60, 69, 70, 79, 80, 119, 120].filter(minute => shift.is_watching(minute))
     == [60, 69, 80, 119]
+}
+
+test "a loan has to be within its shift, off its breaks and other loans, and to another room" {
+  var shift = shift_of(1, acorns, span(800, 1200), breaks: [span(1000, 1015)])
+  first = Loan { room: birches, span: span(900, 930) }
+  shift.lend(first)
+  for (room, hours, misfit) in [
+    (cedars, span(759, 830), Misfit.outside_shift),
+    (cedars, span(1100, 1201), Misfit.outside_shift),
+    (cedars, span(930, 1001), Misfit.on_break(span(1000, 1015))),
+    (cedars, span(800, 901), Misfit.already_lent(first)),
+    (acorns, span(800, 900), Misfit.own_room),
+  ] {
+    expect shift.lend(Loan { room, span: hours }) fails e and e == misfit
+  }
+
+  for hours in [span(800, 900), span(930, 1000), span(1015, 1200)] {
+    shift.lend(Loan { room: cedars, span: hours })
+  }
+
+  expect [539, 540, 569, 570].map(minute => shift.room_at(minute))
+    == [cedars, birches, birches, cedars]
+  expect shift.minutes_worked() == 225
 }

@@ -355,8 +355,8 @@ proof fn load_after_merge(day: Day, merge: Merge, room: RoomId, sources: [RoomId
   )
   proof count_same(
     day.shifts,
-    shift => shift.is_watching(minute) and [room].has(place_of(shift.room, after)),
-    shift => shift.is_watching(minute) and sources.has(place_of(shift.room, before)),
+    shift => shift.is_watching(minute) and [room].has(place_of(shift.room_at(minute), after)),
+    shift => shift.is_watching(minute) and sources.has(place_of(shift.room_at(minute), before)),
   )
 }
 
