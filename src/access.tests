@@ -8,10 +8,11 @@ import ../share/spans { span }
 import ./account { coordinator, director, educator }
 import ./adults
 import ./copying
-import ./day { Merge }
+import ./day { Loan, Merge }
 import ./days
 import ./head_counts { add_room, CountSheet, row, set_counts }
 import ./invitations { invite }
+import ./lending { loan_of }
 import ./main { monday, play }
 import ./merging
 import ./people { id_of, invited }
@@ -29,6 +30,8 @@ test "each route keeps users apart" with scenarios {
     :shared("/_calls/reset/*"),
     :shared(reads),
     :untested("/_calls/sample/load"),  // It only works in an empty center. See sample.tests.
+    // It adds rooms for each route that it tries, and with all of them at once it would run out.
+    :untested(each("/_calls/lending/*", "{not_for_educators} /_calls/lending/*")),
   ])
 }
 
@@ -118,6 +121,7 @@ fn try_to_plan(outsider: TestClient) {
   replies = [
     outsider.post_call(Server.copying.copy_day(monday, [monday.with_day(8)])),
     outsider.post_call(Server.head_counts.set(monday, RoomId(1), Edit.of(sheet, sheet))),
+    outsider.post_call(Server.lending.add(monday, loan_of(AdultId(6), RoomId(2), span(800, 900)))),
     outsider.post_call(Server.sample.load(monday)),
     outsider.post_call(Server.shifts.add(monday, shift)),
     outsider.post_call(Server.shifts.update(monday, ShiftId(18), Edit.of(shift, shift))),
@@ -141,6 +145,7 @@ const not_for_coordinators = """
   /_calls/* except {for_everyone}
   /_calls/people/list /_calls/people/invite /_calls/people/withdraw /_calls/people/set_disabled
   /_calls/adults/* /_calls/head_counts/* /_calls/copying/* /_calls/merging/* /_calls/shifts/*
+  /_calls/lending/*
   """
 
 // This is called for each of two educators, on one server.
@@ -177,12 +182,15 @@ fn change_a_day(dee: TestClient, name: Str, room: RoomId, adult: AdultId) {
   one_of_each = Children { infants: 1, toddlers: 1, twos: 1, preschool: 1, school_age: 1 }
   set_counts(dee, room, [row(800, 1700, one_of_each)])
 
-  shift = working(adult, room, span(800, 1700), breaks: [span(1200, 1230)])
+  shift = working(adult, room, span(700, 1700), breaks: [span(1200, 1230)])
   shift_id = add_shift(dee, shift)
   _ = dee.send(Server.shifts.update(monday, shift_id, Edit.of(shift, shift)))
+  loan = Loan { room: add_room("Spare of {name}", 8), span: span(700, 800) }
+  dee.send(Server.lending.add(monday, loan_of(adult, loan.room, loan.span)))
+  dee.send(Server.lending.remove(monday, shift_id, loan))
   dee.send(Server.shifts.remove(monday, shift_id, Seen.of(shift)))
 
-  merge = Merge { host: add_room("Spare of {name}", 8), guests: [room], span: span(700, 800) }
+  merge = Merge { host: loan.room, guests: [room], span: span(700, 800) }
   dee.send(Server.merging.add(monday, merge))
   dee.send(Server.merging.remove(monday, merge))
 

@@ -14,6 +14,7 @@ fn guard_consistency(before: State, after: State, edit tx: saved_state.Tx) {
     "a new merge leaves no room overfull or short",
     adds_only_safe_merges(before, after),
   )
+  tx.guard_rule("a new loan doesn't leave its room short", adds_only_safe_loans(before, after))
   tx.guard_rule("nothing new runs past 11:59 pm", adds_nothing_late(before, after))
 }
 
@@ -67,7 +68,19 @@ fn adds_only_safe_merges(before: State, after: State) -> Bool {
   })
 }
 
-// A break is within its shift. An older plan may have a merge that ends at midnight.
+// A loan that follows its shift to another room isn't new.
+fn adds_only_safe_loans(before: State, after: State) -> Bool {
+  after.days.all_changes(before.days, (_, old_day, new_day) => {
+    plan = new_day?.plan else return true
+    old_plan = old_day?.plan else Day {}
+    plan.shifts.all(shift => shift.loans.all(loan => {
+      old_plan.shifts.any(was => was.id == shift.id and was.loans.has(loan))
+        or loans.left_short(Timetable(plan), after.ratios, shift.room, loan.span) is none
+    }))
+  })
+}
+
+// A break or a loan is within its shift. An older plan may have a merge that ends at midnight.
 fn adds_nothing_late(before: State, after: State) -> Bool {
   after.days.all_changes(before.days, (_, old_day, new_day) => {
     plan = new_day?.plan else return true

@@ -141,6 +141,23 @@ pub fn Day.put_shift(edit self, take shift: Shift) fails Clash {
   @shifts = shifts
 }
 
+pub fn Day.with_loan(self, index: Size, loan: Loan) -> Day fails Misfit {
+  require index < @shifts.size
+
+  var shifts = @shifts
+  shifts[index].lend(loan)
+  Day { ..self, shifts }
+}
+
+pub fn Day.without_loan(self, index: Size, loan: Loan) -> Day {
+  require index < @shifts.size
+  claim result.is_part_of(self) and (result.is_sound() or not @is_sound())
+
+  var shifts = @shifts
+  shifts[index].loans = shifts[index].loans.filter(other => other != loan)
+  Day { ..self, shifts }
+}
+
 pub fn Day.merges_at(self, minute: Int) -> List<Merge> {
   @merges.filter(merge => merge.span.covers(minute))
 }
@@ -148,6 +165,13 @@ pub fn Day.merges_at(self, minute: Int) -> List<Merge> {
 // Returns where a room's children and adults are while these merges are in force.
 pub fn place_of(room: RoomId, in_force: [Merge]) -> RoomId {
   in_force.first_where(merge => merge.guests.has(room))?.host else room
+}
+
+// This is quick enough to ask for each minute of each shift.
+pub fn Day.place_at(self, room: RoomId, minute: Int) -> RoomId {
+  claim result == place_of(room, @merges_at(minute))
+
+  @merges.first_where(merge => merge.span.covers(minute) and merge.guests.has(room))?.host else room
 }
 
 pub fn Day.is_free_for(self, merge: Merge) -> Bool {

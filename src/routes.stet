@@ -7,6 +7,7 @@ import ./adults
 import ./copying
 import ./days
 import ./head_counts
+import ./lending
 import ./merging
 import ./people
 import ./policy
@@ -31,6 +32,7 @@ pub fn add(edit router: backend.Router) {
   copying.add_routes(edit router)
   days.add_routes(edit router)
   head_counts.add_routes(edit router)
+  lending.add_routes(edit router)
   merging.add_routes(edit router)
   people.add_routes(edit router)
   policy.add_routes(edit router)

@@ -12,10 +12,12 @@ import server/store
 import ../share/center { Adult, AdultId, Room, RoomId }
 import ../share/ratios { Ratios }
 import ./day { Day }
+import ./loans
 import ./merges
 import ./roles
 import ./roles { Role }
 import ./spelling { date_text, is_same_name }
+import ./timetable { Timetable }
 
 pub type UserName = Text
   where not it.is_blank() and it.char_count() <= 100, "Enter a name of up to 100 characters."

@@ -5,7 +5,7 @@ import ../share/center { ShiftId }
 import ../share/ratios { Children }
 import ../share/spans { Span, span }
 import ./coverage { count_of }
-import ./day { acorns, birches, cedars, Merge, shift_of }
+import ./day { acorns, birches, cedars, HeadCount, lent, Merge, shift_of }
 
 // Ines works in Birches tomorrow, and Leo worked in Cedars last month. Tom and Acorns are in no
 // plan.
@@ -126,12 +126,13 @@ fn plans_that_add() -> List<Day> {
     Day { ..plan, merges: [Merge { host: birches, guests: [acorns], span: span(800, 900) }] },
     Day { shifts: plan.shifts + [shift_of(2, acorns, span(800, 900))] },
     Day { shifts: [shift_of(1, acorns, span(800, 901))] },
+    Day { shifts: [lent(plan.shifts[0], birches, span(800, 900))] },
   ]
 }
 
 test "nothing is added to a day that's too far ahead" {
   (days_ahead, plans) = (each(730, 731), plans_that_add())
-  (date, plan) = (time.Date.from_day_number(days_ahead), plans[each(1..5)])
+  (date, plan) = (time.Date.from_day_number(days_ahead), plans[each(1..6)])
   var begun = sample_state()
   save_day(edit begun, date, plans[0])
   expect is_allowed_from(begun, :director, current => save_day(edit current, date, plan))
@@ -139,6 +140,15 @@ test "nothing is added to a day that's too far ahead" {
   expect is_allowed(:director, current => save_day(edit current, date, Day {}))
     == (days_ahead == 730)
   expect is_allowed_from(begun, :director, current => save_day(edit current, date, Day {}))
+}
+
+test "a day that's too far ahead can lose a loan" {
+  (date, shift) = (time.Date.from_day_number(731), shift_of(1, acorns, span(800, 900)))
+  var begun = sample_state()
+  save_day(edit begun, date, Day { shifts: [lent(shift, birches, span(800, 900))] })
+  expect is_allowed_from(begun, :director, current => save_day(edit current, date, Day {
+    shifts: [shift],
+  }))
 }
 
 // The proof of that rule takes `is_too_far` as it's written.
@@ -159,6 +169,18 @@ test "a new merge leaves no room overfull or short" {
 
   expect is_allowed(:director, current => save_day(edit current, today, plan))
     == (preschool <= if host == acorns { 8 } else { 10 })
+}
+
+test "a new loan doesn't leave its room short" {
+  (shift, children_from) = (shift_of(1, acorns, span(800, 1000)), each(859, 900))
+  counts: List<HeadCount> = [count_of(acorns, span(children_from, 1000), Children { twos: 1 })]
+  plan = Day { counts, shifts: [lent(shift, birches, span(800, 900))] }
+  expect is_allowed_plan(plan) == (children_from == 900)
+
+  // One that's already there stays, whatever happens to the room.
+  var begun = sample_state()
+  save_day(edit begun, today, Day { shifts: plan.shifts })
+  expect is_allowed_from(begun, :director, current => save_day(edit current, today, plan))
 }
 
 test "nothing new runs past 11:59 pm" {

@@ -1,0 +1,101 @@
+// Most of these begin from the sample's first day, and find its rooms and adults by name.
+import server/scenarios { TestClient }
+import ../share/spans { span, Span, time_at }
+import ./account { coordinator, director }
+import ./days
+import ./days { DayView }
+import ./head_counts { add_room }
+import ./main { monday, play }
+import ./sample
+import ./shifts { add_shift, hire, working }
+
+with scenarios
+
+// Returns a coordinator.
+pub fn load_sample() -> TestClient {
+  director().send(Server.sample.load(monday))
+  coordinator("cora")
+}
+
+pub fn day_of(reader: TestClient, date: time.Date = monday) -> DayView {
+  reader.send(Server.days.get(date))
+}
+
+pub fn room_called(day: DayView, name: Str) -> RoomId {
+  day.rooms.first_where(room => room.name == name)?.id else panic("there's no such room")
+}
+
+pub fn adult_called(day: DayView, name: Str) -> AdultId {
+  day.adults.first_where(adult => adult.name.starts_with(name))?.id
+    else panic("nobody has that name")
+}
+
+pub fn loan_of(adult: AdultId, room: RoomId, hours: Span) -> LoanDetails {
+  LoanDetails { adult, room, from: time_at(hours.from), to: time_at(hours.to) }
+}
+
+// Returns why it's refused, or "saved".
+pub fn lend(planner: TestClient, adult: Str, room: Str, hours: Span) -> ignorable Text {
+  day = day_of(planner)
+  details = loan_of(adult_called(day, adult), room_called(day, room), hours)
+  planner.send(Server.lending.add(monday, details)) catch e { return e.message }
+  "saved"
+}
+
+pub fn shortages_of(day: DayView) -> List<Text> {
+  day.shortages.map(it => "{it.room_name} {it.span.text()}: {it.missing}")
+}
+
+test "a loan is refused, with the reason, unless the adult is free and their room stays covered" {
+  play(() => {
+    cora = load_sample()
+    expect lend(cora, "Ben", "Acorns", span(1329, 1500))
+      == "Part of that is outside Ben Alvarez's shift, 1:30–6 pm."
+    expect lend(cora, "Ben", "Acorns", span(1300, 1330)) == "Ben Alvarez has no shift at that time."
+    expect lend(cora, "Ben", "Acorns", span(1330, 1501))
+      == "As the plan stands now, Explorers would be short of adults at 3 pm."
+    expect lend(cora, "Ben", "Explorers", span(1400, 1445))
+      == "Explorers is Ben Alvarez's own room for that shift."
+    expect lend(cora, "Sam", "Maples", span(1400, 1430)) == "Sam Okafor is on a break, 2–2:30 pm."
+    expect lend(cora, "Ben", "Acorns", span(1330, 1415)) == "saved"
+    expect lend(cora, "Ben", "Maples", span(1400, 1445))
+      == "Ben Alvarez is already lent to Acorns, 1:30–2:15 pm."
+    expect lend(cora, "Ben", "Maples", span(1415, 1445)) == "saved"
+    expect shortages_of(day_of(cora))[1] == "Maples 2–2:15 pm: 1"
+  })
+}
+
+test "a loan can't run from one of an adult's shifts into the next" {
+  play(() => {
+    (cora, maya, acorns, _) =
+      (coordinator("cora"), hire("Maya"), add_room("Acorns", 8), add_room("Hall", 8))
+    for hours in [span(800, 1200), span(1200, 1600)] {
+      add_shift(cora, working(maya, acorns, hours))
+    }
+
+    expect lend(cora, "Maya", "Hall", span(1100, 1300))
+      == "Part of that is outside Maya's shift, 8 am–12 pm."
+    expect lend(cora, "Maya", "Hall", span(1200, 1300)) == "saved"
+  })
+}
+
+test "a day takes 100 loans, and the same loan saved or undone twice counts once" {
+  play(() => {
+    (cora, maya, acorns, hall) =
+      (coordinator("cora"), hire("Maya"), add_room("Acorns", 8), add_room("Hall", 8))
+    id = add_shift(cora, working(maya, acorns, span(0, 800)))
+    minutes = List.filled_by(101, from => Span { from, to: from + 1 })
+    for minute in [minutes[0]] + minutes[..100] + [minutes[99]] {
+      cora.send(Server.lending.add(monday, loan_of(maya, hall, minute)))
+    }
+
+    expect lend(cora, "Maya", "Hall", minutes[100]) == "A day can't have more than 100 loans."
+    for _ in 0..2 {
+      cora.send(Server.lending.remove(monday, id, Loan { room: hall, span: minutes[0] }))
+    }
+
+    expect lend(cora, "Maya", "Hall", minutes[100]) == "saved"
+    expect day_of(cora).rooms.map(room => room.staffing.map(run => run.span.text()))
+      == [["12–12:01 am", "1:41–8 am"], ["12:01–1:41 am"]]
+  })
+}
