@@ -12,13 +12,15 @@ import ./coverage { Run }
 import ./day { Day, Shift }
 import ./head_counts
 import ./head_counts { CountSheet }
+import ./loans
 import ./merges
 import ./merges { Limits }
 import ./problems
-import ./problems { MergeView, Overflow, Shortage }
+import ./problems { LoanView, MergeView, Overflow, Shortage }
 import ./shifts
 import ./shifts { ShiftDetails }
 import ./state { State }
+import ./timetable { Timetable }
 
 pub data DayView {
   date: time.Date,
@@ -33,6 +35,7 @@ pub data DayView {
   shifts: List<ShiftView>,
   shortages: List<Shortage>,
   overflows: List<Overflow>,
+  loans: List<PlannedLoan>,
   merges: List<PlannedMerge>,
   most_children: Int,
   is_empty: Bool,
@@ -58,7 +61,8 @@ pub data ShiftView {
 // A part of a shift in which its room is merged into another.
 pub data Move { span: Span, host_name: Text }
 
-// A later change to the plan or the limits can spoil a merge.
+// A later change to the plan or the limits can spoil a loan or a merge.
+pub data PlannedLoan { shift: ShiftId, shown: LoanView, still_works: Bool }
 pub data PlannedMerge { shown: MergeView, still_works: Bool }
 
 pub data LastChange { by: Text, at: Moment }
@@ -91,10 +95,12 @@ export query get(user: User, db: State, now: Now, date: time.Date) -> DayView {
   }
 
   claim if succeeds { judges_each_merge(its_plan, its_limits, result.merges) }
+  claim if succeeds { judges_each_loan(its_plan, db.saved_ratios(), result.loans) }
 
   saved = db.saved_day(user, date)
   plan = saved?.plan else Day {}
   limits = limits_on(user, db, date, plan)
+  timetable = Timetable(plan)
   is_over = state.is_over(date, now)
   is_too_far = state.is_too_far(date, now)
   may_change = state.may(user, :plan) and not is_over
@@ -111,8 +117,9 @@ export query get(user: User, db: State, now: Now, date: time.Date) -> DayView {
     shifts: plan.shifts
       .sorted_by(shift => (shift.span.from, Int(shift.id)))
       .map(shift => shift_view(user, db, plan, shift)),
-    shortages: problems.shortages_in(plan, limits),
+    shortages: problems.shortages_in(timetable, limits),
     overflows: problems.overflows_in(plan, limits),
+    loans: planned_loans(user, db, timetable, limits),
     merges: planned_merges(plan, limits),
     most_children: coverage.most_children(plan, limits.rooms.keys()),
     is_empty: plan.is_empty(),
@@ -229,6 +236,38 @@ fn shift_view(user: User, db: State, plan: Day, shift: Shift) -> ShiftView {
     moves,
     minutes_worked: shift.minutes_worked(),
     details: shifts.details_of(shift),
+  }
+}
+
+fn planned_loans(user: User, db: State, timetable: Timetable, limits: Limits) -> List<PlannedLoan> {
+  claim if succeeds { judges_each_loan(timetable.day, limits.ratios, result) }
+
+  var listed = List<PlannedLoan>()
+  for shift in timetable.day.shifts {
+    for loan in shift.loans {
+      name = db.adult(user, shift.adult).name
+      listed.push(PlannedLoan {
+        shift: shift.id,
+        shown: problems.describe_loan(timetable.day, limits, shift.adult, name, shift.room, loan),
+        still_works: loans.left_short(timetable, limits.ratios, shift.room, loan.span) is none,
+      })
+    }
+  }
+
+  listed.sorted_by(planned => (planned.shown.loan.span.from, Int(planned.shift)))
+}
+
+// The plan's loans are listed, and each is marked just if the room that it left is ever short
+// during it.
+spec fn judges_each_loan(plan: Day, ratios: Ratios, listed: [PlannedLoan]) -> Bool {
+  listed.size == plan.shifts.sum(shift => shift.loans.size) and every shift in plan.shifts {
+    every loan in shift.loans {
+      any planned in listed {
+        planned.shown.adult == shift.adult
+          and planned.shown.loan == loan
+          and planned.still_works == loans.stays_covered(plan, ratios, shift.room, loan.span)
+      }
+    }
   }
 }
 

@@ -1,11 +1,16 @@
 // Most of these begin from the sample's first day, and find its rooms and adults by name.
-import server/scenarios { TestClient }
+import test_tabs { css }
+import server/scenarios { TestClient, wait }
+import ../share/load { Load }
+import ../share/ratios { Children }
 import ../share/spans { span, Span, time_at }
 import ./account { coordinator, director }
+import ./day { Merge }
 import ./days
 import ./days { DayView }
-import ./head_counts { add_room }
+import ./head_counts { add_room, row, set_counts }
 import ./main { monday, play }
+import ./merging
 import ./sample
 import ./shifts { add_shift, hire, working }
 
@@ -97,5 +102,78 @@ test "a day takes 100 loans, and the same loan saved or undone twice counts once
     expect lend(cora, "Maya", "Hall", minutes[100]) == "saved"
     expect day_of(cora).rooms.map(room => room.staffing.map(run => run.span.text()))
       == [["12–12:01 am", "1:41–8 am"], ["12:01–1:41 am"]]
+  })
+}
+
+test "a loan stays in force, and is marked, while the room that it left is short" with test_tabs {
+  play(() => {
+    cora = load_sample()
+    lend(cora, "Ben", "Maples", span(1400, 1445))
+    others: List<Text> = ["Maples 12:30–1 pm: 1", "Explorers 3–3:30 pm: 1", "Sprouts 5–5:30 pm: 1"]
+    expect shortages_of(day_of(cora)) == others
+    tab = cora.open_tab("/weeks/{monday}")
+    expect tab.texts(css(".day-card:first-child .badge")) == ["3 shortages"]
+    tab.visit("/")
+    expect tab.texts(css(".figures dd")) == ["3", "1 h 30 min", "59", "11"]
+    expect tab.texts(css(".planned-loan :is(h3, p, .badge)"))
+      == ["2–2:45 pm", "Lend Ben Alvarez from Explorers to Maples"]
+
+    set_counts(cora, room_called(day_of(cora), "Explorers"), [
+      row(700, 830, Children { school_age: 10 }),
+      row(1430, 1500, Children { school_age: 5 }),
+      row(1500, 1800, Children { school_age: 15 }),
+    ])
+    wait(15s)
+    expect shortages_of(day_of(cora))
+      == [others[0], "Explorers 2:30–2:45 pm: 1", others[1], others[2]]
+    expect tab.texts(css(".planned-loan .badge")) == ["No longer works"]
+
+    tab.click("Undo: Lend Ben Alvarez to Maples, 2–2:45 pm")
+    expect shortages_of(day_of(cora)) == [others[0], "Maples 2–2:45 pm: 1", others[1], others[2]]
+    expect tab.count(css(".planned-loan")) == 0
+  })
+}
+
+// Al is lent from A to B, from 9 to noon. Returns the three rooms.
+pub fn plan_three_rooms(cora: TestClient) -> List<RoomId> {
+  rooms = ["A", "B", "C"].map(name => add_room(name, 20))
+  for i, preschool in [5, 12, 3] {
+    set_counts(cora, rooms[i], [row(900, 1200, Children { preschool })])
+  }
+
+  for (name, i) in [("Al", 0), ("Ann", 0), ("Bea", 1), ("Cy", 2)] {
+    add_shift(cora, working(hire(name), rooms[i], span(900, 1200)))
+  }
+
+  expect lend(cora, "Al", "B", span(900, 1200)) == "saved"
+  rooms
+}
+
+test "a lent adult follows the borrowing room into a merge, and doesn't follow their own" {
+  play(() => {
+    (cora, guest) = (coordinator("cora"), each(0, 1))
+    rooms = plan_three_rooms(cora)
+    expect day_of(cora).shortages.is_empty()
+    cora.send(Server.merging.add(monday, Merge {
+      host: rooms[2],
+      guests: [rooms[guest]],
+      span: span(1000, 1100),
+    }))
+
+    day = day_of(cora)
+    at_ten = day.rooms.map(room => {
+      load = room.loads.first_where(run => run.span.covers(600))?.value else Load {}
+      "{load.children.total()} with {load.adults}"
+    })
+
+    expect at_ten
+      == if guest == 0 {
+        ["0 with 0", "12 with 2", "8 with 2"]
+      } else {
+        ["5 with 1", "0 with 0", "15 with 3"]
+      }
+
+    expect day.loans[0].shown.rooms_left.join(", ") == if guest == 0 { "A, C" } else { "A" }
+    expect day.loans[0].still_works and day.merges[0].still_works
   })
 }

@@ -19,6 +19,7 @@ import ./problems
 import ./problems { Overflow, Shortage }
 import ./rooms
 import ./shifts { add_shift, details_of }
+import ./timetable { Timetable }
 
 const places = [1, 2, 3, 4, 5]
 const ticks = 4
@@ -238,7 +239,11 @@ fn expect_problems(center: Center, shortages: [Shortage], overflows: [Overflow])
 test "the shortages, overflows and merges are those of the model" (seed: u64) {
   center = center_from(seed)
   (day, limits) = (center.day(), center.limits())
-  expect_problems(center, problems.shortages_in(day, limits), problems.overflows_in(day, limits))
+  expect_problems(
+    center,
+    problems.shortages_in(Timetable(day), limits),
+    problems.overflows_in(day, limits),
+  )
   for move in center.moves {
     expect merges.would_hold(day, limits, merge_of(move)) == center.is_fine_during(move)
   }

@@ -1,9 +1,9 @@
 // What's wrong with a day, as the page lists it: each shortage with the merges that would cover it,
 // and each time that a room is overfull.
-import ../share/center { Room, RoomId }
+import ../share/center { AdultId, Room, RoomId }
 import ../share/spans { minutes_in_day, Span }
 import ./coverage
-import ./day { Day, Merge }
+import ./day { Day, Loan, Merge }
 import ./merges
 import ./merges { Limits }
 import ./timetable { Timetable }
@@ -28,12 +28,21 @@ pub data MergeView {
   strictest_ratio: Int?,
 }
 
+// `rooms_left` has each room that merges would have put the adult in during the loan.
+pub data LoanView {
+  adult: AdultId,
+  adult_name: Text,
+  loan: Loan,
+  room_name: Text,
+  rooms_left: List<Text>,
+}
+
 // The earliest comes first.
-pub fn shortages_in(plan: Day, limits: Limits) -> List<Shortage> {
+pub fn shortages_in(timetable: Timetable, limits: Limits) -> List<Shortage> {
+  spec plan = timetable.day
   claim lists_the_shortages(plan, limits, result)
   claim every i in 1..result.size { result[i - 1].span.from <= result[i].span.from }
 
-  timetable = Timetable(plan)
   var found = List<Shortage>()
   for id, room in limits.rooms {
     invariant every shortage in found {
@@ -210,5 +219,31 @@ pub fn describe(plan: Day, limits: Limits, merge: Merge) -> MergeView {
     capacity: host.capacity,
     most_children: crowds.map(children => children.total()).max() else 0,
     strictest_ratio: ratios.min(),
+  }
+}
+
+// `home` is the room of the adult's shift.
+pub fn describe_loan(
+  plan: Day,
+  limits: Limits,
+  adult: AdultId,
+  adult_name: Str,
+  home: RoomId,
+  loan: Loan,
+) -> LoanView {
+  claim result.adult == adult and result.loan == loan
+
+  var places = List<RoomId>()
+  for minute in loan.span.from..loan.span.to {
+    place = plan.place_at(home, minute)
+    if not places.has(place) { places.push(place) }
+  }
+
+  LoanView {
+    adult,
+    adult_name,
+    loan,
+    room_name: limits.room(loan.room).name,
+    rooms_left: places.map(place => copy limits.room(place).name),
   }
 }

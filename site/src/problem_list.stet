@@ -4,6 +4,7 @@ import ../../share/spans { length_text }
 import ../../src/days { DayView }
 import ../../src/problems { Shortage }
 import ./editors { Editor }
+import ./loan_cards { PlannedLoanCard }
 import ./merge_cards { PlannedMergeCard, Suggestion }
 import ./shift_form { ShiftStart }
 import ./wording { more_adults_text }
@@ -11,7 +12,7 @@ import ./wording { more_adults_text }
 const merges_shown_at_first = 2
 
 pub view ProblemList(day: DayView, on.open: Editor) {
-  <aside class="stack problems" aria-label="Shortages and merges" tabindex="-1">
+  <aside class="stack problems" aria-label="Shortages, loans and merges" tabindex="-1">
     if not day.overflows.is_empty() { <h2>"Overfull"</h2> }
     for overflow in day.overflows key (overflow.room, overflow.span.from) {
       <p class="alert warning overflow">
@@ -28,6 +29,10 @@ pub view ProblemList(day: DayView, on.open: Editor) {
       <p class="alert success">
         <Icon name={icons.circle_check}/>"Every room has enough adults all day."
       </p>
+    }
+    if not day.loans.is_empty() { <h2>"Planned loans"</h2> }
+    for planned in day.loans key (planned.shift, planned.shown.loan) {
+      <PlannedLoanCard date={day.date} planned={planned} may_change={day.may_change}/>
     }
     if not day.merges.is_empty() { <h2>"Planned merges"</h2> }
     for planned in day.merges key planned.shown.merge {
