@@ -3,7 +3,7 @@ import calls { Seen }
 import time
 import server/backend { Now, Tx, User }
 import ./dates { days_from }
-import ./day { Day }
+import ./day { Day, Shift }
 import ./spelling { date_text }
 import ./state { permit, State }
 
@@ -48,13 +48,15 @@ export mutation copy_day(
   }
 }
 
-// Merges aren't copied, since each was an answer to one day's shortage.
+// Loans and merges aren't copied, since each was an answer to one day's shortage.
 fn copy_for(user: User, db: State, plan: Day, date: time.Date) -> Day {
   Day {
     counts: plan.counts.filter(count => db.room(user, count.room).is_open_on(date)),
-    shifts: plan.shifts.filter(shift => {
-      db.room(user, shift.room).is_open_on(date) and db.adult(user, shift.adult).works_on(date)
-    }),
+    shifts: plan.shifts
+      .filter(shift => {
+        db.room(user, shift.room).is_open_on(date) and db.adult(user, shift.adult).works_on(date)
+      })
+      .map(shift => Shift { ..shift, loans: [] }),
   }
 }
 

@@ -9,7 +9,7 @@ import ../share/spans { Minute, minutes_in_day, Span }
 import ./account
 import ./coverage
 import ./coverage { Run }
-import ./day { Day, Shift }
+import ./day { Day, Loan, Shift }
 import ./head_counts
 import ./head_counts { CountSheet }
 import ./loans
@@ -53,10 +53,13 @@ pub data ShiftView {
   room_name: Text,
   span: Span,
   breaks: List<Span>,
+  loans: List<ShiftLoan>,
   moves: List<Move>,
   minutes_worked: Int,
   details: ShiftDetails,
 }
+
+pub data ShiftLoan { loan: Loan, room_name: Text }
 
 // A part of a shift in which its room is merged into another.
 pub data Move { span: Span, host_name: Text }
@@ -233,6 +236,7 @@ fn shift_view(user: User, db: State, plan: Day, shift: Shift) -> ShiftView {
     room_name: db.room(user, shift.room).name,
     span: shift.span,
     breaks: shift.breaks,
+    loans: shift.loans.map(loan => ShiftLoan { loan, room_name: db.room(user, loan.room).name }),
     moves,
     minutes_worked: shift.minutes_worked(),
     details: shifts.details_of(shift),

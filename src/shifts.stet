@@ -4,7 +4,7 @@ import time
 import server/backend { Tx, User }
 import ../share/center { AdultId, RoomId, ShiftId }
 import ../share/spans { Span, time_at }
-import ./day { are_apart, Day, Shift }
+import ./day { are_apart, Day, Loan, Shift }
 import ./entries
 import ./state { State }
 
@@ -67,7 +67,8 @@ export mutation update(
   var plan = db.day_to_add_to(tx, date)
   saved = plan.shifts.first_where(shift => shift.id == id)
     else fail calls.not_found("Someone has removed that shift.")
-  changed = shift_from(id, change.over(details_of(saved)))
+  var changed = shift_from(id, change.over(details_of(saved)))
+  carry_loans(user, db, saved, edit changed)
   place(user, db, date, edit plan, changed)
   db.put_day(tx, date, plan)
   details_of(changed)
@@ -79,10 +80,12 @@ export mutation remove(
   date: time.Date,
   id: ShiftId,
   seen: Seen<ShiftDetails>,
+  seen_loans: Seen<List<Loan>> = Seen.of(List<Loan>()),
 ) {
   plan = db.day_to_change(tx, date)
   saved = plan.shifts.first_where(shift => shift.id == id) else return
   seen.check_unchanged(details_of(saved))
+  seen_loans.check_unchanged(saved.loans)  // They go with the shift.
   db.put_day(tx, date, Day { ..plan, shifts: plan.shifts.filter(shift => shift.id != id) })
 }
 
@@ -99,6 +102,25 @@ fn place(user: User, db: State, date: time.Date, edit plan: Day, shift: Shift) {
     fail calls.invalid(
       "{adult.name} already has a shift in {room.name}, {clash.shift.span.text()}."
     )
+  }
+}
+
+// The loans come from what's saved and not from the form, so an edit never drops one.
+fn carry_loans(user: User, db: State, saved: Shift, edit changed: Shift) {
+  claim changed.breaks == old changed.breaks
+
+  for loan in saved.loans {
+    changed.lend(loan) catch misfit {
+      harm = match misfit {
+        :outside_shift => "outside the shift"
+        :on_break(_) => "on a break"
+        :own_room => "to the shift's own room"
+        :already_lent(_) => panic("a shift's loans don't overlap")
+      }
+
+      named = "the loan to {db.room(user, loan.room).name}, {loan.span.text()}"
+      fail calls.invalid("That would leave {named}, {harm}. Undo the loan first.")
+    }
   }
 }
 

@@ -23,7 +23,7 @@ pub view CopyDialog(source: time.Date, is_too_far: Bool, on.close) {
     <hgroup>
       <h2>"Copy {day_text(source)} to…"</h2>
       <p>
-        "This copies the head counts, shifts and breaks, but not the merges. Days that have a plan can't be chosen."
+        "This copies the head counts, shifts and breaks, but not the loans or merges. Days that have a plan can't be chosen."
       </p>
     </hgroup>
     <form on.submit={copy_to(form)}>

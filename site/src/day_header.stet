@@ -92,7 +92,7 @@ view DayMenu(day: DayView, may_plan: Bool, on.open: Editor) {
   action clear() {
     skip if running
 
-    detail = "This removes all of its head counts, shifts and merges."
+    detail = "This removes all of its head counts, shifts, loans and merges."
     if await dialog.confirm(
       "Clear {day_text(day.date)}?",
       detail: detail,

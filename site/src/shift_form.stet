@@ -57,6 +57,7 @@ pub view NewShiftDialog(day: DayView, start: ShiftStart, on.close) {
 pub view ShiftDialog(day: DayView, saved: ShiftView, on.close) {
   var draft = Draft.of(saved.details)
   live decision = calls.deciding_on(saved.details)
+  live loans_decision = calls.deciding_on(saved.loans.map(it => it.loan))
 
   <dialog.Dialog aria-label="Edit shift" on.close={on.close()}>
     <hgroup><h2>"{saved.adult_name}'s shift"</h2><p>{locale.date(day.date, :full)}</p></hgroup>
@@ -69,6 +70,9 @@ pub view ShiftDialog(day: DayView, saved: ShiftView, on.close) {
       }
     >
       <ShiftFields day={day} own_id={saved.id} shift={edit @draft}/>
+      for lent in saved.loans key lent.loan {
+        <p class="muted">"Lent to {lent.room_name}, {lent.loan.span.text()}. The loan goes with this shift."</p>
+      }
       <drafts.Autosave name="shift {Int(saved.id)}"/>
       <footer>
         <button class="primary">"Save"</button>
@@ -85,7 +89,7 @@ pub view ShiftDialog(day: DayView, saved: ShiftView, on.close) {
           type="button"
           class="ghost danger end"
           on.click={
-            await Server.shifts.remove(day.date, saved.id, @decision.seen)
+            await Server.shifts.remove(day.date, saved.id, @decision.seen, seen_loans: @loans_decision.seen)
             form.reset()
             await on.close()
           }
