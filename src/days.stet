@@ -13,6 +13,7 @@ import ./day { Day, Loan, Shift }
 import ./head_counts
 import ./head_counts { CountSheet }
 import ./loans
+import ./loans { Roster }
 import ./merges
 import ./merges { Limits }
 import ./problems
@@ -104,6 +105,8 @@ export query get(user: User, db: State, now: Now, date: time.Date) -> DayView {
   plan = saved?.plan else Day {}
   limits = limits_on(user, db, date, plan)
   timetable = Timetable(plan)
+  adults = staff_on(user, db, date, plan)
+  roster = Roster { names: Map.of(adults, adult => (adult.id, copy adult.name)) }
   is_over = state.is_over(date, now)
   is_too_far = state.is_too_far(date, now)
   may_change = state.may(user, :plan) and not is_over
@@ -116,13 +119,13 @@ export query get(user: User, db: State, now: Now, date: time.Date) -> DayView {
     may_add: may_change and not is_too_far,
     ratios: limits.ratios,
     rooms: limits.rooms.map((id, room) => room_day(plan, id, room, limits.ratios)),
-    adults: staff_on(user, db, date, plan),
+    adults,
     shifts: plan.shifts
       .sorted_by(shift => (shift.span.from, Int(shift.id)))
       .map(shift => shift_view(user, db, plan, shift)),
-    shortages: problems.shortages_in(timetable, limits),
+    shortages: problems.shortages_in(timetable, limits, roster),
     overflows: problems.overflows_in(plan, limits),
-    loans: planned_loans(user, db, timetable, limits),
+    loans: planned_loans(timetable, limits, roster),
     merges: planned_merges(plan, limits),
     most_children: coverage.most_children(plan, limits.rooms.keys()),
     is_empty: plan.is_empty(),
@@ -243,16 +246,15 @@ fn shift_view(user: User, db: State, plan: Day, shift: Shift) -> ShiftView {
   }
 }
 
-fn planned_loans(user: User, db: State, timetable: Timetable, limits: Limits) -> List<PlannedLoan> {
-  claim if succeeds { judges_each_loan(timetable.day, limits.ratios, result) }
+fn planned_loans(timetable: Timetable, limits: Limits, roster: Roster) -> List<PlannedLoan> {
+  claim judges_each_loan(timetable.day, limits.ratios, result)
 
   var listed = List<PlannedLoan>()
   for shift in timetable.day.shifts {
     for loan in shift.loans {
-      name = db.adult(user, shift.adult).name
       listed.push(PlannedLoan {
         shift: shift.id,
-        shown: problems.describe_loan(timetable.day, limits, shift.adult, name, shift.room, loan),
+        shown: problems.describe_loan(timetable.day, limits, roster, shift.adult, shift.room, loan),
         still_works: loans.left_short(timetable, limits.ratios, shift.room, loan.span) is none,
       })
     }

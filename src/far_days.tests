@@ -8,6 +8,7 @@ import ./account { coordinator, director }
 import ./copying
 import ./day { Merge }
 import ./head_counts { add_room, CountSheet, row }
+import ./lending { loan_of }
 import ./main { date_of, play, set_today }
 import ./merging
 import ./rooms
@@ -27,6 +28,9 @@ test "a shift or a copy is refused after the last day that can be planned" {
     add_shift(cora, shift, date: last)
     expect add_shift(cora, shift, date: far) fails e and e.message == refusal
     expect cora.send(Server.copying.copy_day(last, [near, far])) fails e and e.message == refusal
+    loan = loan_of(shift.adult, add_room("Hall", 8), span(900, 1000))
+    cora.send(Server.lending.add(last, loan))
+    expect cora.send(Server.lending.add(far, loan)) fails e and e.message == refusal
     expect [near, last, far].map(date => saved_shifts(cora, date: date).size) == [0, 1, 0]
   })
 }

@@ -11,6 +11,7 @@ import ./adults
 import ./day { Day, HeadCount, Merge, Shift, shift_of }
 import ./days
 import ./head_counts { set_counts }
+import ./loans { Roster }
 import ./main { monday, play }
 import ./merges { Limits }
 import ./merging
@@ -191,6 +192,10 @@ fn Center.shifts(self) -> List<Shift> {
   found
 }
 
+fn Center.roster(self) -> Roster {
+  Roster { names: Map.of(@shifts(), shift => (shift.adult, "Adult {Int(shift.adult)}")) }
+}
+
 fn Center.day(self) -> Day {
   Day {
     counts: places.flat_map(place => @head_counts(place)),
@@ -241,7 +246,7 @@ test "the shortages, overflows and merges are those of the model" (seed: u64) {
   (day, limits) = (center.day(), center.limits())
   expect_problems(
     center,
-    problems.shortages_in(Timetable(day), limits),
+    problems.shortages_in(Timetable(day), limits, center.roster()),
     problems.overflows_in(day, limits),
   )
   for move in center.moves {

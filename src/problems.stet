@@ -1,9 +1,11 @@
-// What's wrong with a day, as the page lists it: each shortage with the merges that would cover it,
-// and each time that a room is overfull.
+// What's wrong with a day, as the page lists it: each shortage with the loans and merges that would
+// cover it, and each time that a room is overfull.
 import ../share/center { AdultId, Room, RoomId }
 import ../share/spans { minutes_in_day, Span }
 import ./coverage
 import ./day { Day, Loan, Merge }
+import ./loans
+import ./loans { Roster, Spare }
 import ./merges
 import ./merges { Limits }
 import ./timetable { Timetable }
@@ -13,6 +15,7 @@ pub data Shortage {
   room_name: Text,
   span: Span,
   missing: Int,
+  loans: List<LoanView>,
   suggestions: List<MergeView>,
 }
 
@@ -38,11 +41,12 @@ pub data LoanView {
 }
 
 // The earliest comes first.
-pub fn shortages_in(timetable: Timetable, limits: Limits) -> List<Shortage> {
+pub fn shortages_in(timetable: Timetable, limits: Limits, roster: Roster) -> List<Shortage> {
   spec plan = timetable.day
   claim lists_the_shortages(plan, limits, result)
   claim every i in 1..result.size { result[i - 1].span.from <= result[i].span.from }
 
+  spares = loans.spare_time(timetable, limits.ratios, roster)
   var found = List<Shortage>()
   for id, room in limits.rooms {
     invariant every shortage in found {
@@ -55,15 +59,23 @@ pub fn shortages_in(timetable: Timetable, limits: Limits) -> List<Shortage> {
 
     invariant has_no_shortage_twice(found)
 
-    found.append(shortages_of(timetable, limits, id, room.name))
+    found.append(shortages_of(timetable, limits, roster, spares, id, room.name))
   }
 
   found.sorted_by(shortage => shortage.span.from)
 }
 
-fn shortages_of(timetable: Timetable, limits: Limits, id: RoomId, name: Str) -> List<Shortage> {
+fn shortages_of(
+  timetable: Timetable,
+  limits: Limits,
+  roster: Roster,
+  spares: [Spare],
+  id: RoomId,
+  name: Str,
+) -> List<Shortage> {
   spec plan = timetable.day
   proved require limits.rooms.get(id) is some(room) and room.name == name
+  proved require loans.is_the_spare_time(plan, limits.ratios, spares)
   claim every shortage in result { shortage.room == id and is_right(plan, limits, shortage) }
   claim marks_each_short_minute(plan, limits, id, result) and has_no_shortage_twice(result)
 
@@ -72,7 +84,27 @@ fn shortages_of(timetable: Timetable, limits: Limits, id: RoomId, name: Str) -> 
     room_name: name,
     span: run.span,
     missing: run.value,
+    loans: loans_for(timetable.day, limits, roster, spares, id, run.span),
     suggestions: suggestions_for(timetable, limits, id, run.span),
+  })
+}
+
+fn loans_for(
+  plan: Day,
+  limits: Limits,
+  roster: Roster,
+  spares: [Spare],
+  id: RoomId,
+  span: Span,
+) -> List<LoanView> {
+  proved require loans.is_the_spare_time(plan, limits.ratios, spares)
+  claim shows_the_loans(plan, limits, id, span, result)
+
+  loans.suggest(spares, span).map(offer => {
+    describe_loan(plan, limits, roster, offer.adult, offer.home, Loan {
+      room: id,
+      span: offer.span,
+    })
   })
 }
 
@@ -98,7 +130,34 @@ spec fn is_right(plan: Day, limits: Limits, shortage: Shortage) -> Bool {
   limits.rooms.get(shortage.room) is some(room)
     and shortage.room_name == room.name
     and coverage.is_shortage(plan, shortage.room, limits.ratios, shortage.span, shortage.missing)
+    and shows_the_loans(plan, limits, shortage.room, shortage.span, shortage.loans)
     and shows_the_merges(plan, limits, shortage.room, shortage.span, shortage.suggestions)
+}
+
+// Each loan is to the short room, within the shortage, of an adult who is spare for all of it.
+// There's one just if anyone is spare at any minute of the shortage.
+spec fn shows_the_loans(
+  plan: Day,
+  limits: Limits,
+  id: RoomId,
+  span: Span,
+  shown: [LoanView],
+) -> Bool {
+  opaque
+
+  each_is_spare = every it in shown {
+    it.loan.room == id and span.contains(it.loan.span) and any shift in plan.shifts {
+      shift.adult == it.adult and every minute in it.loan.span.from..it.loan.span.to {
+        loans.is_spare(plan, limits.ratios, shift, minute)
+      }
+    }
+  }
+
+  is_anyone_spare = any shift in plan.shifts {
+    any minute in span.from..span.to { loans.is_spare(plan, limits.ratios, shift, minute) }
+  }
+
+  each_is_spare and shown.size <= 6 and (shown.size > 0) == is_anyone_spare
 }
 
 spec fn shows_the_merges(
@@ -226,8 +285,8 @@ pub fn describe(plan: Day, limits: Limits, merge: Merge) -> MergeView {
 pub fn describe_loan(
   plan: Day,
   limits: Limits,
+  roster: Roster,
   adult: AdultId,
-  adult_name: Str,
   home: RoomId,
   loan: Loan,
 ) -> LoanView {
@@ -241,7 +300,7 @@ pub fn describe_loan(
 
   LoanView {
     adult,
-    adult_name,
+    adult_name: roster.name_of(adult),
     loan,
     room_name: limits.room(loan.room).name,
     rooms_left: places.map(place => copy limits.room(place).name),

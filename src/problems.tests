@@ -34,7 +34,8 @@ test "each shortage is listed in order, with its size and the merges that cover 
     expect tab.texts(css(".shortage h3")) == ["Cedars", "Acorns"]
     expect tab.texts(css(".shortage header small")) == ["9–10 am · 1 h", "12–12:45 pm · 45 min"]
     expect tab.texts(css(".shortage .badge")) == ["Needs 2 more adults", "Needs 1 more adult"]
-    expect tab.texts(css(".shortage > p")) == ["No merge of two or three rooms would cover this."]
+    expect tab.texts(css(".shortage > p"))
+      == ["Nobody is spare to lend.", "No merge of two or three rooms would cover this."]
     expect tab.texts(css(".suggestion p, .suggestion small"))
       == ["Move Acorns into Birches", "Fills 10 of 10 places, at 1:5"]
     expect tab.texts(css(".overflow")) == ["Cedars has 3 children more than it holds, 9–10 am."]

@@ -4,7 +4,7 @@ import ../../share/spans { length_text }
 import ../../src/days { DayView }
 import ../../src/problems { Shortage }
 import ./editors { Editor }
-import ./loan_cards { PlannedLoanCard }
+import ./loan_cards { PlannedLoanCard, SuggestedLoan }
 import ./merge_cards { PlannedMergeCard, Suggestion }
 import ./shift_form { ShiftStart }
 import ./wording { more_adults_text }
@@ -60,6 +60,10 @@ view ShortageCard(day: DayView, shortage: Shortage, on.open: Editor) {
       </div>
       <span class="badge danger">"Needs {more_adults_text(shortage.missing)}"</span>
     </header>
+    if shortage.loans.is_empty() { <p class="muted">"Nobody is spare to lend."</p> }
+    for offer in shortage.loans key offer.adult {
+      <SuggestedLoan date={day.date} shortage={shortage} shown={offer} may_add={day.may_add}/>
+    }
     if shortage.suggestions.is_empty() {
       <p class="muted">"No merge of two or three rooms would cover this."</p>
     }

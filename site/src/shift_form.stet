@@ -71,7 +71,9 @@ pub view ShiftDialog(day: DayView, saved: ShiftView, on.close) {
     >
       <ShiftFields day={day} own_id={saved.id} shift={edit @draft}/>
       for lent in saved.loans key lent.loan {
-        <p class="muted">"Lent to {lent.room_name}, {lent.loan.span.text()}. The loan goes with this shift."</p>
+        <p class="muted">
+          "Lent to {lent.room_name}, {lent.loan.span.text()}. The loan goes with this shift."
+        </p>
       }
       <drafts.Autosave name="shift {Int(saved.id)}"/>
       <footer>
@@ -89,7 +91,12 @@ pub view ShiftDialog(day: DayView, saved: ShiftView, on.close) {
           type="button"
           class="ghost danger end"
           on.click={
-            await Server.shifts.remove(day.date, saved.id, @decision.seen, seen_loans: @loans_decision.seen)
+            await Server.shifts.remove(
+              day.date,
+              saved.id,
+              @decision.seen,
+              seen_loans: @loans_decision.seen,
+            )
             form.reset()
             await on.close()
           }
