@@ -3,6 +3,7 @@
   --covered: light-dark(#a5d9c3, #26614f);
   --missing: light-dark(#cf3535, #d94a4a);
   --merged: light-dark(#4356d6, #a5b4fc);
+  --lent: light-dark(#d9690f, #fb9a4b);
   --label-width: 8.5rem;
 }
 
@@ -50,6 +51,8 @@
 .shift b { font-weight: 600 }
 .shift span { color: var(--muted-foreground) }
 .pause { background: repeating-linear-gradient(135deg, var(--card) 0 3px, color-mix(in oklab, var(--foreground) 25%, var(--card)) 3px 5px) }
+.away { border: 1px dashed var(--lent); background: color-mix(in oklab, var(--lent) 8%, var(--card)) }
+.borrowed { outline-color: var(--lent); background: color-mix(in oklab, var(--lent) 30%, var(--card)) }
 @container (width < 11rem) { .if-wide { display: none } }
 @container (width < 5.5rem) {
   .rest-of-name { display: none }

@@ -71,6 +71,18 @@ pub fn Shift.room_at(self, minute: Int) -> RoomId {
   @loans.first_where(loan => loan.span.covers(minute))?.room else @room
 }
 
+// These include the breaks.
+pub fn Shift.spans_not_lent(self) -> List<Span> {
+  var spans = List<Span>(), from = @span.from
+  for loan in @loans.sorted_by(it => it.span.from) {
+    if from < loan.span.from { spans.push(Span { from, to: loan.span.from }) }
+    from = loan.span.to
+  }
+
+  if from < @span.to { spans.push(Span { from, to: @span.to }) }
+  spans
+}
+
 pub fn Shift.is_watching(self, minute: Int) -> Bool {
   @span.covers(minute) and not @breaks.any(pause => pause.covers(minute))
 }

@@ -65,5 +65,5 @@ test "a loan has to be within its shift, off its breaks and other loans, and to 
 
   expect [539, 540, 569, 570].map(minute => shift.room_at(minute))
     == [cedars, birches, birches, cedars]
-  expect shift.minutes_worked() == 225
+  expect shift.minutes_worked() == 225 and shift.spans_not_lent() == [span(1000, 1015)]
 }

@@ -60,9 +60,9 @@ pub data ShiftView {
   details: ShiftDetails,
 }
 
-pub data ShiftLoan { loan: Loan, room_name: Text }
+pub data ShiftLoan { loan: Loan, room_name: Text, moves: List<Move> }
 
-// A part of a shift in which its room is merged into another.
+// A part of a shift or a loan in which the adult follows its room into a merge.
 pub data Move { span: Span, host_name: Text }
 
 // A later change to the plan or the limits can spoil a loan or a merge.
@@ -229,21 +229,27 @@ fn staff_on(user: User, db: State, date: time.Date, plan: Day) -> List<StaffMemb
 }
 
 fn shift_view(user: User, db: State, plan: Day, shift: Shift) -> ShiftView {
-  moves = plan.merges.filter(merge => merge.guests.has(shift.room)).filter_map(merge => {
-    Move { span: try merge.span.shared_with(shift.span), host_name: db.room(user, merge.host).name }
-  })
-
   ShiftView {
     id: shift.id,
     adult_name: db.adult(user, shift.adult).name,
     room_name: db.room(user, shift.room).name,
     span: shift.span,
     breaks: shift.breaks,
-    loans: shift.loans.map(loan => ShiftLoan { loan, room_name: db.room(user, loan.room).name }),
-    moves,
+    loans: shift.loans.map(loan => ShiftLoan {
+      loan,
+      room_name: db.room(user, loan.room).name,
+      moves: moves_of(user, db, plan, loan.room, loan.span),
+    }),
+    moves: shift.spans_not_lent().flat_map(span => moves_of(user, db, plan, shift.room, span)),
     minutes_worked: shift.minutes_worked(),
     details: shifts.details_of(shift),
   }
+}
+
+fn moves_of(user: User, db: State, plan: Day, room: RoomId, span: Span) -> List<Move> {
+  plan.merges.filter(merge => merge.guests.has(room)).filter_map(merge => {
+    Move { span: try merge.span.shared_with(span), host_name: db.room(user, merge.host).name }
+  })
 }
 
 fn planned_loans(timetable: Timetable, limits: Limits, roster: Roster) -> List<PlannedLoan> {

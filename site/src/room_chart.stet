@@ -5,12 +5,14 @@ import ../../share/spans { Span }
 import ../../src/days { DayView, RoomDay }
 import ./editors { Editor }
 import ./merge_cards { merge_text }
-import ./shift_bars { ShiftLanes }
+import ./shift_bars { bars_of, ShiftLanes }
 import ./shift_form { ShiftStart }
 import ./timeline { Axis, Block, percent, Track }
 import ./wording { adults_text, children_text, more_adults_text }
 
 pub view RoomChart(day: DayView, hours: Span, on.open: Editor) {
+  live bars = bars_of(day.shifts)
+
   <div class="chart">
     <Axis hours={hours}/>
     for room in day.rooms {
@@ -24,7 +26,7 @@ pub view RoomChart(day: DayView, hours: Span, on.open: Editor) {
           <ChildrenBand room={room} hours={hours} ratios={day.ratios}/>
           <AdultsBand room={room} hours={hours}/>
           <ShiftLanes
-            shifts={day.shifts.filter(shift => shift.details.room == room.id)}
+            bars={@bars.filter(bar => bar.room == room.id)}
             hours={hours}
             label={:adult}
             may_change={day.may_change}
@@ -150,6 +152,8 @@ view Legend(ratios: Ratios) {
       <span><span class="key missing"></span>"Missing"</span>
       <span><span class="key spare"></span>"Spare"</span>
       <span><span class="key pause"></span>"On a break"</span>
+      <span><span class="key away"></span>"Lent out"</span>
+      <span><span class="key borrowed"></span>"Borrowed"</span>
       <span><span class="key merged"></span>"Merged"</span>
     </p>
     <p>

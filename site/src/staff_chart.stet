@@ -3,7 +3,7 @@ import icons { Icon }
 import ../../share/spans { length_text, Span }
 import ../../src/days { DayView }
 import ./editors { Editor }
-import ./shift_bars { ShiftLanes }
+import ./shift_bars { bars_of, ShiftLanes }
 import ./shift_form { ShiftStart }
 import ./timeline { Axis, Track }
 
@@ -39,7 +39,7 @@ pub view StaffChart(day: DayView, hours: Span, on.open: Editor) {
         </div>
         <Track hours={hours} date={day.date}>
           <ShiftLanes
-            shifts={shifts}
+            bars={bars_of(shifts)}
             hours={hours}
             label={:room}
             may_change={day.may_change}
@@ -50,6 +50,6 @@ pub view StaffChart(day: DayView, hours: Span, on.open: Editor) {
     }
   </div>
   <small class="muted">
-    "Hours leave out breaks, which are striped. Blue is time in another room, for a merge."
+    "Hours leave out breaks, which are striped. Blue is time in another room, for a merge. Orange is a loan, with the borrowing room below it."
   </small>
 }
