@@ -51,7 +51,7 @@
 .shift b { font-weight: 600 }
 .shift span { color: var(--muted-foreground) }
 .pause { background: repeating-linear-gradient(135deg, var(--card) 0 3px, color-mix(in oklab, var(--foreground) 25%, var(--card)) 3px 5px) }
-.away { border: 1px dashed var(--lent); background: color-mix(in oklab, var(--lent) 8%, var(--card)) }
+.away { border-block: 2px dashed var(--lent); background: color-mix(in oklab, var(--lent) 14%, var(--card)) }
 .borrowed { outline-color: var(--lent); background: color-mix(in oklab, var(--lent) 30%, var(--card)) }
 @container (width < 11rem) { .if-wide { display: none } }
 @container (width < 5.5rem) {

@@ -217,3 +217,36 @@ test "a merge is drawn on a lent adult's bar just while they follow it" with tes
     )
   })
 }
+
+test "a coordinator enters a loan by hand, and is told why one is refused" with test_tabs {
+  play(() => {
+    tab = load_sample().open_tab("/")
+    tab.click("Lend an adult")
+    for (field, text) in [
+      ("Adult", "Ben Alvarez"), ("Borrowing room", "Acorns"), ("From", "13:30"), ("To", "15:01"),
+    ] {
+      tab.type(field, text)
+    }
+
+    expect tab.has_text(css("dialog"), "Explorers, 1:30–6 pm")
+    tab.click("Save")
+    expect tab.is_visible("As the plan stands now, Explorers would be short of adults at 3 pm.")
+    tab.type("To", "13:30")
+    tab.click("Save")
+    expect tab.is_visible("The end has to be after the start.")
+    tab.type("To", "14:15")
+    tab.click("Save")
+
+    tab.click("Lend by hand to Maples, 2–2:45 pm")
+    tab.type("Adult", "Ben Alvarez")
+    tab.type("From", "14:15")
+    tab.click("Save")
+    expect tab.texts(css(".planned-loan :is(h3, p)")) == [
+      "1:30–2:15 pm",
+      "Lend Ben Alvarez from Explorers to Acorns",
+      "2:15–2:45 pm",
+      "Lend Ben Alvarez from Explorers to Maples",
+    ]
+    expect tab.count(css("dialog[open]")) == 0
+  })
+}

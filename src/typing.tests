@@ -34,6 +34,7 @@ table Form  | screen: Str | opener: Str                 | field: Str         | t
   counts    | "/"         | "Children in Acorns"        | "Twos in period 1" | "7"
   new_shift | "/"         | "Add a shift in Acorns"     | "To"               | "17:15"
   shift     | "/"         | "Maya in Acorns, 8 am–4 pm" | "To"               | "17:15"
+  new_loan  | "/"         | "Lend an adult"             | "To"               | "17:15"
   ratios    | "/center"   | "Change ratios"             | "Twos"             | "7"
   new_room  | "/center"   | "Add a room"                | "Name"             | "Oaks"
   room      | "/center"   | "Edit Acorns"               | "Name"             | "Oaks"

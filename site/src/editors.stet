@@ -1,12 +1,14 @@
 // The forms that open over a day. One is open at a time.
 import widgets/dialog
 import ../../share/center { RoomId, ShiftId }
+import ../../src/day { Loan }
 import ../../src/days { DayView }
 import ./copy_form { CopyDialog }
 import ./head_count_form { HeadCountDialog }
+import ./loan_form { LoanDialog }
 import ./shift_form { NewShiftDialog, ShiftDialog, ShiftStart }
 
-pub type Editor = head_counts(RoomId) | new_shift(ShiftStart) | shift(ShiftId) | copy_day
+pub type Editor = head_counts(RoomId) | new_shift(ShiftStart) | shift(ShiftId) | new_loan(Loan?) | copy_day
 
 pub view OpenEditor(day: DayView, editor: Editor, on.close) {
   match editor {
@@ -14,6 +16,7 @@ pub view OpenEditor(day: DayView, editor: Editor, on.close) {
       <HeadCountDialog date={day.date} room={room} on.close={on.close()}/>
     }
     :copy_day => <CopyDialog source={day.date} is_too_far={day.is_too_far} on.close={on.close()}/>
+    :new_loan(start) => <LoanDialog day={day} start={start} on.close={on.close()}/>
     :new_shift(start) => <NewShiftDialog day={day} start={start} on.close={on.close()}/>
     :shift(id) => if day.shifts.first_where(shift => shift.id == id) is some(saved) {
       <ShiftDialog day={day} saved={saved} on.close={on.close()}/>

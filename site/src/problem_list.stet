@@ -1,6 +1,7 @@
 // The list beside the chart, of what needs attention and what would fix it.
 import icons { Icon }
 import ../../share/spans { length_text }
+import ../../src/day { Loan }
 import ../../src/days { DayView }
 import ../../src/problems { Shortage }
 import ./editors { Editor }
@@ -37,6 +38,9 @@ pub view ProblemList(day: DayView, on.open: Editor) {
     if not day.merges.is_empty() { <h2>"Planned merges"</h2> }
     for planned in day.merges key planned.shown.merge {
       <PlannedMergeCard date={day.date} planned={planned} may_change={day.may_change}/>
+    }
+    if day.may_add and not day.shifts.is_empty() {
+      <button on.click={on.open(:new_loan(none))}><Icon name={icons.arrow_right_left}/>"Lend an adult"</button>
     }
   </aside>
 }
@@ -75,6 +79,15 @@ view ShortageCard(day: DayView, shortage: Shortage, on.open: Editor) {
         if @shown < shortage.suggestions.size {
           <button class="ghost small" on.click={@shows_all = true}>
             {(shortage.suggestions.size - @shown).with_noun("more merge", "more merges")}
+          </button>
+        }
+        if day.may_add and not shortage.loans.is_empty() {
+          <button
+            class="ghost small"
+            aria-label="Lend by hand to {@place}"
+            on.click={on.open(:new_loan(Loan { room: shortage.room, span: shortage.span }))}
+          >
+            <Icon name={icons.arrow_right_left}/>"Lend by hand"
           </button>
         }
         if day.may_add {
