@@ -8,16 +8,17 @@ import ../share/ratios { Children, Ratios }
 import ../share/spans { Span }
 import ./account { director }
 import ./adults
-import ./day { Day, HeadCount, Merge, Shift, shift_of }
-import ./days
+import ./day { Day, HeadCount, Loan, Merge, Shift, shift_of }
+import ./days { DayView }
 import ./head_counts { set_counts }
+import ./lending { loan_of }
 import ./loans { Roster }
 import ./main { monday, play }
 import ./merges { Limits }
 import ./merging
 import ./policy
 import ./problems
-import ./problems { Overflow, Shortage }
+import ./problems { LoanView, Overflow, Shortage }
 import ./rooms
 import ./shifts { add_shift, details_of }
 import ./timetable { Timetable }
@@ -26,25 +27,52 @@ const places = [1, 2, 3, 4, 5]
 const ticks = 4
 const ratio_by_age = [1, 2, 2, 3, 5]
 
-// A child has an age, and an adult has none. Only an adult takes their pause.
+// A child has an age, and an adult has none. Only an adult takes their pause, or is lent.
 data Person { age: Int?, place: Int, from: Int, to: Int, pause: Int }
+
+// `who` is a position in the center's people.
+data Errand { who: Int, place: Int, from: Int, to: Int }
 data Move { host: Int, guests: List<Int>, from: Int, to: Int }
-data Center { people: List<Person>, seats: List<Int>, moves: List<Move> }
+
+data Center {
+  people: List<Person>,
+  seats: List<Int>,
+  moves: List<Move>,
+  errands: List<Errand> = [],
+}
 
 // A room is short of this many adults, or over by this many children.
 data Trouble { from: Int, place: Int, to: Int, size: Int }
 
-fn Center.present(self, place: Int, tick: Int) -> List<Person> {
-  @people.filter(person => {
-    var at = person.place
-    for move in @moves {
-      if move.from <= tick < move.to and move.guests.has(at) { at = move.host }
-    }
+fn Center.whereabouts(self, who: Int, tick: Int) -> Int? {
+  person = @people[who]
+  if not person.from <= tick < person.to or (person.age is none and person.pause == tick) {
+    return none
+  }
 
-    at == place
-      and person.from <= tick < person.to
-      and (person.age is not none or person.pause != tick)
-  })
+  @after_moves(@errand_at(who, tick)?.place else person.place, tick)
+}
+
+fn Center.errand_at(self, who: Int, tick: Int) -> Errand? {
+  @errands.first_where(errand => errand.who == who and errand.from <= tick < errand.to)
+}
+
+fn Center.after_moves(self, place: Int, tick: Int) -> Int {
+  var at = place
+  for move in @moves {
+    if move.from <= tick < move.to and move.guests.has(at) { at = move.host }
+  }
+
+  at
+}
+
+fn Center.present(self, place: Int, tick: Int) -> List<Person> {
+  var found = List<Person>()
+  for who, person in @people {
+    if @whereabouts(who, tick) == place { found.push(person) }
+  }
+
+  found
 }
 
 fn Center.ages(self, place: Int, tick: Int) -> List<Int> {
@@ -126,6 +154,57 @@ fn Center.children_moved(self, move: Move) -> Int {
   move.guests.sum(guest => @ages(guest, move.from).size)
 }
 
+fn Center.adults(self) -> List<Int> {
+  List.filled_by(@people.size, who => who).filter(who => @people[who].age is none)
+}
+
+fn Center.with_errand(self, errand: Errand) -> Center {
+  Center { ..self, errands: @errands + [errand] }
+}
+
+fn Center.is_free_for(self, errand: Errand) -> Bool {
+  for tick in errand.from..errand.to {
+    if @whereabouts(errand.who, tick) is none or @errand_at(errand.who, tick) is not none {
+      return false
+    }
+  }
+
+  errand.place != @people[errand.who].place
+}
+
+fn Center.leaves_no_gap(self, errand: Errand) -> Bool {
+  for tick in errand.from..errand.to {
+    if @lacking(@after_moves(@people[errand.who].place, tick), tick) > 0 { return false }
+  }
+
+  true
+}
+
+// Sends each adult out of the building for each stretch, and looks at what comes of it.
+fn Center.lenders(self, short: Trouble) -> List<Errand> {
+  var found = List<Errand>()
+  for who in @adults() {
+    var best: Errand? = none
+    for length in 1..=short.to - short.from {
+      for from in reverse short.from..=short.to - length {
+        outing = Errand { who, place: 0, from, to: from + length }
+        if @is_free_for(outing) and @with_errand(outing).leaves_no_gap(outing) {
+          best = Errand { ..outing, place: short.place }
+        }
+      }
+    }
+
+    if best is some(errand) { found.push(errand) }
+  }
+
+  found.sort_by(errand => (errand.from - errand.to, errand.from, name_of(errand.who)))
+  found.truncate(6)
+  found
+}
+
+// These aren't in the order that the adults are added.
+fn name_of(who: Int) -> Text { "Adult {(who * 7 % 31).zero_pad(2)}" }
+
 // ## Centers to try
 // These come from a seed, since generated numbers lean toward the ends of their ranges, which would
 // leave most rooms empty.
@@ -146,12 +225,35 @@ fn center_from(seed: u64) -> Center {
     if center.after(move).is_orderly() { center.moves.push(move) }
   }
 
+  for _ in 0..dice.below(8) {
+    errand = center.any_errand(edit dice) else break
+    if center.is_free_for(errand) { center.errands.push(errand) }
+  }
+
   center
+}
+
+fn Center.any_errand(self, edit dice: random.Rng) -> Errand? {
+  (adults, from) = (@adults(), dice.below(ticks))
+  if adults.is_empty() { return none }
+  Errand {
+    who: adults[dice.below(adults.size)],
+    place: 1 + dice.below(5),
+    from,
+    to: from + 1 + dice.below(min(2, ticks - from)),
+  }
 }
 
 // ## The same center, as the planner has it
 
 const tight_ratios = Ratios { infants: 1, toddlers: 2, twos: 2, preschool: 3, school_age: 5 }
+
+// A new center gives out its ids in order, and the rooms take the first five.
+const first_adult = 6
+
+fn Center.id_of(self, who: Int) -> AdultId {
+  AdultId(first_adult + @adults().count(other => other < who))
+}
 
 fn Center.room(self, place: Int) -> Room {
   Room { name: "Room {place}", capacity: @seats[place - 1] }
@@ -179,21 +281,23 @@ fn Center.head_counts(self, place: Int) -> List<HeadCount> {
 
 fn Center.shifts(self) -> List<Shift> {
   var found = List<Shift>()
-  for i, adult in @people.filter(person => person.age is none) {
+  for who in @adults() {
+    adult = @people[who]
     var breaks = List<Span>()
     if adult.from <= adult.pause < adult.to {
       breaks.push(Span { from: adult.pause, to: adult.pause + 1 })
     }
 
     stay = Span { from: adult.from, to: adult.to }
-    found.push(shift_of(i, RoomId(adult.place), stay, breaks: breaks))
+    shift = shift_of(first_adult + found.size, RoomId(adult.place), stay, breaks: breaks)
+    found.push(Shift { ..shift, loans: @errands.filter(errand => errand.who == who).map(loan_for) })
   }
 
   found
 }
 
 fn Center.roster(self) -> Roster {
-  Roster { names: Map.of(@shifts(), shift => (shift.adult, "Adult {Int(shift.adult)}")) }
+  Roster { names: Map.of(@adults(), who => (@id_of(who), name_of(who))) }
 }
 
 fn Center.day(self) -> Day {
@@ -212,6 +316,10 @@ fn merge_of(move: Move) -> Merge {
   }
 }
 
+fn loan_for(errand: Errand) -> Loan {
+  Loan { room: RoomId(errand.place), span: Span { from: errand.from, to: errand.to } }
+}
+
 fn move_of(merge: Merge) -> Move {
   guests = merge.guests.map(guest => Int(guest)).sorted()  // Their order means nothing.
   Move { host: Int(merge.host), guests, from: merge.span.from, to: merge.span.to }
@@ -223,6 +331,18 @@ fn trouble_of(room: RoomId, span: Span, size: Int) -> Trouble {
 
 // ## Comparing the two
 
+fn Center.text_of(self, errand: Errand) -> Text {
+  left = List.filled_by(
+    errand.to - errand.from,
+    i => "Room {@after_moves(@people[errand.who].place, errand.from + i)}",
+  )
+  "{name_of(errand.who)} from {Set.of(left).keys().join(", ")} to Room {errand.place}, {errand.from}-{errand.to}"
+}
+
+fn text_of_loan(shown: LoanView) -> Text {
+  "{shown.adult_name} from {shown.rooms_left.join(", ")} to {shown.room_name}, {shown.loan.span.from}-{shown.loan.span.to}"
+}
+
 fn expect_problems(center: Center, shortages: [Shortage], overflows: [Overflow]) {
   expect overflows.map(it => trouble_of(it.room, it.span, it.extra))
     == troubles((place, tick) => center.extra(place, tick))
@@ -230,6 +350,9 @@ fn expect_problems(center: Center, shortages: [Shortage], overflows: [Overflow])
   expect shortages.map(it => trouble_of(it.room, it.span, it.missing)) == expected
 
   for i, short in expected {
+    expect shortages[i].loans.map(text_of_loan)
+      == center.lenders(short).map(errand => center.text_of(errand))
+
     twos = center.remedies(short, 1)
     remedies = if twos.is_empty() { center.remedies(short, 2) } else { copy twos }
     suggested = shortages[i].suggestions.map(shown => move_of(shown.merge))
@@ -259,6 +382,25 @@ test "the centers that are tried have each kind of shortage" {
   for seed in 0..100 {
     center = center_from(u64(seed))
     for short in troubles((place, tick) => center.lacking(place, tick)) {
+      lenders = center.lenders(short)
+      kinds.add(
+        if lenders.is_empty() {
+          "nobody spare"
+        } else if lenders.size < 6 {
+          "a few loans"
+        } else {
+          "six loans"
+        }
+      )
+      for errand in lenders {
+        if errand.to - errand.from < short.to - short.from { kinds.add("a partial loan") }
+        if center.whereabouts(errand.who, errand.from) != center.people[errand.who].place {
+          kinds.add("a loan from a merge")
+        }
+
+        if center.errands.any(made => made.who == errand.who) { kinds.add("a second loan") }
+      }
+
       (twos, threes) = (center.remedies(short, 1), center.remedies(short, 2))
       if twos.is_empty() {
         kinds.add(
@@ -280,7 +422,18 @@ test "the centers that are tried have each kind of shortage" {
     }
   }
 
-  expect kinds == Set.of(["no merge", "a few threes", "many threes", "a second guest"])
+  expect kinds == Set.of([
+    "no merge",
+    "a few threes",
+    "many threes",
+    "a second guest",
+    "nobody spare",
+    "a few loans",
+    "six loans",
+    "a partial loan",
+    "a loan from a merge",
+    "a second loan",
+  ])
 }
 
 // ## Through the server
@@ -294,7 +447,13 @@ fn enter(dee: TestClient, center: Center) {
 
   _ = dee.send(Server.policy.set_ratios(Edit.of(dee.send(Server.policy.ratios()), tight_ratios)))
 
-  // The merges go in while the rooms are empty, so what comes after may spoil them.
+  for who in center.adults() {
+    expect dee.send(Server.adults.add(Adult { name: name_of(who) })) == center.id_of(who)
+  }
+
+  // The loans and merges go in while there are no children, so what comes after may spoil them.
+  for shift in center.shifts() { add_shift(dee, details_of(shift)) }
+  for errand in center.errands { expect is_lent(dee, center, errand) }
   for move in center.moves { dee.send(Server.merging.add(monday, merge_of(move))) }
   for place in places {
     set_counts(
@@ -305,11 +464,28 @@ fn enter(dee: TestClient, center: Center) {
       }),
     )
   }
+}
 
-  for i, shift in center.shifts() {
-    adult = dee.send(Server.adults.add(Adult { name: "Adult {i}" }))
-    add_shift(dee, details_of(Shift { ..shift, adult }))
-  }
+fn is_lent(dee: TestClient, center: Center, errand: Errand) -> Bool {
+  loan = loan_for(errand)
+  reply = dee.post_call(
+    Server.lending.add(monday, loan_of(center.id_of(errand.who), loan.room, loan.span))
+  )
+  expect reply.status() is 200 | 400
+  reply.status() == 200
+}
+
+// Returns the day that's shown.
+fn expect_day(dee: TestClient, center: Center) -> DayView {
+  shown = dee.send(Server.days.get(monday))
+  expect_problems(center, shown.shortages, shown.overflows)
+  expect shown.merges.map(it => (move_of(it.shown.merge), it.still_works))
+    == center.moves.sorted_by(move => move.from).map(move => (move, center.is_fine_during(move)))
+  expect shown.loans.map(it => (text_of_loan(it.shown), it.still_works))
+    == center.errands
+      .sorted_by(errand => (errand.from, errand.who))
+      .map(errand => (center.text_of(errand), center.leaves_no_gap(errand)))
+  shown
 }
 
 test "the server shows the model's day, and takes each merge that it suggests" (seed: u64)
@@ -320,17 +496,35 @@ test "the server shows the model's day, and takes each merge that it suggests" (
     var center = center_from(seed)
     enter(dee, center)
     loop {
-      shown = dee.send(Server.days.get(monday))
-      expect_problems(center, shown.shortages, shown.overflows)
-      expect shown.merges.map(it => (move_of(it.shown.merge), it.still_works))
-        == center.moves
-          .sorted_by(move => move.from)
-          .map(move => (move, center.is_fine_during(move)))
-
+      shown = expect_day(dee, center)
       offered = shown.shortages.flat_map(shortage => shortage.suggestions.map(it => copy it.merge))
       chosen = offered.last() else break
       dee.send(Server.merging.add(monday, chosen))
       center = center.after(move_of(chosen))
+    }
+  })
+}
+
+test "the server takes just the loans that the model does, and each that it suggests" (seed: u64)
+    with scenarios {
+  set_time_limit(5m)
+  play(() => {
+    dee = director()
+    var center = center_from(seed), dice = random.new(~seed)
+    enter(dee, center)
+    for _ in 0..10 {
+      errand = center.any_errand(edit dice) else break
+      is_new = center.is_free_for(errand) and center.with_errand(errand).leaves_no_gap(errand)
+      expect is_lent(dee, center, errand) == (is_new or center.errands.has(errand))
+      if is_new { center.errands.push(errand) }
+    }
+
+    loop {
+      _ = expect_day(dee, center)
+      shortages = troubles((place, tick) => center.lacking(place, tick))
+      chosen = shortages.flat_map(short => center.lenders(short)).last() else break
+      expect is_lent(dee, center, chosen)
+      center = center.with_errand(chosen)
     }
   })
 }
