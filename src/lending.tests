@@ -1,4 +1,5 @@
 // Most of these begin from the sample's first day, and find its rooms and adults by name.
+import tasks
 import test_tabs { css }
 import server/scenarios { TestClient, wait }
 import ../share/load { Load }
@@ -12,7 +13,7 @@ import ./head_counts { add_room, row, set_counts }
 import ./main { monday, play }
 import ./merging
 import ./sample
-import ./shifts { add_shift, hire, working }
+import ./shifts { add_shift, hire, Lag, working }
 
 with scenarios
 
@@ -248,5 +249,31 @@ test "a coordinator enters a loan by hand, and is told why one is refused" with 
       "Lend Ben Alvarez from Explorers to Maples",
     ]
     expect tab.count(css("dialog[open]")) == 0
+  })
+}
+
+test "when two coordinators lend from a room with one to spare, there's just one loan" (
+  lags: [Lag; 2],
+  is_same_adult: Bool,
+) {
+  set_time_limit(5m)
+  play(() => {
+    planners = [load_sample(), coordinator("bo")]
+    day = day_of(planners[0])
+    chosen = ["Noor", if is_same_adult { "Noor" } else { "Sam" }].map(name => {
+      loan_of(adult_called(day, name), room_called(day, "Sprouts"), span(1700, 1730))
+    })
+
+    simulate(only: [], () => {
+      replies = tasks.map_index(2, i => {
+        wait(1ms * lags[i])
+        planners[i].post_call(Server.lending.add(monday, chosen[i]))
+      })
+
+      refusals = if is_same_adult { 0 } else { 1 }
+      expect replies.count(reply => reply.status() == 200) == 2 - refusals
+      expect replies.count(reply => reply.contains("Acorns would be short")) == refusals
+      expect day_of(planners[0]).loans.map(it => it.still_works) == [true]
+    })
   })
 }

@@ -1,5 +1,6 @@
 // What becomes of a loan when its shift, its room or its day is changed.
 import calls { Edit, Seen }
+import tasks
 import test_tabs { css }
 import server/scenarios { TestClient, kill, start, wait }
 import ../share/center { Adult, Room }
@@ -12,7 +13,7 @@ import ./head_counts { add_room }
 import ./lending { adult_called, day_of, lend, load_sample, room_called }
 import ./main { monday, play }
 import ./rooms
-import ./shifts { add_shift, hire, ShiftDetails, working }
+import ./shifts { add_shift, hire, Lag, ShiftDetails, working }
 
 with scenarios
 
@@ -149,5 +150,37 @@ test "a room that only borrows someone is in the plan, and one that has closed c
       expect dee.send(Server.lending.add(monday, details)) fails e
         and e.message == "Hall will have closed by that day."
     }
+  })
+}
+
+test "of a loan and a break that are saved for the same time at once, just one is kept" (
+  lags: [Lag; 2],
+) {
+  set_time_limit(5m)
+  play(() => {
+    (planners, maya) = ([coordinator("ann"), coordinator("bo")], hire("Maya"))
+    (acorns, hall) = (add_room("Acorns", 8), add_room("Hall", 8))
+    (shift, resting) = (
+      working(maya, acorns, span(800, 1600)),
+      working(maya, acorns, span(800, 1600), breaks: [span(1200, 1230)]),
+    )
+    id = add_shift(planners[0], shift)
+    simulate(only: [], () => {
+      replies = tasks.map_index(2, i => {
+        wait(1ms * lags[i])
+        if i == 0 {
+          planners[i].post_call(
+            Server.lending.add(monday, lending.loan_of(maya, hall, span(1215, 1300)))
+          )
+        } else {
+          planners[i].post_call(Server.shifts.update(monday, id, Edit.of(shift, resting)))
+        }
+      })
+
+      saved = copy day_of(planners[0]).shifts[0]
+      expect replies.count(reply => reply.status() == 400 and reply.contains("on a break")) == 1
+      expect replies.map(reply => reply.status() == 200)
+        == [saved.loans.size == 1, saved.breaks.size == 1]
+    })
   })
 }

@@ -12,6 +12,7 @@ import ./adults
 import ./day { Merge }
 import ./days
 import ./head_counts { add_room, CountSheet, row }
+import ./lending { loan_of }
 import ./main { monday, play }
 import ./merging
 import ./shifts { hire, working }
@@ -23,10 +24,11 @@ type Place = Int where 0 <= it < 3
 type Start = Int where 8 <= it <= 10
 type Crowd = Int where it is 0 | 3 | 4
 
-// A shift lasts two hours, and a merge is from 9 to 10. Children are there all morning.
+// A shift lasts two hours, and a loan or a merge is from 9 to 10. Children are there all morning.
 type Step =
   | place(adult: Who, room: Place, start: Start)
   | recount(room: Place, was: Crowd, now: Crowd)
+  | lend(adult: Who, room: Place)
   | merge(host: Place, guest: Place)
   | undo(host: Place, guest: Place)
   | leave(adult: Who)
@@ -35,6 +37,7 @@ type Step =
 data Plan {
   shifts: List<(Int, Int, Int)> = [],  // Each has an adult, a room and a start.
   children: List<Int> = [0, 0, 0],
+  loans: List<(Int, Int)> = [],   // Each has an adult and a room.
   merges: List<(Int, Int)> = [],  // Each has a host and a guest.
 }
 
@@ -57,6 +60,11 @@ fn Model.answer(edit self, step: Step) -> Answer {
       if @plan.children[room] != was { return :refused }
       @plan.children[room] = now
     }
+    :lend(adult, room) => if not @plan.loans.has((adult, room)) {
+      if not @plan.can_lend(adult, room) { return :refused }
+      @plan.loans.push((adult, room))
+      @plan.loans.sort()
+    }
     :merge(host, guest) => if not @plan.merges.has((host, guest)) {
       if not @plan.can_merge(host, guest) { return :refused }
       @plan.merges.push((host, guest))
@@ -67,6 +75,7 @@ fn Model.answer(edit self, step: Step) -> Answer {
       if @gone.has(adult) { return :refused }
       @gone.push(adult)
       @plan.shifts.retain(shift => shift.0 != adult)
+      @plan.loans.retain(loan => loan.0 != adult)
     }
     :look => return :shown(@plan)
   }
@@ -81,8 +90,24 @@ fn Plan.can_merge(self, host: Int, guest: Int) -> Bool {
   }
 
   together = [host, guest] + @merges.filter(merge => merge.0 == host).map(merge => merge.1)
-  children = together.sum(room => @children[room])
-  children == 0 or (children <= 6 and @shifts.any(shift => together.has(shift.1) and shift.2 < 10))
+  together.sum(room => @children[room]) <= 6 and @is_covered(together)
+}
+
+fn Plan.can_lend(self, adult: Int, room: Int) -> Bool {
+  home = @shifts.first_where(shift => shift.0 == adult and shift.2 < 10)?.1 else return false
+  if home == room or @loans.any(loan => loan.0 == adult) { return false }
+  host = @merges.first_where(merge => merge.1 == home)?.0 else home
+  together = [host] + @merges.filter(merge => merge.0 == host).map(merge => merge.1)
+  Plan { ..self, loans: @loans + [(adult, room)] }.is_covered(together)
+}
+
+// This is from 9 to 10.
+fn Plan.is_covered(self, together: [Int]) -> Bool {
+  adults = @shifts.count(shift => {
+    shift.2 < 10 and together.has(@loans.first_where(loan => loan.0 == shift.0)?.1 else shift.1)
+  })
+
+  together.sum(room => @children[room]) <= 10 * adults
 }
 
 // ## The server
@@ -100,6 +125,11 @@ fn Ids.answer(self, planner: TestClient, step: Step) -> Answer {
     :recount(room, was, now) => {
       planner.post_call(
         Server.head_counts.set(monday, @rooms[room], Edit.of(sheet(was), sheet(now)))
+      )
+    }
+    :lend(adult, room) => {
+      planner.post_call(
+        Server.lending.add(monday, loan_of(@adults[adult], @rooms[room], span(900, 1000)))
       )
     }
     :merge(host, guest) => planner.post_call(Server.merging.add(monday, @merge(host, guest)))
@@ -141,6 +171,9 @@ fn Ids.plan_shown_to(self, reader: TestClient) -> Plan {
       )
       .sorted(),
     children: shown.rooms.map(room => room.sheet.rows.sum(it => it.preschool else 0)),
+    loans: shown.loans
+      .map(it => (position(@adults, it.shown.adult), position(@rooms, it.shown.loan.room)))
+      .sorted(),
     merges: shown.merges
       .map(
         it => (position(@rooms, it.shown.merge.host), position(@rooms, it.shown.merge.guests[0]))
