@@ -80,6 +80,7 @@ export mutation remove(
   date: time.Date,
   id: ShiftId,
   seen: Seen<ShiftDetails>,
+  // allow(unchecked-edit): A page from before there were loans has shown none.
   seen_loans: Seen<List<Loan>> = Seen.of(List<Loan>()),
 ) {
   plan = db.day_to_change(tx, date)

@@ -11,7 +11,7 @@ import time
 import urllib.error
 import urllib.request
 
-ROOMS, ENTRIES, MERGES, BREAKS = 40, 500, 50, 10
+ROOMS, ENTRIES, LOANS, MERGES, BREAKS = 40, 500, 100, 50, 10
 URL = os.environ["URL"]
 opener = urllib.request.build_opener(urllib.request.ProxyHandler({}))
 cookie = ""
@@ -62,6 +62,7 @@ class Day:
         self.date, self.rooms, self.staff, self.shifts = str(date), rooms, staff, 0
         self.toddlers = {room: [0] * 1440 for room in rooms}
         self.adults = {room: [0] * 1440 for room in rooms}
+        self.homes = {}  # Each adult's own room, and the minutes that they're in it.
 
     def set_counts(self, room, edges, next_count):
         rows = []
@@ -76,7 +77,18 @@ class Day:
         details = {"adult": self.staff[self.shifts], "room": room, **times(start, end), "breaks": rows}
         call("shifts/add", date=self.date, details=details)
         self.shifts += 1
-        for minute in set(range(start, end)).difference(*(range(*pause) for pause in breaks)):
+        minutes = set(range(start, end)).difference(*(range(*pause) for pause in breaks))
+        self.homes[details["adult"]] = (room, minutes)
+        for minute in minutes:
+            self.adults[room][minute] += 1
+        return details["adult"]
+
+    def lend(self, adult, room, start, end):
+        call("lending/add", date=self.date, details={"adult": adult, "room": room, **times(start, end)})
+        home, minutes = self.homes[adult]
+        for minute in range(start, end):
+            minutes.remove(minute)
+            self.adults[home][minute] -= 1
             self.adults[room][minute] += 1
 
 
@@ -133,16 +145,40 @@ def mixed(short, spare):
     return plan
 
 
-def all_in_one_room(day, dice):
+def all_in_one_room(day, dice, fill=nobody_to_spare):
     """Every room has moved, so each entry has to be followed through the merges."""
     for guest in day.rooms[1:]:
         merge = {"host": day.rooms[0], "guests": [guest], "span": {"from": 360, "to": 1140}}
         call("merging/add", date=day.date, merge=merge)
-    nobody_to_spare(day, dice)
+    fill(day, dice)
     for people in [day.toddlers, day.adults]:
         everyone = [sum(counts) for counts in zip(*people.values())]
         people.update({room: [0] * 1440 for room in day.rooms})
         people[day.rooms[0]] = everyone
+
+
+def spare_on_and_off(day, dice):
+    """The most loans, with 41 adults spare for a minute at a time, and the other rooms often short."""
+    hall, others = day.rooms[0], day.rooms[1:]
+    for i in range(141):  # The first 39 take turns on a break, so one is away at each even minute.
+        day.add_shift(hall, 360, 1140, [(at, at + 1) for at in range(360 + 2 * i, 1140, 78) if i < 39])
+    for adult in day.staff[41:140]:
+        day.lend(adult, others[0], 360, 1140)
+    for i in range(ENTRIES - 141):
+        day.add_shift(others[1 + i % 38], 360, 1140, short_breaks(dice, BREAKS))
+
+    began = time.monotonic()
+    day.lend(day.staff[140], others[0], 360, 1140)
+    print(f"  lending/add took {time.monotonic() - began:.2f} s")
+    one_more = {"adult": day.staff[40], "room": others[0], **times(360, 361)}
+    expect_refusal(f"more than {LOANS} loans", "lending/add", date=day.date, details=one_more)
+    day.set_counts(hall, [360, 1140], lambda: 200)
+    for room in others[1:]:
+        day.set_counts(room, range(360, 1141, 65), lambda: 60)
+
+
+def lent_within_one_room(day, dice):
+    all_in_one_room(day, dice, fill=spare_on_and_off)
 
 
 def timed(name, day):
@@ -163,6 +199,18 @@ def check_day(day):
     for room in toddlers:
         missing = [max(0, -(-count // 5) - there) for count, there in zip(toddlers[room], adults[room])]
         assert shown[room] == missing, f"room {room} has the wrong shortages"
+
+    spare = {
+        adult: {minute for minute in minutes if toddlers[home][minute] <= 5 * (adults[home][minute] - 1)}
+        for adult, (home, minutes) in day.homes.items()
+    }
+    for shortage in shortages:
+        minutes = set(range(shortage["span"]["from"], shortage["span"]["to"]))
+        lenders = sum(not minutes.isdisjoint(own) for own in spare.values())
+        assert len(shortage["loans"]) == min(6, lenders), shortage
+        for offer in shortage["loans"]:
+            lent = set(range(offer["loan"]["span"]["from"], offer["loan"]["span"]["to"]))
+            assert lent <= minutes and lent <= spare[offer["adult"]], offer
 
     merges = [shown["merge"] for shortage in shortages for shown in shortage["suggestions"]]
     for merge in merges:
@@ -187,10 +235,12 @@ def check_days():
 
     assert merges_offered(scattered) > 0
     assert merges_offered(nobody_to_spare) == 0
+    assert merges_offered(spare_on_and_off) == 0
     if "--every-shape" not in sys.argv:  # slow/every_large_day.sh passes this.
         return
 
     assert merges_offered(all_in_one_room) == 0
+    assert merges_offered(lent_within_one_room) == 0
     for short, spare in itertools.product(OFTEN_SHORT + ALWAYS_SHORT, WITH_SPARE_ADULTS):
         could_cover = short[0] <= 5 * (short[1] + 2 * spare[1])
         assert (merges_offered(mixed(short, spare)) > 0) == could_cover
