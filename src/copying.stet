@@ -50,6 +50,11 @@ export mutation copy_day(
 
 // Loans and merges aren't copied, since each was an answer to one day's shortage.
 fn copy_for(user: User, db: State, plan: Day, date: time.Date) -> Day {
+  claim if succeeds and plan.is_sound() { result.is_sound() }
+  claim if succeeds {
+    every shift in result.shifts { shift.loans.is_empty() }
+  }
+
   Day {
     counts: plan.counts.filter(count => db.room(user, count.room).is_open_on(date)),
     shifts: plan.shifts

@@ -104,6 +104,17 @@ pub proof fn nobody_covers_two_rooms(
   }
 }
 
+// Whatever is lent and merged, an adult is counted in exactly one room at each minute that they
+// work, and in none at any other.
+pub proof fn an_adult_counts_in_one_room(day: Day, shift: Shift, room: RoomId, minute: Int) {
+  require are_merges_apart(day.merges)
+
+  spec is_working = shift.span.from <= minute < shift.span.to
+    and every pause in shift.breaks { minute < pause.from or pause.to <= minute }
+  spec place = place_of(shift.room_at(minute), day.merges_at(minute))
+  claim is_on_duty(day, shift, [room], minute) == (is_working and room == place)
+}
+
 // So a room that has closed can be left off a day that doesn't mention it.
 pub proof fn an_unused_room_is_empty(day: Day, room: RoomId, minute: Int) {
   require not day.mentions(room)

@@ -46,12 +46,18 @@ pub fn Shift.lend(edit self, loan: Loan) fails Misfit {
     if fails { old self } else { Shift { ..old self, loans: old @loans + [loan] } },
   )
 
-  if not @span.contains(loan.span) { fail Misfit.outside_shift }
+  if not @span.contains(loan.span) {
+    prove not @is_at_home(loan.span.from) or not @is_at_home(loan.span.to - 1)
+    fail Misfit.outside_shift
+  }
+
   if @breaks.first_where(pause => pause.overlaps(loan.span)) is some(pause) {
+    prove not @is_at_home(max(pause.from, loan.span.from))
     fail Misfit.on_break(pause)
   }
 
   if @loans.first_where(other => other.span.overlaps(loan.span)) is some(other) {
+    prove not @is_at_home(max(other.span.from, loan.span.from))
     fail Misfit.already_lent(other)
   }
 

@@ -3,7 +3,7 @@ import unicode
 import ../share/center { AdultId, RoomId }
 import ../share/ratios { Ratios }
 import ../share/spans { Span }
-import ./coverage { adults_short }
+import ./coverage { adults_short, is_within_ratios, load_at }
 import ./day { Day, Loan, Misfit, place_of, Shift }
 import ./timetable { Timetable }
 
@@ -147,5 +147,36 @@ pub spec fn is_the_spare_time(day: Day, ratios: Ratios, spares: [Spare]) -> Bool
 pub spec fn stays_covered(day: Day, ratios: Ratios, home: RoomId, span: Span) -> Bool {
   every minute in span.from..span.to {
     adults_short(day, place_of(home, day.merges_at(minute)), ratios, minute) <= 0
+  }
+}
+
+// ## Proofs
+
+// This is about the day as it would be after lending someone who is spare. While the loan lasts,
+// every child in the room that they leave is within their ratio, and the borrowing room, if that's
+// elsewhere, has one more adult. No other room or time changes.
+pub proof fn a_spare_adult_can_be_lent(
+  day: Day,
+  ratios: Ratios,
+  index: Size,
+  loan: Loan,
+  room: RoomId,
+  minute: Int,
+) {
+  require index < day.shifts.size
+  require every at in loan.span.from..loan.span.to { is_spare(day, ratios, day.shifts[index], at) }
+
+  spec before = load_at(day, [room], minute)
+  spec left = place_of(day.shifts[index].room, day.merges_at(minute))
+  spec joined = place_of(loan.room, day.merges_at(minute))
+  claim if day.with_loan(index, loan) returns lent {
+    after = load_at(lent, [room], minute)
+    if not loan.span.covers(minute) or (room != left and room != joined) {
+      after == before
+    } else if room == left {
+      is_within_ratios(after, ratios)
+    } else {
+      after.children == before.children and after.adults == before.adults + 1
+    }
   }
 }

@@ -8,7 +8,12 @@ import ./head_count_form { HeadCountDialog }
 import ./loan_form { LoanDialog }
 import ./shift_form { NewShiftDialog, ShiftDialog, ShiftStart }
 
-pub type Editor = head_counts(RoomId) | new_shift(ShiftStart) | shift(ShiftId) | new_loan(Loan?) | copy_day
+pub type Editor =
+  | head_counts(RoomId)
+  | new_shift(ShiftStart)
+  | shift(ShiftId)
+  | new_loan(Loan?)
+  | copy_day
 
 pub view OpenEditor(day: DayView, editor: Editor, on.close) {
   match editor {

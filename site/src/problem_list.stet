@@ -40,7 +40,9 @@ pub view ProblemList(day: DayView, on.open: Editor) {
       <PlannedMergeCard date={day.date} planned={planned} may_change={day.may_change}/>
     }
     if day.may_add and not day.shifts.is_empty() {
-      <button on.click={on.open(:new_loan(none))}><Icon name={icons.arrow_right_left}/>"Lend an adult"</button>
+      <button on.click={on.open(:new_loan(none))}>
+        <Icon name={icons.arrow_right_left}/>"Lend an adult"
+      </button>
     }
   </aside>
 }
