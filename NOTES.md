@@ -7,7 +7,7 @@ None.
 Who may do what:
 - Only people who have been invited can sign in, and a visitor sees nothing of the center.
 - An **educator** may read every day's plan, and change nothing but their own password.
-- A **coordinator** may also keep the staff list, enter head counts, shifts and breaks, lend adults, merge rooms, and invite or disable educators.
+- A **coordinator** may also keep the staff list, enter head counts, shifts and breaks, hand over an adult's day, lend adults, merge rooms, and invite or disable educators.
 - Only a **director** may set the rooms, their capacities and the ratios, or give someone a role.
 - Only a director can let a disabled account back in, whoever disabled it. A coordinator can't enable it, delete it or invite it again, and isn't offered those buttons.
 - Nobody joins on an invitation whose sender has since been disabled or lost the right to send it, even when the two happen at the same moment. Either they had already joined, or they're refused.
@@ -23,6 +23,8 @@ The plan:
 - No loan is suggested or saved that leaves the room it takes from short at any minute of it, even when two coordinators save at once.
 - If anyone is spare during a shortage, a loan is suggested for it.
 - A loan is within its shift, off its breaks and its other loans, and to another room than the shift's.
+- A handover gives the substitute all of that adult's shifts on that day, or none of them.
+- A handover never changes how many adults a room has at any minute.
 - Nobody's save silently replaces a change to the plan that they haven't seen.
 - Nobody counts as cover after their last day, and nobody is on the staff list twice.
 - A day that's over can't be changed.
@@ -58,10 +60,14 @@ The plan:
 - Removing a shift from a screen that hasn't shown one of its loans is stopped, like any removal that's out of date.
 - Who may lend and undo, and on which days, is as for merges. A room that borrows someone is in that day's plan.
 - Loans are listed beside the planned merges, each with Undo. Both charts show where a lent adult is, and when they're away from their own room.
+- Under "By adult", each adult who has a shift has a "Hand over" button, for whoever could edit that shift. It lists their shifts, and saving says how many went to whom. There's no Undo.
+- A shift that's handed over keeps its room, times, breaks and loans, even a loan that no longer works. Shifts that have already begun or ended that day go too.
+- A handover is refused, with the reason, if it's to the same adult, if the adult has no shifts that day, or if the substitute will have left. It's also refused if the substitute has a shift at the same time as any of them, even during a break, and the refusal names that shift. The list of substitutes says who is busy.
+- If the adult's shifts, breaks or loans have changed since the dialog listed them, the handover is stopped once, so that the new list can be read. Other changes to the day don't stop it.
 - Where the shortages don't fit beside the chart, as on a phone, they come before it. A name that doesn't fit its shift's bar is shortened by whole letters.
 - "Today" is the device's. A day is over at noon UTC on the next, when it has ended in every time zone.
 - A day that's over is still judged by the present ratios and capacities, so loosening a ratio takes shortages off it. Its page says so, and so does its week's, since someone could take it for a record of that day.
-- The last day that can be planned is 730 days after today's date in UTC. Head counts, shifts, loans, merges, copies and the sample are refused for a later day, in words that give that last day. A copy or a sample that includes such a day saves nothing. The copy dialog doesn't offer those days, and their pages give the last day and have no buttons for adding.
+- The last day that can be planned is 730 days after today's date in UTC. Head counts, shifts, handovers, loans, merges, copies and the sample are refused for a later day, in words that give that last day. A copy or a sample that includes such a day saves nothing. The copy dialog doesn't offer those days, and their pages give the last day and have no buttons for adding.
 - Later days and weeks can still be read. A plan that's already on one can be cleared or copied to a nearer day, and can lose a shift or a merge, but its shifts and head counts can't be edited. It still loses an adult's shifts when they're given a last day.
 - A copy only fills days that are empty. It leaves out loans, merges, adults who have left and rooms that have closed.
 - Giving an adult a last day removes their later shifts. A room can't be given one while it's in a later day's plan. Neither affects days that are over.
