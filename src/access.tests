@@ -20,7 +20,7 @@ import ./policy
 import ./reset
 import ./rooms
 import ./sample
-import ./shifts { add_shift, working }
+import ./shifts { add_shift, hire, ListedShift, ShiftDetails, working }
 
 // This fails if a user can see or change what's another's, or use what's above their role. It finds
 // each export by itself. What every account may read is listed as shared.
@@ -118,12 +118,14 @@ fn try_to_get_in(names: [Str], own_code: Str) {
 // These are the calls whose arguments two_worlds can't make up.
 fn try_to_plan(outsider: TestClient) {
   (shift, sheet) = (working(AdultId(6), RoomId(1), span(800, 900)), CountSheet { rows: [] })
+  listed: List<ListedShift> = [ListedShift { details: shift, loans: [] }]
   replies = [
     outsider.post_call(Server.copying.copy_day(monday, [monday.with_day(8)])),
     outsider.post_call(Server.head_counts.set(monday, RoomId(1), Edit.of(sheet, sheet))),
     outsider.post_call(Server.lending.add(monday, loan_of(AdultId(6), RoomId(2), span(800, 900)))),
     outsider.post_call(Server.sample.load(monday)),
     outsider.post_call(Server.shifts.add(monday, shift)),
+    outsider.post_call(Server.shifts.hand_over(monday, AdultId(6), Seen.of(listed), AdultId(17))),
     outsider.post_call(Server.shifts.update(monday, ShiftId(18), Edit.of(shift, shift))),
     outsider.post_call(Server.shifts.remove(monday, ShiftId(18), Seen.of(shift))),
   ]
@@ -188,7 +190,10 @@ fn change_a_day(dee: TestClient, name: Str, room: RoomId, adult: AdultId) {
   loan = Loan { room: add_room("Spare of {name}", 8), span: span(700, 800) }
   dee.send(Server.lending.add(monday, loan_of(adult, loan.room, loan.span)))
   dee.send(Server.lending.remove(monday, shift_id, loan))
-  dee.send(Server.shifts.remove(monday, shift_id, Seen.of(shift)))
+  listed: List<ListedShift> = [ListedShift { details: shift, loans: [] }]
+  handed = ShiftDetails { ..shift, adult: hire("Substitute of {name}") }
+  _ = dee.send(Server.shifts.hand_over(monday, adult, Seen.of(listed), handed.adult))
+  dee.send(Server.shifts.remove(monday, shift_id, Seen.of(handed)))
 
   merge = Merge { host: loan.room, guests: [room], span: span(700, 800) }
   dee.send(Server.merging.add(monday, merge))

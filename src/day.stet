@@ -159,6 +159,23 @@ pub fn Day.put_shift(edit self, take shift: Shift) fails Clash {
   @shifts = shifts
 }
 
+// Gives all of an adult's shifts to the substitute. Each keeps its id, so its loans aren't new.
+pub fn Day.handed_over(self, adult: AdultId, substitute: AdultId) -> Day fails Clash {
+  require adult != substitute
+
+  handed = @shifts.filter(shift => shift.adult == adult)
+  in_the_way = @shifts.filter(own => {
+    own.adult == substitute and handed.any(shift => shift.span.overlaps(own.span))
+  })
+
+  if in_the_way.min_by(own => own.span.from) is some(own) { fail Clash { shift: own } }
+  shifts = @shifts.map(shift => {
+    Shift { ..shift, adult: if shift.adult == adult { substitute } else { shift.adult } }
+  })
+
+  Day { ..self, shifts }
+}
+
 pub fn Day.with_loan(self, index: Size, loan: Loan) -> Day fails Misfit {
   require index < @shifts.size
 

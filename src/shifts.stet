@@ -4,7 +4,7 @@ import time
 import server/backend { Tx, User }
 import ../share/center { AdultId, RoomId, ShiftId }
 import ../share/spans { Span, time_at }
-import ./day { are_apart, Day, Loan, Shift }
+import ./day { are_apart, Clash, Day, Loan, Shift }
 import ./entries
 import ./state { State }
 
@@ -90,20 +90,60 @@ export mutation remove(
   db.put_day(tx, date, Day { ..plan, shifts: plan.shifts.filter(shift => shift.id != id) })
 }
 
+// A shift as it was listed for whoever hands it over.
+pub data ListedShift { details: ShiftDetails, loans: List<Loan> }
+
+pub data Handover { shift_count: Int, substitute_name: Text }
+
+// Gives the substitute all of an adult's shifts on that day. `seen` has them in order of time.
+export mutation hand_over(
+  user: User,
+  edit db: State,
+  edit tx: Tx,
+  date: time.Date,
+  adult: AdultId,
+  seen: Seen<List<ListedShift>>,
+  substitute: AdultId,
+) -> Handover {
+  plan = db.day_to_add_to(tx, date)
+  name = db.adult(user, adult).name
+  if substitute == adult {
+    fail calls.invalid("{name} can't be their own substitute. Choose someone else.")
+  }
+
+  handed = plan.shifts.filter(shift => shift.adult == adult).sorted_by(shift => shift.span.from)
+  if handed.is_empty() {
+    fail calls.invalid("{name} has no shifts that day to hand over.")
+  }
+
+  seen.check_unchanged(handed.map(it => ListedShift { details: details_of(it), loans: it.loans }))
+
+  check_adult(user, db, substitute, date)
+  after = plan.handed_over(adult, substitute) catch clash {
+    fail calls.invalid(clash_text(user, db, clash))
+  }
+
+  db.put_day(tx, date, after)
+  Handover { shift_count: handed.size, substitute_name: db.adult(user, substitute).name }
+}
+
 // Changes are saved one at a time, so this sees any shift that another coordinator has just added.
 fn place(user: User, db: State, date: time.Date, edit plan: Day, shift: Shift) {
   entries.check_room(user, db, shift.room, date)
-  adult = db.adult(user, shift.adult)
+  check_adult(user, db, shift.adult, date)
+  plan.put_shift(shift) catch clash { fail calls.invalid(clash_text(user, db, clash)) }
+}
+
+fn check_adult(user: User, db: State, id: AdultId, date: time.Date) {
+  adult = db.adult(user, id)
   if not adult.works_on(date) {
     fail calls.invalid("{adult.name} will have left by that day.")
   }
+}
 
-  plan.put_shift(shift) catch clash {
-    room = db.room(user, clash.shift.room)
-    fail calls.invalid(
-      "{adult.name} already has a shift in {room.name}, {clash.shift.span.text()}."
-    )
-  }
+fn clash_text(user: User, db: State, clash: Clash) -> Text {
+  (adult, room) = (db.adult(user, clash.shift.adult), db.room(user, clash.shift.room))
+  "{adult.name} already has a shift in {room.name}, {clash.shift.span.text()}."
 }
 
 // The loans come from what's saved and not from the form, so an edit never drops one.
