@@ -68,9 +68,17 @@
 @container (0.8rem <= width < 1.8rem) { .shift > * > b::first-letter { font-size: 0.75rem } }
 
 .by-adult { --label-width: 12rem }
-.by-adult .chart-label { grid-template-columns: 1fr auto; padding-block: 0.3rem }
-.by-adult .chart-label h3 { font-size: 0.9rem }
-.by-adult .chart-label button { grid-area: 1 / 2 / 3; align-self: center }
+.by-adult .chart-label { grid-template-columns: 1fr auto auto; align-items: center; padding-block: 0.3rem }
+.by-adult .chart-label h3 { grid-area: 1 / 1 / 2 / 3; font-size: 0.9rem }
+.by-adult .chart-label small { grid-area: 2 / 1; white-space: nowrap }
+.by-adult .chart-label .icon { grid-area: 1 / 3 }
+.by-adult .chart-label .hand-over { grid-area: 2 / 2 / 3 / 4; margin-inline: 0 -0.25rem; padding-inline: 0.5rem }
+
+/* Two lines of buttons would make every row taller, which only a finger needs. */
+@media (width >= 44rem) and (not (pointer: coarse)) {
+  .by-adult .chart-label:has(button) { padding-block: 0.1rem }
+  .by-adult .chart-label button { min-height: 24px; height: 24px }
+}
 
 /* On a phone each name goes above its track, so that the whole day still fits across. */
 @media (width < 44rem) {
@@ -78,6 +86,12 @@
   .chart-row { display: block }
   .chart-label, .by-adult .chart-label { display: flex; align-items: center; gap: 0.5rem; padding: 0.4rem 0.25rem 0 0.5rem }
   .chart-label small { margin-inline-end: auto; white-space: nowrap }
+
+  /* The hours go under the name, which leaves it its width beside two buttons that fit a thumb. */
+  .by-adult .chart-label:has(button) { display: grid; gap: 0 }
+  .by-adult .chart-label h3 { grid-area: 1 / 1 }
+  .by-adult .chart-label .hand-over { grid-area: 1 / 2 / 3; min-height: 44px; margin: 0 }
+  .by-adult .chart-label .icon { grid-area: 1 / 3 / 3; min-height: 44px; margin: 0 }
   .track { margin-inline-start: var(--label-width); padding-top: 0.3rem }
   .axis span:nth-child(even) { display: none }
   .legend b { width: 100% }

@@ -59,6 +59,10 @@ h1 .badge { margin-inline-start: 0.75rem; vertical-align: middle }
 .break-row { display: grid; grid-template-columns: 1fr 1fr auto; gap: 1rem; align-items: start }
 .break-row > button { align-self: end }
 
+.handed { display: grid; gap: 0.35rem; margin: 0; padding: 0.6rem 0.8rem; border-radius: 0.5rem; background: var(--muted); list-style: none; overflow-wrap: anywhere }
+.handed li { display: grid; margin: 0 }
+.handed b { font-weight: 600 }
+
 .day { display: grid; grid-template-columns: minmax(0, 1fr) 22rem; gap: 1.75rem; align-items: start }
 .problems { --gap: 0.75rem; outline: none }
 .problems h2 { margin: 0; line-height: 2.6rem }

@@ -1,17 +1,19 @@
 // Handing an adult's day to a substitute. Most of these begin from the sample's first day.
 import calls { Edit, Seen }
-import time
-import server/scenarios { TestClient, kill, move_clock, start }
+import test_tabs { BrowserTab, css, open_blank_tab }
+import server/scenarios { TestClient, kill, move_clock, start, wait }
 import ../share/center { Adult, AdultId }
 import ../share/ratios { Children }
 import ../share/spans { span, Span }
-import ./account { director, educator }
+import ./account { coordinator, director, educator, sign_in_by_form }
 import ./adults
 import ./copying
-import ./days { DayView }
+import ./day { Merge }
+import ./days { DayView, drawn_spans }
 import ./head_counts { add_room, row, set_counts }
 import ./lending { adult_called, day_of, lend, load_sample, room_called }
 import ./main { date_of, monday, play }
+import ./merging
 import ./shifts { add_shift, hire, ListedShift, ShiftDetails, working }
 
 with scenarios
@@ -191,5 +193,222 @@ test "shifts that were handed over can be edited, removed, copied and handed ove
     expect hand_over(cora, "Omar", "Zoe") == "1 to Zoe"
     expect shifts_of(day_of(cora), "Zoe") == ["Explorers 3–6 pm"]
     expect shifts_of(day_of(cora, date: saturday), "Omar") == ["Explorers 3–6 pm"]
+  })
+}
+
+// ## Through the page
+
+const by_adult = "/days/2027-03-01?tab=adults"
+const question = "Who will take over?"
+
+fn hand_over_in(tab: BrowserTab, adult: Str, substitute: Str) {
+  tab.click("Hand over {adult}'s day")
+  tab.type(question, substitute)
+  tab.click("Save")
+}
+
+fn row_of(name: Str) -> Text { `.chart-row[aria-label="` + name + `"]` }
+fn hours_of(tab: BrowserTab, name: Str) -> Text { tab.texts(css("{row_of(name)} small")).join("") }
+fn bars_of(tab: BrowserTab, name: Str) -> Int { tab.count(css("{row_of(name)} .shift")) }
+
+test "a floater's five shifts are listed, handed over, and handed back" with test_tabs {
+  play(() => {
+    cora = load_sample()
+    (before, tab) = (day_of(cora), cora.open_tab(by_adult))
+    tab.click("Hand over Flo Bennett's day")
+    expect tab.texts(css(".handed li")) == [
+      "Ducklings, 11:30 am–12 pm",
+      "Sprouts, 12–1 pm",
+      "Ducklings, 1–1:30 pm",
+      "Acorns, 1:30–2:30 pm",
+      "Ducklings, 3:30–4:30 pm",
+    ]
+    tab.type(question, "Omar Diaz")
+    tab.click("Save")
+    expect tab.is_visible("5 shifts went to Omar Diaz") and tab.count(css("dialog[open]")) == 0
+    expect hours_of(tab, "Omar Diaz") == "4 h" and hours_of(tab, "Flo Bennett") == "No shifts"
+    expect tab.texts(css("{row_of("Omar Diaz")} .shift b"))
+      == ["Ducklings", "Sprouts", "Ducklings", "Acorns", "Ducklings"]
+    expect drawn_spans(tab, "{row_of("Omar Diaz")} .shift")
+      == ["11:30 am–12 pm", "12–1 pm", "1–1:30 pm", "1:30–2:30 pm", "3:30–4:30 pm"]
+    expect tab.texts(css(".figures dd")) == ["4", "2 h 15 min", "59", "11"]
+
+    tab.click("Next day")
+    expect bars_of(tab, "Flo Bennett") == 5 and bars_of(tab, "Omar Diaz") == 3
+    tab.click("Previous day")
+    hand_over_in(tab, "Omar Diaz", "Flo Bennett")
+    expect day_of(cora).shifts == before.shifts and tab.stored_keys(:unsent).is_empty()
+  })
+}
+
+test "a substitute takes the break, and goes with the room's merge" with test_tabs {
+  play(() => {
+    cora = load_sample()
+    day = day_of(cora)
+    (host, guest) = (room_called(day, "Explorers"), room_called(day, "Maples"))
+    cora.send(Server.merging.add(monday, Merge { host, guests: [guest], span: span(1500, 1530) }))
+    tab = cora.open_tab(by_adult)
+    tab.click("Hand over Leo Marsh's day")
+    expect tab.texts(css(".handed li > *")) == ["Maples, 9 am–6 pm", "Break 2–2:45 pm"]
+    tab.type(question, "Omar Diaz")
+    tab.click("Save")
+    expect tab.is_visible("1 shift went to Omar Diaz")
+    expect tab.is_visible(
+      "Omar Diaz in Maples, 9 am–6 pm, break 2–2:45 pm, merged into Explorers 3–3:30 pm"
+    )
+    expect hours_of(tab, "Omar Diaz") == "8 h 15 min" and tab.count(css(".shortage")) == 3
+    expect day_of(cora).merges.map(planned => planned.still_works) == [true]
+  })
+}
+
+test "a substitute takes the loan, which can still be undone" with test_tabs {
+  play(() => {
+    cora = load_sample()
+    lend(cora, "Ben", "Maples", span(1400, 1445))
+    tab = cora.open_tab(by_adult)
+    tab.click("Hand over Ben Alvarez's day")
+    expect tab.texts(css(".handed li > *")) == ["Explorers, 1:30–6 pm", "Lent to Maples, 2–2:45 pm"]
+    tab.type(question, "Omar Diaz")
+    tab.click("Save")
+    expect hours_of(tab, "Omar Diaz") == "4 h 30 min" and tab.count(css(".shortage")) == 3
+    expect tab.texts(css(".planned-loan p")) == ["Lend Omar Diaz from Explorers to Maples"]
+    tab.click("Undo: Lend Omar Diaz to Maples, 2–2:45 pm")
+    expect tab.count(css(".shortage")) == 4
+  })
+}
+
+test "a substitute keeps their own shift, and one adult fewer is working" with test_tabs {
+  play(() => {
+    cora = load_sample()
+    day = day_of(cora)
+    add_shift(
+      cora,
+      working(adult_called(day, "Omar"), room_called(day, "Sprouts"), span(800, 1000)),
+    )
+    tab = cora.open_tab(by_adult)
+    expect tab.texts(css(".figures dd")).last() == "12"
+    hand_over_in(tab, "Flo Bennett", "Omar Diaz")
+    expect tab.is_visible("5 shifts went to Omar Diaz")
+    expect bars_of(tab, "Omar Diaz") == 6 and hours_of(tab, "Omar Diaz") == "6 h"
+    expect tab.texts(css(".figures dd")).last() == "11"
+  })
+}
+
+test "the others on the day's list are offered, and one who is busy is marked and refused"
+    with test_tabs {
+  play(() => {
+    cora = load_sample()
+    _ = cora.send(Server.adults.add(Adult { name: "Zoe", last_day: monday.plus_days(-1) }))
+    (before, tab) = (day_of(cora), cora.open_tab(by_adult))
+    expect tab.count(css(".hand-over")) == 11 and not tab.is_visible("Hand over Omar Diaz's day")
+
+    // Hana's early shift isn't in the way.
+    busy = "Hana Sato (busy in Explorers, 3:30–6 pm)"
+    hand_over_in(tab, "Flo Bennett", busy)
+    expect tab.texts(css("option")).map(text => text.words().list()[0]).join(" ")
+      == "Choose Ben Grace Hana Ines Leo Maya Noor Omar Priya Sam Tom"
+    expect tab.is_visible("Hana Sato already has a shift in Explorers, 3:30–6 pm.")
+    expect day_of(cora) == before
+  })
+}
+
+test "there's no button for an educator, or once the day is over" with test_tabs {
+  play(() => {
+    _ = load_sample()
+    is_over = each(false, true)
+    if is_over { move_clock(27h) }
+    tab = (if is_over { director() } else { educator("ed") }).open_tab(by_adult)
+    expect hours_of(tab, "Flo Bennett") == "4 h" and tab.count(css(".hand-over")) == 0
+  })
+}
+
+test "a shift that's added while the dialog is open stops the handover once" with test_tabs {
+  play(() => {
+    cora = load_sample()
+    (day, tab) = (day_of(cora), coordinator("carl").open_tab(by_adult))
+    tab.click("Hand over Flo Bennett's day")
+    tab.type(question, "Omar Diaz")
+    add_shift(cora, working(adult_called(day, "Flo"), room_called(day, "Maples"), span(800, 900)))
+    wait(each(0s, 15s))
+    tab.click("Save")
+    expect shifts_of(day_of(cora), "Omar").is_empty() and tab.count(css(".form-error")) == 1
+    expect tab.count(css(".handed li")) == 6
+    tab.click("Save")
+    expect tab.is_visible("6 shifts went to Omar Diaz")
+  })
+}
+
+test "of two coordinators who hand over the same day, the second is told why not" with test_tabs {
+  play(() => {
+    (cora, _) = (load_sample(), hire("Zoe"))
+    tab = coordinator("carl").open_tab(by_adult)
+    tab.click("Hand over Flo Bennett's day")
+    tab.type(question, "Zoe")
+    tab.set_network(:late_request(2s))
+    tab.click("Save")
+    expect hand_over(cora, "Flo", "Omar") == "5 to Omar Diaz"
+    wait(15s)
+    expect tab.is_visible("Flo Bennett has no shifts that day to hand over.")
+    expect tab.texts(css(".handed li")) == ["No shifts"] and hours_of(tab, "Zoe") == "No shifts"
+  })
+}
+
+test "a handover is reported as saved, whatever the network does" with test_tabs {
+  play(() => {
+    tab = load_sample().open_tab(by_adult)
+    tab.click("Hand over Flo Bennett's day")
+    tab.type(question, "Omar Diaz")
+    tab.set_network(each(:lost_request(1), :lost_reply(1), :repeat(5s)))
+    tab.click("Save")
+    expect test_tabs.becomes_true(45s, () => tab.is_visible("5 shifts went to Omar Diaz"))
+    wait(10s)
+    expect bars_of(tab, "Omar Diaz") == 5 and tab.count(css("dialog[open]")) == 0
+  })
+}
+
+test "the substitute who was chosen comes back for that adult, unless it was canceled"
+    with test_tabs {
+  play(() => {
+    tab = load_sample().open_tab(by_adult)
+    tab.click("Hand over Flo Bennett's day")
+    tab.type(question, "Omar Diaz")
+    (chosen, is_canceled) = (tab.value(question), each(false, true))
+    if is_canceled { tab.click("Cancel") } else { tab.press("escape") }
+    wait(1s)
+    tab.click("Hand over Leo Marsh's day")
+    expect tab.value(question) == ""
+    for target in ["Cancel", "Hand over Flo Bennett's day"] { tab.click(target) }
+    expect tab.value(question) == if is_canceled { "" } else { chosen }
+  })
+}
+
+test "on a phone or a desk, the button is easy to press and leaves the names their lines"
+    with test_tabs {
+  set_time_limit(2m)
+  play(() => {
+    cora = load_sample()
+    acorns = room_called(day_of(cora), "Acorns")
+    add_shift(cora, working(hire("Wilhelmina Wu"), acorns, span(700, 1745)))
+    (tab, width) = (open_blank_tab(), each(320, 390, 844, 1400))
+    if width < 1400 { tab.add_touch_screen() }
+    tab.visit(by_adult)
+    sign_in_by_form(tab, "director", "a-password")
+    tab.resize(width, 800)
+
+    track_start = tab.bounding_box(css(".axis")).x
+    buttons = tab.bounding_boxes(css(".hand-over"))
+    hours = tab.bounding_boxes(css(".chart-label:has(.hand-over) small"))
+    expect buttons.size == 12
+      and tab.bounding_boxes(css(".chart h3")).all(name => name.height < 24.0)
+    for i, button in buttons {
+      expect button.height >= if width < 844 { 44.0 } else if width == 844 { 36.0 } else { 24.0 }
+      expect hours[i].x + hours[i].width <= button.x
+      expect width < 844 or button.x + button.width <= track_start
+    }
+
+    tab.click("Hand over Flo Bennett's day")
+    for part in ["html", row_of("Wilhelmina Wu"), "dialog[open]"] {
+      expect not tab.overflows_horizontally(css(part))
+    }
   })
 }

@@ -2,8 +2,9 @@
 import widgets/dialog
 import ../../share/center { RoomId, ShiftId }
 import ../../src/day { Loan }
-import ../../src/days { DayView }
+import ../../src/days { DayView, StaffMember }
 import ./copy_form { CopyDialog }
+import ./handover_form { HandoverDialog }
 import ./head_count_form { HeadCountDialog }
 import ./loan_form { LoanDialog }
 import ./shift_form { NewShiftDialog, ShiftDialog, ShiftStart }
@@ -12,6 +13,7 @@ pub type Editor =
   | head_counts(RoomId)
   | new_shift(ShiftStart)
   | shift(ShiftId)
+  | handover(StaffMember)
   | new_loan(Loan?)
   | copy_day
 
@@ -21,6 +23,7 @@ pub view OpenEditor(day: DayView, editor: Editor, on.close) {
       <HeadCountDialog date={day.date} room={room} on.close={on.close()}/>
     }
     :copy_day => <CopyDialog source={day.date} is_too_far={day.is_too_far} on.close={on.close()}/>
+    :handover(adult) => <HandoverDialog day={day} adult={adult} on.close={on.close()}/>
     :new_loan(start) => <LoanDialog day={day} start={start} on.close={on.close()}/>
     :new_shift(start) => <NewShiftDialog day={day} start={start} on.close={on.close()}/>
     :shift(id) => if day.shifts.first_where(shift => shift.id == id) is some(saved) {

@@ -173,7 +173,7 @@ view ShiftFields(day: DayView, own_id: ShiftId?, edit shift: Draft<ShiftDetails>
   </div>
 }
 
-fn option_text(adult: StaffMember, same_time: [ShiftView]) -> Text {
+pub fn option_text(adult: StaffMember, same_time: [ShiftView]) -> Text {
   other = same_time.first_where(shift => shift.details.adult == adult.id) else return adult.name
   "{adult.name} (busy in {other.room_name}, {other.span.text()})"
 }

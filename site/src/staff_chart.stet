@@ -27,6 +27,15 @@ pub view StaffChart(day: DayView, hours: Span, on.open: Editor) {
               {length_text(shifts.sum(shift => shift.minutes_worked))}
             }
           </small>
+          if day.may_add and not shifts.is_empty() {
+            <button
+              class="ghost small hand-over"
+              aria-label="Hand over {adult.name}'s day"
+              on.click={on.open(:handover(adult))}
+            >
+              "Hand over"
+            </button>
+          }
           if day.may_add {
             <button
               class="ghost small icon"
