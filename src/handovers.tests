@@ -1,5 +1,6 @@
 // Handing an adult's day to a substitute. Most of these begin from the sample's first day.
 import calls { Edit, Seen }
+import tasks
 import test_tabs { BrowserTab, css, open_blank_tab }
 import server/scenarios { TestClient, kill, move_clock, start, wait }
 import ../share/center { Adult, AdultId }
@@ -14,18 +15,9 @@ import ./head_counts { add_room, row, set_counts }
 import ./lending { adult_called, day_of, lend, load_sample, room_called }
 import ./main { date_of, monday, play }
 import ./merging
-import ./shifts { add_shift, hire, ListedShift, ShiftDetails, working }
+import ./shifts { add_shift, hire, Lag, listed, ShiftDetails, working }
 
 with scenarios
-
-// What the dialog would list.
-pub fn listed(day: DayView, adult: AdultId) -> Seen<List<ListedShift>> {
-  own = day.shifts.filter(shift => shift.details.adult == adult)
-  Seen.of(own.map(shift => ListedShift {
-    details: shift.details,
-    loans: shift.loans.map(lent => lent.loan),
-  }))
-}
 
 // Hands over from a screen that shows `day`. Returns why it's refused, or how many went to whom.
 fn hand_over_on(day: DayView, planner: TestClient, adult: Str, substitute: Str) -> Text {
@@ -37,7 +29,7 @@ fn hand_over_on(day: DayView, planner: TestClient, adult: Str, substitute: Str) 
   "{done.shift_count} to {done.substitute_name}"
 }
 
-pub fn hand_over(planner: TestClient, adult: Str, substitute: Str) -> Text {
+fn hand_over(planner: TestClient, adult: Str, substitute: Str) -> Text {
   hand_over_on(day_of(planner), planner, adult, substitute)
 }
 
@@ -193,6 +185,65 @@ test "shifts that were handed over can be edited, removed, copied and handed ove
     expect hand_over(cora, "Omar", "Zoe") == "1 to Zoe"
     expect shifts_of(day_of(cora), "Zoe") == ["Explorers 3–6 pm"]
     expect shifts_of(day_of(cora, date: saturday), "Omar") == ["Explorers 3–6 pm"]
+  })
+}
+
+type Rival = to_someone_else | to_the_same_substitute | shift_for_substitute
+
+test "of a handover and a save that it can't stand beside, just one is kept, and all of it" (
+  rival: Rival,
+  lags: [Lag; 2],
+) {
+  set_time_limit(5m)
+  play(() => {
+    (planners, zoe) = ([load_sample(), coordinator("bo")], hire("Zoe"))
+    day = day_of(planners[0])
+    (flo, hana, omar) =
+      (adult_called(day, "Flo"), adult_called(day, "Hana"), adult_called(day, "Omar"))
+    late_shift = working(omar, room_called(day, "Maples"), span(1600, 1700))
+    simulate(only: [], () => {
+      replies = tasks.map_index(2, i => {
+        wait(1ms * lags[i])
+        planner = planners[i]
+        if i == 0 {
+          return planner.post_call(Server.shifts.hand_over(monday, flo, listed(day, flo), omar))
+        }
+
+        match rival {
+          :to_someone_else =>
+            planner.post_call(Server.shifts.hand_over(monday, flo, listed(day, flo), zoe))
+          :to_the_same_substitute =>
+            planner.post_call(Server.shifts.hand_over(monday, hana, listed(day, hana), omar))
+          :shift_for_substitute => planner.post_call(Server.shifts.add(monday, late_shift))
+        }
+      })
+
+      expect replies.map(reply => reply.status()).sorted() == [200, 400]
+      after = day_of(planners[0])
+      expect ["Flo", "Hana", "Omar", "Zoe"].map(name => shifts_of(after, name).size)
+        == match rival {
+          _ if replies[0].status() == 200 => [0, 2, 5, 0]
+          :to_someone_else => [0, 2, 0, 5]
+          :to_the_same_substitute => [5, 0, 2, 0]
+          :shift_for_substitute => [5, 2, 1, 0]
+        }
+    })
+  })
+}
+
+test "a handover is saved whole or not at all, even if the server crashes" {
+  set_time_limit(2m)
+  play(() => {
+    cora = load_sample()
+    day = day_of(cora)
+    (flo, omar) = (adult_called(day, "Flo"), adult_called(day, "Omar"))
+    reply =
+      simulate(() => cora.post_call(Server.shifts.hand_over(monday, flo, listed(day, flo), omar)))
+    kill()
+    start([])
+    after = day_of(cora)
+    counts = (shifts_of(after, "Flo").size, shifts_of(after, "Omar").size)
+    expect counts == (0, 5) or (counts == (5, 0) and reply.end is not :status(200))
   })
 }
 

@@ -20,7 +20,7 @@ import ./policy
 import ./problems
 import ./problems { LoanView, Overflow, Shortage }
 import ./rooms
-import ./shifts { add_shift, details_of }
+import ./shifts { add_shift, details_of, listed }
 import ./timetable { Timetable }
 
 const places = [1, 2, 3, 4, 5]
@@ -39,6 +39,7 @@ data Center {
   seats: List<Int>,
   moves: List<Move>,
   errands: List<Errand> = [],
+  stand_ins: Map<Int, Int> = Map(),  // Who has each adult's stay, if it has been handed over.
 }
 
 // A room is short of this many adults, or over by this many children.
@@ -197,9 +198,31 @@ fn Center.lenders(self, short: Trouble) -> List<Errand> {
     if best is some(errand) { found.push(errand) }
   }
 
-  found.sort_by(errand => (errand.from - errand.to, errand.from, name_of(errand.who)))
+  found.sort_by(errand => (errand.from - errand.to, errand.from, name_of(@holder(errand.who))))
   found.truncate(6)
   found
+}
+
+fn Center.holder(self, who: Int) -> Int { @stand_ins.get(who) else who }
+
+// The last of them begins with no stay.
+fn Center.staff(self) -> List<Int> { @adults() + [@people.size] }
+
+// Returns none if it's refused.
+fn Center.after_handover(self, absent: Int, substitute: Int) -> Center? {
+  var after = self
+  stays = @adults().filter(who => @holder(who) == absent)
+  if absent == substitute or stays.is_empty() { return none }
+  for who in stays { after.stand_ins[who] = substitute }
+  for tick in 0..ticks {
+    at_once = @adults().count(who => {
+      after.holder(who) == substitute and @people[who].from <= tick < @people[who].to
+    })
+
+    if at_once > 1 { return none }
+  }
+
+  after
 }
 
 // These aren't in the order that the adults are added.
@@ -336,7 +359,7 @@ fn Center.text_of(self, errand: Errand) -> Text {
     errand.to - errand.from,
     i => "Room {@after_moves(@people[errand.who].place, errand.from + i)}",
   )
-  "{name_of(errand.who)} from {Set.of(left).keys().join(", ")} to Room {errand.place}, {errand.from}-{errand.to}"
+  "{name_of(@holder(errand.who))} from {Set.of(left).keys().join(", ")} to Room {errand.place}, {errand.from}-{errand.to}"
 }
 
 fn text_of_loan(shown: LoanView) -> Text {
@@ -447,7 +470,7 @@ fn enter(dee: TestClient, center: Center) {
 
   _ = dee.send(Server.policy.set_ratios(Edit.of(dee.send(Server.policy.ratios()), tight_ratios)))
 
-  for who in center.adults() {
+  for who in center.staff() {
     expect dee.send(Server.adults.add(Adult { name: name_of(who) })) == center.id_of(who)
   }
 
@@ -525,6 +548,34 @@ test "the server takes just the loans that the model does, and each that it sugg
       chosen = shortages.flat_map(short => center.lenders(short)).last() else break
       expect is_lent(dee, center, chosen)
       center = center.with_errand(chosen)
+    }
+  })
+}
+
+test "the server takes just the handovers that the model does, and shows its day" (seed: u64)
+    with scenarios {
+  set_time_limit(5m)
+  play(() => {
+    dee = director()
+    var center = center_from(seed), dice = random.new(~seed)
+    enter(dee, center)
+    (staff, at_first) = (center.staff(), expect_day(dee, center))
+    var shown = copy at_first, idle = center.people.size
+    for _ in 0..6 {
+      absent = staff[dice.below(staff.size)]
+      substitute = if dice.below(2) == 0 { idle } else { staff[dice.below(staff.size)] }
+      (from, to) = (center.id_of(absent), center.id_of(substitute))
+      reply = dee.post_call(Server.shifts.hand_over(monday, from, listed(shown, from), to))
+      expected = center.after_handover(absent, substitute)
+      expect reply.status() == if expected is none { 400 } else { 200 }
+      if expected is some(after) { (center, idle) = (after, absent) }
+
+      shown = expect_day(dee, center)
+      expect shown.rooms == at_first.rooms
+      expect shown.shifts.map(shift => copy shift.adult_name)
+        == center.adults()
+          .sorted_by(who => center.people[who].from)
+          .map(who => name_of(center.holder(who)))
     }
   })
 }

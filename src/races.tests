@@ -3,7 +3,7 @@
 import calls { Edit }
 import concurrency_check { Timing }
 import tasks
-import server/scenarios { TestClient }
+import server/scenarios { Reply, TestClient }
 import ../share/center { Adult, AdultId, RoomId }
 import ../share/ratios { Children }
 import ../share/spans { span }
@@ -12,10 +12,10 @@ import ./adults
 import ./day { Merge }
 import ./days
 import ./head_counts { add_room, CountSheet, row }
-import ./lending { loan_of }
+import ./lending { day_of, loan_of }
 import ./main { monday, play }
 import ./merging
-import ./shifts { hire, working }
+import ./shifts { hire, listed, working }
 
 with scenarios
 
@@ -29,6 +29,7 @@ type Step =
   | place(adult: Who, room: Place, start: Start)
   | recount(room: Place, was: Crowd, now: Crowd)
   | lend(adult: Who, room: Place)
+  | hand_over(adult: Who)  // The other adult is the substitute.
   | merge(host: Place, guest: Place)
   | undo(host: Place, guest: Place)
   | leave(adult: Who)
@@ -64,6 +65,16 @@ fn Model.answer(edit self, step: Step) -> Answer {
       if not @plan.can_lend(adult, room) { return :refused }
       @plan.loans.push((adult, room))
       @plan.loans.sort()
+    }
+    :hand_over(adult) => {
+      (substitute, handed) = (1 - adult, @plan.shifts.filter(shift => shift.0 == adult))
+      is_busy = @plan.shifts.any(own => {
+        own.0 == substitute and handed.any(shift => (shift.2 - own.2).abs() < 2)
+      })
+
+      if handed.is_empty() or is_busy or @gone.has(substitute) { return :refused }
+      @plan.shifts = @plan.shifts.map(shift => (substitute, shift.1, shift.2)).sorted()
+      @plan.loans = @plan.loans.map(loan => (substitute, loan.1))
     }
     :merge(host, guest) => if not @plan.merges.has((host, guest)) {
       if not @plan.can_merge(host, guest) { return :refused }
@@ -132,6 +143,7 @@ fn Ids.answer(self, planner: TestClient, step: Step) -> Answer {
         Server.lending.add(monday, loan_of(@adults[adult], @rooms[room], span(900, 1000)))
       )
     }
+    :hand_over(adult) => hand_over(planner, @adults[adult], @adults[1 - adult])
     :merge(host, guest) => planner.post_call(Server.merging.add(monday, @merge(host, guest)))
     :undo(host, guest) => planner.post_call(Server.merging.remove(monday, @merge(host, guest)))
     :leave(adult) => {
@@ -145,6 +157,16 @@ fn Ids.answer(self, planner: TestClient, step: Step) -> Answer {
   // A 500 would mean that a mutation had left it to the rules on every save.
   expect reply.status() is 200 | 400 | 409
   if reply.status() == 200 { :saved } else { :refused }
+}
+
+// Like a person, this looks at the shifts again if it's told that they've changed.
+fn hand_over(planner: TestClient, adult: AdultId, substitute: AdultId) -> Reply {
+  loop {
+    shown = day_of(planner) catch e { panic("the day can't be read: {e.message}") }
+    reply =
+      planner.post_call(Server.shifts.hand_over(monday, adult, listed(shown, adult), substitute))
+    if not reply.contains("changed_elsewhere") { return reply }
+  }
 }
 
 fn sheet(preschool: Int) -> CountSheet {

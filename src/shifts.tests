@@ -5,7 +5,7 @@ import ../share/center { Adult }
 import ../share/spans { span }
 import ./account { coordinator, director, educator }
 import ./adults
-import ./days { drawn_spans }
+import ./days { DayView, drawn_spans }
 import ./head_counts { add_room, row, set_counts }
 import ./main { monday, play }
 import ../share/ratios { Children }
@@ -28,6 +28,15 @@ pub fn add_shift(
 
 pub fn saved_shifts(reader: TestClient, date: time.Date = monday) -> List<ShiftDetails> {
   reader.send(Server.days.get(date)).shifts.map(shift => copy shift.details)
+}
+
+// What the dialog for a handover would list.
+pub fn listed(day: DayView, adult: AdultId) -> Seen<List<ListedShift>> {
+  own = day.shifts.filter(shift => shift.details.adult == adult)
+  Seen.of(own.map(shift => ListedShift {
+    details: shift.details,
+    loans: shift.loans.map(lent => lent.loan),
+  }))
 }
 
 // How many milliseconds late someone is in a race. Each input also runs the tasks in a new order.
