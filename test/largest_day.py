@@ -181,9 +181,9 @@ def lent_within_one_room(day, dice):
     all_in_one_room(day, dice, fill=spare_on_and_off)
 
 
-def timed(name, day):
+def timed(name, day, **arguments):
     began = time.monotonic()
-    result = call(name, date=day.date)
+    result = call(name, date=day.date, **arguments)
     print(f"  {name} took {time.monotonic() - began:.2f} s, for {len(json.dumps(result)) // 1000} kB")
     return result
 
@@ -222,20 +222,44 @@ def check_day(day):
     return len(merges)
 
 
+def check_handover(day, substitute):
+    """One adult has every shift that a day may have, and every loan."""
+    print("hand_over")
+    adult, shift_rooms = day.staff[0], itertools.cycle(day.rooms[1:])
+    for start in range(0, 2 * ENTRIES, 2):
+        pause = {"id": start, **times(start + 1, start + 2)}
+        details = {"adult": adult, "room": next(shift_rooms), **times(start, start + 2), "breaks": [pause]}
+        call("shifts/add", date=day.date, details=details)
+    for start in range(0, 2 * LOANS, 2):
+        call("lending/add", date=day.date, details={"adult": adult, "room": day.rooms[0], **times(start, start + 1)})
+
+    before = call("days/get", date=day.date)
+    seen = [{"details": shift["details"], "loans": [it["loan"] for it in shift["loans"]]} for shift in before["shifts"]]
+    done = timed("shifts/hand_over", day, adult=adult, seen=seen, substitute=substitute)
+    after = call("days/get", date=day.date)
+    assert done["shift_count"] == ENTRIES and after["rooms"] == before["rooms"]
+    assert [shift["details"] for shift in after["shifts"]] == [{**it["details"], "adult": substitute} for it in seen]
+    assert [planned["shown"]["adult"] for planned in after["loans"]] == [substitute] * LOANS
+
+
 def check_days():
     rooms = [call("rooms/add", room={"name": f"Room {i}", "capacity": 40}) for i in range(ROOMS)]
     staff = [call("adults/add", adult={"name": f"Adult {i}"}) for i in range(ENTRIES)]
     weeks = itertools.count(1)
 
+    def next_day():
+        return Day(datetime.date.today() + datetime.timedelta(weeks=next(weeks)), rooms, staff)
+
     def merges_offered(plan):
         print(plan.__name__)
-        day = Day(datetime.date.today() + datetime.timedelta(weeks=next(weeks)), rooms, staff)
+        day = next_day()
         plan(day, random.Random(1))
         return check_day(day)
 
     assert merges_offered(scattered) > 0
     assert merges_offered(nobody_to_spare) == 0
     assert merges_offered(spare_on_and_off) == 0
+    check_handover(next_day(), staff[1])
     if "--every-shape" not in sys.argv:  # slow/every_large_day.sh passes this.
         return
 
