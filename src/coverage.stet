@@ -1,5 +1,5 @@
 // How each room's day goes: who is in it at each minute, and when it's short of adults or overfull.
-import ../share/center { Capacity, RoomId }
+import ../share/center { AdultId, Capacity, RoomId }
 import ../share/load { Load }
 import ../share/ratios { AgeGroup, Children, Ratios }
 import ../share/spans { Minute, minutes_in_day, Span }
@@ -113,6 +113,18 @@ pub proof fn an_adult_counts_in_one_room(day: Day, shift: Shift, room: RoomId, m
     and every pause in shift.breaks { minute < pause.from or pause.to <= minute }
   spec place = place_of(shift.room_at(minute), day.merges_at(minute))
   claim is_on_duty(day, shift, [room], minute) == (is_working and room == place)
+}
+
+pub proof fn a_handover_changes_no_room(
+  before: Day,
+  after: Day,
+  adult: AdultId,
+  substitute: AdultId,
+  room: RoomId,
+  minute: Int,
+) {
+  require after.is_handover_of(before, adult, substitute)
+  claim load_at(after, [room], minute) == load_at(before, [room], minute)
 }
 
 // So a room that has closed can be left off a day that doesn't mention it.

@@ -163,6 +163,17 @@ pub fn Day.put_shift(edit self, take shift: Shift) fails Clash {
 pub fn Day.handed_over(self, adult: AdultId, substitute: AdultId) -> Day fails Clash {
   require adult != substitute
 
+  // It's refused just if the two of them have a shift in the same minute.
+  claim fails == any a in @shifts {
+    any b in @shifts {
+      a.adult == adult and b.adult == substitute and not share_no_minute(a.span, b.span)
+    }
+  }
+
+  claim if succeeds { result.is_handover_of(self, adult, substitute) }
+  claim if succeeds and @is_sound() { result.is_sound() }
+  claim never panics
+
   handed = @shifts.filter(shift => shift.adult == adult)
   in_the_way = @shifts.filter(own => {
     own.adult == substitute and handed.any(shift => shift.span.overlaps(own.span))
@@ -174,6 +185,15 @@ pub fn Day.handed_over(self, adult: AdultId, substitute: AdultId) -> Day fails C
   })
 
   Day { ..self, shifts }
+}
+
+// Each shift that was the adult's is the substitute's, and nothing else differs.
+pub spec fn Day.is_handover_of(self, before: Day, adult: AdultId, substitute: AdultId) -> Bool {
+  shifts = before.shifts.map(was => {
+    if was.adult == adult { Shift { ..was, adult: substitute } } else { was }
+  })
+
+  @shifts == shifts and identical(self, Day { ..before, shifts: @shifts })
 }
 
 pub fn Day.with_loan(self, index: Size, loan: Loan) -> Day fails Misfit {

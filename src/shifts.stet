@@ -4,6 +4,7 @@ import time
 import server/backend { Tx, User }
 import ../share/center { AdultId, RoomId, ShiftId }
 import ../share/spans { Span, time_at }
+import ./coverage
 import ./day { are_apart, Clash, Day, Loan, Shift }
 import ./entries
 import ./state { State }
@@ -105,6 +106,32 @@ export mutation hand_over(
   seen: Seen<List<ListedShift>>,
   substitute: AdultId,
 ) -> Handover {
+  spec was = (old db).saved_plan(date)
+  claim if succeeds {
+    db.saved_plan(date).is_handover_of(was, adult, substitute)
+      and result.shift_count == was.shifts.count(shift => shift.adult == adult)
+      and result.shift_count > 0
+  }
+
+  claim every other: time.Date {
+    if fails or other != date { identical(db.saved_plan(other), (old db).saved_plan(other)) }
+  }
+
+  // Someone who is away isn't left counting as cover, and no room gains or loses anyone.
+  claim if succeeds {
+    every shift in db.saved_plan(date).shifts { shift.adult != adult }
+  }
+
+  claim every room: RoomId {
+    every minute: Int {
+      coverage.load_at(db.saved_plan(date), [room], minute) == coverage.load_at(was, [room], minute)
+    }
+  } by {
+    if succeeds {
+      coverage.a_handover_changes_no_room(was, db.saved_plan(date), adult, substitute, room, minute)
+    }
+  }
+
   plan = db.day_to_add_to(tx, date)
   name = db.adult(user, adult).name
   if substitute == adult {
