@@ -1,8 +1,8 @@
 # Ratio Planner
 
-A day planner for a childcare center. The director sets the rooms and the ratios, and coordinators enter head counts, shifts and breaks. The app draws each room's day, marks when it's short of adults and by how many, and lists the spare adults who could be lent and the merges that would cover each gap. Either can be put into the plan with one press, and a loan can be entered by hand too. A day can be copied to others, and a week can be seen at a glance. Educators can read all of it.
+A day planner for a childcare center. The director sets the rooms and the ratios, and coordinators enter head counts, shifts and breaks. The app draws each room's day, marks when it's short of adults and by how many, and lists the spare adults who could be lent and the merges that would cover each gap. Either can be put into the plan with one press, and a loan can be entered by hand too. When someone is away, all of their shifts that day can be handed to a substitute at once. A day can be copied to others, and a week can be seen at a glance. Educators can read all of it.
 
-A suggested loan moves one adult, and may cover only part of a shortage. A loan is judged by the ratios alone, so nothing checks that the adult is qualified for the borrowing room, or allows time to walk there.
+A suggested loan moves one adult, and may cover only part of a shortage. A loan is judged by the ratios alone, so nothing checks that the adult is qualified for the borrowing room, or allows time to walk there. Nor is a substitute checked for that.
 
 A suggested merge is one merge of two or three rooms, and no host moves while it has guests. So none is offered for a shortage that would take four rooms, one merge after another, or moving a host. A merge is judged by capacity and ratio alone: **legal limits on group size, and on which ages may mix, aren't checked.**
 
@@ -23,6 +23,8 @@ NOTES.md has the rules and the open questions. To read the code, start with src/
 - **A suggested merge leaves no room overfull or short.** For all of the shortage, the host is within its capacity and every child's ratio, and the rooms that move are empty. No other room or time changes.
 - **No merge is missed.** Every merge of two rooms that would hold is suggested, unless one of them has already moved out at that time, or the one that would move has guests. If there's none, the same goes for merges of three, up to the six that move the fewest children.
 - **That's what the page is sent.** A day's shortages, overflows, suggestions and bands of adults come from its saved plan and the saved ratios and capacities, for every room that's open or in the plan. Each planned loan is listed, and is marked just if the room that it left is short at some minute of it. Each planned merge is listed, and is marked just if its rooms together are short of adults, or too many for the host, at some minute of it. Each day that a week shows has the same rooms and shortages, and says whether a room is ever overfull.
+- **A handover gives the substitute all of an adult's shifts on that day, or none.** Once it's saved, the first adult has none, nothing else in that day's plan differs, and the reply has the number that went. One that's refused changes no plan, and no handover changes another day's. It's always refused if the two have a shift in the same minute. The other reasons to refuse one, and that it leaves the staff list alone, are only tested.
+- **A handover never changes how many adults a room has,** or how many children, at any minute, whatever is lent and merged.
 - **Two periods, or two breaks, share an id just if they're for the same minutes.** That the form then keeps two people's edits with the right row is only tested.
 - **Only a director can enable an account, or delete an invitation that's disabled.** That a disabled account can't sign in or be invited again comes from Stet's accounts, and is only tested here.
 - **No call to the server lets** anyone but a director change a room or the ratios, or an educator change a day or the staff list, or anyone change a day that's over, or anyone add or alter an entry on a day that's too far ahead.
@@ -44,14 +46,14 @@ The proofs begin at what's saved, and end at the server's reply. They don't say 
 The two proved rules that begin "No call to the server" are checked on every save too. A new build checks the second on the days that are already saved, and doesn't start if one breaks it.
 
 ## What's only tested
-- **Against a plain model,** with five rooms, and loans and merges in the plan: that a day which is entered through the server shows the model's shortages, overflows, loans and merges, that no merge is suggested twice, that a suggested loan or merge is accepted, and that a loan by hand is accepted just when the model allows it.
+- **Against a plain model,** with five rooms, and loans and merges in the plan: that a day which is entered through the server shows the model's shortages, overflows, loans and merges, that no merge is suggested twice, that a suggested loan or merge is accepted, and that a loan by hand or a handover is accepted just when the model allows it.
 - **What becomes of a loan** when its shift is edited, given to someone else or removed, or its day is copied or cleared.
 - **Accounts and invitations,** against a model of their own, with several people inviting, joining, disabling and giving roles in generated orders. Accepting or sending an invitation just as its sender is removed is run in varied orders too.
-- **Saving at the same moment.** Three coordinators' generated saves end as if they'd been made in turn. That and five particular races each run about 200 times, in varied orders. Screens that are out of date, lost replies and crashes have tests of their own.
+- **Saving at the same moment.** Three coordinators' generated saves end as if they'd been made in turn. That and six particular races each run about 200 times, in varied orders. Screens that are out of date, lost replies and crashes have tests of their own.
 - **What a visitor can tell.** No reply depends on the rooms, staff or plans, or on whether an address is invited, has joined or is disabled. That includes signing in, asking for a link and setting a password, but not how long a reply takes. A visitor can tell whether the server has any account at all.
 - **The page,** with its drawings measured against the time axis, its shifts read by keyboard, and its dialogs left in each way that could lose typing. So are the figures that it's sent for the children's band, the table, the shifts and the hours worked, a merge's places filled and its ratio, and which days make up a week.
 - **Older data.** An invitation with no sender, a plan for 2072 and a merge until midnight are opened and used, from a store that's written without today's rules.
-- **Copying days and the limits on size.** test/largest_day.py runs three days of 40 rooms through the built server, one with 100 loans, and slow/every_large_day.sh adds 17 that are shaped to make the search for merges long. It answers each within about 3 seconds. No bound on the time is proved, and the page isn't tested on such days.
+- **Copying days and the limits on size.** test/largest_day.py runs three days of 40 rooms through the built server, one with 100 loans, and slow/every_large_day.sh adds 17 that are shaped to make the search for merges long. It answers each within about 3 seconds. test/largest_day.py also hands over 500 shifts with 100 loans. No bound on the time is proved, and the page isn't tested on such days.
 
 ## Stet's parts
 The page uses the starter's look, data_table, dialog, drafts, tabs, menus, toasts, tooltips, relative_time, avatar and icons. The charts are its own, since there's no part for them. It leaves these:
