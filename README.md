@@ -13,27 +13,42 @@ Open http://127.0.0.1:8081 and sign in with those. You're the director: load the
 NOTES.md has the rules and the open questions. To read the code, start with src/day.stet, src/coverage.stet, src/loans.stet and src/merges.stet, which have the planning, and src/state.stet, which has what's saved. The page is in site/src/, and share/ has what both sides use.
 
 ## What's proved
-- **No adult is in two rooms at once.** Adding a shift to a day is refused just when that adult has another at the same time. Whatever is lent and merged, an adult counts in exactly one room at each minute that they work. An adult here is an entry on the staff list, and someone who is listed under two different names counts as two.
-- **A room's count has the right people.** It has the children who are expected then and the adults who are on a shift, in the room that the plan's loans and merges put them in. A lent adult follows the borrowing room, and not their own. An adult who is on a break isn't counted anywhere.
-- **The youngest child sets the ratio, and the adults needed round up.** The answer is the fewest adults who meet that ratio, and it meets every older child's too.
-- **Every short or overfull minute is listed.** Each shortage and overflow has the right number for all of its minutes. None is listed twice, or split where its size doesn't change. At any minute with no shortage, every child is within their ratio.
-- **A suggested loan leaves nobody short.** It's to the short room, within the shortage, and its adult is spare at each minute of it, within one shift. Once it's added, every child in the room that they leave is within their ratio while it lasts, and the borrowing room has one more adult. No other room or time changes.
-- **If anyone is spare at any minute of a shortage, a loan is suggested,** and otherwise none is. There are six at most. That each is its adult's longest stretch, which six are chosen, their order and the names on them are only tested.
-- **A loan passes its check only if the room that it leaves has enough adults throughout,** after merges. It fits a shift just if it's to another room, and the adult is on that shift, off a break and not already lent at each minute of it. Finding the shift is only tested.
-- **A suggested merge leaves no room overfull or short.** For all of the shortage, the host is within its capacity and every child's ratio, and the rooms that move are empty. No other room or time changes.
-- **No merge is missed.** Every merge of two rooms that would hold is suggested, unless one of them has already moved out at that time, or the one that would move has guests. If there's none, the same goes for merges of three, up to the six that move the fewest children.
-- **That's what the page is sent.** A day's shortages, overflows, suggestions and bands of adults come from its saved plan and the saved ratios and capacities, for every room that's open or in the plan. Each planned loan is listed, and is marked just if the room that it left is short at some minute of it. Each planned merge is listed, and is marked just if its rooms together are short of adults, or too many for the host, at some minute of it. Each day that a week shows has the same rooms and shortages, and says whether a room is ever overfull.
-- **A handover gives the substitute all of an adult's shifts on that day, or none.** Once it's saved, the first adult has none, nothing else in that day's plan differs, and the reply has the number that went. One that's refused changes no plan, and no handover changes another day's. It's always refused if the two have a shift in the same minute. The other reasons to refuse one, and that it leaves the staff list alone, are only tested.
-- **A handover never changes how many adults a room has,** or how many children, at any minute, whatever is lent and merged.
-- **Two periods, or two breaks, share an id just if they're for the same minutes.** That the form then keeps two people's edits with the right row is only tested.
-- **Only a director can enable an account, or delete an invitation that's disabled.** That a disabled account can't sign in or be invited again comes from Stet's accounts, and is only tested here.
-- **No call to the server lets** anyone but a director change a room or the ratios, or an educator change a day or the staff list, or anyone change a day that's over, or anyone add or alter an entry on a day that's too far ahead.
-- **No call to the server saves a day** in which a room's head count periods overlap, a shift's breaks overlap, or a room that has moved is in another merge at that time. The sample's periods are checked as it loads instead.
+In a merge, the rooms that move are *guests* of a *host* room. An adult is *spare* if they're on a shift, not on a break and not already lent, and the room that they're in would have enough adults without them.
 
-The proofs begin at what's saved, and end at the server's reply. They don't say that a request is accepted, that what's saved is what was typed, or that the page draws what it's sent, so those are tested. They take Stet's store and sign-in on trust. When a day is over, where the limit of 730 days falls, and which rank each role has, are only tested. So is the helper that tells a removal from an addition on a day that's too far ahead.
+Counting:
+- **No adult is in two rooms at once.** A shift that overlaps another of theirs is refused. Whatever is lent and merged, an adult counts in exactly one room at each minute that they work. That rests on no adult having two shifts at once, which is checked on every save. Someone who is on the staff list under two spellings counts as two adults.
+- **A room's count has the right people.** It has the children who are expected and the adults who are on a shift, wherever loans and merges have put them. A lent adult follows the borrowing room, and an adult on a break isn't counted anywhere.
+- **The youngest child sets the ratio, and the adults needed round up.** The answer is the fewest adults who meet that ratio, and it meets every older child's too.
+- **Every short or overfull minute is listed,** once, with the number of adults missing or of children too many. A listing isn't split unless that number changes. At any minute with no shortage, every child is within their ratio.
+
+Loans and merges:
+- **A suggested loan doesn't leave the lending room short.** Its adult is spare for all of it. The short room gains one adult, and no other room or time changes. The short room may still need more, or need them for longer.
+- **If anyone is spare during a shortage, a loan is suggested,** and otherwise none is. There are six at most. Which six, their order, and that each is its adult's longest stretch are only tested.
+- **A loan is refused if it would leave the lending room short,** or if the adult is off that shift, on a break or already lent for any of it, or it's to their own room. The check is proved, and that no new loan gets around it is checked on every save. Finding the adult's shift is only tested.
+- **A suggested merge leaves its rooms neither overfull nor short.** For all of the shortage, the host is within its capacity and every child's ratio, and the guest rooms are empty. No other room or time changes.
+- **Every merge of two rooms that would cover a whole shortage is suggested,** unless one of them has already moved at that time, or the one that would move has guests. If there's none, merges of three are suggested in the same way, up to the six that move the fewest children. A merge that would cover only part of a shortage is never suggested.
+
+Each suggestion is proved safe by itself, for the plan as it stands. Two may not work together, so each is checked again when it's saved.
+
+Handovers:
+- **A handover gives the substitute all of an adult's shifts on that day, or none.** Nothing else in any day's plan changes, and the reply says how many went. It's refused if the two have a shift in the same minute. The other reasons to refuse one, and that it leaves the staff list alone, are only tested.
+- **A handover never changes how many adults or children a room has,** at any minute, whatever is lent and merged.
+
+What the page is sent:
+- **A day's shortages, overfull times, suggestions and counts of adults follow the rules above.** They come from the saved plan, ratios and capacities, for every room that's open or in the plan. The week has the same shortages, and says whether a room is ever overfull. The names on loans and on the chart are only tested.
+- **Each planned loan and merge is listed, and is marked "No longer works" exactly when it fails.** A loan fails if the lending room is short at any minute of it, and a merge if its rooms together are short or overfull.
+
+Who may change what:
+- **Only a director can change a room or the ratios, and an educator can't change a day or the staff list.** Which accounts rank as which role is only tested.
+- **Nobody can change a day that's over, or add to or edit one that's too far ahead.** When a day is over, where the limit of 730 days falls, and telling a removal from an edit are only tested.
+- **Nobody can save overlapping entries:** two head count periods in one room, two breaks in one shift, or a guest room that's in another merge. For the sample's periods, that's checked as it loads instead.
+- **Only a director can enable an account, or delete an invitation that's disabled.** That a disabled account can't sign in or be invited again is only tested.
+- **When two people edit at once, an edit stays with its own period or break.** It's proved that each of those is identified by its times. That the form then matches the edits up is only tested.
+
+The proofs begin at what's saved, and end at the server's reply. They don't say that a valid request is accepted, that what's saved is what was typed, or that the page draws what it's sent, so those are tested. They take Stet's store and sign-in on trust.
 
 ## What's checked on every save
-- No adult has two shifts that overlap, and each break is within its shift. That's checked whenever a day is made or read from the disk, by any code, and the first two proofs rest on it.
+- No adult has two shifts that overlap, and each break is within its shift. That's checked whenever a day is made or read from the disk, by any code.
 - Each loan is within its shift, off its breaks and its other loans, and to another room. That's checked in the same way.
 - A loan that's being added doesn't leave the room that it takes from short.
 - A merge that's being added leaves its room neither overfull nor short.
@@ -43,7 +58,7 @@ The proofs begin at what's saved, and end at the server's reply. They don't say 
 - An educator can't set someone else's name.
 - Whoever sends an invitation or sets its role is saved as its sender, and no waiting invitation has a sender who is disabled or couldn't send it. That an ended invitation's links are refused is only tested.
 
-The two proved rules that begin "No call to the server" are checked on every save too. A new build checks the second on the days that are already saved, and doesn't start if one breaks it.
+The first three proved rules under "Who may change what" are checked on every save too. A new build also looks for overlapping entries in the days that are already saved, and doesn't start if it finds any.
 
 ## What's only tested
 - **Against a plain model,** with five rooms, and loans and merges in the plan: that a day which is entered through the server shows the model's shortages, overflows, loans and merges, that no merge is suggested twice, that a suggested loan or merge is accepted, and that a loan by hand or a handover is accepted just when the model allows it.
