@@ -41,3 +41,51 @@ These do what README.md, NOTES.md or the ticket says, but could hurt someone. I 
 
 ### Also noticed
 - At 1280 px, the "There" and "Missing" columns under "In figures" are out of view to the right.
+
+## 2027-01-09, second review, at 8ee418f
+I found four more small bugs, all in what the page shows or offers. I saw no saved plan lost or changed wrongly, and nobody doing what their role doesn't allow. I didn't try the first review's bugs again, and the code hasn't changed since.
+
+I looked where that review didn't, on the built server, in Chromium, and in a few scenes. I tried:
+- **Head counts that two people edit:** about 75 pairings of adding, removing, moving and recounting periods, most with one dialog closed and opened again. The other person's save was never replaced silently.
+- **Leaving a dialog:** by Back, signing out, being demoted or disabled, and someone else signing in over it.
+- **Accounts and mail:** old links and sessions after a disabling, a new password or a new role, other spellings of a disabled address, 150 invitations, and a new ADMIN_EMAIL. Mail that was waiting for a relay survived a kill, and a bad address didn't hold up a good one.
+- **The data folder:** each file cut short, damaged or missing, a link to it, and two servers on it. A damaged journal stops the server, and one that's cut short opens with a warning in the log.
+- **Upgrading:** data and an open page from before loans (9f8a964), and going back, which is refused as README.md says.
+- **The page:** offline, lost replies, left open for two days, odd counts and addresses, long names, and printing a table of 120 rows.
+
+I couldn't try `stet deploy docker` or out/backup, since the tool that writes them wasn't installed.
+
+### Bugs
+Each begins from the sample's first day, Monday, January 11.
+
+1. **None of the head counts that were kept come back, if someone else has changed one of those periods.**
+   - Input: open Maples' children. Change period 1 to 9 preschoolers, period 2 to 20, and the end of period 4 to 5:30 pm, and press Escape. Another coordinator moves the start of period 1 to 7 am and saves. Open the dialog again.
+   - Right answer: the typing is back, with a choice of whose period 1 to keep, as when the dialog stays open. NOTES.md says that typing "comes back when the dialog is opened again", and that the person "is told that it was removed, and chooses whose to keep".
+   - What it did: it listed all three under "These couldn't be put back", with only Discard, though nobody else had touched periods 2 and 4. Save then closed the dialog and saved none of them, so they have to be typed again. The same happens if I only change the end of period 4, and the other person only adds an infant to it.
+2. **The copy dialog can't be finished once a ticked day gets a plan.**
+   - Input: under "Copy to other days", tick January 18, 19 and 20. Another coordinator copies a day to January 18. Press Copy.
+   - Right answer: January 18 is left out, or can be unticked, and the other two can be copied. The refusal itself says "Clear it first, or leave it out."
+   - What it did: January 18's box was disabled while still ticked, and was still sent. Every press of Copy was refused, even after changing the other ticks. To leave it out I had to cancel, which loses all of the ticks.
+3. **A head count dialog that's opened again can leave out a saved period.**
+   - Input: open Maples' children, press "Add a period", and press Escape. Another coordinator moves the start of period 1 to 7 am and saves. Open the dialog again.
+   - Right answer: it has the four saved periods and my new one. Nobody removed the first, and it has 8 preschoolers.
+   - What it did: it began at 9 am, as if no children came before then, and said nothing of a change. The period appeared only when Save was pressed and refused. A second Save kept both people's work. A period that the other person adds is hidden in the same way.
+4. **A name that begins with an accented letter sorts after Z on a day, which can leave that adult out of the suggested loans.**
+   - Input: add `Ángel Ruiz`, `Élodie Roy` and `Zoe Park` under Staff, and open the day. Or, in a new center, have Ángel Ruiz, Ben, Cy, Di, Ed, Flo and Zoe all spare for the whole of one shortage.
+   - Right answer: Ángel is among the A's, as under Staff. NOTES.md says that loans which tie are listed "by name", so Ángel is first of the six.
+   - What it did: the day's adults ended with Zoe, Ángel and Élodie. The six loans were Ben to Zoe, without Ángel.
+
+### For the owner to decide
+I saw each of these. None breaks a rule in README.md or NOTES.md, but each could hurt someone.
+
+1. **Should a suggestion say that it isn't in the plan?** An educator's screen and a printout have no buttons, so under the Sprouts shortage they just read "Lend Noor Haddad from Acorns", "Lend Sam Okafor from Acorns", "Move Sprouts into Acorns" and "Move Acorns into Sprouts". A planned loan or merge is worded almost the same. If Noor and Sam both did as it says, five two-year-olds would be left alone.
+2. **Should the page say that no merge would do, when moving a host would?** From 9 to 12, Acorns had 4 preschoolers, Maples had 5 and one adult, and Explorers had 21 and three adults. I moved Acorns into Maples, and then removed Maples' adult. The page said "No merge of two or three rooms would cover this." But after an Undo, both rooms moved into Explorers, and every room was covered. README.md names this gap, and the page doesn't.
+3. **Should a copy carry a handover?** I handed Flo's Monday to Omar, and then took the offer to copy it to the next Monday. Omar had her four hours there too, and she had none. The ticket allows this, but loans and merges are left out of a copy, and a sick day is as much a one-off as they are.
+4. **Should a loan have a least length?** Explorers had no children from 10:00 to 10:01, so it suggested lending its only adult to the infants for that minute. README.md says that no time is allowed for walking.
+5. **Should the sample be removable?** Ten days after loading it, I couldn't delete Maya Lund. NOTES.md says that its 12 adults and 5 rooms then stay for good, and the rooms count toward the 40. "Load a sample center" gives no warning.
+
+### Also noticed
+- Typing `02`, `15` and `2027` in a day's Date box, with a pause of just over a second after the month, opens February 11. The box then loses the focus, so the rest is dropped.
+- At 390 px, the "+1" for a 15-minute shortage is cut off at both sides, and so are the head counts of 15-minute periods. The list of shortages has the number.
+- `Toddler Room A (upstairs)` and `Toddler Room B (upstairs)` both read "Toddler" on an hour's bar under "By adult", and "Toddler Roo…" on the week.
+- A name of 60 letters with no space makes a day with that name in its shortages scroll sideways.
