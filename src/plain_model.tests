@@ -2,11 +2,12 @@
 // code with it. Its day has five rooms and four minutes, so that entries often overlap.
 import calls { Edit }
 import random
+import test_tabs { css }
 import server/scenarios { TestClient }
 import ../share/center { Adult, AdultId, Room, RoomId }
 import ../share/ratios { Children, Ratios }
 import ../share/spans { Span }
-import ./account { director }
+import ./account { coordinator, director, educator }
 import ./adults
 import ./day { Day, HeadCount, Loan, Merge, Shift, shift_of }
 import ./days { DayView }
@@ -21,6 +22,7 @@ import ./problems
 import ./problems { LoanView, Overflow, Shortage }
 import ./rooms
 import ./shifts { add_shift, details_of, listed }
+import ./suggestions { caution }
 import ./timetable { Timetable }
 
 const places = [1, 2, 3, 4, 5]
@@ -577,5 +579,44 @@ test "the server takes just the handovers that the model does, and shows its day
           .sorted_by(who => center.people[who].from)
           .map(who => name_of(center.holder(who)))
     }
+  })
+}
+
+// ## On the page
+
+fn sends_someone(line: Str) -> Bool { line.contains(" from Room ") or line.contains(" into Room ") }
+
+test "whoever reads a day is told to do just what's in the plan, and warned about the rest" (
+  seed: u64,
+) with scenarios, test_tabs {
+  set_time_limit(5m)
+  play(() => {
+    center = center_from(seed)
+    enter(director(), center)
+    tab = match seed % 3 {
+      0 => educator("ed").open_tab("/")
+      1 => coordinator("cora").open_tab("/")
+      else => director().open_tab("/")
+    }
+
+    for i, short in troubles((place, tick) => center.lacking(place, tick)) {
+      card = ".shortage:nth-of-type({i + 1})"
+      more = css("{card} button", showing: "more merge")
+      if tab.is_visible(more) { tab.click(more) }
+
+      twos = center.remedies(short, 1).size
+      offers = center.lenders(short).size
+        + if twos > 0 { twos } else { min(6, center.remedies(short, 2).size) }
+      lines = tab.texts(css("{card} p")).filter(line => line == caution or sends_someone(line))
+      expect lines.map(line => line == caution)
+        == if offers == 0 { List<Bool>() } else { [true] + List.filled(offers, false) }
+      expect lines.all(line => line == caution or line.starts_with("Could "))
+    }
+
+    // Anywhere on the page, what doesn't say "Could" is in the plan.
+    orders = tab.texts(css("main p"))
+      .filter(line => sends_someone(line) and not line.starts_with("Could "))
+    expect orders.map(line => Text(line.cut(' ').0))
+      == center.errands.map(_ => Text("Lend")) + center.moves.map(_ => Text("Move"))
   })
 }

@@ -10,7 +10,7 @@ import ./merging
 
 with scenarios
 
-const caution = "Suggestions only, not in the plan. Two may not work together."
+pub const caution = "Suggestions only, not in the plan. Two may not work together."
 
 test "a shortage says that its suggestions aren't in the plan, on a phone and on paper"
     with test_tabs {
