@@ -22,6 +22,7 @@ The plan:
 - A suggested merge never leaves a room overfull or short of staff, and it's checked again when it's saved.
 - No loan is suggested or saved that leaves the room it takes from short at any minute of it, even when two coordinators save at once.
 - If anyone is spare during a shortage, a loan is suggested for it.
+- Every suggested loan and merge says that it's only a suggestion, to whoever reads it, and no planned one does.
 - A loan is within its shift, off its breaks and its other loans, and to another room than the shift's.
 - A handover gives the substitute all of that adult's shifts on that day, or none of them.
 - A handover never changes how many adults a room has at any minute.
@@ -52,6 +53,7 @@ The plan:
 - Everything counts loans: shortages, the bands, the figures, the week, and which merges are suggested, accepted or marked.
 - An adult is spare at a minute if they're on a shift, not on a break and not already lent, and the room that they're in, after merges, would have enough adults without them.
 - Each shortage lists up to six loans above its merges, or says that nobody is spare. For each adult it's the longest stretch of the shortage in which they're spare within one shift, or the earliest if two tie. The longest come first, then the earliest, then by name. One that covers only part of the time, or leaves more adults needed, says so.
+- For every role, on the screen and in print, a suggested loan begins "Could lend", and a suggested merge "Could move". A shortage that has any says once, above them, "Suggestions only, not in the plan. Two may not work together." Planned ones begin "Lend" and "Move".
 - The room that a lent adult leaves is the one that they'd be in after merges. If that changes during the loan, each is named, and each has to have enough adults.
 - A loan can also be entered by hand, to any other open room, whether or not that's short. Every loan is judged afresh as it's saved, and is refused with the reason if it would break a rule above or the day is full. The same loan saved twice is one loan.
 - A loan is asked for by its adult and its times. So a suggestion whose shift has since been given to someone else is refused, and doesn't lend them instead.

@@ -62,6 +62,7 @@ The first three proved rules under "Who may change what" are checked on every sa
 
 ## What's only tested
 - **Against a plain model,** with five rooms, and loans and merges in the plan: that a day which is entered through the server shows the model's shortages, overflows, loans and merges, that no merge is suggested twice, that a suggested loan or merge is accepted, and that a loan by hand or a handover is accepted just when the model allows it.
+- **That a suggestion can't be taken for the plan.** On the model's days, each role's page marks every suggestion as one, and nothing that's planned. The sample's is read on a phone and in print too.
 - **What becomes of a loan** when its shift is edited, given to someone else or removed, or its day is copied or cleared.
 - **Accounts and invitations,** against a model of their own, with several people inviting, joining, disabling and giving roles in generated orders. Accepting or sending an invitation just as its sender is removed is run in varied orders too.
 - **Saving at the same moment.** Three coordinators' generated saves end as if they'd been made in turn. That and six particular races each run about 200 times, in varied orders. Screens that are out of date, lost replies and crashes have tests of their own.

@@ -9,6 +9,7 @@ import ./head_counts { add_room, row, set_counts }
 import ./lending { day_of, load_sample, shortages_of }
 import ./main { monday, play }
 import ./shifts { add_shift, hire, working }
+import ./suggestions { caution }
 
 with scenarios
 
@@ -23,15 +24,22 @@ test "each of the sample's shortages lists its loans above its merges" with test
     expect remedies(tab, 1)
       == ["Nobody is spare to lend.", "No merge of two or three rooms would cover this."]
     expect remedies(tab, 2) == [
-      "Lend Ben Alvarez from Explorers",
+      caution,
+      "Could lend Ben Alvarez from Explorers",
       "2–2:45 pm",
-      "Move Explorers into Maples",
-      "Move Maples into Explorers",
+      "Could move Explorers into Maples",
+      "Could move Maples into Explorers",
     ]
-    expect remedies(tab, 3) == ["Nobody is spare to lend.", "Move Maples into Explorers"]
+    expect remedies(tab, 3)
+      == [caution, "Nobody is spare to lend.", "Could move Maples into Explorers"]
     expect remedies(tab, 4) == [
-      "Lend Noor Haddad from Acorns", "5–5:30 pm", "Lend Sam Okafor from Acorns", "5–5:30 pm",
-      "Move Sprouts into Acorns", "Move Acorns into Sprouts",
+      caution,
+      "Could lend Noor Haddad from Acorns",
+      "5–5:30 pm",
+      "Could lend Sam Okafor from Acorns",
+      "5–5:30 pm",
+      "Could move Sprouts into Acorns",
+      "Could move Acorns into Sprouts",
     ]
 
     tab.click("Lend Ben Alvarez to Maples, 2–2:45 pm")
@@ -49,11 +57,12 @@ test "a loan that covers part of a shortage says so, and leaves the rest" with t
     expect shortages_of(day_of(cora))[2] == "Maples 1–6 pm: 1"
     tab = cora.open_tab("/")
     expect remedies(tab, 3) == [
-      "Lend Ben Alvarez from Explorers",
+      caution,
+      "Could lend Ben Alvarez from Explorers",
       "1:30–3 pm, covers only part of the time",
-      "Lend Noor Haddad from Acorns",
+      "Could lend Noor Haddad from Acorns",
       "4:30–5:30 pm, covers only part of the time",
-      "Lend Sam Okafor from Acorns",
+      "Could lend Sam Okafor from Acorns",
       "4:30–5:30 pm, covers only part of the time",
       "No merge of two or three rooms would cover this.",
     ]

@@ -7,6 +7,7 @@ import ./days { drawn_spans }
 import ./head_counts { add_room, row, set_counts }
 import ./main { play }
 import ./shifts { add_shift, hire, working }
+import ./suggestions { caution }
 
 with scenarios
 
@@ -35,9 +36,9 @@ test "each shortage is listed in order, with its size and the merges that cover 
     expect tab.texts(css(".shortage header small")) == ["9–10 am · 1 h", "12–12:45 pm · 45 min"]
     expect tab.texts(css(".shortage .badge")) == ["Needs 2 more adults", "Needs 1 more adult"]
     expect tab.texts(css(".shortage > p"))
-      == ["Nobody is spare to lend.", "No merge of two or three rooms would cover this."]
+      == ["Nobody is spare to lend.", "No merge of two or three rooms would cover this.", caution]
     expect tab.texts(css(".suggestion p, .suggestion small"))
-      == ["Move Acorns into Birches", "Fills 10 of 10 places, at 1:5"]
+      == ["Could move Acorns into Birches", "Fills 10 of 10 places, at 1:5"]
     expect tab.texts(css(".overflow")) == ["Cedars has 3 children more than it holds, 9–10 am."]
     expect tab.texts(css(".stats dd")) == ["2", "2 h 45 min", "19", "3"]
     expect drawn_spans(tab, ".gap") == ["12–12:45 pm", "9–10 am"]

@@ -10,7 +10,7 @@ import ./wording { more_adults_text }
 pub view SuggestedLoan(date: time.Date, shortage: Shortage, shown: LoanView, may_add: Bool) {
   <div class="loan">
     <div>
-      <p><Lender shown={shown}/></p>
+      <p>"Could lend " <Lender shown={shown}/></p>
       <small class="muted">
         {shown.loan.span.text()}
         if shown.loan.span != shortage.span { ", covers only part of the time" }
@@ -45,7 +45,7 @@ pub view PlannedLoanCard(date: time.Date, planned: PlannedLoan, may_change: Bool
       if not planned.still_works { <span class="badge danger">"No longer works"</span> }
     </header>
     <div class="loan">
-      <p><Lender shown={planned.shown}/> " to " <b>{planned.shown.room_name}</b></p>
+      <p>"Lend " <Lender shown={planned.shown}/> " to " <b>{planned.shown.room_name}</b></p>
       if may_change {
         <button
           class="small"
@@ -60,7 +60,7 @@ pub view PlannedLoanCard(date: time.Date, planned: PlannedLoan, may_change: Bool
 }
 
 view Lender(shown: LoanView) {
-  "Lend " <b>{shown.adult_name}</b> " from " <b>{locale.list(shown.rooms_left)}</b>
+  <b>{shown.adult_name}</b> " from " <b>{locale.list(shown.rooms_left)}</b>
 }
 
 fn loan_text(shown: LoanView) -> Text {

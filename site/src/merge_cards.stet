@@ -7,7 +7,7 @@ import ../../src/problems { MergeView }
 
 pub view Suggestion(date: time.Date, shown: MergeView, may_add: Bool) {
   <div class="suggestion">
-    <MergeText shown={shown}/>
+    <MergeText verb="Could move" shown={shown}/>
     if may_add {
       <button
         class="small"
@@ -27,7 +27,7 @@ pub view PlannedMergeCard(date: time.Date, planned: PlannedMerge, may_change: Bo
       if not planned.still_works { <span class="badge danger">"No longer works"</span> }
     </header>
     <div class="suggestion">
-      <MergeText shown={planned.shown}/>
+      <MergeText verb="Move" shown={planned.shown}/>
       if may_change {
         <button
           class="small"
@@ -41,9 +41,9 @@ pub view PlannedMergeCard(date: time.Date, planned: PlannedMerge, may_change: Bo
   </article>
 }
 
-view MergeText(shown: MergeView) {
+view MergeText(verb: Str, shown: MergeView) {
   <div>
-    <p>"Move " <b>{locale.list(shown.guest_names)}</b> " into " <b>{shown.host_name}</b></p>
+    <p>"{verb} " <b>{locale.list(shown.guest_names)}</b> " into " <b>{shown.host_name}</b></p>
     <small class="muted">
       "Fills {shown.most_children} of {shown.capacity} places"
       if shown.strictest_ratio is some(ratio) { ", at 1:{ratio}" }

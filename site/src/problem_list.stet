@@ -66,6 +66,9 @@ view ShortageCard(day: DayView, shortage: Shortage, on.open: Editor) {
       </div>
       <span class="badge danger">"Needs {more_adults_text(shortage.missing)}"</span>
     </header>
+    if not shortage.loans.is_empty() or not shortage.suggestions.is_empty() {
+      <p>"Suggestions only, not in the plan. Two may not work together."</p>
+    }
     if shortage.loans.is_empty() { <p class="muted">"Nobody is spare to lend."</p> }
     for offer in shortage.loans key offer.adult {
       <SuggestedLoan date={day.date} shortage={shortage} shown={offer} may_add={day.may_add}/>
