@@ -110,3 +110,25 @@ test "a name that's pasted, or typed on a phone, doesn't list an adult a second 
     expect hire(again) fails e and e.message.starts_with("Jo O'Neil is already on the staff list.")
   })
 }
+
+test "no kind of apostrophe or hyphen lists an adult again, but an accent makes a new name" {
+  play(() => {
+    (cora, omar) = (coordinator("cora"), Adult { name: "Omar Diaz" })
+    (_, _, omar_id) = (hire("Ann O'Brien"), hire("Mary-Jo Lee"), hire(omar.name))
+    for (listed, mark, others) in [
+      ("Ann O'Brien", "'", "´`\u{2032}\u{201b}\u{2bb}\u{2b9}"),
+      ("Mary-Jo Lee", "-", "\u{2212}\u{2043}"),
+    ] {
+      for other in others.chars {
+        again = Adult { name: listed.replace(mark, "{other}") }
+        refusal = "{listed} is already on the staff list."
+        expect cora.send(Server.adults.add(again)) fails e and e.message.starts_with(refusal)
+        expect cora.send(Server.adults.update(omar_id, Edit.of(omar, again))) fails e
+          and e.message.starts_with(refusal)
+      }
+    }
+
+    _ = (hire("Ann ÓBrien"), hire("Ánn O'Brien"))
+    expect cora.send(Server.adults.list()).size == 5
+  })
+}

@@ -1,4 +1,4 @@
-// What the first release could save and this one can't. It has to open all the same.
+// What an earlier release could save and this one can't. It has to open all the same.
 import calls { Edit }
 import test_tabs { css }
 import time
@@ -56,7 +56,15 @@ const far_plan = Day {
 
 const late_merge = Merge { host: birches, guests: [acorns], span: span(2320, 2400) }
 
-// The director has invited Sam, planned a day in 2072, and merged two rooms until midnight tonight.
+const friday = monday.with_day(5)
+const anns: List<Text> = ["Ann O'Brien", "Ann O´Brien"]
+
+const plan_with_both_anns = Day {
+  shifts: [shift_of(3, acorns, span(1230, 1300)), shift_of(4, birches, span(1230, 1300))],
+}
+
+// The director has invited Sam, planned a day in 2072, merged two rooms until midnight tonight, and
+// listed Ann twice.
 fn save_old_data(edit db: OldState, edit tx: Tx) {
   sam = password_reset.invite(edit tx, "sam@example.com", members.allowed_by_app(), old_database)
   db.names.put(sam.id, "sam")
@@ -64,7 +72,12 @@ fn save_old_data(edit db: OldState, edit tx: Tx) {
   db.rooms.put(acorns, Room { name: "Acorns", capacity: 8 })
   db.rooms.put(birches, Room { name: "Birches", capacity: 8 })
   for i, name in ["Maya", "Tom"] { db.adults.put(AdultId(i + 1), Adult { name }) }
-  for (date, plan) in [(far_day, far_plan), (monday, Day { merges: [late_merge] })] {
+  for i, name in anns { db.adults.put(AdultId(i + 3), Adult { name }) }
+  for (date, plan) in [
+    (far_day, far_plan),
+    (monday, Day { merges: [late_merge] }),
+    (friday, plan_with_both_anns),
+  ] {
     db.days.put(date, SavedDay { plan, changed_by: tx.user_id, changed_at: tx.now, revision: 1 })
   }
 
@@ -150,5 +163,30 @@ test "a merge that ends at midnight opens, lets its day be changed, and can be u
     expect tab.texts(css(".planned-merge h3")) == ["11:20 pm–12 am"]
     tab.click("Undo: Move Acorns into Birches, 11:20 pm–12 am")
     expect dee.send(Server.days.get(monday)).merges.is_empty()
+  })
+}
+
+test "an adult who was saved with two kinds of apostrophe opens, but one has to be renamed first"
+    with test_tabs {
+  play_on(upgrade, () => {
+    dee = director()
+    tab = dee.open_tab("/days/{friday}")
+    expect tab.is_visible("Ann O'Brien in Acorns, 12:30–1 pm")
+      and tab.is_visible("Ann O´Brien in Birches, 12:30–1 pm")
+
+    var entries = anns.map(name => Adult { name })
+    for i, ann in entries {
+      leaving = Edit.of(ann, Adult { ..ann, last_day: friday })
+      expect dee.send(Server.adults.update(AdultId(i + 3), leaving)) fails e
+        and e.message.starts_with("{anns[1 - i]} is already on the staff list.")
+    }
+
+    chosen = each(0, 1)
+    renaming = Edit.of(entries[chosen], Adult { name: "Ann B. O'Brien" })
+    entries[chosen] = dee.send(Server.adults.update(AdultId(chosen + 3), renaming))
+    for i, ann in entries {
+      leaving = Edit.of(ann, Adult { ..ann, last_day: friday })
+      expect dee.send(Server.adults.update(AdultId(i + 3), leaving)).last_day == friday
+    }
   })
 }

@@ -36,6 +36,9 @@ test "two rooms can't have the same name, however it's typed" {
     _ = dee.send(Server.rooms.add(Room { name: "Acorns", capacity: 8 }))
     expect dee.send(Server.rooms.add(Room { name: " acorns ", capacity: 9 })) fails e
       and e.message == "There's already a room called Acorns."
+    _ = dee.send(Server.rooms.add(Room { name: "Noah's Ark", capacity: 8 }))
+    expect dee.send(Server.rooms.add(Room { name: "Noah´s Ark", capacity: 8 })) fails e
+      and e.message == "There's already a room called Noah's Ark."
   })
 }
 
