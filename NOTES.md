@@ -27,7 +27,7 @@ The plan:
 - A handover gives the substitute all of that adult's shifts on that day, or none of them.
 - A handover never changes how many adults a room has at any minute.
 - Nobody's save silently replaces a change to the plan that they haven't seen.
-- Nobody counts as cover after their last day, and nobody is on the staff list twice.
+- Nobody counts as cover after their last day, and nobody is on the staff list twice, even through another kind of apostrophe or hyphen.
 - A day that's over can't be changed.
 - Nothing is added to a day more than 730 days ahead.
 
@@ -74,6 +74,6 @@ The plan:
 - A copy only fills days that are empty. It leaves out loans, merges, adults who have left and rooms that have closed.
 - Giving an adult a last day removes their later shifts. A room can't be given one while it's in a later day's plan. Neither affects days that are over.
 - A room or an adult can be deleted only if no plan has them.
-- Names count as the same if they differ only in capitals, spaces, invisible characters, the width of their letters, or the kind of apostrophe or hyphen. Accents tell names apart. If two entries are already the same, neither can be edited until one is renamed or deleted.
+- Two adults' or two rooms' names count as the same if they differ only in capitals, spaces, invisible characters, the width of their letters, or the kind of apostrophe or hyphen, among those that README.md lists. Accents on letters tell names apart. If two entries are already the same, neither can be edited until one is renamed or deleted.
 - The sample can be loaded only while there are no rooms or staff. Once one of its days is over, its rooms and adults can be given a last day but not deleted.
 - A center has at most 40 rooms, counting closed ones. A day has at most 500 head count periods, 500 shifts, 100 loans and 50 merges, and a shift at most 10 breaks.

@@ -6,6 +6,8 @@ A suggested loan moves one adult, and may cover only part of a shortage. A loan 
 
 A suggested merge is one merge of two or three rooms, and no host moves while it has guests. So none is offered for a shortage that would take four rooms, one merge after another, or moving a host. A merge is judged by capacity and ratio alone: **legal limits on group size, and on which ages may mix, aren't checked.**
 
+An adult or a room can't be listed again with another kind of apostrophe or hyphen. The apostrophes are ' ‘ ’ ‛ ´ \` ′ ʹ ʻ and ʼ, the hyphens are - ‐ ‑ ‒ – — ― ⁃ and −, and their wide and small forms count too. **No such list is complete.** Any other lookalike, such as ꞌ (U+A78C) or a Cyrillic А, makes a new name, and so does leaving the mark out. Someone who is listed twice that way could be put in two rooms at once.
+
     ADMIN_EMAIL=you@example.com ADMIN_PASSWORD=… stet run --watch
 
 Open http://127.0.0.1:8081 and sign in with those. You're the director: load the sample center or add your own rooms, and invite the others under Accounts. Until mail is set up, the server prints each invitation. Any director can demote or disable another, which ends the invitations that they could no longer send. It needs Node 22.15 or later, and `stet test --scripts` needs Chromium and Python 3 too.
@@ -68,7 +70,7 @@ The first three proved rules under "Who may change what" are checked on every sa
 - **Saving at the same moment.** Three coordinators' generated saves end as if they'd been made in turn. That and six particular races each run about 200 times, in varied orders. Screens that are out of date, lost replies and crashes have tests of their own.
 - **What a visitor can tell.** No reply depends on the rooms, staff or plans, or on whether an address is invited, has joined or is disabled. That includes signing in, asking for a link and setting a password, but not how long a reply takes. A visitor can tell whether the server has any account at all.
 - **The page,** with its drawings measured against the time axis, its shifts read by keyboard, and its dialogs left in each way that could lose typing. So are the figures that it's sent for the children's band, the table, the shifts and the hours worked, a merge's places filled and its ratio, and which days make up a week.
-- **Older data.** An invitation with no sender, a plan for 2072 and a merge until midnight are opened and used, from a store that's written without today's rules.
+- **Older data.** An invitation with no sender, a plan for 2072, a merge until midnight and an adult who is listed with two kinds of apostrophe are opened and used, from a store that's written without today's rules.
 - **Copying days and the limits on size.** test/largest_day.py runs three days of 40 rooms through the built server, one with 100 loans, and slow/every_large_day.sh adds 17 that are shaped to make the search for merges long. It answers each within about 3 seconds. test/largest_day.py also hands over 500 shifts with 100 loans. No bound on the time is proved, and the page isn't tested on such days.
 
 ## Stet's parts

@@ -7,7 +7,9 @@ pub fn is_same_name(a: Str, b: Str) -> Bool { key_of(a) == key_of(b) }
 
 fn key_of(name: Str) -> Text {
   var seen = ""
-  for c in unicode.nfkd(name).chars {
+
+  // NFKD turns ´ into an accent on a space, which would land on the letter before once that's gone.
+  for c in unicode.nfkd(name).replace(" \u{301}", "'").chars {
     if leaves_a_mark(c) { seen.push_char(plainest(c)) }
   }
 
@@ -19,11 +21,11 @@ fn leaves_a_mark(c: Char) -> Bool {
   not (c.is_space() or c.is_unsafe_to_print() or unicode.is_default_ignorable(c))
 }
 
-// Phones and word processors choose these for the person who is typing.
+// People type these for an apostrophe or a hyphen, or a phone or a word processor chooses them.
 fn plainest(c: Char) -> Char {
   match c {
-    '‘' | '’' | 'ʼ' => '\''
-    '\u{2010}'..='\u{2015}' => '-'
+    '‘' | '’' | '‛' | '`' | '′' | '\u{2b9}' | '\u{2bb}' | '\u{2bc}' => '\''
+    '\u{2010}'..='\u{2015}' | '\u{2043}' | '\u{2212}' => '-'
     else => c
   }
 }
