@@ -1,5 +1,7 @@
 // The order that a day puts its adults in.
+import random
 import test_tabs { css }
+import unicode
 import server/scenarios { TestClient }
 import ../share/ratios { Children }
 import ../share/spans { span }
@@ -8,6 +10,7 @@ import ./head_counts { add_room, row, set_counts }
 import ./lending { day_of, load_sample }
 import ./main { play }
 import ./shifts { add_shift, hire, working }
+import ./spelling { is_same_name }
 
 with scenarios
 
@@ -55,5 +58,42 @@ test "an accent doesn't leave an adult out of the six suggested loans" {
     cora = plan_spare_adults(["Zoe", "Ben", "Ángel", "Cy", "Di", "Ed", "Flo"])
     expect day_of(cora).shortages[0].loans.map(it => copy it.adult_name)
       == ["Ángel", "Ben", "Cy", "Di", "Ed", "Flo"]
+  })
+}
+
+// Unicode can't take the accent off ø, ł or đ, and puts ά before α.
+const alike_letters: List<(Text, Text)> = [
+  ("a", "á"), ("d", "đ"), ("e", "è"), ("l", "ł"), ("n", "ñ"), ("o", "ø"), ("u", "ü"), ("z", "ž"),
+  ("α", "ά"), ("е", "ё"),
+]
+
+// These are short and have few letters, so that they often differ only by an accent.
+fn names_from(seed: u64) -> List<Text> {
+  var dice = random.new(seed), names = List<Text>()
+  letters = List.filled_by(3, _ => copy alike_letters[dice.below(alike_letters.size)])
+  for _ in 0..12 {
+    var name = ""
+    for _ in 0..=dice.below(3) {
+      (plain, accented) = letters[dice.below(letters.size)]
+      ways = [plain, unicode.upper(plain), accented, unicode.upper(accented), unicode.nfd(accented)]
+      name.add(ways[dice.below(ways.size)])
+    }
+
+    if not names.any(other => is_same_name(other, name)) { names.push(name) }
+  }
+
+  names
+}
+
+// Staff is sorted by the browser, which shares no code with the server.
+test "whatever their accents, a day's adults and its loans are in the order that Staff has" (
+  seed: u64,
+) with test_tabs {
+  set_time_limit(5m)
+  play(() => {
+    cora = plan_spare_adults(names_from(seed))
+    (day, on_staff) = (day_of(cora), cora.open_tab("/staff").texts(css(".person > :last-child")))
+    expect day.adults.map(adult => copy adult.name) == on_staff
+    expect day.shortages[0].loans.map(it => copy it.adult_name) == on_staff[..min(6, on_staff.size)]
   })
 }

@@ -200,7 +200,7 @@ fn Center.lenders(self, short: Trouble) -> List<Errand> {
     if best is some(errand) { found.push(errand) }
   }
 
-  found.sort_by(errand => (errand.from - errand.to, errand.from, name_of(@holder(errand.who))))
+  found.sort_by(errand => (errand.from - errand.to, errand.from, rank_of(@holder(errand.who))))
   found.truncate(6)
   found
 }
@@ -227,8 +227,14 @@ fn Center.after_handover(self, absent: Int, substitute: Int) -> Center? {
   after
 }
 
-// These aren't in the order that the adults are added.
-fn name_of(who: Int) -> Text { "Adult {(who * 7 % 31).zero_pad(2)}" }
+// Where an adult comes by name, which isn't the order that they're added in.
+fn rank_of(who: Int) -> Int { who * 7 % 31 }
+
+// Each plain name is followed by the same one with an accent.
+fn name_of(who: Int) -> Text {
+  initial = if rank_of(who) % 2 == 0 { "A" } else { "Á" }
+  "{initial}dult {(rank_of(who) / 2).zero_pad(2)}"
+}
 
 // ## Centers to try
 // These come from a seed, since generated numbers lean toward the ends of their ranges, which would
