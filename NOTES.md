@@ -75,5 +75,6 @@ The plan:
 - Giving an adult a last day removes their later shifts. A room can't be given one while it's in a later day's plan. Neither affects days that are over.
 - A room or an adult can be deleted only if no plan has them.
 - Two adults' or two rooms' names count as the same if they differ only in capitals, spaces, invisible characters, the width of their letters, or the kind of apostrophe or hyphen, among those that README.md lists. Accents on letters tell names apart. If two entries are already the same, neither can be edited until one is renamed or deleted.
+- Wherever a day orders adults by name, an accented letter sorts with its plain letter. If names differ only by an accent, the plain one comes first.
 - The sample can be loaded only while there are no rooms or staff. Once one of its days is over, its rooms and adults can be given a last day but not deleted.
 - A center has at most 40 rooms, counting closed ones. A day has at most 500 head count periods, 500 shifts, 100 loans and 50 merges, and a shift at most 10 breaks.

@@ -8,6 +8,8 @@ A suggested merge is one merge of two or three rooms, and no host moves while it
 
 An adult or a room can't be listed again with another kind of apostrophe or hyphen. The apostrophes are ' ‘ ’ ‛ ´ \` ′ ʹ ʻ and ʼ, the hyphens are - ‐ ‑ ‒ – — ― ⁃ and −, and their wide and small forms count too. **No such list is complete.** Any other lookalike, such as ꞌ (U+A78C) or a Cyrillic А, makes a new name, and so does leaving the mark out. Someone who is listed twice that way could be put in two rooms at once.
 
+A day sorts an accented letter with its plain one, as Staff does, and that includes Ø, Ł, Đ and Æ. But Staff follows the browser's language and a day doesn't, so the two can differ. In English they differ on ı, Ə and Ŋ, which a day sorts as I, E and N and Staff puts after those. They can also differ on two accents of one letter, as in Ànn and Ánn, and on numbers, punctuation and a space before a name.
+
     ADMIN_EMAIL=you@example.com ADMIN_PASSWORD=… stet run --watch
 
 Open http://127.0.0.1:8081 and sign in with those. You're the director: load the sample center or add your own rooms, and invite the others under Accounts. Until mail is set up, the server prints each invitation. Any director can demote or disable another, which ends the invitations that they could no longer send. It needs Node 22.15 or later, and `stet test --scripts` needs Chromium and Python 3 too.
@@ -65,6 +67,7 @@ The first three proved rules under "Who may change what" are checked on every sa
 ## What's only tested
 - **Against a plain model,** with five rooms, and loans and merges in the plan: that a day which is entered through the server shows the model's shortages, overflows, loans and merges, that no merge is suggested twice, that a suggested loan or merge is accepted, and that a loan by hand or a handover is accepted just when the model allows it.
 - **That a suggestion can't be taken for the plan.** On the model's days, each role's page marks every suggestion as one, and nothing that's planned. The sample's is read on a phone and in print too.
+- **The order of names.** On generated names with accents, a day's adults and its suggested loans are in the order that Staff has.
 - **What becomes of a loan** when its shift is edited, given to someone else or removed, or its day is copied or cleared.
 - **Accounts and invitations,** against a model of their own, with several people inviting, joining, disabling and giving roles in generated orders. Accepting or sending an invitation just as its sender is removed is run in varied orders too.
 - **Saving at the same moment.** Three coordinators' generated saves end as if they'd been made in turn. That and six particular races each run about 200 times, in varied orders. Screens that are out of date, lost replies and crashes have tests of their own.

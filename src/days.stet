@@ -1,6 +1,5 @@
 // A day as the page draws it.
 import time
-import unicode
 import server/backend { Now, User }
 import ../share/center { AdultId, Room, RoomId, ShiftId }
 import ../share/load { Load }
@@ -20,6 +19,7 @@ import ./problems
 import ./problems { LoanView, MergeView, Overflow, Shortage }
 import ./shifts
 import ./shifts { ShiftDetails }
+import ./spelling
 import ./state { State }
 import ./timetable { Timetable }
 
@@ -225,7 +225,7 @@ fn staff_on(user: User, db: State, date: time.Date, plan: Day) -> List<StaffMemb
   adults.retain((id, adult) => adult.works_on(date) or plan.uses_adult(id))
   adults
     .map((id, adult) => StaffMember { id, name: adult.name })
-    .sorted_by(adult => unicode.name_key(adult.name))
+    .sorted_by(adult => spelling.order_of(adult.name))
 }
 
 fn shift_view(user: User, db: State, plan: Day, shift: Shift) -> ShiftView {

@@ -1,10 +1,10 @@
 // Who could be lent to cover a shortage, and whether their room can do without them.
-import unicode
 import ../share/center { AdultId, RoomId }
 import ../share/ratios { Ratios }
 import ../share/spans { Span }
 import ./coverage { adults_short, is_within_ratios, load_at }
 import ./day { Day, Loan, Misfit, place_of, Shift }
+import ./spelling
 import ./timetable { Timetable }
 
 const max_suggested = 6
@@ -25,7 +25,7 @@ pub fn spare_time(timetable: Timetable, ratios: Ratios, roster: Roster) -> List<
   claim is_the_spare_time(timetable.day, ratios, result)
 
   timetable.day.shifts
-    .sorted_by(shift => unicode.name_key(roster.name_of(shift.adult)))
+    .sorted_by(shift => spelling.order_of(roster.name_of(shift.adult)))
     .flat_map(shift => spare_time_of(timetable, ratios, shift))
 }
 

@@ -1,4 +1,5 @@
 // Names and dates as people write them.
+import text_search
 import time
 import unicode
 
@@ -32,6 +33,13 @@ fn plainest(c: Char) -> Char {
 
 expect is_same_name("Maya Lund", " maya  LUND ")
 expect not is_same_name("Maya Lund", "Maya Lind")
+
+// Sorts names by their letters, without accents. If those tie, the first letter to differ decides,
+// and a plain one comes before its accented forms.
+pub fn order_of(name: Str) -> (Text, List<Text>) {
+  lower = unicode.name_key(name)
+  (text_search.fold(lower), unicode.graphemes(unicode.nfd(lower)).map(letter => Text(letter)))
+}
 
 pub fn date_text(date: time.Date) -> Text {
   "{time.month_names[date.month - 1]} {date.day}, {date.year}"
