@@ -1,0 +1,57 @@
+// Searching and sorting the table under "In figures".
+import test_tabs { BrowserTab, css }
+import server/scenarios { wait }
+import ./lending { load_sample }
+import ./main { play }
+
+with scenarios
+
+// The table only draws the rows that are in view, so this makes room for them all.
+fn open_figures() -> BrowserTab {
+  tab = load_sample().open_tab("/")
+  tab.resize(1600, 3000)
+  tab.click("In figures")
+  tab
+}
+
+fn search(tab: BrowserTab, typed: Str) {
+  tab.type(css("input[type=search]"), typed)
+  wait(1s)
+}
+
+// Gives each row's room and time.
+fn periods(tab: BrowserTab) -> List<Text> {
+  tab.texts(css("tbody td:not([colspan])")).chunks(8).map(cells => "{cells[0]} {cells[1]}")
+}
+
+test "the search finds a time or a ratio as it's shown, and not the minutes behind it"
+    with test_tabs {
+  set_time_limit(2m)
+  play(() => {
+    tab = open_figures()
+    search(tab, "12:30")
+    expect periods(tab) == ["Maples 9 am–12:30 pm", "Maples 12:30–1 pm"]
+    search(tab, "1:4")
+    expect periods(tab)
+      == ["Ducklings 7–8:30 am", "Ducklings 8:30 am–4:30 pm", "Ducklings 4:30–6 pm"]
+    search(tab, "Maples")
+    expect periods(tab).size == 7
+    search(tab, "750")
+    expect periods(tab).is_empty()
+  })
+}
+
+test "times and ratios are sorted by their values, and not by their text" with test_tabs {
+  set_time_limit(2m)
+  play(() => {
+    tab = open_figures()
+    tab.click(css("th button", text: "Time"))
+    expect periods(tab)[..2] == ["Ducklings 7–8:30 am", "Explorers 7–8:30 am"]
+      and periods(tab).last() == "Acorns 5:30–6 pm"
+    tab.click(css("th button", text: "Ratio"))
+    expect Set.of(tab.texts(css("tbody td:nth-child(5)"))).keys()
+      == ["1:4", "1:5", "1:6", "1:10", "1:12", ""]
+    tab.click(css("th button", text: "Missing"))
+    expect Set.of(tab.texts(css("tbody td:nth-child(8)"))).keys() == ["", "1"]
+  })
+}
