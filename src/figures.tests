@@ -55,3 +55,22 @@ test "times and ratios are sorted by their values, and not by their text" with t
     expect Set.of(tab.texts(css("tbody td:nth-child(8)"))).keys() == ["", "1"]
   })
 }
+
+fn rows(tab: BrowserTab) -> List<Text> {
+  tab.texts(css("tbody td:not([colspan])")).chunks(8).map(cells => cells.join(" "))
+}
+
+test "any word or number finds just the rows that show it" with test_tabs {
+  set_time_limit(5m)
+  play(() => {
+    tab = open_figures()
+    all_rows = rows(tab)
+    shown = all_rows.flat_map(row => row.words().map(word => Text(word)))
+
+    // A number that's behind a cell, and isn't drawn, would have one of these digits.
+    for typed in Set.of(List.filled_by(10, digit => "{digit}") + shown) {
+      search(tab, typed)
+      expect rows(tab) == all_rows.filter(row => row.contains(typed))
+    }
+  })
+}
