@@ -66,6 +66,7 @@ The plan:
 - A shift that's handed over keeps its room, times, breaks and loans, even a loan that no longer works. Shifts that have already begun or ended that day go too.
 - A handover is refused, with the reason, if it's to the same adult, if the adult has no shifts that day, or if the substitute will have left. It's also refused if the substitute has a shift at the same time as any of them, even during a break, and the refusal names that shift. The list of substitutes says who is busy.
 - If the adult's shifts, breaks or loans have changed since the dialog listed them, the handover is stopped once, so that the new list can be read. Other changes to the day don't stop it.
+- The search under "In figures" finds the rows whose text has each word that's typed, even in a column that has been hidden. Times and ratios are sorted by their values.
 - Where the shortages don't fit beside the chart, as on a phone, they come before it. A name that doesn't fit its shift's bar is shortened by whole letters.
 - "Today" is the device's. A day is over at noon UTC on the next, when it has ended in every time zone.
 - A day that's over is still judged by the present ratios and capacities, so loosening a ratio takes shortages off it. Its page says so, and so does its week's, since someone could take it for a record of that day.

@@ -72,7 +72,7 @@ The first three proved rules under "Who may change what" are checked on every sa
 - **Accounts and invitations,** against a model of their own, with several people inviting, joining, disabling and giving roles in generated orders. Accepting or sending an invitation just as its sender is removed is run in varied orders too.
 - **Saving at the same moment.** Three coordinators' generated saves end as if they'd been made in turn. That and six particular races each run about 200 times, in varied orders. Screens that are out of date, lost replies and crashes have tests of their own.
 - **What a visitor can tell.** No reply depends on the rooms, staff or plans, or on whether an address is invited, has joined or is disabled. That includes signing in, asking for a link and setting a password, but not how long a reply takes. A visitor can tell whether the server has any account at all.
-- **The page,** with its drawings measured against the time axis, its shifts read by keyboard, and its dialogs left in each way that could lose typing. So are the figures that it's sent for the children's band, the table, the shifts and the hours worked, a merge's places filled and its ratio, and which days make up a week.
+- **The page,** with its drawings measured against the time axis, its shifts read by keyboard, its figures searched for each word that they show, and its dialogs left in each way that could lose typing. So are the figures that it's sent for the children's band, the table, the shifts and the hours worked, a merge's places filled and its ratio, and which days make up a week.
 - **Older data.** An invitation with no sender, a plan for 2072, a merge until midnight and an adult who is listed with two kinds of apostrophe are opened and used, from a store that's written without today's rules.
 - **Copying days and the limits on size.** test/largest_day.py runs three days of 40 rooms through the built server, one with 100 loans, and slow/every_large_day.sh adds 17 that are shaped to make the search for merges long. It answers each within about 3 seconds. test/largest_day.py also hands over 500 shifts with 100 loans. No bound on the time is proved, and the page isn't tested on such days.
 
