@@ -7,6 +7,7 @@ import ./account { coordinator, director, educator }
 import ./adults
 import ./day { Merge }
 import ./days
+import ./lending { day_of, load_sample }
 import ./main { monday, play }
 import ./merging
 import ./problems { plan_a_short_day }
@@ -111,5 +112,30 @@ test "a day isn't cleared if someone has just added to it, until that's been see
       and e.kind is :forbidden
     for target in ["More", "Clear this day", "Clear"] { tab.click(target) }
     expect tab.count(css(".shift, .crowd")) == 0
+  })
+}
+
+const next_days: List<Text> = ["Monday, Mar 8", "Tuesday, Mar 9", "Wednesday, Mar 10"]
+const next_dates = [8, 9, 10].map(day => monday.with_day(day))
+
+test "a ticked day that gets a plan can be unticked, and the others are then copied"
+    with test_tabs {
+  play(() => {
+    cora = load_sample()
+    tab = cora.open_tab("/")
+    for target in ["More", "Copy to other days"] { tab.click(target) }
+    for day in next_days { tab.click(day) }
+    coordinator("carl").send(Server.copying.copy_day(tuesday, [next_dates[0]]))
+    wait(each(0s, 15s))
+    tab.click("Copy")
+    expect tab.is_visible("March 8, 2027 already has a plan. Clear it first, or leave it out.")
+    expect next_dates.map(date => day_of(cora, date: date).is_empty) == [false, true, true]
+
+    expect tab.is_checked(next_days[0]) and tab.is_enabled(next_days[0])
+    tab.click(next_days[0])
+    expect not tab.is_checked(next_days[0]) and tab.is_disabled(next_days[0])
+    tab.click("Copy")
+    expect tab.is_visible("Copied to 2 days")
+    expect next_dates.map(date => day_of(cora, date: date).shortages.size) == [0, 4, 4]
   })
 }
