@@ -1,4 +1,5 @@
 import calls { Edit }
+import random
 import test_tabs { css }
 import server/scenarios { wait }
 import ../share/center { Adult, Room }
@@ -7,12 +8,13 @@ import ./account { coordinator, director, educator }
 import ./adults
 import ./day { Merge }
 import ./days
+import ./head_counts { add_room }
 import ./lending { day_of, load_sample }
 import ./main { monday, play }
 import ./merging
 import ./problems { plan_a_short_day }
 import ./rooms
-import ./shifts { add_shift, hire, saved_shifts, working }
+import ./shifts { add_shift, hire, saved_shifts, ShiftDetails, working }
 
 with scenarios
 
@@ -137,5 +139,77 @@ test "a ticked day that gets a plan can be unticked, and the others are then cop
     tab.click("Copy")
     expect tab.is_visible("Copied to 2 days")
     expect next_dates.map(date => day_of(cora, date: date).shortages.size) == [0, 4, 4]
+  })
+}
+
+// I press a day's box or Copy, or someone else plans a day or clears it.
+type Step = press(Int) | press_copy | plan(Int) | clear(Int)
+
+// These come from a seed, since generated steps lean toward repeating one.
+fn steps_from(seed: u64) -> List<Step> {
+  var dice = random.new(seed)
+  List.filled_by(12, _ => {
+    day = dice.below(next_days.size)
+    choices: List<Step> = [
+      :press(day),
+      :press(day),
+      :press(day),
+      :plan(day),
+      :clear(day),
+      :press_copy,
+    ]
+    choices[dice.below(choices.size)]
+  })
+}
+
+test "whatever others plan or clear, my ticks stay mine, and Copy fills all of them or none" (
+  seed: u64,
+) with test_tabs {
+  set_time_limit(5m)
+  play(() => {
+    (cora, carl, acorns) = (coordinator("cora"), coordinator("carl"), add_room("Acorns", 8))
+    (mine, theirs) =
+      (working(hire("Maya"), acorns, span(800, 900)), working(hire("Tom"), acorns, span(800, 900)))
+    add_shift(cora, mine)
+    tab = cora.open_tab("/")
+    var is_ticked = [false; 3], plans = List.filled(3, List<ShiftDetails>())
+    for step in steps_from(seed) {
+      if not tab.is_visible(css("dialog")) {
+        for target in ["More", "Copy to other days"] { tab.click(target) }
+      }
+
+      match step {
+        :press(i) => if is_ticked[i] or plans[i].is_empty() {
+          tab.click(next_days[i])
+          is_ticked[i] = not is_ticked[i]
+        }
+        :plan(i) => if plans[i].is_empty() {
+          add_shift(carl, theirs, date: next_dates[i])
+          plans[i] = [theirs]
+        }
+        :clear(i) => {
+          seen = Seen.of(day_of(carl, date: next_dates[i]).revision)
+          carl.send(Server.copying.clear(next_dates[i], seen))
+          plans[i] = []
+        }
+        :press_copy => {
+          tab.click("Copy")
+          chosen = [0, 1, 2].filter(i => is_ticked[i])
+          is_copied = not chosen.is_empty() and chosen.all(i => plans[i].is_empty())
+          expect tab.is_visible(css("dialog")) == not is_copied
+          if is_copied {
+            for i in chosen { (plans[i], is_ticked[i]) = ([mine], false) }
+          }
+        }
+      }
+
+      wait(15s)
+      expect next_dates.map(date => saved_shifts(cora, date: date)) == plans
+      if not tab.is_visible(css("dialog")) { continue }
+      for i, day in next_days {
+        expect tab.is_checked(day) == is_ticked[i]
+        expect tab.is_enabled(day) == (is_ticked[i] or plans[i].is_empty())
+      }
+    }
   })
 }
