@@ -26,6 +26,7 @@ The plan:
 - A loan is within its shift, off its breaks and its other loans, and to another room than the shift's.
 - A handover gives the substitute all of that adult's shifts on that day, or none of them.
 - A handover never changes how many adults a room has at any minute.
+- A copy fills all of the ticked days or none, and never replaces a plan.
 - Nobody's save silently replaces a change to the plan that they haven't seen.
 - Nobody counts as cover after their last day, and nobody is on the staff list twice, even through another kind of apostrophe or hyphen.
 - A day that's over can't be changed.
@@ -72,7 +73,8 @@ The plan:
 - A day that's over is still judged by the present ratios and capacities, so loosening a ratio takes shortages off it. Its page says so, and so does its week's, since someone could take it for a record of that day.
 - The last day that can be planned is 730 days after today's date in UTC. Head counts, shifts, handovers, loans, merges, copies and the sample are refused for a later day, in words that give that last day. A copy or a sample that includes such a day saves nothing. The copy dialog doesn't offer those days, and their pages give the last day and have no buttons for adding.
 - Later days and weeks can still be read. A plan that's already on one can be cleared or copied to a nearer day, and can lose a shift or a merge, but its shifts and head counts can't be edited. It still loses an adult's shifts when they're given a last day.
-- A copy only fills days that are empty. It leaves out loans, merges, adults who have left and rooms that have closed.
+- A copy leaves out loans, merges, adults who have left and rooms that have closed.
+- A day that has a plan can't be ticked for a copy. One that gets a plan while it's ticked stays ticked until it's unticked, and Copy is refused until then.
 - Giving an adult a last day removes their later shifts. A room can't be given one while it's in a later day's plan. Neither affects days that are over.
 - A room or an adult can be deleted only if no plan has them.
 - Two adults' or two rooms' names count as the same if they differ only in capitals, spaces, invisible characters, the width of their letters, or the kind of apostrophe or hyphen, among those that README.md lists. Accents on letters tell names apart. If two entries are already the same, neither can be edited until one is renamed or deleted.

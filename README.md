@@ -74,6 +74,7 @@ The first three proved rules under "Who may change what" are checked on every sa
 - **What a visitor can tell.** No reply depends on the rooms, staff or plans, or on whether an address is invited, has joined or is disabled. That includes signing in, asking for a link and setting a password, but not how long a reply takes. A visitor can tell whether the server has any account at all.
 - **The page,** with its drawings measured against the time axis, its shifts read by keyboard, its figures searched for each word that they show, and its dialogs left in each way that could lose typing. So are the figures that it's sent for the children's band, the table, the shifts and the hours worked, a merge's places filled and its ratio, and which days make up a week.
 - **Older data.** An invitation with no sender, a plan for 2072, a merge until midnight and an adult who is listed with two kinds of apostrophe are opened and used, from a store that's written without today's rules.
+- **The copy dialog,** while someone else plans and clears its days in generated orders.
 - **Copying days and the limits on size.** test/largest_day.py runs three days of 40 rooms through the built server, one with 100 loans, and slow/every_large_day.sh adds 17 that are shaped to make the search for merges long. It answers each within about 3 seconds. test/largest_day.py also hands over 500 shifts with 100 loans. No bound on the time is proved, and the page isn't tested on such days.
 
 ## Stet's parts

@@ -11,6 +11,9 @@ pub view CopyDialog(source: time.Date, is_too_far: Bool, on.close) {
   live first = if source < now.today or is_too_far { now.today } else { source }
   live targets = Server.copying.targets(@first.monday())
 
+  // A ticked day that someone else then plans is still sent, so it has to be possible to untick it.
+  var ticked = Set<time.Date>()
+
   action copy_to(dates: List<time.Date>) {
     skip if running
 
@@ -37,7 +40,9 @@ pub view CopyDialog(source: time.Date, is_too_far: Bool, on.close) {
               name="dates"
               value="{target.date}"
               aria-label={day_text(target.date)}
-              disabled={target.has_plan}
+              checked={@ticked.has(target.date)}
+              disabled={target.has_plan and not @ticked.has(target.date)}
+              on.change={if checked { @ticked.add(target.date) } else { @ticked.swap_remove(target.date) }}
             />
           </label>
         }
