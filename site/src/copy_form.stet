@@ -42,7 +42,9 @@ pub view CopyDialog(source: time.Date, is_too_far: Bool, on.close) {
               aria-label={day_text(target.date)}
               checked={@ticked.has(target.date)}
               disabled={target.has_plan and not @ticked.has(target.date)}
-              on.change={if checked { @ticked.add(target.date) } else { @ticked.swap_remove(target.date) }}
+              on.change={
+                if checked { @ticked.add(target.date) } else { @ticked.swap_remove(target.date) }
+              }
             />
           </label>
         }

@@ -29,13 +29,17 @@ pub view PeriodTable(day: DayView) {
     day.rooms.flat_map(room => room.loads.map(run => period_of(day, room, run.span, run.value)))
   live columns = [
     data_table.column("room", "Room", filter: true, width: 120),
-    data_table.column("span.from", "Time", width: 170, searchable: false, also_shows: ["shown.time"]),
+    data_table.column("span.from", "Time", width: 170, searchable: false, also_shows: [
+      "shown.time",
+    ]),
     data_table.column("children", "Children", width: 100),
     data_table.column("ages", "Ages", sortable: false, width: 230, cell_class: "wrap"),
     data_table.column("ratio", "Ratio", width: 80, searchable: false, also_shows: ["shown.ratio"]),
     data_table.column("needed", "Needed", width: 90),
     data_table.column("adults", "There", width: 80),
-    data_table.column("missing", "Missing", width: 90, searchable: false, also_shows: ["shown.missing"]),
+    data_table.column("missing", "Missing", width: 90, searchable: false, also_shows: [
+      "shown.missing",
+    ]),
   ]
   live table = data_table.table(
     @periods,
@@ -49,7 +53,9 @@ pub view PeriodTable(day: DayView) {
       match field {
         "span.from" => "{period.shown.time}"
         "ratio" => "{period.shown.ratio}"
-        "missing" => if period.missing > 0 { <span class="badge danger">"{period.shown.missing}"</span> }
+        "missing" => if period.missing > 0 {
+          <span class="badge danger">"{period.shown.missing}"</span>
+        }
         else => "{@table.cell_text(period, field)}"
       }
     }
