@@ -38,6 +38,9 @@ Handovers:
 - **A handover gives the substitute all of an adult's shifts on that day, or none.** Nothing else in any day's plan changes, and the reply says how many went. It's refused if the two have a shift in the same minute. The other reasons to refuse one, and that it leaves the staff list alone, are only tested.
 - **A handover never changes how many adults or children a room has,** at any minute, whatever is lent and merged.
 
+Copies:
+- **A copy never replaces a plan, and changes no day's plan but those that were chosen.** If it's accepted, each of them has the copy, and the store saves nothing of one that's refused. Which entries a copy has, and that the dialog sends the days that are ticked, are only tested.
+
 What the page is sent:
 - **A day's shortages, overfull times, suggestions and counts of adults follow the rules above.** They come from the saved plan, ratios and capacities, for every room that's open or in the plan. The week has the same shortages, and says whether a room is ever overfull. The names on loans and on the chart are only tested.
 - **Each planned loan and merge is listed, and is marked "No longer works" exactly when it fails.** A loan fails if the lending room is short at any minute of it, and a merge if its rooms together are short or overfull.

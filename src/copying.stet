@@ -26,6 +26,13 @@ export mutation copy_day(
   source: time.Date,
   dates: List<time.Date>,
 ) {
+  claim keeps_other_days(old db, db, dates)
+
+  // If it fails, the store saves none of them.
+  claim if succeeds {
+    every date in dates { has_copy(user, old db, db, source, date) }
+  }
+
   permit(tx, :plan)
   if not 1 <= dates.size <= days_offered {
     fail calls.invalid("Choose from 1 to {days_offered} days.")
@@ -36,7 +43,9 @@ export mutation copy_day(
     fail calls.invalid("There's nothing on {date_text(source)} to copy.")
   }
 
-  for date in dates {
+  for i, date in dates {
+    invariant keeps_other_days(old db, db, dates)
+    invariant every done in dates[..i] { has_copy(user, old db, db, source, done) }
     invariant db.has_same_past(old db, tx.now)
     invariant db.has_nothing_new_far_ahead(old db, tx.now)
 
@@ -46,6 +55,25 @@ export mutation copy_day(
 
     db.put_day(tx, date, copy_for(user, db, plan, date))
   }
+}
+
+// A day that had a plan, or wasn't chosen, is as it was.
+spec fn keeps_other_days(before: State, after: State, chosen: [time.Date]) -> Bool {
+  every date: time.Date {
+    (chosen.has(date) and before.saved_plan(date) == Day {})
+      or identical(after.saved_plan(date), before.saved_plan(date))
+  }
+}
+
+spec fn has_copy(
+  user: User,
+  before: State,
+  after: State,
+  source: time.Date,
+  date: time.Date,
+) -> Bool {
+  copy_for(user, after, before.saved_plan(source), date) returns copied
+    and after.saved_plan(date) == copied
 }
 
 // Loans and merges aren't copied, since each was an answer to one day's shortage.
