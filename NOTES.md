@@ -41,8 +41,9 @@ The plan:
 - A new center's ratios are 1:4, 1:5, 1:6, 1:10 and 1:12, from infants to school age, until the director changes them.
 - Times are whole minutes within one day, so nothing runs past 11:59 pm. A merge until midnight that's already saved still opens, and can be undone. One shift may begin in the minute that another ends.
 - A break is part of its shift, so an adult can't be placed in another room during it.
-- If someone changes the times of a period or a break that another person is editing, that person is told that it was removed, and chooses whose to keep.
-- What's typed in a dialog stays on that device, for that account, until it's saved, canceled or discarded. It comes back when the dialog is opened again. The days that are ticked for a copy aren't kept.
+- If someone changes the times of a period or a break that another person is editing in an open dialog, that person is told that it was removed, and chooses whose to keep.
+- What's typed in a dialog stays on that device, for that account, until it's saved, canceled or discarded. It comes back when the dialog is opened again, within the limit below. The days that are ticked for a copy aren't kept.
+- If someone else has saved a room's head counts since their dialog was closed, its typing may only be listed, to be typed again, even for periods that they didn't touch. A period that they added or moved may not show until the first Save is stopped. Nothing that's saved is lost. A shift's typing may only be listed too, if someone has moved one of its breaks.
 - A head count above the room's capacity is saved, and marked as overfull.
 - A shortage ends when the number of adults missing changes, and a merge is only suggested if it covers all of one.
 - A merge is judged by capacity and ratio alone.
