@@ -5,22 +5,23 @@ import server/two_worlds
 import ../share/center { Adult, AdultId, Room, RoomId, ShiftId }
 import ../share/ratios { Children }
 import ../share/spans { span }
-import ./account { coordinator, director, educator }
+import ./account
 import ./adults
 import ./copying
 import ./day { Loan, Merge }
 import ./days
-import ./head_counts { add_room, CountSheet, row, set_counts }
-import ./invitations { invite }
-import ./lending { loan_of }
+import ./head_counts { CountSheet }
+import ./helpers/accounts { coordinator, director, educator, id_of, invite, invited }
+import ./helpers/entering { add_room, add_shift, hire, loan_of, row, set_counts, working }
+import ./lending
 import ./main { monday, play }
 import ./merging
-import ./people { id_of, invited }
+import ./people
 import ./policy
 import ./reset
 import ./rooms
 import ./sample
-import ./shifts { add_shift, hire, ListedShift, ShiftDetails, working }
+import ./shifts { ListedShift, ShiftDetails }
 
 // This fails if a user can see or change what's another's, or use what's above their role. It finds
 // each export by itself. What every account may read is listed as shared.

@@ -1,10 +1,10 @@
 // People change one another's accounts in generated orders. What each is told, whose links work and
 // what's under Accounts have to be what a short model of NOTES.md gives.
 import server/scenarios { TestClient, anonymous, as_user, checkpoint }
-import ./account { director, mailed_code }
-import ./invitations { joins_by }
+import ./account
+import ./helpers/accounts { director, invited, joins_by, mailed_code }
 import ./main { play }
-import ./people { invited }
+import ./people
 import ./roles { Role }
 
 with scenarios

@@ -1,10 +1,10 @@
 import test_tabs { css }
 import server/scenarios { wait }
 import ../share/spans { span }
-import ./account { coordinator, educator }
-import ./head_counts { add_room }
+import ./helpers/accounts { coordinator, educator }
+import ./helpers/entering { add_room, add_shift, hire, working }
+import ./helpers/reading { saved_shifts }
 import ./main { monday, play }
-import ./shifts { add_shift, hire, saved_shifts, working }
 
 with scenarios
 

@@ -4,17 +4,16 @@ import test_tabs { css }
 import server/scenarios { wait }
 import ../share/center { Adult, Room }
 import ../share/spans { span }
-import ./account { coordinator, director, educator }
 import ./adults
 import ./day { Merge }
 import ./days
-import ./head_counts { add_room }
-import ./lending { day_of, load_sample }
+import ./helpers/accounts { coordinator, director, educator }
+import ./helpers/entering { add_room, add_shift, hire, load_sample, plan_a_short_day, working }
+import ./helpers/reading { day_of, saved_shifts }
 import ./main { monday, play }
 import ./merging
-import ./problems { plan_a_short_day }
 import ./rooms
-import ./shifts { add_shift, hire, saved_shifts, ShiftDetails, working }
+import ./shifts { ShiftDetails }
 
 with scenarios
 

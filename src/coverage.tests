@@ -1,11 +1,5 @@
 import ../share/spans { span }
-import ./day { acorns, birches, cedars, lent, shift_of }
-
-pub const usual_ratios = Ratios { infants: 4, toddlers: 5, twos: 6, preschool: 10, school_age: 12 }
-
-pub fn count_of(room: RoomId, hours: Span, children: Children) -> HeadCount {
-  HeadCount { room, span: hours, children }
-}
+import ./helpers/plans { acorns, birches, cedars, count_of, lent, shift_of, usual_ratios }
 
 fn described(found: [Run<Int>]) -> List<Text> { found.map(run => "{run.span.text()}: {run.value}") }
 

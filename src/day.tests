@@ -1,23 +1,5 @@
 import ../share/spans { span }
-
-pub const acorns = RoomId(1)
-pub const birches = RoomId(2)
-pub const cedars = RoomId(3)
-
-pub fn lent(shift: Shift, room: RoomId, hours: Span) -> Shift {
-  Shift { ..shift, loans: shift.loans + [Loan { room, span: hours }] }
-}
-
-// Gives a shift whose id is made from its adult and its start.
-pub fn shift_of(adult: Int, room: RoomId, hours: Span, breaks: List<Span> = []) -> Shift {
-  Shift {
-    id: ShiftId(adult * 10_000 + hours.from),
-    adult: AdultId(adult),
-    room,
-    span: hours,
-    breaks,
-  }
-}
+import ./helpers/plans { acorns, birches, cedars, shift_of }
 
 test "an adult can go straight from one room to the next, but can't overlap by a minute" {
   morning = shift_of(1, acorns, span(800, 1200), breaks: [span(1000, 1015)])

@@ -1,37 +1,17 @@
 // What the day's screen shows, read back from the page.
-import test_tabs { BoundingBox, BrowserTab, css, open_blank_tab }
+import test_tabs { css, open_blank_tab }
 import server/scenarios { move_clock, wait }
 import ../share/ratios { Children }
-import ../share/spans { span, Span, time_at }
-import ./account { coordinator, director, educator, sign_in_by_form }
+import ../share/spans { span, time_at }
 import ./day { Merge }
-import ./head_counts { add_room, row, set_counts }
+import ./helpers/accounts { coordinator, director, educator, sign_in_by_form }
+import ./helpers/entering { add_room, add_shift, hire, row, set_counts, working }
+import ./helpers/reading { drawn_spans, minute_under }
 import ./main { date_of, monday, play, set_today }
 import ./merging
-import ./shifts { add_shift, hire, working }
 import ./sample
 
 with scenarios
-
-// Returns the times that these elements are drawn across, by measuring them against the axis.
-pub fn drawn_spans(
-  tab: BrowserTab,
-  selector: Str,
-  hours: Span = span(700, 1800),
-  ruler: Str = ".axis",
-) -> List<Text> {
-  axis = tab.bounding_box(css(ruler))
-  tab.bounding_boxes(css(selector)).map(box => {
-    Span {
-      from: minute_under(box.x, axis, hours),
-      to: minute_under(box.x + box.width, axis, hours),
-    }.text()
-  })
-}
-
-fn minute_under(x: F64, axis: BoundingBox, hours: Span) -> Int {
-  hours.from + ((x - axis.x) / axis.width * F64(hours.minutes())).round().to_int_clamped(0, 1440)
-}
 
 test "the first screen is today's, and says what's missing from a new center" with test_tabs {
   play(() => {

@@ -4,16 +4,17 @@ import test_tabs { css }
 import server/scenarios { move_clock }
 import ../share/ratios { Children }
 import ../share/spans { span }
-import ./account { coordinator, director }
 import ./copying
 import ./day { Merge }
-import ./head_counts { add_room, CountSheet, row }
-import ./lending { loan_of }
+import ./head_counts { CountSheet }
+import ./helpers/accounts { coordinator, director }
+import ./helpers/entering { add_room, add_shift, hire, loan_of, row, working }
+import ./helpers/reading { saved_shifts }
+import ./lending
 import ./main { date_of, play, set_today }
 import ./merging
 import ./rooms
 import ./sample
-import ./shifts { add_shift, hire, saved_shifts, working }
 
 with scenarios
 

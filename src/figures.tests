@@ -1,7 +1,7 @@
 // Searching and sorting the table under "In figures".
 import test_tabs { BrowserTab, css }
 import server/scenarios { wait }
-import ./lending { load_sample }
+import ./helpers/entering { load_sample }
 import ./main { play }
 
 with scenarios

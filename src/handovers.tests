@@ -3,19 +3,19 @@ import calls { Edit, Seen }
 import tasks
 import test_tabs { BrowserTab, css, open_blank_tab }
 import server/scenarios { TestClient, kill, move_clock, start, wait }
-import ../share/center { Adult, AdultId }
+import ../share/center { Adult }
 import ../share/ratios { Children }
 import ../share/spans { span, Span }
-import ./account { coordinator, director, educator, sign_in_by_form }
 import ./adults
 import ./copying
 import ./day { Merge }
-import ./days { DayView, drawn_spans }
-import ./head_counts { add_room, row, set_counts }
-import ./lending { adult_called, day_of, lend, load_sample, room_called }
-import ./main { date_of, monday, play }
+import ./days { DayView }
+import ./helpers/accounts { coordinator, director, educator, sign_in_by_form }
+import ./helpers/entering { add_shift, hire, lend, listed, load_sample, row, set_counts, working }
+import ./helpers/reading { adult_called, day_of, drawn_spans, room_called }
+import ./main { date_of, Lag, monday, play }
 import ./merging
-import ./shifts { add_shift, hire, Lag, listed, ShiftDetails, working }
+import ./shifts { ShiftDetails }
 
 with scenarios
 

@@ -1,38 +1,14 @@
-import server/scenarios { TestClient, wait }
-import ../share/center { Room }
+import server/scenarios { wait }
 import ../share/spans { minute_at, time_at }
-import ./account { coordinator, director, educator }
 import ./days
+import ./helpers/accounts { coordinator, educator }
+import ./helpers/entering { add_room, row, set_counts }
+import ./helpers/reading { sheet_for }
 import ./main { date_of, monday, play }
-import ./rooms
 
 with scenarios
 
 fn clock(at: Int) -> time.TimeOfDay { time_at(minute_at(at)) }
-
-pub fn row(from: Int, to: Int, children: Children) -> CountRow {
-  row_of(HeadCount { room: RoomId(0), span: spans.span(from, to), children })
-}
-
-pub fn add_room(name: Str, capacity: Int) -> RoomId {
-  director().send(Server.rooms.add(Room { name, capacity }))
-}
-
-// Replaces whatever head counts the room has.
-pub fn set_counts(
-  planner: TestClient,
-  room: RoomId,
-  rows: List<CountRow>,
-  date: time.Date = monday,
-) {
-  was = sheet_for(planner, room, date)
-  _ = planner.send(Server.head_counts.set(date, room, Edit.of(was, CountSheet { rows })))
-}
-
-fn sheet_for(reader: TestClient, room: RoomId, date: time.Date = monday) -> CountSheet {
-  shown = reader.send(Server.days.get(date)).rooms.first_where(it => it.id == room)
-  shown?.sheet else CountSheet { rows: [] }
-}
 
 const three_twos = Children { twos: 3 }
 

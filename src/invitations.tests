@@ -1,43 +1,16 @@
 // When an invitation ends. The first director is called Dee here.
 import tasks
-import server/scenarios { TestClient, anonymous, checkpoint, wait }
-import ./account { director, mailed_code, signed_in }
+import server/scenarios { TestClient, wait }
+import ./account
+import ./helpers/accounts { ask_for_link, director, id_of, invite, invited, joins_by, signed_in }
 import ./main { play }
-import ./people { id_of, invited }
-import ./reset
+import ./people
 import ./roles { Role }
 
 with scenarios
 
-// Returns the code in their link.
-pub fn invite(sender: TestClient, name: Str, role: Role = :educator) -> Text {
-  since = checkpoint()
-  sender.send(Server.people.invite(name, "{name}@example.com", role))
-  mailed_code(name, since)
-}
-
-// Returns false if the link is refused.
-pub fn joins_by(code: Str) -> Bool {
-  anonymous().send(Server.reset.set_password(code, "a-password")) catch e {
-    expect e.message == "This link has been used or has expired."
-    return false
-  }
-
-  true
-}
-
 fn listed_names() -> List<Text> {
   director().send(Server.people.list()).map(it => copy it.name)
-}
-
-// Returns the code in the link, or none if nothing is mailed.
-pub fn ask_for_link(name: Str) -> Text? {
-  wait(11m, jumps: 1)  // Nobody is mailed twice in ten minutes.
-  since = checkpoint()
-  anonymous().send(Server.reset.send_link("{name}@example.com"))
-  wait(20s)
-  if since.outgoing_calls("MAIL {name}@example.com").is_empty() { return none }
-  mailed_code(name, since)
 }
 
 test "disabling a director ends their invitations for good, but not those who have joined" {

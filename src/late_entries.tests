@@ -1,10 +1,9 @@
 // Each kind of entry is sent by a direct call, to end at each of the day's last minutes.
 import json
 import server/scenarios
-import ./account { coordinator }
-import ./head_counts { add_room }
+import ./helpers/accounts { coordinator }
+import ./helpers/entering { add_room, hire }
 import ./main { play }
-import ./shifts { hire }
 
 test "an entry of any kind is saved just if it ends by 11:59 pm" with scenarios {
   play(() => {

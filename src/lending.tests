@@ -1,56 +1,20 @@
 // Most of these begin from the sample's first day, and find its rooms and adults by name.
 import tasks
 import test_tabs { css }
-import server/scenarios { TestClient, wait }
+import server/scenarios { move_clock, TestClient, wait }
 import ../share/load { Load }
 import ../share/ratios { Children }
-import ../share/spans { span, Span, time_at }
-import ./account { coordinator, director }
+import ../share/spans { span, Span }
 import ./day { Merge }
-import ./days
-import ./days { DayView, drawn_spans }
-import ./head_counts { add_room, row, set_counts }
-import ./main { monday, play }
+import ./helpers/accounts { coordinator, educator }
+import ./helpers/entering {
+  add_room, add_shift, hire, lend, load_sample, loan_of, row, set_counts, working,
+}
+import ./helpers/reading { adult_called, day_of, drawn_spans, room_called, shortages_of }
+import ./main { Lag, monday, play }
 import ./merging
-import ./sample
-import ./shifts { add_shift, hire, Lag, working }
 
 with scenarios
-
-// Returns a coordinator.
-pub fn load_sample() -> TestClient {
-  director().send(Server.sample.load(monday))
-  coordinator("cora")
-}
-
-pub fn day_of(reader: TestClient, date: time.Date = monday) -> DayView {
-  reader.send(Server.days.get(date))
-}
-
-pub fn room_called(day: DayView, name: Str) -> RoomId {
-  day.rooms.first_where(room => room.name == name)?.id else panic("there's no such room")
-}
-
-pub fn adult_called(day: DayView, name: Str) -> AdultId {
-  day.adults.first_where(adult => adult.name.starts_with(name))?.id
-    else panic("nobody has that name")
-}
-
-pub fn loan_of(adult: AdultId, room: RoomId, hours: Span) -> LoanDetails {
-  LoanDetails { adult, room, from: time_at(hours.from), to: time_at(hours.to) }
-}
-
-// Returns why it's refused, or "saved".
-pub fn lend(planner: TestClient, adult: Str, room: Str, hours: Span) -> ignorable Text {
-  day = day_of(planner)
-  details = loan_of(adult_called(day, adult), room_called(day, room), hours)
-  planner.send(Server.lending.add(monday, details)) catch e { return e.message }
-  "saved"
-}
-
-pub fn shortages_of(day: DayView) -> List<Text> {
-  day.shortages.map(it => "{it.room_name} {it.span.text()}: {it.missing}")
-}
 
 test "a loan is refused, with the reason, unless the adult is free and their room stays covered" {
   play(() => {
@@ -136,7 +100,7 @@ test "a loan stays in force, and is marked, while the room that it left is short
 }
 
 // Al is lent from A to B, from 9 to noon. Returns the three rooms.
-pub fn plan_three_rooms(cora: TestClient) -> List<RoomId> {
+fn plan_three_rooms(cora: TestClient) -> List<RoomId> {
   rooms = ["A", "B", "C"].map(name => add_room(name, 20))
   for i, preschool in [5, 12, 3] {
     set_counts(cora, rooms[i], [row(900, 1200, Children { preschool })])
@@ -275,5 +239,30 @@ test "when two coordinators lend from a room with one to spare, there's just one
       expect replies.count(reply => reply.contains("Acorns would be short")) == refusals
       expect day_of(planners[0]).loans.map(it => it.still_works) == [true]
     })
+  })
+}
+
+test "an educator sees the loans but can't lend or undo, and nor can anyone once the day is over"
+    with test_tabs {
+  play(() => {
+    cora = load_sample()
+    lend(cora, "Ben", "Maples", span(1400, 1445))
+    is_over = each(false, true)
+    if is_over { move_clock(27h) }
+    reader = if is_over { cora } else { educator("ed") }
+    tab = reader.open_tab("/days/{monday}")
+    expect tab.count(css(".planned-loan .loan")) == 1 and tab.count(css(".shortage .loan")) == 2
+    expect tab.texts(css(".problems button")).all(label => label.contains("more merge"))
+
+    refusal = if is_over {
+      "That day is over, so its plan can't be changed."
+    } else {
+      "Only a coordinator can do that."
+    }
+
+    expect lend(reader, "Noor", "Sprouts", span(1700, 1730)) == refusal
+    planned = copy day_of(reader).loans[0]
+    expect reader.send(Server.lending.remove(monday, planned.shift, planned.shown.loan)) fails e
+      and e.message == refusal
   })
 }

@@ -4,16 +4,17 @@ import tasks
 import test_tabs { css }
 import server/scenarios { TestClient, kill, start, wait }
 import ../share/center { Adult, Room }
-import ../share/spans { span, Span, time_at }
-import ./account { coordinator, director }
+import ../share/spans { span, time_at }
 import ./adults
 import ./copying
 import ./days { ShiftView }
-import ./head_counts { add_room }
-import ./lending { adult_called, day_of, lend, load_sample, room_called }
-import ./main { monday, play }
+import ./helpers/accounts { coordinator, director }
+import ./helpers/entering { add_room, add_shift, hire, lend, load_sample, loan_of, working }
+import ./helpers/reading { adult_called, day_of, room_called }
+import ./lending
+import ./main { Lag, monday, play }
 import ./rooms
-import ./shifts { add_shift, hire, Lag, ShiftDetails, working }
+import ./shifts { ShiftDetails }
 
 with scenarios
 
@@ -138,7 +139,7 @@ test "a room that only borrows someone is in the plan, and one that has closed c
     (dee, hall, id) = (director(), Room { name: "Hall", capacity: 8 }, add_room("Hall", 8))
     add_shift(dee, working(hire("Maya"), add_room("Acorns", 8), span(800, 1600)))
     closing = Edit.of(hall, Room { ..hall, last_day: monday.plus_days(-1) })
-    details = lending.loan_of(adult_called(day_of(dee), "Maya"), id, span(900, 1000))
+    details = loan_of(adult_called(day_of(dee), "Maya"), id, span(900, 1000))
     if each(true, false) {
       dee.send(Server.lending.add(monday, details))
       expect dee.send(Server.rooms.update(id, closing)) fails e
@@ -169,9 +170,7 @@ test "of a loan and a break that are saved for the same time at once, just one i
       replies = tasks.map_index(2, i => {
         wait(1ms * lags[i])
         if i == 0 {
-          planners[i].post_call(
-            Server.lending.add(monday, lending.loan_of(maya, hall, span(1215, 1300)))
-          )
+          planners[i].post_call(Server.lending.add(monday, loan_of(maya, hall, span(1215, 1300))))
         } else {
           planners[i].post_call(Server.shifts.update(monday, id, Edit.of(shift, resting)))
         }

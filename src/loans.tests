@@ -1,15 +1,14 @@
 // Which loans are suggested, read back from the page.
 import calls { Seen }
 import test_tabs { BrowserTab, css }
-import server/scenarios { move_clock }
+import server/scenarios
 import ../share/ratios { Children }
 import ../share/spans { span }
-import ./account { coordinator, educator }
-import ./head_counts { add_room, row, set_counts }
-import ./lending { day_of, load_sample, shortages_of }
+import ./helpers/accounts { coordinator }
+import ./helpers/entering { add_room, add_shift, hire, load_sample, row, set_counts, working }
+import ./helpers/reading { caution, day_of, shortages_of }
 import ./main { monday, play }
-import ./shifts { add_shift, hire, working }
-import ./suggestions { caution }
+import ./shifts
 
 with scenarios
 
@@ -102,30 +101,5 @@ test "six loans at most are listed: the longest, then the earliest, then by name
       "9 am–12 pm. Still needs 1 more adult",
       "10 am–12 pm, covers only part of the time. Still needs 1 more adult",
     ]
-  })
-}
-
-test "an educator sees the loans but can't lend or undo, and nor can anyone once the day is over"
-    with test_tabs {
-  play(() => {
-    cora = load_sample()
-    lending.lend(cora, "Ben", "Maples", span(1400, 1445))
-    is_over = each(false, true)
-    if is_over { move_clock(27h) }
-    reader = if is_over { cora } else { educator("ed") }
-    tab = reader.open_tab("/days/{monday}")
-    expect tab.count(css(".planned-loan .loan")) == 1 and tab.count(css(".shortage .loan")) == 2
-    expect tab.texts(css(".problems button")).all(label => label.contains("more merge"))
-
-    refusal = if is_over {
-      "That day is over, so its plan can't be changed."
-    } else {
-      "Only a coordinator can do that."
-    }
-
-    expect lending.lend(reader, "Noor", "Sprouts", span(1700, 1730)) == refusal
-    planned = copy day_of(reader).loans[0]
-    expect reader.send(Server.lending.remove(monday, planned.shift, planned.shown.loan)) fails e
-      and e.message == refusal
   })
 }

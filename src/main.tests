@@ -1,7 +1,7 @@
 // Scenes run the real main on a simulated network, disk and clock.
 import time
 import server/scenarios { move_clock }
-import ./account { director }  // so that stet eval has it
+import ./helpers/accounts { director }  // so that stet eval has it
 
 // Each scene starts just after 09:00 UTC on this day.
 pub const monday = time.Date { year: 2027, month: 3, day: 1 }
@@ -10,6 +10,9 @@ pub fn date_of(text: Str) -> time.Date { time.Date.parse(text) else panic("that 
 
 // Call this first in a scene, to play it on another day.
 pub fn set_today(date: time.Date) { move_clock(date.start_of_day() - monday.start_of_day()) }
+
+// How many milliseconds late someone is in a race. Each input also runs the tasks in a new order.
+pub type Lag = Int where 0 <= it < 10
 
 // Starts the server and runs a scene.
 pub fn play(scene: fn()) { play_on(main, scene) }

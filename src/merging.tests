@@ -5,13 +5,12 @@ import server/scenarios { TestClient, wait }
 import ../share/center { Room, RoomId }
 import ../share/ratios { Children }
 import ../share/spans { span }
-import ./account { coordinator, director, educator }
-import ./days { drawn_spans }
-import ./head_counts { add_room, row, set_counts }
-import ./main { monday, play }
-import ./problems { plan_a_short_day }
+import ./helpers/accounts { coordinator, director, educator }
+import ./helpers/entering { add_room, add_shift, hire, plan_a_short_day, row, set_counts, working }
+import ./helpers/reading { drawn_spans }
+import ./main { Lag, monday, play }
 import ./rooms
-import ./shifts { add_shift, hire, Lag, working }
+import ./shifts
 
 with scenarios
 

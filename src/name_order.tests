@@ -5,11 +5,10 @@ import unicode
 import server/scenarios { TestClient }
 import ../share/ratios { Children }
 import ../share/spans { span }
-import ./account { coordinator }
-import ./head_counts { add_room, row, set_counts }
-import ./lending { day_of, load_sample }
+import ./helpers/accounts { coordinator }
+import ./helpers/entering { add_room, add_shift, hire, load_sample, row, set_counts, working }
+import ./helpers/reading { day_of }
 import ./main { play }
-import ./shifts { add_shift, hire, working }
 import ./spelling { is_same_name }
 
 with scenarios

@@ -10,16 +10,16 @@ import server/store
 import ../share/center { Adult, AdultId, Room, RoomId }
 import ../share/ratios { Children }
 import ../share/spans { span }
-import ./account { director }
 import ./adults
-import ./coverage { count_of }
-import ./day { acorns, birches, Day, Merge, shift_of }
+import ./day { Day, Merge }
 import ./days
-import ./invitations { ask_for_link, joins_by }
+import ./helpers/accounts { ask_for_link, director, id_of, invited, joins_by }
+import ./helpers/entering { add_shift, working }
+import ./helpers/plans { acorns, birches, count_of, shift_of }
+import ./helpers/reading { saved_shifts }
 import ./main { date_of, monday, play_on }
-import ./people { id_of, invited }
+import ./people
 import ./roles { Role }
-import ./shifts { add_shift, saved_shifts, working }
 import ./state { SavedDay }
 import ./weeks
 

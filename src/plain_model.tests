@@ -7,12 +7,14 @@ import server/scenarios { TestClient }
 import ../share/center { Adult, AdultId, Room, RoomId }
 import ../share/ratios { Children, Ratios }
 import ../share/spans { Span }
-import ./account { coordinator, director, educator }
 import ./adults
-import ./day { Day, HeadCount, Loan, Merge, Shift, shift_of }
+import ./day { Day, HeadCount, Loan, Merge, Shift }
 import ./days { DayView }
-import ./head_counts { set_counts }
-import ./lending { loan_of }
+import ./helpers/accounts { coordinator, director, educator }
+import ./helpers/entering { add_shift, listed, loan_of, row, set_counts }
+import ./helpers/plans { shift_of }
+import ./helpers/reading { caution }
+import ./lending
 import ./loans { Roster }
 import ./main { monday, play }
 import ./merges { Limits }
@@ -21,8 +23,7 @@ import ./policy
 import ./problems
 import ./problems { LoanView, Overflow, Shortage }
 import ./rooms
-import ./shifts { add_shift, details_of, listed }
-import ./suggestions { caution }
+import ./shifts { details_of }
 import ./timetable { Timetable }
 
 const places = [1, 2, 3, 4, 5]
@@ -490,9 +491,8 @@ fn enter(dee: TestClient, center: Center) {
     set_counts(
       dee,
       RoomId(place),
-      center.head_counts(place).map(count => {
-        head_counts.row(count.span.from, count.span.to, count.children)
-      }),
+      center.head_counts(place)
+        .map(count => { row(count.span.from, count.span.to, count.children) }),
     )
   }
 }

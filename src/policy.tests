@@ -1,6 +1,6 @@
 import test_tabs { css }
 import server/scenarios
-import ./account { coordinator, director }
+import ./helpers/accounts { coordinator, director }
 import ./main { play }
 
 with scenarios

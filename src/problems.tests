@@ -1,32 +1,13 @@
 import test_tabs { css }
-import server/scenarios { TestClient, wait }
+import server/scenarios { wait }
 import ../share/ratios { Children }
 import ../share/spans { span }
-import ./account { coordinator, educator }
-import ./days { drawn_spans }
-import ./head_counts { add_room, row, set_counts }
+import ./helpers/accounts { coordinator, educator }
+import ./helpers/entering { add_room, add_shift, hire, plan_a_short_day, row, set_counts, working }
+import ./helpers/reading { caution, drawn_spans }
 import ./main { play }
-import ./shifts { add_shift, hire, working }
-import ./suggestions { caution }
 
 with scenarios
-
-// Acorns is an adult short during Maya's lunch, when Birches has the places and the adults to take
-// it in. Cedars is overfull and two short in the morning, and nothing would cover that.
-pub fn plan_a_short_day(cora: TestClient) -> (RoomId, RoomId, RoomId) {
-  (acorns, birches, cedars) =
-    (add_room("Acorns", 6), add_room("Birches", 10), add_room("Cedars", 8))
-  set_counts(cora, acorns, [row(800, 1600, Children { toddlers: 3 })])
-  set_counts(cora, birches, [
-    row(800, 1215, Children { twos: 5 }),
-    row(1215, 1600, Children { twos: 7 }),
-  ])
-  set_counts(cora, cedars, [row(900, 1000, Children { preschool: 11 })])
-  add_shift(cora, working(hire("Maya"), acorns, span(800, 1600), breaks: [span(1200, 1245)]))
-  add_shift(cora, working(hire("Tom"), birches, span(800, 1600)))
-  add_shift(cora, working(hire("Ines"), birches, span(1000, 1600)))
-  (acorns, birches, cedars)
-}
 
 test "each shortage is listed in order, with its size and the merges that cover it" with test_tabs {
   play(() => {

@@ -7,15 +7,17 @@ import server/scenarios { Reply, TestClient }
 import ../share/center { Adult, AdultId, RoomId }
 import ../share/ratios { Children }
 import ../share/spans { span }
-import ./account { coordinator }
 import ./adults
 import ./day { Merge }
 import ./days
-import ./head_counts { add_room, CountSheet, row }
-import ./lending { day_of, loan_of }
+import ./head_counts { CountSheet }
+import ./helpers/accounts { coordinator }
+import ./helpers/entering { add_room, hire, listed, loan_of, row, working }
+import ./helpers/reading { day_of }
+import ./lending
 import ./main { monday, play }
 import ./merging
-import ./shifts { hire, listed, working }
+import ./shifts
 
 with scenarios
 

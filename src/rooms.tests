@@ -2,9 +2,10 @@ import test_tabs { css }
 import server/scenarios
 import ../share/ratios { Children }
 import ../share/spans { time_at }
-import ./account { coordinator, director }
 import ./days
-import ./head_counts { CountRow, row, set_counts }
+import ./head_counts { CountRow }
+import ./helpers/accounts { coordinator, director }
+import ./helpers/entering { row, set_counts }
 import ./main { monday, play }
 
 with scenarios

@@ -1,9 +1,9 @@
 import test_tabs { css }
 import server/scenarios
-import ./account { coordinator, director }
 import ./days
+import ./helpers/accounts { coordinator, director }
+import ./helpers/entering { hire }
 import ./main { monday, play }
-import ./shifts { hire }
 
 with scenarios
 

@@ -1,46 +1,15 @@
 import tasks
 import test_tabs { css }
-import server/scenarios { TestClient, kill, start, wait }
+import server/scenarios { kill, start, wait }
 import ../share/center { Adult }
-import ../share/spans { span }
-import ./account { coordinator, director, educator }
-import ./adults
-import ./days { DayView, drawn_spans }
-import ./head_counts { add_room, row, set_counts }
-import ./main { monday, play }
 import ../share/ratios { Children }
+import ../share/spans { span }
+import ./helpers/accounts { coordinator, director, educator }
+import ./helpers/entering { add_room, add_shift, hire, row, set_counts, working }
+import ./helpers/reading { drawn_spans, saved_shifts }
+import ./main { Lag, monday, play }
 
 with scenarios
-
-pub fn hire(name: Str) -> AdultId { director().send(Server.adults.add(Adult { name })) }
-
-pub fn working(adult: AdultId, room: RoomId, hours: Span, breaks: List<Span> = []) -> ShiftDetails {
-  details_of(Shift { id: ShiftId(0), adult, room, span: hours, breaks })
-}
-
-pub fn add_shift(
-  planner: TestClient,
-  details: ShiftDetails,
-  date: time.Date = monday,
-) -> ignorable ShiftId {
-  planner.send(Server.shifts.add(date, details))
-}
-
-pub fn saved_shifts(reader: TestClient, date: time.Date = monday) -> List<ShiftDetails> {
-  reader.send(Server.days.get(date)).shifts.map(shift => copy shift.details)
-}
-
-// What the dialog for a handover would list.
-pub fn listed(day: DayView, adult: AdultId) -> Seen<List<ListedShift>> {
-  own = day.shifts.filter(shift => shift.details.adult == adult)
-  Seen.of(own.map(shift => ListedShift {
-    details: shift.details,
-    loans: shift.loans.map(lent => lent.loan),
-  }))
-}
-
-// How many milliseconds late someone is in a race. Each input also runs the tasks in a new order.
-pub type Lag = Int where 0 <= it < 10
 
 test "when four coordinators place one adult at once, just one of them succeeds" (lags: [Lag; 4]) {
   set_time_limit(5m)

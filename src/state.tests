@@ -1,11 +1,10 @@
 // These tests break each rule on purpose. The mutations never do, so nothing else would notice if
 // one were weakened or removed.
 
-import ../share/center { ShiftId }
 import ../share/ratios { Children }
 import ../share/spans { Span, span }
-import ./coverage { count_of }
-import ./day { acorns, birches, cedars, HeadCount, lent, Merge, shift_of }
+import ./day { HeadCount, Merge }
+import ./helpers/plans { acorns, birches, cedars, count_of, lent, shift_of }
 
 // Ines works in Birches tomorrow, and Leo worked in Cedars last month. Tom and Acorns are in no
 // plan.

@@ -2,15 +2,14 @@
 import test_tabs { css }
 import server/scenarios
 import ../share/spans { span }
-import ./account { educator }
 import ./day { Merge }
-import ./lending { day_of, lend, load_sample, room_called }
+import ./helpers/accounts { educator }
+import ./helpers/entering { lend, load_sample }
+import ./helpers/reading { caution, day_of, room_called }
 import ./main { monday, play }
 import ./merging
 
 with scenarios
-
-pub const caution = "Suggestions only, not in the plan. Two may not work together."
 
 test "a shortage says that its suggestions aren't in the plan, on a phone and on paper"
     with test_tabs {

@@ -3,10 +3,9 @@ import test_tabs { BrowserTab, css }
 import server/scenarios { wait }
 import ../share/ratios { Children }
 import ../share/spans { span }
-import ./account { director }
-import ./head_counts { add_room, row, set_counts }
+import ./helpers/accounts { director }
+import ./helpers/entering { add_room, add_shift, hire, row, set_counts, working }
 import ./main { play }
-import ./shifts { add_shift, hire, working }
 
 with scenarios
 

@@ -2,13 +2,11 @@ import test_tabs { css }
 import server/scenarios { move_clock }
 import ../share/ratios { Children }
 import ../share/spans { span }
-import ./account { coordinator, educator }
-import ./days { drawn_spans }
-import ./head_counts { row, set_counts }
 import ./copying
+import ./helpers/accounts { coordinator, educator }
+import ./helpers/entering { add_shift, hire, plan_a_short_day, row, set_counts, working }
+import ./helpers/reading { drawn_spans }
 import ./main { date_of, monday, play }
-import ./problems { plan_a_short_day }
-import ./shifts { add_shift, hire, working }
 
 with scenarios
 
