@@ -9,10 +9,10 @@ import ./account
 import ./adults
 import ./copying
 import ./day { Loan, Merge }
-import ./days
 import ./head_counts { CountSheet }
 import ./helpers/accounts { coordinator, director, educator, id_of, invite, invited }
 import ./helpers/entering { add_room, add_shift, hire, loan_of, row, set_counts, working }
+import ./helpers/reading { day_of }
 import ./lending
 import ./main { monday, play }
 import ./merging
@@ -202,5 +202,5 @@ fn change_a_day(dee: TestClient, name: Str, room: RoomId, adult: AdultId) {
 
   tuesday = monday.with_day(2)
   dee.send(Server.copying.copy_day(monday, [tuesday]))
-  dee.send(Server.copying.clear(tuesday, Seen.of(dee.send(Server.days.get(tuesday)).revision)))
+  dee.send(Server.copying.clear(tuesday, Seen.of(day_of(dee, date: tuesday).revision)))
 }

@@ -6,7 +6,6 @@ import ../share/center { Adult, Room }
 import ../share/spans { span }
 import ./adults
 import ./day { Merge }
-import ./days
 import ./helpers/accounts { coordinator, director, educator }
 import ./helpers/entering { add_room, add_shift, hire, load_sample, plan_a_short_day, working }
 import ./helpers/reading { day_of, saved_shifts }
@@ -37,7 +36,7 @@ test "a day is copied to the days that are ticked, without its merges" with test
     expect tab.is_visible("Choose from 1 to 21 days.")
     for target in ["Wednesday, Mar 3", "Monday, Mar 8", "Copy"] { tab.click(target) }
     expect tab.is_visible("Copied to 2 days")
-    expect [2, 3, 8].map(day => cora.send(Server.days.get(monday.with_day(day))).shortages.size)
+    expect [2, 3, 8].map(day => day_of(cora, date: monday.with_day(day)).shortages.size)
       == [0, 2, 2]
     expect saved_shifts(cora, date: monday.with_day(3)) == saved_shifts(cora)
   })
@@ -71,7 +70,7 @@ test "a copy leaves out adults who have left and rooms that have closed" {
     })))
 
     dee.send(Server.copying.copy_day(monday, [tuesday]))
-    copied = dee.send(Server.days.get(tuesday))
+    copied = day_of(dee, date: tuesday)
     expect copied.shifts.map(shift => copy shift.adult_name) == ["Ines"]
       and copied.most_children == 16
   })
@@ -106,7 +105,7 @@ test "a day isn't cleared if someone has just added to it, until that's been see
     tab.click("Clear")
     expect tab.has_text(css("body"), "has changed since") and saved_shifts(cora).size == 4
 
-    revision = cora.send(Server.days.get(monday)).revision
+    revision = day_of(cora).revision
     expect cora.send(Server.copying.clear(monday, Seen.of(revision - 1))) fails e
       and e.code == "changed_elsewhere"
     expect educator("ed").send(Server.copying.clear(monday, Seen.of(revision))) fails e

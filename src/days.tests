@@ -6,7 +6,7 @@ import ../share/spans { span, time_at }
 import ./day { Merge }
 import ./helpers/accounts { coordinator, director, educator, sign_in_by_form }
 import ./helpers/entering { add_room, add_shift, hire, row, set_counts, working }
-import ./helpers/reading { drawn_spans, minute_under }
+import ./helpers/reading { day_of, drawn_spans, minute_under }
 import ./main { date_of, monday, play, set_today }
 import ./merging
 import ./sample
@@ -216,7 +216,7 @@ test "an edit of one period doesn't land on another that someone has moved to it
     set_counts(ann, acorns, [row(700, 800, early), row(800, 1600, late)])
     wait(15s)
     for _ in 0..2 { bo.click("Save") }
-    expect ann.send(Server.days.get(monday)).rooms[0].crowds.last()?.value == late
+    expect day_of(ann).rooms[0].crowds.last()?.value == late
     bo.click("Use theirs")
     bo.click("Save")
     expect bo.texts(css(".crowd b")) == ["3", "8"] and bo.count(css("dialog[open]")) == 0

@@ -12,7 +12,7 @@ import ./day { Merge }
 import ./days { DayView }
 import ./helpers/accounts { coordinator, director, educator, sign_in_by_form }
 import ./helpers/entering { add_shift, hire, lend, listed, load_sample, row, set_counts, working }
-import ./helpers/reading { adult_called, day_of, drawn_spans, room_called }
+import ./helpers/reading { adult_called, day_of, drawn_spans, first_shift_of, room_called }
 import ./main { date_of, Lag, monday, play }
 import ./merging
 import ./shifts { ShiftDetails }
@@ -139,7 +139,7 @@ test "a handover is stopped by an unseen change to that adult's shifts, and by n
     cora = load_sample()
     seen = day_of(cora)
     name = each("Ben Alvarez", "Tom Reed")
-    shift = seen.shifts.first_where(it => it.adult_name == name) else panic("he works")
+    shift = first_shift_of(seen, name)
     match each("add", "edit", "lend") {
       "add" => add_shift(cora, working(shift.details.adult, shift.details.room, span(600, 700)))
       "edit" => {

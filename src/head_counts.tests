@@ -1,9 +1,8 @@
 import server/scenarios { wait }
 import ../share/spans { minute_at, time_at }
-import ./days
 import ./helpers/accounts { coordinator, educator }
 import ./helpers/entering { add_room, row, set_counts }
-import ./helpers/reading { sheet_for }
+import ./helpers/reading { day_of, sheet_for }
 import ./main { date_of, monday, play }
 
 with scenarios
@@ -61,7 +60,7 @@ test "a day can be changed until it's over in every time zone" {
     wait(26h + 50m)  // It's now about 11:50 UTC on Tuesday.
     set_counts(cora, acorns, [row(800, 900, three_twos)])
     wait(20m)
-    expect not cora.send(Server.days.get(monday)).may_change
+    expect not day_of(cora).may_change
     expect set_counts(cora, acorns, []) fails e
       and e.message == "That day is over, so its plan can't be changed."
     set_counts(cora, acorns, [row(800, 900, three_twos)], date: date_of("2029-03-01"))

@@ -10,7 +10,7 @@ import ./copying
 import ./days { ShiftView }
 import ./helpers/accounts { coordinator, director }
 import ./helpers/entering { add_room, add_shift, hire, lend, load_sample, loan_of, working }
-import ./helpers/reading { adult_called, day_of, room_called }
+import ./helpers/reading { adult_called, day_of, first_shift_of, room_called }
 import ./lending
 import ./main { Lag, monday, play }
 import ./rooms
@@ -21,7 +21,7 @@ with scenarios
 // Returns his shift.
 fn lend_ben(cora: TestClient) -> ShiftView {
   expect lend(cora, "Ben", "Maples", span(1400, 1445)) == "saved"
-  day_of(cora).shifts.first_where(it => it.adult_name == "Ben Alvarez") else panic("Ben works")
+  first_shift_of(day_of(cora), "Ben")
 }
 
 fn edit_shift(cora: TestClient, shift: ShiftView, details: ShiftDetails) {
@@ -85,7 +85,7 @@ test "a loan follows its shift to another room, and is marked if that room is sh
     edit_shift(cora, shift, ShiftDetails { ..shift.details, room: room_called(day, "Sprouts") })
     expect loans_listed(cora) == ["Ben Alvarez from Sprouts: true"]
 
-    tom = day.shifts.first_where(it => it.adult_name == "Tom Reed") else panic("Tom works")
+    tom = first_shift_of(day, "Tom")
     edit_shift(cora, tom, ShiftDetails { ..tom.details, to: time_at(14 * 60 + 44) })
     expect loans_listed(cora) == ["Ben Alvarez from Sprouts: false"]
   })

@@ -6,7 +6,7 @@ import ../share/ratios { Children }
 import ../share/spans { span }
 import ./helpers/accounts { coordinator }
 import ./helpers/entering { add_room, add_shift, hire, load_sample, row, set_counts, working }
-import ./helpers/reading { caution, day_of, shortages_of }
+import ./helpers/reading { caution, day_of, first_shift_of, shortages_of }
 import ./main { monday, play }
 import ./shifts
 
@@ -50,8 +50,7 @@ test "each of the sample's shortages lists its loans above its merges" with test
 test "a loan that covers part of a shortage says so, and leaves the rest" with test_tabs {
   play(() => {
     cora = load_sample()
-    leo = day_of(cora).shifts.first_where(it => it.adult_name == "Leo Marsh")
-      else panic("Leo works")
+    leo = first_shift_of(day_of(cora), "Leo")
     cora.send(Server.shifts.remove(monday, leo.id, Seen.of(leo.details)))
     expect shortages_of(day_of(cora))[2] == "Maples 1–6 pm: 1"
     tab = cora.open_tab("/")

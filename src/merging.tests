@@ -7,7 +7,7 @@ import ../share/ratios { Children }
 import ../share/spans { span }
 import ./helpers/accounts { coordinator, director, educator }
 import ./helpers/entering { add_room, add_shift, hire, plan_a_short_day, row, set_counts, working }
-import ./helpers/reading { drawn_spans }
+import ./helpers/reading { day_of, drawn_spans }
 import ./main { Lag, monday, play }
 import ./rooms
 import ./shifts
@@ -55,7 +55,7 @@ test "a suggestion that another coordinator has just spoiled is refused" with te
     set_counts(cora, birches, [row(800, 1600, children)])
     wait(5s)
     expect tab.is_visible("As the plan stands now, that would leave Birches {harm}.")
-    expect cora.send(Server.days.get(monday)).merges.is_empty()
+    expect day_of(cora).merges.is_empty()
   })
 }
 
@@ -114,7 +114,7 @@ test "the server refuses a merge that the page would never offer" {
       cora.send(Server.merging.add(monday, at_lunch(birches, [acorns])))
     }
 
-    expect cora.send(Server.days.get(monday)).merges.size == 1
+    expect day_of(cora).merges.size == 1
     for merge in [
       at_lunch(cedars, [acorns]),
       at_lunch(acorns, [cedars]),
@@ -173,7 +173,6 @@ test "a merge can run until 11:59 pm, but not until midnight" {
     expect refusal_of(cora, Merge { host, guests: [guest], span: span(2320, 2400) })
       == "A merge has to end by 11:59 pm."
     cora.send(Server.merging.add(monday, Merge { host, guests: [guest], span: span(2320, 2359) }))
-    expect cora.send(Server.days.get(monday)).merges.map(it => it.shown.merge.span)
-      == [span(2320, 2359)]
+    expect day_of(cora).merges.map(it => it.shown.merge.span) == [span(2320, 2359)]
   })
 }

@@ -12,11 +12,10 @@ import ../share/ratios { Children }
 import ../share/spans { span }
 import ./adults
 import ./day { Day, Merge }
-import ./days
 import ./helpers/accounts { ask_for_link, director, id_of, invited, joins_by }
 import ./helpers/entering { add_shift, working }
 import ./helpers/plans { acorns, birches, count_of, shift_of }
-import ./helpers/reading { saved_shifts }
+import ./helpers/reading { day_of, saved_shifts }
 import ./main { date_of, monday, play_on }
 import ./people
 import ./roles { Role }
@@ -132,7 +131,7 @@ test "a plan for 2072 opens, takes nothing new, and can be cleared" with test_ta
     tab.click("Save")
     expect tab.has_text(css("dialog"), refusal) and saved_shifts(dee, date: far_day)[0] == shift
     for target in ["Cancel", "More", "Clear this day", "Clear"] { tab.click(target) }
-    expect dee.send(Server.days.get(far_day)).is_empty
+    expect day_of(dee, date: far_day).is_empty
   })
 }
 
@@ -149,7 +148,7 @@ test "a plan for 2072 can be copied to a near day, and can lose its entries" wit
 
     tab.click("Undo: Move Acorns into Birches, 7–8 am")
     for target in ["Tom in Birches, 8–10 am", "Remove shift"] { tab.click(target) }
-    shown = dee.send(Server.days.get(far_day))
+    shown = day_of(dee, date: far_day)
     expect shown.shifts.is_empty() and shown.merges.is_empty() and shown.most_children == 2
   })
 }
@@ -162,7 +161,7 @@ test "a merge that ends at midnight opens, lets its day be changed, and can be u
     tab = dee.open_tab("/")
     expect tab.texts(css(".planned-merge h3")) == ["11:20 pm–12 am"]
     tab.click("Undo: Move Acorns into Birches, 11:20 pm–12 am")
-    expect dee.send(Server.days.get(monday)).merges.is_empty()
+    expect day_of(dee).merges.is_empty()
   })
 }
 

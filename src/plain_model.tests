@@ -13,7 +13,7 @@ import ./days { DayView }
 import ./helpers/accounts { coordinator, director, educator }
 import ./helpers/entering { add_shift, listed, loan_of, row, set_counts }
 import ./helpers/plans { shift_of }
-import ./helpers/reading { caution }
+import ./helpers/reading { caution, day_of }
 import ./lending
 import ./loans { Roster }
 import ./main { monday, play }
@@ -508,7 +508,7 @@ fn is_lent(dee: TestClient, center: Center, errand: Errand) -> Bool {
 
 // Returns the day that's shown.
 fn expect_day(dee: TestClient, center: Center) -> DayView {
-  shown = dee.send(Server.days.get(monday))
+  shown = day_of(dee)
   expect_problems(center, shown.shortages, shown.overflows)
   expect shown.merges.map(it => (move_of(it.shown.merge), it.still_works))
     == center.moves.sorted_by(move => move.from).map(move => (move, center.is_fine_during(move)))

@@ -9,7 +9,6 @@ import ../share/ratios { Children }
 import ../share/spans { span }
 import ./adults
 import ./day { Merge }
-import ./days
 import ./head_counts { CountSheet }
 import ./helpers/accounts { coordinator }
 import ./helpers/entering { add_room, hire, listed, loan_of, row, working }
@@ -180,9 +179,7 @@ fn Ids.merge(self, host: Place, guest: Place) -> Merge {
 }
 
 fn Ids.plan_shown_to(self, reader: TestClient) -> Plan {
-  shown = reader.send(Server.days.get(monday)) catch e {
-    panic("the day can't be read: {e.message}")
-  }
+  shown = day_of(reader) catch e { panic("the day can't be read: {e.message}") }
 
   Plan {
     shifts: shown.shifts

@@ -2,10 +2,10 @@ import test_tabs { css }
 import server/scenarios
 import ../share/ratios { Children }
 import ../share/spans { time_at }
-import ./days
 import ./head_counts { CountRow }
 import ./helpers/accounts { coordinator, director }
 import ./helpers/entering { row, set_counts }
+import ./helpers/reading { day_of }
 import ./main { monday, play }
 
 with scenarios
@@ -70,7 +70,7 @@ test "a room can't close or be deleted while children are expected in it" with t
 
     set_counts(dee, id, [], date: tuesday)
     _ = dee.send(closing)
-    expect [monday, tuesday].map(date => dee.send(Server.days.get(date)).rooms.size) == [1, 0]
+    expect [monday, tuesday].map(date => day_of(dee, date: date).rooms.size) == [1, 0]
     expect set_counts(dee, id, rows, date: tuesday) fails e
       and e.message == "Acorns will have closed by that day."
 

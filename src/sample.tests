@@ -1,8 +1,8 @@
 import test_tabs { css }
 import server/scenarios
-import ./days
 import ./helpers/accounts { coordinator, director }
 import ./helpers/entering { hire }
+import ./helpers/reading { day_of }
 import ./main { monday, play }
 
 with scenarios
@@ -13,7 +13,7 @@ test "a director loads the sample, whose first day has four shortages" with test
     tab.click("Load a sample center")
     expect tab.texts(css(".shortage header small"))
       == ["12:30–1 pm · 30 min", "2–2:45 pm · 45 min", "3–3:30 pm · 30 min", "5–5:30 pm · 30 min"]
-    expect director().send(Server.days.get(monday.with_day(2))).shortages.is_empty()
+    expect day_of(director(), date: monday.with_day(2)).shortages.is_empty()
   })
 }
 

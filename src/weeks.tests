@@ -5,7 +5,7 @@ import ../share/spans { span }
 import ./copying
 import ./helpers/accounts { coordinator, educator }
 import ./helpers/entering { add_shift, hire, plan_a_short_day, row, set_counts, working }
-import ./helpers/reading { drawn_spans }
+import ./helpers/reading { day_of, drawn_spans }
 import ./main { date_of, monday, play }
 
 with scenarios
@@ -59,7 +59,7 @@ test "the first and last dates that there are can be read" {
       each(time.Date { year: 0, month: 1, day: 1 }, time.Date { year: 9999, month: 12, day: 31 }),
     )
     expect ed.send(Server.weeks.get(date)).any(day => day.date == date)
-    expect ed.send(Server.days.get(date)).is_empty
+    expect day_of(ed, date: date).is_empty
   })
 }
 

@@ -4,7 +4,7 @@ import time
 import server/scenarios { TestClient }
 import ../../share/center { AdultId, RoomId }
 import ../../share/spans { span, Span }
-import ../days { DayView }
+import ../days { DayView, ShiftView }
 import ../head_counts { CountSheet }
 import ../main { monday }
 import ../shifts { ShiftDetails }
@@ -22,16 +22,21 @@ pub fn adult_called(day: DayView, name: Str) -> AdultId {
     else panic("nobody has that name")
 }
 
+pub fn first_shift_of(day: DayView, name: Str) -> ShiftView {
+  adult = adult_called(day, name)
+  day.shifts.first_where(shift => shift.details.adult == adult) else panic("they have no shift")
+}
+
 pub fn shortages_of(day: DayView) -> List<Text> {
   day.shortages.map(it => "{it.room_name} {it.span.text()}: {it.missing}")
 }
 
 pub fn saved_shifts(reader: TestClient, date: time.Date = monday) -> List<ShiftDetails> {
-  reader.send(Server.days.get(date)).shifts.map(shift => copy shift.details)
+  day_of(reader, date: date).shifts.map(shift => copy shift.details)
 }
 
 pub fn sheet_for(reader: TestClient, room: RoomId, date: time.Date = monday) -> CountSheet {
-  shown = reader.send(Server.days.get(date)).rooms.first_where(it => it.id == room)
+  shown = day_of(reader, date: date).rooms.first_where(it => it.id == room)
   shown?.sheet else CountSheet { rows: [] }
 }
 
