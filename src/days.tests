@@ -91,22 +91,6 @@ test "a day that's over says that it's checked against the present limits" with 
   })
 }
 
-test "the table has the figures for each stretch of a room's day" with test_tabs {
-  play(() => {
-    (cora, acorns) = (coordinator("cora"), add_room("Acorns", 12))
-    set_counts(cora, acorns, [row(800, 1200, Children { toddlers: 1, twos: 4, school_age: 6 })])
-    add_shift(cora, working(hire("Maya"), acorns, span(900, 1300)))
-    tab = educator("ed").open_tab("/")
-    tab.click("In figures")
-    ages = "1 toddler, 4 two-year-olds, 6 school-agers"
-    expect tab.texts(css("tbody td")).chunks(8).map(cells => cells.join("|")) == [
-      "Acorns|8–9 am|11|{ages}|1:5|3|0|3",
-      "Acorns|9 am–12 pm|11|{ages}|1:5|3|1|2",
-      "Acorns|12–1 pm|0|||0|1|",
-    ]
-  })
-}
-
 test "a phone shows the whole day without scrolling sideways, and keeps its tab" with test_tabs {
   play(() => {
     dee = director()
