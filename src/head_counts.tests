@@ -1,3 +1,4 @@
+import test_tabs { css }
 import server/scenarios { wait }
 import ../share/spans { minute_at, time_at }
 import ./helpers/accounts { coordinator, educator }
@@ -70,5 +71,73 @@ test "a day can be changed until it's over in every time zone" {
       [row(800, 900, three_twos)],
       date: date_of("9999-12-31"),
     ) fails e and e.message == "The last day that can be planned is March 1, 2029."
+  })
+}
+
+// ## Through the page
+
+test "a coordinator enters head counts, and sees the adults that they need" with test_tabs {
+  play(() => {
+    _ = add_room("Acorns", 12)
+    tab = coordinator("cora").open_tab("/")
+    tab.click("Children in Acorns")
+    tab.click("Add a period")
+    tab.type("End of period 1", "12:30")
+    tab.type("Preschool in period 1", "11")
+    tab.click("Add a period")
+    expect tab.value("Preschool in period 2") == "11"
+    tab.type("Start of period 2", "12:00")
+    tab.type("Infants in period 2", "2")
+    tab.click("Save")
+    expect tab.is_visible("This overlaps 8 am–12:30 pm.")
+    tab.type("Start of period 2", "12:30")
+    tab.click("Save")
+
+    expect tab.texts(css(".crowd b")) == ["11", "13"] and tab.texts(css(".overfull b")) == ["13"]
+    expect tab.texts(css(".crowd .if-roomy")) == ["at 1:10", "at 1:4"]
+    expect tab.attribute(css(".overfull"), "data-tip")
+      == "12:30–5 pm: 2 infants, 11 preschoolers, at 1:4"
+    expect tab.texts(css(".steps .missing")) == ["+2", "+4"]
+    expect tab.has_text(css("hgroup"), "Last changed by cora")
+  })
+}
+
+test "two coordinators edit one room's head counts at once, and neither's work is lost"
+    with test_tabs {
+  play(() => {
+    (ann, acorns) = (coordinator("ann"), add_room("Acorns", 12))
+    set_counts(ann, acorns, [
+      row(800, 1200, Children { twos: 3 }),
+      row(1200, 1600, Children { twos: 4 }),
+    ])
+    (first, second) = (ann.open_tab("/"), coordinator("bo").open_tab("/"))
+    for tab in [first, second] { tab.click("Children in Acorns") }
+    first.type("Twos in period 1", "5")
+    second.type("Twos in period 2", "9")
+    first.click("Save")
+    wait(15s)
+    second.click("Save")
+    expect second.is_visible("Children in Acorns") and second.value("Twos in period 1") == "5"
+    second.click("Save")
+    expect second.texts(css(".crowd b")) == ["5", "9"]
+  })
+}
+
+test "an edit of one period doesn't land on another that someone has moved to its start"
+    with test_tabs {
+  play(() => {
+    (ann, acorns) = (coordinator("ann"), add_room("Acorns", 12))
+    (early, late) = (Children { infants: 2, twos: 1 }, Children { infants: 2, twos: 6 })
+    set_counts(ann, acorns, [row(800, 900, early), row(900, 1600, late)])
+    bo = coordinator("bo").open_tab("/")
+    bo.click("Children in Acorns")
+    bo.type("Infants in period 1", "")
+    set_counts(ann, acorns, [row(700, 800, early), row(800, 1600, late)])
+    wait(15s)
+    for _ in 0..2 { bo.click("Save") }
+    expect day_of(ann).rooms[0].crowds.last()?.value == late
+    bo.click("Use theirs")
+    bo.click("Save")
+    expect bo.texts(css(".crowd b")) == ["3", "8"] and bo.count(css("dialog[open]")) == 0
   })
 }

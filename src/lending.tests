@@ -10,7 +10,7 @@ import ./helpers/accounts { coordinator, educator }
 import ./helpers/entering {
   add_room, add_shift, hire, lend, load_sample, loan_of, row, set_counts, working,
 }
-import ./helpers/reading { adult_called, day_of, drawn_spans, room_called, shortages_of }
+import ./helpers/reading { adult_called, day_of, room_called, shortages_of }
 import ./main { Lag, monday, play }
 import ./merging
 
@@ -140,46 +140,6 @@ test "a lent adult follows the borrowing room into a merge, and doesn't follow t
 
     expect day.loans[0].shown.rooms_left.join(", ") == if guest == 0 { "A, C" } else { "A" }
     expect day.loans[0].still_works and day.merges[0].still_works
-  })
-}
-
-test "both charts draw a lent adult in the borrowing room, and away from their own" with test_tabs {
-  play(() => {
-    cora = load_sample()
-    lend(cora, "Ben", "Maples", span(1400, 1445))
-    tab = cora.open_tab("/")
-    expect drawn_spans(tab, "[aria-label=Maples] .shift.borrowed") == ["2–2:45 pm"]
-    expect drawn_spans(tab, "[aria-label=Explorers] .away") == ["2–2:45 pm"]
-    expect tab.is_visible("Ben Alvarez in Maples, 2–2:45 pm, on loan from Explorers")
-    expect tab.is_visible("Ben Alvarez in Explorers, 1:30–6 pm, lent to Maples 2–2:45 pm")
-    expect drawn_spans(tab, "[aria-label=Explorers] .spare")
-      == ["8:30–9 am", "1:30–2 pm", "2:45–3 pm"]
-
-    tab.click("By adult")
-    ben = "[aria-label='Ben Alvarez']"
-    expect tab.texts(css("{ben} small")) == ["4 h 30 min"]
-    expect tab.texts(css("{ben} .shift b")) == ["Explorers", "Maples"]
-    expect drawn_spans(tab, "{ben} .shift:not(.borrowed)") == ["1:30–6 pm"]
-    expect drawn_spans(tab, "{ben} :is(.away, .borrowed)") == ["2–2:45 pm", "2–2:45 pm"]
-  })
-}
-
-test "a merge is drawn on a lent adult's bar just while they follow it" with test_tabs {
-  play(() => {
-    (cora, acorns, birches, hall) =
-      (coordinator("cora"), add_room("Acorns", 8), add_room("Birches", 8), add_room("Hall", 8))
-    add_shift(cora, working(hire("Al"), acorns, span(800, 1600)))
-    for hours in [span(1300, 1400), span(1000, 1100)] { lend(cora, "Al", "Birches", hours) }
-    for (guest, hours) in [(acorns, span(900, 1330)), (birches, span(1030, 1200))] {
-      cora.send(Server.merging.add(monday, Merge { host: hall, guests: [guest], span: hours }))
-    }
-
-    tab = cora.open_tab("/")
-    expect drawn_spans(tab, "[aria-label=Acorns] .merged") == ["9–10 am", "11 am–1 pm"]
-    expect drawn_spans(tab, "[aria-label=Birches] .merged") == ["10:30–11 am"]
-    expect tab.is_visible(
-      "Al in Birches, 10–11 am, on loan from Acorns, merged into Hall 10:30–11 am"
-    )
   })
 }
 

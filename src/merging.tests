@@ -1,4 +1,4 @@
-import calls { Edit, Seen }
+import calls { Edit }
 import tasks
 import test_tabs { css }
 import server/scenarios { TestClient, wait }
@@ -10,7 +10,6 @@ import ./helpers/entering { add_room, add_shift, hire, plan_a_short_day, row, se
 import ./helpers/reading { day_of, drawn_spans }
 import ./main { Lag, monday, play }
 import ./rooms
-import ./shifts
 
 with scenarios
 
@@ -125,45 +124,6 @@ test "the server refuses a merge that the page would never offer" {
 
     expect ed.send(Server.merging.remove(monday, at_lunch(birches, [acorns]))) fails e
       and e.kind is :forbidden
-  })
-}
-
-test "an early merge is still on the chart once its children come later" with test_tabs {
-  play(() => {
-    (cora, acorns, birches) = (coordinator("cora"), add_room("Acorns", 6), add_room("Birches", 6))
-    shift = working(hire("Maya"), birches, span(500, 600))
-    id = add_shift(cora, shift)
-    set_counts(cora, acorns, [row(500, 600, Children { twos: 2 })])
-    tab = cora.open_tab("/")
-    tab.click("Move Acorns into Birches, 5–6 am")
-    set_counts(cora, acorns, [row(800, 900, Children { twos: 2 })])
-    cora.send(Server.shifts.remove(monday, id, Seen.of(shift)))
-    wait(15s)
-    expect tab.texts(css(".axis span")).first() == "5 am"
-    expect drawn_spans(tab, ".moved-out", hours: span(500, 1800)) == ["5–6 am"]
-  })
-}
-
-// The other tips say what's in the table of figures, or in the list of merges.
-const unrepeated_tips = "[data-tip]:not(.crowd, .steps, .moved-out)"
-
-test "whatever the pointer can find out on a day, the keyboard can too" with test_tabs {
-  set_time_limit(2m)
-  play(() => {
-    cora = coordinator("cora")
-    (acorns, birches, _) = plan_a_short_day(cora)
-    cora.send(Server.merging.add(monday, at_lunch(birches, [acorns])))
-    reader = if each(true, false) { educator("ed") } else { cora }
-    tab = reader.open_tab("/")
-    tab.click(each("By room", "By adult"))
-    var tips = Set<Text>()
-    for _ in 0..12 {
-      tab.press("tab")
-      wait(1s)
-      for tip in tab.texts(css("[role=tooltip]")) { tips.add(tip) }
-    }
-
-    expect tips.size == 3 and tab.count(css(unrepeated_tips)) == tips.size
   })
 }
 

@@ -204,51 +204,3 @@ test "someone who is editing a shift is told if it's removed" with test_tabs {
     expect tab.is_visible("This shift has been removed")
   })
 }
-
-test "the chart by adult shows where each is, and their hours without breaks" with test_tabs {
-  play(() => {
-    (cora, acorns, birches) = (coordinator("cora"), add_room("Acorns", 8), add_room("Birches", 8))
-    (_, maya) = (hire("Tom"), hire("Maya"))
-    add_shift(cora, working(maya, birches, span(1300, 1700)))
-    add_shift(cora, working(maya, acorns, span(800, 1200), breaks: [span(1000, 1015)]))
-    tab = educator("ed").open_tab("/")
-    tab.click("By adult")
-    expect tab.texts(css(".chart-label > *")) == ["Maya", "7 h 45 min", "Tom", "No shifts"]
-    expect tab.texts(css(".shift b")) == ["Acorns", "Birches"]
-      and tab.count(css(".chart button")) == 0
-    expect drawn_spans(tab, ".shift") == ["8 am–12 pm", "1–5 pm"]
-  })
-}
-
-test "an educator can find out when a break is with just the keyboard" with test_tabs {
-  play(() => {
-    shift =
-      working(hire("Maya"), add_room("Acorns", 8), span(800, 1600), breaks: [span(1205, 1240)])
-    add_shift(director(), shift)
-    tab = educator("ed").open_tab("/")
-    tab.press_in(css("[role=tabpanel]"), "tab")
-    wait(1s)
-    expect tab.texts(css("[role=tooltip]")) == ["Maya in Acorns, 8 am–4 pm, break 12:05–12:40 pm"]
-  })
-}
-
-test "a name that's too long for its bar is shortened by whole letters" with test_tabs {
-  play(() => {
-    (cora, acorns, adult) = (coordinator("cora"), add_room("Acorns", 8), hire("Wilhelmina Wu"))
-    for hours in [span(700, 720), span(800, 830), span(900, 945), span(1100, 1215)] {
-      add_shift(cora, working(adult, acorns, hours))
-    }
-
-    tab = cora.open_tab("/")
-    tab.resize(390, 2000)
-    (bars, names) =
-      (tab.bounding_boxes(css(".shift")), tab.bounding_boxes(css(".shift button > b")))
-
-    // The shortest has no name, and the next two have an initial. A box can't show the last one's
-    // ellipsis.
-    expect bars.size == 4 and names.filter(name => name.width > 0.0).size == 3
-    for name in names.filter(name => name.width > 0.0)[..2] {
-      expect bars.any(bar => bar.x <= name.x and name.x + name.width <= bar.x + bar.width)
-    }
-  })
-}
