@@ -158,6 +158,19 @@ test "both charts draw a lent adult in the borrowing room, and away from their o
   })
 }
 
+test "a loan that begins with its shift has a bar of its own, which opens that shift"
+    with test_tabs {
+  play(() => {
+    cora = load_sample()
+    expect lend(cora, "Ben", "Acorns", span(1330, 1500)) == "saved"
+    tab = cora.open_tab("/days/{monday}?tab=adults")
+    expect tab.texts(css("[aria-label='Ben Alvarez'] .shift b")) == ["Explorers", "Acorns"]
+    tab.click("Ben Alvarez in Acorns, 1:30–3 pm, on loan from Explorers")
+    expect tab.texts(css("dialog h2")) == ["Ben Alvarez's shift"]
+    expect tab.is_visible("Lent to Acorns, 1:30–3 pm. The loan goes with this shift.")
+  })
+}
+
 test "a merge is drawn on a lent adult's bar just while they follow it" with test_tabs {
   play(() => {
     (cora, acorns, birches, hall) =

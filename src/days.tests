@@ -3,7 +3,7 @@
 import test_tabs { css, open_blank_tab }
 import server/scenarios { move_clock, wait }
 import ./helpers/accounts { director, educator, sign_in_by_form }
-import ./helpers/entering { add_room }
+import ./helpers/entering { add_room, load_sample }
 import ./main { date_of, monday, play, set_today }
 import ./sample
 
@@ -18,6 +18,15 @@ test "the first screen is today's, and says what's missing from a new center" wi
     tab.type("Date", "2027-04-15")
     wait(2s)
     expect tab.texts(css("h1")) == ["Thursday, Apr 15"]
+  })
+}
+
+test "an address that has no screen says so, and leads to today" with test_tabs {
+  play(() => {
+    tab = load_sample().open_tab(each("/nowhere", "/days/2027-02-30"))
+    expect tab.texts(css("h1")) == ["There's nothing at this address."]
+    tab.click("Go to today's plan")
+    expect tab.address() == "/days/{monday}"
   })
 }
 

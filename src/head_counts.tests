@@ -1,8 +1,8 @@
-import test_tabs { css }
+import test_tabs { BrowserTab, css }
 import server/scenarios { wait }
 import ../share/spans { minute_at, time_at }
 import ./helpers/accounts { coordinator, educator }
-import ./helpers/entering { add_room, row, set_counts }
+import ./helpers/entering { add_room, load_sample, row, set_counts }
 import ./helpers/reading { day_of, sheet_for }
 import ./main { date_of, monday, play }
 
@@ -100,6 +100,25 @@ test "a coordinator enters head counts, and sees the adults that they need" with
     expect tab.texts(css(".steps .missing")) == ["+2", "+4"]
     expect tab.has_text(css("hgroup"), "Last changed by cora")
   })
+}
+
+test "a new period carries on from the last, and ends by 11:59 pm" with test_tabs {
+  play(() => {
+    tab = load_sample().open_tab("/")
+    for target in ["Children in Maples", "Add a period"] { tab.click(target) }
+    expect period_in(tab, 5) == ["18:00", "19:00", "9"]
+    tab.type("End of period 5", "23:30")
+    tab.click("Add a period")
+    expect period_in(tab, 6) == ["23:30", "23:59", "9"]
+    tab.click("Save")
+    expect tab.count(css(".shortage")) == 5
+    expect tab.texts(css(".shortage:nth-of-type(5) header :is(h3, small, .badge)"))
+      == ["Maples", "6–11:59 pm · 5 h 59 min", "Needs 1 more adult"]
+  })
+}
+
+fn period_in(tab: BrowserTab, number: Int) -> List<Text> {
+  ["Start of", "End of", "Preschool in"].map(field => tab.value("{field} period {number}"))
 }
 
 test "two coordinators edit one room's head counts at once, and neither's work is lost"

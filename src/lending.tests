@@ -176,6 +176,24 @@ test "a coordinator enters a loan by hand, and is told why one is refused" with 
   })
 }
 
+test "the dialog for a loan lists the shifts of whoever is chosen" with test_tabs {
+  play(() => {
+    tab = load_sample().open_tab("/")
+    tab.click("Lend an adult")
+    tab.type("Adult", "Omar Diaz")
+    expect tab.texts(css("dialog small")) == ["No shifts"]
+    tab.type("Adult", "Hana Sato")
+    expect tab.texts(css("dialog small")) == ["Explorers, 7–9 am · Explorers, 3:30–6 pm"]
+    for (field, text) in [("Borrowing room", "Maples"), ("From", "08:30"), ("To", "09:00")] {
+      tab.type(field, text)
+    }
+
+    tab.click("Save")
+    expect tab.texts(css(".planned-loan :is(h3, p)"))
+      == ["8:30–9 am", "Lend Hana Sato from Explorers to Maples"]
+  })
+}
+
 test "when two coordinators lend from a room with one to spare, there's just one loan" (
   lags: [Lag; 2],
   is_same_adult: Bool,

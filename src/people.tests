@@ -1,6 +1,6 @@
 import test_tabs { css }
 import server/scenarios { anonymous, checkpoint }
-import ./helpers/accounts { director, id_of, invited, mailed_code, signed_in }
+import ./helpers/accounts { director, educator, id_of, invited, mailed_code, signed_in }
 import ./main { play }
 import ./people
 import ./reset
@@ -22,6 +22,13 @@ test "a director invites a coordinator, demotes them, and disables them" with sc
     expect ann.send(Server.people.list()) fails e and e.kind is :forbidden
     office.click("Disable ann@example.com")
     expect ann.send(Server.people.list()) fails e and e.kind is :signed_out
+  })
+}
+
+test "an educator who opens the accounts is refused" with scenarios, test_tabs {
+  play(() => {
+    tab = educator("ed").open_tab("/people")
+    expect tab.texts(css("h1")) == ["You don't have permission to do that."]
   })
 }
 

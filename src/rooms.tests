@@ -1,10 +1,10 @@
 import test_tabs { css }
-import server/scenarios
+import server/scenarios { wait }
 import ../share/ratios { Children }
 import ../share/spans { time_at }
 import ./head_counts { CountRow }
 import ./helpers/accounts { coordinator, director }
-import ./helpers/entering { row, set_counts }
+import ./helpers/entering { load_sample, row, set_counts }
 import ./helpers/reading { day_of }
 import ./main { monday, play }
 
@@ -28,6 +28,35 @@ test "a director adds a room, and then changes its capacity" with test_tabs {
     tab.type("Last day, if the room is closing", "2027-06-30")
     tab.click("Save")
     expect tab.texts(css("[aria-label=Rooms] td")) == ["Acorns", "10", "Until Jun 30, 2027", "Edit"]
+  })
+}
+
+test "a room's name and capacity have limits, and deleting it drops what was typed" with test_tabs {
+  play(() => {
+    _ = load_sample()
+    (tab, too_many) = (director().open_tab("/center"), "Enter a capacity from 1 to 200.")
+    tab.click("Add a room")
+    for (name, capacity, refusal) in [
+      (Text("Oaks"), "201", too_many),
+      ("a".repeat(61), "200", "Enter a name of up to 60 characters."),
+    ] {
+      tab.type("Name", name)
+      tab.type("Most children at once", capacity)
+      tab.click("Add")
+      expect tab.texts(css(".field-error")) == [refusal]
+    }
+
+    tab.type("Name", "Oaks")
+    for target in ["Add", "Edit Oaks"] { tab.click(target) }
+    expect tab.value("Most children at once") == "200"
+    tab.type("Most children at once", "201")
+    tab.click("Save")
+    wait(2s)
+    expect tab.is_visible(too_many) and not tab.stored_keys(:unsent).is_empty()
+    tab.click("Delete")
+    wait(2s)
+    expect not tab.has_text(css("body"), "Oaks") and tab.count(css("dialog[open]")) == 0
+    expect tab.stored_keys(:unsent).is_empty()
   })
 }
 

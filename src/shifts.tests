@@ -5,8 +5,8 @@ import ../share/center { Adult }
 import ../share/ratios { Children }
 import ../share/spans { span }
 import ./helpers/accounts { coordinator, director, educator }
-import ./helpers/entering { add_room, add_shift, hire, row, set_counts, working }
-import ./helpers/reading { drawn_spans, saved_shifts }
+import ./helpers/entering { add_room, add_shift, hire, load_sample, row, set_counts, working }
+import ./helpers/reading { adult_called, day_of, drawn_spans, saved_shifts }
 import ./main { Lag, monday, play }
 
 with scenarios
@@ -157,6 +157,30 @@ test "a coordinator adds a shift with a break, changes it and removes it" with t
     tab.click("Maya in Acorns, 8 am–5 pm")
     tab.click("Remove shift")
     expect tab.count(css("dialog[open], .shift")) == 0
+  })
+}
+
+test "a shift that's begun from an adult's row has that adult, and each new break is its own row"
+    with test_tabs {
+  play(() => {
+    cora = load_sample()
+    tab = cora.open_tab("/days/{monday}?tab=adults")
+    tab.click("Add a shift for Omar Diaz")
+    expect ["Adult", "Room", "From", "To"].map(field => tab.value(field))
+      == ["{Int(adult_called(day_of(cora), "Omar"))}", "", "08:00", "16:00"]
+    for (field, text) in [("Room", "Maples"), ("From", "09:10"), ("To", "12:20")] {
+      tab.type(field, text)
+    }
+
+    for _ in 0..2 { tab.click("Add a break") }
+    for pause in ["Break 1", "Break 2"] {
+      expect tab.value("{pause} from") == "10:30" and tab.value("{pause} to") == "11:00"
+    }
+
+    tab.click("Save")
+    expect tab.is_visible("This overlaps another break.")
+    for target in ["Remove break 2", "Save"] { tab.click(target) }
+    expect tab.texts(css("[aria-label='Omar Diaz'] small")) == ["2 h 40 min"]
   })
 }
 

@@ -1,18 +1,19 @@
 // The shortages beside the chart, and the loans and merges that each one's card suggests.
-import calls { Seen }
+import calls { Edit, Seen }
 import test_tabs { BrowserTab, css }
-import server/scenarios
 import server/scenarios { wait }
+import ../share/center { Room }
 import ../share/ratios { Children }
 import ../share/spans { span }
 import ./day { Merge }
-import ./helpers/accounts { coordinator, educator }
+import ./helpers/accounts { coordinator, director, educator }
 import ./helpers/entering {
   add_room, add_shift, hire, lend, load_sample, plan_a_short_day, row, set_counts, working,
 }
 import ./helpers/reading { caution, day_of, drawn_spans, first_shift_of, room_called, shortages_of }
 import ./main { monday, play }
 import ./merging
+import ./rooms
 import ./shifts
 
 with scenarios
@@ -168,6 +169,28 @@ test "merges beyond the first two are a press away" with test_tabs {
     expect tab.count(css(".suggestion")) == 2
     tab.click("2 more merges")
     expect tab.count(css(".suggestion")) == 4
+  })
+}
+
+test "overfull times are listed in order, and no merge is into a room that's too small"
+    with test_tabs {
+  play(() => {
+    cora = load_sample()
+    for (name, capacity) in [("Maples", 24), ("Sprouts", 14)] {
+      smaller = Edit.of(Room { name, capacity }, Room { name, capacity: 9 })
+      _ = director().send(Server.rooms.update(room_called(day_of(cora), name), smaller))
+    }
+
+    tab = cora.open_tab("/")
+    expect tab.texts(css(".overflow")) == [
+      "Sprouts has 1 child more than it holds, 8:30 am–4 pm.",
+      "Maples has 10 children more than it holds, 9 am–1 pm.",
+      "Maples has 5 children more than it holds, 1–4 pm.",
+    ]
+    expect tab.texts(css(".shortage:nth-of-type(2) :is(header small, .suggestion p)"))
+      == ["2–2:45 pm · 45 min", "Could move Maples into Explorers"]
+    expect tab.texts(css(".shortage:nth-of-type(4) :is(header small, .suggestion p)"))
+      == ["5–5:30 pm · 30 min", "Could move Sprouts into Acorns", "Could move Acorns into Sprouts"]
   })
 }
 

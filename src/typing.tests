@@ -3,9 +3,10 @@ import test_tabs { BrowserTab, css }
 import server/scenarios { wait }
 import ../share/ratios { Children }
 import ../share/spans { span }
-import ./helpers/accounts { director }
-import ./helpers/entering { add_room, add_shift, hire, row, set_counts, working }
+import ./helpers/accounts { director, id_of, sign_in_by_form }
+import ./helpers/entering { add_room, add_shift, hire, load_sample, row, set_counts, working }
 import ./main { play }
+import ./people
 
 with scenarios
 
@@ -95,5 +96,23 @@ test "nothing that was typed is kept once its shift is saved or removed" with te
     tab.click(each("Save", "Remove shift"))
     wait(2s)
     expect tab.stored_keys(:unsent).is_empty()
+  })
+}
+
+test "an open dialog is hidden when a session ends, and is as it was after signing in again"
+    with test_tabs {
+  play(() => {
+    (dee, tab) = (director(), load_sample().open_tab("/"))
+    tab.click("Add a shift in Maples")
+    tab.type("To", "17:15")
+    dee.send(Server.people.set_disabled(id_of(dee, "cora"), true))
+    wait(15s)
+    expect tab.is_visible("Your session has ended.")
+    expect not tab.is_visible("Shortages") and not tab.screen().contains("Maples")
+
+    dee.send(Server.people.set_disabled(id_of(dee, "cora"), false))
+    sign_in_by_form(tab, "cora", "a-password")
+    expect tab.is_visible("Shortages") and tab.value("To") == "17:15"
+    expect tab.texts(css("dialog[open] h2")) == ["New shift"]
   })
 }
