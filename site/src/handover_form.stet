@@ -8,6 +8,7 @@ import widgets/toasts
 import ../../share/center { AdultId }
 import ../../src/days { DayView, ShiftView, StaffMember }
 import ../../src/shifts { ListedShift }
+import ./form_parts { FormFooter }
 import ./shift_form { option_text }
 
 pub view HandoverDialog(day: DayView, adult: StaffMember, on.close) {
@@ -44,18 +45,7 @@ pub view HandoverDialog(day: DayView, adult: StaffMember, on.close) {
         </label>
       </div>
       <drafts.Autosave name="handover {Int(adult.id)}"/>
-      <footer>
-        <button class="primary">"Save"</button>
-        <button
-          type="button"
-          on.click={
-            form.reset()
-            on.close()
-          }
-        >
-          "Cancel"
-        </button>
-      </footer>
+      <FormFooter on.close={on.close()}/>
     </form>
   </dialog.Dialog>
 }

@@ -9,6 +9,7 @@ import ../../share/ratios { AgeGroup }
 import ../../share/spans
 import ../../src/days { RoomDay }
 import ../../src/head_counts { Count, CountRow }
+import ./form_parts { FormFooter }
 
 pub view HeadCountDialog(date: time.Date, room: RoomDay, on.close) {
   var draft = Draft.of(room.sheet)
@@ -48,18 +49,7 @@ pub view HeadCountDialog(date: time.Date, room: RoomDay, on.close) {
         <button type="button" on.click={add_row()}><Icon name={icons.plus}/>"Add a period"</button>
       </div>
       <drafts.Autosave name="head counts {Int(room.id)}"/>
-      <footer>
-        <button class="primary">"Save"</button>
-        <button
-          type="button"
-          on.click={
-            form.reset()
-            on.close()
-          }
-        >
-          "Cancel"
-        </button>
-      </footer>
+      <FormFooter on.close={on.close()}/>
     </form>
   </dialog.Dialog>
 }

@@ -7,6 +7,7 @@ import ../../share/spans { time_at }
 import ../../src/day { Loan }
 import ../../src/days { DayView }
 import ../../src/lending { LoanDetails }
+import ./form_parts { FormFooter }
 import ./layout { Field }
 
 // `start` has the room and the times of the shortage whose button opened it.
@@ -57,18 +58,7 @@ pub view LoanDialog(day: DayView, start: Loan?, on.close) {
         <Field label="To" type="time" value={edit @draft.to} required/>
       </div>
       <drafts.Autosave name="new loan"/>
-      <footer>
-        <button class="primary">"Save"</button>
-        <button
-          type="button"
-          on.click={
-            form.reset()
-            on.close()
-          }
-        >
-          "Cancel"
-        </button>
-      </footer>
+      <FormFooter on.close={on.close()}/>
     </form>
   </dialog.Dialog>
 }

@@ -4,6 +4,7 @@ import editing { Draft }
 import widgets/dialog
 import ../../share/ratios { AgeGroup, Ratio, Ratios }
 import ../../src/policy
+import ./form_parts { FormFooter }
 
 pub view RatiosSection(saved: Ratios, may_change: Bool) {
   var is_editing = false
@@ -53,18 +54,7 @@ view RatiosDialog(saved: Ratios, on.close) {
         <RatioField group={:school_age} ratio={edit @draft.school_age}/>
       </div>
       <drafts.Autosave name="ratios"/>
-      <footer>
-        <button class="primary">"Save"</button>
-        <button
-          type="button"
-          on.click={
-            form.reset()
-            on.close()
-          }
-        >
-          "Cancel"
-        </button>
-      </footer>
+      <FormFooter on.close={on.close()}/>
     </form>
   </dialog.Dialog>
 }

@@ -8,6 +8,7 @@ import extra/data_table
 import widgets/dialog
 import ../../share/center { Room, RoomId }
 import ../../src/rooms { ListedRoom }
+import ./form_parts { FormFooter, RemoveButton }
 import ./layout { Field }
 
 pub view RoomsSection(rooms: List<ListedRoom>, may_change: Bool) {
@@ -80,18 +81,7 @@ view NewRoomDialog(on.close) {
         required
       />
       <drafts.Autosave name="new room"/>
-      <footer>
-        <button class="primary">"Add"</button>
-        <button
-          type="button"
-          on.click={
-            form.reset()
-            on.close()
-          }
-        >
-          "Cancel"
-        </button>
-      </footer>
+      <FormFooter submit_label="Add" on.close={on.close()}/>
     </form>
   </dialog.Dialog>
 }
@@ -120,29 +110,13 @@ view RoomDialog(listed: ListedRoom, on.close) {
       />
       <Field label="Last day, if the room is closing" value={edit @draft.last_day} type="date"/>
       <drafts.Autosave name="room {Int(listed.id)}"/>
-      <footer>
-        <button class="primary">"Save"</button>
-        <button
-          type="button"
-          on.click={
-            form.reset()
-            on.close()
-          }
-        >
-          "Cancel"
-        </button>
-        <button
-          type="button"
-          class="ghost danger end"
-          on.click={
-            await Server.rooms.delete(listed.id, @decision.seen)
-            form.reset()
-            await on.close()
-          }
-        >
-          "Delete"
-        </button>
-      </footer>
+      <FormFooter on.close={on.close()}>
+        <RemoveButton
+          label="Delete"
+          on.remove={await Server.rooms.delete(listed.id, @decision.seen)}
+          on.close={on.close()}
+        />
+      </FormFooter>
     </form>
   </dialog.Dialog>
 }

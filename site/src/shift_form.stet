@@ -9,6 +9,7 @@ import ../../share/center { AdultId, RoomId, ShiftId }
 import ../../share/spans { minute_of, Span, time_at }
 import ../../src/days { DayView, ShiftView, StaffMember }
 import ../../src/shifts { BreakRow, ShiftDetails }
+import ./form_parts { FormFooter, RemoveButton }
 import ./layout { Field }
 
 // What's known about a new shift from the button that opened its form.
@@ -38,18 +39,7 @@ pub view NewShiftDialog(day: DayView, start: ShiftStart, on.close) {
     >
       <ShiftFields day={day} own_id={none} shift={edit @draft}/>
       <drafts.Autosave name="new shift"/>
-      <footer>
-        <button class="primary">"Save"</button>
-        <button
-          type="button"
-          on.click={
-            form.reset()
-            on.close()
-          }
-        >
-          "Cancel"
-        </button>
-      </footer>
+      <FormFooter on.close={on.close()}/>
     </form>
   </dialog.Dialog>
 }
@@ -76,34 +66,20 @@ pub view ShiftDialog(day: DayView, saved: ShiftView, on.close) {
         </p>
       }
       <drafts.Autosave name="shift {Int(saved.id)}"/>
-      <footer>
-        <button class="primary">"Save"</button>
-        <button
-          type="button"
-          on.click={
-            form.reset()
-            on.close()
-          }
-        >
-          "Cancel"
-        </button>
-        <button
-          type="button"
-          class="ghost danger end"
-          on.click={
+      <FormFooter on.close={on.close()}>
+        <RemoveButton
+          label="Remove shift"
+          on.remove={
             await Server.shifts.remove(
               day.date,
               saved.id,
               @decision.seen,
               seen_loans: @loans_decision.seen,
             )
-            form.reset()
-            await on.close()
           }
-        >
-          "Remove shift"
-        </button>
-      </footer>
+          on.close={on.close()}
+        />
+      </FormFooter>
     </form>
   </dialog.Dialog>
 }

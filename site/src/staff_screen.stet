@@ -13,6 +13,7 @@ import ../../share/spans { length_text }
 import ../../src/account
 import ../../src/adults { ListedAdult }
 import ../../src/weeks
+import ./form_parts { FormFooter, RemoveButton }
 import ./layout { Field, Shell }
 import ./now
 
@@ -113,29 +114,13 @@ view AdultDialog(listed: ListedAdult, on.close) {
         </p>
       }
       <drafts.Autosave name="adult {Int(listed.id)}"/>
-      <footer>
-        <button class="primary">"Save"</button>
-        <button
-          type="button"
-          on.click={
-            form.reset()
-            on.close()
-          }
-        >
-          "Cancel"
-        </button>
-        <button
-          type="button"
-          class="ghost danger end"
-          on.click={
-            await Server.adults.delete(listed.id, @decision.seen)
-            form.reset()
-            await on.close()
-          }
-        >
-          "Delete"
-        </button>
-      </footer>
+      <FormFooter on.close={on.close()}>
+        <RemoveButton
+          label="Delete"
+          on.remove={await Server.adults.delete(listed.id, @decision.seen)}
+          on.close={on.close()}
+        />
+      </FormFooter>
     </form>
   </dialog.Dialog>
 }
