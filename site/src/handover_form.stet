@@ -8,11 +8,11 @@ import widgets/toasts
 import ../../share/center { AdultId }
 import ../../src/days { DayView, ShiftView, StaffMember }
 import ../../src/shifts { ListedShift }
-import ./form_parts { FormFooter }
-import ./shift_form { option_text }
+import ./form_parts { AdultSelect, FormFooter }
 
 pub view HandoverDialog(day: DayView, adult: StaffMember, on.close) {
   var substitute = Draft<AdultId>.blank()
+  live others = day.adults.filter(other => other.id != adult.id)
   live handed = day.shifts.filter(shift => shift.details.adult == adult.id)
   live decision = calls.deciding_on(@handed.map(listed))
   live same_time = day.shifts.filter(other => @handed.any(shift => shift.span.overlaps(other.span)))
@@ -36,12 +36,7 @@ pub view HandoverDialog(day: DayView, adult: StaffMember, on.close) {
       <div>
         <label>
           "Who will take over?"
-          <select value={edit @substitute} required>
-            <option value="">"Choose someone"</option>
-            for other in day.adults if other.id != adult.id {
-              <option value={other.id}>{option_text(other, @same_time)}</option>
-            }
-          </select>
+          <AdultSelect adults={@others} same_time={@same_time} chosen={edit @substitute}/>
         </label>
       </div>
       <drafts.Autosave name="handover {Int(adult.id)}"/>

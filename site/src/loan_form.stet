@@ -7,7 +7,7 @@ import ../../share/spans { time_at }
 import ../../src/day { Loan }
 import ../../src/days { DayView }
 import ../../src/lending { LoanDetails }
-import ./form_parts { FormFooter }
+import ./form_parts { AdultSelect, FormFooter, RoomSelect }
 import ./layout { Field }
 
 // `start` has the room and the times of the shortage whose button opened it.
@@ -29,13 +29,7 @@ pub view LoanDialog(day: DayView, start: Loan?, on.close) {
       }
     >
       <div>
-        <label>
-          "Adult"
-          <select value={edit @draft.adult} required>
-            <option value="">"Choose someone"</option>
-            for adult in day.adults { <option value={adult.id}>{adult.name}</option> }
-          </select>
-        </label>
+        <label>"Adult" <AdultSelect adults={day.adults} chosen={edit @draft.adult}/></label>
         if @draft.adult.value() is some(chosen) {
           shifts = day.shifts.filter(shift => shift.details.adult == chosen)
           <small class="muted">
@@ -45,13 +39,7 @@ pub view LoanDialog(day: DayView, start: Loan?, on.close) {
         }
       </div>
       <div>
-        <label>
-          "Borrowing room"
-          <select value={edit @draft.room} required>
-            <option value="">"Choose a room"</option>
-            for room in day.rooms { <option value={room.id}>{room.name}</option> }
-          </select>
-        </label>
+        <label>"Borrowing room" <RoomSelect rooms={day.rooms} chosen={edit @draft.room}/></label>
       </div>
       <div class="field-grid">
         <Field label="From" type="time" value={edit @draft.from} required/>

@@ -6,7 +6,7 @@ import icons { Icon }
 import locale
 import extra/data_table
 import widgets/dialog
-import ../../share/center { Room, RoomId }
+import ../../share/center { Capacity, Room, RoomId }
 import ../../src/rooms { ListedRoom }
 import ./form_parts { FormFooter, RemoveButton }
 import ./layout { Field }
@@ -73,13 +73,7 @@ view NewRoomDialog(on.close) {
       }
     >
       <Field label="Name" value={edit @draft.name} required autofocus autocomplete="off"/>
-      <Field
-        label="Most children at once"
-        value={edit @draft.capacity}
-        type="number"
-        min="1"
-        required
-      />
+      <CapacityField capacity={edit @draft.capacity}/>
       <drafts.Autosave name="new room"/>
       <FormFooter submit_label="Add" on.close={on.close()}/>
     </form>
@@ -101,13 +95,7 @@ view RoomDialog(listed: ListedRoom, on.close) {
       }
     >
       <Field label="Name" value={edit @draft.name} required autocomplete="off"/>
-      <Field
-        label="Most children at once"
-        value={edit @draft.capacity}
-        type="number"
-        min="1"
-        required
-      />
+      <CapacityField capacity={edit @draft.capacity}/>
       <Field label="Last day, if the room is closing" value={edit @draft.last_day} type="date"/>
       <drafts.Autosave name="room {Int(listed.id)}"/>
       <FormFooter on.close={on.close()}>
@@ -119,4 +107,8 @@ view RoomDialog(listed: ListedRoom, on.close) {
       </FormFooter>
     </form>
   </dialog.Dialog>
+}
+
+view CapacityField(edit capacity: Draft<Capacity>) {
+  <Field label="Most children at once" value={edit @capacity} type="number" min="1" required/>
 }

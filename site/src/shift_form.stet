@@ -7,9 +7,9 @@ import locale
 import widgets/dialog
 import ../../share/center { AdultId, RoomId, ShiftId }
 import ../../share/spans { minute_of, Span, time_at }
-import ../../src/days { DayView, ShiftView, StaffMember }
+import ../../src/days { DayView, ShiftView }
 import ../../src/shifts { BreakRow, ShiftDetails }
-import ./form_parts { FormFooter, RemoveButton }
+import ./form_parts { AdultSelect, FormFooter, RemoveButton, RoomSelect }
 import ./layout { Field }
 
 // What's known about a new shift from the button that opened its form.
@@ -106,26 +106,13 @@ view ShiftFields(day: DayView, own_id: ShiftId?, edit shift: Draft<ShiftDetails>
   <div>
     <label>
       "Adult"
-      <select value={edit @shift.adult} required>
-        <option value="">"Choose someone"</option>
-        for adult in day.adults {
-          <option value={adult.id}>{option_text(adult, @same_time)}</option>
-        }
-      </select>
+      <AdultSelect adults={day.adults} same_time={@same_time} chosen={edit @shift.adult}/>
       if day.adults.is_empty() {
         <small>"Add people to the " <a href="/staff">"staff list"</a> " first."</small>
       }
     </label>
   </div>
-  <div>
-    <label>
-      "Room"
-      <select value={edit @shift.room} required>
-        <option value="">"Choose a room"</option>
-        for room in day.rooms { <option value={room.id}>{room.name}</option> }
-      </select>
-    </label>
-  </div>
+  <div><label>"Room" <RoomSelect rooms={day.rooms} chosen={edit @shift.room}/></label></div>
   <div class="field-grid">
     <Field label="From" type="time" value={edit @shift.from} required/>
     <Field label="To" type="time" value={edit @shift.to} required/>
@@ -147,9 +134,4 @@ view ShiftFields(day: DayView, own_id: ShiftId?, edit shift: Draft<ShiftDetails>
   <div>
     <button type="button" on.click={add_break()}><Icon name={icons.coffee}/>"Add a break"</button>
   </div>
-}
-
-pub fn option_text(adult: StaffMember, same_time: [ShiftView]) -> Text {
-  other = same_time.first_where(shift => shift.details.adult == adult.id) else return adult.name
-  "{adult.name} (busy in {other.room_name}, {other.span.text()})"
 }
