@@ -243,3 +243,13 @@ test "whatever the pointer can find out on a day, the keyboard can too" with tes
     expect tips.size == 3 and tab.count(css(unrepeated_tips)) == tips.size
   })
 }
+
+test "a shift's bar gets the focus back from its dialog, even with a new start" with test_tabs {
+  play(() => {
+    tab = load_sample().open_tab("/")
+    tab.click("Ben Alvarez in Explorers, 1:30–6 pm")
+    tab.type("From", "13:00")
+    tab.click("Save")
+    expect tab.is_focused("Ben Alvarez in Explorers, 1–6 pm")
+  })
+}

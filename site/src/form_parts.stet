@@ -61,3 +61,8 @@ pub view RoomSelect(rooms: List<RoomDay>, edit chosen: Draft<RoomId>) {
     for room in rooms { <option value={room.id}>{room.name}</option> }
   </select>
 }
+
+// For a period or a break that isn't saved yet. A form tells rows apart by id, and a saved row's is
+// its span's, so this is negative. It's random since kept typing may have rows from an earlier
+// visit, which a counter would number the same.
+pub fn new_row_id() -> Int { -1 - Random.below(1 << 50) }

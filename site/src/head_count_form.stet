@@ -9,7 +9,7 @@ import ../../share/ratios { AgeGroup }
 import ../../share/spans
 import ../../src/days { RoomDay }
 import ../../src/head_counts { Count, CountRow }
-import ./form_parts { FormFooter }
+import ./form_parts { FormFooter, new_row_id }
 
 pub view HeadCountDialog(date: time.Date, room: RoomDay, on.close) {
   var draft = Draft.of(room.sheet)
@@ -20,8 +20,7 @@ pub view HeadCountDialog(date: time.Date, room: RoomDay, on.close) {
     from = last?.to else spans.time_at(8 * 60)
     blank = CountRow { id: 0, from, to: from }
     end = spans.time_at(min(max(spans.minute_of(from) + 60, 17 * 60), spans.minutes_in_day - 1))
-    @draft.rows.add()
-      .set(CountRow { ..(last else blank), id: -1 - Random.below(1 << 50), from, to: end })
+    @draft.rows.add().set(CountRow { ..(last else blank), id: new_row_id(), from, to: end })
   }
 
   <dialog.Dialog aria-label="Head counts" class="wide-dialog" on.close={on.close()}>

@@ -1,6 +1,6 @@
 // Shifts drawn as bars, with their breaks and loans cut out. Each loan has a bar of its own.
 import ../../share/center { RoomId, ShiftId }
-import ../../share/spans { Span }
+import ../../share/spans { Minute, Span }
 import ../../src/days { Move, ShiftLoan, ShiftView }
 import ./timeline { Block }
 
@@ -17,6 +17,12 @@ pub data Bar {
   away: List<Span> = [],
   moves: List<Move>,
   description: Text,
+}
+
+// A shift's loans are told apart by their starts. Its own bar goes by the shift alone, so that it
+// keeps the focus when its times are edited.
+fn Bar.identity(self) -> (ShiftId, Minute?) {
+  (@shift, if @is_loan { @span.from } else { none })
 }
 
 // The loans come last, so that they don't push a shift out of its lane.
@@ -68,7 +74,7 @@ pub view ShiftLanes(
 ) {
   for i, lane in lanes_of(bars) key i {
     <div class="band lane">
-      for bar in lane key (bar.shift, if bar.is_loan { bar.span.from } else { -1 }) {
+      for bar in lane key bar.identity() {
         <Block span={bar.span} within={hours} class="shift" class.borrowed={bar.is_loan}>
           for pause in bar.breaks key pause.from {
             <Block span={pause} within={bar.span} class="pause"></Block>

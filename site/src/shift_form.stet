@@ -9,7 +9,7 @@ import ../../share/center { AdultId, RoomId, ShiftId }
 import ../../share/spans { minute_of, Span, time_at }
 import ../../src/days { DayView, ShiftView }
 import ../../src/shifts { BreakRow, ShiftDetails }
-import ./form_parts { AdultSelect, FormFooter, RemoveButton, RoomSelect }
+import ./form_parts { AdultSelect, FormFooter, new_row_id, RemoveButton, RoomSelect }
 import ./layout { Field }
 
 // What's known about a new shift from the button that opened its form.
@@ -94,12 +94,7 @@ view ShiftFields(day: DayView, own_id: ShiftId?, edit shift: Draft<ShiftDetails>
   // It begins as half an hour in the middle of the shift.
   fn add_break() {
     middle = (@from + @to) / 60 * 30
-    row = BreakRow {
-      id: -1 - Random.below(1 << 50),
-      from: time_at(middle),
-      to: time_at(middle + 30),
-    }
-
+    row = BreakRow { id: new_row_id(), from: time_at(middle), to: time_at(middle + 30) }
     @shift.breaks.add().set(row)
   }
 
