@@ -69,12 +69,12 @@ h1 .badge { margin-inline-start: 0.75rem; vertical-align: middle }
 .problems .card { display: grid; gap: 0.6rem; padding: 0.85rem 1rem; font-size: 0.9rem; break-inside: avoid }
 .problems .card > *, .problems .card :is(h3, p) { margin: 0 }
 .problems .card h3 { font-size: 1rem }
-.problems .card > header, .suggestion, .loan { display: flex; align-items: start; justify-content: space-between; gap: 0.75rem }
+.problems .card > header, .merge, .loan { display: flex; align-items: start; justify-content: space-between; gap: 0.75rem }
 .problems .card > footer { display: flex; flex-wrap: wrap; gap: 0.25rem; margin: -0.2rem -0.5rem -0.3rem; padding: 0 }
 .problems .card > footer button { color: var(--primary-text) }
-.suggestion, .loan { align-items: center; padding: 0.5rem 0.7rem; border-radius: 0.5rem; background: var(--muted) }
-:is(.suggestion, .loan) button { flex: none; border: 1px solid var(--border); background: var(--card) }
-:is(.suggestion, .loan) b { font-weight: 600 }
+.merge, .loan { align-items: center; padding: 0.5rem 0.7rem; border-radius: 0.5rem; background: var(--muted) }
+:is(.merge, .loan) button { flex: none; border: 1px solid var(--border); background: var(--card) }
+:is(.merge, .loan) b { font-weight: 600 }
 
 @media (width >= 40rem) {
   .figures { grid-template-columns: repeat(4, 1fr) }

@@ -287,7 +287,7 @@ fn planned_merges(plan: Day, limits: Limits) -> List<PlannedMerge> {
   claim judges_each_merge(plan, limits, result)
 
   plan.merges.sorted_by(merge => merge.span.from).map(merge => PlannedMerge {
-    shown: problems.describe(plan, limits, merge),
+    shown: problems.describe_merge(plan, limits, merge),
     still_works: merges.would_hold(plan, limits, merge),
   })
 }

@@ -124,7 +124,7 @@ test "a plan for 2072 opens, takes nothing new, and can be cleared" with test_ta
     expect dee.send(Server.weeks.get(far_day)).count(day => not day.is_empty) == 1
 
     tab = dee.open_tab("/days/{far_day}")
-    expect tab.count(css(".shortage .suggestion")) == 2
+    expect tab.count(css(".shortage .merge")) == 2
       and tab.texts(css(".problems button")) == ["Undo"]
     tab.click("Maya in Acorns, 8–9 am")
     tab.type("To", "10:00")

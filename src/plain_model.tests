@@ -387,7 +387,7 @@ fn expect_problems(center: Center, shortages: [Shortage], overflows: [Overflow])
 
     twos = center.remedies(short, 1)
     remedies = if twos.is_empty() { center.remedies(short, 2) } else { copy twos }
-    suggested = shortages[i].suggestions.map(shown => move_of(shown.merge))
+    suggested = shortages[i].merges.map(shown => move_of(shown.merge))
     expect suggested.all(move => remedies.has(move)) and Set.of(suggested).size == suggested.size
 
     var fewest = remedies.map(move => center.children_moved(move)).sorted()
@@ -528,7 +528,7 @@ test "the server shows the model's day, and takes each merge that it suggests" (
     enter(dee, center)
     loop {
       shown = expect_day(dee, center)
-      offered = shown.shortages.flat_map(shortage => shortage.suggestions.map(it => copy it.merge))
+      offered = shown.shortages.flat_map(shortage => shortage.merges.map(it => copy it.merge))
       chosen = offered.last() else break
       dee.send(Server.merging.add(monday, chosen))
       center = center.after(move_of(chosen))

@@ -1,5 +1,6 @@
 // What's wrong with a day, as the page lists it: each shortage with the loans and merges that would
 // cover it, and each time that a room is overfull.
+import json { Json }
 import ../share/center { AdultId, Room, RoomId }
 import ../share/spans { minutes_in_day, Span }
 import ./coverage
@@ -16,8 +17,11 @@ pub data Shortage {
   span: Span,
   missing: Int,
   loans: List<LoanView>,
-  suggestions: List<MergeView>,
+  merges: List<MergeView>,
 }
+
+// Replies keep the name that the field had before there were loans.
+pub Shortage is Json { merges as "suggestions" }
 
 pub data Overflow { room: RoomId, room_name: Text, span: Span, extra: Int }
 
@@ -50,7 +54,7 @@ pub fn shortages_in(timetable: Timetable, limits: Limits, roster: Roster) -> Lis
   var found = List<Shortage>()
   for id, room in limits.rooms {
     invariant every shortage in found {
-      is_right(plan, limits, shortage) and not _rest.has(shortage.room)
+      is_real_shortage(plan, limits, shortage) and not _rest.has(shortage.room)
     }
 
     invariant every done, _ in limits.rooms {
@@ -76,7 +80,10 @@ fn shortages_of(
   spec plan = timetable.day
   proved require limits.rooms.get(id) is some(room) and room.name == name
   proved require loans.is_the_spare_time(plan, limits.ratios, spares)
-  claim every shortage in result { shortage.room == id and is_right(plan, limits, shortage) }
+  claim every shortage in result {
+    shortage.room == id and is_real_shortage(plan, limits, shortage)
+  }
+
   claim marks_each_short_minute(plan, limits, id, result) and has_no_shortage_twice(result)
 
   coverage.shortages(timetable.day, id, limits.ratios).map(run => Shortage {
@@ -85,7 +92,7 @@ fn shortages_of(
     span: run.span,
     missing: run.value,
     loans: loans_for(timetable.day, limits, roster, spares, id, run.span),
-    suggestions: suggestions_for(timetable, limits, id, run.span),
+    merges: merges_for(timetable, limits, id, run.span),
   })
 }
 
@@ -108,30 +115,26 @@ fn loans_for(
   })
 }
 
-fn suggestions_for(
-  timetable: Timetable,
-  limits: Limits,
-  id: RoomId,
-  span: Span,
-) -> List<MergeView> {
+fn merges_for(timetable: Timetable, limits: Limits, id: RoomId, span: Span) -> List<MergeView> {
   claim shows_the_merges(timetable.day, limits, id, span, result)
 
-  merges.suggest(timetable, limits, id, span).map(merge => describe(timetable.day, limits, merge))
+  merges.suggest(timetable, limits, id, span)
+    .map(merge => describe_merge(timetable.day, limits, merge))
 }
 
 // The list has each shortage of each room, once, and nothing else.
 pub spec fn lists_the_shortages(plan: Day, limits: Limits, listed: [Shortage]) -> Bool {
-  (every shortage in listed { is_right(plan, limits, shortage) })
+  (every shortage in listed { is_real_shortage(plan, limits, shortage) })
     and (every id, _ in limits.rooms { marks_each_short_minute(plan, limits, id, listed) })
     and has_no_shortage_twice(listed)
 }
 
-spec fn is_right(plan: Day, limits: Limits, shortage: Shortage) -> Bool {
+spec fn is_real_shortage(plan: Day, limits: Limits, shortage: Shortage) -> Bool {
   limits.rooms.get(shortage.room) is some(room)
     and shortage.room_name == room.name
     and coverage.is_shortage(plan, shortage.room, limits.ratios, shortage.span, shortage.missing)
     and shows_the_loans(plan, limits, shortage.room, shortage.span, shortage.loans)
-    and shows_the_merges(plan, limits, shortage.room, shortage.span, shortage.suggestions)
+    and shows_the_merges(plan, limits, shortage.room, shortage.span, shortage.merges)
 }
 
 // Each loan is to the short room, within the shortage, of an adult who is spare for all of it.
@@ -202,7 +205,7 @@ pub fn overflows_in(plan: Day, limits: Limits) -> List<Overflow> {
   var found = List<Overflow>()
   for id, room in limits.rooms {
     invariant every overflow in found {
-      is_real(plan, limits, overflow) and not _rest.has(overflow.room)
+      is_real_overflow(plan, limits, overflow) and not _rest.has(overflow.room)
     }
 
     invariant every done, its in limits.rooms {
@@ -233,14 +236,14 @@ fn overflows_of(plan: Day, id: RoomId, room: Room) -> List<Overflow> {
 
 // The list has each time that a room is overfull, once, and nothing else.
 pub spec fn lists_the_overflows(plan: Day, limits: Limits, listed: [Overflow]) -> Bool {
-  (every overflow in listed { is_real(plan, limits, overflow) })
+  (every overflow in listed { is_real_overflow(plan, limits, overflow) })
     and (every id, room in limits.rooms {
       marks_each_overfull_minute(plan, id, room.capacity, listed)
     })
     and has_no_overflow_twice(listed)
 }
 
-spec fn is_real(plan: Day, limits: Limits, overflow: Overflow) -> Bool {
+spec fn is_real_overflow(plan: Day, limits: Limits, overflow: Overflow) -> Bool {
   limits.rooms.get(overflow.room) is some(room)
     and overflow.room_name == room.name
     and coverage.is_overflow(plan, overflow.room, room.capacity, overflow.span, overflow.extra)
@@ -264,7 +267,7 @@ spec fn has_no_overflow_twice(listed: [Overflow]) -> Bool {
   }
 }
 
-pub fn describe(plan: Day, limits: Limits, merge: Merge) -> MergeView {
+pub fn describe_merge(plan: Day, limits: Limits, merge: Merge) -> MergeView {
   claim identical(result.merge, merge) and names_its_rooms(limits, result)
 
   crowds = coverage.loads_during(plan, merge.rooms(), merge.span).map(load => load.children)

@@ -27,7 +27,7 @@ test "each shortage is listed in order, with its size and the merges that cover 
     expect tab.texts(css(".shortage .badge")) == ["Needs 2 more adults", "Needs 1 more adult"]
     expect tab.texts(css(".shortage > p"))
       == ["Nobody is spare to lend.", "No merge of two or three rooms would cover this.", caution]
-    expect tab.texts(css(".suggestion p, .suggestion small"))
+    expect tab.texts(css(".merge p, .merge small"))
       == ["Could move Acorns into Birches", "Fills 10 of 10 places, at 1:5"]
     expect tab.texts(css(".overflow")) == ["Cedars has 3 children more than it holds, 9–10 am."]
     expect tab.texts(css(".stats dd")) == ["2", "2 h 45 min", "19", "3"]
@@ -166,9 +166,9 @@ test "merges beyond the first two are a press away" with test_tabs {
     }
 
     tab = cora.open_tab("/")
-    expect tab.count(css(".suggestion")) == 2
+    expect tab.count(css(".merge")) == 2
     tab.click("2 more merges")
-    expect tab.count(css(".suggestion")) == 4
+    expect tab.count(css(".merge")) == 4
   })
 }
 
@@ -187,9 +187,9 @@ test "overfull times are listed in order, and no merge is into a room that's too
       "Maples has 10 children more than it holds, 9 am–1 pm.",
       "Maples has 5 children more than it holds, 1–4 pm.",
     ]
-    expect tab.texts(css(".shortage:nth-of-type(2) :is(header small, .suggestion p)"))
+    expect tab.texts(css(".shortage:nth-of-type(2) :is(header small, .merge p)"))
       == ["2–2:45 pm · 45 min", "Could move Maples into Explorers"]
-    expect tab.texts(css(".shortage:nth-of-type(4) :is(header small, .suggestion p)"))
+    expect tab.texts(css(".shortage:nth-of-type(4) :is(header small, .merge p)"))
       == ["5–5:30 pm · 30 min", "Could move Sprouts into Acorns", "Could move Acorns into Sprouts"]
   })
 }
@@ -200,7 +200,7 @@ test "a merge's ratio is the strictest that it will have" with test_tabs {
     set_counts(cora, acorns, [row(800, 1000, Children { preschool: 2 })])
     set_counts(cora, hall, [row(900, 930, Children { infants: 1 })])
     add_shift(cora, working(hire("Maya"), hall, span(800, 1000)))
-    expect cora.open_tab("/").texts(css(".suggestion small")) == ["Fills 3 of 9 places, at 1:4"]
+    expect cora.open_tab("/").texts(css(".merge small")) == ["Fills 3 of 9 places, at 1:4"]
   })
 }
 

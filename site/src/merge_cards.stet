@@ -5,8 +5,8 @@ import ../../src/days { PlannedMerge }
 import ../../src/merging
 import ../../src/problems { MergeView }
 
-pub view Suggestion(date: time.Date, shown: MergeView, may_add: Bool) {
-  <div class="suggestion">
+pub view SuggestedMerge(date: time.Date, shown: MergeView, may_add: Bool) {
+  <div class="merge">
     <MergeText verb="Could move" shown={shown}/>
     if may_add {
       <button
@@ -26,7 +26,7 @@ pub view PlannedMergeCard(date: time.Date, planned: PlannedMerge, may_change: Bo
       <h3>{planned.shown.merge.span.text()}</h3>
       if not planned.still_works { <span class="badge danger">"No longer works"</span> }
     </header>
-    <div class="suggestion">
+    <div class="merge">
       <MergeText verb="Move" shown={planned.shown}/>
       if may_change {
         <button

@@ -6,7 +6,7 @@ import ../../src/days { DayView }
 import ../../src/problems { Shortage }
 import ./editors { Editor }
 import ./loan_cards { PlannedLoanCard, SuggestedLoan }
-import ./merge_cards { PlannedMergeCard, Suggestion }
+import ./merge_cards { PlannedMergeCard, SuggestedMerge }
 import ./shift_form { ShiftStart }
 import ./wording { more_adults_text }
 
@@ -51,9 +51,9 @@ view ShortageCard(day: DayView, shortage: Shortage, on.open: Editor) {
   live place = "{shortage.room_name}, {shortage.span.text()}"
   var shows_all = false
   live shown = if @shows_all {
-    shortage.suggestions.size
+    shortage.merges.size
   } else {
-    min(shortage.suggestions.size, merges_shown_at_first)
+    min(shortage.merges.size, merges_shown_at_first)
   }
 
   <article class="card shortage">
@@ -66,24 +66,24 @@ view ShortageCard(day: DayView, shortage: Shortage, on.open: Editor) {
       </div>
       <span class="badge danger">"Needs {more_adults_text(shortage.missing)}"</span>
     </header>
-    if not shortage.loans.is_empty() or not shortage.suggestions.is_empty() {
+    if not shortage.loans.is_empty() or not shortage.merges.is_empty() {
       <p>"Suggestions only, not in the plan. Two may not work together."</p>
     }
     if shortage.loans.is_empty() { <p class="muted">"Nobody is spare to lend."</p> }
     for offer in shortage.loans key offer.adult {
       <SuggestedLoan date={day.date} shortage={shortage} shown={offer} may_add={day.may_add}/>
     }
-    if shortage.suggestions.is_empty() {
+    if shortage.merges.is_empty() {
       <p class="muted">"No merge of two or three rooms would cover this."</p>
     }
-    for suggestion in shortage.suggestions[..@shown] key suggestion.merge {
-      <Suggestion date={day.date} shown={suggestion} may_add={day.may_add}/>
+    for offer in shortage.merges[..@shown] key offer.merge {
+      <SuggestedMerge date={day.date} shown={offer} may_add={day.may_add}/>
     }
-    if @shown < shortage.suggestions.size or day.may_add {
+    if @shown < shortage.merges.size or day.may_add {
       <footer>
-        if @shown < shortage.suggestions.size {
+        if @shown < shortage.merges.size {
           <button class="ghost small" on.click={@shows_all = true}>
-            {(shortage.suggestions.size - @shown).with_noun("more merge", "more merges")}
+            {(shortage.merges.size - @shown).with_noun("more merge", "more merges")}
           </button>
         }
         if day.may_add and not shortage.loans.is_empty() {
