@@ -155,37 +155,6 @@ pub fn limits_on(user: User, db: State, date: time.Date, plan: Day) -> Limits {
   Limits { ratios: db.current_ratios(user), rooms }
 }
 
-spec fn has_closed(room: Room, date: time.Date) -> Bool {
-  room.last_day is some(last) and last < date
-}
-
-// Someone who sees no shortage in a room can rely on that, whether the room is open or not.
-pub proof fn no_short_room_is_hidden(
-  user: User,
-  db: State,
-  now: Now,
-  date: time.Date,
-  id: RoomId,
-  minute: Minute,
-) {
-  require db.saved_room(id) is not none and minute < minutes_in_day
-
-  spec load = coverage.load_at(db.saved_plan(date), [id], minute)
-  claim if get(user, db, now, date) returns shown {
-    coverage.is_within_ratios(load, db.saved_ratios())
-      or any shortage in shown.shortages { shortage.room == id and shortage.span.covers(minute) }
-  }
-
-  plan = db.saved_plan(date)
-  if plan.mentions(id) {
-    prove limits_on(user, db, date, plan).rooms.has(id)
-    prove coverage.is_within_ratios(load, db.saved_ratios())
-      or coverage.adults_short(plan, id, db.saved_ratios(), minute) > 0
-  } else {
-    coverage.an_unused_room_is_empty(plan, id, minute)
-  }
-}
-
 fn room_day(plan: Day, id: RoomId, room: Room, ratios: Ratios) -> RoomDay {
   claim result.id == id and draws_the_staffing(plan, id, ratios, result.staffing)
 
@@ -203,21 +172,6 @@ fn room_day(plan: Day, id: RoomId, room: Room, ratios: Ratios) -> RoomDay {
       })
       .filter(run => run.value.present > 0 or run.value.needed > 0),
   }
-}
-
-// The chart has the adults who are there and who are needed, at each minute that has any.
-spec fn draws_the_staffing(plan: Day, id: RoomId, ratios: Ratios, drawn: [Run<Staffing>]) -> Bool {
-  (every run in drawn {
-    every minute in run.span.from..run.span.to {
-      load = coverage.load_at(plan, [id], minute)
-      run.value.present == load.adults and run.value.needed == ratios.adults_needed(load.children)
-    }
-  })
-    and every minute in 0..minutes_in_day {
-      load = coverage.load_at(plan, [id], minute)
-      (load.adults == 0 and load.children.total() == 0)
-        or any run in drawn { run.span.covers(minute) }
-    }
 }
 
 fn staff_on(user: User, db: State, date: time.Date, plan: Day) -> List<StaffMember> {
@@ -269,6 +223,45 @@ fn planned_loans(timetable: Timetable, limits: Limits, roster: Roster) -> List<P
   listed.sorted_by(planned => (planned.shown.loan.span.from, Int(planned.shift)))
 }
 
+fn planned_merges(plan: Day, limits: Limits) -> List<PlannedMerge> {
+  claim judges_each_merge(plan, limits, result)
+
+  plan.merges.sorted_by(merge => merge.span.from).map(merge => PlannedMerge {
+    shown: problems.describe_merge(plan, limits, merge),
+    still_works: merges.would_hold(plan, limits, merge),
+  })
+}
+
+// Most centers' days repeat each week.
+fn likeliest_source(user: User, db: State, date: time.Date) -> time.Date? {
+  if date.plus_days(-7) is some(week_before) and not db.plan(user, week_before).is_empty() {
+    return week_before
+  }
+
+  db.last_planned_before(user, date)
+}
+
+// ## What the claims above mean
+
+spec fn has_closed(room: Room, date: time.Date) -> Bool {
+  room.last_day is some(last) and last < date
+}
+
+// The chart has the adults who are there and who are needed, at each minute that has any.
+spec fn draws_the_staffing(plan: Day, id: RoomId, ratios: Ratios, drawn: [Run<Staffing>]) -> Bool {
+  (every run in drawn {
+    every minute in run.span.from..run.span.to {
+      load = coverage.load_at(plan, [id], minute)
+      run.value.present == load.adults and run.value.needed == ratios.adults_needed(load.children)
+    }
+  })
+    and every minute in 0..minutes_in_day {
+      load = coverage.load_at(plan, [id], minute)
+      (load.adults == 0 and load.children.total() == 0)
+        or any run in drawn { run.span.covers(minute) }
+    }
+}
+
 // The plan's loans are listed, and each is marked just if the room that it left is ever short
 // during it.
 spec fn judges_each_loan(plan: Day, ratios: Ratios, listed: [PlannedLoan]) -> Bool {
@@ -283,15 +276,6 @@ spec fn judges_each_loan(plan: Day, ratios: Ratios, listed: [PlannedLoan]) -> Bo
   }
 }
 
-fn planned_merges(plan: Day, limits: Limits) -> List<PlannedMerge> {
-  claim judges_each_merge(plan, limits, result)
-
-  plan.merges.sorted_by(merge => merge.span.from).map(merge => PlannedMerge {
-    shown: problems.describe_merge(plan, limits, merge),
-    still_works: merges.would_hold(plan, limits, merge),
-  })
-}
-
 // Each merge in the plan is listed, and is marked just if it wouldn't hold.
 spec fn judges_each_merge(plan: Day, limits: Limits, listed: [PlannedMerge]) -> Bool {
   listed.size == plan.merges.size
@@ -303,11 +287,31 @@ spec fn judges_each_merge(plan: Day, limits: Limits, listed: [PlannedMerge]) -> 
     }
 }
 
-// Most centers' days repeat each week.
-fn likeliest_source(user: User, db: State, date: time.Date) -> time.Date? {
-  if date.plus_days(-7) is some(week_before) and not db.plan(user, week_before).is_empty() {
-    return week_before
+// ## Proofs
+
+// Someone who sees no shortage in a room can rely on that, whether the room is open or not.
+pub proof fn no_short_room_is_hidden(
+  user: User,
+  db: State,
+  now: Now,
+  date: time.Date,
+  id: RoomId,
+  minute: Minute,
+) {
+  require db.saved_room(id) is not none and minute < minutes_in_day
+
+  spec load = coverage.load_at(db.saved_plan(date), [id], minute)
+  claim if get(user, db, now, date) returns shown {
+    coverage.is_within_ratios(load, db.saved_ratios())
+      or any shortage in shown.shortages { shortage.room == id and shortage.span.covers(minute) }
   }
 
-  db.last_planned_before(user, date)
+  plan = db.saved_plan(date)
+  if plan.mentions(id) {
+    prove limits_on(user, db, date, plan).rooms.has(id)
+    prove coverage.is_within_ratios(load, db.saved_ratios())
+      or coverage.adults_short(plan, id, db.saved_ratios(), minute) > 0
+  } else {
+    coverage.an_unused_room_is_empty(plan, id, minute)
+  }
 }

@@ -44,6 +44,8 @@ pub data LoanView {
   rooms_left: List<Text>,
 }
 
+// ## Shortages
+
 // The earliest comes first.
 pub fn shortages_in(timetable: Timetable, limits: Limits, roster: Roster) -> List<Shortage> {
   spec plan = timetable.day
@@ -122,6 +124,88 @@ fn merges_for(timetable: Timetable, limits: Limits, id: RoomId, span: Span) -> L
     .map(merge => describe_merge(timetable.day, limits, merge))
 }
 
+// `home` is the room of the adult's shift.
+pub fn describe_loan(
+  plan: Day,
+  limits: Limits,
+  roster: Roster,
+  adult: AdultId,
+  home: RoomId,
+  loan: Loan,
+) -> LoanView {
+  claim result.adult == adult and result.loan == loan
+
+  var places = List<RoomId>()
+  for minute in loan.span.from..loan.span.to {
+    place = plan.place_at(home, minute)
+    if not places.has(place) { places.push(place) }
+  }
+
+  LoanView {
+    adult,
+    adult_name: roster.name_of(adult),
+    loan,
+    room_name: limits.room(loan.room).name,
+    rooms_left: places.map(place => copy limits.room(place).name),
+  }
+}
+
+pub fn describe_merge(plan: Day, limits: Limits, merge: Merge) -> MergeView {
+  claim identical(result.merge, merge) and names_its_rooms(limits, result)
+
+  crowds = coverage.loads_during(plan, merge.rooms(), merge.span).map(load => load.children)
+  ratios =
+    crowds.filter_map(children => children.youngest()).map(group => limits.ratios.for_group(group))
+  host = limits.room(merge.host)
+  MergeView {
+    merge,
+    host_name: host.name,
+    guest_names: merge.guests.map(guest => copy limits.room(guest).name),
+    capacity: host.capacity,
+    most_children: crowds.map(children => children.total()).max() else 0,
+    strictest_ratio: ratios.min(),
+  }
+}
+
+// ## Overfull rooms
+
+pub fn overflows_in(plan: Day, limits: Limits) -> List<Overflow> {
+  claim lists_the_overflows(plan, limits, result)
+
+  var found = List<Overflow>()
+  for id, room in limits.rooms {
+    invariant every overflow in found {
+      is_real_overflow(plan, limits, overflow) and not _rest.has(overflow.room)
+    }
+
+    invariant every done, its in limits.rooms {
+      _rest.has(done) or marks_each_overfull_minute(plan, done, its.capacity, found)
+    }
+
+    invariant has_no_overflow_twice(found)
+
+    found.append(overflows_of(plan, id, room))
+  }
+
+  found.sorted_by(overflow => overflow.span.from)
+}
+
+fn overflows_of(plan: Day, id: RoomId, room: Room) -> List<Overflow> {
+  claim every overflow in result {
+    overflow.room == id
+      and overflow.room_name == room.name
+      and coverage.is_overflow(plan, id, room.capacity, overflow.span, overflow.extra)
+  }
+
+  claim marks_each_overfull_minute(plan, id, room.capacity, result)
+    and has_no_overflow_twice(result)
+
+  coverage.overflows(plan, id, room.capacity)
+    .map(run => Overflow { room: id, room_name: room.name, span: run.span, extra: run.value })
+}
+
+// ## What the claims above mean
+
 // The list has each shortage of each room, once, and nothing else.
 pub spec fn lists_the_shortages(plan: Day, limits: Limits, listed: [Shortage]) -> Bool {
   (every shortage in listed { is_real_shortage(plan, limits, shortage) })
@@ -199,41 +283,6 @@ spec fn has_no_shortage_twice(listed: [Shortage]) -> Bool {
   }
 }
 
-pub fn overflows_in(plan: Day, limits: Limits) -> List<Overflow> {
-  claim lists_the_overflows(plan, limits, result)
-
-  var found = List<Overflow>()
-  for id, room in limits.rooms {
-    invariant every overflow in found {
-      is_real_overflow(plan, limits, overflow) and not _rest.has(overflow.room)
-    }
-
-    invariant every done, its in limits.rooms {
-      _rest.has(done) or marks_each_overfull_minute(plan, done, its.capacity, found)
-    }
-
-    invariant has_no_overflow_twice(found)
-
-    found.append(overflows_of(plan, id, room))
-  }
-
-  found.sorted_by(overflow => overflow.span.from)
-}
-
-fn overflows_of(plan: Day, id: RoomId, room: Room) -> List<Overflow> {
-  claim every overflow in result {
-    overflow.room == id
-      and overflow.room_name == room.name
-      and coverage.is_overflow(plan, id, room.capacity, overflow.span, overflow.extra)
-  }
-
-  claim marks_each_overfull_minute(plan, id, room.capacity, result)
-    and has_no_overflow_twice(result)
-
-  coverage.overflows(plan, id, room.capacity)
-    .map(run => Overflow { room: id, room_name: room.name, span: run.span, extra: run.value })
-}
-
 // The list has each time that a room is overfull, once, and nothing else.
 pub spec fn lists_the_overflows(plan: Day, limits: Limits, listed: [Overflow]) -> Bool {
   (every overflow in listed { is_real_overflow(plan, limits, overflow) })
@@ -264,48 +313,5 @@ spec fn marks_each_overfull_minute(
 spec fn has_no_overflow_twice(listed: [Overflow]) -> Bool {
   every i, a in listed {
     every j, b in listed { i == j or a.room != b.room or not a.span.overlaps(b.span) }
-  }
-}
-
-pub fn describe_merge(plan: Day, limits: Limits, merge: Merge) -> MergeView {
-  claim identical(result.merge, merge) and names_its_rooms(limits, result)
-
-  crowds = coverage.loads_during(plan, merge.rooms(), merge.span).map(load => load.children)
-  ratios =
-    crowds.filter_map(children => children.youngest()).map(group => limits.ratios.for_group(group))
-  host = limits.room(merge.host)
-  MergeView {
-    merge,
-    host_name: host.name,
-    guest_names: merge.guests.map(guest => copy limits.room(guest).name),
-    capacity: host.capacity,
-    most_children: crowds.map(children => children.total()).max() else 0,
-    strictest_ratio: ratios.min(),
-  }
-}
-
-// `home` is the room of the adult's shift.
-pub fn describe_loan(
-  plan: Day,
-  limits: Limits,
-  roster: Roster,
-  adult: AdultId,
-  home: RoomId,
-  loan: Loan,
-) -> LoanView {
-  claim result.adult == adult and result.loan == loan
-
-  var places = List<RoomId>()
-  for minute in loan.span.from..loan.span.to {
-    place = plan.place_at(home, minute)
-    if not places.has(place) { places.push(place) }
-  }
-
-  LoanView {
-    adult,
-    adult_name: roster.name_of(adult),
-    loan,
-    room_name: limits.room(loan.room).name,
-    rooms_left: places.map(place => copy limits.room(place).name),
   }
 }
