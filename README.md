@@ -14,7 +14,7 @@ A day sorts an accented letter with its plain one, as Staff does, and that inclu
 
 Open http://127.0.0.1:8081 and sign in with those. You're the director: load the sample center or add your own rooms, and invite the others under Accounts. Until mail is set up, the server prints each invitation. Any director can demote or disable another, which ends the invitations that they could no longer send. It needs Node 22.15 or later, and `stet test --scripts` needs Chromium and Python 3 too.
 
-NOTES.md has the rules and the open questions. To read the code, start with src/day.stet, src/coverage.stet, src/loans.stet and src/merges.stet, which have the planning, and src/state.stet, which has what's saved. The page is in site/src/, and share/ has what both sides use.
+NOTES.md has the rules and the open questions. To read the code, start with src/day_plan.stet, src/coverage.stet, src/safe_loans.stet and src/safe_merges.stet, which have the planning, and src/state.stet, which has what's saved. The page is in site/src/, and share/ has what both sides use.
 
 ## What's proved
 In a merge, the rooms that move are *guests* of a *host* room. An adult is *spare* if they're on a shift, not on a break and not already lent, and the room that they're in would have enough adults without them.

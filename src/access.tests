@@ -8,7 +8,7 @@ import ../share/spans { span }
 import ./account
 import ./adults
 import ./copying
-import ./day { Loan, Merge }
+import ./day_plan { Loan, Merge }
 import ./head_counts { CountSheet }
 import ./helpers/accounts { coordinator, director, educator, id_of, invite, invited }
 import ./helpers/entering { add_room, add_shift, hire, loan_of, row, set_counts, working }

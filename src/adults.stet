@@ -2,7 +2,7 @@
 import calls { Edit, Seen }
 import server/backend { Tx, User }
 import ../share/center { Adult, AdultId }
-import ./day { Day }
+import ./day_plan { Day }
 import ./spelling { date_text, is_same_name }
 import ./state { permit, State }
 

@@ -4,7 +4,7 @@ import test_tabs { css }
 import server/scenarios { wait }
 import ../share/ratios { Children }
 import ../share/spans { span, time_at }
-import ./day { Merge }
+import ./day_plan { Merge }
 import ./head_counts { CountRow }
 import ./helpers/accounts { coordinator, director, educator }
 import ./helpers/entering {

@@ -63,8 +63,10 @@ fn adds_only_safe_merges(before: State, after: State) -> Bool {
   after.days.all_changes(before.days, (_, old_day, new_day) => {
     plan = new_day?.plan else return true
     old_plan = old_day?.plan else Day {}
-    limits = merges.Limits { ratios: after.ratios, rooms: after.rooms.all().to_map() }
-    plan.merges.all(merge => old_plan.merges.has(merge) or merges.would_hold(plan, limits, merge))
+    limits = safe_merges.Limits { ratios: after.ratios, rooms: after.rooms.all().to_map() }
+    plan.merges.all(
+      merge => old_plan.merges.has(merge) or safe_merges.would_hold(plan, limits, merge)
+    )
   })
 }
 
@@ -75,7 +77,7 @@ fn adds_only_safe_loans(before: State, after: State) -> Bool {
     old_plan = old_day?.plan else Day {}
     plan.shifts.all(shift => shift.loans.all(loan => {
       old_plan.shifts.any(was => was.id == shift.id and was.loans.has(loan))
-        or loans.left_short(Timetable(plan), after.ratios, shift.room, loan.span) is none
+        or safe_loans.left_short(Timetable(plan), after.ratios, shift.room, loan.span) is none
     }))
   })
 }

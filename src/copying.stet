@@ -3,7 +3,7 @@ import calls { Seen }
 import time
 import server/backend { Now, Tx, User }
 import ./dates { days_from }
-import ./day { Day, Shift }
+import ./day_plan { Day, Shift }
 import ./spelling { date_text }
 import ./state { permit, State }
 

@@ -5,7 +5,7 @@ import server/scenarios { wait }
 import ../share/center { Adult, Room }
 import ../share/spans { span }
 import ./adults
-import ./day { Merge }
+import ./day_plan { Merge }
 import ./helpers/accounts { coordinator, director, educator }
 import ./helpers/entering { add_room, add_shift, hire, load_sample, plan_a_short_day, working }
 import ./helpers/reading { day_of, saved_shifts }

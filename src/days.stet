@@ -8,15 +8,15 @@ import ../share/spans { Minute, minutes_in_day, Span }
 import ./account
 import ./coverage
 import ./coverage { Run }
-import ./day { Day, Loan, Shift }
+import ./day_plan { Day, Loan, Shift }
 import ./head_counts
 import ./head_counts { CountSheet }
-import ./loans
-import ./loans { Roster }
-import ./merges
-import ./merges { Limits }
 import ./problems
 import ./problems { LoanView, MergeView, Overflow, Shortage }
+import ./safe_loans
+import ./safe_loans { Roster }
+import ./safe_merges
+import ./safe_merges { Limits }
 import ./shifts
 import ./shifts { ShiftDetails }
 import ./spelling
@@ -215,7 +215,7 @@ fn planned_loans(timetable: Timetable, limits: Limits, roster: Roster) -> List<P
       listed.push(PlannedLoan {
         shift: shift.id,
         shown: problems.describe_loan(timetable.day, limits, roster, shift.adult, shift.room, loan),
-        still_works: loans.left_short(timetable, limits.ratios, shift.room, loan.span) is none,
+        still_works: safe_loans.left_short(timetable, limits.ratios, shift.room, loan.span) is none,
       })
     }
   }
@@ -228,7 +228,7 @@ fn planned_merges(plan: Day, limits: Limits) -> List<PlannedMerge> {
 
   plan.merges.sorted_by(merge => merge.span.from).map(merge => PlannedMerge {
     shown: problems.describe_merge(plan, limits, merge),
-    still_works: merges.would_hold(plan, limits, merge),
+    still_works: safe_merges.would_hold(plan, limits, merge),
   })
 }
 
@@ -270,7 +270,7 @@ spec fn judges_each_loan(plan: Day, ratios: Ratios, listed: [PlannedLoan]) -> Bo
       any planned in listed {
         planned.shown.adult == shift.adult
           and planned.shown.loan == loan
-          and planned.still_works == loans.stays_covered(plan, ratios, shift.room, loan.span)
+          and planned.still_works == safe_loans.stays_covered(plan, ratios, shift.room, loan.span)
       }
     }
   }
@@ -283,7 +283,7 @@ spec fn judges_each_merge(plan: Day, limits: Limits, listed: [PlannedMerge]) -> 
       any planned in listed { planned.shown.merge == merge }
     })
     and every planned in listed {
-      planned.still_works == merges.would_hold(plan, limits, planned.shown.merge)
+      planned.still_works == safe_merges.would_hold(plan, limits, planned.shown.merge)
     }
 }
 

@@ -4,7 +4,7 @@ import time
 import server/backend { User }
 import ../share/center { RoomId }
 import ../share/spans { minute_of, Span }
-import ./day { max_entries }
+import ./day_plan { max_entries }
 import ./state { State }
 
 // `field` is the one that a refusal is shown at.

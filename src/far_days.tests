@@ -5,7 +5,7 @@ import server/scenarios { move_clock }
 import ../share/ratios { Children }
 import ../share/spans { span }
 import ./copying
-import ./day { Merge }
+import ./day_plan { Merge }
 import ./head_counts { CountSheet }
 import ./helpers/accounts { coordinator, director }
 import ./helpers/entering { add_room, add_shift, hire, loan_of, row, working }

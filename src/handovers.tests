@@ -8,7 +8,7 @@ import ../share/ratios { Children }
 import ../share/spans { span, Span }
 import ./adults
 import ./copying
-import ./day { Merge }
+import ./day_plan { Merge }
 import ./days { DayView }
 import ./helpers/accounts { coordinator, director, educator, sign_in_by_form }
 import ./helpers/entering { add_shift, hire, lend, listed, load_sample, row, set_counts, working }

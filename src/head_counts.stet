@@ -5,7 +5,7 @@ import server/backend { Tx, User }
 import ../share/center { max_head_count, RoomId }
 import ../share/ratios { Children }
 import ../share/spans
-import ./day { are_periods_apart, Day, HeadCount }
+import ./day_plan { are_periods_apart, Day, HeadCount }
 import ./entries
 import ./state { State }
 

@@ -4,10 +4,10 @@ import time
 import server/backend { Tx, User }
 import ../share/center { AdultId, RoomId, ShiftId }
 import ../share/spans { clock_text }
-import ./day { Day, Loan, Misfit, Shift }
+import ./day_plan { Day, Loan, Misfit, Shift }
 import ./entries
-import ./loans
-import ./loans { LeftShort }
+import ./safe_loans
+import ./safe_loans { LeftShort }
 import ./state { State }
 
 const max_loans = 100
@@ -35,7 +35,7 @@ export mutation add(
 
   entries.check_room(user, db, loan.room, date)
   entries.check_space(plan.shifts.sum(it => it.loans.size) + 1, "loans", limit: max_loans)
-  after = loans.lend(plan, db.current_ratios(user), index, loan) catch e {
+  after = safe_loans.lend(plan, db.current_ratios(user), index, loan) catch e {
     fail calls.invalid(match e {
       Misfit(misfit) => why_not(user, db, shift, misfit)
       LeftShort(short) => "As the plan stands now, {db.room(user, short.room).name} would be short of adults at {clock_text(short.minute)}."

@@ -5,7 +5,7 @@ import server/scenarios { move_clock, TestClient, wait }
 import ../share/load { Load }
 import ../share/ratios { Children }
 import ../share/spans { span, Span }
-import ./day { Merge }
+import ./day_plan { Merge }
 import ./helpers/accounts { coordinator, educator }
 import ./helpers/entering {
   add_room, add_shift, hire, lend, load_sample, loan_of, row, set_counts, working,

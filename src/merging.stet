@@ -3,11 +3,11 @@ import calls
 import time
 import server/backend { Tx, User }
 import ./coverage
-import ./day { Day, Merge }
+import ./day_plan { Day, Merge }
 import ./days
 import ./entries
-import ./merges
-import ./merges { Limits }
+import ./safe_merges
+import ./safe_merges { Limits }
 import ./state { State }
 
 const max_merges = 50
@@ -30,7 +30,10 @@ export mutation add(user: User, edit db: State, edit tx: Tx, date: time.Date, me
     fail calls.invalid("One of those rooms is already merged at that time.")
   }
 
-  if not merges.would_hold(plan, limits, merge) { fail calls.invalid(why_not(plan, limits, merge)) }
+  if not safe_merges.would_hold(plan, limits, merge) {
+    fail calls.invalid(why_not(plan, limits, merge))
+  }
+
   db.put_day(tx, date, plan.with_merge(merge))
 }
 

@@ -11,7 +11,7 @@ import ../share/center { Adult, AdultId, Room, RoomId }
 import ../share/ratios { Children }
 import ../share/spans { span }
 import ./adults
-import ./day { Day, Merge }
+import ./day_plan { Day, Merge }
 import ./helpers/accounts { ask_for_link, director, id_of, invited, joins_by }
 import ./helpers/entering { add_shift, working }
 import ./helpers/plans { acorns, birches, count_of, shift_of }

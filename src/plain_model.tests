@@ -8,21 +8,21 @@ import ../share/center { Adult, AdultId, Room, RoomId }
 import ../share/ratios { Children, Ratios }
 import ../share/spans { Span }
 import ./adults
-import ./day { Day, HeadCount, Loan, Merge, Shift }
+import ./day_plan { Day, HeadCount, Loan, Merge, Shift }
 import ./days { DayView }
 import ./helpers/accounts { coordinator, director, educator }
 import ./helpers/entering { add_shift, listed, loan_of, row, set_counts }
 import ./helpers/plans { shift_of }
 import ./helpers/reading { caution, day_of }
 import ./lending
-import ./loans { Roster }
 import ./main { monday, play }
-import ./merges { Limits }
 import ./merging
 import ./policy
 import ./problems
 import ./problems { LoanView, Overflow, Shortage }
 import ./rooms
+import ./safe_loans { Roster }
+import ./safe_merges { Limits }
 import ./shifts { details_of }
 import ./timetable { Timetable }
 
@@ -405,7 +405,7 @@ test "the shortages, overflows and merges are those of the model" (seed: u64) {
     problems.overflows_in(day, limits),
   )
   for move in center.moves {
-    expect merges.would_hold(day, limits, merge_of(move)) == center.is_fine_during(move)
+    expect safe_merges.would_hold(day, limits, merge_of(move)) == center.is_fine_during(move)
   }
 }
 

@@ -4,11 +4,11 @@ import json { Json }
 import ../share/center { AdultId, Room, RoomId }
 import ../share/spans { minutes_in_day, Span }
 import ./coverage
-import ./day { Day, Loan, Merge }
-import ./loans
-import ./loans { Roster, Spare }
-import ./merges
-import ./merges { Limits }
+import ./day_plan { Day, Loan, Merge }
+import ./safe_loans
+import ./safe_loans { Roster, Spare }
+import ./safe_merges
+import ./safe_merges { Limits }
 import ./timetable { Timetable }
 
 pub data Shortage {
@@ -52,7 +52,7 @@ pub fn shortages_in(timetable: Timetable, limits: Limits, roster: Roster) -> Lis
   claim lists_the_shortages(plan, limits, result)
   claim every i in 1..result.size { result[i - 1].span.from <= result[i].span.from }
 
-  spares = loans.spare_time(timetable, limits.ratios, roster)
+  spares = safe_loans.spare_time(timetable, limits.ratios, roster)
   var found = List<Shortage>()
   for id, room in limits.rooms {
     invariant every shortage in found {
@@ -81,7 +81,7 @@ fn shortages_of(
 ) -> List<Shortage> {
   spec plan = timetable.day
   proved require limits.rooms.get(id) is some(room) and room.name == name
-  proved require loans.is_the_spare_time(plan, limits.ratios, spares)
+  proved require safe_loans.is_the_spare_time(plan, limits.ratios, spares)
   claim every shortage in result {
     shortage.room == id and is_real_shortage(plan, limits, shortage)
   }
@@ -106,10 +106,10 @@ fn loans_for(
   id: RoomId,
   span: Span,
 ) -> List<LoanView> {
-  proved require loans.is_the_spare_time(plan, limits.ratios, spares)
+  proved require safe_loans.is_the_spare_time(plan, limits.ratios, spares)
   claim shows_the_loans(plan, limits, id, span, result)
 
-  loans.suggest(spares, span).map(offer => {
+  safe_loans.suggest(spares, span).map(offer => {
     describe_loan(plan, limits, roster, offer.adult, offer.home, Loan {
       room: id,
       span: offer.span,
@@ -120,7 +120,7 @@ fn loans_for(
 fn merges_for(timetable: Timetable, limits: Limits, id: RoomId, span: Span) -> List<MergeView> {
   claim shows_the_merges(timetable.day, limits, id, span, result)
 
-  merges.suggest(timetable, limits, id, span)
+  safe_merges.suggest(timetable, limits, id, span)
     .map(merge => describe_merge(timetable.day, limits, merge))
 }
 
@@ -235,13 +235,13 @@ spec fn shows_the_loans(
   each_is_spare = every it in shown {
     it.loan.room == id and span.contains(it.loan.span) and any shift in plan.shifts {
       shift.adult == it.adult and every minute in it.loan.span.from..it.loan.span.to {
-        loans.is_spare(plan, limits.ratios, shift, minute)
+        safe_loans.is_spare(plan, limits.ratios, shift, minute)
       }
     }
   }
 
   is_anyone_spare = any shift in plan.shifts {
-    any minute in span.from..span.to { loans.is_spare(plan, limits.ratios, shift, minute) }
+    any minute in span.from..span.to { safe_loans.is_spare(plan, limits.ratios, shift, minute) }
   }
 
   each_is_spare and shown.size <= 6 and (shown.size > 0) == is_anyone_spare
@@ -256,7 +256,7 @@ spec fn shows_the_merges(
 ) -> Bool {
   opaque
 
-  merges.are_the_suggestions(plan, limits, id, span, shown.map(it => it.merge))
+  safe_merges.are_the_suggestions(plan, limits, id, span, shown.map(it => it.merge))
     and every it in shown { names_its_rooms(limits, it) }
 }
 

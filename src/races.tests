@@ -8,7 +8,7 @@ import ../share/center { Adult, AdultId, RoomId }
 import ../share/ratios { Children }
 import ../share/spans { span }
 import ./adults
-import ./day { Merge }
+import ./day_plan { Merge }
 import ./head_counts { CountSheet }
 import ./helpers/accounts { coordinator }
 import ./helpers/entering { add_room, hire, listed, loan_of, row, working }

@@ -6,7 +6,7 @@ import ../share/center { Adult, AdultId, Room, RoomId, ShiftId }
 import ../share/ratios { Children }
 import ../share/spans { Span }
 import ./dates { days_from }
-import ./day { Day, HeadCount, Shift }
+import ./day_plan { Day, HeadCount, Shift }
 import ./state { permit, State }
 
 table SampleRoom | title: Str  | capacity: Int {

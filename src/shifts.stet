@@ -5,7 +5,7 @@ import server/backend { Tx, User }
 import ../share/center { AdultId, RoomId, ShiftId }
 import ../share/spans { Span, time_at }
 import ./coverage
-import ./day { are_apart, Clash, Day, Loan, Shift }
+import ./day_plan { are_apart, Clash, Day, Loan, Shift }
 import ./entries
 import ./state { State }
 

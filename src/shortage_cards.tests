@@ -5,7 +5,7 @@ import server/scenarios { wait }
 import ../share/center { Room }
 import ../share/ratios { Children }
 import ../share/spans { span }
-import ./day { Merge }
+import ./day_plan { Merge }
 import ./helpers/accounts { coordinator, director, educator }
 import ./helpers/entering {
   add_room, add_shift, hire, lend, load_sample, plan_a_short_day, row, set_counts, working,

@@ -11,11 +11,11 @@ import server/saved_state
 import server/store
 import ../share/center { Adult, AdultId, Room, RoomId }
 import ../share/ratios { Ratios }
-import ./day { Day }
-import ./loans
-import ./merges
+import ./day_plan { Day }
 import ./roles
 import ./roles { Role }
+import ./safe_loans
+import ./safe_merges
 import ./spelling { date_text, is_same_name }
 import ./timetable { Timetable }
 

@@ -3,7 +3,7 @@
 
 import ../share/ratios { Children }
 import ../share/spans { Span, span }
-import ./day { HeadCount, Merge }
+import ./day_plan { HeadCount, Merge }
 import ./helpers/plans { acorns, birches, cedars, count_of, lent, shift_of }
 
 // Ines works in Birches tomorrow, and Leo worked in Cedars last month. Tom and Acorns are in no

@@ -5,7 +5,7 @@ import ../share/load { Load }
 import ../share/ratios { AgeGroup, Children }
 import ../share/spans { minutes_in_day }
 import ./coverage
-import ./day { Day, place_of }
+import ./day_plan { Day, place_of }
 
 pub type Timetable { pub readonly day: Day, loads: Map<RoomId, List<Load>> }
   claim every room: RoomId { @loads.has(room) == @day.mentions(room) }

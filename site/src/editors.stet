@@ -1,7 +1,7 @@
 // The forms that open over a day. One is open at a time.
 import widgets/dialog
 import ../../share/center { RoomId, ShiftId }
-import ../../src/day { Loan }
+import ../../src/day_plan { Loan }
 import ../../src/days { DayView, StaffMember }
 import ./copy_form { CopyDialog }
 import ./handover_form { HandoverDialog }

@@ -4,7 +4,7 @@ import editing { Draft }
 import locale
 import widgets/dialog
 import ../../share/spans { time_at }
-import ../../src/day { Loan }
+import ../../src/day_plan { Loan }
 import ../../src/days { DayView }
 import ../../src/lending { LoanDetails }
 import ./form_parts { AdultSelect, FormFooter, RoomSelect }

@@ -1,7 +1,7 @@
 // The list beside the chart, of what needs attention and what would fix it.
 import icons { Icon }
 import ../../share/spans { length_text }
-import ../../src/day { Loan }
+import ../../src/day_plan { Loan }
 import ../../src/days { DayView }
 import ../../src/problems { Shortage }
 import ./editors { Editor }

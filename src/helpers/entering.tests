@@ -6,7 +6,7 @@ import ../../share/center { Adult, AdultId, Room, RoomId, ShiftId }
 import ../../share/ratios { Children }
 import ../../share/spans { span, Span, time_at }
 import ../adults
-import ../day { Day, HeadCount, Shift }
+import ../day_plan { Day, HeadCount, Shift }
 import ../days { DayView }
 import ../head_counts { CountRow, CountSheet, sheet_of }
 import ../lending { LoanDetails }

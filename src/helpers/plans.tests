@@ -2,7 +2,7 @@
 import ../../share/center { AdultId, RoomId, ShiftId }
 import ../../share/ratios { Children, Ratios }
 import ../../share/spans { Span }
-import ../day { HeadCount, Loan, Shift }
+import ../day_plan { HeadCount, Loan, Shift }
 
 pub const acorns = RoomId(1)
 pub const birches = RoomId(2)

@@ -4,7 +4,7 @@ import ../share/load { Load }
 import ../share/ratios { Ratios }
 import ../share/spans { Span }
 import ./coverage { is_within_ratios, load_at, loads_during, rooms_go_in_any_order }
-import ./day { Day, Merge, place_of }
+import ./day_plan { Day, Merge, place_of }
 import ./timetable { Timetable }
 
 // A large center may have hundreds of ways to merge three rooms.

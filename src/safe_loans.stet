@@ -3,7 +3,7 @@ import ../share/center { AdultId, RoomId }
 import ../share/ratios { Ratios }
 import ../share/spans { Span }
 import ./coverage { adults_short, is_within_ratios, load_at }
-import ./day { Day, Loan, Misfit, place_of, Shift }
+import ./day_plan { Day, Loan, Misfit, place_of, Shift }
 import ./spelling
 import ./timetable { Timetable }
 
