@@ -1,4 +1,4 @@
-// Who works in which room, and when they take their breaks.
+// Adding, editing and removing a shift with its breaks, and handing an adult's day to a substitute.
 import calls { Edit, Seen }
 import time
 import server/backend { Tx, User }
@@ -91,69 +91,6 @@ export mutation remove(
   db.put_day(tx, date, Day { ..plan, shifts: plan.shifts.filter(shift => shift.id != id) })
 }
 
-// A shift as it was listed for whoever hands it over.
-pub data ListedShift { details: ShiftDetails, loans: List<Loan> }
-
-pub data Handover { shift_count: Int, substitute_name: Text }
-
-// Gives the substitute all of an adult's shifts on that day. `seen` has them in order of time.
-export mutation hand_over(
-  user: User,
-  edit db: State,
-  edit tx: Tx,
-  date: time.Date,
-  adult: AdultId,
-  seen: Seen<List<ListedShift>>,
-  substitute: AdultId,
-) -> Handover {
-  spec was = (old db).saved_plan(date)
-  claim if succeeds {
-    db.saved_plan(date).is_handover_of(was, adult, substitute)
-      and result.shift_count == was.shifts.count(shift => shift.adult == adult)
-      and result.shift_count > 0
-  }
-
-  claim every other: time.Date {
-    if fails or other != date { identical(db.saved_plan(other), (old db).saved_plan(other)) }
-  }
-
-  // Someone who is away isn't left counting as cover, and no room gains or loses anyone.
-  claim if succeeds {
-    every shift in db.saved_plan(date).shifts { shift.adult != adult }
-  }
-
-  claim every room: RoomId {
-    every minute: Int {
-      coverage.load_at(db.saved_plan(date), [room], minute) == coverage.load_at(was, [room], minute)
-    }
-  } by {
-    if succeeds {
-      coverage.a_handover_changes_no_room(was, db.saved_plan(date), adult, substitute, room, minute)
-    }
-  }
-
-  plan = db.day_to_add_to(tx, date)
-  name = db.adult(user, adult).name
-  if substitute == adult {
-    fail calls.invalid("{name} can't be their own substitute. Choose someone else.")
-  }
-
-  handed = plan.shifts.filter(shift => shift.adult == adult).sorted_by(shift => shift.span.from)
-  if handed.is_empty() {
-    fail calls.invalid("{name} has no shifts that day to hand over.")
-  }
-
-  seen.check_unchanged(handed.map(it => ListedShift { details: details_of(it), loans: it.loans }))
-
-  check_adult(user, db, substitute, date)
-  after = plan.handed_over(adult, substitute) catch clash {
-    fail calls.invalid(clash_text(user, db, clash))
-  }
-
-  db.put_day(tx, date, after)
-  Handover { shift_count: handed.size, substitute_name: db.adult(user, substitute).name }
-}
-
 // Changes are saved one at a time, so this sees any shift that another coordinator has just added.
 fn place(user: User, db: State, date: time.Date, edit plan: Day, shift: Shift) {
   entries.check_room(user, db, shift.room, date)
@@ -226,4 +163,69 @@ fn breaks_from(rows: [BreakRow], shift: Span) -> List<Span> {
   }
 
   breaks.sorted_by(pause => pause.from)
+}
+
+// ## Handovers
+
+// A shift as it was listed for whoever hands it over.
+pub data ListedShift { details: ShiftDetails, loans: List<Loan> }
+
+pub data Handover { shift_count: Int, substitute_name: Text }
+
+// Gives the substitute all of an adult's shifts on that day. `seen` has them in order of time.
+export mutation hand_over(
+  user: User,
+  edit db: State,
+  edit tx: Tx,
+  date: time.Date,
+  adult: AdultId,
+  seen: Seen<List<ListedShift>>,
+  substitute: AdultId,
+) -> Handover {
+  spec was = (old db).saved_plan(date)
+  claim if succeeds {
+    db.saved_plan(date).is_handover_of(was, adult, substitute)
+      and result.shift_count == was.shifts.count(shift => shift.adult == adult)
+      and result.shift_count > 0
+  }
+
+  claim every other: time.Date {
+    if fails or other != date { identical(db.saved_plan(other), (old db).saved_plan(other)) }
+  }
+
+  // Someone who is away isn't left counting as cover, and no room gains or loses anyone.
+  claim if succeeds {
+    every shift in db.saved_plan(date).shifts { shift.adult != adult }
+  }
+
+  claim every room: RoomId {
+    every minute: Int {
+      coverage.load_at(db.saved_plan(date), [room], minute) == coverage.load_at(was, [room], minute)
+    }
+  } by {
+    if succeeds {
+      coverage.a_handover_changes_no_room(was, db.saved_plan(date), adult, substitute, room, minute)
+    }
+  }
+
+  plan = db.day_to_add_to(tx, date)
+  name = db.adult(user, adult).name
+  if substitute == adult {
+    fail calls.invalid("{name} can't be their own substitute. Choose someone else.")
+  }
+
+  handed = plan.shifts.filter(shift => shift.adult == adult).sorted_by(shift => shift.span.from)
+  if handed.is_empty() {
+    fail calls.invalid("{name} has no shifts that day to hand over.")
+  }
+
+  seen.check_unchanged(handed.map(it => ListedShift { details: details_of(it), loans: it.loans }))
+
+  check_adult(user, db, substitute, date)
+  after = plan.handed_over(adult, substitute) catch clash {
+    fail calls.invalid(clash_text(user, db, clash))
+  }
+
+  db.put_day(tx, date, after)
+  Handover { shift_count: handed.size, substitute_name: db.adult(user, substitute).name }
 }
