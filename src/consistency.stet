@@ -63,7 +63,7 @@ fn adds_only_safe_merges(before: State, after: State) -> Bool {
   after.days.all_changes(before.days, (_, old_day, new_day) => {
     plan = new_day?.plan else return true
     old_plan = old_day?.plan else Day {}
-    limits = safe_merges.Limits { ratios: after.ratios, rooms: after.rooms.all().to_map() }
+    limits = Limits { ratios: after.ratios, rooms: after.rooms.all().to_map() }
     plan.merges.all(
       merge => old_plan.merges.has(merge) or safe_merges.would_hold(plan, limits, merge)
     )

@@ -3,7 +3,7 @@ import ../share/center { AdultId, Capacity, RoomId }
 import ../share/load { Load }
 import ../share/ratios { AgeGroup, Children, Ratios }
 import ../share/spans { Minute, minutes_in_day, Span }
-import ./day_plan { are_merges_apart, Day, HeadCount, Merge, place_of, Shift }
+import ./day_plan { are_merges_apart, Day, Merge, place_of, Shift }
 
 // Returns everyone who is in any of these rooms at that minute.
 pub fn load_at(day: Day, rooms: [RoomId], minute: Int) -> Load {

@@ -11,12 +11,12 @@ import ./coverage { Run }
 import ./day_plan { Day, Loan, Shift }
 import ./head_counts
 import ./head_counts { CountSheet }
+import ./limits { Limits }
 import ./problems
 import ./problems { LoanView, MergeView, Overflow, Shortage }
+import ./roster { Roster }
 import ./safe_loans
-import ./safe_loans { Roster }
 import ./safe_merges
-import ./safe_merges { Limits }
 import ./shifts
 import ./shifts { ShiftDetails }
 import ./spelling
@@ -122,7 +122,7 @@ export query get(user: User, db: State, now: Now, date: time.Date) -> DayView {
     adults,
     shifts: plan.shifts
       .sorted_by(shift => (shift.span.from, Int(shift.id)))
-      .map(shift => shift_view(user, db, plan, shift)),
+      .map(shift => shift_view(plan, limits, roster, shift)),
     shortages: problems.shortages_in(timetable, limits, roster),
     overflows: problems.overflows_in(plan, limits),
     loans: planned_loans(timetable, limits, roster),
@@ -182,27 +182,27 @@ fn staff_on(user: User, db: State, date: time.Date, plan: Day) -> List<StaffMemb
     .sorted_by(adult => spelling.order_of(adult.name))
 }
 
-fn shift_view(user: User, db: State, plan: Day, shift: Shift) -> ShiftView {
+fn shift_view(plan: Day, limits: Limits, roster: Roster, shift: Shift) -> ShiftView {
   ShiftView {
     id: shift.id,
-    adult_name: db.adult(user, shift.adult).name,
-    room_name: db.room(user, shift.room).name,
+    adult_name: roster.name_of(shift.adult),
+    room_name: limits.room(shift.room).name,
     span: shift.span,
     breaks: shift.breaks,
     loans: shift.loans.map(loan => ShiftLoan {
       loan,
-      room_name: db.room(user, loan.room).name,
-      moves: moves_of(user, db, plan, loan.room, loan.span),
+      room_name: limits.room(loan.room).name,
+      moves: moves_of(plan, limits, loan.room, loan.span),
     }),
-    moves: shift.spans_not_lent().flat_map(span => moves_of(user, db, plan, shift.room, span)),
+    moves: shift.spans_not_lent().flat_map(span => moves_of(plan, limits, shift.room, span)),
     minutes_worked: shift.minutes_worked(),
     details: shifts.details_of(shift),
   }
 }
 
-fn moves_of(user: User, db: State, plan: Day, room: RoomId, span: Span) -> List<Move> {
+fn moves_of(plan: Day, limits: Limits, room: RoomId, span: Span) -> List<Move> {
   plan.merges.filter(merge => merge.guests.has(room)).filter_map(merge => {
-    Move { span: try merge.span.shared_with(span), host_name: db.room(user, merge.host).name }
+    Move { span: try merge.span.shared_with(span), host_name: limits.room(merge.host).name }
   })
 }
 

@@ -4,7 +4,7 @@ import time
 import server/backend { Tx, User }
 import ../share/center { AdultId, RoomId, ShiftId }
 import ../share/spans { clock_text }
-import ./day_plan { Day, Loan, Misfit, Shift }
+import ./day_plan { Loan, Misfit, Shift }
 import ./entries
 import ./safe_loans
 import ./safe_loans { LeftShort }

@@ -6,8 +6,8 @@ import ./coverage
 import ./day_plan { Day, Merge }
 import ./days
 import ./entries
+import ./limits { Limits }
 import ./safe_merges
-import ./safe_merges { Limits }
 import ./state { State }
 
 const max_merges = 50

@@ -15,16 +15,17 @@ import ./helpers/entering { add_shift, listed, loan_of, row, set_counts }
 import ./helpers/plans { shift_of }
 import ./helpers/reading { caution, day_of }
 import ./lending
+import ./limits { Limits }
 import ./main { monday, play }
 import ./merging
 import ./policy
 import ./problems
 import ./problems { LoanView, Overflow, Shortage }
 import ./rooms
-import ./safe_loans { Roster }
-import ./safe_merges { Limits }
+import ./roster { Roster }
 import ./shifts { details_of }
 import ./timetable { Timetable }
+import ./safe_merges
 
 const places = [1, 2, 3, 4, 5]
 const ticks = 4

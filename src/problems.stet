@@ -5,10 +5,11 @@ import ../share/center { AdultId, Room, RoomId }
 import ../share/spans { minutes_in_day, Span }
 import ./coverage
 import ./day_plan { Day, Loan, Merge }
+import ./limits { Limits }
+import ./roster { Roster }
 import ./safe_loans
-import ./safe_loans { Roster, Spare }
+import ./safe_loans { Spare }
 import ./safe_merges
-import ./safe_merges { Limits }
 import ./timetable { Timetable }
 
 pub data Shortage {

@@ -4,17 +4,11 @@ import ../share/ratios { Ratios }
 import ../share/spans { Span }
 import ./coverage { adults_short, is_within_ratios, load_at }
 import ./day_plan { Day, Loan, Misfit, place_of, Shift }
+import ./roster { Roster }
 import ./spelling
 import ./timetable { Timetable }
 
 const max_suggested = 6
-
-// The names of a day's adults.
-pub data Roster { names: Map<AdultId, Text> }
-
-pub fn Roster.name_of(self, id: AdultId) -> Text {
-  @names.get(id) else panic("a day's roster has each adult that it uses")
-}
 
 // The adult is spare for all of this span, which is within one of their shifts in `home`.
 pub data Spare { adult: AdultId, home: RoomId, span: Span }

@@ -1,21 +1,14 @@
 // Which rooms could be merged to cover a shortage.
-import ../share/center { Room, RoomId }
+import ../share/center { RoomId }
 import ../share/load { Load }
-import ../share/ratios { Ratios }
 import ../share/spans { Span }
 import ./coverage { is_within_ratios, load_at, loads_during, rooms_go_in_any_order }
 import ./day_plan { Day, Merge, place_of }
+import ./limits { Limits }
 import ./timetable { Timetable }
 
 // A large center may have hundreds of ways to merge three rooms.
 const max_threes = 6
-
-// What a day is checked against. `rooms` has those that are open.
-pub data Limits { ratios: Ratios, rooms: Map<RoomId, Room> }
-
-pub fn Limits.room(self, id: RoomId) -> Room {
-  @rooms.get(id) else panic("a day's limits have each room that it uses")
-}
 
 // Returns every merge of two rooms that covers `short_room` for all of `span`, or if there's none,
 // some merges of three. Those that move the fewest children come first.

@@ -1,7 +1,7 @@
+import ../share/center { Room }
 import ../share/ratios { Children }
 import ../share/spans { span }
 import ./coverage { shortages }
-import ./day_plan
 import ./helpers/plans { acorns, birches, cedars, count_of, shift_of, usual_ratios }
 
 const lunch = Span { from: 12 * 60, to: 13 * 60 }

@@ -12,6 +12,7 @@ import server/store
 import ../share/center { Adult, AdultId, Room, RoomId }
 import ../share/ratios { Ratios }
 import ./day_plan { Day }
+import ./limits { Limits }
 import ./roles
 import ./roles { Role }
 import ./safe_loans
