@@ -58,10 +58,12 @@ pub fn State.last_planned_before(self, _user: User, date: time.Date) -> time.Dat
   none
 }
 
-pub fn State.days_in_room(self, _user: User, id: RoomId) -> List<time.Date> { @dates_with_room(id) }
+pub fn State.dates_with_room(self, _user: User, id: RoomId) -> List<time.Date> {
+  dates_with_room(self, id)
+}
 
-pub fn State.days_of_adult(self, _user: User, id: AdultId) -> List<time.Date> {
-  @dates_with_adult(id)
+pub fn State.dates_with_adult(self, _user: User, id: AdultId) -> List<time.Date> {
+  dates_with_adult(self, id)
 }
 
 // Returns the day's plan, which is empty if it hasn't been begun.

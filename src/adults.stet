@@ -2,8 +2,9 @@
 import calls { Edit, Seen }
 import server/backend { Tx, User }
 import ../share/center { Adult, AdultId }
+import ./dates { date_text }
 import ./day_plan { Day }
-import ./spelling { date_text, is_same_name }
+import ./spelling { is_same_name }
 import ./state { permit, State }
 
 pub data ListedAdult { key id: AdultId, adult: Adult }
@@ -35,7 +36,7 @@ export mutation update(
   db.put_adult(id, adult)
 
   // Shifts after their last day go, so that the shortages which they leave are shown.
-  for date in db.days_of_adult(user, id) {
+  for date in db.dates_with_adult(user, id) {
     invariant db.has_same_past(old db, tx.now)
     invariant db.has_nothing_new_far_ahead(old db, tx.now)
 
@@ -53,7 +54,7 @@ export mutation delete(user: User, edit db: State, edit tx: Tx, id: AdultId, see
   permit(tx, :plan)
   adult = db.adult(user, id)
   seen.check_unchanged(adult)
-  if db.days_of_adult(user, id).first() is some(date) {
+  if db.dates_with_adult(user, id).first() is some(date) {
     fail calls.invalid(
       "{adult.name} has a shift on {date_text(date)}, so give them a last day instead."
     )

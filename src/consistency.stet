@@ -23,11 +23,11 @@ fn uses_only_what_is_there(before: State, after: State, now: Moment) -> Bool {
   after.days.all_changes(before.days, (date, _, _) => after.are_current([date], now))
     and after.adults.all_changes(
       before.adults,
-      (id, _, _) => after.are_current(after.dates_with_adult(id), now),
+      (id, _, _) => after.are_current(dates_with_adult(after, id), now),
     )
     and after.rooms.all_changes(
       before.rooms,
-      (id, _, _) => after.are_current(after.dates_with_room(id), now),
+      (id, _, _) => after.are_current(dates_with_room(after, id), now),
     )
 }
 
@@ -42,11 +42,11 @@ fn State.are_current(self, dates: [time.Date], now: Moment) -> Bool {
 
 fn keeps_what_is_used(before: State, after: State) -> Bool {
   keeps_adults = after.adults.all_changes(before.adults, (id, _, adult) => {
-    adult is not none or after.dates_with_adult(id).is_empty()
+    adult is not none or dates_with_adult(after, id).is_empty()
   })
 
   keeps_rooms = after.rooms.all_changes(before.rooms, (id, _, room) => {
-    room is not none or after.dates_with_room(id).is_empty()
+    room is not none or dates_with_room(after, id).is_empty()
   })
 
   keeps_adults and keeps_rooms
@@ -93,10 +93,11 @@ fn adds_nothing_late(before: State, after: State) -> Bool {
   })
 }
 
-fn State.dates_with_room(self, id: RoomId) -> List<time.Date> {
-  @days.all().keys().filter(date => @days.read(date, day => day.plan.rooms().has(id)) == true)
+// A rule has no `User`, so it calls these two directly. Other code goes through access.stet.
+fn dates_with_room(db: State, id: RoomId) -> List<time.Date> {
+  db.days.all().keys().filter(date => db.days.read(date, day => day.plan.rooms().has(id)) == true)
 }
 
-fn State.dates_with_adult(self, id: AdultId) -> List<time.Date> {
-  @days.all().keys().filter(date => @days.read(date, day => day.plan.uses_adult(id)) == true)
+fn dates_with_adult(db: State, id: AdultId) -> List<time.Date> {
+  db.days.all().keys().filter(date => db.days.read(date, day => day.plan.uses_adult(id)) == true)
 }

@@ -2,9 +2,8 @@
 import calls { Seen }
 import time
 import server/backend { Now, Tx, User }
-import ./dates { days_from }
+import ./dates { date_text, days_from }
 import ./day_plan { Day, Shift }
-import ./spelling { date_text }
 import ./state { permit, State }
 
 const days_offered = 21

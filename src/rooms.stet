@@ -3,7 +3,8 @@ import calls { Edit, Seen }
 import fields
 import server/backend { Tx, User }
 import ../share/center { Room, RoomId }
-import ./spelling { date_text, is_same_name }
+import ./dates { date_text }
+import ./spelling { is_same_name }
 import ./state { permit, State }
 
 // The search for merges grows quickly with the number of rooms.
@@ -43,7 +44,7 @@ export mutation update(
   check_name_is_free(user, db, id, room.name)
 
   // Children who are expected need somewhere to go, so they aren't dropped from the plan.
-  for date in db.days_in_room(user, id) {
+  for date in db.dates_with_room(user, id) {
     if not room.is_open_on(date) and not state.is_over(date, tx.now) {
       fail calls.invalid(
         "{room.name} is in the plan for {date_text(date)}. Take it out of that day first.",
@@ -62,7 +63,7 @@ export mutation delete(user: User, edit db: State, edit tx: Tx, id: RoomId, seen
   permit(tx, :direct)
   room = db.room(user, id)
   seen.check_unchanged(room)
-  if db.days_in_room(user, id).first() is some(date) {
+  if db.dates_with_room(user, id).first() is some(date) {
     fail calls.invalid(
       "{room.name} is in the plan for {date_text(date)}, so give it a last day instead."
     )

@@ -1,6 +1,5 @@
-// Names and dates as people write them.
+// Names as people write them: which are the same, and how they sort.
 import text_search
-import time
 import unicode
 
 // Whether two people who typed or pasted these meant the same name.
@@ -39,8 +38,4 @@ expect not is_same_name("Maya Lund", "Maya Lind")
 pub fn order_of(name: Str) -> (Text, List<Text>) {
   lower = unicode.name_key(name)
   (text_search.fold(lower), unicode.graphemes(unicode.nfd(lower)).map(letter => Text(letter)))
-}
-
-pub fn date_text(date: time.Date) -> Text {
-  "{time.month_names[date.month - 1]} {date.day}, {date.year}"
 }

@@ -11,13 +11,14 @@ import server/saved_state
 import server/store
 import ../share/center { Adult, AdultId, Room, RoomId }
 import ../share/ratios { Ratios }
+import ./dates { date_text }
 import ./day_plan { Day }
 import ./limits { Limits }
 import ./roles
 import ./roles { Role }
 import ./safe_loans
 import ./safe_merges
-import ./spelling { date_text, is_same_name }
+import ./spelling { is_same_name }
 import ./timetable { Timetable }
 
 pub type UserName = Text
