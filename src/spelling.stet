@@ -6,11 +6,10 @@ import unicode
 pub fn is_same_name(a: Str, b: Str) -> Bool { key_of(a) == key_of(b) }
 
 fn key_of(name: Str) -> Text {
-  var seen = ""
-
-  // NFKD turns ´ into an accent on a space, which would land on the letter before once that's gone.
-  for c in unicode.nfkd(name).replace(" \u{301}", "'").chars {
-    if leaves_a_mark(c) { seen.push_char(plainest(c)) }
+  var seen = "", follows_space = false
+  for c in unicode.nfkd(name).chars {
+    if leaves_a_mark(c) { seen.push_char(plainest(c, follows_space)) }
+    follows_space = c == ' '
   }
 
   // Turkish pairs i with İ and ı with I, which name_key doesn't know.
@@ -22,10 +21,16 @@ fn leaves_a_mark(c: Char) -> Bool {
 }
 
 // People type these for an apostrophe or a hyphen, or a phone or a word processor chooses them.
-fn plainest(c: Char) -> Char {
+// They're written as codes, since they look alike.
+fn plainest(c: Char, follows_space: Bool) -> Char {
   match c {
-    '‘' | '’' | '‛' | '`' | '′' | '\u{2b9}' | '\u{2bb}' | '\u{2bc}' => '\''
-    '\u{2010}'..='\u{2015}' | '\u{2043}' | '\u{2212}' => '-'
+    '\u{2018}' | '\u{2019}' | '\u{201b}' => '\''  // single quotation marks
+    '\u{2bb}' | '\u{2bc}' => '\''                 // letters that are drawn as those
+    '\u{2032}' | '\u{2b9}' => '\''                // primes
+    '\u{60}' => '\''                              // the grave accent
+    '\u{301}' if follows_space => '\''            // the acute accent, which NFKD has put on a space
+    '\u{2010}'..='\u{2015}' => '-'                // hyphens and dashes
+    '\u{2043}' | '\u{2212}' => '-'                // the hyphen bullet and the minus sign
     else => c
   }
 }
