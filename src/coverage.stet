@@ -25,6 +25,14 @@ pub fn load_at(day: Day, rooms: [RoomId], minute: Int) -> Load {
     }
   }
 
+  // A shift's loans don't overlap, so the first that covers a minute is the only one.
+  prove if are_merges_apart(day.merges) {
+    every shift in day.shifts {
+      is_on_duty(day, shift, rooms, minute)
+        == (shift.is_watching(minute) and rooms.has(place_of(shift.room_at(minute), merges)))
+    }
+  }
+
   counts = day.counts.filter(
     count => count.span.covers(minute) and rooms.has(place_of(count.room, merges))
   )
