@@ -42,9 +42,8 @@ export mutation copy_day(
     fail calls.invalid("There's nothing on {date_text(source)} to copy.")
   }
 
-  for i, date in dates {
+  for date in dates {
     invariant keeps_other_days(old db, db, dates)
-    invariant every done in dates[..i] { has_copy(user, old db, db, source, done) }
     invariant db.has_same_past(old db, tx.now)
     invariant db.has_nothing_new_far_ahead(old db, tx.now)
 

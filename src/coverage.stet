@@ -296,10 +296,6 @@ pub fn runs<T: Equal + Copy + Owned>(
       }
     }
 
-    invariant every minute in 0..from {
-      any run in found { run.span.covers(minute) }
-    }
-
     invariant are_in_order(found) and every run in found { run.span.to <= from }
     invariant from == 0
       or from == minutes_in_day

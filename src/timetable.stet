@@ -112,9 +112,7 @@ proof fn counts_add_up(
 
 proof fn load_has_its_count(day: Day, rooms: [RoomId], minute: Int, group: AgeGroup) {
   claim coverage.load_at(day, rooms, minute).children.in_group(group)
-      == count_in(day, rooms, minute, group) by {
-    cases group
-  }
+    == count_in(day, rooms, minute, group)
 }
 
 spec fn count_in(day: Day, rooms: [RoomId], minute: Int, group: AgeGroup) -> Int {

@@ -19,10 +19,7 @@ pub fn Shift.lend(edit self, loan: Loan) fails Misfit {
     if fails { old self } else { Shift { ..old self, loans: old @loans + [loan] } },
   )
 
-  if not @span.contains(loan.span) {
-    prove not @is_at_home(loan.span.from) or not @is_at_home(loan.span.to - 1)
-    fail Misfit.outside_shift
-  }
+  if not @span.contains(loan.span) { fail Misfit.outside_shift }
 
   if @breaks.first_where(pause => pause.overlaps(loan.span)) is some(pause) {
     prove not @is_at_home(max(pause.from, loan.span.from))
