@@ -88,6 +88,8 @@ export mutation remove(
   saved = plan.shifts.first_where(shift => shift.id == id) else return
   seen.check_unchanged(details_of(saved))
   seen_loans.check_unchanged(saved.loans)  // They go with the shift.
+
+  // allow(slow-guard): Every Day that's made is tested for clashes, on 500 shifts at most.
   db.put_day(tx, date, Day { ..plan, shifts: plan.shifts.filter(shift => shift.id != id) })
 }
 

@@ -7,6 +7,7 @@ pub data Loan { room: RoomId, span: Span }
 // Why a shift can't have a loan.
 pub type Misfit = outside_shift | on_break(Span) | already_lent(Loan) | own_room
 
+// allow(slow-guard): Shift's `where` is meant to test this again, on a day's 100 loans at most.
 pub fn Shift.lend(edit self, loan: Loan) fails Misfit {
   // It's refused just if it's to the shift's own room, or the adult isn't free at some minute of
   // it.

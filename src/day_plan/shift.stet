@@ -49,6 +49,7 @@ fn has_no_clash(shifts: [Shift]) -> Bool {
 pub data Clash { shift: Shift }
 
 // Adds a shift, in place of any that has its id.
+// allow(slow-guard): Day's `where` is meant to test this again, on 500 shifts at most.
 pub fn Day.put_shift(edit self, take shift: Shift) fails Clash {
   // It's refused just if the adult has another shift at the same time.
   claim fails == any other in old @shifts { other.id != shift.id and other.clashes_with(shift) }
@@ -63,8 +64,6 @@ pub fn Day.put_shift(edit self, take shift: Shift) fails Clash {
   }
 
   shifts.push(shift)
-
-  // allow(slow-guard): A day has few shifts, and this rule is worth testing twice.
   @shifts = shifts
 }
 
