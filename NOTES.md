@@ -33,13 +33,10 @@ The center:
 - There's one set of ratios, for five age groups: infants, toddlers, twos, preschool and school age. They begin as 1:4, 1:5, 1:6, 1:10 and 1:12. A stricter ratio for an older group is refused, since a baby's arrival would then lower the adults needed.
 - Two adults' or two rooms' names count as the same if they differ only in capitals, spaces, invisible characters, the width of their letters, or the apostrophes and hyphens that README.md lists. Accents tell names apart, and the plain name sorts first. If two entries are already the same, neither can be edited until one is renamed or deleted.
 - Giving an adult a last day removes their later shifts. A room can't be given one while it's in a later day's plan. Neither affects days that are over.
-- The sample can be loaded only while there are no rooms or staff. Once one of its days is over, its rooms and adults can be given a last day but not deleted.
-- A center has at most 40 rooms, counting closed ones. A day has at most 500 head count periods, 500 shifts, 100 loans and 50 merges, and a shift at most 10 breaks.
 - Nobody can send a disabled invitation again. A director first enables it or deletes it.
 
 Days:
 - "Today" is the device's. A day is over at noon UTC on the next, when it has ended in every time zone.
-- A day that's over is judged by the present ratios and capacities, so loosening a ratio takes shortages off it. Its page says so, and so does its week's.
 - The 730 days are counted from today's date in UTC. A refusal gives the last day that can be planned, and so does a later day's page, which has no buttons for adding. The copy dialog doesn't offer later days, and a sample that would include one saves nothing.
 - A plan that's already on a later day can be read, cleared or copied to a nearer day, and can lose a shift, a loan or a merge, but its shifts and head counts can't be edited.
 - A copy leaves out loans, merges, adults who have left and rooms that have closed.

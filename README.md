@@ -1,20 +1,46 @@
 # Ratio Planner
 
-A day planner for a childcare center. The director sets the rooms and the ratios, and coordinators enter head counts, shifts and breaks. The app draws each room's day, marks when it's short of adults and by how many, and lists the spare adults who could be lent and the merges that would cover each gap. Either can be put into the plan with one press, and a loan can be entered by hand too. When someone is away, all of their shifts that day can be handed to a substitute at once. A day can be copied to others, and a week can be seen at a glance. Educators can read all of it.
+This is a day planner for a childcare center. It shows when each room is short of adults, and what would cover the gap.
 
-A suggested loan moves one adult, and may cover only part of a shortage. A loan is judged by the ratios alone, so nothing checks that the adult is qualified for the borrowing room, or allows time to walk there. Nor is a substitute checked for that.
+The director sets the rooms and the ratios, and coordinators enter head counts, shifts and breaks. The app draws each room's day, and marks when it's short and by how many adults. For each shortage it suggests spare adults who could be lent and rooms that could be merged, and either goes into the plan with one press. Coordinators can also enter a loan by hand, give an absent adult's shifts to a substitute, and copy a day to others. Educators can read every day and week.
 
-A suggested merge is one merge of two or three rooms, and no host moves while it has guests. So none is offered for a shortage that would take four rooms, one merge after another, or moving a host. A merge is judged by capacity and ratio alone: **legal limits on group size, and on which ages may mix, aren't checked.**
+It judges only by ratios and capacities, so **it doesn't check legal limits on group size, or on which ages may mix.** Read its [limits](#limits) before you rely on it.
 
-An adult or a room can't be listed again with another kind of apostrophe or hyphen. The apostrophes are ' ‘ ’ ‛ ´ \` ′ ʹ ʻ and ʼ, the hyphens are - ‐ ‑ ‒ – — ― ⁃ and −, and their wide and small forms count too. **No such list is complete.** Any other lookalike, such as ꞌ (U+A78C) or a Cyrillic А, makes a new name, and so does leaving the mark out. Someone who is listed twice that way could be put in two rooms at once.
+## Try it
+You need Stet, and Node 22.15 or later. Start the server from this folder:
 
-A day sorts an accented letter with its plain one, as Staff does, and that includes Ø, Ł, Đ and Æ. But Staff follows the browser's language and a day doesn't, so the two can differ. In English they differ on ı, Ə and Ŋ, which a day sorts as I, E and N and Staff puts after those. They can also differ on two accents of one letter, as in Ànn and Ánn, and on numbers, punctuation and a space before a name.
+    ADMIN_EMAIL=director@example.com ADMIN_PASSWORD=try-the-sample stet run --watch
 
-    ADMIN_EMAIL=you@example.com ADMIN_PASSWORD=… stet run --watch
+1. Open http://127.0.0.1:8081, and sign in as `director@example.com` with the password `try-the-sample`.
+2. Press **Load a sample center**. Today's plan now has five rooms and four shortages.
+3. Under Shortages, find Maples from 2 to 2:45 pm, which needs 1 more adult. It says "Could lend Ben Alvarez from Explorers".
+4. Press **Lend** beside that. Three shortages are left, and "Planned loans" has Ben's loan, with a button to undo it.
 
-Open http://127.0.0.1:8081 and sign in with those. You're the director: load the sample center or add your own rooms, and invite the others under Accounts. Until mail is set up, the server prints each invitation. Any director can demote or disable another, which ends the invitations that they could no longer send. It needs Node 22.15 or later, and `stet test --scripts` needs Chromium and Python 3 too.
+The server saves in the folder data/. To plan a real center, stop it, delete that folder, and start it with your own address and password. Add the rooms under Center and the adults under Staff, and invite the others under Accounts. Until mail is set up, the server prints each invitation. Any director can demote or disable another, which ends the invitations that they could no longer send.
 
-NOTES.md has the rules and the open questions. To read the code, start with src/day_plan.stet, src/coverage.stet, src/safe_loans.stet and src/safe_merges.stet, which have the planning, and src/state.stet, which has what's saved. The page is in site/src/, and share/ has what both sides use.
+## Limits
+Loans, merges and substitutes:
+- A merge is judged by capacity and ratio alone. **Legal limits on group size, and on which ages may mix, aren't checked.**
+- A loan is judged by the ratios alone. Nothing checks that a lent adult or a substitute is qualified for the room, or allows time to walk there.
+- A suggested loan moves one adult, and may cover only part of a shortage.
+- A suggested merge is one merge of two or three rooms that covers a whole shortage, and no host moves while it has guests. So none is offered for a shortage that would take four rooms, one merge after another, or moving a host.
+- Someone whose day was handed over isn't marked as away, so they can be given shifts again.
+
+Days and the center:
+- A copy leaves out a closed room's children without saying so, and it carries a handover.
+- Correcting a mistyped last day doesn't bring back the shifts that it removed.
+- A day that's over is judged by the present ratios and capacities, so it isn't a record of that day. Its page says so, and so does its week's.
+- The sample can be loaded only while there are no rooms or staff. Once one of its days is over, its rooms and adults can be given a last day but not deleted.
+- A center has at most 40 rooms, counting closed ones. A day has at most 500 head count periods, 500 shifts, 100 loans and 50 merges, and a shift has at most 10 breaks.
+
+Names:
+- An adult or a room can't be listed again with another kind of apostrophe or hyphen. The apostrophes are ' ‘ ’ ‛ ´ \` ′ ʹ ʻ and ʼ, the hyphens are - ‐ ‑ ‒ – — ― ⁃ and −, and their wide and small forms count too. **No such list is complete.** Any other lookalike, such as ꞌ (U+A78C) or a Cyrillic А, makes a new name, and so does leaving the mark out. Someone who is listed twice that way could be put in two rooms at once.
+- A day sorts an accented letter with its plain one, as Staff does, and that includes Ø, Ł, Đ and Æ. But Staff follows the browser's language and a day doesn't, so the two can differ. In English they differ on ı, Ə and Ŋ, which a day sorts as I, E and N and Staff puts after those. They can also differ on two accents of one letter, as in Ànn and Ánn, and on numbers, punctuation and a space before a name.
+
+The page:
+- A name that begins with a space leaves its short bars blank.
+- Very long names, a phone's 15-minute periods and the last columns under "In figures" may not fit.
+- Typing that was left in a closed dialog may have to be typed again, if someone else has since changed those head counts or breaks. NOTES.md says just when.
 
 ## What's proved
 In a merge, the rooms that move are *guests* of a *host* room. An adult is *spare* if they're on a shift, not on a break and not already lent, and the room that they're in would have enough adults without them.
@@ -68,17 +94,24 @@ The proofs begin at what's saved, and end at the server's reply. They don't say 
 The first three proved rules under "Who may change what" are checked on every save too. A new build also looks for overlapping entries in the days that are already saved, and doesn't start if it finds any.
 
 ## What's only tested
-- **Against a plain model,** with five rooms, and loans and merges in the plan: that a day which is entered through the server shows the model's shortages, overflows, loans and merges, that no merge is suggested twice, that a suggested loan or merge is accepted, and that a loan by hand or a handover is accepted just when the model allows it.
-- **That a suggestion can't be taken for the plan.** On the model's days, each role's page marks every suggestion as one, and nothing that's planned. The sample's is read on a phone and in print too.
-- **The order of names.** On generated names with accents, a day's adults and its suggested loans are in the order that Staff has.
-- **What becomes of a loan** when its shift is edited, given to someone else or removed, or its day is copied or cleared.
-- **Accounts and invitations,** against a model of their own, with several people inviting, joining, disabling and giving roles in generated orders. Accepting or sending an invitation just as its sender is removed is run in varied orders too.
-- **Saving at the same moment.** Three coordinators' generated saves end as if they'd been made in turn. That and six particular races each run about 200 times, in varied orders. Screens that are out of date, lost replies and crashes have tests of their own.
-- **What a visitor can tell.** No reply depends on the rooms, staff or plans, or on whether an address is invited, has joined or is disabled. That includes signing in, asking for a link and setting a password, but not how long a reply takes. A visitor can tell whether the server has any account at all.
-- **The page,** with its drawings measured against the time axis, its shifts read by keyboard, its figures searched for each word that they show, and its dialogs left in each way that could lose typing. So are the figures that it's sent for the children's band, the table, the shifts and the hours worked, a merge's places filled and its ratio, and which days make up a week.
-- **Older data.** An invitation with no sender, a plan for 2072, a merge until midnight and an adult who is listed with two kinds of apostrophe are opened and used, from a store that's written without today's rules.
-- **The copy dialog,** while someone else plans and clears its days in generated orders.
-- **Copying days and the limits on size.** test/largest_day.py runs three days of 40 rooms through the built server, one with 100 loans, and slow/every_large_day.sh adds 17 that are shaped to make the search for merges long. It answers each within about 3 seconds. test/largest_day.py also hands over 500 shifts with 100 loans. No bound on the time is proved, and the page isn't tested on such days.
+- **A day is compared with a plain model,** which has five rooms, and loans and merges in its plan. A day that's entered through the server has to show the model's shortages, overflows, loans and merges, with no merge suggested twice. A suggested loan or merge has to be accepted, and a loan by hand or a handover just when the model allows it.
+- **A suggestion can't be taken for the plan.** On the model's days, each role's page marks every suggestion as one, and nothing that's planned. The sample's page is read on a phone and in print too.
+- **Names are in the order that Staff has.** That's tried on generated names with accents, for a day's adults and its suggested loans.
+- **A loan stays with its shift.** The tests edit the shift, give it to someone else and remove it, and they copy and clear its day.
+- **Accounts and invitations are compared with a model of their own,** while several people invite, join, disable and give roles in generated orders. Accepting or sending an invitation just as its sender is removed is run in varied orders too.
+- **Saves that are made at once end as if they'd been made in turn.** Three coordinators' generated saves, and six particular races, each run about 200 times in varied orders. Screens that are out of date, lost replies and crashes have tests of their own.
+- **A visitor learns nothing of the center.** No reply depends on the rooms, staff or plans, or on whether an address is invited, has joined or is disabled. That includes signing in, asking for a link and setting a password, but not how long a reply takes. A visitor can tell whether the server has any account at all.
+- **The page shows what it's sent.** The tests measure its drawings against the time axis, read its shifts by keyboard, search its figures for each word that they show, and leave its dialogs in each way that could lose typing. The figures for the children's band, the table, the shifts, the hours worked, and a merge's places and ratio are only tested too, as are the days that make up a week.
+- **Older data still opens.** The tests write a store without today's rules, and then use an invitation with no sender, a plan for 2072, a merge until midnight and an adult who is listed with two kinds of apostrophe.
+- **The copy dialog keeps its ticks,** while someone else plans and clears its days in generated orders. What a copy has is tested on examples.
+- **The largest days are answered within about 3 seconds.** test/largest_day.py checks the limits on size, and runs three days of 40 rooms through the built server, one with 100 loans. It also hands over 500 shifts with 100 loans. slow/every_large_day.sh adds 17 days that are shaped to make the search for merges long. No bound on the time is proved, and the page isn't tested on such days.
+
+## Reading the code
+NOTES.md has the rules. `stet prove` proves the claims, and `stet test --scripts` runs the tests, for which it needs Chromium and Python 3 too.
+- **Start with the planning,** which needs no server. src/day_plan.stet and its parts in src/day_plan/ say what a day's plan is, and src/coverage.stet counts who is in each room. src/safe_loans.stet and src/safe_merges.stet find and judge loans and merges, and src/problems.stet lists them under each shortage.
+- **The page calls the files that src/routes.stet lists.** Among those, src/days.stet sends a day to be drawn, and src/shifts.stet, src/lending.stet and src/merging.stet save changes to it. src/state.stet has what's saved.
+- **The page is in site/src/,** and share/ has what both sides use.
+- **The tests are in src/,** in files that are named for a module, such as lending.tests, or for a subject, such as charts.tests. Their shared helpers are in src/helpers/.
 
 ## Stet's parts
 The page uses the starter's look, data_table, dialog, drafts, tabs, menus, toasts, tooltips, relative_time, avatar and icons. The charts are its own, since there's no part for them. It leaves these:
