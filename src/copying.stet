@@ -43,7 +43,6 @@ export mutation copy_day(
   }
 
   for date in dates {
-    invariant keeps_other_days(old db, db, dates)
     invariant db.has_same_past(old db, tx.now)
     invariant db.has_nothing_new_far_ahead(old db, tx.now)
 

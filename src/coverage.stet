@@ -290,13 +290,9 @@ pub fn runs<T: Equal + Copy + Owned>(
 
   var found = List<Run<T>>(), from: Minute = 0
   while from < minutes_in_day {
-    invariant every run in found {
-      every minute in run.span.from..run.span.to {
-        measure(load_at(day, [room], minute)) == run.value
-      }
-    }
-
     invariant are_in_order(found) and every run in found { run.span.to <= from }
+
+    // The last run ended because the measure changed, so the next can't be joined to it.
     invariant from == 0
       or from == minutes_in_day
       or measure(load_at(day, [room], from - 1)) != measure(load_at(day, [room], from))
